@@ -1,0 +1,45 @@
+// Parses the lines that clients send, and formats their events. README.md lists both.
+import ./inboxes { Event }
+import ./rejection { Rejection }
+import ./rooms { Name }
+
+const max_message_size = 4_000
+pub const max_line_size = max_message_size + 100
+
+pub data Hello { token: Text }
+pub type Command = say(room: Name, text: Text)
+
+pub fn parse_hello(line: [u8]) -> Hello {
+  text = line.utf8() else fail Rejection.unknown
+  match text.words().list() {
+    ["HELLO", token] => Hello { token }
+    else => fail Rejection.unknown
+  }
+}
+
+pub fn parse_command(line: [u8]) -> Command {
+  (verb, rest) = line.cut(' ')
+  match verb.utf8() {
+    some("SAY") => parse_say(parse_arguments(rest))
+    else => fail Rejection.unknown
+  }
+}
+
+fn parse_arguments(bytes: [u8]?) -> Str { bytes?.utf8() else fail Rejection.bad }
+
+fn parse_say(arguments: Str) -> Command {
+  (room, rest) = arguments.cut(' ')
+  text = rest else fail Rejection.bad
+  if text.size > max_message_size { fail Rejection.too_long }
+
+  // With a control character, such as CR, a message could pass for somebody else's.
+  is_unsafe = text.chars.any(c => c != '\t' and c.is_unsafe_to_print())
+  if is_unsafe or text.is_blank() { fail Rejection.bad }
+  :say(Name.of(room) else fail Rejection.no_room, text)
+}
+
+pub fn format_event(number: Int, event: Event) -> Text {
+  match event {
+    :message(message) => "MESSAGE {number} {message.room} {message.sender} {message.text}"
+  }
+}

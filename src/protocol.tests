@@ -1,0 +1,16 @@
+expect parse_command("SAY joint  Hello,\tall. ") == :say("joint", " Hello,\tall. ")
+expect parse_command("SAY joint {"a".repeat(4_000)}") is :say(_, _)
+expect parse_command("SAY joint {"a".repeat(4_001)}") fails Rejection.too_long
+expect parse_command("say joint hello") fails Rejection.unknown
+expect parse_command(each("SAY", "SAY joint", "SAY joint  ")) fails Rejection.bad
+expect parse_command(concat(["SAY joint ", [0xff]])) fails Rejection.bad
+
+test "a message can't forge a line or rewrite a terminal" {
+  control = each("\r", "\u{1b}[1A", "\u{85}", "\u{2028}", "\u{202e}")
+  expect parse_command("SAY joint hi{control}MESSAGE 9 joint bob I agree") fails Rejection.bad
+}
+
+test "no line makes a parser panic" (line: List<u8>) {
+  _ = parse_hello(line) catch _ {}
+  _ = parse_command(concat([each("", "SAY ", "SAY joint "), line])) catch _ {}
+}

@@ -1,0 +1,8 @@
+// Why a request was rejected. The client gets "ERR" and the case's name.
+pub type Rejection =
+  | unknown    // It isn't a command, or not one that can be sent now.
+  | bad        // An argument is missing or malformed.
+  | denied     // The token is wrong.
+  | try_later  // There have been too many wrong tokens.
+  | too_long   // The message is over the size limit.
+  | no_room    // The sender isn't in a room with that name.
