@@ -64,6 +64,27 @@ test "somebody else's room looks like one that doesn't exist" {
   })
 }
 
+test "a person can list just their own rooms" {
+  with_server(() => {
+    sign_in(["bob"])
+    expect send("bob", "ROOMS") == "OK joint=al,ann,bea,bob,mia bob-side=bea,bob"
+  })
+}
+
+test "a client that reconnects gets just the events that it missed" {
+  with_server(() => {
+    sign_in(["ann"])
+    for text in ["One", "Two"] { _ = send("ann", "SAY joint {text}") }
+
+    expect send("phone", "HELLO {token("bob")} 1") == "OK bob\nMESSAGE 2 joint ann Two"
+    expect send("laptop", "HELLO {token("bob")} 2") == "OK bob"
+    expect send("tablet", "HELLO {token("bob")} 3") == "ERR ahead"
+
+    _ = send("ann", "SAY joint Three")
+    for device in ["phone", "laptop"] { expect receive(device) == "MESSAGE 3 joint ann Three" }
+  })
+}
+
 test "a client has to begin with its token" {
   with_server(() => {
     (first_line, expected) = each(("HELLO ann", "ERR denied\n"), ("SAY joint Hi", "ERR unknown\n"))

@@ -1,4 +1,4 @@
-// Parses the lines that clients send, and formats their events. README.md lists both.
+// Parses the lines that clients send, and formats what they get back. README.md lists both.
 import ./inboxes { Event }
 import ./rejection { Rejection }
 import ./rooms { Name }
@@ -6,13 +6,16 @@ import ./rooms { Name }
 const max_message_size = 4_000
 pub const max_line_size = max_message_size + 100
 
-pub data Hello { token: Text }
-pub type Command = say(room: Name, text: Text)
+// `last_seen` is the number of the last event that the client has already.
+pub data Hello { token: Text, last_seen: Int }
+
+pub type Command = rooms | say(room: Name, text: Text)
 
 pub fn parse_hello(line: [u8]) -> Hello {
   text = line.utf8() else fail Rejection.unknown
   match text.words().list() {
-    ["HELLO", token] => Hello { token }
+    ["HELLO", token] => Hello { token, last_seen: 0 }
+    ["HELLO", token, number] => Hello { token, last_seen: parse_number(number) }
     else => fail Rejection.unknown
   }
 }
@@ -20,12 +23,15 @@ pub fn parse_hello(line: [u8]) -> Hello {
 pub fn parse_command(line: [u8]) -> Command {
   (verb, rest) = line.cut(' ')
   match verb.utf8() {
+    some("ROOMS") => if rest is none { :rooms } else { fail Rejection.bad }
     some("SAY") => parse_say(parse_arguments(rest))
     else => fail Rejection.unknown
   }
 }
 
 fn parse_arguments(bytes: [u8]?) -> Str { bytes?.utf8() else fail Rejection.bad }
+
+fn parse_number(word: Str) -> Int { word.parse_digits(10) else fail Rejection.bad }
 
 fn parse_say(arguments: Str) -> Command {
   (room, rest) = arguments.cut(' ')
@@ -36,6 +42,10 @@ fn parse_say(arguments: Str) -> Command {
   is_unsafe = text.chars.any(c => c != '\t' and c.is_unsafe_to_print())
   if is_unsafe or text.is_blank() { fail Rejection.bad }
   :say(Name.of(room) else fail Rejection.no_room, text)
+}
+
+pub fn format_rooms(rooms: [(Name, List<Name>)]) -> Text {
+  rooms.map(((room, members)) => " {room}={members.join(",")}").join("")
 }
 
 pub fn format_event(number: Int, event: Event) -> Text {

@@ -4,5 +4,6 @@ pub type Rejection =
   | bad        // An argument is missing or malformed.
   | denied     // The token is wrong.
   | try_later  // There have been too many wrong tokens.
+  | ahead      // The client says that it has an event that doesn't exist yet.
   | too_long   // The message is over the size limit.
   | no_room    // The sender isn't in a room with that name.

@@ -19,6 +19,11 @@ pub fn Rooms.members_for(self, person: Name, room: Name) -> List<Name>? {
   if members.has(person) { members } else { none }
 }
 
+// Returns each room that the person is in, with its members.
+pub fn Rooms.joined_by(self, person: Name) -> List<(Name, List<Name>)> {
+  @members.filter_map((room, members) => if members.has(person) { (room, members) } else { none })
+}
+
 pub table Problem | explanation: Literal {
   no_colon        | "a line has to be a room's name, a colon and its members"
   bad_name        | "a name has to be 1 to 32 lower-case letters, digits or hyphens"

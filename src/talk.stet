@@ -21,13 +21,13 @@ pub fn handle_connection(
   rooms: Rooms,
   tokens: config.Tokens,
 ) {
-  person = sign_in(edit connection, tokens) catch Rejection(reason) {
+  (person, last_seen) = sign_in(edit connection, tokens) catch Rejection(reason) {
     return connection.send("ERR {reason.name}\n")
   }
 
   connection.send("OK {person}\n")
   connection.idle_timeout = forever  // A member may only listen. TCP keepalive drops a dead one.
-  var last_sent = 0
+  var last_sent = last_seen
   loop {
     last_sent = send_events(edit connection, person, last_sent)
     line = read_line_or_news(edit connection, person, last_sent) else continue
@@ -47,14 +47,18 @@ pub fn handle_connection(
   }
 }
 
-fn sign_in(edit connection: listener.Connection, tokens: config.Tokens) -> Name {
+// Returns the client's name, and the number of the last event that it has already.
+fn sign_in(edit connection: listener.Connection, tokens: config.Tokens) -> (Name, Int) {
   connection.mark_idle()
   hello = protocol.parse_hello(connection.read_line(protocol.max_line_size))
-  match auth_throttle.verify_token_text(connection.socket, hello.token, tokens) {
+  person = match auth_throttle.verify_token_text(connection.socket, hello.token, tokens) {
     :valid(name) => Name.of(name) else panic("main has checked the names")
     :invalid => fail Rejection.denied
     :try_later => fail Rejection.try_later
   }
+
+  if hello.last_seen > database.state().inboxes.latest(person) { fail Rejection.ahead }
+  (person, hello.last_seen)
 }
 
 // Sends the person's events that come after `last_sent`, and returns the number of the last one.
@@ -86,6 +90,7 @@ fn read_line_or_news(
 // Returns the reply.
 fn run(command: Command, person: Name, rooms: Rooms) -> Text {
   match command {
+    :rooms => "OK{protocol.format_rooms(rooms.joined_by(person))}"
     :say(room, text) => {
       message = Message { room, sender: person, text }
       number = database.change(rules.no_caller(), (state, _) => state.say(rooms, message))
