@@ -1,0 +1,126 @@
+// Cuts a message into passages, and finds them again in other messages.
+//
+// A passage is made of whole words, but only their letters are kept, and it's searched for at every
+// letter of a later message. So it doesn't matter where that message has spaces or punctuation.
+import unicode
+
+// A run of words is a passage once it has this many letters, which takes four or five English
+// words.
+const run_size = 20
+
+// A sentence or a message that's shorter than a run is a passage too, if it has this many letters.
+const min_size = 12
+
+// Each letter of a longer word counts as a word. That suits languages that don't use spaces, and
+// limits how far a run's last word can take it past `run_size`.
+const max_word_size = 12
+const max_size = run_size - 1 + max_word_size
+
+pub type Passage = distinct Text
+
+fn passage_of(letters: [Char]) -> Passage {
+  var text = ""
+  for letter in letters { text.push_char(letter) }
+
+  Passage(text)
+}
+
+// ## Letters
+
+// Returns the letters and digits that a character stands for, without case or accents. There are
+// none for a space, a punctuation mark or anything invisible.
+fn letters_in_char(c: Char) -> List<Char> {
+  // Going through upper case brings together letters that folding keeps apart, such as i and ı.
+  plain = unicode.fold_full(unicode.upper(unicode.nfkd("{c}")))
+  plain.char_list().filter(part => is_spelled_with(part))
+}
+
+// Modifier letters don't count, since they include apostrophes and the Arabic line that stretches
+// a word.
+fn is_spelled_with(c: Char) -> Bool {
+  is_letter_or_number = unicode.category(c) is :uppercase_letter | :lowercase_letter
+    | :titlecase_letter | :other_letter | :decimal_number | :letter_number | :other_number
+  is_letter_or_number and not unicode.is_default_ignorable(c)
+}
+
+fn letters_in(chars: [Char]) -> List<Char> { chars.flat_map(c => letters_in_char(c)) }
+
+// ## The passages that a message adds to the index
+
+pub fn passages_in(text: Str) -> Set<Passage> {
+  chars = text.char_list()
+  var found = Set.of(runs_in(words_in(chars)))
+  for sentence in [text] + sentences_in(text) {
+    letters = letters_in(sentence.char_list())
+    if min_size <= letters.size < run_size { found.add(passage_of(letters)) }
+  }
+
+  found
+}
+
+// Returns each word's letters.
+fn words_in(chars: [Char]) -> List<List<Char>> {
+  var words = List<List<Char>>()
+  for word in chars.split_where(c => letters_in_char(c).is_empty()) {
+    letters = letters_in(word)
+    if letters.size > max_word_size {
+      for letter in letters { words.push([letter]) }
+    } else if not letters.is_empty() {
+      words.push(letters)
+    }
+  }
+
+  words
+}
+
+// Returns the shortest run that starts at each word, and the shortest that ends at it. With both,
+// every word of a quote is in some run that the quote contains, so its author is shown all of it.
+fn runs_in(words: [List<Char>]) -> List<Passage> {
+  var runs = List<Passage>()
+  for at in 0..words.size {
+    if run_length(words[at..], :forward) is some(count) { runs.push(join(words[at..at + count])) }
+    if run_length(words[..at + 1], :backward) is some(count) {
+      runs.push(join(words[at + 1 - count..at + 1]))
+    }
+  }
+
+  runs
+}
+
+type Direction = forward | backward
+
+// Returns how many words it takes to make a run, or none if there aren't enough.
+fn run_length(words: [List<Char>], direction: Direction) -> Int? {
+  var size = 0
+  for count in 1..=words.size {
+    size += words[if direction is :forward { count - 1 } else { words.size - count }].size
+    if size >= run_size { return count }
+  }
+
+  none
+}
+
+fn join(words: [List<Char>]) -> Passage { passage_of(words.flat_map(word => copy word)) }
+
+// A full stop needs a space after it, so that "1.5 million" stays in one piece.
+fn sentences_in(text: Str) -> List<Str> {
+  text.split_text(". ").list().flat_map(part => {
+    unicode.split_where(part, c => c is '!' | '?' | '。' | '！' | '？')
+  })
+}
+
+// ## The passages that a message may be quoting
+
+// Returns every stretch of the text's letters that is the right size to be a passage.
+pub fn candidates_in(text: Str) -> List<Passage> { stretches_of(letters_in(text.char_list())) }
+
+fn stretches_of(letters: [Char]) -> List<Passage> {
+  var stretches = List<Passage>()
+  for start in 0..letters.size {
+    for end in start + min_size..min(start + max_size, letters.size) + 1 {
+      stretches.push(passage_of(letters[start..end]))
+    }
+  }
+
+  stretches
+}

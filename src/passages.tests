@@ -1,0 +1,102 @@
+import random
+
+fn is_quoted(original: Str, later: Str) -> Bool {
+  passages_in(original).has_any(Set.of(candidates_in(later)))
+}
+
+const advice = "Between us, the lowest I would accept is 450,000 for the house. Say nothing."
+
+test "case, spacing and punctuation don't hide a quote" {
+  expect is_quoted(
+    advice,
+    each(
+      "She said the lowest I would accept is that",
+      "THE LOWEST I WOULD ACCEPT",
+      "xthelowestiwouldacceptx",
+      "t h e  l o w e s t\ti w ould ac cept",
+      "“the lo-west… I, would (accept)!”",
+      "accept is 450.000 for the",
+      "the low\u{200b}est I wo\u{ad}uld\u{a0}ac\u{3164}cept",
+      "ｔｈｅ ｌｏｗｅｓｔ I wöuld accépt",
+    ),
+  )
+}
+
+test "a few words in common aren't a quote" {
+  expect not is_quoted(advice, each("the lowest I would", "450,000", "Say nothing.", "", "?!"))
+}
+
+test "a run needs 20 letters" {
+  expect is_quoted("one abcde fghij klmno pqrst two", "abcde fghij klmno pqrst")
+  expect not is_quoted("one abcde fghij klmno pqrs two", "abcde fghij klmno pqrs")
+}
+
+test "a whole sentence or message needs 12" {
+  expect is_quoted("I had an affair", "She wrote: i had an affair, and left")
+  expect is_quoted("Yes. No. Sell it all.", "yes no sell it all")
+  expect is_quoted("Can I trust you? I hid 1.5 million. Don't tell him!", "I hid 1.5 million")
+  expect not is_quoted("Good morning", "Good morning")
+}
+
+test "other scripts are matched too" {
+  expect is_quoted("Η χαμηλότερη τιμή της είναι αυτή", "Η ΧΑΜΗΛΟΤΕΡΗ ΤΙΜΗ ΤΗΣ ΕΙΝΑΙ")
+  expect is_quoted("Das große Haus gehört nur mir", "DAS GROSSE HAUS GEHÖRT NUR")
+  expect is_quoted("Kızım ışıklı evi istiyor", "KIZIM IŞIKLI EVİ İSTİYOR")
+  expect is_quoted(
+    "请不要告诉他我们能够接受的最低价格是四十五万元而且房子可以归他",
+    "她说：我们能够接受的最低价格，是四十五万元而且房子",
+  )
+}
+
+test "no character's case matters, and no space or punctuation mark counts" {
+  set_time_limit(120s)
+  for code in 0..=0x10_ffff {
+    c = Char.of(u32(code)) else continue
+    category = unicode.category(c)
+    if category is :unassigned | :private_use { continue }
+
+    letters = letters_in_char(c)
+    for recased in [unicode.upper("{c}"), unicode.lower("{c}"), "{unicode.title_char(c)}"] {
+      expect letters_in(recased.char_list()) == letters
+    }
+
+    if c.is_space() or category.label.starts_with("P") { expect letters.is_empty() }
+  }
+}
+
+type WordSize = Int where 1 <= it <= 16
+type Disguise = as_is | upper_case | space | comma | invisible
+
+// Returns words of these sizes, made of random letters.
+fn made_up_words(sizes: [WordSize]) -> List<Text> {
+  var rng = random.new(1)
+  sizes.map(size => List.filled_by(size, _ => "{Char(u8('a' + rng.below(26)))}").join(""))
+}
+
+test "any whole words with 20 letters are found, however they're disguised" (
+  before: List<WordSize>,
+  quoted: List<WordSize>,
+  after: List<WordSize>,
+  disguises: List<Disguise>,
+) {
+  var sizes = copy quoted
+  while sizes.sum(size => size) < 20 { sizes.push(3) }
+  words = made_up_words(before + sizes + after)
+
+  var later = "As you said"
+  for at, letter in words[before.size..before.size + sizes.size].join("").char_list() {
+    later.add(match disguises.get(at) else :as_is {
+      :as_is => "{letter}"
+      :upper_case => "{letter}".upper_ascii()
+      :space => " {letter}"
+      :comma => "{letter},"
+      :invisible => "{letter}\u{200d}"
+    })
+  }
+
+  expect is_quoted(words.join(" "), later)
+}
+
+test "a message is always found in a copy of itself" (text: Text) {
+  expect Set.of(candidates_in(text)).has_all(passages_in(text))
+}
