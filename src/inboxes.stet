@@ -1,9 +1,9 @@
 // Everything that each person has been sent, in order. Each inbox numbers its own events from 1,
 // since the gaps in a shared count would show how much is said in other rooms.
 import server/store
+import ./drafts { Message }
 import ./rooms { Name }
 
-pub data Message { room: Name, sender: Name, text: Text }
 pub type Event = message(Message)
 
 pub type Inboxes { events: store.Table<(Name, Int), Event> = store.Table() }

@@ -111,8 +111,10 @@ fn sentences_in(text: Str) -> List<Str> {
 
 // ## The passages that a message may be quoting
 
-// Returns every stretch of the text's letters that is the right size to be a passage.
-pub fn candidates_in(text: Str) -> List<Passage> { stretches_of(letters_in(text.char_list())) }
+// Returns every stretch of the text's letters that is the right size to be a passage, once each.
+pub fn candidates_in(text: Str) -> List<Passage> {
+  Set.of(stretches_of(letters_in(text.char_list()))).keys()
+}
 
 fn stretches_of(letters: [Char]) -> List<Passage> {
   var stretches = List<Passage>()

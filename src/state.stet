@@ -2,7 +2,8 @@
 // the command is rejected.
 import server/saved_state
 import server/store
-import ./inboxes { Inboxes, Message }
+import ./drafts { Message }
+import ./inboxes { Inboxes }
 import ./rejection { Rejection }
 import ./rooms { Name, Rooms }
 

@@ -5,7 +5,7 @@ import server/auth_throttle
 import server/config
 import server/listener
 import server/rules
-import ./inboxes { Message }
+import ./drafts { Message }
 import ./protocol { Command }
 import ./rejection { Rejection }
 import ./rooms { Name, Rooms }

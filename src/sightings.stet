@@ -1,0 +1,48 @@
+// The index of passages: who has seen each one, who wrote it, and who else has read it.
+//
+// Each person has rows of their own, which are only written when a message reaches them. So a row
+// holds what that person knows and no more. If two sides happen to use the same words in private,
+// neither side's rows show it.
+import server/store
+import ./passages { Passage }
+import ./rooms { Name }
+
+// One author of a passage, and those who are known to have had it from them. A passage has more
+// than one source if several people came up with it separately.
+pub data Source { author: Name, readers: List<Name> }
+
+// `first_seen` is the number of a message in the person's own inbox.
+data Sighting { first_seen: Int, sources: List<Source> }
+
+// A passage that a message repeats, with the sources that its sender knows of.
+pub data Quote { passage: Passage, sources: List<Source> }
+
+pub type Sightings { rows: store.Table<(Name, Passage), Sighting> = store.Table() }
+pub Sightings is store.Tables
+
+pub fn Sightings.new() -> Sightings { Sightings {} }
+
+// Returns those of the candidates that the person has seen.
+pub fn Sightings.recall(self, person: Name, candidates: [Passage]) -> List<Quote> {
+  candidates.filter_map(passage => {
+    sighting = try @rows.get((person, passage))
+    Quote { passage, sources: sighting.sources }
+  })
+}
+
+// Returns the number of the first message in which the person saw the passage.
+pub fn Sightings.first_seen(self, person: Name, passage: Passage) -> Int? {
+  @rows.get((person, passage))?.first_seen
+}
+
+// Records that the person has seen the passage, in their message with that number.
+pub fn Sightings.record(edit self, person: Name, number: Int, passage: Passage, source: Source) {
+  var sighting = @rows.get((person, passage)) else Sighting { first_seen: number, sources: [] }
+  if edit sighting.sources.first_where(known => known.author == source.author) is some(known) {
+    for reader in source.readers { known.readers.push_unique(reader) }
+  } else {
+    sighting.sources.push(source)
+  }
+
+  @rows.put((person, passage), sighting)
+}
