@@ -18,11 +18,13 @@ const max_size = run_size - 1 + max_word_size
 
 pub type Passage = distinct Text
 
-fn passage_of(letters: [Char]) -> Passage {
-  var text = ""
-  for letter in letters { text.push_char(letter) }
+fn passage_of(letters: [Char]) -> Passage { Passage(text_of(letters)) }
 
-  Passage(text)
+fn text_of(chars: [Char]) -> Text {
+  var text = ""
+  for c in chars { text.push_char(c) }
+
+  text
 }
 
 // ## Letters
@@ -125,4 +127,38 @@ fn stretches_of(letters: [Char]) -> List<Passage> {
   }
 
   stretches
+}
+
+// ## Showing passages to a person
+
+// Returns the parts of the text where these passages first appear, as they were written. Passages
+// that touch or overlap make one part.
+pub fn excerpts(text: Str, wanted: [Passage]) -> List<Text> {
+  chars = text.char_list()
+
+  // For each byte of `letters`, `origins` has the position of the character that it came from.
+  var letters = "", origins = List<Int>()
+  for position, c in chars {
+    letters.add(text_of(letters_in_char(c)))
+    origins.grow_to(letters.size, position)
+  }
+
+  var is_wanted = List.filled(letters.size, false)
+  for passage in wanted {
+    bytes = Text(passage).into_bytes()
+    start = letters.bytes.find_bytes(bytes) else panic("the text has each of the passages")
+    for at in start..start + bytes.size { is_wanted[at] = true }
+  }
+
+  var parts = List<Text>(), start = 0
+  for end in 0..=letters.size {
+    if end < letters.size and is_wanted[end] { continue }
+    if start < end {
+      parts.push(text_of(chars[origins[start]..origins[end - 1] + 1]))
+    }
+
+    start = end + 1
+  }
+
+  parts
 }

@@ -100,3 +100,28 @@ test "any whole words with 20 letters are found, however they're disguised" (
 test "a message is always found in a copy of itself" (text: Text) {
   expect Set.of(candidates_in(text)).has_all(passages_in(text))
 }
+
+// The parts of the original that the later message quotes.
+fn shared_parts(original: Str, later: Str) -> List<Text> {
+  excerpts(original, passages_in(original).intersection(Set.of(candidates_in(later))).keys())
+}
+
+test "an excerpt has the original's spelling, and just the words that were quoted" {
+  expect shared_parts(advice, "WOULD ACCEPT IS 450 000 FOR, she said")
+    == ["would accept is 450,000 for"]
+  expect shared_parts("Die ﬁnale Größe ist für uns egal, sagt er", "finale grosse ist fur uns")
+    == ["ﬁnale Größe ist für uns"]
+  expect shared_parts("I had an affair. It's over. I hid the money!", "ihidthemoney ihadanaffair")
+    == ["I had an affair", "I hid the money"]
+}
+
+test "an excerpt goes right to the end of a quote" {
+  expect shared_parts("We need maintenance payments of 900 a month", "maintenance payments of 900")
+    == ["maintenance payments of 900"]
+  expect shared_parts("The settlement is at least 40 thousand", "settlement is at least 40")
+    == ["settlement is at least 40"]
+}
+
+test "any text's passages can be shown" (text: Text) {
+  expect excerpts(text, passages_in(text).keys()).all(part => text.contains(part))
+}
