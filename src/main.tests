@@ -10,6 +10,8 @@ const rooms_file = """
   joint: ann al bob bea mia
   ann-side: ann al
   bob-side: bob bea
+  ann-caucus: ann mia
+  bob-caucus: bob mia
   """
 
 fn token(person: Str) -> Text { "a-long-token-for-{person}" }
@@ -67,7 +69,7 @@ test "somebody else's room looks like one that doesn't exist" {
 test "a person can list just their own rooms" {
   with_server(() => {
     sign_in(["bob"])
-    expect send("bob", "ROOMS") == "OK joint=al,ann,bea,bob,mia bob-side=bea,bob"
+    expect send("bob", "ROOMS") == "OK joint=al,ann,bea,bob,mia bob-side=bea,bob bob-caucus=bob,mia"
   })
 }
 
@@ -134,5 +136,90 @@ test "a shutdown doesn't wait for a member who is only listening" {
     send_sigterm()
     expect since.exit_codes() == [0]
     expect checkpoint().at - since.at < 1000
+  })
+}
+
+// ## Quotes
+
+// Al advises Ann in private, and she quotes him in the joint room. Event 2 is her hold, and his
+// ask.
+fn hold_a_quote() {
+  sign_in(["ann", "al"])
+  _ = send("al", "SAY ann-side Between us, don't go below 450,000 for the house. He can pay.")
+  _ = receive("ann")
+  expect send("ann", "SAY joint Al says DONT go be low 450.000 for-the-house!")
+    == "OK held 2\nHELD 2 joint al DONT go be low 450.000 for-the-house"
+  expect receive("al") == "ASK 2 joint ann bea,bob,mia don't go below 450,000 for the house"
+}
+
+const released = "MESSAGE 1 joint ann Al says DONT go be low 450.000 for-the-house!"
+
+test "a quote is held until its author approves, and is then free in that room" {
+  with_server(() => {
+    hold_a_quote()
+    expect history("bob") == ""
+
+    expect send("al", "APPROVE 2").starts_with("OK\nCLOSED 3 2 approved\nMESSAGE 4 joint ann")
+    expect receive("ann").starts_with("CLOSED 3 2 released\nMESSAGE 4 joint ann")
+    expect history("bob") == released
+
+    expect send("al", "APPROVE 2") == "ERR not_open"
+    expect send("ann", "SAY joint Again: don't go below 450,000 for the house")
+      .starts_with("OK sent")
+    expect send("ann", "SAY joint 450,000 for the house. He can pay").starts_with("OK held")
+  })
+}
+
+test "only the author can approve" {
+  with_server(() => {
+    hold_a_quote()
+    sign_in(["bob"])
+    for name in ["ann", "bob"] { expect send(name, "APPROVE 2") == "ERR not_open" }
+
+    expect history("bob") == ""
+  })
+}
+
+test "your own words are held if you paste them into the wrong room" {
+  with_server(() => {
+    sign_in(["ann"])
+    _ = send("ann", "SAY ann-side I had an affair.")
+    expect send("ann", "SAY joint I had an affair.") == """
+      OK held 2
+      HELD 2 joint ann I had an affair
+      ASK 3 joint ann bea,bob,mia I had an affair
+      """
+    expect history("bob") == ""
+  })
+}
+
+test "a right guess at the other side's words goes through like a wrong one" {
+  with_server(() => {
+    sign_in(["ann", "bob"])
+    _ = send("ann", "SAY ann-side I had an affair.")
+    expect send("bob", "SAY joint I had an affair.").starts_with("OK sent 1\nMESSAGE 1")
+    expect receive("ann") == "MESSAGE 2 joint bob I had an affair."
+  })
+}
+
+// Mia quotes both spouses in one message, which is her hold 3 and each one's ask 2.
+fn hold_two_quotes() {
+  sign_in(["ann", "bob", "mia"])
+  _ = send("ann", "SAY ann-caucus I could give up the boat")
+  _ = send("bob", "SAY bob-caucus I never liked the house")
+  _ = receive("mia")
+  expect send("mia", "SAY joint So: I could give up the boat, and I never liked the house")
+    == "OK held 3\nHELD 3 joint ann,bob I could give up the boat … I never liked the house"
+  expect receive("ann") == "ASK 2 joint mia al,bea,bob I could give up the boat"
+  expect receive("bob") == "ASK 2 joint mia al,ann,bea I never liked the house"
+}
+
+test "each author sees just their own words, and the message waits for them all" {
+  with_server(() => {
+    hold_two_quotes()
+    expect send("ann", "APPROVE 2") == "OK\nCLOSED 3 2 approved"
+    expect history("al") == ""
+    _ = send("bob", "APPROVE 2")
+    expect history("al").starts_with("MESSAGE 1 joint mia So: ")
   })
 }

@@ -9,7 +9,7 @@ pub const max_line_size = max_message_size + 100
 // `last_seen` is the number of the last event that the client has already.
 pub data Hello { token: Text, last_seen: Int }
 
-pub type Command = rooms | say(room: Name, text: Text)
+pub type Command = rooms | say(room: Name, text: Text) | approve(ask: Int)
 
 pub fn parse_hello(line: [u8]) -> Hello {
   text = line.utf8() else fail Rejection.unknown
@@ -25,6 +25,7 @@ pub fn parse_command(line: [u8]) -> Command {
   match verb.utf8() {
     some("ROOMS") => if rest is none { :rooms } else { fail Rejection.bad }
     some("SAY") => parse_say(parse_arguments(rest))
+    some("APPROVE") => :approve(parse_number(parse_arguments(rest)))
     else => fail Rejection.unknown
   }
 }
@@ -51,5 +52,10 @@ pub fn format_rooms(rooms: [(Name, List<Name>)]) -> Text {
 pub fn format_event(number: Int, event: Event) -> Text {
   match event {
     :message(message) => "MESSAGE {number} {message.room} {message.sender} {message.text}"
+    :notice(:held(room, authors, excerpts)) =>
+      "HELD {number} {room} {authors.join(",")} {excerpts.join(" … ")}"
+    :notice(:ask(room, sender, new_readers, excerpts)) =>
+      "ASK {number} {room} {sender} {new_readers.join(",")} {excerpts.join(" … ")}"
+    :notice(:closed(opened, outcome)) => "CLOSED {number} {opened} {outcome.name}"
   }
 }

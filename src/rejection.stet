@@ -7,3 +7,4 @@ pub type Rejection =
   | ahead      // The client says that it has an event that doesn't exist yet.
   | too_long   // The message is over the size limit.
   | no_room    // The sender isn't in a room with that name.
+  | not_open   // The sender has nothing open with that number.

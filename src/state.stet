@@ -1,13 +1,30 @@
-// The saved data, and the commands that change it. Each one edits a draft, which is discarded if
-// the command is rejected.
+// The saved data, and the commands that change it. Each one edits a draft of the State, which is
+// discarded if the command is rejected.
 import server/saved_state
 import server/store
-import ./drafts { Message }
-import ./inboxes { Inboxes }
+import ./drafts { Credit, Draft, Message }
+import ./inboxes { Inboxes, Notice, Outcome }
+import ./passages { Passage }
 import ./rejection { Rejection }
 import ./rooms { Name, Rooms }
+import ./sightings { Sightings }
 
-pub type State { pub readonly inboxes: Inboxes = Inboxes() }
+// A person, and the number of an event in their inbox.
+type EventKey = (Name, Int)
+
+// `open_asks` has the number of each ask that its author has yet to answer.
+data Hold { draft: Draft, open_asks: Map<Name, Int> }
+data Ask { hold: EventKey }
+
+pub type State {
+  pub readonly inboxes: Inboxes = Inboxes(),
+  seen: Sightings = Sightings(),
+
+  // These have only what's still open, under the key of the notice that announced it.
+  holds: store.Table<EventKey, Hold> = store.Table(),
+  asks: store.Table<EventKey, Ask> = store.Table(),
+}
+
 pub State is store.Tables
 
 pub const database = saved_state.Database<State>.new()
@@ -19,10 +36,88 @@ pub State is saved_state.Stored {
   }
 }
 
-// Returns the number of the sender's own copy.
-pub fn State.say(edit self, rooms: Rooms, message: Message) -> Int {
-  members = rooms.members_for(message.sender, message.room) else fail Rejection.no_room
-  for member in members { _ = @inboxes.add(member, :message(message)) }
+// ## Sending
 
-  @inboxes.latest(message.sender)
+// Each has the number of the event that the sender gets.
+pub type Receipt = sent(Int) | held(Int)
+
+pub fn State.say(edit self, rooms: Rooms, message: Message) -> Receipt {
+  audience = rooms.members_for(message.sender, message.room) else fail Rejection.no_room
+  draft = Draft(@seen, message, audience)
+  if not draft.is_cleared() { return :held(@hold(draft)) }
+
+  @deliver(draft)
+  :sent(@inboxes.latest(message.sender))
+}
+
+fn State.deliver(edit self, draft: Draft) {
+  proved require draft.is_cleared()
+
+  for reader in draft.audience {
+    number = @inboxes.deliver(reader, draft)
+    draft.record_for(edit @seen, reader, number)
+  }
+}
+
+// Tells the sender, asks each author, and returns the hold's number.
+fn State.hold(edit self, take draft: Draft) -> Int {
+  Message { room, sender, text } = draft.message
+  unapproved = draft.unapproved()
+  authors = sorted_names(unapproved.map(credit => credit.author))
+  excerpts = passages.excerpts(text, unapproved.map(credit => credit.passage))
+  number = @inboxes.notify(sender, :held(room, authors, excerpts))
+
+  var open_asks = Map<Name, Int>()
+  for author in authors {
+    credits = unapproved.filter(credit => credit.author == author)
+    new_readers = sorted_names(credits.flat_map(credit => credit.new_readers))
+    own_words = @as_first_seen(author, credits.map(credit => credit.passage))
+    ask_number = @inboxes.notify(author, :ask(room, sender, new_readers, own_words))
+    @asks.insert((author, ask_number), Ask { hold: (sender, number) })
+    open_asks[author] = ask_number
+  }
+
+  @holds.insert((sender, number), Hold { draft, open_asks })
+  number
+}
+
+fn sorted_names(names: [Name]) -> List<Name> { Set.of(names).keys().sorted() }
+
+// Returns the passages as they appear in the author's own inbox. An author is never shown the held
+// message, since the rest of it may be just as private.
+fn State.as_first_seen(self, author: Name, quoted: [Passage]) -> List<Text> {
+  by_message = quoted.group_by(passage => {
+    @seen.first_seen(author, passage) else panic("an author has seen their own passage")
+  })
+
+  by_message.keys().sorted().flat_map(number => {
+    some(:message(original)) = @inboxes.get(author, number) else panic("passages are in messages")
+    passages.excerpts(original.text, by_message[number])
+  })
+}
+
+// ## Answering
+
+// The message is sent once its last author approves.
+pub fn State.approve(edit self, author: Name, ask_number: Int) {
+  ask = @asks.get((author, ask_number)) else fail Rejection.not_open
+  var hold = @holds.get(ask.hold) else panic("an open ask has a hold")
+  @close_ask(edit hold, author, :approved)
+  hold.draft.approve(author)
+  if not hold.draft.is_cleared() { return @holds.put(ask.hold, hold) }
+
+  @close_hold(ask.hold, :released)
+  @deliver(hold.draft)
+}
+
+fn State.close_ask(edit self, edit hold: Hold, author: Name, outcome: Outcome) {
+  number = hold.open_asks.swap_remove(author) else panic("the author's ask is open")
+  @asks.remove((author, number))
+  _ = @inboxes.notify(author, :closed(number, outcome))
+}
+
+fn State.close_hold(edit self, key: EventKey, outcome: Outcome) {
+  (sender, number) = key
+  @holds.remove(key)
+  _ = @inboxes.notify(sender, :closed(number, outcome))
 }

@@ -93,8 +93,14 @@ fn run(command: Command, person: Name, rooms: Rooms) -> Text {
     :rooms => "OK{protocol.format_rooms(rooms.joined_by(person))}"
     :say(room, text) => {
       message = Message { room, sender: person, text }
-      number = database.change(rules.no_caller(), (state, _) => state.say(rooms, message))
-      "OK sent {number}"
+      match database.change(rules.no_caller(), (state, _) => state.say(rooms, message)) {
+        :sent(number) => "OK sent {number}"
+        :held(number) => "OK held {number}"
+      }
+    }
+    :approve(ask) => {
+      database.change(rules.no_caller(), (state, _) => state.approve(person, ask))
+      "OK"
     }
   }
 }
