@@ -16,8 +16,11 @@ pub type Notice =
   | closed(number: Int, outcome: Outcome)
 
 pub type Outcome =
-  | released  // Every author approved, and the message was sent.
-  | approved  // You approved it.
+  | released   // Every author approved, and the message was sent.
+  | approved   // You approved it.
+  | refused    // An author refused it. Only they and the sender are told so.
+  | withdrawn  // You took your message back.
+  | dropped    // The message won't be sent, so you needn't answer.
 
 pub type Inboxes { events: store.Table<(Name, Int), Event> = store.Table() }
 pub Inboxes is store.Tables

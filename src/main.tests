@@ -170,11 +170,15 @@ test "a quote is held until its author approves, and is then free in that room" 
   })
 }
 
-test "only the author can approve" {
+test "only the author can answer, and only the sender can withdraw" {
   with_server(() => {
     hold_a_quote()
     sign_in(["bob"])
-    for name in ["ann", "bob"] { expect send(name, "APPROVE 2") == "ERR not_open" }
+    for name in ["ann", "bob"] {
+      for answer in ["APPROVE 2", "REFUSE 2"] { expect send(name, answer) == "ERR not_open" }
+    }
+
+    for name in ["al", "bob"] { expect send(name, "WITHDRAW 2") == "ERR not_open" }
 
     expect history("bob") == ""
   })
@@ -221,5 +225,80 @@ test "each author sees just their own words, and the message waits for them all"
     expect history("al") == ""
     _ = send("bob", "APPROVE 2")
     expect history("al").starts_with("MESSAGE 1 joint mia So: ")
+  })
+}
+
+test "one refusal ends a hold, and the words stay private" {
+  with_server(() => {
+    hold_two_quotes()
+    expect send("bob", "REFUSE 2") == "OK\nCLOSED 3 2 refused"
+    expect receive("mia") == "CLOSED 4 3 refused"
+    expect receive("ann") == "CLOSED 3 2 dropped"
+    for name in ["ann", "bob"] { expect send(name, "APPROVE 2") == "ERR not_open" }
+
+    expect send("mia", "SAY joint I never liked the house").starts_with("OK held")
+    expect history("al") == ""
+  })
+}
+
+test "a withdrawn message can't be released, and its approvals don't carry over" {
+  with_server(() => {
+    hold_two_quotes()
+    _ = send("ann", "APPROVE 2")
+    expect send("mia", "WITHDRAW 3") == "OK\nCLOSED 4 3 withdrawn"
+    expect receive("bob") == "CLOSED 3 2 dropped"
+    expect send("bob", "APPROVE 2") == "ERR not_open"
+
+    expect send("mia", "SAY joint I could give up the boat").starts_with("OK held")
+    expect history("al") == ""
+  })
+}
+
+// ## Races and failures
+
+test "when an approval races a withdrawal, the message is sent just if the approval won" {
+  with_server(() => {
+    hold_a_quote()
+    (approval, withdrawal) = simulate(only: [], () => {
+      tasks.all(() => send("al", "APPROVE 2"), () => send("ann", "WITHDRAW 2"))
+    })
+
+    was_approved = approval.lines().has("OK")
+    expect withdrawal.lines().has("OK") != was_approved
+    expect history("bob") == if was_approved { released } else { "" }
+  })
+}
+
+test "when two authors approve at once, the message is sent once" {
+  with_server(() => {
+    hold_two_quotes()
+    _ = simulate(only: [], () => tasks.map(["ann", "bob"], name => send(name, "APPROVE 2")))
+    expect history("al").lines().size == 1
+  })
+}
+
+// These run many times, with a crash, a power loss or a disk fault at each write and sync in turn.
+test "whatever fails, a message that anybody can read is protected" {
+  with_server(() => {
+    sign_in(["al"])
+    reply = simulate(() => send("al", "SAY ann-side Don't go below 450,000"))
+
+    was_sent = history("ann") != ""
+    expect was_sent or not reply.starts_with("OK")
+    _ = send("ann", "HELLO {token("ann")}")
+    expect send("ann", "SAY joint Don't go below 450,000").starts_with("OK held") == was_sent
+  })
+}
+
+test "whatever fails, an approved message is sent once, and an ask can be answered until then" {
+  with_server(() => {
+    hold_a_quote()
+    reply = simulate(() => send("al", "APPROVE 2"))
+
+    was_sent = history("bob") != ""
+    expect was_sent or not reply.starts_with("OK")
+    _ = send("again", "HELLO {token("al")}")
+    expect send("again", "APPROVE 2").starts_with("OK") != was_sent
+    expect history("bob") == released
   })
 }

@@ -9,7 +9,12 @@ pub const max_line_size = max_message_size + 100
 // `last_seen` is the number of the last event that the client has already.
 pub data Hello { token: Text, last_seen: Int }
 
-pub type Command = rooms | say(room: Name, text: Text) | approve(ask: Int)
+pub type Command =
+  | rooms
+  | say(room: Name, text: Text)
+  | approve(ask: Int)
+  | refuse(ask: Int)
+  | withdraw(hold: Int)
 
 pub fn parse_hello(line: [u8]) -> Hello {
   text = line.utf8() else fail Rejection.unknown
@@ -26,6 +31,8 @@ pub fn parse_command(line: [u8]) -> Command {
     some("ROOMS") => if rest is none { :rooms } else { fail Rejection.bad }
     some("SAY") => parse_say(parse_arguments(rest))
     some("APPROVE") => :approve(parse_number(parse_arguments(rest)))
+    some("REFUSE") => :refuse(parse_number(parse_arguments(rest)))
+    some("WITHDRAW") => :withdraw(parse_number(parse_arguments(rest)))
     else => fail Rejection.unknown
   }
 }

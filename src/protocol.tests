@@ -4,6 +4,7 @@ expect parse_command("SAY joint {"a".repeat(4_001)}") fails Rejection.too_long
 expect parse_command("say joint hello") fails Rejection.unknown
 expect parse_command(each("SAY", "SAY joint", "SAY joint  ")) fails Rejection.bad
 expect parse_command(concat(["SAY joint ", [0xff]])) fails Rejection.bad
+expect parse_command(each("APPROVE", "REFUSE all", "WITHDRAW -1")) fails Rejection.bad
 expect parse_command("ROOMS joint") fails Rejection.bad
 expect parse_hello("HELLO secret {each("-1", "x", "9".repeat(30))}") fails Rejection.bad
 

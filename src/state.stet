@@ -2,8 +2,8 @@
 // discarded if the command is rejected.
 import server/saved_state
 import server/store
-import ./drafts { Credit, Draft, Message }
-import ./inboxes { Inboxes, Notice, Outcome }
+import ./drafts { Draft, Message }
+import ./inboxes { Inboxes, Outcome }
 import ./passages { Passage }
 import ./rejection { Rejection }
 import ./rooms { Name, Rooms }
@@ -100,23 +100,47 @@ fn State.as_first_seen(self, author: Name, quoted: [Passage]) -> List<Text> {
 
 // The message is sent once its last author approves.
 pub fn State.approve(edit self, author: Name, ask_number: Int) {
-  ask = @asks.get((author, ask_number)) else fail Rejection.not_open
-  var hold = @holds.get(ask.hold) else panic("an open ask has a hold")
-  @close_ask(edit hold, author, :approved)
-  hold.draft.approve(author)
-  if not hold.draft.is_cleared() { return @holds.put(ask.hold, hold) }
+  key = @hold_for_ask(author, ask_number)
+  @close_ask(key, author, :approved)
+  @hold_to_edit(key).draft.approve(author)
+  draft = @hold_to_edit(key).draft
+  if not draft.is_cleared() { return }
 
-  @close_hold(ask.hold, :released)
-  @deliver(hold.draft)
+  @close_hold(key, :released)
+  @deliver(draft)
 }
 
-fn State.close_ask(edit self, edit hold: Hold, author: Name, outcome: Outcome) {
-  number = hold.open_asks.swap_remove(author) else panic("the author's ask is open")
+pub fn State.refuse(edit self, author: Name, ask_number: Int) {
+  key = @hold_for_ask(author, ask_number)
+  @close_ask(key, author, :refused)
+  @close_hold(key, :refused)
+}
+
+pub fn State.withdraw(edit self, sender: Name, hold_number: Int) {
+  if not @holds.has((sender, hold_number)) { fail Rejection.not_open }
+  @close_hold((sender, hold_number), :withdrawn)
+}
+
+fn State.hold_for_ask(self, author: Name, ask_number: Int) -> EventKey {
+  ask = @asks.get((author, ask_number)) else fail Rejection.not_open
+  ask.hold
+}
+
+fn State.hold_to_edit(edit self, key: EventKey) -> edit Hold {
+  edit hold = @holds.get_to_edit(key) else panic("the hold is open")
+  hold
+}
+
+fn State.close_ask(edit self, key: EventKey, author: Name, outcome: Outcome) {
+  number = @hold_to_edit(key).open_asks.swap_remove(author) else panic("the author's ask is open")
   @asks.remove((author, number))
   _ = @inboxes.notify(author, :closed(number, outcome))
 }
 
+// Authors who haven't answered aren't told why it ended, since they may not know of each other.
 fn State.close_hold(edit self, key: EventKey, outcome: Outcome) {
+  for author in @hold_to_edit(key).open_asks.keys() { @close_ask(key, author, :dropped) }
+
   (sender, number) = key
   @holds.remove(key)
   _ = @inboxes.notify(sender, :closed(number, outcome))

@@ -9,7 +9,7 @@ import ./drafts { Message }
 import ./protocol { Command }
 import ./rejection { Rejection }
 import ./rooms { Name, Rooms }
-import ./state { database }
+import ./state { State, database }
 
 pub const options: listener.Options = listener.Options {
   request_read_timeout: 30s,
@@ -98,11 +98,15 @@ fn run(command: Command, person: Name, rooms: Rooms) -> Text {
         :held(number) => "OK held {number}"
       }
     }
-    :approve(ask) => {
-      database.change(rules.no_caller(), (state, _) => state.approve(person, ask))
-      "OK"
-    }
+    :approve(ask) => confirm(state => state.approve(person, ask))
+    :refuse(ask) => confirm(state => state.refuse(person, ask))
+    :withdraw(hold) => confirm(state => state.withdraw(person, hold))
   }
+}
+
+fn confirm(make_change: pure fn(edit State) fails Rejection uses nothing) -> Text {
+  database.change(rules.no_caller(), (state, _) => make_change(edit state))
+  "OK"
 }
 
 // The listener calls this whenever a connection ends, unless handle_connection returned normally.
