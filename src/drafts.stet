@@ -2,7 +2,7 @@
 // module can make one or mark it as approved.
 import server/store
 import ./passages { Passage }
-import ./rooms { Name }
+import ./rooms { Name, Rooms }
 import ./sightings { Quote, Sightings, Source }
 
 pub data Message { room: Name, sender: Name, text: Text }
@@ -55,6 +55,11 @@ pub fn Draft.unapproved(self) -> List<Credit> {
 }
 
 pub fn Draft.is_cleared(self) -> Bool { @unapproved().is_empty() }
+
+// A restart can change a room's members while a draft is held.
+pub fn Draft.is_outdated(self, rooms: Rooms) -> Bool {
+  rooms.members_for(@message.sender, @message.room) != some(@audience)
+}
 
 pub fn Draft.approve(edit self, author: Name) { @approved_by.push(author) }
 

@@ -20,6 +20,7 @@ pub type Outcome =
   | approved   // You approved it.
   | refused    // An author refused it. Only they and the sender are told so.
   | withdrawn  // You took your message back.
+  | outdated   // Your message wasn't sent, because its room's members have changed.
   | dropped    // The message won't be sent, so you needn't answer.
 
 pub type Inboxes { events: store.Table<(Name, Int), Event> = store.Table() }

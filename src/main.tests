@@ -14,14 +14,24 @@ const rooms_file = """
   bob-caucus: bob mia
   """
 
+// Later, Mia joins Ann's side room, and Bea leaves the joint room.
+const later_rooms_file = """
+  joint: ann al bob mia
+  ann-side: ann al mia
+  """
+
 fn token(person: Str) -> Text { "a-long-token-for-{person}" }
 
-fn with_server(scene: fn()) {
+fn settings(rooms_path: Str) -> List<Text> {
   tokens = people.map(person => "{person}:{token(person)}").join(",")
+  ["TOKENS={tokens}", "--listen=127.0.0.1:8090", "--rooms={rooms_path}", "--data=data"]
+}
+
+fn with_server(scene: fn()) {
   scenarios.run(
     main,
-    settings: ["TOKENS={tokens}", "--listen=127.0.0.1:8090", "--rooms=rooms.txt", "--data=data"],
-    files: [("rooms.txt", rooms_file)],
+    settings: settings("rooms.txt").map(setting => setting[..]),
+    files: [("rooms.txt", rooms_file), ("later.txt", later_rooms_file)],
     scene,
   )
 }
@@ -251,6 +261,37 @@ test "a withdrawn message can't be released, and its approvals don't carry over"
 
     expect send("mia", "SAY joint I could give up the boat").starts_with("OK held")
     expect history("al") == ""
+  })
+}
+
+// ## Changes of members
+
+fn restart_with_later_rooms() {
+  send_sigterm()
+  start(settings("later.txt").map(setting => setting[..]))
+}
+
+test "somebody who joins a room is a new reader of what was said there before" {
+  with_server(() => {
+    sign_in(["al"])
+    _ = send("al", "SAY ann-side Don't go below 450,000")
+    restart_with_later_rooms()
+
+    _ = send("ann", "HELLO {token("ann")}")
+    expect send("ann", "SAY ann-side Don't go below 450,000").starts_with("OK held")
+    expect history("mia") == ""
+  })
+}
+
+test "a held message isn't sent if its room's members have changed" {
+  with_server(() => {
+    hold_a_quote()
+    restart_with_later_rooms()
+
+    _ = send("again", "HELLO {token("al")}")
+    expect send("again", "APPROVE 2") == "OK\nCLOSED 3 2 dropped"
+    expect history("ann").ends_with("CLOSED 3 2 outdated")
+    expect history("bea") == "" and history("bob") == ""
   })
 }
 

@@ -99,8 +99,10 @@ fn State.as_first_seen(self, author: Name, quoted: [Passage]) -> List<Text> {
 // ## Answering
 
 // The message is sent once its last author approves.
-pub fn State.approve(edit self, author: Name, ask_number: Int) {
+pub fn State.approve(edit self, rooms: Rooms, author: Name, ask_number: Int) {
   key = @hold_for_ask(author, ask_number)
+  if @hold_to_edit(key).draft.is_outdated(rooms) { return @close_hold(key, :outdated) }
+
   @close_ask(key, author, :approved)
   @hold_to_edit(key).draft.approve(author)
   draft = @hold_to_edit(key).draft

@@ -98,7 +98,7 @@ fn run(command: Command, person: Name, rooms: Rooms) -> Text {
         :held(number) => "OK held {number}"
       }
     }
-    :approve(ask) => confirm(state => state.approve(person, ask))
+    :approve(ask) => confirm(state => state.approve(rooms, person, ask))
     :refuse(ask) => confirm(state => state.refuse(person, ask))
     :withdraw(hold) => confirm(state => state.withdraw(person, hold))
   }
