@@ -1,0 +1,214 @@
+// These tests run made-up mediations, and check the rules in NOTES.md against a plain log. They
+// know the phrases that each message is made of, so they use none of the broker's matching.
+import ./inboxes { Event }
+
+type Person = ann | al | bob | bea | mia
+
+table Room | members: Str {
+  joint    | "ann al bob bea mia"
+  hers     | "ann al"
+  his      | "bob bea"
+  left     | "ann mia"
+  right    | "bob mia"
+  lawyers  | "al bea mia"
+}
+
+// Each phrase is exactly one passage, since it takes both of its words to make 20 letters.
+table Phrase | spoken: Str              | shouted: Str {
+  boat       | "catamarans surrendered" | "CATAMARANS, SURRENDERED"
+  debt       | "undeclared liabilities" | "UNDECLARED-LIABILITIES"
+}
+
+type Topic = one(Phrase) | both
+type Action = say(Topic, is_shouted: Bool) | approve | refuse | withdraw | approve_everything
+
+// `choice` picks one of the person's rooms, asks or holds.
+data Step { person: Person, choice: u8, action: Action }
+
+fn Person.id(self) -> Name { Name.of(@name) else panic("a bad name") }
+
+fn Room.id(self) -> Name { Name.of(@name) else panic("a bad name") }
+
+fn Room.has(self, person: Person) -> Bool { @members.words().has(person.name) }
+
+fn test_rooms() -> Rooms {
+  lines = Room.all.map(room => "{room.name}: {room.members}")
+  rooms.parse(lines.join("\n"), Person.all.map(person => "{person.name}"))
+}
+
+fn State.inbox(self, person: Person) -> List<Event> {
+  List.filled_by(@inboxes.latest(person.id()), index => {
+    @inboxes.get(person.id(), index + 1) else panic("an inbox has a gap")
+  })
+}
+
+// One phrase of a post. `heard_from` is who wrote it, if the sender had seen it before.
+data Use { phrase: Phrase, heard_from: List<Person> }
+
+data Post {
+  message: Message,
+  sender: Person,
+  room: Room,
+  parts: List<Use>,
+  number: Int = 0,
+  asks: List<(Person, Int)> = [],
+  approvers: List<Person> = [],
+}
+
+type Mediation {
+  state: State = State {},
+  held: List<Post> = [],
+  sent: List<Post> = [],
+  posts: Int = 0,
+}
+
+// Returns whoever wrote the phrase that the person first saw, however it reached them, and anybody
+// else who came up with it in front of them.
+fn Mediation.heard_from(self, person: Person, phrase: Phrase) -> List<Person> {
+  var authors = List<Person>()
+  for post in @sent.filter(post => post.room.has(person)) {
+    part = post.parts.first_where(part => part.phrase == phrase) else continue
+    if authors.is_empty() { authors.extend(part.heard_from) }
+    if part.heard_from.is_empty() { authors.push(post.sender) }
+  }
+
+  authors
+}
+
+fn Mediation.say(edit self, sender: Person, room: Room, phrases: [Phrase], is_shouted: Bool) {
+  // The filler keeps the words around a phrase from making a passage that's ever repeated.
+  @posts += 1
+  filler = "x{@posts}x"
+  spelled = phrases.map(phrase => "{if is_shouted { phrase.shouted } else { phrase.spoken }}")
+  text = "{filler} {spelled.join(" {filler} ")} {filler}"
+  message = Message { room: room.id(), sender: sender.id(), text }
+  parts = phrases.map(phrase => Use { phrase, heard_from: @heard_from(sender, phrase) })
+  var post = Post { message, sender, room, parts }
+
+  sizes = Person.all.map(person => @state.inbox(person).size)
+  :held(number) = @state.say(test_rooms(), message) else return @note_sent(post)
+
+  // A message isn't held for words that are new to its sender, or that the room has heard.
+  expect parts.any(part => not part.heard_from.is_empty() and not @was_said_in(room, part.phrase))
+
+  post.number = number
+  for person in Person.all {
+    inbox = @state.inbox(person)
+    if inbox.size == sizes[Int(person)] { continue }
+    some(:notice(:ask(_, _, _, excerpts))) = inbox.last() else continue
+    for excerpt in excerpts { expect @has_written(person, excerpt) }
+    post.asks.push((person, inbox.size))
+  }
+
+  @held.push(post)
+}
+
+fn Mediation.was_said_in(self, room: Room, phrase: Phrase) -> Bool {
+  @sent.any(post => post.room == room and post.parts.any(part => part.phrase == phrase))
+}
+
+// Rule 4: an author is shown just a phrase that they came up with, in a spelling that they've seen.
+fn Mediation.has_written(self, person: Person, excerpt: Str) -> Bool {
+  phrase = Phrase.all.first_where(each => excerpt == each.spoken or excerpt == each.shouted)
+    else return false
+  @sent.any(post => post.sender == person and post.parts.has(Use { phrase, heard_from: [] }))
+    and @sent.any(post => post.room.has(person) and post.message.text.contains(excerpt))
+}
+
+// Rule 1: if a quote reaches somebody who has never seen it, its authors approved that message.
+fn Mediation.note_sent(edit self, take post: Post) {
+  readers = Person.all.filter(person => post.room.has(person))
+  for part in post.parts {
+    if readers.any(reader => @heard_from(reader, part.phrase).is_empty()) {
+      expect part.heard_from.all(author => post.approvers.has(author))
+    }
+  }
+
+  @sent.push(post)
+}
+
+fn Mediation.approve(edit self, at: Int, author: Person) {
+  edit post = @held[at]
+  ask = post.asks.find_where(ask => ask.0 == author) else panic("they weren't asked")
+  @state.approve(test_rooms(), author.id(), post.asks.remove(ask).1)
+  post.approvers.push(author)
+  if post.asks.is_empty() { @note_sent(@held.remove(at)) }
+}
+
+fn Mediation.take_step(edit self, step: Step) {
+  Step { person, choice, action } = step
+  match action {
+    :say(topic, is_shouted) => {
+      own_rooms = Room.all.filter(room => room.has(person))
+      phrases: List<Phrase> = if topic is :one(phrase) { [phrase] } else { copy Phrase.all }
+      @say(person, own_rooms[choice % own_rooms.size], phrases, is_shouted)
+    }
+    :approve => {
+      at = @held.find_where(post => post.asks.any(ask => ask.0 == person)) else return
+      @approve(at, person)
+    }
+    :refuse => {
+      at = @held.find_where(post => post.asks.any(ask => ask.0 == person)) else return
+      for (author, number) in @held.remove(at).asks {
+        if author == person { @state.refuse(person.id(), number) }
+      }
+    }
+    :withdraw => {
+      at = @held.find_where(post => post.sender == person) else return
+      @state.withdraw(person.id(), @held.remove(at).number)
+    }
+    :approve_everything => while not @held.is_empty() { @approve(0, @held[0].asks[0].0) }
+  }
+}
+
+fn mediate(steps: [Step]) -> Mediation {
+  var mediation = Mediation {}
+  for step in steps { mediation.take_step(step) }
+
+  mediation
+}
+
+test "in any mediation, quotes reach new readers only with approval" (steps: List<Step>) {
+  mediation = mediate(steps)
+
+  // Rule 5: each person has exactly the messages that were sent to their rooms.
+  for person in Person.all {
+    received = mediation.state.inbox(person).filter_map(event => {
+      if event is :message(message) { message } else { none }
+    })
+
+    expect received
+      == mediation.sent.filter(post => post.room.has(person)).map(post => post.message)
+  }
+
+  expect mediation.state.holds.size() == mediation.held.size
+  expect mediation.state.asks.size() == mediation.held.sum(post => post.asks.size)
+}
+
+// Returns what Ann is told when she tries a phrase in a room.
+fn probe(take state: State, room: Room, phrase: Phrase) -> List<Event> {
+  before = state.inbox(:ann).size
+  _ = state.say(test_rooms(), Message { room: room.id(), sender: "ann", text: phrase.spoken })
+  copy state.inbox(:ann)[before..]
+}
+
+// Rule 3.
+test "Ann can't tell what has been said in rooms that she isn't in" (
+  steps: List<Step>,
+  secrets: List<(Person, Room, Phrase)>,
+) {
+  var quiet = mediate(steps)
+  quiet.take_step(Step { person: :ann, choice: 0, action: :approve_everything })
+
+  var talkative = copy quiet
+  for (sender, room, phrase) in secrets {
+    if room.has(sender) and not room.has(:ann) { talkative.say(sender, room, [phrase], false) }
+  }
+
+  talkative.take_step(Step { person: :ann, choice: 0, action: :approve_everything })
+  for room in [Room.joint, :hers, :left] {
+    for phrase in Phrase.all {
+      expect probe(copy quiet.state, room, phrase) == probe(copy talkative.state, room, phrase)
+    }
+  }
+}
