@@ -63,6 +63,13 @@ pub fn Draft.is_outdated(self, rooms: Rooms) -> Bool {
 
 pub fn Draft.approve(edit self, author: Name) { @approved_by.push(author) }
 
+// How much storage it takes to send the draft, in entries of roughly 100 bytes. Each reader gets
+// one for each passage, and some for the text. It ignores which passages a reader has already, or a
+// sender could find that out from their quota.
+pub fn Draft.cost(self) -> Int {
+  @audience.size * (@credits.size + @message.text.size.ceil_div(100))
+}
+
 // Records that a reader has received the draft, as their message with that number. Its passages
 // keep their authors, so a reader can't pass them on any more freely than the sender could.
 pub fn Draft.record_for(self, edit seen: Sightings, reader: Name, number: Int) {

@@ -1,4 +1,4 @@
-// TOKENS=name:token,… broker --listen HOST:PORT --rooms FILE --data DIR
+// TOKENS=name:token,… broker --listen HOST:PORT --rooms FILE --data DIR [--quota N]
 //
 // A chat broker for negotiations, which keeps quotes in the room that they came from. README.md
 // describes its protocol.
@@ -12,12 +12,15 @@ import server/listener
 import server/saved_state
 import ./rooms { Name, Rooms }
 import ./state { database }
-import ./talk
+import ./talk { Setup }
+
+type Quota = Int where it > 0
 
 data Options is cli.Cli {
-  listen: net.Address,  // where clients connect
-  rooms: cli.File,      // the file that lists each room's members
-  data: cli.File,       // the folder that holds the messages
+  listen: net.Address,       // where clients connect
+  rooms: cli.File,           // the file that lists each room's members
+  data: cli.File,            // the folder that holds the messages
+  quota: Quota = 2_000_000,  // the storage that each sender may use, in entries of about 100 bytes
 }
 
 // The exit code is 2 for a bad setting, 3 if the data is in use, 4 if it's damaged, and 1 for any
@@ -26,9 +29,9 @@ fn main() {
   system.private_file_modes()  // so that this machine's other users can't read what it saves
   options = cli.read<Options>("broker")
   tokens = read_tokens()
-  layout = read_rooms(options.rooms.path(), tokens)
+  setup = Setup { rooms: read_rooms(options.rooms.path(), tokens), tokens, quota: options.quota }
   with saved_state.Store = database.open_in(options.data.path()) {
-    database.upkeep().run(() => serve(options.listen, layout, tokens))
+    database.upkeep().run(() => serve(options.listen, setup))
   }
 }
 
@@ -47,13 +50,13 @@ fn read_rooms(file: Path, tokens: config.Tokens) -> Rooms {
   }
 }
 
-fn serve(address: net.Address, layout: Rooms, tokens: config.Tokens) {
+fn serve(address: net.Address, setup: Setup) {
   has_listened = listener.serve(
     address.host,
     address.port,
     talk.options,
     port => Console.line("listening on {address.line_with_port(port)}"),
-    connection => talk.handle_connection(edit connection, layout, tokens),
+    connection => talk.handle_connection(edit connection, setup),
     talk.send_goodbye,
   )
   if not has_listened { tasks.quit(1) }

@@ -264,6 +264,22 @@ test "a withdrawn message can't be released, and its approvals don't carry over"
   })
 }
 
+test "a sender's quota is their own, and doesn't stop them from answering" {
+  with_server(() => {
+    send_sigterm()
+    start((settings("rooms.txt") + ["--quota=20"]).map(setting => setting[..]))
+    sign_in(["ann", "bob"])
+
+    // With one passage, a message costs two entries for each reader.
+    expect send("ann", "SAY ann-side I had an affair").starts_with("OK sent")
+    expect send("ann", "SAY joint I had an affair").starts_with("OK held")
+    expect send("ann", "SAY joint I had an affair") == "ERR over_quota"
+    expect send("bob", "SAY joint I had an affair").starts_with("OK sent")
+    _ = receive("ann")
+    expect send("ann", "APPROVE 3").starts_with("OK")
+  })
+}
+
 // ## Changes of members
 
 fn restart_with_later_rooms() {

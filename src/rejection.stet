@@ -1,10 +1,11 @@
 // Why a request was rejected. The client gets "ERR" and the case's name.
 pub type Rejection =
-  | unknown    // It isn't a command, or not one that can be sent now.
-  | bad        // An argument is missing or malformed.
-  | denied     // The token is wrong.
-  | try_later  // There have been too many wrong tokens.
-  | ahead      // The client says that it has an event that doesn't exist yet.
-  | too_long   // The message is over the size limit.
-  | no_room    // The sender isn't in a room with that name.
-  | not_open   // The sender has nothing open with that number.
+  | unknown     // It isn't a command, or not one that can be sent now.
+  | bad         // An argument is missing or malformed.
+  | denied      // The token is wrong.
+  | try_later   // There have been too many wrong tokens.
+  | ahead       // The client says that it has an event that doesn't exist yet.
+  | too_long    // The message is over the size limit, or has too many passages.
+  | over_quota  // The sender has used up their share of the storage.
+  | no_room     // The sender isn't in a room with that name.
+  | not_open    // The sender has nothing open with that number.

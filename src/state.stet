@@ -9,6 +9,10 @@ import ./rejection { Rejection }
 import ./rooms { Name, Rooms }
 import ./sightings { Sightings }
 
+// Everybody else waits while a message is saved. The longest text, with no spaces and in the
+// largest room, costs about two thirds of this.
+const max_message_cost = 100_000
+
 // A person, and the number of an event in their inbox.
 type EventKey = (Name, Int)
 
@@ -19,6 +23,7 @@ data Ask { hold: EventKey }
 pub type State {
   pub readonly inboxes: Inboxes = Inboxes(),
   seen: Sightings = Sightings(),
+  spent: store.Table<Name, Int> = store.Table(),  // the cost of each person's messages so far
 
   // These have only what's still open, under the key of the notice that announced it.
   holds: store.Table<EventKey, Hold> = store.Table(),
@@ -41,13 +46,22 @@ pub State is saved_state.Stored {
 // Each has the number of the event that the sender gets.
 pub type Receipt = sent(Int) | held(Int)
 
-pub fn State.say(edit self, rooms: Rooms, message: Message) -> Receipt {
+pub fn State.say(edit self, rooms: Rooms, quota: Int, message: Message) -> Receipt {
   audience = rooms.members_for(message.sender, message.room) else fail Rejection.no_room
   draft = Draft(@seen, message, audience)
+  @charge(message.sender, draft.cost(), quota)
   if not draft.is_cleared() { return :held(@hold(draft)) }
 
   @deliver(draft)
   :sent(@inboxes.latest(message.sender))
+}
+
+// A held message is paid for at once, so that an approval is never refused for the sender's quota.
+fn State.charge(edit self, sender: Name, cost: Int, quota: Int) {
+  if cost > max_message_cost { fail Rejection.too_long }
+  total = (@spent.get(sender) else 0) + cost
+  if total > quota { fail Rejection.over_quota }
+  @spent.put(sender, total)
 }
 
 fn State.deliver(edit self, draft: Draft) {

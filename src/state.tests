@@ -2,6 +2,8 @@
 // know the phrases that each message is made of, so they use none of the broker's matching.
 import ./inboxes { Event }
 
+const ample_quota = 1_000_000
+
 type Person = ann | al | bob | bea | mia
 
 table Room | members: Str {
@@ -86,7 +88,7 @@ fn Mediation.say(edit self, sender: Person, room: Room, phrases: [Phrase], is_sh
   var post = Post { message, sender, room, parts }
 
   sizes = Person.all.map(person => @state.inbox(person).size)
-  :held(number) = @state.say(test_rooms(), message) else return @note_sent(post)
+  :held(number) = @state.say(test_rooms(), ample_quota, message) else return @note_sent(post)
 
   // A message isn't held for words that are new to its sender, or that the room has heard.
   expect parts.any(part => not part.heard_from.is_empty() and not @was_said_in(room, part.phrase))
@@ -188,7 +190,12 @@ test "in any mediation, quotes reach new readers only with approval" (steps: Lis
 // Returns what Ann is told when she tries a phrase in a room.
 fn probe(take state: State, room: Room, phrase: Phrase) -> List<Event> {
   before = state.inbox(:ann).size
-  _ = state.say(test_rooms(), Message { room: room.id(), sender: "ann", text: phrase.spoken })
+  _ = state.say(test_rooms(), ample_quota, Message {
+    room: room.id(),
+    sender: "ann",
+    text: phrase.spoken,
+  })
+
   copy state.inbox(:ann)[before..]
 }
 
@@ -211,4 +218,10 @@ test "Ann can't tell what has been said in rooms that she isn't in" (
       expect probe(copy quiet.state, room, phrase) == probe(copy talkative.state, room, phrase)
     }
   }
+}
+
+test "a message with too many passages is rejected, whatever the quota" {
+  var state = State {}
+  state.charge("ann", 100_000, ample_quota)
+  expect state.charge("ann", 100_001, ample_quota) fails Rejection.too_long
 }

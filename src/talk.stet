@@ -16,12 +16,11 @@ pub const options: listener.Options = listener.Options {
   shutdown_timeout: 4s,
 }
 
-pub fn handle_connection(
-  edit connection: listener.Connection,
-  rooms: Rooms,
-  tokens: config.Tokens,
-) {
-  (person, last_seen) = sign_in(edit connection, tokens) catch Rejection(reason) {
+// What the operator has chosen.
+pub data Setup { rooms: Rooms, tokens: config.Tokens, quota: Int }
+
+pub fn handle_connection(edit connection: listener.Connection, setup: Setup) {
+  (person, last_seen) = sign_in(edit connection, setup.tokens) catch Rejection(reason) {
     return connection.send("ERR {reason.name}\n")
   }
 
@@ -31,7 +30,7 @@ pub fn handle_connection(
   loop {
     last_sent = send_events(edit connection, person, last_sent)
     line = read_line_or_news(edit connection, person, last_sent) else continue
-    reply = run(protocol.parse_command(line), person, rooms) catch e {
+    reply = run(protocol.parse_command(line), person, setup) catch e {
       match e {
         // This may be the second line of a paste, so the lines after it mustn't run as commands.
         Rejection(:unknown) => return connection.send("ERR unknown\n")
@@ -88,12 +87,13 @@ fn read_line_or_news(
 }
 
 // Returns the reply.
-fn run(command: Command, person: Name, rooms: Rooms) -> Text {
+fn run(command: Command, person: Name, setup: Setup) -> Text {
+  Setup { rooms, quota, .. } = setup
   match command {
     :rooms => "OK{protocol.format_rooms(rooms.joined_by(person))}"
     :say(room, text) => {
       message = Message { room, sender: person, text }
-      match database.change(rules.no_caller(), (state, _) => state.say(rooms, message)) {
+      match database.change(rules.no_caller(), (state, _) => state.say(rooms, quota, message)) {
         :sent(number) => "OK sent {number}"
         :held(number) => "OK held {number}"
       }
