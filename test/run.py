@@ -1,0 +1,126 @@
+#!/usr/bin/env python3
+# Checks the built server for what a simulation can't show: real sockets, a real kill, and the
+# largest messages in the largest room. The test runner sets PROGRAM and PORT.
+import os
+import random
+import socket
+import string
+import subprocess
+from concurrent.futures import ThreadPoolExecutor
+
+PORT = int(os.environ["PORT"])
+PEOPLE = [f"person-{number:025}" for number in range(16)]  # a full room, with the longest names
+ANN, AL, BOB = PEOPLE[:3]
+
+
+def token(person):
+    return f"a-long-token-for-{person}"
+
+
+def launch(rooms):
+    with open("rooms.txt", "w") as file:
+        file.write(rooms)
+    return subprocess.Popen(
+        [os.environ["PROGRAM"], f"--listen=127.0.0.1:{PORT}", "--rooms=rooms.txt", "--data=data"],
+        env={**os.environ, "TOKENS": ",".join(f"{person}:{token(person)}" for person in PEOPLE)},
+        stdout=subprocess.PIPE,
+    )
+
+
+def start_server():
+    server = launch(f"joint: {' '.join(PEOPLE)}\nside: {ANN} {AL}\n")
+    assert server.stdout.readline().startswith(b"listening"), "the server didn't start"
+    return server
+
+
+class Client:
+    def __init__(self, person):
+        self.stream = socket.create_connection(("127.0.0.1", PORT), timeout=60).makefile("rwb")
+        self.events = []
+        assert self.request(f"HELLO {token(person)}") == f"OK {person}"
+
+    def read_line(self):
+        line = self.stream.readline().decode()
+        assert line.endswith("\n"), "the server closed the connection"
+        return line[:-1]
+
+    def request(self, line):
+        self.stream.write(f"{line}\n".encode())
+        self.stream.flush()
+        while not (reply := self.read_line()).startswith(("OK", "ERR")):
+            self.events.append(reply)
+        return reply
+
+
+# Returns all of the person's events, which arrive before the reply to a first command.
+def history(person):
+    client = Client(person)
+    client.request("ROOMS")
+    return client.events
+
+
+def letters(count):
+    return "".join(random.choices(string.ascii_lowercase, k=count))
+
+
+def largest_texts():
+    prose = " ".join(letters(random.randint(1, 9)) for _ in range(1000))
+    chinese = "".join(chr(0x4E00 + random.randrange(2000)) for _ in range(1333))
+    return [prose[:3999] + "x", letters(4000), chinese]
+
+
+def hold_largest_messages(texts):
+    al, ann = Client(AL), Client(ANN)
+    for text in texts:
+        assert al.request(f"SAY side {text}").startswith("OK sent")
+        assert ann.request(f"SAY joint {text.upper()}").startswith("OK held")
+    assert ann.request(f"SAY joint {letters(4001)}") == "ERR too_long"
+
+    # This ligature stands for 15 letters, so the message has over 10,000 different passages.
+    ligatures = "".join("\ufdfa" + chr(0x4E00 + number) for number in range(666))
+    assert ann.request(f"SAY joint {ligatures}") == "ERR too_long"
+
+
+def release_largest_messages(texts):
+    assert history(BOB) == []
+    asks = [event.split(" ", 5) for event in history(AL) if event.startswith("ASK")]
+    assert [ask[5] for ask in asks] == texts
+    al = Client(AL)
+    for ask in asks:
+        assert al.request(f"APPROVE {ask[1]}") == "OK"
+    assert [event.split(" ", 4)[4] for event in history(BOB)] == [text.upper() for text in texts]
+
+
+def talk_all_at_once():
+    def talk(person):
+        client = Client(person)
+        for _ in range(20):
+            assert client.request(f"SAY joint {letters(30)}").startswith("OK sent")
+
+    before = len(history(BOB))
+    with ThreadPoolExecutor(len(PEOPLE)) as pool:
+        list(pool.map(talk, PEOPLE))
+    seen = history(BOB)
+    assert len(seen) == before + 20 * len(PEOPLE) and history(PEOPLE[-1]) == seen
+
+
+def main():
+    random.seed(1)
+    assert launch("joint: nobody\n").wait(20) == 2, "a bad rooms file wasn't refused"
+
+    texts = largest_texts()
+    server = start_server()
+    try:
+        hold_largest_messages(texts)
+        server.kill()
+        server.wait()
+        server = start_server()
+        release_largest_messages(texts)
+        talk_all_at_once()
+        server.terminate()
+        assert server.wait(20) == 0, "the server didn't stop cleanly"
+    finally:
+        server.kill()
+
+
+main()
