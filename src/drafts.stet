@@ -20,13 +20,96 @@ pub type Draft {
 pub Draft is store.Row
 
 pub fn Draft.new(seen: Sightings, take message: Message, take audience: List<Name>) -> Draft {
+  claim result.message == message and result.audience == audience and result.approved_by.is_empty()
+
+  // **Nothing slips through.** For each stretch of the message that the sender has seen before,
+  // either the whole audience has had it from one author, or all of its authors have to approve.
+  claim every passage in passages.candidates_in(message.text) {
+    if seen.sources(message.sender, passage) is some(sources) {
+      is_guarded(sources, audience, result.credits)
+    }
+  }
+
+  // **Nobody is asked needlessly.** It takes a stretch that the sender has seen, which they wrote.
+  claim every credit in result.credits {
+    if not credit.new_readers.is_empty() {
+      seen.sources(message.sender, credit.passage) is some(sources)
+        and is_due(sources, audience, credit.author)
+    }
+  }
+
   quotes = seen.recall(message.sender, passages.candidates_in(message.text))
-  credits = quotes.flat_map(quote => credits_for_quote(quote, audience))
-    + credits_for_new_words(message, quotes)
+  credits = credits_for_message(message, quotes, audience)
   Draft { message, audience, credits }
 }
 
+// **No probing.** Whatever somebody else has seen makes no difference to how a message is checked.
+// Nothing calls this. It's here to be proved.
+pub fn ignores_what_others_saw(
+  edit seen: Sightings,
+  message: Message,
+  audience: List<Name>,
+  other: Name,
+  number: Int,
+  secret: Passage,
+  source: Source,
+) -> Bool {
+  claim result
+
+  if other == message.sender { return true }
+  before = Draft(seen, message, audience)
+  seen.record(other, number, secret, source)
+  Draft(seen, message, audience) == before
+}
+
+spec fn is_old_news(sources: [Source], audience: [Name]) -> Bool {
+  any source in sources {
+    every reader in audience { source.readers.has(reader) }
+  }
+}
+
+spec fn is_guarded(sources: [Source], audience: [Name], credits: [Credit]) -> Bool {
+  is_old_news(sources, audience) or every source in sources { asks(credits, source.author) }
+}
+
+spec fn is_due(sources: [Source], audience: [Name], author: Name) -> Bool {
+  not is_old_news(sources, audience) and any source in sources { source.author == author }
+}
+
+spec fn asks(credits: [Credit], author: Name) -> Bool {
+  any credit in credits {
+    credit.author == author and not credit.new_readers.is_empty()
+  }
+}
+
+fn credits_for_message(message: Message, quotes: [Quote], audience: [Name]) -> List<Credit> {
+  claim every quote in quotes { is_guarded(quote.sources, audience, result) }
+  claim every credit in result {
+    if not credit.new_readers.is_empty() {
+      any quote in quotes {
+        quote.passage == credit.passage and is_due(quote.sources, audience, credit.author)
+      }
+    }
+  }
+
+  var credits = credits_for_new_words(message, quotes)
+  for done, quote in quotes {
+    invariant every earlier in quotes[..done] { is_guarded(earlier.sources, audience, credits) }
+
+    credits.append(credits_for_quote(quote, audience))
+  }
+
+  credits
+}
+
 fn credits_for_quote(quote: Quote, audience: [Name]) -> List<Credit> {
+  claim is_guarded(quote.sources, audience, result)
+  claim every credit in result {
+    if not credit.new_readers.is_empty() {
+      credit.passage == quote.passage and is_due(quote.sources, audience, credit.author)
+    }
+  }
+
   credits = quote.sources.map(source => Credit {
     passage: quote.passage,
     author: source.author,
@@ -41,6 +124,8 @@ fn credits_for_quote(quote: Quote, audience: [Name]) -> List<Credit> {
 
 // The sender is the author of whatever they aren't quoting.
 fn credits_for_new_words(message: Message, quotes: [Quote]) -> List<Credit> {
+  claim result.all(credit => credit.new_readers.is_empty())
+
   quoted = Set.of(quotes.map(quote => quote.passage))
   passages.passages_in(message.text)
     .difference(quoted)
@@ -54,14 +139,24 @@ pub fn Draft.unapproved(self) -> List<Credit> {
   )
 }
 
-pub fn Draft.is_cleared(self) -> Bool { @unapproved().is_empty() }
+pub fn Draft.is_cleared(self) -> Bool {
+  claim result == every author: Name {
+    if asks(@credits, author) { @approved_by.has(author) }
+  }
+
+  @unapproved().is_empty()
+}
 
 // A restart can change a room's members while a draft is held.
 pub fn Draft.is_outdated(self, rooms: Rooms) -> Bool {
   rooms.members_for(@message.sender, @message.room) != some(@audience)
 }
 
-pub fn Draft.approve(edit self, author: Name) { @approved_by.push(author) }
+pub fn Draft.approve(edit self, author: Name) {
+  claim self == Draft { ..old self, approved_by: old @approved_by + [author] }
+
+  @approved_by.push(author)
+}
 
 // How much storage it takes to send the draft, in entries of roughly 100 bytes. Each reader gets
 // one for each passage, and some for the text. It ignores which passages a reader has already, or a

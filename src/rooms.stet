@@ -15,6 +15,9 @@ pub type Rooms { members: Map<Name, List<Name>> }
 // Returns none if there's no such room, and also if `person` isn't in it, so that nobody can find
 // out which other rooms there are.
 pub fn Rooms.members_for(self, person: Name, room: Name) -> List<Name>? {
+  claim (result is not none) == (@members.get(room) is some(members) and members.has(person))
+  claim if result is some(members) { @members.get(room) == some(members) }
+
   members = try @members.get(room)
   if members.has(person) { members } else { none }
 }

@@ -22,12 +22,27 @@ pub Sightings is store.Tables
 
 pub fn Sightings.new() -> Sightings { Sightings {} }
 
+// The passage's sources, if the person has seen it.
+pub spec fn Sightings.sources(self, person: Name, passage: Passage) -> List<Source>? {
+  @rows.row((person, passage))?.sources
+}
+
 // Returns those of the candidates that the person has seen.
 pub fn Sightings.recall(self, person: Name, candidates: [Passage]) -> List<Quote> {
-  candidates.filter_map(passage => {
-    sighting = try @rows.get((person, passage))
-    Quote { passage, sources: sighting.sources }
-  })
+  claim every quote in result {
+    candidates.has(quote.passage) and @sources(person, quote.passage) == some(quote.sources)
+  }
+
+  claim every passage in candidates {
+    if @sources(person, passage) is some(sources) { result.has(Quote { passage, sources }) }
+  }
+
+  rows = candidates.map(passage => (passage, @rows.get((person, passage))))
+  quotes_among(rows)
+}
+
+fn quotes_among(rows: [(Passage, Sighting?)]) -> List<Quote> {
+  rows.filter_map(((passage, sighting)) => Quote { passage, sources: (try sighting).sources })
 }
 
 // Returns the number of the first message in which the person saw the passage.
@@ -37,6 +52,10 @@ pub fn Sightings.first_seen(self, person: Name, passage: Passage) -> Int? {
 
 // Records that the person has seen the passage, in their message with that number.
 pub fn Sightings.record(edit self, person: Name, number: Int, passage: Passage, source: Source) {
+  claim @sources(person, passage) is some(sources)
+    and sources.any(known => known.author == source.author)
+  claim @rows.differs_only_at(old @rows, (person, passage))
+
   var sighting = @rows.get((person, passage)) else Sighting { first_seen: number, sources: [] }
   if edit sighting.sources.first_where(known => known.author == source.author) is some(known) {
     for reader in source.readers { known.readers.push_unique(reader) }
