@@ -168,7 +168,13 @@ pub fn Draft.cost(self) -> Int {
 // Records that a reader has received the draft, as their message with that number. Its passages
 // keep their authors, so a reader can't pass them on any more freely than the sender could.
 pub fn Draft.record_for(self, edit seen: Sightings, reader: Name, number: Int) {
-  for credit in @credits {
+  claim every credit in @credits { seen.knows_author(reader, credit.passage, credit.author) }
+
+  for done, credit in @credits {
+    invariant every earlier in @credits[..done] {
+      seen.knows_author(reader, earlier.passage, earlier.author)
+    }
+
     var readers = copy @audience
     readers.push_unique(credit.author)
     seen.record(reader, number, credit.passage, Source { author: credit.author, readers })

@@ -118,6 +118,21 @@ pub fn candidates_in(text: Str) -> List<Passage> {
   Set.of(stretches_of(letters_in(text.char_list()))).keys()
 }
 
+// **Disguises.** Writing some characters another way, or leaving them out, changes nothing about
+// what a message may be quoting, so long as they stand for the same letters.
+pub proof fn only_letters_matter(
+  before: [Char],
+  plain: [Char],
+  disguised: [Char],
+  after: [Char],
+  a: Str,
+  b: Str,
+) {
+  require a.char_list() == before + plain + after, b.char_list() == before + disguised + after
+  require letters_in(plain) == letters_in(disguised)
+  claim candidates_in(a) == candidates_in(b)
+}
+
 fn stretches_of(letters: [Char]) -> List<Passage> {
   var stretches = List<Passage>()
   for start in 0..letters.size {

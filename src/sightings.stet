@@ -27,6 +27,10 @@ pub spec fn Sightings.sources(self, person: Name, passage: Passage) -> List<Sour
   @rows.row((person, passage))?.sources
 }
 
+pub spec fn Sightings.knows_author(self, person: Name, passage: Passage, author: Name) -> Bool {
+  @sources(person, passage) is some(sources) and any source in sources { source.author == author }
+}
+
 // Returns those of the candidates that the person has seen.
 pub fn Sightings.recall(self, person: Name, candidates: [Passage]) -> List<Quote> {
   claim every quote in result {
@@ -52,8 +56,13 @@ pub fn Sightings.first_seen(self, person: Name, passage: Passage) -> Int? {
 
 // Records that the person has seen the passage, in their message with that number.
 pub fn Sightings.record(edit self, person: Name, number: Int, passage: Passage, source: Source) {
-  claim @sources(person, passage) is some(sources)
-    and sources.any(known => known.author == source.author)
+  claim @knows_author(person, passage, source.author)
+  claim every known: Passage {
+    every author: Name {
+      if (old self).knows_author(person, known, author) { @knows_author(person, known, author) }
+    }
+  }
+
   claim @rows.differs_only_at(old @rows, (person, passage))
 
   var sighting = @rows.get((person, passage)) else Sighting { first_seen: number, sources: [] }
