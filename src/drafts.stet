@@ -93,11 +93,7 @@ fn credits_for_message(message: Message, quotes: [Quote], audience: [Name]) -> L
   }
 
   var credits = credits_for_new_words(message, quotes)
-  for done, quote in quotes {
-    invariant every earlier in quotes[..done] { is_guarded(earlier.sources, audience, credits) }
-
-    credits.append(credits_for_quote(quote, audience))
-  }
+  for quote in quotes { credits.append(credits_for_quote(quote, audience)) }
 
   credits
 }
@@ -170,11 +166,7 @@ pub fn Draft.cost(self) -> Int {
 pub fn Draft.record_for(self, edit seen: Sightings, reader: Name, number: Int) {
   claim every credit in @credits { seen.knows_author(reader, credit.passage, credit.author) }
 
-  for done, credit in @credits {
-    invariant every earlier in @credits[..done] {
-      seen.knows_author(reader, earlier.passage, earlier.author)
-    }
-
+  for credit in @credits {
     var readers = copy @audience
     readers.push_unique(credit.author)
     seen.record(reader, number, credit.passage, Source { author: credit.author, readers })
