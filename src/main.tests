@@ -280,6 +280,17 @@ test "a sender's quota is their own, and doesn't stop them from answering" {
   })
 }
 
+test "nobody's words reach the log, even when a change fails" {
+  with_server(() => {
+    since = checkpoint()
+    hold_a_quote()
+    set_disk_fault(:full)
+    expect send("al", "APPROVE 2") == "ERR not_saved"
+    expect since.was_logged("can't save a change")
+    for words in ["house", "below"] { expect not since.was_logged(words) }
+  })
+}
+
 // ## Changes of members
 
 fn restart_with_later_rooms() {
