@@ -13,3 +13,16 @@
 4. When I'm asked to release a passage, I'm shown only words that I've seen already.
 5. Only a room's members can write to it or read it, and nobody can speak or answer as me.
 6. A message that the broker has confirmed is never lost, and a restart doesn't make it forget who has seen what.
+
+## Other rules
+- An approval is for one message. Its readers can then repeat those words among themselves, and can find out who wrote them, but anybody further needs another approval.
+- Whether a reader is new goes by what the sender has seen. If a reader got the words in a room that the sender isn't in, the author is asked anyway. That can also happen if they only saw them inside a longer sentence, or with other spacing.
+- If the sender saw several people come up with the same words, all of them have to approve, unless the whole room has had the words from one of them.
+- A message is checked once, when it's sent. A hold doesn't expire, or delay its sender's later messages, and a released message takes its place in the room when it's released.
+- One refusal ends a hold. The other authors aren't told why, and an approval can't be taken back.
+- The rooms and tokens are read at startup. A new member gets none of a room's earlier messages, and one who leaves keeps theirs. A hold whose room's members have changed ends as `outdated` at its next approval.
+- A name is a person for good: whoever has its token gets all of its history. An author who no longer has a token can't approve anything.
+- A name is 1 to 32 lower-case letters, digits or hyphens, and a room has at most 16 members.
+- A message can't have control characters, apart from tabs, or marks that change the direction of text.
+- The connection is closed after a failed `HELLO`, a line that isn't a command, or a line of over 4,100 bytes.
+- Nothing is ever deleted. Each sender has a quota of 2,000,000 entries, or what `--quota` says, which is about 15,000 messages of 20 words to five people. A message costs each reader an entry for each passage and each 100 bytes, even if it's refused. One that costs over 100,000 gets `ERR too_long`.
