@@ -38,6 +38,24 @@ test "a whole sentence or message needs 12" {
   expect not is_quoted("Good morning", "Good morning")
 }
 
+test "each mark that ends a sentence makes it a passage, wherever it is in a message" {
+  mark = each(". ", "!", "?", "。", "！", "？")
+  sentence = each("I had an affair", "我把钱藏在了我妹妹的家里")
+  expect is_quoted("{sentence}{mark}Please keep that to yourself", sentence)
+  expect is_quoted("Please keep this to yourself{mark}{sentence}", sentence)
+}
+
+test "a comma or a decimal point doesn't end a sentence" {
+  expect not is_quoted("I had an affair{each(", ", ".", "，")}which is over now", "I had an affair")
+}
+
+test "the longest and the shortest passages are found, at either end of a message" {
+  // 19 letters aren't a run yet, so the first one takes a whole word of 12 more.
+  quote = each("relationship between grandparents", "I had an affair")
+  expect passages_in(quote).size == 1
+  expect is_quoted(quote, each(quote, "{quote} and so on", "As for {quote}"))
+}
+
 test "other scripts are matched too" {
   expect is_quoted("Η χαμηλότερη τιμή της είναι αυτή", "Η ΧΑΜΗΛΟΤΕΡΗ ΤΙΜΗ ΤΗΣ ΕΙΝΑΙ")
   expect is_quoted("Das große Haus gehört nur mir", "DAS GROSSE HAUS GEHÖRT NUR")
