@@ -15,6 +15,7 @@
 6. A message that the broker has confirmed is never lost, and a restart doesn't make it forget who has seen what.
 
 ## Other rules
+- A sentence ends at `!`, `?`, `。`, `！` or `？`, or at a full stop that's followed by any kind of space, a quotation mark or a closing bracket. A saved message keeps the passages that it was cut into when it was sent.
 - An approval is for one message. Its readers can then repeat those words among themselves, and can find out who wrote them, but anybody further needs another approval.
 - Whether a reader is new goes by what the sender has seen. If a reader got the words in a room that the sender isn't in, the author is asked anyway. That can also happen if they only saw them inside a longer sentence, or with other spacing.
 - If the sender saw several people come up with the same words, all of them have to approve, unless the whole room has had the words from one of them.

@@ -52,8 +52,8 @@ fn letters_in(chars: [Char]) -> List<Char> { chars.flat_map(c => letters_in_char
 pub fn passages_in(text: Str) -> Set<Passage> {
   chars = text.char_list()
   var found = Set.of(runs_in(words_in(chars)))
-  for sentence in [text] + sentences_in(text) {
-    letters = letters_in(sentence.char_list())
+  for sentence in [chars[..]] + sentences_in(chars) {
+    letters = letters_in(sentence)
     if min_size <= letters.size < run_size { found.add(passage_of(letters)) }
   }
 
@@ -104,11 +104,25 @@ fn run_length(words: [List<Char>], direction: Direction) -> Int? {
 
 fn join(words: [List<Char>]) -> Passage { passage_of(words.flat_map(word => copy word)) }
 
-// A full stop needs a space after it, so that "1.5 million" stays in one piece.
-fn sentences_in(text: Str) -> List<Str> {
-  text.split_text(". ").list().flat_map(part => {
-    unicode.split_where(part, c => c is '!' | '?' | '。' | '！' | '？')
-  })
+fn sentences_in(chars: [Char]) -> List<[Char]> {
+  var sentences = List<[Char]>(), start = 0
+  for end in 0..=chars.size {
+    if end < chars.size and not ends_sentence(chars[end], chars.get(end + 1)) { continue }
+    sentences.push(chars[start..end])
+    start = end + 1
+  }
+
+  sentences
+}
+
+// A full stop needs a space, a quotation mark or a closing bracket after it, so that "1.5 million"
+// stays in one piece.
+fn ends_sentence(c: Char, next: Char?) -> Bool {
+  if c != '.' { return c is '!' | '?' | '。' | '！' | '？' }
+  after = next else return true
+  after.is_space()
+    or after is '"' | '\''
+    or unicode.category(after) is :initial_punctuation | :final_punctuation | :close_punctuation
 }
 
 // ## The passages that a message may be quoting

@@ -39,7 +39,8 @@ test "a whole sentence or message needs 12" {
 }
 
 test "each mark that ends a sentence makes it a passage, wherever it is in a message" {
-  mark = each(". ", "!", "?", "。", "！", "？")
+  mark =
+    each(". ", ".\t", ".\u{a0}", ".\" ", ".' ", ".” ", ".“ ", ".) ", "!", "?", "。", "！", "？")
   sentence = each("I had an affair", "我把钱藏在了我妹妹的家里")
   expect is_quoted("{sentence}{mark}Please keep that to yourself", sentence)
   expect is_quoted("Please keep this to yourself{mark}{sentence}", sentence)
