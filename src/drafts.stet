@@ -22,10 +22,13 @@ pub Draft is store.Row
 pub fn Draft.new(seen: Sightings, take message: Message, take audience: List<Name>) -> Draft {
   claim result.message == message and result.audience == audience and result.approved_by.is_empty()
 
-  // **Nothing slips through.** For each stretch of the message that the sender has seen before,
-  // either the whole audience has had it from one author, or all of its authors have to approve.
-  claim every passage in passages.candidates_in(message.text) {
-    if seen.sources(message.sender, passage) is some(sources) {
+  // **Nothing slips through.** If the message has the letters of a passage that the sender has
+  // seen, either the whole audience has had it from one author, or all of its authors have to
+  // approve.
+  claim every passage: Passage {
+    if passage.is_findable()
+        and passage.is_in(message.text)
+        and seen.sources(message.sender, passage) is some(sources) {
       is_guarded(sources, audience, result.credits)
     }
   }

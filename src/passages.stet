@@ -2,6 +2,8 @@
 //
 // A passage is made of whole words, but only their letters are kept, and it's searched for at every
 // letter of a later message. So it doesn't matter where that message has spaces or punctuation.
+part proofs/passages
+
 import unicode
 
 // A run of words is a passage once it has this many letters, which takes four or five English
@@ -18,11 +20,39 @@ const max_size = run_size - 1 + max_word_size
 
 pub type Passage = distinct Text
 
-fn passage_of(letters: [Char]) -> Passage { Passage(text_of(letters)) }
+spec fn Passage.letters(self) -> [Char] { Text(self).chars.remaining() }
+
+// Whether a passage is of a size that messages are searched for.
+pub spec fn Passage.is_findable(self) -> Bool { min_size <= @letters().size <= max_size }
+
+// Whether the text has the passage's letters in a row, whatever else is between them.
+pub spec fn Passage.is_in(self, text: Str) -> Bool {
+  is_part(@letters(), spelling(text.chars.remaining()))
+}
+
+spec fn is_part(part: [Char], whole: [Char]) -> Bool {
+  any at in 0..=whole.size { is_at(part, whole, at) }
+}
+
+spec fn is_at(part: [Char], whole: [Char], at: Int) -> Bool {
+  0 <= at <= whole.size - part.size and whole[at..at + part.size] == part
+}
+
+fn passage_of(letters: [Char]) -> Passage {
+  claim result.letters() == letters
+
+  Passage(text_of(letters))
+}
 
 fn text_of(chars: [Char]) -> Text {
+  claim result.chars.remaining() == chars
+
   var text = ""
-  for c in chars { text.push_char(c) }
+  for at, c in chars {
+    invariant text.chars.remaining() == chars[..at]
+
+    text.push_char(c)
+  }
 
   text
 }
@@ -45,14 +75,27 @@ fn is_spelled_with(c: Char) -> Bool {
   is_letter_or_number and not unicode.is_default_ignorable(c)
 }
 
-fn letters_in(chars: [Char]) -> List<Char> { chars.flat_map(c => letters_in_char(c)) }
+fn letters_in(chars: [Char]) -> List<Char> {
+  claim result == spelling(chars)
+
+  chars.flat_map(c => letters_in_char(c))
+}
+
+// The same for claims, where a list can be of any size.
+spec fn spelling(chars: [Char]) -> [Char] { chars.flat_map(c => letters_in_char(c)) }
 
 // ## The passages that a message adds to the index
 
 pub fn passages_in(text: Str) -> Set<Passage> {
+  // `candidates_in` finds each of these in any text that has its letters.
+  claim every passage in result { passage.is_findable() and passage.is_in(text) }
+
   chars = text.char_list()
   var found = Set.of(runs_in(words_in(chars)))
   for sentence in [chars[..]] + sentences_in(chars) {
+    invariant every passage in found { passage.is_findable() and passage.is_in(text) }
+
+    proof letters_of_part(sentence, chars)
     letters = letters_in(sentence)
     if min_size <= letters.size < run_size { found.add(passage_of(letters)) }
   }
@@ -62,26 +105,51 @@ pub fn passages_in(text: Str) -> Set<Passage> {
 
 // Returns each word's letters.
 fn words_in(chars: [Char]) -> List<List<Char>> {
-  var words = List<List<Char>>()
-  for word in chars.split_where(c => letters_in_char(c).is_empty()) {
-    letters = letters_in(word)
-    if letters.size > max_word_size {
-      for letter in letters { words.push([letter]) }
-    } else if not letters.is_empty() {
-      words.push(letters)
-    }
+  claim every word in result { word.size <= max_word_size }
+  claim joined(result) == spelling(chars)
+
+  var words = List<List<Char>>(), letters = List<Char>()
+  for at, c in chars {
+    invariant every word in words { word.size <= max_word_size }
+    invariant joined(words) + letters == spelling(chars[..at])
+
+    more = letters_in_char(c)
+    if more.is_empty() { add_word(edit words, replace(edit letters, [])) }
+    letters.append(more)
   }
 
+  add_word(edit words, letters)
   words
+}
+
+fn add_word(edit words: List<List<Char>>, take letters: List<Char>) {
+  claim (old words).is_prefix_of(words) and joined(words) == joined(old words) + letters
+  claim every word in words[old words.size..] { word.size <= max_word_size }
+
+  if letters.size > max_word_size {
+    for letter in letters { words.push([letter]) }
+  } else if not letters.is_empty() {
+    words.push(letters)
+  }
 }
 
 // Returns the shortest run that starts at each word, and the shortest that ends at it. With both,
 // every word of a quote is in some run that the quote contains, so its author is shown all of it.
 fn runs_in(words: [List<Char>]) -> List<Passage> {
+  proved require every word in words { word.size <= max_word_size }
+  claim every run in result { run.is_findable() and is_part(run.letters(), joined(words)) }
+
   var runs = List<Passage>()
   for at in 0..words.size {
-    if run_length(words[at..], :forward) is some(count) { runs.push(join(words[at..at + count])) }
+    invariant every run in runs { run.is_findable() and is_part(run.letters(), joined(words)) }
+
+    if run_length(words[at..], :forward) is some(count) {
+      proof joined_part(words, at, at + count)
+      runs.push(join(words[at..at + count]))
+    }
+
     if run_length(words[..at + 1], :backward) is some(count) {
+      proof joined_part(words, at + 1 - count, at + 1)
       runs.push(join(words[at + 1 - count..at + 1]))
     }
   }
@@ -93,8 +161,17 @@ type Direction = forward | backward
 
 // Returns how many words it takes to make a run, or none if there aren't enough.
 fn run_length(words: [List<Char>], direction: Direction) -> Int? {
+  proved require every word in words { word.size <= max_word_size }
+  claim if result is some(count) {
+    1 <= count <= words.size
+      and run_size <= joined(first_words(words, direction, count)).size <= max_size
+  }
+
   var size = 0
   for count in 1..=words.size {
+    invariant size == joined(first_words(words, direction, count - 1)).size and size < run_size
+
+    proof one_more_word(words, direction, count)
     size += words[if direction is :forward { count - 1 } else { words.size - count }].size
     if size >= run_size { return count }
   }
@@ -102,9 +179,15 @@ fn run_length(words: [List<Char>], direction: Direction) -> Int? {
   none
 }
 
-fn join(words: [List<Char>]) -> Passage { passage_of(words.flat_map(word => copy word)) }
+fn join(words: [List<Char>]) -> Passage {
+  claim result.letters() == joined(words)
+
+  passage_of(words.flat_map(word => copy word))
+}
 
 fn sentences_in(chars: [Char]) -> List<[Char]> {
+  claim every sentence in result { is_part(sentence, chars) }
+
   var sentences = List<[Char]>(), start = 0
   for end in 0..=chars.size {
     if end < chars.size and not ends_sentence(chars[end], chars.get(end + 1)) { continue }
@@ -129,6 +212,10 @@ fn ends_sentence(c: Char, next: Char?) -> Bool {
 
 // Returns every stretch of the text's letters that is the right size to be a passage, once each.
 pub fn candidates_in(text: Str) -> List<Passage> {
+  claim every passage: Passage {
+    result.has(passage) == (passage.is_findable() and passage.is_in(text))
+  }
+
   Set.of(stretches_of(letters_in(text.char_list()))).keys()
 }
 
@@ -148,9 +235,32 @@ pub proof fn only_letters_matter(
 }
 
 fn stretches_of(letters: [Char]) -> List<Passage> {
+  claim every passage in result {
+    passage.is_findable() and is_part(passage.letters(), letters)
+  }
+
+  claim every passage: Passage {
+    if passage.is_findable() and is_part(passage.letters(), letters) { result.has(passage) }
+  }
+
   var stretches = List<Passage>()
   for start in 0..letters.size {
+    invariant every passage: Passage {
+      if passage.is_findable() and starts_before(passage.letters(), letters, start) {
+        stretches.has(passage)
+      }
+    }
+
     for end in start + min_size..min(start + max_size, letters.size) + 1 {
+      invariant every passage: Passage {
+        if passage.is_findable()
+            and (starts_before(passage.letters(), letters, start)
+              or (start + passage.letters().size < end
+                and is_at(passage.letters(), letters, start))) {
+          stretches.has(passage)
+        }
+      }
+
       stretches.push(passage_of(letters[start..end]))
     }
   }

@@ -1,0 +1,66 @@
+// The lemmas behind the claims about passages.
+part of passages
+
+spec fn joined(words: [List<Char>]) -> [Char] { words.flat_map(word => word) }
+
+spec fn first_words(words: [List<Char>], direction: Direction, count: Int) -> [List<Char>] {
+  require 0 <= count <= words.size
+
+  if direction is :forward { words[..count] } else { words[words.size - count..] }
+}
+
+proof fn letters_identify(a: Passage, b: Passage) {
+  about a.letters(), b.letters()
+  claim if a.letters() == b.letters() { a == b }
+
+  prove Text(a).char_list() == a.letters() and Text(b).char_list() == b.letters()
+  prove utf8_chars(Text(a)) == a.letters().map(c => Int(u32(c)))
+  prove utf8_chars(Text(b)) == b.letters().map(c => Int(u32(c)))
+  unicode.utf8_round_trips_text(Text(a))
+  unicode.utf8_round_trips_text(Text(b))
+}
+
+spec fn starts_before(part: [Char], whole: [Char], limit: Int) -> Bool {
+  any at in 0..limit { is_at(part, whole, at) }
+}
+
+proof fn middle_is_part(before: [Char], middle: [Char], after: [Char]) {
+  claim is_part(middle, before + middle + after)
+
+  prove is_at(middle, before + middle + after, before.size)
+}
+
+proof fn joined_part(words: [List<Char>], start: Int, end: Int) {
+  require 0 <= start <= end <= words.size
+  claim is_part(joined(words[start..end]), joined(words))
+
+  prove words == words[..start] + words[start..end] + words[end..]
+  prove joined(words) == joined(words[..start]) + joined(words[start..end]) + joined(words[end..])
+
+  middle_is_part(joined(words[..start]), joined(words[start..end]), joined(words[end..]))
+}
+
+proof fn letters_of_part(part: [Char], chars: [Char]) {
+  require is_part(part, chars)
+  claim is_part(spelling(part), spelling(chars))
+
+  prove every at in 0..=chars.size {
+    if is_at(part, chars, at) { is_part(spelling(part), spelling(chars)) }
+  } by {
+    before = chars[..at]
+    after = chars[at + part.size..]
+    prove chars == before + part + after
+    prove spelling(chars) == spelling(before) + spelling(part) + spelling(after)
+    middle_is_part(spelling(before), spelling(part), spelling(after))
+  }
+}
+
+proof fn one_more_word(words: [List<Char>], direction: Direction, count: Int) {
+  require 1 <= count <= words.size
+  claim joined(first_words(words, direction, count)).size
+    == joined(first_words(words, direction, count - 1)).size
+      + words[if direction is :forward { count - 1 } else { words.size - count }].size
+
+  prove words[..count] == words[..count - 1] + [words[count - 1]]
+  prove words[words.size - count..] == [words[words.size - count]] + words[words.size - count + 1..]
+}
