@@ -22,8 +22,9 @@ pub type Passage = distinct Text
 
 spec fn Passage.letters(self) -> [Char] { Text(self).chars.remaining() }
 
-// Whether a passage is of a size that messages are searched for.
-pub spec fn Passage.is_findable(self) -> Bool { min_size <= @letters().size <= max_size }
+// Whether a passage is of a size that messages are searched for. This doesn't use the constants,
+// since saved passages would still have these sizes if those changed.
+pub spec fn Passage.is_findable(self) -> Bool { 12 <= @letters().size <= 31 }
 
 // Whether the text has the passage's letters in a row, whatever else is between them.
 pub spec fn Passage.is_in(self, text: Str) -> Bool {
@@ -86,13 +87,61 @@ spec fn spelling(chars: [Char]) -> [Char] { chars.flat_map(c => letters_in_char(
 
 // ## The passages that a message adds to the index
 
+// The positions of some of a text's characters.
+spec data Span { start: Int, end: Int }
+
+spec fn Span.is_whole_words(self, chars: [Char]) -> Bool {
+  0 <= @start <= @end <= chars.size
+    and is_between_words(chars, @start)
+    and is_between_words(chars, @end)
+}
+
+spec fn Span.letters(self, chars: [Char]) -> [Char] {
+  require 0 <= @start <= @end <= chars.size
+
+  spelling(chars[@start..@end])
+}
+
+spec fn is_between_words(chars: [Char], at: Int) -> Bool {
+  not (0 < at < chars.size)
+    or spelling([chars[at - 1]]).is_empty()
+    or spelling([chars[at]]).is_empty()
+}
+
+spec fn has_part_of(passages: [Passage], letters: [Char]) -> Bool {
+  any passage in passages { is_part(passage.letters(), letters) }
+}
+
 pub fn passages_in(text: Str) -> Set<Passage> {
   // `candidates_in` finds each of these in any text that has its letters.
   claim every passage in result { passage.is_findable() and passage.is_in(text) }
 
+  // **No words are left out.** Whole words with 20 letters always include a passage, and so does a
+  // whole message with 12.
+  claim every quote: Span {
+    if quote.is_whole_words(text.char_list()) and quote.letters(text.char_list()).size >= 20 {
+      has_part_of(result.keys(), quote.letters(text.char_list()))
+    }
+  }
+
+  claim if spelling(text.char_list()).size >= 12 { not result.is_empty() }
+
   chars = text.char_list()
-  var found = Set.of(runs_in(words_in(chars)))
-  for sentence in [chars[..]] + sentences_in(chars) {
+  words = words_in(chars)
+  runs = runs_in(words)
+  prove every quote: Span {
+    if quote.is_whole_words(chars) and quote.letters(chars).size >= 20 {
+      has_part_of(runs, quote.letters(chars))
+    }
+  } by {
+    quote_is_words(chars, words, quote)
+  }
+
+  prove if spelling(chars).size >= 20 { has_part_of(runs, joined(words[0..words.size])) }
+
+  var found = Set.of(runs)
+  for at, sentence in [chars[..]] + sentences_in(chars) {
+    invariant if spelling(chars).size >= (if at == 0 { 20 } else { 12 }) { not found.is_empty() }
     invariant every passage in found { passage.is_findable() and passage.is_in(text) }
 
     proof letters_of_part(sentence, chars)
@@ -107,11 +156,18 @@ pub fn passages_in(text: Str) -> Set<Passage> {
 fn words_in(chars: [Char]) -> List<List<Char>> {
   claim every word in result { word.size <= max_word_size }
   claim joined(result) == spelling(chars)
+  claim every at in 0..=chars.size {
+    if is_between_words(chars, at) { starts_with_words(result, spelling(chars[..at])) }
+  }
 
   var words = List<List<Char>>(), letters = List<Char>()
   for at, c in chars {
     invariant every word in words { word.size <= max_word_size }
     invariant joined(words) + letters == spelling(chars[..at])
+    invariant if at == 0 or spelling([chars[at - 1]]).is_empty() { letters.is_empty() }
+    invariant every earlier in 0..at {
+      if is_between_words(chars, earlier) { starts_with_words(words, spelling(chars[..earlier])) }
+    }
 
     more = letters_in_char(c)
     if more.is_empty() { add_word(edit words, replace(edit letters, [])) }
@@ -138,14 +194,30 @@ fn add_word(edit words: List<List<Char>>, take letters: List<Char>) {
 fn runs_in(words: [List<Char>]) -> List<Passage> {
   proved require every word in words { word.size <= max_word_size }
   claim every run in result { run.is_findable() and is_part(run.letters(), joined(words)) }
+  claim every start in 0..words.size { has_runs_from(result, words, start) }
 
   var runs = List<Passage>()
   for at in 0..words.size {
     invariant every run in runs { run.is_findable() and is_part(run.letters(), joined(words)) }
+    invariant every start in 0..at { has_runs_from(runs, words, start) }
 
     if run_length(words[at..], :forward) is some(count) {
       proof joined_part(words, at, at + count)
       runs.push(join(words[at..at + count]))
+      prove every end in at..=words.size {
+        if joined(words[at..end]).size >= 20 {
+          is_part(runs[runs.size - 1].letters(), joined(words[at..end]))
+        }
+      } by {
+        prove words[at..][..end - at] == words[at..end]
+        prove end - at >= count
+        prove words[at..end][0..count] == words[at..at + count]
+        joined_part(words[at..end], 0, count)
+      }
+    }
+
+    prove has_runs_from(runs, words, at) by {
+      prove every end in at..=words.size { words[at..][..end - at] == words[at..end] }
     }
 
     if run_length(words[..at + 1], :backward) is some(count) {
@@ -167,9 +239,16 @@ fn run_length(words: [List<Char>], direction: Direction) -> Int? {
       and run_size <= joined(first_words(words, direction, count)).size <= max_size
   }
 
+  claim every fewer in 0..(result else words.size + 1) {
+    joined(first_words(words, direction, fewer)).size < run_size
+  }
+
   var size = 0
   for count in 1..=words.size {
-    invariant size == joined(first_words(words, direction, count - 1)).size and size < run_size
+    invariant size == joined(first_words(words, direction, count - 1)).size
+    invariant every fewer in 0..count {
+      joined(first_words(words, direction, fewer)).size < run_size
+    }
 
     proof one_more_word(words, direction, count)
     size += words[if direction is :forward { count - 1 } else { words.size - count }].size
@@ -217,6 +296,23 @@ pub fn candidates_in(text: Str) -> List<Passage> {
   }
 
   Set.of(stretches_of(letters_in(text.char_list()))).keys()
+}
+
+// **A quote is found.** If a later text has the letters of some whole words of an earlier one, 20
+// or more of them, then it has one of the earlier text's passages, which `candidates_in` finds.
+pub proof fn quote_is_found(earlier: Str, quote: Span, later: Str) {
+  require quote.is_whole_words(earlier.char_list()), quote.letters(earlier.char_list()).size >= 20
+  require is_part(quote.letters(earlier.char_list()), spelling(later.char_list()))
+  claim any passage in passages_in(earlier).keys() {
+    passage.is_findable() and passage.is_in(later)
+  }
+
+  quoted = quote.letters(earlier.char_list())
+  known = passages_in(earlier).keys()
+  prove has_part_of(known, quoted)
+  if known.first_where(each => is_part(each.letters(), quoted)) is some(passage) {
+    part_of_part(passage.letters(), quoted, spelling(later.char_list()))
+  }
 }
 
 // **Disguises.** Writing some characters another way, or leaving them out, changes nothing about

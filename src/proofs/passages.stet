@@ -64,3 +64,66 @@ proof fn one_more_word(words: [List<Char>], direction: Direction, count: Int) {
   prove words[..count] == words[..count - 1] + [words[count - 1]]
   prove words[words.size - count..] == [words[words.size - count]] + words[words.size - count + 1..]
 }
+
+spec fn starts_with_words(words: [List<Char>], letters: [Char]) -> Bool {
+  any count in 0..=words.size { joined(words[..count]) == letters }
+}
+
+spec fn has_runs_from(runs: [Passage], words: [List<Char>], start: Int) -> Bool {
+  every end in start..=words.size {
+    if 0 <= start and joined(words[start..end]).size >= 20 {
+      has_part_of(runs, joined(words[start..end]))
+    }
+  }
+}
+
+proof fn quote_is_words(chars: [Char], words: [List<Char>], quote: Span) {
+  require 0 <= quote.start <= quote.end <= chars.size, quote.letters(chars).size > 0
+  require starts_with_words(words, spelling(chars[..quote.start]))
+  require starts_with_words(words, spelling(chars[..quote.end]))
+  claim any start in 0..words.size {
+    any end in start..=words.size { joined(words[start..end]) == quote.letters(chars) }
+  }
+
+  before = spelling(chars[..quote.start])
+  prove chars[..quote.end] == chars[..quote.start] + chars[quote.start..quote.end]
+  prove spelling(chars[..quote.end]) == before + quote.letters(chars)
+  prove every start in 0..=words.size {
+    every end in 0..=words.size {
+      if joined(words[..start]) == before
+          and joined(words[..end]) == before + quote.letters(chars) {
+        start < end and joined(words[start..end]) == quote.letters(chars)
+      }
+    }
+  } by {
+    words_between(words, start, end, quote.letters(chars))
+  }
+}
+
+proof fn words_between(words: [List<Char>], start: Int, end: Int, letters: [Char]) {
+  require 0 <= start <= words.size, 0 <= end <= words.size
+  claim if letters.size > 0 and joined(words[..end]) == joined(words[..start]) + letters {
+    start < end and joined(words[start..end]) == letters
+  }
+
+  if start < end {
+    prove words[..end] == words[..start] + words[start..end]
+    prove joined(words[..end]) == joined(words[..start]) + joined(words[start..end])
+  } else {
+    prove words[..start] == words[..end] + words[end..start]
+    prove joined(words[..start]) == joined(words[..end]) + joined(words[end..start])
+  }
+}
+
+proof fn part_of_part(part: [Char], middle: [Char], whole: [Char]) {
+  require is_part(part, middle), is_part(middle, whole)
+  claim is_part(part, whole)
+
+  prove every inner in 0..=middle.size {
+    every outer in 0..=whole.size {
+      if is_at(part, middle, inner) and is_at(middle, whole, outer) {
+        is_at(part, whole, outer + inner)
+      }
+    }
+  }
+}
