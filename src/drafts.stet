@@ -146,8 +146,15 @@ pub fn Draft.is_cleared(self) -> Bool {
   @unapproved().is_empty()
 }
 
+// Whether the draft was checked for just the people who are in its room now, including its sender.
+pub spec fn Draft.is_for_members(self, rooms: Rooms) -> Bool {
+  rooms.has_members(@message.room, @audience) and @audience.has(@message.sender)
+}
+
 // A restart can change a room's members while a draft is held.
 pub fn Draft.is_outdated(self, rooms: Rooms) -> Bool {
+  claim result == not @is_for_members(rooms)
+
   rooms.members_for(@message.sender, @message.room) != some(@audience)
 }
 

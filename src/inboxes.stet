@@ -2,7 +2,7 @@
 // since the gaps in a shared count would show how much is said in other rooms.
 import server/store
 import ./drafts { Draft, Message }
-import ./rooms { Name }
+import ./rooms { Name, Rooms }
 
 pub type Event = message(Message) | notice(Notice)
 
@@ -34,8 +34,9 @@ pub fn Inboxes.latest(self, person: Name) -> Int { @events.count_under(person) }
 pub fn Inboxes.get(self, person: Name, number: Int) -> Event? { @events.get((person, number)) }
 
 // This is the only way for a message to reach anybody. It returns the number of the reader's copy.
-pub fn Inboxes.deliver(edit self, reader: Name, draft: Draft) -> Int {
+pub fn Inboxes.deliver(edit self, reader: Name, draft: Draft, rooms: ProofOnly<Rooms>) -> Int {
   proved require draft.is_cleared() and draft.audience.has(reader)
+  proved require draft.is_for_members(rooms)
 
   @add(reader, :message(draft.message))
 }

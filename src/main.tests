@@ -20,10 +20,13 @@ const later_rooms_file = """
   ann-side: ann al mia
   """
 
+// Or else a new lawyer, Cy, takes Bea's place, and each room is as large as it was.
+const swapped_rooms_file = rooms_file.replace("bea", "cy")
+
 fn token(person: Str) -> Text { "a-long-token-for-{person}" }
 
 fn settings(rooms_path: Str) -> List<Text> {
-  tokens = people.map(person => "{person}:{token(person)}").join(",")
+  tokens = (people + ["cy"]).map(person => "{person}:{token(person)}").join(",")
   ["TOKENS={tokens}", "--listen=127.0.0.1:8090", "--rooms={rooms_path}", "--data=data"]
 }
 
@@ -31,7 +34,11 @@ fn with_server(scene: fn()) {
   scenarios.run(
     main,
     settings: settings("rooms.txt").map(setting => setting[..]),
-    files: [("rooms.txt", rooms_file), ("later.txt", later_rooms_file)],
+    files: [
+      ("rooms.txt", rooms_file),
+      ("later.txt", later_rooms_file),
+      ("swapped.txt", swapped_rooms_file),
+    ],
     scene,
   )
 }
@@ -293,16 +300,16 @@ test "nobody's words reach the log, even when a change fails" {
 
 // ## Changes of members
 
-fn restart_with_later_rooms() {
+fn restart_with(rooms_path: Str) {
   send_sigterm()
-  start(settings("later.txt").map(setting => setting[..]))
+  start(settings(rooms_path).map(setting => setting[..]))
 }
 
 test "somebody who joins a room is a new reader of what was said there before" {
   with_server(() => {
     sign_in(["al"])
     _ = send("al", "SAY ann-side Don't go below 450,000")
-    restart_with_later_rooms()
+    restart_with("later.txt")
 
     _ = send("ann", "HELLO {token("ann")}")
     expect send("ann", "SAY ann-side Don't go below 450,000").starts_with("OK held")
@@ -313,12 +320,38 @@ test "somebody who joins a room is a new reader of what was said there before" {
 test "a held message isn't sent if its room's members have changed" {
   with_server(() => {
     hold_a_quote()
-    restart_with_later_rooms()
+    restart_with(each("later.txt", "swapped.txt"))
 
     _ = send("again", "HELLO {token("al")}")
     expect send("again", "APPROVE 2") == "OK\nCLOSED 3 2 dropped"
     expect history("ann").ends_with("CLOSED 3 2 outdated")
-    expect history("bea") == "" and history("bob") == ""
+    for person in ["bea", "bob", "cy"] { expect history(person) == "" }
+  })
+}
+
+test "nor is it if they change between two approvals" {
+  with_server(() => {
+    hold_two_quotes()
+    expect send("ann", "APPROVE 2") == "OK\nCLOSED 3 2 approved"
+    restart_with(each("later.txt", "swapped.txt"))
+
+    _ = send("again", "HELLO {token("bob")}")
+    expect send("again", "APPROVE 2") == "OK\nCLOSED 3 2 dropped"
+    expect history("mia").ends_with("CLOSED 4 3 outdated")
+    for person in ["al", "bea", "cy"] { expect history(person) == "" }
+  })
+}
+
+test "a hold and its approvals outlast a restart that leaves its room as it was" {
+  with_server(() => {
+    hold_two_quotes()
+    _ = send("ann", "APPROVE 2")
+    restart_with("later.txt")
+    restart_with("rooms.txt")
+
+    _ = send("again", "HELLO {token("bob")}")
+    expect send("again", "APPROVE 2").starts_with("OK\nCLOSED 3 2 approved")
+    expect history("bea").starts_with("MESSAGE 1 joint mia So: ")
   })
 }
 

@@ -12,6 +12,11 @@ fn is_name(text: Str) -> Bool {
 // Each room's members are sorted.
 pub type Rooms { members: Map<Name, List<Name>> }
 
+// Whether the room exists, and has exactly these members.
+pub spec fn Rooms.has_members(self, room: Name, members: [Name]) -> Bool {
+  @members.get(room) is some(listed) and listed == members
+}
+
 // Returns none if there's no such room, and also if `person` isn't in it, so that nobody can find
 // out which other rooms there are.
 pub fn Rooms.members_for(self, person: Name, room: Name) -> List<Name>? {

@@ -52,7 +52,7 @@ pub fn State.say(edit self, rooms: Rooms, quota: Int, message: Message) -> Recei
   @charge(message.sender, draft.cost(), quota)
   if not draft.is_cleared() { return :held(@hold(draft)) }
 
-  @deliver(draft)
+  @deliver(rooms, draft)
   :sent(@inboxes.latest(message.sender))
 }
 
@@ -64,11 +64,11 @@ fn State.charge(edit self, sender: Name, cost: Int, quota: Int) {
   @spent.put(sender, total)
 }
 
-fn State.deliver(edit self, draft: Draft) {
-  proved require draft.is_cleared()
+fn State.deliver(edit self, rooms: Rooms, draft: Draft) {
+  proved require draft.is_cleared() and draft.is_for_members(rooms)
 
   for reader in draft.audience {
-    number = @inboxes.deliver(reader, draft)
+    number = @inboxes.deliver(reader, draft, proof_only(rooms))
     draft.record_for(edit @seen, reader, number)
   }
 }
@@ -115,26 +115,27 @@ fn State.as_first_seen(self, author: Name, quoted: [Passage]) -> List<Text> {
 // The message is sent once its last author approves.
 pub fn State.approve(edit self, rooms: Rooms, author: Name, ask_number: Int) {
   key = @hold_for_ask(author, ask_number)
-  if @hold_to_edit(key).draft.is_outdated(rooms) { return @close_hold(key, :outdated) }
+  var hold = @open_hold(key)
+  if hold.draft.is_outdated(rooms) { return @close_hold(key, hold, :outdated) }
 
-  @close_ask(key, author, :approved)
-  @hold_to_edit(key).draft.approve(author)
-  draft = @hold_to_edit(key).draft
-  if not draft.is_cleared() { return }
+  @close_ask(edit hold, author, :approved)
+  hold.draft.approve(author)
+  if not hold.draft.is_cleared() { return @holds.put(key, hold) }
 
-  @close_hold(key, :released)
-  @deliver(draft)
+  @close_hold(key, hold, :released)
+  @deliver(rooms, hold.draft)
 }
 
 pub fn State.refuse(edit self, author: Name, ask_number: Int) {
   key = @hold_for_ask(author, ask_number)
-  @close_ask(key, author, :refused)
-  @close_hold(key, :refused)
+  var hold = @open_hold(key)
+  @close_ask(edit hold, author, :refused)
+  @close_hold(key, hold, :refused)
 }
 
 pub fn State.withdraw(edit self, sender: Name, hold_number: Int) {
-  if not @holds.has((sender, hold_number)) { fail Rejection.not_open }
-  @close_hold((sender, hold_number), :withdrawn)
+  hold = @holds.get((sender, hold_number)) else fail Rejection.not_open
+  @close_hold((sender, hold_number), hold, :withdrawn)
 }
 
 fn State.hold_for_ask(self, author: Name, ask_number: Int) -> EventKey {
@@ -142,20 +143,21 @@ fn State.hold_for_ask(self, author: Name, ask_number: Int) -> EventKey {
   ask.hold
 }
 
-fn State.hold_to_edit(edit self, key: EventKey) -> edit Hold {
-  edit hold = @holds.get_to_edit(key) else panic("the hold is open")
-  hold
+fn State.open_hold(self, key: EventKey) -> Hold { @holds.get(key) else panic("the hold is open") }
+
+fn State.close_ask(edit self, edit hold: Hold, author: Name, outcome: Outcome) {
+  number = hold.open_asks.swap_remove(author) else panic("the author's ask is open")
+  @end_ask(author, number, outcome)
 }
 
-fn State.close_ask(edit self, key: EventKey, author: Name, outcome: Outcome) {
-  number = @hold_to_edit(key).open_asks.swap_remove(author) else panic("the author's ask is open")
+fn State.end_ask(edit self, author: Name, number: Int, outcome: Outcome) {
   @asks.remove((author, number))
   _ = @inboxes.notify(author, :closed(number, outcome))
 }
 
 // Authors who haven't answered aren't told why it ended, since they may not know of each other.
-fn State.close_hold(edit self, key: EventKey, outcome: Outcome) {
-  for author in @hold_to_edit(key).open_asks.keys() { @close_ask(key, author, :dropped) }
+fn State.close_hold(edit self, key: EventKey, hold: Hold, outcome: Outcome) {
+  for author, ask_number in hold.open_asks { @end_ask(author, ask_number, :dropped) }
 
   (sender, number) = key
   @holds.remove(key)
