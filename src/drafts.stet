@@ -158,8 +158,16 @@ pub fn Draft.is_outdated(self, rooms: Rooms) -> Bool {
   rooms.members_for(@message.sender, @message.room) != some(@audience)
 }
 
+// Whether this is the earlier draft with one more approval, which is that author's.
+pub spec fn Draft.adds_approval(self, earlier: Draft, author: Name) -> Bool {
+  @message == earlier.message
+    and @audience == earlier.audience
+    and @credits == earlier.credits
+    and @approved_by == earlier.approved_by + [author]
+}
+
 pub fn Draft.approve(edit self, author: Name) {
-  claim self == Draft { ..old self, approved_by: old @approved_by + [author] }
+  claim @adds_approval(old self, author)
 
   @approved_by.push(author)
 }

@@ -14,6 +14,10 @@ import ./rooms { Name, Rooms }
 import ./state { database }
 import ./talk { Setup }
 
+// The data only changes by a client's command, so the claims of `talk.run` cover every change.
+claim never uses saved_state.Database.change except [talk.run]
+claim never uses talk.run except [talk.handle_connection]
+
 type Quota = Int where it > 0
 
 data Options is cli.Cli {

@@ -114,6 +114,25 @@ fn State.as_first_seen(self, author: Name, quoted: [Passage]) -> List<Text> {
 
 // The message is sent once its last author approves.
 pub fn State.approve(edit self, rooms: Rooms, author: Name, ask_number: Int) {
+  // **An approval is for one message.** It's marked for this author, on the message that they were
+  // asked about. No other message is sent or changed.
+  spec asked = (old @asks).row((author, ask_number))
+  claim before Inboxes.deliver(_, _, draft, _) {
+    asked is some(ask)
+      and (old @holds).row(ask.hold) is some(earlier)
+      and draft.adds_approval(earlier.draft, author)
+  }
+
+  claim every key: EventKey {
+    if @holds.row(key) is some(hold) {
+      (old @holds).row(key) is some(earlier)
+        and (identical(hold, earlier)
+          or (asked?.hold == key and hold.draft.adds_approval(earlier.draft, author)))
+    }
+  }
+
+  claim fails == (asked is none)
+
   key = @hold_for_ask(author, ask_number)
   var hold = @open_hold(key)
   if hold.draft.is_outdated(rooms) { return @close_hold(key, hold, :outdated) }

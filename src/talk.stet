@@ -5,7 +5,8 @@ import server/auth_throttle
 import server/config
 import server/listener
 import server/rules
-import ./drafts { Message }
+import ./drafts { Draft, Message }
+import ./inboxes { Inboxes }
 import ./protocol { Command }
 import ./rejection { Rejection }
 import ./rooms { Name, Rooms }
@@ -20,6 +21,11 @@ pub const options: listener.Options = listener.Options {
 pub data Setup { rooms: Rooms, tokens: config.Tokens, quota: Int }
 
 pub fn handle_connection(edit connection: listener.Connection, setup: Setup) {
+  // A connection acts and reads only as the person whose token it sent.
+  claim before run(_, actor, _) { is_signed_in(actor) }
+  claim before send_events(_, reader, _) { is_signed_in(reader) }
+  claim never uses protocol.format_event except [send_events]
+
   (person, last_seen) = sign_in(edit connection, setup.tokens) catch Rejection(reason) {
     return connection.send("ERR {reason.name}\n")
   }
@@ -46,6 +52,12 @@ pub fn handle_connection(edit connection: listener.Connection, setup: Setup) {
   }
 }
 
+spec fn is_signed_in(person: Name) -> Bool {
+  any auth_throttle.verify_token_text(_, _, _) returned verdict {
+    verdict is :valid(name) and name == person
+  }
+}
+
 // Returns the client's name, and the number of the last event that it has already.
 fn sign_in(edit connection: listener.Connection, tokens: config.Tokens) -> (Name, Int) {
   connection.mark_idle()
@@ -63,6 +75,8 @@ fn sign_in(edit connection: listener.Connection, tokens: config.Tokens) -> (Name
 // Sends the person's events that come after `last_sent`, and returns the number of the last one.
 // They're read from the store, so a slow client holds up nobody, and needs no outbox.
 fn send_events(edit connection: listener.Connection, person: Name, last_sent: Int) -> Int {
+  claim before Inboxes.get(_, owner, _) { owner == person }
+
   latest = database.state().inboxes.latest(person)
   for number in last_sent + 1..=latest {
     event = database.state().inboxes.get(person, number) else panic("an inbox has no gaps")
@@ -88,6 +102,19 @@ fn read_line_or_news(
 
 // Returns the reply.
 fn run(command: Command, person: Name, setup: Setup) -> Text {
+  // **Nobody speaks or answers for somebody else.** And only an APPROVE approves anything.
+  claim before State.say(_, _, _, message) {
+    message.sender == person and command == :say(message.room, message.text)
+  }
+
+  claim before State.approve(_, _, author, ask) { author == person and command == :approve(ask) }
+  claim before Draft.approve(_, author) { author == person and command is :approve(_) }
+  claim before State.refuse(_, author, ask) { author == person and command == :refuse(ask) }
+  claim before State.withdraw(_, sender, hold) { sender == person and command == :withdraw(hold) }
+
+  // The members that a message goes to are those in the operator's file.
+  claim before Inboxes.deliver(_, _, _, rooms) { identical(rooms, setup.rooms) }
+
   Setup { rooms, quota, .. } = setup
   match command {
     :rooms => "OK{protocol.format_rooms(rooms.joined_by(person))}"
