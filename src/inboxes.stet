@@ -28,28 +28,83 @@ pub Inboxes is store.Tables
 
 pub fn Inboxes.new() -> Inboxes { Inboxes {} }
 
-// The number of the person's latest event, or 0 if there's none.
-pub fn Inboxes.latest(self, person: Name) -> Int { @events.count_under(person) }
+// The person's events, in order.
+pub spec fn Inboxes.of(self, person: Name) -> List<Event?> {
+  opaque
+  range_list(0, @events.count_in(:under(person))).map(at => @event(person, at + 1))
+}
 
-pub fn Inboxes.get(self, person: Name, number: Int) -> Event? { @events.get((person, number)) }
+spec fn Inboxes.event(self, person: Name, number: Int) -> Event? {
+  if 1 <= number <= Int.max_value() { @events.row((person, number)) } else { none }
+}
+
+// Whether these are the earlier inboxes, with the event added for each of the people.
+pub spec fn Inboxes.adds(self, earlier: Inboxes, event: Event, people: [Name]) -> Bool {
+  every person: Name {
+    @of(person)
+      == if people.has(person) { earlier.of(person) + [some(event)] } else { earlier.of(person) }
+  }
+}
+
+// The number of the person's latest event, or 0 if there's none.
+pub fn Inboxes.latest(self, person: Name) -> Int {
+  claim result == @of(person).size
+
+  @events.count_under(person)
+}
+
+pub fn Inboxes.get(self, person: Name, number: Int) -> Event? {
+  claim if 1 <= number <= @of(person).size { result == @of(person)[number - 1] }
+
+  @events.get((person, number))
+}
 
 // This is the only way for a message to reach anybody. It returns the number of the reader's copy.
 pub fn Inboxes.deliver(edit self, reader: Name, draft: Draft, rooms: ProofOnly<Rooms>) -> Int {
   proved require draft.is_cleared() and draft.audience.has(reader)
   proved require draft.is_for_members(rooms)
+  claim @adds(old self, :message(draft.message), [reader]) and result == @of(reader).size
+  claim @keeps_rows_of(old self)
 
   @add(reader, :message(draft.message))
 }
 
 // Returns the notice's number.
 pub fn Inboxes.notify(edit self, person: Name, take notice: Notice) -> Int {
+  claim @adds(old self, :notice(notice), [person]) and result == @of(person).size
+  claim @keeps_rows_of(old self)
+
   @add(person, :notice(notice))
 }
 
 fn Inboxes.add(edit self, person: Name, take event: Event) -> Int {
+  claim @adds(old self, event, [person]) and result == @of(person).size
+  claim @keeps_rows_of(old self)
+
   number = @latest(person) + 1
+  spec before = self
+  spec added = event
   @events.insert((person, number), event)
+  prove @of(person) == before.of(person) + [some(added)] by {
+    unfold @of(person)
+    unfold before.of(person)
+  }
+
+  prove every other: Name {
+    if other != person { @of(other) == before.of(other) }
+  } by {
+    prove @events.count_in(:under(other)) == before.events.count_in(:under(other))
+    unfold @of(other)
+    unfold before.of(other)
+  }
+
   number
+}
+
+pub spec fn Inboxes.keeps_rows_of(self, before: Inboxes) -> Bool {
+  @events.has_same_origin(before.events) and every key: (Name, Int) {
+    if before.events.row(key) is some(event) { identical(@events.row(key), some(event)) }
+  }
 }
 
 pub fn Inboxes.only_grew_since(self, before: Inboxes) -> Bool {

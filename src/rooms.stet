@@ -11,9 +11,12 @@ fn is_name(text: Str) -> Bool {
 
 // Each room's members are sorted.
 pub type Rooms { members: Map<Name, List<Name>> }
+  claim every _, members in @members { members.all_distinct(member => member) }
 
 // Whether the room exists, and has exactly these members.
 pub spec fn Rooms.has_members(self, room: Name, members: [Name]) -> Bool {
+  claim if result { members.all_distinct(member => member) }
+
   @members.get(room) is some(listed) and listed == members
 }
 

@@ -37,7 +37,9 @@ pub const database = saved_state.Database<State>.new()
 pub State is saved_state.Stored {
   fn rules(before: State, after: State, edit tx: saved_state.Tx) {
     inboxes_only_grow = after.inboxes.only_grew_since(before.inboxes)
-    tx.guard_rule("what a person was sent is never changed or removed", inboxes_only_grow)
+    kept_inboxes =
+      tx.keeps_rule("what a person was sent is never changed or removed", inboxes_only_grow)
+    proved require kept_inboxes
   }
 }
 
@@ -47,6 +49,15 @@ pub State is saved_state.Stored {
 pub type Receipt = sent(Int) | held(Int)
 
 pub fn State.say(edit self, rooms: Rooms, quota: Int, message: Message) -> Receipt {
+  // **Only a room's members can write to it.**
+  claim (fails Rejection.no_room) == (rooms.members_for(message.sender, message.room) is none)
+
+  // **Only they get the message,** and each of them gets it once.
+  claim if succeeds and result is :sent(_) {
+    rooms.members_for(message.sender, message.room) is some(members)
+      and @inboxes.adds(old @inboxes, :message(message), members)
+  }
+
   audience = rooms.members_for(message.sender, message.room) else fail Rejection.no_room
   draft = Draft(@seen, message, audience)
   @charge(message.sender, draft.cost(), quota)
@@ -67,7 +78,12 @@ fn State.charge(edit self, sender: Name, cost: Int, quota: Int) {
 fn State.deliver(edit self, rooms: Rooms, draft: Draft) {
   proved require draft.is_cleared() and draft.is_for_members(rooms)
 
-  for reader in draft.audience {
+  // Each member gets the message once, and nobody else gets anything.
+  claim @inboxes.adds(old @inboxes, :message(draft.message), draft.audience)
+
+  for at, reader in draft.audience {
+    invariant @inboxes.adds(old @inboxes, :message(draft.message), draft.audience[..at])
+
     number = @inboxes.deliver(reader, draft, proof_only(rooms))
     draft.record_for(edit @seen, reader, number)
   }
@@ -176,7 +192,11 @@ fn State.end_ask(edit self, author: Name, number: Int, outcome: Outcome) {
 
 // Authors who haven't answered aren't told why it ended, since they may not know of each other.
 fn State.close_hold(edit self, key: EventKey, hold: Hold, outcome: Outcome) {
-  for author, ask_number in hold.open_asks { @end_ask(author, ask_number, :dropped) }
+  for author, ask_number in hold.open_asks {
+    invariant @inboxes.keeps_rows_of(old @inboxes)
+
+    @end_ask(author, ask_number, :dropped)
+  }
 
   (sender, number) = key
   @holds.remove(key)
