@@ -41,6 +41,8 @@ pub fn Draft.new(seen: Sightings, take message: Message, take audience: List<Nam
     }
   }
 
+  claim result.rests_on(seen)
+
   quotes = seen.recall(message.sender, passages.candidates_in(message.text))
   credits = credits_for_message(message, quotes, audience)
   Draft { message, audience, credits }
@@ -63,6 +65,29 @@ pub fn ignores_what_others_saw(
   before = Draft(seen, message, audience)
   seen.record(other, number, secret, source)
   Draft(seen, message, audience) == before
+}
+
+// Whether the message has each credit's passage, and either the sender's records name that author,
+// or the words are new and the sender's own.
+pub spec fn Draft.rests_on(self, seen: Sightings) -> Bool {
+  every credit in @credits {
+    credit.passage.is_findable()
+      and credit.passage.is_in(@message.text)
+      and (seen.knows_author(@message.sender, credit.passage, credit.author)
+        or is_own(credit, @message))
+  }
+}
+
+spec fn is_own(credit: Credit, message: Message) -> Bool {
+  credit.author == message.sender and credit.new_readers.is_empty()
+}
+
+spec fn is_from(credit: Credit, quote: Quote) -> Bool {
+  credit.passage == quote.passage and any source in quote.sources { source.author == credit.author }
+}
+
+pub spec fn Draft.has_credit(self, passage: Passage, author: Name) -> Bool {
+  any credit in @credits { credit.passage == passage and credit.author == author }
 }
 
 spec fn is_old_news(sources: [Source], audience: [Name]) -> Bool {
@@ -95,6 +120,13 @@ fn credits_for_message(message: Message, quotes: [Quote], audience: [Name]) -> L
     }
   }
 
+  claim every credit in result {
+    (any quote in quotes { is_from(credit, quote) })
+      or (is_own(credit, message)
+        and credit.passage.is_findable()
+        and credit.passage.is_in(message.text))
+  }
+
   var credits = credits_for_new_words(message, quotes)
   for quote in quotes { credits.append(credits_for_quote(quote, audience)) }
 
@@ -103,6 +135,7 @@ fn credits_for_message(message: Message, quotes: [Quote], audience: [Name]) -> L
 
 fn credits_for_quote(quote: Quote, audience: [Name]) -> List<Credit> {
   claim is_guarded(quote.sources, audience, result)
+  claim every credit in result { is_from(credit, quote) }
   claim every credit in result {
     if not credit.new_readers.is_empty() {
       credit.passage == quote.passage and is_due(quote.sources, audience, credit.author)
@@ -123,7 +156,9 @@ fn credits_for_quote(quote: Quote, audience: [Name]) -> List<Credit> {
 
 // The sender is the author of whatever they aren't quoting.
 fn credits_for_new_words(message: Message, quotes: [Quote]) -> List<Credit> {
-  claim result.all(credit => credit.new_readers.is_empty())
+  claim every credit in result {
+    is_own(credit, message) and credit.passage.is_findable() and credit.passage.is_in(message.text)
+  }
 
   quoted = Set.of(quotes.map(quote => quote.passage))
   passages.passages_in(message.text)
@@ -183,10 +218,54 @@ pub fn Draft.cost(self) -> Int {
 // keep their authors, so a reader can't pass them on any more freely than the sender could.
 pub fn Draft.record_for(self, edit seen: Sightings, reader: Name, number: Int) {
   claim every credit in @credits { seen.knows_author(reader, credit.passage, credit.author) }
+  claim seen.keeps_authors_of(old seen)
+  claim @explains_readers(old seen, seen)
+  claim @explains_rows(old seen, seen, reader, number)
 
-  for credit in @credits {
+  for at, credit in @credits {
+    invariant every done in @credits[..at] { seen.knows_author(reader, done.passage, done.author) }
+    invariant seen.keeps_authors_of(old seen)
+    invariant @explains_readers(old seen, seen)
+    invariant @explains_rows(old seen, seen, reader, number)
+
     var readers = copy @audience
     readers.push_unique(credit.author)
     seen.record(reader, number, credit.passage, Source { author: credit.author, readers })
+  }
+}
+
+// Whether each reader that has been added to the records is in the draft's audience, or wrote it.
+pub spec fn Draft.explains_readers(self, before: Sightings, after: Sightings) -> Bool {
+  every person: Name {
+    every passage: Passage {
+      every author: Name {
+        every reader: Name {
+          if after.knows_reader(person, passage, author, reader) {
+            before.knows_reader(person, passage, author, reader)
+              or (@has_credit(passage, author) and (reader == author or @audience.has(reader)))
+          }
+        }
+      }
+    }
+  }
+}
+
+// Whether each row that has been added is the reader's, for a passage of this draft.
+pub spec fn Draft.explains_rows(
+  self,
+  before: Sightings,
+  after: Sightings,
+  reader: Name,
+  number: Int,
+) -> Bool {
+  every person: Name {
+    every passage: Passage {
+      if after.first_message(person, passage) is some(first) {
+        before.first_message(person, passage) == first
+          or (person == reader
+            and first == number
+            and any credit in @credits { credit.passage == passage })
+      }
+    }
   }
 }

@@ -2,6 +2,7 @@
 // since the gaps in a shared count would show how much is said in other rooms.
 import server/store
 import ./drafts { Draft, Message }
+import ./passages { Passage }
 import ./rooms { Name, Rooms }
 
 pub type Event = message(Message) | notice(Notice)
@@ -44,6 +45,20 @@ pub spec fn Inboxes.adds(self, earlier: Inboxes, event: Event, people: [Name]) -
     @of(person)
       == if people.has(person) { earlier.of(person) + [some(event)] } else { earlier.of(person) }
   }
+}
+
+// Whether the person's event with that number is a message that has the passage.
+pub spec fn Inboxes.has_at(self, person: Name, number: Int, passage: Passage) -> Bool {
+  @of(person).get(number - 1) is some(some(:message(message))) and passage.is_in(message.text)
+}
+
+// Whether the person has been sent a message that has the passage.
+pub spec fn Inboxes.was_sent(self, person: Name, passage: Passage) -> Bool {
+  any number in 1..=@of(person).size { @has_at(person, number, passage) }
+}
+
+pub spec fn Inboxes.extends(self, earlier: Inboxes) -> Bool {
+  every person: Name { earlier.of(person).is_prefix_of(@of(person)) }
 }
 
 // The number of the person's latest event, or 0 if there's none.

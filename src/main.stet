@@ -11,12 +11,17 @@ import server/config
 import server/listener
 import server/saved_state
 import ./rooms { Name, Rooms }
-import ./state { database }
+import ./state { State, database }
 import ./talk { Setup }
 
 // The data only changes by a client's command, so the claims of `talk.run` cover every change.
 claim never uses saved_state.Database.change except [talk.run]
 claim never uses talk.run except [talk.handle_connection]
+
+// Every change keeps the records of who has read what true.
+claim before State.rules(earlier, later, _) {
+  if earlier.is_valid() { later.is_valid() }
+}
 
 type Quota = Int where it > 0
 

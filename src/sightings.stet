@@ -22,6 +22,11 @@ pub Sightings is store.Tables
 
 pub fn Sightings.new() -> Sightings { Sightings {} }
 
+// The number of the first message in which the person saw the passage, if they have.
+pub spec fn Sightings.first_message(self, person: Name, passage: Passage) -> Int? {
+  @rows.row((person, passage))?.first_seen
+}
+
 // The passage's sources, if the person has seen it.
 pub spec fn Sightings.sources(self, person: Name, passage: Passage) -> List<Source>? {
   @rows.row((person, passage))?.sources
@@ -29,6 +34,33 @@ pub spec fn Sightings.sources(self, person: Name, passage: Passage) -> List<Sour
 
 pub spec fn Sightings.knows_author(self, person: Name, passage: Passage, author: Name) -> Bool {
   @sources(person, passage) is some(sources) and any source in sources { source.author == author }
+}
+
+pub spec fn Sightings.keeps_authors_of(self, earlier: Sightings) -> Bool {
+  every person: Name {
+    every passage: Passage {
+      every author: Name {
+        if earlier.knows_author(person, passage, author) { @knows_author(person, passage, author) }
+      }
+    }
+  }
+}
+
+// Whether the person's records say that the reader has had the passage from that author.
+pub spec fn Sightings.knows_reader(
+  self,
+  person: Name,
+  passage: Passage,
+  author: Name,
+  reader: Name,
+) -> Bool {
+  @sources(person, passage) is some(sources) and lists(sources, author, reader)
+}
+
+spec fn lists(sources: [Source], author: Name, reader: Name) -> Bool {
+  any source in sources {
+    source.author == author and (reader == author or source.readers.has(reader))
+  }
 }
 
 // Returns those of the candidates that the person has seen.
@@ -51,26 +83,56 @@ fn quotes_among(rows: [(Passage, Sighting?)]) -> List<Quote> {
 
 // Returns the number of the first message in which the person saw the passage.
 pub fn Sightings.first_seen(self, person: Name, passage: Passage) -> Int? {
+  claim result == @first_message(person, passage)
+
   @rows.get((person, passage))?.first_seen
 }
 
 // Records that the person has seen the passage, in their message with that number.
 pub fn Sightings.record(edit self, person: Name, number: Int, passage: Passage, source: Source) {
   claim @knows_author(person, passage, source.author)
-  claim every known: Passage {
-    every author: Name {
-      if (old self).knows_author(person, known, author) { @knows_author(person, known, author) }
+  claim @keeps_authors_of(old self)
+  claim every author: Name {
+    every reader: Name {
+      if @knows_reader(person, passage, author, reader) {
+        (old self).knows_reader(person, passage, author, reader) or lists([source], author, reader)
+      }
     }
   }
 
+  claim @first_message(person, passage) == ((old self).first_message(person, passage) else number)
   claim @rows.differs_only_at(old @rows, (person, passage))
 
   var sighting = @rows.get((person, passage)) else Sighting { first_seen: number, sources: [] }
-  if edit sighting.sources.first_where(known => known.author == source.author) is some(known) {
-    for reader in source.readers { known.readers.push_unique(reader) }
-  } else {
-    sighting.sources.push(source)
+  sighting.sources = with_source(take sighting.sources, source)
+  @rows.put((person, passage), sighting)
+}
+
+fn with_source(take sources: List<Source>, source: Source) -> List<Source> {
+  claim any known in result { known.author == source.author }
+  claim every earlier in sources {
+    any known in result { known.author == earlier.author }
   }
 
-  @rows.put((person, passage), sighting)
+  claim every author: Name {
+    every reader: Name {
+      if lists(result, author, reader) {
+        lists(sources, author, reader) or lists([source], author, reader)
+      }
+    }
+  }
+
+  if edit sources.first_where(known => known.author == source.author) is some(known) {
+    add_names(edit known.readers, source.readers)
+  } else {
+    sources.push(source)
+  }
+
+  sources
+}
+
+fn add_names(edit names: List<Name>, more: [Name]) {
+  claim every name in names { (old names).has(name) or more.has(name) }
+
+  for name in more { names.push_unique(name) }
 }

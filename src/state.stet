@@ -1,5 +1,7 @@
 // The saved data, and the commands that change it. Each one edits a draft of the State, which is
 // discarded if the command is rejected.
+part validity
+
 import server/saved_state
 import server/store
 import ./drafts { Draft, Message }
@@ -58,6 +60,8 @@ pub fn State.say(edit self, rooms: Rooms, quota: Int, message: Message) -> Recei
       and @inboxes.adds(old @inboxes, :message(message), members)
   }
 
+  claim if succeeds and (old self).is_valid() { @is_valid() }
+
   audience = rooms.members_for(message.sender, message.room) else fail Rejection.no_room
   draft = Draft(@seen, message, audience)
   @charge(message.sender, draft.cost(), quota)
@@ -81,7 +85,23 @@ fn State.deliver(edit self, rooms: Rooms, draft: Draft) {
   // Each member gets the message once, and nobody else gets anything.
   claim @inboxes.adds(old @inboxes, :message(draft.message), draft.audience)
 
+  // Each of them is recorded as having seen its passages.
+  claim every reader in draft.audience {
+    every credit in draft.credits { @seen.knows_author(reader, credit.passage, credit.author) }
+  }
+
+  claim if (old self).is_valid() and draft.rests_on(old @seen) { @is_valid() }
+
   for at, reader in draft.audience {
+    invariant every done in draft.audience[..at] {
+      every credit in draft.credits { @seen.knows_author(done, credit.passage, credit.author) }
+    }
+
+    invariant @seen.keeps_authors_of(old @seen) and draft.explains_readers(old @seen, @seen)
+    invariant if (old self).is_valid() and draft.rests_on(old @seen) {
+      has_true_rows(@seen, @inboxes)
+    }
+
     invariant @inboxes.adds(old @inboxes, :message(draft.message), draft.audience[..at])
 
     number = @inboxes.deliver(reader, draft, proof_only(rooms))
@@ -91,6 +111,8 @@ fn State.deliver(edit self, rooms: Rooms, draft: Draft) {
 
 // Tells the sender, asks each author, and returns the hold's number.
 fn State.hold(edit self, take draft: Draft) -> Int {
+  claim if (old self).is_valid() and draft.rests_on(old @seen) { @is_valid() }
+
   Message { room, sender, text } = draft.message
   unapproved = draft.unapproved()
   authors = sorted_names(unapproved.map(credit => credit.author))
@@ -99,6 +121,8 @@ fn State.hold(edit self, take draft: Draft) -> Int {
 
   var open_asks = Map<Name, Int>()
   for author in authors {
+    invariant @inboxes.extends(old @inboxes)
+
     credits = unapproved.filter(credit => credit.author == author)
     new_readers = sorted_names(credits.flat_map(credit => credit.new_readers))
     own_words = @as_first_seen(author, credits.map(credit => credit.passage))
@@ -148,6 +172,7 @@ pub fn State.approve(edit self, rooms: Rooms, author: Name, ask_number: Int) {
   }
 
   claim fails == (asked is none)
+  claim if (old self).is_valid() { @is_valid() }
 
   key = @hold_for_ask(author, ask_number)
   var hold = @open_hold(key)
@@ -162,6 +187,8 @@ pub fn State.approve(edit self, rooms: Rooms, author: Name, ask_number: Int) {
 }
 
 pub fn State.refuse(edit self, author: Name, ask_number: Int) {
+  claim if (old self).is_valid() { @is_valid() }
+
   key = @hold_for_ask(author, ask_number)
   var hold = @open_hold(key)
   @close_ask(edit hold, author, :refused)
@@ -169,6 +196,8 @@ pub fn State.refuse(edit self, author: Name, ask_number: Int) {
 }
 
 pub fn State.withdraw(edit self, sender: Name, hold_number: Int) {
+  claim if (old self).is_valid() { @is_valid() }
+
   hold = @holds.get((sender, hold_number)) else fail Rejection.not_open
   @close_hold((sender, hold_number), hold, :withdrawn)
 }
@@ -192,8 +221,11 @@ fn State.end_ask(edit self, author: Name, number: Int, outcome: Outcome) {
 
 // Authors who haven't answered aren't told why it ended, since they may not know of each other.
 fn State.close_hold(edit self, key: EventKey, hold: Hold, outcome: Outcome) {
+  claim @inboxes.keeps_rows_of(old @inboxes) and @inboxes.extends(old @inboxes)
+  claim @holds.row(key) is none and @holds.differs_only_at(old @holds, key)
+
   for author, ask_number in hold.open_asks {
-    invariant @inboxes.keeps_rows_of(old @inboxes)
+    invariant @inboxes.keeps_rows_of(old @inboxes) and @inboxes.extends(old @inboxes)
 
     @end_ask(author, ask_number, :dropped)
   }

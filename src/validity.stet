@@ -1,0 +1,50 @@
+// What's true of the saved data after any commands. A new store starts out this way, and
+// a claim in main.stet has every change prove that it stays so.
+part of state
+
+pub spec fn State.is_valid(self) -> Bool {
+  has_true_rows(@seen, @inboxes) and has_true_readers(@seen) and every key: EventKey {
+    if @holds.row(key) is some(hold) { hold.draft.rests_on(@seen) }
+  }
+}
+
+pub proof fn new_state_is_valid() { claim State {}.is_valid() }
+
+// Each of a person's rows is for a passage that's searched for, and points to a message in their
+// own inbox that has it.
+spec fn has_true_rows(seen: Sightings, inboxes: Inboxes) -> Bool {
+  every person: Name {
+    every passage: Passage {
+      if seen.first_message(person, passage) is some(number) {
+        passage.is_findable() and inboxes.has_at(person, number, passage)
+      }
+    }
+  }
+}
+
+// Whoever a row lists as a reader or an author has a row of their own, which names that author.
+spec fn has_true_readers(seen: Sightings) -> Bool {
+  every person: Name {
+    every passage: Passage {
+      every author: Name {
+        every reader: Name {
+          if seen.knows_reader(person, passage, author, reader) {
+            seen.knows_author(reader, passage, author)
+          }
+        }
+      }
+    }
+  }
+}
+
+// **The records are true.** They list nobody as a reader who wasn't sent the words.
+pub proof fn readers_were_sent_the_words(
+  state: State,
+  person: Name,
+  passage: Passage,
+  author: Name,
+  reader: Name,
+) {
+  require state.is_valid(), state.seen.knows_reader(person, passage, author, reader)
+  claim state.inboxes.was_sent(reader, passage)
+}
