@@ -41,6 +41,20 @@ pub fn Draft.new(seen: Sightings, take message: Message, take audience: List<Nam
     }
   }
 
+  // **Words keep their author.** New words are the sender's, and a quote is credited to each of its
+  // authors, or else to one who has shared it with the whole audience.
+  claim every passage in passages.passages_in(message.text) {
+    if seen.sources(message.sender, passage) is none { result.has_credit(passage, message.sender) }
+  }
+
+  claim every passage: Passage {
+    if passage.is_findable()
+        and passage.is_in(message.text)
+        and seen.sources(message.sender, passage) is some(sources) {
+      is_credited(Quote { passage, sources }, audience, result.credits)
+    }
+  }
+
   claim result.rests_on(seen)
 
   quotes = seen.recall(message.sender, passages.candidates_in(message.text))
@@ -87,10 +101,28 @@ spec fn is_from(credit: Credit, quote: Quote) -> Bool {
 }
 
 pub spec fn Draft.has_credit(self, passage: Passage, author: Name) -> Bool {
-  any credit in @credits { credit.passage == passage and credit.author == author }
+  credits_to(@credits, passage, author)
 }
 
-spec fn is_old_news(sources: [Source], audience: [Name]) -> Bool {
+spec fn credits_to(credits: [Credit], passage: Passage, author: Name) -> Bool {
+  any credit in credits { credit.passage == passage and credit.author == author }
+}
+
+spec fn is_credited(quote: Quote, audience: [Name], credits: [Credit]) -> Bool {
+  (every source in quote.sources { credits_to(credits, quote.passage, source.author) })
+    or any source in quote.sources {
+      credits_to(credits, quote.passage, source.author)
+        and every reader in audience { source.readers.has(reader) }
+    }
+}
+
+// Whether the draft can't be sent until that author approves.
+pub spec fn Draft.awaits(self, author: Name) -> Bool {
+  asks(@credits, author) and not @approved_by.has(author)
+}
+
+// Whether the whole audience has had a passage from one of its authors.
+pub spec fn is_old_news(sources: [Source], audience: [Name]) -> Bool {
   any source in sources {
     every reader in audience { source.readers.has(reader) }
   }
@@ -127,6 +159,11 @@ fn credits_for_message(message: Message, quotes: [Quote], audience: [Name]) -> L
         and credit.passage.is_in(message.text))
   }
 
+  claim every quote in quotes { is_credited(quote, audience, result) }
+  claim every passage in passages.passages_in(message.text) {
+    credits_to(result, passage, message.sender) or any quote in quotes { quote.passage == passage }
+  }
+
   var credits = credits_for_new_words(message, quotes)
   for quote in quotes { credits.append(credits_for_quote(quote, audience)) }
 
@@ -135,6 +172,7 @@ fn credits_for_message(message: Message, quotes: [Quote], audience: [Name]) -> L
 
 fn credits_for_quote(quote: Quote, audience: [Name]) -> List<Credit> {
   claim is_guarded(quote.sources, audience, result)
+  claim is_credited(quote, audience, result)
   claim every credit in result { is_from(credit, quote) }
   claim every credit in result {
     if not credit.new_readers.is_empty() {
@@ -158,6 +196,10 @@ fn credits_for_quote(quote: Quote, audience: [Name]) -> List<Credit> {
 fn credits_for_new_words(message: Message, quotes: [Quote]) -> List<Credit> {
   claim every credit in result {
     is_own(credit, message) and credit.passage.is_findable() and credit.passage.is_in(message.text)
+  }
+
+  claim every passage in passages.passages_in(message.text) {
+    credits_to(result, passage, message.sender) or any quote in quotes { quote.passage == passage }
   }
 
   quoted = Set.of(quotes.map(quote => quote.passage))

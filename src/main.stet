@@ -10,6 +10,7 @@ import tasks
 import server/config
 import server/listener
 import server/saved_state
+import ./inboxes
 import ./rooms { Name, Rooms }
 import ./state { State, database }
 import ./talk { Setup }
@@ -17,6 +18,9 @@ import ./talk { Setup }
 // The data only changes by a client's command, so the claims of `talk.run` cover every change.
 claim never uses saved_state.Database.change except [talk.run]
 claim never uses talk.run except [talk.handle_connection]
+
+// No message reaches an inbox without being recorded.
+claim never uses inboxes.Inboxes.deliver except [State.deliver]
 
 // Every change keeps the records of who has read what true.
 claim before State.rules(earlier, later, _) {

@@ -60,15 +60,51 @@ pub fn State.say(edit self, rooms: Rooms, quota: Int, message: Message) -> Recei
       and @inboxes.adds(old @inboxes, :message(message), members)
   }
 
+  // **Private words wait for their author.** If a member has never been sent a passage that the
+  // sender has seen, a message with its letters is held until each of its authors approves.
+  claim every passage: Passage {
+    every author: Name {
+      if succeeds
+          and (old self).is_valid()
+          and (old self).would_reveal(rooms, message, passage)
+          and (old @seen).knows_author(message.sender, passage, author) {
+        result is :held(number)
+          and @holds.row((message.sender, number)) is some(hold)
+          and hold.draft.message == message
+          and hold.draft.is_for_members(rooms)
+          and hold.draft.awaits(author)
+      }
+    }
+  }
+
   claim if succeeds and (old self).is_valid() { @is_valid() }
 
   audience = rooms.members_for(message.sender, message.room) else fail Rejection.no_room
   draft = Draft(@seen, message, audience)
+  prove every passage: Passage {
+    every author: Name {
+      if @is_valid()
+          and @would_reveal(rooms, message, passage)
+          and @seen.knows_author(message.sender, passage, author) {
+        draft.awaits(author)
+      }
+    }
+  } by {
+    old_news_was_sent(self, message.sender, passage, draft.audience)
+  }
+
   @charge(message.sender, draft.cost(), quota)
   if not draft.is_cleared() { return :held(@hold(draft)) }
 
   @deliver(rooms, draft)
   :sent(@inboxes.latest(message.sender))
+}
+
+// Whether the message has the passage, and would reach somebody whose inbox doesn't.
+spec fn State.would_reveal(self, rooms: Rooms, message: Message, passage: Passage) -> Bool {
+  passage.is_in(message.text)
+    and rooms.members_for(message.sender, message.room) is some(members)
+    and any member in members { not @inboxes.was_sent(member, passage) }
 }
 
 // A held message is paid for at once, so that an approval is never refused for the sender's quota.
@@ -111,6 +147,7 @@ fn State.deliver(edit self, rooms: Rooms, draft: Draft) {
 
 // Tells the sender, asks each author, and returns the hold's number.
 fn State.hold(edit self, take draft: Draft) -> Int {
+  claim @holds.row((draft.message.sender, result)) is some(hold) and identical(hold.draft, draft)
   claim if (old self).is_valid() and draft.rests_on(old @seen) { @is_valid() }
 
   Message { room, sender, text } = draft.message

@@ -48,3 +48,21 @@ pub proof fn readers_were_sent_the_words(
   require state.is_valid(), state.seen.knows_reader(person, passage, author, reader)
   claim state.inboxes.was_sent(reader, passage)
 }
+
+proof fn old_news_was_sent(state: State, person: Name, passage: Passage, audience: [Name]) {
+  claim if state.is_valid() and state.seen.sources(person, passage) is some(sources) {
+    passage.is_findable()
+      and if drafts.is_old_news(sources, audience) {
+        every reader in audience { state.inboxes.was_sent(reader, passage) }
+      }
+  }
+
+  if state.is_valid() and state.seen.sources(person, passage) is some(sources) {
+    prove state.seen.first_message(person, passage) is not none
+    prove every source in sources {
+      every reader in source.readers { state.inboxes.was_sent(reader, passage) }
+    } by {
+      readers_were_sent_the_words(state, person, passage, source.author, reader)
+    }
+  }
+}
