@@ -57,6 +57,19 @@ pub spec fn Inboxes.was_sent(self, person: Name, passage: Passage) -> Bool {
   any number in 1..=@of(person).size { @has_at(person, number, passage) }
 }
 
+// Whether each excerpt of an ask is part of a message in the person's inbox.
+pub spec fn Inboxes.has_words_of(self, person: Name, notice: Notice) -> Bool {
+  if notice is :ask(_, _, _, excerpts) {
+    every excerpt in excerpts { has_excerpt(@of(person), excerpt) }
+  }
+}
+
+pub spec fn has_excerpt(events: [Event?], excerpt: Str) -> Bool {
+  any event in events {
+    event is some(:message(message)) and passages.is_excerpt(excerpt, message.text)
+  }
+}
+
 pub spec fn Inboxes.extends(self, earlier: Inboxes) -> Bool {
   every person: Name { earlier.of(person).is_prefix_of(@of(person)) }
 }
@@ -74,6 +87,19 @@ pub fn Inboxes.get(self, person: Name, number: Int) -> Event? {
   @events.get((person, number))
 }
 
+// Returns none unless the person's event with that number is a message.
+pub fn Inboxes.message(self, person: Name, number: Int) -> Message? {
+  claim result
+    == if @of(person).get(number - 1) is some(some(:message(message))) {
+      some(message)
+    } else {
+      none
+    }
+
+  if not 1 <= number <= @latest(person) { return none }
+  if @get(person, number) is some(:message(message)) { message } else { none }
+}
+
 // This is the only way for a message to reach anybody. It returns the number of the reader's copy.
 pub fn Inboxes.deliver(edit self, reader: Name, draft: Draft, rooms: ProofOnly<Rooms>) -> Int {
   proved require draft.is_cleared() and draft.audience.has(reader)
@@ -86,6 +112,8 @@ pub fn Inboxes.deliver(edit self, reader: Name, draft: Draft, rooms: ProofOnly<R
 
 // Returns the notice's number.
 pub fn Inboxes.notify(edit self, person: Name, take notice: Notice) -> Int {
+  // **An ask shows only words that the person has been sent already.**
+  proved require @has_words_of(person, notice)
   claim @adds(old self, :notice(notice), [person]) and result == @of(person).size
   claim @keeps_rows_of(old self)
 

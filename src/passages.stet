@@ -366,9 +366,15 @@ fn stretches_of(letters: [Char]) -> List<Passage> {
 
 // ## Showing passages to a person
 
+pub spec fn is_excerpt(part: Str, text: Str) -> Bool {
+  is_part(part.chars.remaining(), text.chars.remaining())
+}
+
 // Returns the parts of the text where these passages first appear, as they were written. Passages
 // that touch or overlap make one part.
 pub fn excerpts(text: Str, wanted: [Passage]) -> List<Text> {
+  claim every part in result { is_excerpt(part, text) }
+
   chars = text.char_list()
 
   // For each byte of `letters`, `origins` has the position of the character that it came from.

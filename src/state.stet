@@ -5,7 +5,7 @@ part validity
 import server/saved_state
 import server/store
 import ./drafts { Draft, Message }
-import ./inboxes { Inboxes, Outcome }
+import ./inboxes { Inboxes, Notice, Outcome }
 import ./passages { Passage }
 import ./rejection { Rejection }
 import ./rooms { Name, Rooms }
@@ -150,20 +150,15 @@ fn State.hold(edit self, take draft: Draft) -> Int {
   claim @holds.row((draft.message.sender, result)) is some(hold) and identical(hold.draft, draft)
   claim if (old self).is_valid() and draft.rests_on(old @seen) { @is_valid() }
 
-  Message { room, sender, text } = draft.message
-  unapproved = draft.unapproved()
-  authors = sorted_names(unapproved.map(credit => credit.author))
-  excerpts = passages.excerpts(text, unapproved.map(credit => credit.passage))
-  number = @inboxes.notify(sender, :held(room, authors, excerpts))
+  sender = draft.message.sender
+  asks = awaited_authors(draft).map(author => (author, @ask_notice(author, draft)))
+  number = @inboxes.notify(sender, held_notice(draft))
 
   var open_asks = Map<Name, Int>()
-  for author in authors {
+  for (author, notice) in asks {
     invariant @inboxes.extends(old @inboxes)
 
-    credits = unapproved.filter(credit => credit.author == author)
-    new_readers = sorted_names(credits.flat_map(credit => credit.new_readers))
-    own_words = @as_first_seen(author, credits.map(credit => credit.passage))
-    ask_number = @inboxes.notify(author, :ask(room, sender, new_readers, own_words))
+    ask_number = @inboxes.notify(author, notice)
     @asks.insert((author, ask_number), Ask { hold: (sender, number) })
     open_asks[author] = ask_number
   }
@@ -172,18 +167,51 @@ fn State.hold(edit self, take draft: Draft) -> Int {
   number
 }
 
+fn awaited_authors(draft: Draft) -> List<Name> {
+  sorted_names(draft.unapproved().map(credit => credit.author))
+}
+
 fn sorted_names(names: [Name]) -> List<Name> { Set.of(names).keys().sorted() }
+
+fn held_notice(draft: Draft) -> Notice {
+  quoted = draft.unapproved().map(credit => credit.passage)
+  :held(draft.message.room, awaited_authors(draft), passages.excerpts(draft.message.text, quoted))
+}
+
+fn State.ask_notice(self, author: Name, draft: Draft) -> Notice {
+  claim @inboxes.has_words_of(author, result)
+
+  credits = draft.unapproved().filter(credit => credit.author == author)
+  new_readers = sorted_names(credits.flat_map(credit => credit.new_readers))
+  own_words = @as_first_seen(author, credits.map(credit => credit.passage))
+  :ask(draft.message.room, draft.message.sender, new_readers, own_words)
+}
 
 // Returns the passages as they appear in the author's own inbox. An author is never shown the held
 // message, since the rest of it may be just as private.
 fn State.as_first_seen(self, author: Name, quoted: [Passage]) -> List<Text> {
-  by_message = quoted.group_by(passage => {
-    @seen.first_seen(author, passage) else panic("an author has seen their own passage")
-  })
+  claim every excerpt in result { inboxes.has_excerpt(@inboxes.of(author), excerpt) }
 
-  by_message.keys().sorted().flat_map(number => {
-    some(:message(original)) = @inboxes.get(author, number) else panic("passages are in messages")
-    passages.excerpts(original.text, by_message[number])
+  groups = by_message(quoted.map(passage => (@seen.first_seen(author, passage), passage)))
+  excerpts_of(groups.map(((number, group)) => (@inboxes.message(author, number), group)))
+}
+
+// Groups the passages by the numbers of their messages, in order.
+fn by_message(found: [(Int?, Passage)]) -> List<(Int, List<Passage>)> {
+  groups =
+    found.group_by(((number, _)) => number else panic("an author has seen their own passage"))
+  groups.keys().sorted().map(number => (number, groups[number].map(((_, passage)) => passage)))
+}
+
+fn excerpts_of(groups: [(Message?, List<Passage>)]) -> List<Text> {
+  claim every excerpt in result {
+    any group in groups {
+      group.0 is some(message) and passages.is_excerpt(excerpt, message.text)
+    }
+  }
+
+  groups.flat_map(((message, quoted)) => {
+    passages.excerpts(message?.text else panic("passages are in messages"), quoted)
   })
 }
 
