@@ -62,23 +62,15 @@ pub fn Draft.new(seen: Sightings, take message: Message, take audience: List<Nam
   Draft { message, audience, credits }
 }
 
-// **No probing.** Whatever somebody else has seen makes no difference to how a message is checked.
-// Nothing calls this. It's here to be proved.
-pub fn ignores_what_others_saw(
-  edit seen: Sightings,
+// A draft depends on nobody's rows but its sender's.
+pub proof fn ignores_what_others_saw(
+  a: Sightings,
+  b: Sightings,
   message: Message,
   audience: List<Name>,
-  other: Name,
-  number: Int,
-  secret: Passage,
-  source: Source,
-) -> Bool {
-  claim result
-
-  if other == message.sender { return true }
-  before = Draft(seen, message, audience)
-  seen.record(other, number, secret, source)
-  Draft(seen, message, audience) == before
+) {
+  require a.is_same_for(b, message.sender)
+  claim Draft(a, message, audience) == Draft(b, message, audience)
 }
 
 // Whether the message has each credit's passage, and either the sender's records name that author,
@@ -260,20 +252,75 @@ pub fn Draft.cost(self) -> Int {
 // keep their authors, so a reader can't pass them on any more freely than the sender could.
 pub fn Draft.record_for(self, edit seen: Sightings, reader: Name, number: Int) {
   claim every credit in @credits { seen.knows_author(reader, credit.passage, credit.author) }
+  claim @is_recorded(old seen, seen, reader, number)
+  claim every other: Name { other == reader or seen.is_same_for(old seen, other) }
   claim seen.keeps_authors_of(old seen)
   claim @explains_readers(old seen, seen)
   claim @explains_rows(old seen, seen, reader, number)
 
   for at, credit in @credits {
     invariant every done in @credits[..at] { seen.knows_author(reader, done.passage, done.author) }
+    invariant are_recorded(@credits[..at], @audience, old seen, seen, reader, number)
+    invariant every other: Name { other == reader or seen.is_same_for(old seen, other) }
     invariant seen.keeps_authors_of(old seen)
     invariant @explains_readers(old seen, seen)
     invariant @explains_rows(old seen, seen, reader, number)
 
-    var readers = copy @audience
-    readers.push_unique(credit.author)
-    seen.record(reader, number, credit.passage, Source { author: credit.author, readers })
+    seen.record(reader, number, credit.passage, source_of(credit, @audience))
   }
+}
+
+fn source_of(credit: Credit, audience: [Name]) -> Source {
+  var readers = copy audience
+  readers.push_unique(credit.author)
+  Source { author: credit.author, readers }
+}
+
+// Whether the reader's rows are what this draft makes of their earlier ones.
+pub spec fn Draft.is_recorded(
+  self,
+  before: Sightings,
+  after: Sightings,
+  reader: Name,
+  number: Int,
+) -> Bool {
+  are_recorded(@credits, @audience, before, after, reader, number)
+}
+
+spec fn are_recorded(
+  credits: [Credit],
+  audience: List<Name>,
+  before: Sightings,
+  after: Sightings,
+  reader: Name,
+  number: Int,
+) -> Bool {
+  every passage: Passage {
+    after.sources(reader, passage)
+        == sources_after(credits, audience, passage, before.sources(reader, passage))
+      and (after.first_message(reader, passage) is some(first)
+          and first == (before.first_message(reader, passage) else number)
+        or (after.first_message(reader, passage) is none
+          and before.first_message(reader, passage) is none))
+  }
+}
+
+spec fn sources_after(
+  credits: [Credit],
+  audience: List<Name>,
+  passage: Passage,
+  earlier: List<Source>?,
+) -> List<Source>? {
+  require (earlier else []).size <= Size.max_items()
+  claim (result else []).size <= Size.max_items()
+
+  last = credits.last() else return earlier
+  sources = sources_after(credits[..credits.size - 1], audience, passage, earlier)
+  if last.passage == passage { with_credit(sources, last, audience) } else { sources }
+}
+
+fn with_credit(sources: List<Source>?, credit: Credit, audience: List<Name>) -> List<Source>? {
+  sightings.sources_with(sources, source_of(credit, audience))
 }
 
 // Whether each reader that has been added to the records is in the draft's audience, or wrote it.

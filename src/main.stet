@@ -27,6 +27,9 @@ claim before State.rules(earlier, later, _) {
   if earlier.is_valid() { later.is_valid() }
 }
 
+// No change touches a person's records or quota without sending them something.
+claim before State.rules(earlier, later, _) { later.spares_outsiders(earlier) }
+
 type Quota = Int where it > 0
 
 data Options is cli.Cli {

@@ -36,6 +36,14 @@ pub spec fn Sightings.knows_author(self, person: Name, passage: Passage, author:
   @sources(person, passage) is some(sources) and any source in sources { source.author == author }
 }
 
+// Whether the person's rows are the same in both.
+pub spec fn Sightings.is_same_for(self, other: Sightings, person: Name) -> Bool {
+  every passage: Passage {
+    @sources(person, passage) == other.sources(person, passage)
+      and @first_message(person, passage) == other.first_message(person, passage)
+  }
+}
+
 pub spec fn Sightings.keeps_authors_of(self, earlier: Sightings) -> Bool {
   every person: Name {
     every passage: Passage {
@@ -101,11 +109,17 @@ pub fn Sightings.record(edit self, person: Name, number: Int, passage: Passage, 
   }
 
   claim @first_message(person, passage) == ((old self).first_message(person, passage) else number)
+  claim @sources(person, passage) == sources_with((old self).sources(person, passage), source)
   claim @rows.differs_only_at(old @rows, (person, passage))
 
   var sighting = @rows.get((person, passage)) else Sighting { first_seen: number, sources: [] }
   sighting.sources = with_source(take sighting.sources, source)
   @rows.put((person, passage), sighting)
+}
+
+// What `record` makes of a row's sources. Only claims call this.
+pub fn sources_with(earlier: List<Source>?, source: Source) -> List<Source>? {
+  with_source(earlier else [], source)
 }
 
 fn with_source(take sources: List<Source>, source: Source) -> List<Source> {

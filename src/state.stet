@@ -1,11 +1,11 @@
 // The saved data, and the commands that change it. Each one edits a draft of the State, which is
 // discarded if the command is rejected.
-part validity
+part validity, privacy
 
 import server/saved_state
 import server/store
 import ./drafts { Draft, Message }
-import ./inboxes { Inboxes, Notice, Outcome }
+import ./inboxes { Event, Inboxes, Notice, Outcome }
 import ./passages { Passage }
 import ./rejection { Rejection }
 import ./rooms { Name, Rooms }
@@ -78,6 +78,7 @@ pub fn State.say(edit self, rooms: Rooms, quota: Int, message: Message) -> Recei
   }
 
   claim if succeeds and (old self).is_valid() { @is_valid() }
+  claim if succeeds { @spares_outsiders(old self) }
 
   audience = rooms.members_for(message.sender, message.room) else fail Rejection.no_room
   draft = Draft(@seen, message, audience)
@@ -94,7 +95,9 @@ pub fn State.say(edit self, rooms: Rooms, quota: Int, message: Message) -> Recei
   }
 
   @charge(message.sender, draft.cost(), quota)
-  if not draft.is_cleared() { return :held(@hold(draft)) }
+  if not draft.is_cleared() {
+    return :held(@hold(draft, held_notice(draft), @asks_for(draft)))
+  }
 
   @deliver(rooms, draft)
   :sent(@inboxes.latest(message.sender))
@@ -126,11 +129,27 @@ fn State.deliver(edit self, rooms: Rooms, draft: Draft) {
     every credit in draft.credits { @seen.knows_author(reader, credit.passage, credit.author) }
   }
 
+  claim every person: Name {
+    if draft.audience.has(person) {
+      draft.is_recorded(old @seen, @seen, person, @inboxes.of(person).size)
+    } else {
+      @seen.is_same_for(old @seen, person)
+    }
+  }
+
   claim if (old self).is_valid() and draft.rests_on(old @seen) { @is_valid() }
 
   for at, reader in draft.audience {
     invariant every done in draft.audience[..at] {
       every credit in draft.credits { @seen.knows_author(done, credit.passage, credit.author) }
+    }
+
+    invariant every person: Name {
+      if draft.audience[..at].has(person) {
+        draft.is_recorded(old @seen, @seen, person, @inboxes.of(person).size)
+      } else {
+        @seen.is_same_for(old @seen, person)
+      }
     }
 
     invariant @seen.keeps_authors_of(old @seen) and draft.explains_readers(old @seen, @seen)
@@ -146,16 +165,32 @@ fn State.deliver(edit self, rooms: Rooms, draft: Draft) {
 }
 
 // Tells the sender, asks each author, and returns the hold's number.
-fn State.hold(edit self, take draft: Draft) -> Int {
+fn State.hold(edit self, take draft: Draft, held: Notice, asks: [(Name, Notice)]) -> Int {
+  proved require held is :held(_, _, _)
+    and every ask in asks { @inboxes.has_words_of(ask.0, ask.1) }
+  claim result == (old @inboxes).of(draft.message.sender).size + 1
+  claim every person: Name {
+    @inboxes.of(person)
+      == (old @inboxes).of(person)
+        + notices_for(person, [(draft.message.sender, held)])
+        + notices_for(person, asks)
+  }
+
   claim @holds.row((draft.message.sender, result)) is some(hold) and identical(hold.draft, draft)
   claim if (old self).is_valid() and draft.rests_on(old @seen) { @is_valid() }
 
   sender = draft.message.sender
-  asks = awaited_authors(draft).map(author => (author, @ask_notice(author, draft)))
-  number = @inboxes.notify(sender, held_notice(draft))
+  number = @inboxes.notify(sender, held)
 
   var open_asks = Map<Name, Int>()
-  for (author, notice) in asks {
+  for at, (author, notice) in asks {
+    invariant every person: Name {
+      @inboxes.of(person)
+        == (old @inboxes).of(person)
+          + notices_for(person, [(sender, held)])
+          + notices_for(person, asks[..at])
+    }
+
     invariant @inboxes.extends(old @inboxes)
 
     ask_number = @inboxes.notify(author, notice)
@@ -167,6 +202,12 @@ fn State.hold(edit self, take draft: Draft) -> Int {
   number
 }
 
+spec fn notices_for(person: Name, notices: [(Name, Notice)]) -> List<Event?> {
+  (addressee, notice) = notices.last() else return []
+  earlier = notices_for(person, notices[..notices.size - 1])
+  if addressee == person { earlier + [some(:notice(notice))] } else { earlier }
+}
+
 fn awaited_authors(draft: Draft) -> List<Name> {
   sorted_names(draft.unapproved().map(credit => credit.author))
 }
@@ -176,6 +217,10 @@ fn sorted_names(names: [Name]) -> List<Name> { Set.of(names).keys().sorted() }
 fn held_notice(draft: Draft) -> Notice {
   quoted = draft.unapproved().map(credit => credit.passage)
   :held(draft.message.room, awaited_authors(draft), passages.excerpts(draft.message.text, quoted))
+}
+
+fn State.asks_for(self, draft: Draft) -> List<(Name, Notice)> {
+  awaited_authors(draft).map(author => (author, @ask_notice(author, draft)))
 }
 
 fn State.ask_notice(self, author: Name, draft: Draft) -> Notice {
@@ -238,6 +283,7 @@ pub fn State.approve(edit self, rooms: Rooms, author: Name, ask_number: Int) {
 
   claim fails == (asked is none)
   claim if (old self).is_valid() { @is_valid() }
+  claim @spares_outsiders(old self)
 
   key = @hold_for_ask(author, ask_number)
   var hold = @open_hold(key)
@@ -253,6 +299,7 @@ pub fn State.approve(edit self, rooms: Rooms, author: Name, ask_number: Int) {
 
 pub fn State.refuse(edit self, author: Name, ask_number: Int) {
   claim if (old self).is_valid() { @is_valid() }
+  claim @spares_outsiders(old self)
 
   key = @hold_for_ask(author, ask_number)
   var hold = @open_hold(key)
@@ -262,6 +309,7 @@ pub fn State.refuse(edit self, author: Name, ask_number: Int) {
 
 pub fn State.withdraw(edit self, sender: Name, hold_number: Int) {
   claim if (old self).is_valid() { @is_valid() }
+  claim @spares_outsiders(old self)
 
   hold = @holds.get((sender, hold_number)) else fail Rejection.not_open
   @close_hold((sender, hold_number), hold, :withdrawn)

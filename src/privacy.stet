@@ -1,0 +1,77 @@
+// Proves that a sender can't find out what the other side said. Nothing calls this code.
+part of state
+
+// Whether the person has the same inbox, the same records and the same quota left in both states.
+// Everything else may differ.
+pub spec fn State.looks_same_to(self, other: State, person: Name) -> Bool {
+  @inboxes.of(person) == other.inboxes.of(person)
+    and @seen.is_same_for(other.seen, person)
+    and @spent.row(person) == other.spent.row(person)
+}
+
+// Whether this state still looks like the earlier one to everybody who has been sent nothing since.
+pub spec fn State.spares_outsiders(self, earlier: State) -> Bool {
+  every person: Name {
+    @inboxes.of(person).size > earlier.inboxes.of(person).size or @looks_same_to(earlier, person)
+  }
+}
+
+type Reply = accepted(Receipt) | rejected(Rejection)
+
+fn State.reply_to(edit self, rooms: Rooms, quota: Int, message: Message) -> Reply {
+  :accepted(@say(rooms, quota, message) catch reason { return :rejected(reason) })
+}
+
+// **No probing.** If two states look the same to a sender, their message gets the same reply in
+// both, and the states still look the same afterward, with the same new events and quota.
+pub fn others_words_change_nothing(
+  edit a: State,
+  edit b: State,
+  rooms: Rooms,
+  quota: Int,
+  message: Message,
+) -> ProofOnly<Bool> fails nothing {
+  proved require a.looks_same_to(b, message.sender)
+  claim result
+
+  proof if rooms.members_for(message.sender, message.room) is some(audience) {
+    drafts.ignores_what_others_saw(a.seen, b.seen, message, audience)
+    same_asks(a, b, Draft(a.seen, message, audience), message.sender)
+  }
+
+  reply_in_a = a.reply_to(rooms, quota, message)
+  reply_in_b = b.reply_to(rooms, quota, message)
+  prove reply_in_a == reply_in_b
+  prove a.spent.row(message.sender) == b.spent.row(message.sender)
+  prove a.inboxes.of(message.sender) == b.inboxes.of(message.sender)
+  prove a.seen.is_same_for(b.seen, message.sender)
+  proof_only(reply_in_a == reply_in_b and a.looks_same_to(b, message.sender))
+}
+
+proof fn same_ask(a: State, b: State, author: Name, draft: Draft) {
+  require a.looks_same_to(b, author)
+  claim if a.ask_notice(author, draft) returns in_a and b.ask_notice(author, draft) returns in_b {
+    in_a == in_b
+  }
+}
+
+proof fn same_asks(a: State, b: State, draft: Draft, person: Name) {
+  require a.looks_same_to(b, person)
+  claim if a.asks_for(draft) returns in_a and b.asks_for(draft) returns in_b {
+    notices_for(person, in_a) == notices_for(person, in_b)
+  }
+
+  same_ask(a, b, person, draft)
+  if a.asks_for(draft) returns in_a and b.asks_for(draft) returns in_b {
+    same_notices(person, in_a, in_b)
+  }
+}
+
+proof fn same_notices(person: Name, a: [(Name, Notice)], b: [(Name, Notice)]) {
+  require a.size == b.size,
+    every at in 0..a.size {
+      a[at].0 == b[at].0 and (a[at].0 != person or a[at].1 == b[at].1)
+    }
+
+  claim notices_for(person, a) == notices_for(person, b)
+}
