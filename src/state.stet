@@ -77,6 +77,14 @@ pub fn State.say(edit self, rooms: Rooms, quota: Int, message: Message) -> Recei
     }
   }
 
+  // No other hold changes, and each ask that's opened is about this one.
+  claim if succeeds {
+    match result {
+      :sent(_) => identical(@holds, old @holds) and identical(@asks, old @asks)
+      :held(number) => @opens_hold(old self, (message.sender, number))
+    }
+  }
+
   claim if succeeds and (old self).is_valid() { @is_valid() }
   claim if succeeds { @spares_outsiders(old self) }
 
@@ -108,6 +116,23 @@ spec fn State.would_reveal(self, rooms: Rooms, message: Message, passage: Passag
   passage.is_in(message.text)
     and rooms.members_for(message.sender, message.room) is some(members)
     and any member in members { not @inboxes.was_sent(member, passage) }
+}
+
+spec fn State.opens_hold(self, earlier: State, key: EventKey) -> Bool {
+  earlier.holds.row(key) is none
+    and @holds.differs_only_at(earlier.holds, key)
+    and @opens_asks(earlier, key)
+}
+
+// Whether each new ask is for that hold, and has the number of a new notice to its author.
+spec fn State.opens_asks(self, earlier: State, hold: EventKey) -> Bool {
+  every key: EventKey {
+    if @asks.row(key) is some(ask) and earlier.asks.row(key) != some(ask) {
+      ask.hold == hold
+        and earlier.inboxes.of(key.0).size < key.1 <= @inboxes.of(key.0).size
+        and @inboxes.of(key.0)[key.1 - 1] is some(:notice(:ask(_, _, _, _)))
+    }
+  }
 }
 
 // A held message is paid for at once, so that an approval is never refused for the sender's quota.
@@ -168,6 +193,8 @@ fn State.deliver(edit self, rooms: Rooms, draft: Draft) {
 fn State.hold(edit self, take draft: Draft, held: Notice, asks: [(Name, Notice)]) -> Int {
   proved require held is :held(_, _, _)
     and every ask in asks { @inboxes.has_words_of(ask.0, ask.1) }
+  proved require every ask in asks { ask.1 is :ask(_, _, _, _) }
+  claim @opens_hold(old self, (draft.message.sender, result))
   claim result == (old @inboxes).of(draft.message.sender).size + 1
   claim every person: Name {
     @inboxes.of(person)
@@ -191,7 +218,7 @@ fn State.hold(edit self, take draft: Draft, held: Notice, asks: [(Name, Notice)]
           + notices_for(person, asks[..at])
     }
 
-    invariant @inboxes.extends(old @inboxes)
+    invariant @inboxes.extends(old @inboxes) and @opens_asks(old self, (sender, number))
 
     ask_number = @inboxes.notify(author, notice)
     @asks.insert((author, ask_number), Ask { hold: (sender, number) })
@@ -224,7 +251,7 @@ fn State.asks_for(self, draft: Draft) -> List<(Name, Notice)> {
 }
 
 fn State.ask_notice(self, author: Name, draft: Draft) -> Notice {
-  claim @inboxes.has_words_of(author, result)
+  claim result is :ask(_, _, _, _) and @inboxes.has_words_of(author, result)
 
   credits = draft.unapproved().filter(credit => credit.author == author)
   new_readers = sorted_names(credits.flat_map(credit => credit.new_readers))
