@@ -378,16 +378,36 @@ test "when two authors approve at once, the message is sent once" {
   })
 }
 
+// A confirmed change is in the inbox at once. If the reply was lost, it may still be on its way to
+// a slow disk, so this waits before it says whether the person has been sent anything.
+fn has_arrived(person: Str, reply: Str) -> Bool {
+  if reply.starts_with("OK") { expect history(person) != "" } else { scenarios.wait(10s) }
+  history(person) != ""
+}
+
+fn expect_protected_if_sent(reply: Str) {
+  was_sent = has_arrived("ann", reply)
+  _ = send("ann", "HELLO {token("ann")}")
+  expect send("ann", "SAY joint Don't go below 450,000").starts_with("OK held") == was_sent
+}
+
+test "a message that's saved after its connection is reset is protected" {
+  with_server(() => {
+    sign_in(["al"])
+    reply = simulate(
+      replay: "random_fault(step, 1), random_fault(step, 2), random_fault(step, 7), order(3991920128), dice(669003357616)",
+      () => send("al", "SAY ann-side Don't go below 450,000"),
+    )
+
+    expect_protected_if_sent(reply)
+  })
+}
+
 // These run many times, with a crash, a power loss or a disk fault at each write and sync in turn.
 test "whatever fails, a message that anybody can read is protected" {
   with_server(() => {
     sign_in(["al"])
-    reply = simulate(() => send("al", "SAY ann-side Don't go below 450,000"))
-
-    was_sent = history("ann") != ""
-    expect was_sent or not reply.starts_with("OK")
-    _ = send("ann", "HELLO {token("ann")}")
-    expect send("ann", "SAY joint Don't go below 450,000").starts_with("OK held") == was_sent
+    expect_protected_if_sent(simulate(() => send("al", "SAY ann-side Don't go below 450,000")))
   })
 }
 
@@ -396,8 +416,7 @@ test "whatever fails, an approved message is sent once, and an ask can be answer
     hold_a_quote()
     reply = simulate(() => send("al", "APPROVE 2"))
 
-    was_sent = history("bob") != ""
-    expect was_sent or not reply.starts_with("OK")
+    was_sent = has_arrived("bob", reply)
     _ = send("again", "HELLO {token("al")}")
     expect send("again", "APPROVE 2").starts_with("OK") != was_sent
     expect history("bob") == released
