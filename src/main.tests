@@ -1,6 +1,8 @@
 // These tests run the real main on a simulated network, disk and clock.
+import random
 import tasks
 import server/scenarios { checkpoint, power_loss, send_sigterm, set_disk_fault, start, write_bytes }
+import ./model
 
 with scenarios
 
@@ -420,5 +422,137 @@ test "whatever fails, an approved message is sent once, and an ask can be answer
     _ = send("again", "HELLO {token("al")}")
     expect send("again", "APPROVE 2").starts_with("OK") != was_sent
     expect history("bob") == released
+  })
+}
+
+// ## Generated mediations
+
+// People talk by picking words from here, so they sometimes come up with the same ones.
+const story = """
+  The relationship between grandparents and children matters. I hid the boat money. She has made
+  two counterproposals in a year, and I would go to 450,000 if we keep the flat in Lisbon. Tell no
+  one at all. My brother signed for the undeclared liabilities last spring
+  """
+
+type Spelling = as_is | shouted | run_together | regrouped
+
+fn respelled(text: Str, spelling: Spelling) -> Text {
+  match spelling {
+    :as_is => text
+    :shouted => text.upper_ascii().replace(" ", ", ")
+    :run_together => model.letters(text)
+    :regrouped => model.letters(text).bytes.chunks(7).map(part => part.utf8_lossy()).join(" ")
+  }
+}
+
+type Mediation { broker: model.Broker, rng: random.Rng }
+
+fn rooms_in(file: Str) -> List<model.Room> {
+  file.lines().map(line => {
+    (name, members) = line.cut(':')
+    model.Room { name, members: (members else "").words().map(word => "{word}").sorted() }
+  })
+}
+
+fn Mediation.pick<T: Copy>(edit self, choices: [T]) -> T { choices[@rng.below(choices.size)] }
+
+fn Mediation.some_words(edit self, text: Str) -> Text {
+  words = text.words().list()
+  words[@rng.below(words.size)..].first_items(2 + @rng.below(8)).join(" ")
+}
+
+// Returns some words of the story, or of a message that the person has been sent. A quote may be
+// cut off in the middle of a word.
+fn Mediation.phrase(edit self, person: Str) -> Text {
+  texts = @broker.texts_sent_to(person)
+  if texts.is_empty() or @rng.below(3) == 0 { return @some_words(story) }
+  original = @pick(texts)
+  quote = match @rng.below(3) {
+    0 => original
+    1 => @some_words(original)
+    else => "{original.last_bytes(15 + @rng.below(25)).trim()}"
+  }
+
+  respelled(quote.first_bytes(70).trim(), @pick(Spelling.all))
+}
+
+// Sends a command on a new connection, and expects the model's reply and events.
+fn Mediation.expect_reply(
+  edit self,
+  person: Str,
+  line: Str,
+  in_model: fn(edit model.Broker) -> Text,
+) {
+  known = @broker.history(person).size
+  reply = in_model(edit @broker)
+  expected = ["OK {person}", reply] + @broker.history(person)[known..]
+  expect send("client", "HELLO {token(person)} {known}\n{line}") == expected.join("\n")
+  scenarios.close("client")
+}
+
+fn Mediation.say_something(edit self) {
+  room = @pick(copy @broker.rooms)
+  sender = @pick(if @rng.below(20) == 0 { people } else { room.members })
+  var text = @phrase(sender)
+  for _ in 0..@rng.below(3) { text.add("{@pick([" ", ". "])}{@phrase(sender)}") }
+
+  @expect_reply(sender, "SAY {room.name} {text}", broker => broker.say(sender, room.name, text))
+}
+
+// Returns one of those that are open, or now and then anybody's number for anything.
+fn Mediation.pick_open(edit self, open: [(Text, Int)]) -> (Text, Int) {
+  if not open.is_empty() and @rng.below(8) != 0 { return @pick(open) }
+  person = @pick(people)
+  (person, @rng.below(@broker.history(person).size + 2))
+}
+
+fn Mediation.restart(edit self) {
+  (path, file) = @pick([
+    ("rooms.txt", rooms_file),
+    ("swapped.txt", swapped_rooms_file[..]),
+    ("later.txt", later_rooms_file),
+  ])
+  if @rng.below(2) == 0 { power_loss() } else { send_sigterm() }
+  start((settings(path) + ["--quota={@broker.quota}"]).map(setting => setting[..]))
+  @broker.rooms = rooms_in(file)
+}
+
+fn Mediation.take_step(edit self) {
+  match @rng.below(20) {
+    0 => @restart()
+    1 => {
+      (person, hold) = @pick_open(@broker.open_holds())
+      @expect_reply(person, "WITHDRAW {hold}", broker => broker.withdraw(person, hold))
+    }
+    2 => {
+      (person, ask) = @pick_open(@broker.open_asks())
+      @expect_reply(person, "REFUSE {ask}", broker => broker.refuse(person, ask))
+    }
+    3..=9 => {
+      (person, ask) = @pick_open(@broker.open_asks())
+      @expect_reply(person, "APPROVE {ask}", broker => broker.approve(person, ask))
+    }
+    else => @say_something()
+  }
+}
+
+test "in any mediation, everybody is told just what a plain broker would tell them" (
+  seed: u32,
+  has_small_quota: Bool,
+) {
+  set_time_limit(120s)
+  with_server(() => {
+    quota = if has_small_quota { 500 } else { 2_000_000 }
+    var mediation = Mediation {
+      broker: model.Broker(rooms_in(rooms_file), quota),
+      rng: random.new(seed),
+    }
+
+    mediation.restart()
+    for _ in 0..120 { mediation.take_step() }
+
+    for person in people + ["cy"] {
+      expect history(person) == mediation.broker.history(person).join("\n")
+    }
   })
 }

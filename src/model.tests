@@ -1,0 +1,247 @@
+// A plain broker, written from README.md and NOTES.md, for main.tests to compare the real one with.
+// It has no index, and works everything out from a log. It only knows ASCII, and must use none of
+// the real broker's code.
+
+// ## Passages
+
+pub fn letters(text: Str) -> Text {
+  text.bytes.filter(byte => is_spelled(byte)).utf8_lossy().lower_ascii()
+}
+
+fn is_spelled(byte: u8) -> Bool { byte.is_letter() or byte.is_digit() }
+
+fn passages_in(text: Str) -> List<Text> {
+  var words = List<Text>()
+  for word in text.bytes.split_where(byte => not is_spelled(byte)) {
+    for part in word.chunks(if word.size > 12 { 1 } else { 12 }) {
+      words.push(letters(part.utf8_lossy()))
+    }
+  }
+
+  // These are the runs that would be too short without their first word, or without their last.
+  var found = List<Text>()
+  for start in 0..words.size {
+    for end in start + 1..=min(start + 20, words.size) {
+      run = words[start..end].join("")
+      if 20 <= run.size < 20 + max(words[start].size, words[end - 1].size) {
+        found.push_unique(run)
+      }
+    }
+  }
+
+  for sentence in [text] + text.split_text(". ") {
+    if 12 <= letters(sentence).size < 20 { found.push_unique(letters(sentence)) }
+  }
+
+  found
+}
+
+// Returns the parts of the text that these passages cover where they first appear.
+fn excerpts(text: Str, passages: [Text]) -> List<Text> {
+  places = List.filled_by(text.size, at => at).filter(at => is_spelled(text[at]))
+  var covered = List<Int?>.filled(places.size, none)
+  for passage in passages {
+    start = letters(text).find_bytes(passage) else panic("the text has the passage")
+    for at in start..start + passage.size { covered[at] = places[at] }
+  }
+
+  covered.split_where(place => place is none).filter_map(part => {
+    "{text[(try (try part.first()))..(try (try part.last())) + 1]}"
+  })
+}
+
+// ## Messages
+
+pub data Room { name: Text, members: List<Text> }
+
+data Credit { passage: Text, author: Text, new_readers: List<Text> }
+
+data Post {
+  room: Room,
+  sender: Text,
+  text: Text,
+  credits: List<Credit>,
+  heard: List<Text>,  // the letters of each message that the sender had been sent by then
+  number: Int = 0,
+  asks: List<(Text, Int)> = [],
+  approvers: List<Text> = [],
+}
+
+pub type Broker {
+  pub rooms: List<Room>,
+  pub quota: Int,
+  sent: List<Post> = [],
+  held: List<Post> = [],
+  events: List<(Text, Text)> = [],
+  costs: List<(Text, Int)> = [],
+}
+
+pub fn Broker.new(take rooms: List<Room>, quota: Int) -> Broker { Broker { rooms, quota } }
+
+pub fn Broker.history(self, person: Str) -> List<Text> {
+  @events.filter(event => event.0 == person).map(event => event.1)
+}
+
+pub fn Broker.texts_sent_to(self, person: Str) -> List<Text> {
+  @posts_sent_to(person).map(post => post.text)
+}
+
+pub fn Broker.open_asks(self) -> List<(Text, Int)> { @held.flat_map(post => post.asks) }
+
+pub fn Broker.open_holds(self) -> List<(Text, Int)> {
+  @held.map(post => (post.sender, post.number))
+}
+
+fn Broker.posts_sent_to(self, person: Str) -> List<Post> {
+  @sent.filter(post => post.room.members.has(person))
+}
+
+// Returns the event's number.
+fn Broker.tell(edit self, person: Str, kind: Str, rest: Str) -> Int {
+  number = @history(person).size + 1
+  @events.push((person, "{kind} {number} {rest}"))
+  number
+}
+
+// This is given only what the sender has been sent, so it can't depend on anything else (rule 3).
+fn credits_for(seen: [Post], sender: Str, members: [Text], text: Str) -> List<Credit> {
+  spelled = letters(text)
+  var quoted = Map<Text, Map<Text, List<Text>>>()  // who has had each passage from each author
+  for post in seen {
+    for Credit { passage, author, .. } in post.credits.filter(it => spelled.contains(it.passage)) {
+      quoted.get_or_insert(passage, Map()).get_or_insert(author, [author]).extend(post.room.members)
+    }
+  }
+
+  var credits = passages_in(text)
+    .filter(passage => not quoted.has(passage))
+    .map(passage => Credit { passage, author: sender, new_readers: [] })
+  for passage, authors in quoted {
+    due = authors.map((author, readers) => {
+      Credit { passage, author, new_readers: members.filter(member => not readers.has(member)) }
+    })
+
+    is_old_news = due.any(credit => credit.new_readers.is_empty())
+    credits.extend(due.filter(credit => credit.new_readers.is_empty() == is_old_news))
+  }
+
+  credits
+}
+
+// Each command returns its reply.
+pub fn Broker.say(edit self, sender: Str, room_name: Str, text: Str) -> Text {
+  room = @rooms.first_where(room => room.name == room_name and room.members.has(sender))
+    else return "ERR no_room"
+  credits = credits_for(@posts_sent_to(sender), sender, room.members, text)
+  cost = room.members.size * (credits.size + text.size.ceil_div(100))
+  spent = @costs.filter(entry => entry.0 == sender).sum(entry => entry.1)
+  if spent + cost > @quota { return "ERR over_quota" }
+  @costs.push((sender, cost))
+
+  heard = @texts_sent_to(sender).map(earlier => letters(earlier))
+  post = Post { room, sender, text, credits, heard }
+  if credits.any(credit => not credit.new_readers.is_empty()) { return "OK held {@hold(post)}" }
+  @deliver(post)
+  "OK sent {@history(sender).size}"
+}
+
+fn Broker.hold(edit self, take post: Post) -> Int {
+  due = post.credits.filter(credit => not credit.new_readers.is_empty())
+  authors = in_order(due.map(credit => credit.author))
+  words = excerpts(post.text, due.map(credit => credit.passage)).join(" … ")
+  post.number = @tell(post.sender, "HELD", "{post.room.name} {authors.join(",")} {words}")
+  for author in authors {
+    own = due.filter(credit => credit.author == author)
+    readers = in_order(own.flat_map(credit => credit.new_readers)).join(",")
+    own_words = @as_first_seen(author, own.map(credit => credit.passage))
+    number = @tell(author, "ASK", "{post.room.name} {post.sender} {readers} {own_words}")
+    post.asks.push((author, number))
+  }
+
+  @held.push(post)
+  @held[@held.size - 1].number
+}
+
+fn in_order(names: [Text]) -> List<Text> { Set.of(names).keys().sorted() }
+
+fn Broker.as_first_seen(self, author: Str, take passages: List<Text>) -> Text {
+  var parts = List<Text>()
+  for post in @posts_sent_to(author) {
+    here = passages.filter(passage => post.credits.any(credit => credit.passage == passage))
+    parts.append(excerpts(post.text, here))
+    passages.retain(passage => not here.has(passage))
+  }
+
+  parts.join(" … ")
+}
+
+fn Broker.deliver(edit self, take post: Post) {
+  @expect_no_leak(post)
+  for member in post.room.members {
+    _ = @tell(member, "MESSAGE", "{post.room.name} {post.sender} {post.text}")
+  }
+
+  @sent.push(post)
+}
+
+// Rule 1, going by the texts alone, in case the credits share a mistake with the real broker's. If
+// only one message brought a passage up, it reaches nobody new unless that message's sender
+// approves, whoever has passed it on, and however they've spelled it.
+fn Broker.expect_no_leak(self, post: Post) {
+  for original in @sent {
+    for passage in passages_in(original.text).filter(each => post.repeats(each)) {
+      origins =
+        @sent.filter(each => letters(each.text).contains(passage) and not each.repeats(passage))
+      is_new_to_somebody = post.room.members.any(member => {
+        not @texts_sent_to(member).any(text => letters(text).contains(passage))
+      })
+
+      if origins == [original] and is_new_to_somebody { expect post.approvers.has(original.sender) }
+    }
+  }
+}
+
+fn Post.repeats(self, passage: Str) -> Bool {
+  letters(@text).contains(passage) and @heard.any(earlier => earlier.contains(passage))
+}
+
+// ## Answers
+
+pub fn Broker.approve(edit self, author: Str, number: Int) -> Text {
+  at = @held.find_where(post => post.asks.has((author, number))) else return "ERR not_open"
+  if not @rooms.has(@held[at].room) { return @close(at, "outdated") }
+
+  @answer(at, author, number, "approved")
+  @held[at].approvers.push(author)
+  if @held[at].asks.is_empty() {
+    post = copy @held[at]
+    _ = @close(at, "released")
+    @deliver(post)
+  }
+
+  "OK"
+}
+
+pub fn Broker.refuse(edit self, author: Str, number: Int) -> Text {
+  at = @held.find_where(post => post.asks.has((author, number))) else return "ERR not_open"
+  @answer(at, author, number, "refused")
+  @close(at, "refused")
+}
+
+pub fn Broker.withdraw(edit self, sender: Str, number: Int) -> Text {
+  at = @open_holds().find((sender, number)) else return "ERR not_open"
+  @close(at, "withdrawn")
+}
+
+fn Broker.answer(edit self, at: Int, author: Str, number: Int, outcome: Str) {
+  @held[at].asks.retain(ask => ask.0 != author)
+  _ = @tell(author, "CLOSED", "{number} {outcome}")
+}
+
+fn Broker.close(edit self, at: Int, outcome: Str) -> Text {
+  post = @held.remove(at)
+  for (author, number) in post.asks { _ = @tell(author, "CLOSED", "{number} dropped") }
+
+  _ = @tell(post.sender, "CLOSED", "{post.number} {outcome}")
+  "OK"
+}
