@@ -115,6 +115,13 @@ test "a client has to begin with its token" {
   })
 }
 
+test "a token that's nearly right is refused" {
+  with_server(() => {
+    guess = each(token("an"), token("anna"), token("ann").upper_ascii(), "ann:{token("ann")}")
+    expect send("stranger", "HELLO {guess}") == "ERR denied"
+  })
+}
+
 test "a line that isn't a command, or is far too long, closes the connection" {
   with_server(() => {
     sign_in(["ann"])
@@ -222,6 +229,34 @@ test "a right guess at the other side's words goes through like a wrong one" {
     _ = send("ann", "SAY ann-side I had an affair.")
     expect send("bob", "SAY joint I had an affair.").starts_with("OK sent 1\nMESSAGE 1")
     expect receive("ann") == "MESSAGE 2 joint bob I had an affair."
+  })
+}
+
+test "nor does it cost any more of the sender's quota" {
+  with_server(() => {
+    // Each of Bob's messages costs two entries for each of five readers.
+    (quota, last_reply) = each((20, "OK sent 2"), (19, "ERR over_quota"))
+    send_sigterm()
+    start((settings("rooms.txt") + ["--quota={quota}"]).map(setting => setting[..]))
+    sign_in(["ann", "bob"])
+    _ = send("ann", "SAY ann-side {each("I had an affair.", "I sold the jewels.")}")
+
+    expect send("bob", "SAY joint I had an affair.").starts_with("OK sent 1")
+    expect send("bob", "SAY joint I had an affair.").lines()[0] == last_reply
+  })
+}
+
+test "a respaced quote that's passed on still needs its first author" {
+  with_server(() => {
+    sign_in(["al", "ann", "mia"])
+    _ = send("al", "SAY ann-side We can accept the relationship between grandparents")
+    _ = send("ann", "SAY ann-caucus WECAN ACCEPTTHERE LATION SHIPBET WEENGRAND PARENTS")
+    _ = send("al", "APPROVE 2")
+    expect receive("mia").starts_with("MESSAGE 1 ann-caucus ann WECAN")
+
+    expect send("mia", "SAY bob-caucus relationship between grandparents").starts_with("OK held")
+    expect receive("al") == "ASK 4 bob-caucus mia bob relationship between grandparents"
+    expect history("bob") == ""
   })
 }
 
