@@ -128,17 +128,13 @@ fn Inboxes.add(edit self, person: Name, take event: Event) -> Int {
   spec before = self
   spec added = event
   @events.insert((person, number), event)
-  prove @of(person) == before.of(person) + [some(added)] by {
-    unfold @of(person)
-    unfold before.of(person)
-  }
+  prove @of(person) == before.of(person) + [some(added)] by { unfold @of(person) }
 
   prove every other: Name {
     if other != person { @of(other) == before.of(other) }
   } by {
     prove @events.count_in(:under(other)) == before.events.count_in(:under(other))
     unfold @of(other)
-    unfold before.of(other)
   }
 
   number

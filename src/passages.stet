@@ -49,11 +49,7 @@ fn text_of(chars: [Char]) -> Text {
   claim result.chars.remaining() == chars
 
   var text = ""
-  for at, c in chars {
-    invariant text.chars.remaining() == chars[..at]
-
-    text.push_char(c)
-  }
+  for c in chars { text.push_char(c) }
 
   text
 }
@@ -142,7 +138,6 @@ pub fn passages_in(text: Str) -> Set<Passage> {
   var found = Set.of(runs)
   for at, sentence in [chars[..]] + sentences_in(chars) {
     invariant if spelling(chars).size >= (if at == 0 { 20 } else { 12 }) { not found.is_empty() }
-    invariant every passage in found { passage.is_findable() and passage.is_in(text) }
 
     proof letters_of_part(sentence, chars)
     letters = letters_in(sentence)
@@ -162,9 +157,7 @@ fn words_in(chars: [Char]) -> List<List<Char>> {
 
   var words = List<List<Char>>(), letters = List<Char>()
   for at, c in chars {
-    invariant every word in words { word.size <= max_word_size }
     invariant joined(words) + letters == spelling(chars[..at])
-    invariant if at == 0 or spelling([chars[at - 1]]).is_empty() { letters.is_empty() }
     invariant every earlier in 0..at {
       if is_between_words(chars, earlier) { starts_with_words(words, spelling(chars[..earlier])) }
     }
@@ -204,21 +197,12 @@ fn runs_in(words: [List<Char>]) -> List<Passage> {
     if run_length(words[at..], :forward) is some(count) {
       proof joined_part(words, at, at + count)
       runs.push(join(words[at..at + count]))
-      prove every end in at..=words.size {
-        if joined(words[at..end]).size >= 20 {
-          is_part(runs[runs.size - 1].letters(), joined(words[at..end]))
-        }
-      } by {
-        prove words[at..][..end - at] == words[at..end]
-        prove end - at >= count
-        prove words[at..end][0..count] == words[at..at + count]
-        joined_part(words[at..end], 0, count)
-      }
+
+      // Any longer stretch from this word includes the run.
+      proof starts_longer_stretches(words, at, count)
     }
 
-    prove has_runs_from(runs, words, at) by {
-      prove every end in at..=words.size { words[at..][..end - at] == words[at..end] }
-    }
+    prove has_runs_from(runs, words, at)
 
     if run_length(words[..at + 1], :backward) is some(count) {
       proof joined_part(words, at + 1 - count, at + 1)
@@ -246,9 +230,6 @@ fn run_length(words: [List<Char>], direction: Direction) -> Int? {
   var size = 0
   for count in 1..=words.size {
     invariant size == joined(first_words(words, direction, count - 1)).size
-    invariant every fewer in 0..count {
-      joined(first_words(words, direction, fewer)).size < run_size
-    }
 
     proof one_more_word(words, direction, count)
     size += words[if direction is :forward { count - 1 } else { words.size - count }].size
@@ -341,12 +322,6 @@ fn stretches_of(letters: [Char]) -> List<Passage> {
 
   var stretches = List<Passage>()
   for start in 0..letters.size {
-    invariant every passage: Passage {
-      if passage.is_findable() and starts_before(passage.letters(), letters, start) {
-        stretches.has(passage)
-      }
-    }
-
     for end in start + min_size..min(start + max_size, letters.size) + 1 {
       invariant every passage: Passage {
         if passage.is_findable()

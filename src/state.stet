@@ -364,11 +364,7 @@ fn State.close_hold(edit self, key: EventKey, hold: Hold, outcome: Outcome) {
   claim @inboxes.keeps_rows_of(old @inboxes) and @inboxes.extends(old @inboxes)
   claim @holds.row(key) is none and @holds.differs_only_at(old @holds, key)
 
-  for author, ask_number in hold.open_asks {
-    invariant @inboxes.keeps_rows_of(old @inboxes) and @inboxes.extends(old @inboxes)
-
-    @end_ask(author, ask_number, :dropped)
-  }
+  for author, ask_number in hold.open_asks { @end_ask(author, ask_number, :dropped) }
 
   (sender, number) = key
   @holds.remove(key)

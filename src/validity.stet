@@ -58,7 +58,6 @@ proof fn old_news_was_sent(state: State, person: Name, passage: Passage, audienc
   }
 
   if state.is_valid() and state.seen.sources(person, passage) is some(sources) {
-    prove state.seen.first_message(person, passage) is not none
     prove every source in sources {
       every reader in source.readers { state.inboxes.was_sent(reader, passage) }
     } by {

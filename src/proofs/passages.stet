@@ -14,8 +14,6 @@ proof fn letters_identify(a: Passage, b: Passage) {
   claim if a.letters() == b.letters() { a == b }
 
   prove Text(a).char_list() == a.letters() and Text(b).char_list() == b.letters()
-  prove utf8_chars(Text(a)) == a.letters().map(c => Int(u32(c)))
-  prove utf8_chars(Text(b)) == b.letters().map(c => Int(u32(c)))
   unicode.utf8_round_trips_text(Text(a))
   unicode.utf8_round_trips_text(Text(b))
 }
@@ -34,25 +32,12 @@ proof fn joined_part(words: [List<Char>], start: Int, end: Int) {
   require 0 <= start <= end <= words.size
   claim is_part(joined(words[start..end]), joined(words))
 
-  prove words == words[..start] + words[start..end] + words[end..]
-  prove joined(words) == joined(words[..start]) + joined(words[start..end]) + joined(words[end..])
-
   middle_is_part(joined(words[..start]), joined(words[start..end]), joined(words[end..]))
 }
 
 proof fn letters_of_part(part: [Char], chars: [Char]) {
   require is_part(part, chars)
   claim is_part(spelling(part), spelling(chars))
-
-  prove every at in 0..=chars.size {
-    if is_at(part, chars, at) { is_part(spelling(part), spelling(chars)) }
-  } by {
-    before = chars[..at]
-    after = chars[at + part.size..]
-    prove chars == before + part + after
-    prove spelling(chars) == spelling(before) + spelling(part) + spelling(after)
-    middle_is_part(spelling(before), spelling(part), spelling(after))
-  }
 }
 
 proof fn one_more_word(words: [List<Char>], direction: Direction, count: Int) {
@@ -86,8 +71,6 @@ proof fn quote_is_words(chars: [Char], words: [List<Char>], quote: Span) {
   }
 
   before = spelling(chars[..quote.start])
-  prove chars[..quote.end] == chars[..quote.start] + chars[quote.start..quote.end]
-  prove spelling(chars[..quote.end]) == before + quote.letters(chars)
   prove every start in 0..=words.size {
     every end in 0..=words.size {
       if joined(words[..start]) == before
@@ -95,23 +78,6 @@ proof fn quote_is_words(chars: [Char], words: [List<Char>], quote: Span) {
         start < end and joined(words[start..end]) == quote.letters(chars)
       }
     }
-  } by {
-    words_between(words, start, end, quote.letters(chars))
-  }
-}
-
-proof fn words_between(words: [List<Char>], start: Int, end: Int, letters: [Char]) {
-  require 0 <= start <= words.size, 0 <= end <= words.size
-  claim if letters.size > 0 and joined(words[..end]) == joined(words[..start]) + letters {
-    start < end and joined(words[start..end]) == letters
-  }
-
-  if start < end {
-    prove words[..end] == words[..start] + words[start..end]
-    prove joined(words[..end]) == joined(words[..start]) + joined(words[start..end])
-  } else {
-    prove words[..start] == words[..end] + words[end..start]
-    prove joined(words[..start]) == joined(words[..end]) + joined(words[end..start])
   }
 }
 
@@ -125,5 +91,24 @@ proof fn part_of_part(part: [Char], middle: [Char], whole: [Char]) {
         is_at(part, whole, outer + inner)
       }
     }
+  }
+}
+
+proof fn starts_longer_stretches(words: [List<Char>], start: Int, count: Int) {
+  require 0 <= start <= start + count <= words.size
+  require every fewer in 0..count {
+    joined(first_words(words[start..], :forward, fewer)).size < 20
+  }
+
+  claim every end in start..=words.size {
+    if joined(words[start..end]).size >= 20 {
+      is_part(joined(words[start..start + count]), joined(words[start..end]))
+    }
+  } by {
+    // A stretch with 20 letters has at least `count` words.
+    prove first_words(words[start..], :forward, end - start) == words[start..end]
+    prove end - start >= count
+    prove words[start..end][0..count] == words[start..start + count]
+    joined_part(words[start..end], 0, count)
   }
 }
