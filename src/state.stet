@@ -54,6 +54,22 @@ pub fn State.say(edit self, rooms: Rooms, quota: Int, message: Message) -> Recei
   // **Only a room's members can write to it.**
   claim (fails Rejection.no_room) == (rooms.members_for(message.sender, message.room) is none)
 
+  // **A member's message is accepted** unless it costs too much. It's sent at once, and recorded,
+  // unless somebody has to approve it.
+  claim if rooms.members_for(message.sender, message.room) is some(members)
+      and Draft(old @seen, message, members) returns draft {
+    succeeds
+        == (draft.cost() <= 100_000 and (old self).spent_by(message.sender) + draft.cost() <= quota)
+      and if succeeds {
+        @spent_by(message.sender) == (old self).spent_by(message.sender) + draft.cost()
+          and match result {
+            :sent(_) => draft.is_cleared() and @has_recorded(draft)
+            :held(number) =>
+              not draft.is_cleared() and @holds.row((message.sender, number))?.draft == draft
+          }
+      }
+  }
+
   // **Only they get the message,** and each of them gets it once.
   claim if succeeds and result is :sent(_) {
     rooms.members_for(message.sender, message.room) is some(members)
@@ -118,6 +134,15 @@ spec fn State.would_reveal(self, rooms: Rooms, message: Message, passage: Passag
     and any member in members { not @inboxes.was_sent(member, passage) }
 }
 
+spec fn State.spent_by(self, sender: Name) -> Int { @spent.row(sender) else 0 }
+
+// Whether each of the draft's readers has each of its passages on record, with its author.
+spec fn State.has_recorded(self, draft: Draft) -> Bool {
+  every reader in draft.audience {
+    every credit in draft.credits { @seen.knows_author(reader, credit.passage, credit.author) }
+  }
+}
+
 spec fn State.opens_hold(self, earlier: State, key: EventKey) -> Bool {
   earlier.holds.row(key) is none
     and @holds.differs_only_at(earlier.holds, key)
@@ -149,11 +174,8 @@ fn State.deliver(edit self, rooms: Rooms, draft: Draft) {
   // Each member gets the message once, and nobody else gets anything.
   claim @inboxes.adds(old @inboxes, :message(draft.message), draft.audience)
 
-  // Each of them is recorded as having seen its passages.
-  claim every reader in draft.audience {
-    every credit in draft.credits { @seen.knows_author(reader, credit.passage, credit.author) }
-  }
-
+  // Their records get its passages, and nobody else's change.
+  claim @has_recorded(draft)
   claim every person: Name {
     if draft.audience.has(person) {
       draft.is_recorded(old @seen, @seen, person, @inboxes.of(person).size)
@@ -306,6 +328,14 @@ pub fn State.approve(edit self, rooms: Rooms, author: Name, ask_number: Int) {
         and (identical(hold, earlier)
           or (asked?.hold == key and hold.draft.adds_approval(earlier.draft, author)))
     }
+  }
+
+  // **The last approval sends the message,** if its room is as it was.
+  claim if asked is some(ask)
+      and (old @holds).row(ask.hold) is some(earlier)
+      and earlier.draft.is_for_members(rooms)
+      and every other: Name { other == author or not earlier.draft.awaits(other) } {
+    State.deliver called
   }
 
   claim fails == (asked is none)
