@@ -2,6 +2,7 @@
 
 ## Open questions
 - **How long is a passage?** The spec doesn't say. It's a run of whole words with at least 20 letters or digits, or a whole sentence or message with at least 12. Shorter runs would hold up everyday phrases, but it means that a bare figure, such as "450,000", isn't protected.
+- **What ends a sentence?** `!`, `?`, `。`, `！` or `？`, or a full stop before any kind of space, a quotation mark or a closing bracket. Other scripts' marks, such as `؟` and `।`, don't, so a short sentence that ends in one is only protected if it's the whole message.
 - **Should your own words be held?** They are, and you're asked like any other author, since pasting into the wrong room is the likeliest accident.
 - **Which rooms are private?** All of them. Words from the joint room are held too, if they'd reach somebody who isn't in it.
 - **May an author learn who is quoting them, and to whom?** They have to, to decide. So if Bob writes to Ann alone, and she quotes him to her lawyer, Bob is told which of his words she quoted. He sees nothing else of her message.
@@ -15,7 +16,7 @@
 6. A message that the broker has confirmed is never lost, and a restart doesn't make it forget who has seen what.
 
 ## Other rules
-- A sentence ends at `!`, `?`, `。`, `！` or `？`, or at a full stop that's followed by any kind of space, a quotation mark or a closing bracket. A saved message keeps the passages that it was cut into when it was sent.
+- A saved message keeps the passages that it was cut into when it was sent, even if a later version would cut it differently.
 - An approval is for one message. Its readers can then repeat those words among themselves, and can find out who wrote them, but anybody further needs another approval.
 - Whether a reader is new goes by what the sender has seen. If a reader got the words in a room that the sender isn't in, the author is asked anyway. That can also happen if they only saw them inside a longer sentence, or with other spacing.
 - If the sender saw several people come up with the same words, all of them have to approve, unless the whole room has had the words from one of them.
@@ -24,6 +25,7 @@
 - The rooms and tokens are read at startup. A new member gets none of a room's earlier messages, and one who leaves keeps theirs. A hold whose room's members have changed ends as `outdated` at its next approval.
 - A name is a person for good: whoever has its token gets all of its history. An author who no longer has a token can't approve anything.
 - A name is 1 to 32 lower-case letters, digits or hyphens, and a room has at most 16 members.
+- Tokens have to be random. A client isn't slowed down for guessing ones of 16 bytes or more, or for guessing from a local address.
 - A message can't have control characters, apart from tabs, or marks that change the direction of text.
 - The connection is closed after a failed `HELLO`, a line that isn't a command, or a line of over 4,100 bytes.
 - Nothing is ever deleted. Each sender has a quota of 2,000,000 entries, or what `--quota` says, which is about 15,000 messages of 20 words to five people. A message costs each reader an entry for each passage and each 100 bytes, even if it's refused. One that costs over 100,000 gets `ERR too_long`.

@@ -57,16 +57,35 @@ Each person's events are numbered from 1, and are kept for them while they're aw
 A passage is a run of whole words with at least 20 letters or digits, or a whole sentence or message with at least 12. Case, accents, spacing, punctuation and invisible characters are ignored. The broker doesn't catch a paraphrase, a shorter fragment, a quote that's split into short messages, or look-alike letters from another alphabet.
 
 ## What's proved and what's tested
-Proved:
-- When a message has a passage that its sender has seen, either the sender's records show that the whole room has had it from one author, or each of its authors has to approve. Nobody's approval is needed for anything else.
-- No message is put in an inbox until all of those authors are marked as having approved it, and then only for the people that it was checked for.
-- What anybody else has seen makes no difference to that check.
-- Recording a message for a reader keeps the authors of its passages.
-- Respelling part of a message with characters that stand for the same letters doesn't change what it can match.
+The numbers are those of the rules in NOTES.md. `stet prove --list-claims` lists the claims.
 
-Checked on every change: what a person was sent is never changed or removed.
+**Finding quotes (1, 2).**
+- Proved: any whole words with 20 letters include a passage, and so does any message with 12. A later message is searched for every passage whose letters it has in a row, whatever is between them. Respelling it with characters that stand for the same letters changes nothing.
+- Only tested: which letters each character stands for (for all of Unicode), and that a short sentence inside a longer message is a passage.
 
-Only tested:
-- Which letters each character stands for (for all of Unicode), cutting text into passages, and finding them again.
-- That the records of who has read what are right, that an approval is marked for the person who gave it, and that an author is shown just their own words. Generated mediations check these against a plain log.
-- Sign-in, who may use a room, quotas, races, and recovery from crashes and disk faults.
+**Holding them (1).**
+- Proved: when a message is delivered, each reader's records get its passages. New words are credited to the sender, and a quote to its authors, or to one who has shared it with the whole room already.
+- Proved: the records list nobody as a reader whose inbox doesn't have the words.
+- Proved: if a message has a passage from its sender's records, and some member's inbox doesn't, it's held for each of the authors in those records. Nobody has to approve unless the records name them as an author of a passage that the message has.
+- Proved: a held message isn't delivered until all of them have approved. An approval is marked only for the person who sent `APPROVE`, and only on the message that their ask was opened for. The last one sends it, unless the room's members have changed.
+- Only tested: that each of those authors gets an `ASK`, that it names the right readers, and what `REFUSE` and `WITHDRAW` close.
+
+**Probing (3).**
+- Proved: the reply to `SAY`, the sender's new events, and their quota and records afterward depend only on the command, the operator's settings, and their own inbox, records and quota. Those don't change unless they're sent an event.
+- That says nothing about how long a reply takes, a failure to save, or what an author's answer gives away. Turning replies and events into lines is only tested.
+
+**Asks (4).**
+- Proved: each excerpt in an `ASK` is part of a message in that person's own inbox.
+- Only tested: that the excerpts are just the words that were quoted.
+
+**Members (5).**
+- Proved: only a room's members can write to it, and their message is accepted unless it costs too much. It's delivered once to each of the members that the room has at that moment, and to nobody else. A connection sends commands and is sent events only as the person that its token was found to belong to.
+- Only tested: checking tokens, reading the rooms file, parsing commands, the reply to `ROOMS`, and what a message costs.
+
+**Saving (6).**
+- Proved, and also checked on every change: what a person was sent is never changed or removed.
+- Only tested: races, and recovery from crashes and disk faults.
+
+The proofs are about calls that don't panic, and they trust Stet's libraries, including the store. Those that need the records to be true start from an empty data folder, and nothing checks the records that are already in one.
+
+Generated mediations compare the server's every reply and event with those of a plain broker, src/model.tests. Their quotes overlap, are cut short, and are respaced and passed on, and the server restarts with other rooms or loses power. They're all in ASCII.
