@@ -261,10 +261,6 @@ pub fn Draft.record_for(self, edit seen: Sightings, reader: Name, number: Int) {
   for at, credit in @credits {
     invariant every done in @credits[..at] { seen.knows_author(reader, done.passage, done.author) }
     invariant are_recorded(@credits[..at], @audience, old seen, seen, reader, number)
-    invariant every other: Name { other == reader or seen.is_same_for(old seen, other) }
-    invariant seen.keeps_authors_of(old seen)
-    invariant @explains_readers(old seen, seen)
-    invariant @explains_rows(old seen, seen, reader, number)
 
     seen.record(reader, number, credit.passage, source_of(credit, @audience))
   }

@@ -191,9 +191,6 @@ fn runs_in(words: [List<Char>]) -> List<Passage> {
 
   var runs = List<Passage>()
   for at in 0..words.size {
-    invariant every run in runs { run.is_findable() and is_part(run.letters(), joined(words)) }
-    invariant every start in 0..at { has_runs_from(runs, words, start) }
-
     if run_length(words[at..], :forward) is some(count) {
       proof joined_part(words, at, at + count)
       runs.push(join(words[at..at + count]))

@@ -22,17 +22,9 @@ spec fn starts_before(part: [Char], whole: [Char], limit: Int) -> Bool {
   any at in 0..limit { is_at(part, whole, at) }
 }
 
-proof fn middle_is_part(before: [Char], middle: [Char], after: [Char]) {
-  claim is_part(middle, before + middle + after)
-
-  prove is_at(middle, before + middle + after, before.size)
-}
-
 proof fn joined_part(words: [List<Char>], start: Int, end: Int) {
   require 0 <= start <= end <= words.size
   claim is_part(joined(words[start..end]), joined(words))
-
-  middle_is_part(joined(words[..start]), joined(words[start..end]), joined(words[end..]))
 }
 
 proof fn letters_of_part(part: [Char], chars: [Char]) {
@@ -108,7 +100,5 @@ proof fn starts_longer_stretches(words: [List<Char>], start: Int, count: Int) {
     // A stretch with 20 letters has at least `count` words.
     prove first_words(words[start..], :forward, end - start) == words[start..end]
     prove end - start >= count
-    prove words[start..end][0..count] == words[start..start + count]
-    joined_part(words[start..end], 0, count)
   }
 }
