@@ -10,6 +10,7 @@ import tasks
 import server/config
 import server/listener
 import server/saved_state
+import ./drafts
 import ./inboxes
 import ./rooms { Name, Rooms }
 import ./state { State, database }
@@ -19,8 +20,10 @@ import ./talk { Setup }
 claim never uses saved_state.Database.change except [talk.run]
 claim never uses talk.run except [talk.handle_connection]
 
-// No message reaches an inbox without being recorded.
+// No message reaches an inbox without being recorded, or without the checks in `say` and `approve`.
 claim never uses inboxes.Inboxes.deliver except [State.deliver]
+claim never uses State.deliver except [State.say, State.approve]
+claim never uses drafts.Draft.new except [State.say]
 
 // Every change keeps the records of who has read what true.
 claim before State.rules(earlier, later, _) {
