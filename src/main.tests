@@ -223,6 +223,17 @@ test "your own words are held if you paste them into the wrong room" {
   })
 }
 
+test "a short sentence is held even if it has an abbreviation" {
+  with_server(() => {
+    sentence = each("I paid Dr. Smith cash", "I have U.S. accounts", "I slept with Mr. Jones")
+    sign_in(["ann", "al"])
+    _ = send("ann", "SAY ann-side {sentence}. Please keep that to yourself.")
+    _ = receive("al")
+    expect send("al", "SAY joint {sentence}.") == "OK held 2\nHELD 2 joint ann {sentence}"
+    expect receive("ann") == "ASK 2 joint al bea,bob,mia {sentence}"
+  })
+}
+
 test "a right guess at the other side's words goes through like a wrong one" {
   with_server(() => {
     sign_in(["ann", "bob"])
