@@ -104,6 +104,18 @@ spec fn is_between_words(chars: [Char], at: Int) -> Bool {
     or spelling([chars[at]]).is_empty()
 }
 
+// Whether a sentence may start at one end of the span, and that one or a later one end at the
+// other.
+spec fn Span.is_whole_sentences(self, chars: [Char]) -> Bool {
+  0 <= @start <= @end <= chars.size
+    and is_between_sentences(chars, @start)
+    and is_between_sentences(chars, @end)
+}
+
+spec fn is_between_sentences(chars: [Char], at: Int) -> Bool {
+  not (0 < at < chars.size) or ends_sentence(chars[at - 1], some(chars[at]))
+}
+
 spec fn has_part_of(passages: [Passage], letters: [Char]) -> Bool {
   any passage in passages { is_part(passage.letters(), letters) }
 }
@@ -121,6 +133,14 @@ pub fn passages_in(text: Str) -> Set<Passage> {
   }
 
   claim if spelling(text.char_list()).size >= 12 { not result.is_empty() }
+
+  // **Nor is a short sentence,** even if something inside it looks like the end of one.
+  claim every quote: Span {
+    if quote.is_whole_sentences(text.char_list())
+        and 12 <= quote.letters(text.char_list()).size < 20 {
+      any passage in result.keys() { passage.letters() == quote.letters(text.char_list()) }
+    }
+  }
 
   chars = text.char_list()
   words = words_in(chars)
