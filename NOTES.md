@@ -1,7 +1,7 @@
 # Notes
 
 ## Open questions
-- **How long is a passage?** The spec doesn't say. It's a run of whole words with at least 20 letters or digits, or a whole sentence or message with at least 12. Shorter runs would hold up everyday phrases, but it means that a bare figure, such as "450,000", isn't protected.
+- **How long is a passage?** The spec doesn't say. It's a run of whole words with at least 20 letters or digits, or one or more whole sentences with at least 12. Shorter runs would hold up everyday phrases, but it means that a bare figure, such as "450,000", isn't protected.
 - **What ends a sentence?** `!`, `?`, `。`, `！` or `？`, or a full stop before any kind of space, a quotation mark or a closing bracket. Other scripts' marks, such as `؟` and `।`, don't, so a short sentence that ends in one is only protected if it's the whole message.
 - **Should your own words be held?** They are, and you're asked like any other author, since pasting into the wrong room is the likeliest accident.
 - **Which rooms are private?** All of them. Words from the joint room are held too, if they'd reach somebody who isn't in it.

@@ -54,14 +54,14 @@ Lines are UTF-8. Each command gets one reply, `OK …` or `ERR reason`, and even
 Each person's events are numbered from 1, and are kept for them while they're away. src/inboxes.stet explains the outcomes, and src/rejection.stet the reasons for an `ERR`. There are three more: `busy` if there are too many connections, and `not_saved` or `maybe_saved` if the disk or the memory fails. After `maybe_saved` or a lost reply, look at your events before you try again. Allow a few seconds, since the command may still be on its way to the disk.
 
 ## What counts as a quote
-A passage is a run of whole words with at least 20 letters or digits, or a whole sentence or message with at least 12. Case, accents, spacing, punctuation and invisible characters are ignored. The broker doesn't catch a paraphrase, a shorter fragment, a quote that's split into short messages, or look-alike letters from another alphabet.
+A passage is a run of whole words with at least 20 letters or digits, or one or more whole sentences with at least 12. A message counts as whole sentences, with or without a full stop. Case, accents, spacing, punctuation and invisible characters are ignored. The broker doesn't catch a paraphrase, a shorter fragment, a quote that's split into short messages, or look-alike letters from another alphabet.
 
 ## What's proved and what's tested
 The numbers are those of the rules in NOTES.md. `stet prove --list-claims` lists the claims.
 
 **Finding quotes (1, 2).**
-- Proved: any whole words with 20 letters include a passage, and so does any message with 12. A later message is searched for every passage whose letters it has in a row, whatever is between them. Respelling it with characters that stand for the same letters changes nothing.
-- Only tested: which letters each character stands for (for all of Unicode), and that a short sentence inside a longer message is a passage.
+- Proved: any whole words with 20 letters include a passage, and so does any message with 12. Whole sentences with 12 to 19 are a passage, whatever is inside them. A later message is searched for every passage whose letters it has in a row, whatever is between them. Respelling it with characters that stand for the same letters changes nothing.
+- Only tested: which letters each character stands for (for all of Unicode), and which marks end a sentence.
 
 **Holding them (1).**
 - Proved: when a message is delivered, each reader's records get its passages. New words are credited to the sender, and a quote to its authors, or to one who has shared it with the whole room already.

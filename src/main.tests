@@ -477,7 +477,8 @@ test "whatever fails, an approved message is sent once, and an ask can be answer
 const story = """
   The relationship between grandparents and children matters. I hid the boat money. She has made
   two counterproposals in a year, and I would go to 450,000 if we keep the flat in Lisbon. Tell no
-  one at all. My brother signed for the undeclared liabilities last spring
+  one at all. My brother signed for the undeclared liabilities last spring. I paid Dr. Smith cash.
+  He knows
   """
 
 type Spelling = as_is | shouted | run_together | regrouped

@@ -29,8 +29,12 @@ fn passages_in(text: Str) -> List<Text> {
     }
   }
 
-  for sentence in [text] + text.split_text(". ") {
-    if 12 <= letters(sentence).size < 20 { found.push_unique(letters(sentence)) }
+  sentences = text.split_text(". ").map(sentence => letters(sentence))
+  for start in 0..sentences.size {
+    for end in start + 1..=sentences.size {
+      stretch = sentences[start..end].join("")
+      if 12 <= stretch.size < 20 { found.push_unique(stretch) }
+    }
   }
 
   found

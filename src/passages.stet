@@ -104,8 +104,6 @@ spec fn is_between_words(chars: [Char], at: Int) -> Bool {
     or spelling([chars[at]]).is_empty()
 }
 
-// Whether a sentence may start at one end of the span, and that one or a later one end at the
-// other.
 spec fn Span.is_whole_sentences(self, chars: [Char]) -> Bool {
   0 <= @start <= @end <= chars.size
     and is_between_sentences(chars, @start)
@@ -113,11 +111,15 @@ spec fn Span.is_whole_sentences(self, chars: [Char]) -> Bool {
 }
 
 spec fn is_between_sentences(chars: [Char], at: Int) -> Bool {
-  not (0 < at < chars.size) or ends_sentence(chars[at - 1], some(chars[at]))
+  not (0 < at < chars.size) or ends_sentence(chars[at - 1], chars[at])
 }
 
 spec fn has_part_of(passages: [Passage], letters: [Char]) -> Bool {
   any passage in passages { is_part(passage.letters(), letters) }
+}
+
+spec fn has_exactly(passages: [Passage], letters: [Char]) -> Bool {
+  any passage in passages { passage.letters() == letters }
 }
 
 pub fn passages_in(text: Str) -> Set<Passage> {
@@ -138,7 +140,7 @@ pub fn passages_in(text: Str) -> Set<Passage> {
   claim every quote: Span {
     if quote.is_whole_sentences(text.char_list())
         and 12 <= quote.letters(text.char_list()).size < 20 {
-      any passage in result.keys() { passage.letters() == quote.letters(text.char_list()) }
+      has_exactly(result.keys(), quote.letters(text.char_list()))
     }
   }
 
@@ -155,16 +157,10 @@ pub fn passages_in(text: Str) -> Set<Passage> {
 
   prove if spelling(chars).size >= 20 { has_part_of(runs, joined(words[0..words.size])) }
 
-  var found = Set.of(runs)
-  for at, sentence in [chars[..]] + sentences_in(chars) {
-    invariant if spelling(chars).size >= (if at == 0 { 20 } else { 12 }) { not found.is_empty() }
+  sentences = short_sentences_in(chars)
+  prove Span { start: 0, end: chars.size }.letters(chars) == spelling(chars)
 
-    proof letters_of_part(sentence, chars)
-    letters = letters_in(sentence)
-    if min_size <= letters.size < run_size { found.add(passage_of(letters)) }
-  }
-
-  found
+  Set.of(runs + sentences)
 }
 
 // Returns each word's letters.
@@ -262,27 +258,72 @@ fn join(words: [List<Char>]) -> Passage {
   passage_of(words.flat_map(word => copy word))
 }
 
-fn sentences_in(chars: [Char]) -> List<[Char]> {
-  claim every sentence in result { is_part(sentence, chars) }
-
-  var sentences = List<[Char]>(), start = 0
-  for end in 0..=chars.size {
-    if end < chars.size and not ends_sentence(chars[end], chars.get(end + 1)) { continue }
-    sentences.push(chars[start..end])
-    start = end + 1
+// Returns each stretch of whole sentences that's a passage, but too short for a run. It may span
+// several, since "I paid Dr. Smith cash" looks like two.
+fn short_sentences_in(chars: [Char]) -> List<Passage> {
+  claim every passage in result {
+    passage.is_findable() and is_part(passage.letters(), spelling(chars))
   }
 
-  sentences
+  claim every quote: Span {
+    if quote.is_whole_sentences(chars) and 12 <= quote.letters(chars).size < 20 {
+      has_exactly(result, quote.letters(chars))
+    }
+  } by {
+    letters_of_span(chars, quote)
+  }
+
+  stretches_between(letters_in(chars), sentence_breaks(chars))
+}
+
+// Returns how many letters come before each place where a sentence may start or end.
+fn sentence_breaks(chars: [Char]) -> Set<Int> {
+  claim every at in 0..=chars.size {
+    if is_between_sentences(chars, at) { result.has(spelling(chars[..at]).size) }
+  }
+
+  var breaks = Set.of([0]), count = 0
+  for at, c in chars {
+    invariant count == spelling(chars[..at]).size
+    invariant every earlier in 0..=at {
+      if is_between_sentences(chars, earlier) { breaks.has(spelling(chars[..earlier]).size) }
+    }
+
+    count += letters_in_char(c).size
+    if at + 1 == chars.size or ends_sentence(c, chars[at + 1]) { breaks.add(count) }
+  }
+
+  breaks
+}
+
+fn stretches_between(letters: [Char], breaks: Set<Int>) -> List<Passage> {
+  claim every passage in result {
+    passage.is_findable() and is_part(passage.letters(), letters)
+  }
+
+  claim every start in 0..letters.size {
+    every end in start + 12..min(start + 20, letters.size + 1) {
+      if breaks.has(start) and breaks.has(end) { has_exactly(result, letters[start..end]) }
+    }
+  }
+
+  var stretches = List<Passage>()
+  for start in 0..letters.size {
+    for end in start + min_size..min(start + run_size, letters.size + 1) {
+      if breaks.has(start) and breaks.has(end) { stretches.push(passage_of(letters[start..end])) }
+    }
+  }
+
+  stretches
 }
 
 // A full stop needs a space, a quotation mark or a closing bracket after it, so that "1.5 million"
 // stays in one piece.
-fn ends_sentence(c: Char, next: Char?) -> Bool {
+fn ends_sentence(c: Char, next: Char) -> Bool {
   if c != '.' { return c is '!' | '?' | '。' | '！' | '？' }
-  after = next else return true
-  after.is_space()
-    or after is '"' | '\''
-    or unicode.category(after) is :initial_punctuation | :final_punctuation | :close_punctuation
+  next.is_space()
+    or next is '"' | '\''
+    or unicode.category(next) is :initial_punctuation | :final_punctuation | :close_punctuation
 }
 
 // ## The passages that a message may be quoting

@@ -27,9 +27,10 @@ proof fn joined_part(words: [List<Char>], start: Int, end: Int) {
   claim is_part(joined(words[start..end]), joined(words))
 }
 
-proof fn letters_of_part(part: [Char], chars: [Char]) {
-  require is_part(part, chars)
-  claim is_part(spelling(part), spelling(chars))
+proof fn letters_of_span(chars: [Char], quote: Span) {
+  require 0 <= quote.start <= quote.end <= chars.size
+  claim spelling(chars[..quote.end]) == spelling(chars[..quote.start]) + quote.letters(chars)
+  claim spelling(chars[..quote.end]).is_prefix_of(spelling(chars))
 }
 
 proof fn one_more_word(words: [List<Char>], direction: Direction, count: Int) {
