@@ -46,6 +46,18 @@ test "each mark that ends a sentence makes it a passage, wherever it is in a mes
   expect is_quoted("Please keep this to yourself{mark}{sentence}", sentence)
 }
 
+test "so does an ellipsis, a full stop before a symbol, or another script's mark" {
+  sentence = each(
+    "I had an affair…",
+    "*I had an affair.*",
+    "I had an affair.😢",
+    "I had an affair‼",
+    "هل أخبرته عن المال؟",
+    "मैंने घर के सारे कागज़ छिपा दिए हैं।",
+  )
+  expect is_quoted("{sentence} Please keep that to yourself", sentence)
+}
+
 test "a comma or a decimal point doesn't end a sentence" {
   expect not is_quoted("I had an affair{each(", ", ".", "，")}which is over now", "I had an affair")
 }
