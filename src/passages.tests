@@ -58,6 +58,30 @@ test "so does an ellipsis, a full stop before a symbol, or another script's mark
   expect is_quoted("{sentence} Please keep that to yourself", sentence)
 }
 
+fn protects_sentence(ending: Str) -> Bool {
+  passages_in("I had an affair{ending}Please keep that to yourself").has(Passage("ihadanaffair"))
+}
+
+test "every mark that Unicode says ends a sentence does" {
+  ranges = unicode.property_ranges("Sentence_Terminal") else panic("Unicode has that property")
+  for range in ranges.chunks(2) {
+    for code in range[0]..=range[1] {
+      mark = Char.of(u32(code)) else panic("a mark is a character")
+      expect protects_sentence("{mark} ")
+    }
+  }
+}
+
+test "a full stop does before any space, punctuation mark or symbol" {
+  set_time_limit(120s)
+  for code in 0..=0x10_ffff {
+    c = Char.of(u32(code)) else continue
+    if (c.is_space() or unicode.is_punctuation_or_symbol(c)) and letters_in_char(c).is_empty() {
+      expect protects_sentence(".{c}")
+    }
+  }
+}
+
 test "a comma or a decimal point doesn't end a sentence" {
   expect not is_quoted("I had an affair{each(", ", ".", "，")}which is over now", "I had an affair")
 }
