@@ -2,7 +2,7 @@
 
 ## Open questions
 - **How long is a passage?** The spec doesn't say. It's a run of whole words with at least 20 letters or digits, or one or more whole sentences with at least 12. Shorter runs would hold up everyday phrases, but it means that a bare figure, such as "450,000", isn't protected.
-- **What ends a sentence?** `!`, `?`, `。`, `！` or `？`, or a full stop before any kind of space, a quotation mark or a closing bracket. Other scripts' marks, such as `؟` and `।`, don't, so a short sentence that ends in one is only protected if it's the whole message.
+- **What ends a sentence?** `!`, `?`, `…`, their like in any script, such as `。`, `؟` and `।`, or a full stop that has no letter or digit straight after it. A comma, a space or an emoji doesn't, so in "I had an affair, which is over", the first four words aren't protected by themselves.
 - **Should your own words be held?** They are, and you're asked like any other author, since pasting into the wrong room is the likeliest accident.
 - **Which rooms are private?** All of them. Words from the joint room are held too, if they'd reach somebody who isn't in it.
 - **May an author learn who is quoting them, and to whom?** They have to, to decide. So if Bob writes to Ann alone, and she quotes him to her lawyer, Bob is told which of his words she quoted. He sees nothing else of her message.

@@ -29,7 +29,7 @@ fn passages_in(text: Str) -> List<Text> {
     }
   }
 
-  sentences = text.split_text(". ").map(sentence => letters(sentence))
+  sentences = sentences_in(text)
   for start in 0..sentences.size {
     for end in start + 1..=sentences.size {
       stretch = sentences[start..end].join("")
@@ -38,6 +38,17 @@ fn passages_in(text: Str) -> List<Text> {
   }
 
   found
+}
+
+// Returns each sentence's letters.
+fn sentences_in(text: Str) -> List<Text> {
+  var sentences = List<Text>()
+  for part in text.split('.') {
+    if sentences.is_empty() or part.is_empty() or not is_spelled(part[0]) { sentences.push("") }
+    sentences[sentences.size - 1].add(letters(part))
+  }
+
+  sentences
 }
 
 // Returns the parts of the text that these passages cover where they first appear.

@@ -317,13 +317,15 @@ fn stretches_between(letters: [Char], breaks: Set<Int>) -> List<Passage> {
   stretches
 }
 
-// A full stop needs a space, a quotation mark or a closing bracket after it, so that "1.5 million"
-// stays in one piece.
+// The first and last code point of each range of marks, in any script, that end a sentence.
+const sentence_marks: List<(Int, Int)> = (unicode.property_ranges("Sentence_Terminal")
+    else panic("Unicode has that property")).chunks(2)
+  .map(range => (range[0], range[1]))
+
+// A full stop doesn't end one if a letter or a digit comes straight after it, as in "1.5 million".
 fn ends_sentence(c: Char, next: Char) -> Bool {
-  if c != '.' { return c is '!' | '?' | '。' | '！' | '？' }
-  next.is_space()
-    or next is '"' | '\''
-    or unicode.category(next) is :initial_punctuation | :final_punctuation | :close_punctuation
+  if c == '.' { return letters_in_char(next).is_empty() }
+  c == '…' or sentence_marks.any(((first, last)) => first <= Int(c) <= last)
 }
 
 // ## The passages that a message may be quoting
