@@ -335,6 +335,20 @@ test "a sender's quota is their own, and doesn't stop them from answering" {
   })
 }
 
+test "a short message can't make the broker store a huge ask" {
+  with_server(() => {
+    sign_in(["ann"])
+    text = "abcdefghijklmnopqrstuvwxyz0123456789"
+    for at in 0..=text.size - 12 {
+      _ = send("ann", "SAY ann-side {text[at..at + 6]}{"-".repeat(3_900)}{text[at + 6..at + 12]}")
+    }
+
+    [reply, _, ask] = send("ann", "SAY ann-caucus {text}").lines() else panic("it wasn't held")
+    expect reply == "OK held 26" and ask.size < 1_000
+    expect ask.starts_with("ASK 27 ann-caucus ann mia abcdef … ghijkl … bcdefg … hijklm … ")
+  })
+}
+
 test "nobody's words reach the log, even when a change fails" {
   with_server(() => {
     since = checkpoint()
