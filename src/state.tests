@@ -1,6 +1,8 @@
 // These tests run made-up mediations, and check the rules in NOTES.md against a plain log. They
 // know the phrases that each message is made of, so they use none of the broker's matching.
+import random
 import ./inboxes { Event }
+import ./protocol
 
 const ample_quota = 1_000_000
 
@@ -224,4 +226,51 @@ test "a message with too many passages is rejected, whatever the quota" {
   var state = State {}
   state.charge("ann", 100_000, ample_quota)
   expect state.charge("ann", 100_001, ample_quota) fails Rejection.too_long
+}
+
+// ## Storage
+
+fn State.event_bytes(self) -> Int {
+  Person.all.flat_map(person => @inbox(person)).sum(event => protocol.format_event(1, event).size)
+}
+
+// Ann sends the text, and her quota has to pay for the events that anybody gets.
+fn State.expect_paid_for(edit self, room: Room, text: Str) {
+  bytes = @event_bytes()
+  entries = @spent.get("ann") else 0
+  _ = @say(test_rooms(), ample_quota, Message { room: room.id(), sender: "ann", text })
+  expect @event_bytes() - bytes <= 400 * ((@spent.get("ann") else 0) - entries)
+}
+
+table Filler | text: Str {
+  space      | " "
+  stop       | "!"
+  emoji      | "😢"
+  accent     | "\u{301}"
+  invisible  | "\u{200b}"
+}
+
+type PieceSize = Int where 12 <= it <= 31
+type Padding = Int where 0 <= it <= 200
+
+// Ann sends overlapping pieces of a text, with some filler between their letters, and then quotes
+// them all at once.
+test "however a text is spaced and quoted, its events take at most 400 bytes for each entry" (
+  size: PieceSize,
+  filler: Filler,
+  padding: Padding,
+  has_wide_letters: Bool,
+) {
+  var rng = random.new(1), state = State {}
+  first = if has_wide_letters { 0x2_0000 } else { Int('a') }
+  letters = List.filled_by(size + 20, _ => {
+    "{Char.of(u32(first + rng.below(26))) else panic("it's a letter")}"
+  })
+
+  for at in 0..=20 {
+    piece = letters[at..at + size].join(filler.text.repeat(padding))
+    state.expect_paid_for(:hers, piece.first_bytes(4_000))
+  }
+
+  state.expect_paid_for(:left, letters.join(""))
 }
