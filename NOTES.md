@@ -21,6 +21,7 @@
 - Whether a reader is new goes by what the sender has seen. If a reader got the words in a room that the sender isn't in, the author is asked anyway. That can also happen if they only saw them inside a longer sentence, or with other spacing.
 - If the sender saw several people come up with the same words, all of them have to approve, unless the whole room has had the words from one of them.
 - A message is checked once, when it's sent. A hold doesn't expire, or delay its sender's later messages, and a released message takes its place in the room when it's released.
+- The words in a `HELD` or an `ASK` are joined by ` … ` where they aren't together in one message, or where there's a gap of about 20 bytes or more between two letters.
 - One refusal ends a hold. The other authors aren't told why, and an approval can't be taken back.
 - The rooms and tokens are read at startup. A new member gets none of a room's earlier messages, and one who leaves keeps theirs. A hold whose room's members have changed ends as `outdated` at its next approval.
 - A name is a person for good: whoever has its token gets all of its history. An author who no longer has a token can't approve anything.

@@ -60,9 +60,16 @@ fn excerpts(text: Str, passages: [Text]) -> List<Text> {
     for at in start..start + passage.size { covered[at] = places[at] }
   }
 
-  covered.split_where(place => place is none).filter_map(part => {
-    "{text[(try (try part.first()))..(try (try part.last())) + 1]}"
-  })
+  covered
+    .split_where(place => place is none)
+    .flat_map(part => { without_long_gaps(text, part.filter_map(place => place)) })
+}
+
+// Returns the text from the first of these places to the last, cut wherever two are far apart.
+fn without_long_gaps(text: Str, places: [Int]) -> List<Text> {
+  starts = places.filter(start => not places.any(other => start - 20 <= other < start))
+  ends = places.filter(end => not places.any(other => end < other <= end + 20))
+  List.filled_by(starts.size, at => "{text[starts[at]..ends[at] + 1]}")
 }
 
 // ## Messages

@@ -401,12 +401,16 @@ fn stretches_of(letters: [Char]) -> List<Passage> {
 
 // ## Showing passages to a person
 
+// The most bytes that an excerpt shows from one letter to the next. An ask is paid for by its
+// passages, so it mustn't repeat any amount of padding that their author put in them.
+const max_step_size = 20
+
 pub spec fn is_excerpt(part: Str, text: Str) -> Bool {
   is_part(part.chars.remaining(), text.chars.remaining())
 }
 
 // Returns the parts of the text where these passages first appear, as they were written. Passages
-// that touch or overlap make one part.
+// that touch or overlap make one part, and a long gap between two letters ends one.
 pub fn excerpts(text: Str, wanted: [Passage]) -> List<Text> {
   claim every part in result { is_excerpt(part, text) }
 
@@ -426,15 +430,18 @@ pub fn excerpts(text: Str, wanted: [Passage]) -> List<Text> {
     for at in start..start + bytes.size { is_wanted[at] = true }
   }
 
-  var parts = List<Text>(), start = 0
-  for end in 0..=letters.size {
-    if end < letters.size and is_wanted[end] { continue }
-    if start < end {
-      parts.push(text_of(chars[origins[start]..origins[end - 1] + 1]))
+  // These are the positions of each part's first and last letters.
+  var parts = List<(Int, Int)>()
+  for at, position in origins {
+    if not is_wanted[at] { continue }
+    if at > 0 and is_wanted[at - 1] and is_short_step(chars[origins[at - 1]..position]) {
+      parts[parts.size - 1].1 = position
+    } else {
+      parts.push((position, position))
     }
-
-    start = end + 1
   }
 
-  parts
+  parts.map(((first, last)) => text_of(chars[first..last + 1]))
 }
+
+fn is_short_step(chars: [Char]) -> Bool { chars.sum(c => Int(c.utf8_size())) <= max_step_size }

@@ -177,6 +177,12 @@ test "an excerpt goes right to the end of a quote" {
     == ["settlement is at least 40"]
 }
 
+test "an excerpt leaves out a long gap, but none of the words" {
+  (dashes, parts) = each((19, 1), (20, 2))
+  shown = shared_parts("I had an{"-".repeat(dashes)}affair", "I had an affair")
+  expect shown.size == parts and shown.join("").replace("-", "") == "I had anaffair"
+}
+
 test "any text's passages can be shown" (text: Text) {
   expect excerpts(text, passages_in(text).keys()).all(part => text.contains(part))
 }
