@@ -177,6 +177,11 @@ test "an excerpt goes right to the end of a quote" {
     == ["settlement is at least 40"]
 }
 
+test "an excerpt keeps its last letter's accents and vowel signs" {
+  quote = each("मैंने घर के सारे कागज़ छिपा दिए हैं", "Il a tout dissimule\u{301}")
+  expect shared_parts(quote, quote) == [quote]
+}
+
 test "an excerpt leaves out a long gap, but none of the words" {
   (dashes, parts) = each((19, 1), (20, 2))
   shown = shared_parts("I had an{"-".repeat(dashes)}affair", "I had an affair")
