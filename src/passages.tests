@@ -182,6 +182,17 @@ test "an excerpt keeps its last letter's accents and vowel signs" {
   expect shared_parts(quote, quote) == [quote]
 }
 
+test "a message that's quoted whole is shown whole, whichever mark it ends in" {
+  set_time_limit(120s)
+  for code in 0..=0x10_ffff {
+    c = Char.of(u32(code)) else continue
+    if not unicode.category(c).label.starts_with("M") { continue }
+    for quote in ["I had an affair{c}", "I had an affair{c}{c}{c}"] {
+      expect shared_parts("{quote}!", quote) == [quote]
+    }
+  }
+}
+
 test "an excerpt leaves out a long gap, but none of the words" {
   (dashes, parts) = each((19, 1), (20, 2))
   shown = shared_parts("I had an{"-".repeat(dashes)}affair", "I had an affair")
