@@ -441,7 +441,18 @@ pub fn excerpts(text: Str, wanted: [Passage]) -> List<Text> {
     }
   }
 
-  parts.map(((first, last)) => text_of(chars[first..last + 1]))
+  parts.map(((first, last)) => text_of(chars[first..end_of_letter(chars, last)]))
+}
+
+// Returns the position after a letter and the accents or vowel signs that are written on it.
+fn end_of_letter(chars: [Char], at: Int) -> Int {
+  var end = at + 1
+  while end < chars.size and is_mark(chars[end]) and is_short_step(chars[at..end + 1]) { end += 1 }
+  end
+}
+
+fn is_mark(c: Char) -> Bool {
+  unicode.category(c) is :nonspacing_mark | :spacing_mark | :enclosing_mark
 }
 
 fn is_short_step(chars: [Char]) -> Bool { chars.sum(c => Int(c.utf8_size())) <= max_step_size }
