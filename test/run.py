@@ -1,8 +1,10 @@
 #!/usr/bin/env python3
-# Checks the built server for what a simulation can't show: real sockets, a real kill, and the
-# largest messages in the largest room. The test runner sets PROGRAM and PORT.
+# Checks the built server for what a simulation can't show: real sockets, a real kill, a shortage of
+# files, and the largest messages in the largest room.
+# The test runner sets PROGRAM and PORT.
 import os
 import random
+import resource
 import socket
 import string
 import subprocess
@@ -11,6 +13,7 @@ from concurrent.futures import ThreadPoolExecutor
 PORT = int(os.environ["PORT"])
 PEOPLE = [f"person-{number:025}" for number in range(16)]  # a full room, with the longest names
 ANN, AL, BOB = PEOPLE[:3]
+MAX_FILES = 512  # so that the server has room for only about 200 connections
 
 
 def token(person):
@@ -24,6 +27,7 @@ def launch(rooms):
         [os.environ["PROGRAM"], f"--listen=127.0.0.1:{PORT}", "--rooms=rooms.txt", "--data=data"],
         env={**os.environ, "TOKENS": ",".join(f"{person}:{token(person)}" for person in PEOPLE)},
         stdout=subprocess.PIPE,
+        preexec_fn=lambda: resource.setrlimit(resource.RLIMIT_NOFILE, (MAX_FILES, MAX_FILES)),
     )
 
 
@@ -104,6 +108,18 @@ def talk_all_at_once():
     assert len(seen) == before + 20 * len(PEOPLE) and history(PEOPLE[-1]) == seen
 
 
+def hoard_connections():
+    hoard = []
+    for _ in range(MAX_FILES):
+        stream = socket.create_connection(("127.0.0.1", PORT), timeout=60).makefile("rwb")
+        stream.write(f"HELLO {token(BOB)}\n".encode())
+        stream.flush()
+        if not stream.readline().startswith(b"OK"):
+            break
+        hoard.append(stream)
+    assert Client(ANN).request("SAY side Are you there?").startswith("OK sent")
+
+
 def main():
     random.seed(1)
     assert launch("joint: nobody\n").wait(20) == 2, "a bad rooms file wasn't refused"
@@ -117,6 +133,7 @@ def main():
         server = start_server()
         release_largest_messages(texts)
         talk_all_at_once()
+        hoard_connections()
         server.terminate()
         assert server.wait(20) == 0, "the server didn't stop cleanly"
     finally:
