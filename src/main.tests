@@ -165,6 +165,62 @@ test "a shutdown doesn't wait for a member who is only listening" {
   })
 }
 
+// ## Connections
+
+// The ways in which a connection can end.
+type Ending = hung_up | hung_up_in_a_line | not_a_command | line_too_long
+type Visit = arrive | arrive_ahead | leave(Ending)
+
+fn end_connection(connection: Str, ending: Ending) {
+  match ending {
+    :hung_up => {}
+    :hung_up_in_a_line => _ = write_bytes(connection, "SAY joint I will", 1s)
+    :not_a_command => expect send(connection, "Goodbye") == "ERR unknown"
+    :line_too_long => expect send(connection, "x".repeat(5_000)) == "ERR too_long"
+  }
+
+  scenarios.close(connection)
+  scenarios.wait(1s)
+}
+
+test "a person is let in just if they have under 8 connections, whatever anybody else has" (
+  visits: List<(Bool, Visit)>,
+) {
+  with_server(() => {
+    var open = Map<Text, List<Text>>()
+    for at, (is_bob, visit) in List.filled(7, (true, Visit.arrive)) + visits {
+      person = if is_bob { "bob" } else { "ann" }
+      connection = "connection-{at}"
+      edit own = open.get_or_insert(person, [])
+      match visit {
+        :arrive => {
+          has_room = own.size < 8
+          expect send(connection, "HELLO {token(person)}")
+            == if has_room { "OK {person}" } else { "ERR busy" }
+          if has_room { own.push(connection) }
+        }
+        :arrive_ahead => expect send(connection, "HELLO {token(person)} 1") == "ERR ahead"
+        :leave(ending) => if own.pop() is some(latest) { end_connection(latest, ending) }
+      }
+    }
+
+    for _, connections in open {
+      for connection in connections { expect send(connection, "ROOMS").starts_with("OK joint") }
+    }
+  })
+}
+
+test "nor do more get in by arriving at once" {
+  with_server(() => {
+    replies = simulate(only: [], () => {
+      tasks.map_index(10, at => send("connection-{at}", "HELLO {token("bob")}"))
+    })
+
+    expect replies.count(reply => reply == "OK bob") == 8
+    expect replies.count(reply => reply == "ERR busy") == 2
+  })
+}
+
 // ## Quotes
 
 // Al advises Ann in private, and she quotes him in the joint room. Event 2 is her hold, and his
