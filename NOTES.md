@@ -28,5 +28,6 @@
 - A name is 1 to 32 lower-case letters, digits or hyphens, and a room has at most 16 members.
 - Tokens have to be random. A client isn't slowed down for guessing ones of 16 bytes or more, or for guessing from a local address.
 - A message can't have control characters, apart from tabs, or marks that change the direction of text.
+- A person can have 8 connections at once, so that nobody can shut the others out. One that has died silently counts until TCP's keepalive drops it, after a few minutes.
 - The connection is closed after a failed `HELLO`, a line that isn't a command, or a line of over 4,100 bytes.
 - Nothing is ever deleted. Each sender has a quota of 2,000,000 entries, or what `--quota` says, which is about 15,000 messages of 20 words to five people. A message costs each reader an entry for each passage and each 100 bytes, even if it's refused. One that costs over 100,000 gets `ERR too_long`.

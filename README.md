@@ -51,7 +51,7 @@ Lines are UTF-8. Each command gets one reply, `OK …` or `ERR reason`, and even
 | `ASK n room sender readers words` | May these new readers see your words? |
 | `CLOSED n m outcome` | Your hold m was `released`, `refused`, `withdrawn` or `outdated`, or your ask m was `approved`, `refused` or `dropped` |
 
-Each person's events are numbered from 1, and are kept for them while they're away. src/inboxes.stet explains the outcomes, and src/rejection.stet the reasons for an `ERR`. There are three more: `busy` if there are too many connections, and `not_saved` or `maybe_saved` if the disk or the memory fails. After `maybe_saved` or a lost reply, look at your events before you try again. Allow a few seconds, since the command may still be on its way to the disk.
+Each person's events are numbered from 1, and are kept for them while they're away. src/inboxes.stet explains the outcomes, and src/rejection.stet the reasons for an `ERR`. There are three more: `busy` if you have 8 connections already or the server is full, and `not_saved` or `maybe_saved` if the disk or the memory fails. After `maybe_saved` or a lost reply, look at your events before you try again. Allow a few seconds, since the command may still be on its way to the disk.
 
 ## What counts as a quote
 A passage is a run of whole words with at least 20 letters or digits, or one or more whole sentences with at least 12. A message counts as whole sentences, with or without a full stop. Case, accents, spacing, punctuation and invisible characters are ignored. The broker doesn't catch a paraphrase, a shorter fragment, a quote that's split into short messages, or look-alike letters from another alphabet.

@@ -13,6 +13,7 @@ import server/saved_state
 import ./drafts
 import ./inboxes
 import ./rooms { Name, Rooms }
+import ./seats { Seating, Seats }
 import ./state { State, database }
 import ./talk { Setup }
 
@@ -49,7 +50,7 @@ fn main() {
   options = cli.read<Options>("broker")
   tokens = read_tokens()
   setup = Setup { rooms: read_rooms(options.rooms.path(), tokens), tokens, quota: options.quota }
-  with saved_state.Store = database.open_in(options.data.path()) {
+  with saved_state.Store = database.open_in(options.data.path()), Seats = Seating() {
     database.upkeep().run(() => serve(options.listen, setup))
   }
 }

@@ -10,6 +10,7 @@ import ./inboxes { Inboxes }
 import ./protocol { Command }
 import ./rejection { Rejection }
 import ./rooms { Name, Rooms }
+import ./seats { Seats }
 import ./state { State, database }
 
 pub const options: listener.Options = listener.Options {
@@ -30,6 +31,7 @@ pub fn handle_connection(edit connection: listener.Connection, setup: Setup) {
     return connection.send("ERR {reason.name}\n")
   }
 
+  _seat = Seats.reserve(person) else return connection.send("ERR busy\n")
   connection.send("OK {person}\n")
   connection.idle_timeout = forever  // A member may only listen. TCP keepalive drops a dead one.
   var last_sent = last_seen
