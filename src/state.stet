@@ -93,6 +93,10 @@ pub fn State.say(edit self, rooms: Rooms, quota: Int, message: Message) -> Recei
     }
   }
 
+  claim before Inboxes.notify(_, addressee, notice) {
+    if notice is :held(_, _, _) { addressee == message.sender }
+  }
+
   // No other hold changes, and each ask that's opened is about this one.
   claim if succeeds {
     match result {

@@ -114,6 +114,11 @@ fn run(command: Command, person: Name, setup: Setup) -> Text {
   claim before State.refuse(_, author, ask) { author == person and command == :refuse(ask) }
   claim before State.withdraw(_, sender, hold) { sender == person and command == :withdraw(hold) }
 
+  // **A HELD has words that haven't been released,** so it only goes to whoever just sent them.
+  claim before Inboxes.notify(_, addressee, notice) {
+    if notice is :held(_, _, _) { addressee == person and command is :say(_, _) }
+  }
+
   // The members that a message goes to are those in the operator's file.
   claim before Inboxes.deliver(_, _, _, rooms) { identical(rooms, setup.rooms) }
 
