@@ -68,8 +68,9 @@ The numbers are those of the rules in NOTES.md. `stet prove --list-claims` lists
 - Proved: the records list nobody as a reader whose inbox doesn't have the words.
 - Proved: if a message has a passage from its sender's records, and some member's inbox doesn't, it's held for each of the authors in those records. Nobody has to approve unless the records name them as an author of a passage that the message has.
 - Proved: a held message isn't delivered until all of them have approved. An approval is marked only for the person who sent `APPROVE`, and only on the message that their ask was opened for. The last one sends it, unless the room's members have changed.
+- Proved: `REFUSE` and `WITHDRAW` end the hold that they name, and no other, so it can't be approved afterward.
 - Proved: a `HELD` goes to nobody but the person who has just sent that `SAY`.
-- Only tested: that each of those authors gets an `ASK`, that it names the right readers, and what `REFUSE` and `WITHDRAW` close.
+- Only tested: that each of those authors gets an `ASK`, that it names the right readers, and who is told when a hold ends.
 
 **Probing (3).**
 - Proved: the reply to `SAY`, the sender's new events, and their quota and records afterward depend only on the command, the operator's settings, and their own inbox, records and quota. Those don't change unless they're sent an event.

@@ -359,6 +359,11 @@ pub fn State.approve(edit self, rooms: Rooms, author: Name, ask_number: Int) {
 }
 
 pub fn State.refuse(edit self, author: Name, ask_number: Int) {
+  // **A refused message is gone,** so no approval can send it. No other hold changes.
+  spec asked = (old @asks).row((author, ask_number))
+  claim fails == (asked is none)
+  claim if asked is some(ask) { @ends_hold(old self, ask.hold) }
+
   claim if (old self).is_valid() { @is_valid() }
   claim @spares_outsiders(old self)
 
@@ -369,11 +374,19 @@ pub fn State.refuse(edit self, author: Name, ask_number: Int) {
 }
 
 pub fn State.withdraw(edit self, sender: Name, hold_number: Int) {
+  // **So is one that's withdrawn.**
+  claim fails == ((old @holds).row((sender, hold_number)) is none)
+  claim if succeeds { @ends_hold(old self, (sender, hold_number)) }
+
   claim if (old self).is_valid() { @is_valid() }
   claim @spares_outsiders(old self)
 
   hold = @holds.get((sender, hold_number)) else fail Rejection.not_open
   @close_hold((sender, hold_number), hold, :withdrawn)
+}
+
+spec fn State.ends_hold(self, earlier: State, key: EventKey) -> Bool {
+  @holds.row(key) is none and @holds.differs_only_at(earlier.holds, key)
 }
 
 fn State.hold_for_ask(self, author: Name, ask_number: Int) -> EventKey {
@@ -396,7 +409,7 @@ fn State.end_ask(edit self, author: Name, number: Int, outcome: Outcome) {
 // Authors who haven't answered aren't told why it ended, since they may not know of each other.
 fn State.close_hold(edit self, key: EventKey, hold: Hold, outcome: Outcome) {
   claim @inboxes.keeps_rows_of(old @inboxes) and @inboxes.extends(old @inboxes)
-  claim @holds.row(key) is none and @holds.differs_only_at(old @holds, key)
+  claim @ends_hold(old self, key)
 
   for author, ask_number in hold.open_asks { @end_ask(author, ask_number, :dropped) }
 
