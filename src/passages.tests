@@ -119,6 +119,21 @@ test "no character's case matters, and no space or punctuation mark counts" {
   }
 }
 
+// The claims share `letters_in_char` with the code, so they'd still hold if it ignored a script.
+test "every visible letter or digit counts, apart from modifier letters" {
+  set_time_limit(120s)
+  for code in 0..=0x10_ffff {
+    c = Char.of(u32(code)) else continue
+    label = unicode.category(c).label
+    if not (label.starts_with("L") or label.starts_with("N")) or label == "Lm" { continue }
+
+    // A character that decomposes counts as its parts, which may be only accents.
+    if unicode.nfkd("{c}") == "{c}" and not unicode.is_default_ignorable(c) {
+      expect not letters_in_char(c).is_empty()
+    }
+  }
+}
+
 type WordSize = Int where 1 <= it <= 16
 type Disguise = as_is | upper_case | space | comma | invisible
 
