@@ -54,7 +54,7 @@ Lines are UTF-8. Each command gets one reply, `OK …` or `ERR reason`, and even
 Each person's events are numbered from 1, and are kept for them while they're away. src/inboxes.stet explains the outcomes, and src/rejection.stet the reasons for an `ERR`. There are three more: `busy` if you have 8 connections already or the server is full, and `not_saved` or `maybe_saved` if the disk or the memory fails. After `maybe_saved` or a lost reply, look at your events before you try again. Allow a few seconds, since the command may still be on its way to the disk.
 
 ## What counts as a quote
-A passage is a run of whole words with at least 20 letters or digits, or one or more whole sentences with at least 12. A message counts as whole sentences, with or without a full stop. Case, accents, spacing, punctuation and invisible characters are ignored. The broker doesn't catch a paraphrase, a shorter fragment, a quote that's split into short messages, or look-alike letters from another alphabet.
+A passage is a run of whole words with at least 20 letters or digits, or one or more whole sentences with at least 12. A message counts as whole sentences, with or without a full stop. Case, accents, spacing, punctuation and invisible characters are ignored, but a letter with a stroke, such as ø or ł, is a letter of its own. The broker doesn't catch a paraphrase, a shorter fragment, a quote that's split into short messages, or letters that look like other letters, spaces or punctuation.
 
 ## What's proved and what's tested
 The numbers are those of the rules in NOTES.md. `stet prove --list-claims` lists the claims.
@@ -75,14 +75,15 @@ The numbers are those of the rules in NOTES.md. `stet prove --list-claims` lists
 **Probing (3).**
 - Proved: the reply to `SAY`, the sender's new events, and their quota and records afterward depend only on the command, the operator's settings, and their own inbox, records and quota. Those don't change unless they're sent an event.
 - That says nothing about how long a reply takes, a failure to save, or what an author's answer gives away. Turning replies and events into lines is only tested.
+- Nor does it cover what an author learns from being asked, which can be the other side's words. That's the first question in NOTES.md.
 
 **Asks (4).**
 - Proved: each excerpt in an `ASK` is part of a message in that person's own inbox.
-- Only tested: that the excerpts are just the words that were quoted.
+- Only tested: that the excerpts are just the words that were quoted, and that the sender's quota pays for their size.
 
 **Members (5).**
 - Proved: only a room's members can write to it, and their message is accepted unless it costs too much. It's delivered once to each of the members that the room has at that moment, and to nobody else. A connection sends commands and is sent events only as the person that its token was found to belong to.
-- Only tested: checking tokens, reading the rooms file, parsing commands, the reply to `ROOMS`, and what a message costs.
+- Only tested: checking tokens, reading the rooms file, parsing commands, the reply to `ROOMS`, the limit on connections, and what a message costs.
 
 **Saving (6).**
 - Proved, and also checked on every change: what a person was sent is never changed or removed.

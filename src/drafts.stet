@@ -241,9 +241,9 @@ pub fn Draft.approve(edit self, author: Name) {
   @approved_by.push(author)
 }
 
-// How much storage it takes to send the draft, in entries of roughly 100 bytes. Each reader gets
-// one for each passage, and some for the text. It ignores which passages a reader has already, or a
-// sender could find that out from their quota.
+// How much storage it takes to send the draft, in entries of roughly 100 bytes, or more in a large
+// room. Each reader gets one for each passage, and some for the text. It ignores which passages a
+// reader has already, or a sender could find that out from their quota.
 pub fn Draft.cost(self) -> Int {
   @audience.size * (@credits.size + @message.text.size.ceil_div(100))
 }

@@ -40,7 +40,7 @@ data Options is cli.Cli {
   listen: net.Address,       // where clients connect
   rooms: cli.File,           // the file that lists each room's members
   data: cli.File,            // the folder that holds the messages
-  quota: Quota = 2_000_000,  // the storage that each sender may use, in entries of about 100 bytes
+  quota: Quota = 2_000_000,  // the storage that each sender may use, in entries of 100 to 700 bytes
 }
 
 // The exit code is 2 for a bad setting, 3 if the data is in use, 4 if it's damaged, and 1 for any
