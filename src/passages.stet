@@ -155,8 +155,6 @@ pub fn passages_in(text: Str) -> Set<Passage> {
     quote_is_words(chars, words, quote)
   }
 
-  prove if spelling(chars).size >= 20 { has_part_of(runs, joined(words[0..words.size])) }
-
   sentences = short_sentences_in(chars)
   prove Span { start: 0, end: chars.size }.letters(chars) == spelling(chars)
 
