@@ -315,10 +315,14 @@ fn stretches_between(letters: [Char], breaks: Set<Int>) -> List<Passage> {
   stretches
 }
 
-// The first and last code point of each range of marks, in any script, that end a sentence.
-const sentence_marks: List<(Int, Int)> = (unicode.property_ranges("Sentence_Terminal")
-    else panic("Unicode has that property")).chunks(2)
-  .map(range => (range[0], range[1]))
+// The marks that end a sentence, in any script.
+const sentence_marks: List<(Int, Int)> = code_ranges("Sentence_Terminal")
+
+// Returns the first and last code point of each range of characters that has the property.
+fn code_ranges(property: Str) -> List<(Int, Int)> {
+  codes = unicode.property_ranges(property) else panic("Unicode has that property")
+  codes.chunks(2).map(range => (range[0], range[1]))
+}
 
 // A full stop doesn't end one if a letter or a digit comes straight after it, as in "1.5 million".
 fn ends_sentence(c: Char, next: Char) -> Bool {
