@@ -2,14 +2,7 @@
 
 ## Open questions
 - **Should a sender confirm before an author is asked?** Today the `ASK` goes out at once, as the spec says, and shows the author which of their words were used, by whom and to whom. That can reveal the other side's words. Bob writes to Ann alone, "I would accept 400,000. I would accept 405,000." and so on. If she later tells her lawyer "I would accept 435,000", Bob is asked to release just that, which tells him her figure. It takes a room that the two sides share without everybody, such as one for the lawyers, or a mediator's with one spouse. The alternative is a new command, so that the sender can withdraw before anybody else is told.
-- **How long is a passage?** The spec doesn't say. It's a run of whole words with at least 20 letters or digits, or one or more whole sentences with at least 12. Shorter runs would hold up everyday phrases, but it means that a bare figure, such as "450,000", isn't protected.
 - **What ends a sentence?** `!`, `?`, `…`, their like in any script, such as `。`, `؟` and `।`, or a full stop that has no letter or digit straight after it. A comma, a space or an emoji doesn't, so in "I had an affair, which is over", the first four words aren't protected by themselves.
-- **Should your own words be held?** They are, and you're asked like any other author, since pasting into the wrong room is the likeliest accident.
-- **Which rooms are private?** All of them. Words from the joint room are held too, if they'd reach somebody who isn't in it.
-- **Should the broker try to stop somebody who sets out to leak?** It doesn't. They can send a quote as several short messages, or put something between its words that counts as a letter but doesn't look like one, such as `ǃ`, `™` or a blank hieroglyph. Checking a sender's latest messages together would catch the first, but only once its first part had been sent.
-- **Should vowel signs count as letters?** They're ignored like accents, so Hindi or Thai needs about twice as much text to make a passage, and a six-word message may be too short. Korean needs very little, since a syllable is two or three letters. Changing either means indexing the saved messages again.
-- **Should saved messages be cut again when the rules for passages change?** They aren't. A message keeps the passages that it had when it was sent, so a short sentence that an earlier version missed stays unprotected. Nor are the saved records checked at startup.
-- **Should commands have a rate limit?** They don't, and a `SAY` that's rejected costs no quota. So one person who keeps sending the costliest messages on all of their connections can add a second or two to everybody's replies.
 
 ## Rules that must always hold
 1. My private words never reach a new reader unless I approve that message, even if they've been passed on before.
@@ -20,6 +13,9 @@
 6. A message that the broker has confirmed is never lost, and a restart doesn't make it forget who has seen what.
 
 ## Other rules
+- Every room is private. Words from the joint room are held too, if they'd reach somebody who isn't in it.
+- Your own words are held too, and you have to approve them, since pasting into the wrong room is the likeliest accident.
+- A message keeps the passages that it had when it was sent, so a short sentence that an earlier version missed stays unprotected. Nor are the saved records checked at startup.
 - An approval is for one message. Its readers can then repeat those words among themselves, and can find out who wrote them, but anybody further needs another approval.
 - Whether a reader is new goes by what the sender has seen. If a reader got the words in a room that the sender isn't in, the author is asked anyway. That can also happen if they only saw them inside a longer sentence, or with other spacing.
 - If the sender saw several people come up with the same words, all of them have to approve, unless the whole room has had the words from one of them.
@@ -32,6 +28,7 @@
 - Tokens have to be random. A client isn't slowed down for guessing ones of 16 bytes or more, or for guessing from a local address.
 - A message can't have control characters, apart from tabs, or marks that change the direction of text.
 - A person can have 8 connections at once, so that nobody can shut the others out. One that has died silently counts until TCP's keepalive drops it, after a few minutes.
+- Commands have no rate limit, and a `SAY` that's rejected costs no quota. So one person who keeps sending the costliest messages on all of their connections can add a second or two to everybody's replies.
 - The connection is closed after a failed `HELLO`, a line that isn't a command, or a line of over 4,100 bytes.
 - Nothing is ever deleted. Each sender has a quota of 2,000,000 entries, or what `--quota` says, which is about 15,000 messages of 20 words to five people. A message costs each reader an entry for each passage and each 100 bytes, even if it's refused. One that costs over 100,000 gets `ERR too_long`.
 - All of the data is kept in memory too. One sender's whole default quota takes about 150 MB in a room of five, and 1.4 GB in a room of 16 with the longest names.
