@@ -25,6 +25,15 @@ const later_rooms_file = """
 // Or else a new lawyer, Cy, takes Bea's place, and each room is as large as it was.
 const swapped_rooms_file = rooms_file.replace("bea", "cy")
 
+// Here the two sides also share rooms that don't have everybody.
+const shared_rooms_file = """
+  joint: ann al bob bea
+  ann-side: ann al
+  bob-side: bob bea
+  lawyers: al bea
+  couple: ann bob
+  """
+
 fn token(person: Str) -> Text { "a-long-token-for-{person}" }
 
 fn settings(rooms_path: Str) -> List<Text> {
@@ -40,6 +49,7 @@ fn with_server(scene: fn()) {
       ("rooms.txt", rooms_file),
       ("later.txt", later_rooms_file),
       ("swapped.txt", swapped_rooms_file),
+      ("shared.txt", shared_rooms_file),
     ],
     scene,
   )
@@ -470,6 +480,36 @@ test "a hold and its approvals outlast a restart that leaves its room as it was"
     _ = send("again", "HELLO {token("bob")}")
     expect send("again", "APPROVE 2").starts_with("OK\nCLOSED 3 2 approved")
     expect history("bea").starts_with("MESSAGE 1 joint mia So: ")
+  })
+}
+
+// ## Who is asked
+
+fn with_shared_rooms(scene: fn()) {
+  with_server(() => {
+    restart_with("shared.txt")
+    sign_in(["ann", "al", "bob", "bea"])
+    scene()
+  })
+}
+
+const figure = "I would accept 435,000"
+const guesses = "I would accept 430,000. I would accept 435,000."
+
+test "somebody who has planted guesses isn't told which one the other side used in private" {
+  with_shared_rooms(() => {
+    _ = send("bob", "SAY couple {guesses}")
+    expect send("ann", "SAY ann-side {figure}").contains("OK held 2")
+    expect history("bob") == "MESSAGE 1 couple bob {guesses}"
+  })
+}
+
+test "nor are they told before its real author can refuse" {
+  with_shared_rooms(() => {
+    _ = send("ann", "SAY ann-side {figure}")
+    _ = send("bea", "SAY lawyers {guesses}")
+    expect send("al", "SAY joint {figure}").contains("OK held 3")
+    expect history("bea") == "MESSAGE 1 lawyers bea {guesses}"
   })
 }
 
