@@ -11,6 +11,8 @@
 4. When I'm asked to release a passage, I'm shown only words that I've seen already.
 5. Only a room's members can write to it or read it, and nobody can speak or answer as me.
 6. A message that the broker has confirmed is never lost, and a restart doesn't make it forget who has seen what.
+7. Nobody else hears of my held message unless I name them, or their approval alone would deliver it to them.
+8. A held message isn't sent until every one of its authors has approved, whether or not they've been asked yet.
 
 ## Other rules
 - Every room is private. Words from the joint room are held too, if they'd reach somebody who isn't in it.

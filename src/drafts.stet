@@ -113,6 +113,14 @@ pub spec fn Draft.awaits(self, author: Name) -> Bool {
   asks(@credits, author) and not @approved_by.has(author)
 }
 
+// Whether the person's own approval would deliver the draft to them, once those in `approving` have
+// given theirs.
+pub spec fn Draft.is_up_to(self, person: Name, approving: [Name]) -> Bool {
+  @audience.has(person) and @awaits(person) and every other: Name {
+    other == person or approving.has(other) or not @awaits(other)
+  }
+}
+
 // Whether the whole audience has had a passage from one of its authors.
 pub spec fn is_old_news(sources: [Source], audience: [Name]) -> Bool {
   any source in sources {

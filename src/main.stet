@@ -26,6 +26,14 @@ claim never uses inboxes.Inboxes.deliver except [State.deliver]
 claim never uses State.deliver except [State.say, State.approve]
 claim never uses drafts.Draft.new except [State.say]
 
+// Only these send notices, and each has a claim that says who may hear of a held message.
+claim never uses inboxes.Inboxes.notify except [
+  State.say,
+  State.approve,
+  State.refuse,
+  State.withdraw,
+]
+
 // Every change keeps the records of who has read what true.
 claim before State.rules(earlier, later, _) {
   if earlier.is_valid() { later.is_valid() }

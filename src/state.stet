@@ -22,6 +22,11 @@ type EventKey = (Name, Int)
 data Hold { draft: Draft, open_asks: Map<Name, Int> }
 data Ask { hold: EventKey }
 
+// Whether the person sent the hold with that key, or has an ask about it to answer.
+spec fn State.is_involved(self, person: Name, key: EventKey) -> Bool {
+  person == key.0 or (@holds.row(key) is some(hold) and hold.open_asks.has(person))
+}
+
 pub type State {
   pub readonly inboxes: Inboxes = Inboxes(),
   seen: Sightings = Sightings(),
@@ -95,6 +100,13 @@ pub fn State.say(edit self, rooms: Rooms, quota: Int, message: Message) -> Recei
 
   claim before Inboxes.notify(_, addressee, notice) {
     if notice is :held(_, _, _) { addressee == message.sender }
+  }
+
+  // **Nobody else hears of a held message,** unless their approval alone would deliver it to them.
+  claim before Inboxes.notify(_, addressee, _) {
+    addressee == message.sender
+      or (rooms.members_for(message.sender, message.room) is some(members)
+        and Draft(old @seen, message, members).is_up_to(addressee, []))
   }
 
   // No other hold changes, and each ask that's opened is about this one.
@@ -342,6 +354,14 @@ pub fn State.approve(edit self, rooms: Rooms, author: Name, ask_number: Int) {
     State.deliver called
   }
 
+  // **Nobody new hears of it,** unless their approval alone would now deliver it to them.
+  claim before Inboxes.notify(_, addressee, _) {
+    asked is some(ask)
+      and (old @holds).row(ask.hold) is some(earlier)
+      and ((old self).is_involved(addressee, ask.hold)
+        or (earlier.draft.is_for_members(rooms) and earlier.draft.is_up_to(addressee, [author])))
+  }
+
   claim fails == (asked is none)
   claim if (old self).is_valid() { @is_valid() }
   claim @spares_outsiders(old self)
@@ -364,6 +384,11 @@ pub fn State.refuse(edit self, author: Name, ask_number: Int) {
   claim fails == (asked is none)
   claim if asked is some(ask) { @ends_hold(old self, ask.hold) }
 
+  // Nobody new hears of it.
+  claim before Inboxes.notify(_, addressee, _) {
+    asked is some(ask) and (old self).is_involved(addressee, ask.hold)
+  }
+
   claim if (old self).is_valid() { @is_valid() }
   claim @spares_outsiders(old self)
 
@@ -377,6 +402,9 @@ pub fn State.withdraw(edit self, sender: Name, hold_number: Int) {
   // **So is one that's withdrawn.**
   claim fails == ((old @holds).row((sender, hold_number)) is none)
   claim if succeeds { @ends_hold(old self, (sender, hold_number)) }
+  claim before Inboxes.notify(_, addressee, _) {
+    (old self).is_involved(addressee, (sender, hold_number))
+  }
 
   claim if (old self).is_valid() { @is_valid() }
   claim @spares_outsiders(old self)
