@@ -1,7 +1,6 @@
 # Notes
 
 ## Open questions
-- **Should a sender confirm before an author is asked?** Today the `ASK` goes out at once, as the spec says, and shows the author which of their words were used, by whom and to whom. That can reveal the other side's words. Bob writes to Ann alone, "I would accept 400,000. I would accept 405,000." and so on. If she later tells her lawyer "I would accept 435,000", Bob is asked to release just that, which tells him her figure. It takes a room that the two sides share without everybody, such as one for the lawyers, or a mediator's with one spouse. The alternative is a new command, so that the sender can withdraw before anybody else is told.
 - **What ends a sentence?** `!`, `?`, `…`, their like in any script, such as `。`, `؟` and `।`, or a full stop that has no letter or digit straight after it. A comma, a space or an emoji doesn't, so in "I had an affair, which is over", the first four words aren't protected by themselves.
 
 ## Rules that must always hold
@@ -19,12 +18,14 @@
 - Your own words are held too, and you have to approve them, since pasting into the wrong room is the likeliest accident.
 - A message keeps the passages that it had when it was sent, so a short sentence that an earlier version missed stays unprotected. Nor are the saved records checked at startup.
 - An approval is for one message. Its readers can then repeat those words among themselves, and can find out who wrote them, but anybody further needs another approval.
-- Whether a reader is new goes by what the sender has seen. If a reader got the words in a room that the sender isn't in, the author is asked anyway. That can also happen if they only saw them inside a longer sentence, or with other spacing.
+- Whether a reader is new goes by what the sender has seen. If a reader got the words in a room that the sender isn't in, the author has to approve anyway. That can also happen if they only saw them inside a longer sentence, or with other spacing.
 - If the sender saw several people come up with the same words, all of them have to approve, unless the whole room has had the words from one of them.
 - A message is checked once, when it's sent. A hold doesn't expire, or delay its sender's later messages, and a released message takes its place in the room when it's released.
+- An `ASK` that's sent later is the one that would have been sent at once, so it may name a reader who has had the words since.
+- A `REQUEST` whose name couldn't be anybody's, such as `Bob` or `al,bob`, gets `ERR bad`.
 - The words in a `HELD` or an `ASK` are joined by ` … ` where they aren't together in one message, or where there's a gap of about 20 bytes or more between two letters.
-- One refusal ends a hold. The other authors aren't told why, and an approval can't be taken back.
-- The rooms and tokens are read at startup. A new member gets none of a room's earlier messages, and one who leaves keeps theirs. A hold whose room's members have changed ends as `outdated` at its next approval.
+- One refusal ends a hold. The other authors who were asked aren't told why, and an approval can't be taken back.
+- The rooms and tokens are read at startup. A new member gets none of a room's earlier messages, and one who leaves keeps theirs. A hold whose room's members have changed ends as `outdated` at its next approval, or at a `REQUEST` for an author who hasn't been asked, which then asks nobody.
 - A name is a person for good: whoever has its token gets all of its history. An author who no longer has a token can't approve anything.
 - A name is 1 to 32 lower-case letters, digits or hyphens, and a room has at most 16 members.
 - Tokens have to be random. A client isn't slowed down for guessing ones of 16 bytes or more, or for guessing from a local address.

@@ -1,5 +1,5 @@
 # Quotes Stay in the Room
-A chat broker for negotiations. Each side has a private room, and everyone shares a joint one. If a message repeats words that some of its readers would be seeing for the first time, the broker holds it, and asks whoever wrote those words whether to release it.
+A chat broker for negotiations. Each side has a private room, and everyone shares a joint one. If a message repeats words that some of its readers would be seeing for the first time, the broker holds it until whoever wrote those words agrees to release it.
 
 ## Running it
 Build it with `stet build`, which writes tmp/main. Then list the rooms, and give each person a token:
@@ -33,6 +33,22 @@ Connect with any client that sends lines, such as `nc 127.0.0.1 7000`. Neither t
          OK
          CLOSED 3 2 refused
 
+## Who is asked
+Al was asked at once there, because he's in the joint room and his was the only approval missing, so he could have read the message anyway. The same happens when somebody else's approval leaves a member's as the only one missing. A sender who is an author is asked at once too. Any other author hears nothing unless the sender names them, and the message still waits for them. Here Bob has sent Ann "I would accept 430,000. I would accept 435,000." in a room of their own:
+
+    ann> SAY ann-side I would accept 435,000
+         OK held 2
+         HELD 2 ann-side bob I would accept 435,000
+         UNASKED 3 2 bob
+    ann> REQUEST 2 bob
+         OK
+
+    bob  ASK 2 ann-side ann al I would accept 435,000
+
+**Think before you name an author. It tells them which of their words were used, by whom and to whom,** even if you withdraw the message afterward. Ann has just given Bob her figure. If she had sent `WITHDRAW 2` instead, he would have heard nothing.
+
+Nobody is asked twice about one message, so naming an author who has been asked changes nothing. An author who was never asked isn't told when the hold ends.
+
 ## The protocol
 Lines are UTF-8. Each command gets one reply, `OK …` or `ERR reason`, and events can arrive between replies.
 
@@ -41,6 +57,7 @@ Lines are UTF-8. Each command gets one reply, `OK …` or `ERR reason`, and even
 | `HELLO token [n]` | `OK name` | Comes first. Your events follow, from the start or after number n |
 | `ROOMS` | `OK room=member,… …` | Lists your rooms |
 | `SAY room text` | `OK sent n` or `OK held n` | The text is one line, of up to 4,000 bytes |
+| `REQUEST n name` | `OK` | Asks that author of your `HELD n`. It costs no quota |
 | `APPROVE n`, `REFUSE n` | `OK` | Answers your `ASK n` |
 | `WITHDRAW n` | `OK` | Takes back your `HELD n` |
 
@@ -48,6 +65,7 @@ Lines are UTF-8. Each command gets one reply, `OK …` or `ERR reason`, and even
 |-|-|
 | `MESSAGE n room sender text` | Every member gets a copy, including the sender |
 | `HELD n room authors words` | Your message is waiting for these authors, because of these words |
+| `UNASKED n m authors` | These authors of your hold m haven't been asked. It comes once, after the `HELD` and any `ASK` of your own |
 | `ASK n room sender readers words` | May these new readers see your words? |
 | `CLOSED n m outcome` | Your hold m was `released`, `refused`, `withdrawn` or `outdated`, or your ask m was `approved`, `refused` or `dropped` |
 

@@ -15,6 +15,8 @@ pub type Notice =
   | ask(room: Name, sender: Name, new_readers: List<Name>, excerpts: List<Text>)
   // Your `held` or `ask` with that number is over.
   | closed(number: Int, outcome: Outcome)
+  // These authors of your `held` with that number haven't been asked.
+  | unasked(hold: Int, authors: List<Name>)
 
 pub type Outcome =
   | released   // Every author approved, and the message was sent.

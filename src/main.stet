@@ -29,6 +29,7 @@ claim never uses drafts.Draft.new except [State.say]
 // Only these send notices, and each has a claim that says who may hear of a held message.
 claim never uses inboxes.Inboxes.notify except [
   State.say,
+  State.request,
   State.approve,
   State.refuse,
   State.withdraw,

@@ -328,23 +328,30 @@ test "a respaced quote that's passed on still needs its first author" {
     sign_in(["al", "ann", "mia"])
     _ = send("al", "SAY ann-side We can accept the relationship between grandparents")
     _ = send("ann", "SAY ann-caucus WECAN ACCEPTTHERE LATION SHIPBET WEENGRAND PARENTS")
+    _ = send("ann", "REQUEST 2 al")
     _ = send("al", "APPROVE 2")
     expect receive("mia").starts_with("MESSAGE 1 ann-caucus ann WECAN")
 
     expect send("mia", "SAY bob-caucus relationship between grandparents").starts_with("OK held")
+    expect send("mia", "REQUEST 2 al") == "OK"
     expect receive("al") == "ASK 4 bob-caucus mia bob relationship between grandparents"
     expect history("bob") == ""
   })
 }
 
-// Mia quotes both spouses in one message, which is her hold 3 and each one's ask 2.
+// Mia quotes both spouses in one message and names them. It's her hold 3, and each one's ask 2.
 fn hold_two_quotes() {
   sign_in(["ann", "bob", "mia"])
   _ = send("ann", "SAY ann-caucus I could give up the boat")
   _ = send("bob", "SAY bob-caucus I never liked the house")
   _ = receive("mia")
-  expect send("mia", "SAY joint So: I could give up the boat, and I never liked the house")
-    == "OK held 3\nHELD 3 joint ann,bob I could give up the boat … I never liked the house"
+  expect send("mia", "SAY joint So: I could give up the boat, and I never liked the house") == """
+    OK held 3
+    HELD 3 joint ann,bob I could give up the boat … I never liked the house
+    UNASKED 4 3 ann,bob
+    """
+  for name in ["ann", "bob"] { expect send("mia", "REQUEST 3 {name}") == "OK" }
+
   expect receive("ann") == "ASK 2 joint mia al,bea,bob I could give up the boat"
   expect receive("bob") == "ASK 2 joint mia al,ann,bea I never liked the house"
 }
@@ -363,7 +370,7 @@ test "one refusal ends a hold, and the words stay private" {
   with_server(() => {
     hold_two_quotes()
     expect send("bob", "REFUSE 2") == "OK\nCLOSED 3 2 refused"
-    expect receive("mia") == "CLOSED 4 3 refused"
+    expect receive("mia") == "CLOSED 5 3 refused"
     expect receive("ann") == "CLOSED 3 2 dropped"
     for name in ["ann", "bob"] { expect send(name, "APPROVE 2") == "ERR not_open" }
 
@@ -376,7 +383,7 @@ test "a withdrawn message can't be released, and its approvals don't carry over"
   with_server(() => {
     hold_two_quotes()
     _ = send("ann", "APPROVE 2")
-    expect send("mia", "WITHDRAW 3") == "OK\nCLOSED 4 3 withdrawn"
+    expect send("mia", "WITHDRAW 3") == "OK\nCLOSED 5 3 withdrawn"
     expect receive("bob") == "CLOSED 3 2 dropped"
     expect send("bob", "APPROVE 2") == "ERR not_open"
 
@@ -465,7 +472,7 @@ test "nor is it if they change between two approvals" {
 
     _ = send("again", "HELLO {token("bob")}")
     expect send("again", "APPROVE 2") == "OK\nCLOSED 3 2 dropped"
-    expect history("mia").ends_with("CLOSED 4 3 outdated")
+    expect history("mia").ends_with("CLOSED 5 3 outdated")
     for person in ["al", "bea", "cy"] { expect history(person) == "" }
   })
 }
@@ -663,6 +670,13 @@ fn Mediation.pick_open(edit self, open: [(Text, Int)]) -> (Text, Int) {
   (person, @rng.below(@broker.history(person).size + 2))
 }
 
+fn Mediation.name_an_author(edit self) {
+  (sender, hold) = @pick_open(@broker.open_holds())
+  authors = @broker.authors_of(sender, hold) else people
+  author = @pick(if @rng.below(8) == 0 { people } else { authors })
+  @expect_reply(sender, "REQUEST {hold} {author}", broker => broker.request(sender, hold, author))
+}
+
 fn Mediation.restart(edit self) {
   (path, file) = @pick([
     ("rooms.txt", rooms_file),
@@ -675,7 +689,7 @@ fn Mediation.restart(edit self) {
 }
 
 fn Mediation.take_step(edit self) {
-  match @rng.below(20) {
+  match @rng.below(24) {
     0 => @restart()
     1 => {
       (person, hold) = @pick_open(@broker.open_holds())
@@ -689,6 +703,7 @@ fn Mediation.take_step(edit self) {
       (person, ask) = @pick_open(@broker.open_asks())
       @expect_reply(person, "APPROVE {ask}", broker => broker.approve(person, ask))
     }
+    10..=13 => @name_an_author()
     else => @say_something()
   }
 }
@@ -706,7 +721,7 @@ test "in any mediation, everybody is told just what a plain broker would tell th
     }
 
     mediation.restart()
-    for _ in 0..120 { mediation.take_step() }
+    for _ in 0..144 { mediation.take_step() }
 
     for person in people + ["cy"] {
       expect history(person) == mediation.broker.history(person).join("\n")

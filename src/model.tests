@@ -85,7 +85,8 @@ data Post {
   credits: List<Credit>,
   heard: List<Text>,  // the letters of each message that the sender had been sent by then
   number: Int = 0,
-  asks: List<(Text, Int)> = [],
+  asked: List<Text> = [],
+  asks: List<(Text, Int)> = [],  // those that are still open
   approvers: List<Text> = [],
 }
 
@@ -112,6 +113,11 @@ pub fn Broker.open_asks(self) -> List<(Text, Int)> { @held.flat_map(post => post
 
 pub fn Broker.open_holds(self) -> List<(Text, Int)> {
   @held.map(post => (post.sender, post.number))
+}
+
+// Returns none if the sender has no such hold.
+pub fn Broker.authors_of(self, sender: Str, number: Int) -> List<Text>? {
+  @held[try @open_holds().find((sender, number))].authors()
 }
 
 fn Broker.posts_sent_to(self, person: Str) -> List<Post> {
@@ -168,20 +174,53 @@ pub fn Broker.say(edit self, sender: Str, room_name: Str, text: Str) -> Text {
 }
 
 fn Broker.hold(edit self, take post: Post) -> Int {
-  due = post.credits.filter(credit => not credit.new_readers.is_empty())
-  authors = in_order(due.map(credit => credit.author))
-  words = excerpts(post.text, due.map(credit => credit.passage)).join(" … ")
+  words = excerpts(post.text, post.due().map(credit => credit.passage)).join(" … ")
+  authors = post.authors()
   post.number = @tell(post.sender, "HELD", "{post.room.name} {authors.join(",")} {words}")
-  for author in authors {
-    own = due.filter(credit => credit.author == author)
-    readers = in_order(own.flat_map(credit => credit.new_readers)).join(",")
-    own_words = @as_first_seen(author, own.map(credit => credit.passage))
-    number = @tell(author, "ASK", "{post.room.name} {post.sender} {readers} {own_words}")
-    post.asks.push((author, number))
+  at = @held.size
+  @held.push(copy post)
+  @ask_automatically(at)
+
+  unasked = authors.filter(author => not @held[at].asked.has(author))
+  if not unasked.is_empty() {
+    _ = @tell(post.sender, "UNASKED", "{post.number} {unasked.join(",")}")
   }
 
-  @held.push(post)
-  @held[@held.size - 1].number
+  post.number
+}
+
+fn Post.due(self) -> List<Credit> { @credits.filter(credit => not credit.new_readers.is_empty()) }
+
+fn Post.authors(self) -> List<Text> { in_order(@due().map(credit => credit.author)) }
+
+fn Post.missing(self) -> List<Text> { @authors().filter(author => not @approvers.has(author)) }
+
+fn Broker.ask_automatically(edit self, at: Int) {
+  post = copy @held[at]
+  for author in post.authors().filter(author => not post.asked.has(author)) {
+    if author == post.sender or (post.room.members.has(author) and post.missing() == [author]) {
+      @ask(at, author)
+    }
+  }
+}
+
+pub fn Broker.request(edit self, sender: Str, number: Int, author: Text) -> Text {
+  at = @open_holds().find((sender, number)) else return "ERR not_open"
+  if not @held[at].authors().has(author) { return "ERR not_open" }
+  if @held[at].asked.has(author) { return "OK" }
+  if not @rooms.has(@held[at].room) { return @close(at, "outdated") }
+  @ask(at, author)
+  "OK"
+}
+
+fn Broker.ask(edit self, at: Int, author: Text) {
+  post = copy @held[at]
+  own = post.due().filter(credit => credit.author == author)
+  readers = in_order(own.flat_map(credit => credit.new_readers)).join(",")
+  own_words = @as_first_seen(author, own.map(credit => credit.passage))
+  number = @tell(author, "ASK", "{post.room.name} {post.sender} {readers} {own_words}")
+  @held[at].asked.push(author)
+  @held[at].asks.push((author, number))
 }
 
 fn in_order(names: [Text]) -> List<Text> { Set.of(names).keys().sorted() }
@@ -235,7 +274,8 @@ pub fn Broker.approve(edit self, author: Str, number: Int) -> Text {
 
   @answer(at, author, number, "approved")
   @held[at].approvers.push(author)
-  if @held[at].asks.is_empty() {
+  @ask_automatically(at)
+  if @held[at].missing().is_empty() {
     post = copy @held[at]
     _ = @close(at, "released")
     @deliver(post)

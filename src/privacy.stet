@@ -36,7 +36,7 @@ pub fn others_words_change_nothing(
 
   proof if rooms.members_for(message.sender, message.room) is some(audience) {
     drafts.ignores_what_others_saw(a.seen, b.seen, message, audience)
-    same_asks(a, b, Draft(a.seen, message, audience), message.sender)
+    same_ask(a, b, message.sender, Draft(a.seen, message, audience))
   }
 
   reply_in_a = a.reply_to(rooms, quota, message)
@@ -53,25 +53,4 @@ proof fn same_ask(a: State, b: State, author: Name, draft: Draft) {
   claim if a.ask_notice(author, draft) returns in_a and b.ask_notice(author, draft) returns in_b {
     in_a == in_b
   }
-}
-
-proof fn same_asks(a: State, b: State, draft: Draft, person: Name) {
-  require a.looks_same_to(b, person)
-  claim if a.asks_for(draft) returns in_a and b.asks_for(draft) returns in_b {
-    notices_for(person, in_a) == notices_for(person, in_b)
-  }
-
-  same_ask(a, b, person, draft)
-  if a.asks_for(draft) returns in_a and b.asks_for(draft) returns in_b {
-    same_notices(person, in_a, in_b)
-  }
-}
-
-proof fn same_notices(person: Name, a: [(Name, Notice)], b: [(Name, Notice)]) {
-  require a.size == b.size,
-    every at in 0..a.size {
-      a[at].0 == b[at].0 and (a[at].0 != person or a[at].1 == b[at].1)
-    }
-
-  claim notices_for(person, a) == notices_for(person, b)
 }

@@ -12,6 +12,7 @@ pub data Hello { token: Text, last_seen: Int }
 pub type Command =
   | rooms
   | say(room: Name, text: Text)
+  | request(hold: Int, author: Name)
   | approve(ask: Int)
   | refuse(ask: Int)
   | withdraw(hold: Int)
@@ -30,6 +31,7 @@ pub fn parse_command(line: [u8]) -> Command {
   match verb.utf8() {
     some("ROOMS") => if rest is none { :rooms } else { fail Rejection.bad }
     some("SAY") => parse_say(parse_arguments(rest))
+    some("REQUEST") => parse_request(parse_arguments(rest))
     some("APPROVE") => :approve(parse_number(parse_arguments(rest)))
     some("REFUSE") => :refuse(parse_number(parse_arguments(rest)))
     some("WITHDRAW") => :withdraw(parse_number(parse_arguments(rest)))
@@ -52,6 +54,12 @@ fn parse_say(arguments: Str) -> Command {
   :say(Name.of(room) else fail Rejection.no_room, text)
 }
 
+fn parse_request(arguments: Str) -> Command {
+  (number, rest) = arguments.cut(' ')
+  name = rest else fail Rejection.bad
+  :request(parse_number(number), Name.of(name) else fail Rejection.bad)
+}
+
 pub fn format_rooms(rooms: [(Name, List<Name>)]) -> Text {
   rooms.map(((room, members)) => " {room}={members.join(",")}").join("")
 }
@@ -64,5 +72,6 @@ pub fn format_event(number: Int, event: Event) -> Text {
     :notice(:ask(room, sender, new_readers, excerpts)) =>
       "ASK {number} {room} {sender} {new_readers.join(",")} {excerpts.join(" … ")}"
     :notice(:closed(opened, outcome)) => "CLOSED {number} {opened} {outcome.name}"
+    :notice(:unasked(hold, authors)) => "UNASKED {number} {hold} {authors.join(",")}"
   }
 }

@@ -5,6 +5,13 @@ expect parse_command("say joint hello") fails Rejection.unknown
 expect parse_command(each("SAY", "SAY joint", "SAY joint  ")) fails Rejection.bad
 expect parse_command(concat(["SAY joint ", [0xff]])) fails Rejection.bad
 expect parse_command(each("APPROVE", "REFUSE all", "WITHDRAW -1")) fails Rejection.bad
+expect parse_command("REQUEST 2 bob") == :request(2, "bob")
+expect parse_command(each("REQUEST", "REQUEST 2", "REQUEST 2 ", "REQUEST bob")) fails Rejection.bad
+
+expect parse_command(
+  "REQUEST {each("bob 2", "-1 bob", "2 Bob", "2 al,bob", "2 al bob", "2  bob")}"
+) fails Rejection.bad
+
 expect parse_command("ROOMS joint") fails Rejection.bad
 expect parse_hello("HELLO secret {each("-1", "x", "9".repeat(30))}") fails Rejection.bad
 
@@ -15,5 +22,8 @@ test "a message can't forge a line or rewrite a terminal" {
 
 test "no line makes a parser panic" (line: List<u8>) {
   _ = parse_hello(line) catch _ {}
-  _ = parse_command(concat([each("", "SAY ", "SAY joint "), line])) catch _ {}
+  _ = parse_command(concat([
+    each("", "SAY ", "SAY joint ", "REQUEST ", "REQUEST 2 "),
+    line,
+  ])) catch _ {}
 }

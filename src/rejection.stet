@@ -8,4 +8,4 @@ pub type Rejection =
   | too_long    // The message is over the size limit, or has too many passages.
   | over_quota  // The sender has used up their share of the storage.
   | no_room     // The sender isn't in a room with that name.
-  | not_open    // The sender has nothing open with that number.
+  | not_open    // The sender has nothing open with that number, or the name isn't an author of it.

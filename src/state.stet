@@ -18,7 +18,8 @@ const max_message_cost = 100_000
 // A person, and the number of an event in their inbox.
 type EventKey = (Name, Int)
 
-// `open_asks` has the number of each ask that its author has yet to answer.
+// `open_asks` has the number of each ask that its author has yet to answer. An author who isn't in
+// it has either approved, or not been asked.
 data Hold { draft: Draft, open_asks: Map<Name, Int> }
 data Ask { hold: EventKey }
 
@@ -135,9 +136,7 @@ pub fn State.say(edit self, rooms: Rooms, quota: Int, message: Message) -> Recei
   }
 
   @charge(message.sender, draft.cost(), quota)
-  if not draft.is_cleared() {
-    return :held(@hold(draft, held_notice(draft), @asks_for(draft)))
-  }
+  if not draft.is_cleared() { return :held(@hold(draft)) }
 
   @deliver(rooms, draft)
   :sent(@inboxes.latest(message.sender))
@@ -227,50 +226,24 @@ fn State.deliver(edit self, rooms: Rooms, draft: Draft) {
   }
 }
 
-// Tells the sender, asks each author, and returns the hold's number.
-fn State.hold(edit self, take draft: Draft, held: Notice, asks: [(Name, Notice)]) -> Int {
-  proved require held is :held(_, _, _)
-    and every ask in asks { @inboxes.has_words_of(ask.0, ask.1) }
-  proved require every ask in asks { ask.1 is :ask(_, _, _, _) }
+// Tells the sender, and returns the hold's number.
+fn State.hold(edit self, take draft: Draft) -> Int {
   claim @opens_hold(old self, (draft.message.sender, result))
   claim result == (old @inboxes).of(draft.message.sender).size + 1
-  claim every person: Name {
-    @inboxes.of(person)
-      == (old @inboxes).of(person)
-        + notices_for(person, [(draft.message.sender, held)])
-        + notices_for(person, asks)
-  }
-
   claim @holds.row((draft.message.sender, result)) is some(hold) and identical(hold.draft, draft)
   claim if (old self).is_valid() and draft.rests_on(old @seen) { @is_valid() }
 
   sender = draft.message.sender
-  number = @inboxes.notify(sender, held)
+  number = @inboxes.notify(sender, held_notice(draft))
+  key = (sender, number)
+  var hold = Hold { draft, open_asks: Map() }
+  if hold.unasked_authors().has(sender) { @ask(key, edit hold, sender) }
+  @ask_last_author(key, edit hold)
 
-  var open_asks = Map<Name, Int>()
-  for at, (author, notice) in asks {
-    invariant every person: Name {
-      @inboxes.of(person)
-        == (old @inboxes).of(person)
-          + notices_for(person, [(sender, held)])
-          + notices_for(person, asks[..at])
-    }
-
-    invariant @inboxes.extends(old @inboxes) and @opens_asks(old self, (sender, number))
-
-    ask_number = @inboxes.notify(author, notice)
-    @asks.insert((author, ask_number), Ask { hold: (sender, number) })
-    open_asks[author] = ask_number
-  }
-
-  @holds.insert((sender, number), Hold { draft, open_asks })
+  unasked = hold.unasked_authors()
+  if not unasked.is_empty() { _ = @inboxes.notify(sender, :unasked(number, unasked)) }
+  @holds.insert(key, hold)
   number
-}
-
-spec fn notices_for(person: Name, notices: [(Name, Notice)]) -> List<Event?> {
-  (addressee, notice) = notices.last() else return []
-  earlier = notices_for(person, notices[..notices.size - 1])
-  if addressee == person { earlier + [some(:notice(notice))] } else { earlier }
 }
 
 fn awaited_authors(draft: Draft) -> List<Name> {
@@ -284,8 +257,49 @@ fn held_notice(draft: Draft) -> Notice {
   :held(draft.message.room, awaited_authors(draft), passages.excerpts(draft.message.text, quoted))
 }
 
-fn State.asks_for(self, draft: Draft) -> List<(Name, Notice)> {
-  awaited_authors(draft).map(author => (author, @ask_notice(author, draft)))
+// ## Asking
+
+// An ask tells its author which of their words were used, and they may have planted those as a
+// guess at the other side's. So it's up to the sender who is asked, and when.
+pub fn State.request(edit self, rooms: Rooms, sender: Name, hold_number: Int, author: Name) {
+  // **Nobody new hears of the message** but the author whom its sender has named.
+  claim before Inboxes.notify(_, addressee, _) {
+    addressee == author or (old self).is_involved(addressee, (sender, hold_number))
+  }
+
+  claim if (old self).is_valid() { @is_valid() }
+  claim @spares_outsiders(old self)
+
+  key = (sender, hold_number)
+  var hold = @holds.get(key) else fail Rejection.not_open
+  if hold.has_asked(author) { return }
+  if not awaited_authors(hold.draft).has(author) { fail Rejection.not_open }
+  if hold.draft.is_outdated(rooms) { return @close_hold(key, hold, :outdated) }
+
+  @ask(key, edit hold, author)
+  @holds.put(key, hold)
+}
+
+// A member whose approval is the only one missing needn't be named, since they could read the whole
+// message by giving it.
+fn State.ask_last_author(edit self, key: EventKey, edit hold: Hold) {
+  [author] = awaited_authors(hold.draft) else return
+  if hold.draft.audience.has(author) and not hold.has_asked(author) { @ask(key, edit hold, author) }
+}
+
+fn Hold.has_asked(self, author: Name) -> Bool {
+  @open_asks.has(author) or @draft.approved_by.has(author)
+}
+
+fn Hold.unasked_authors(self) -> List<Name> {
+  awaited_authors(@draft).filter(author => not @has_asked(author))
+}
+
+fn State.ask(edit self, key: EventKey, edit hold: Hold, author: Name) {
+  notice = @ask_notice(author, hold.draft)
+  number = @inboxes.notify(author, notice)
+  @asks.insert((author, number), Ask { hold: key })
+  hold.open_asks[author] = number
 }
 
 fn State.ask_notice(self, author: Name, draft: Draft) -> Notice {
@@ -372,7 +386,10 @@ pub fn State.approve(edit self, rooms: Rooms, author: Name, ask_number: Int) {
 
   @close_ask(edit hold, author, :approved)
   hold.draft.approve(author)
-  if not hold.draft.is_cleared() { return @holds.put(key, hold) }
+  if not hold.draft.is_cleared() {
+    @ask_last_author(key, edit hold)
+    return @holds.put(key, hold)
+  }
 
   @close_hold(key, hold, :released)
   @deliver(rooms, hold.draft)

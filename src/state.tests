@@ -1,5 +1,6 @@
 // These tests run made-up mediations, and check the rules in NOTES.md against a plain log. They
-// know the phrases that each message is made of, so they use none of the broker's matching.
+// know the phrases that each message is made of, so they use none of the broker's matching. Each
+// sender names all of a hold's authors at once.
 import random
 import ./inboxes { Event }
 import ./protocol
@@ -96,12 +97,17 @@ fn Mediation.say(edit self, sender: Person, room: Room, phrases: [Phrase], is_sh
   expect parts.any(part => not part.heard_from.is_empty() and not @was_said_in(room, part.phrase))
 
   post.number = number
+  some(:notice(:held(_, authors, _))) =
+    @state.inboxes.get(sender.id(), number) else panic("the sender wasn't told")
+  for author in authors { @state.request(test_rooms(), sender.id(), number, author) }
+
   for person in Person.all {
     inbox = @state.inbox(person)
-    if inbox.size == sizes[Int(person)] { continue }
-    some(:notice(:ask(_, _, _, excerpts))) = inbox.last() else continue
-    for excerpt in excerpts { expect @has_written(person, excerpt) }
-    post.asks.push((person, inbox.size))
+    for at in sizes[Int(person)]..inbox.size {
+      :notice(:ask(_, _, _, excerpts)) = inbox[at] else continue
+      for excerpt in excerpts { expect @has_written(person, excerpt) }
+      post.asks.push((person, at + 1))
+    }
   }
 
   @held.push(post)

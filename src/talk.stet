@@ -109,6 +109,10 @@ fn run(command: Command, person: Name, setup: Setup) -> Text {
     message.sender == person and command == :say(message.room, message.text)
   }
 
+  claim before State.request(_, _, sender, hold, author) {
+    sender == person and command == :request(hold, author)
+  }
+
   claim before State.approve(_, _, author, ask) { author == person and command == :approve(ask) }
   claim before Draft.approve(_, author) { author == person and command is :approve(_) }
   claim before State.refuse(_, author, ask) { author == person and command == :refuse(ask) }
@@ -132,6 +136,7 @@ fn run(command: Command, person: Name, setup: Setup) -> Text {
         :held(number) => "OK held {number}"
       }
     }
+    :request(hold, author) => confirm(state => state.request(rooms, person, hold, author))
     :approve(ask) => confirm(state => state.approve(rooms, person, ask))
     :refuse(ask) => confirm(state => state.refuse(person, ask))
     :withdraw(hold) => confirm(state => state.withdraw(person, hold))
