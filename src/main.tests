@@ -409,6 +409,19 @@ test "a sender's quota is their own, and doesn't stop them from answering" {
   })
 }
 
+test "nor does it stop them from naming an author" {
+  with_server(() => {
+    send_sigterm()
+    start((settings("rooms.txt") + ["--quota=4"]).map(setting => setting[..]))
+    sign_in(["ann", "al"])
+    _ = send("al", "SAY ann-side I had an affair")
+    expect send("ann", "SAY ann-caucus I had an affair").ends_with("UNASKED 3 2 al")
+    expect send("ann", "SAY ann-caucus Hi") == "ERR over_quota"
+    expect send("ann", "REQUEST 2 al") == "OK"
+    expect receive("al") == "ASK 2 ann-caucus ann mia I had an affair"
+  })
+}
+
 test "a short message can't make the broker store a huge ask" {
   with_server(() => {
     sign_in(["ann"])
@@ -671,6 +684,30 @@ test "when two authors approve at once, the message is sent once" {
   })
 }
 
+test "when a request races the approval that would ask its author, they're asked once" {
+  with_shared_rooms(() => {
+    hold_a_figure_with_two_authors()
+    _ = simulate(only: [], () => {
+      tasks.all(() => send("al", "REQUEST 3 bea"), () => send("ann", "APPROVE 2"))
+    })
+
+    expect receive("bea") == "ASK 2 joint al ann,bob {figure}"
+  })
+}
+
+test "when a request races a refusal, its author hears of the message just if the request won" {
+  with_shared_rooms(() => {
+    hold_a_figure_with_two_authors()
+    (request, _) = simulate(only: [], () => {
+      tasks.all(() => send("al", "REQUEST 3 bea"), () => send("ann", "REFUSE 2"))
+    })
+
+    was_asked = request.lines().has("OK")
+    expect receive("bea")
+      == if was_asked { "ASK 2 joint al ann,bob {figure}\nCLOSED 3 2 dropped" } else { "" }
+  })
+}
+
 // A confirmed change is in the inbox at once. If the reply was lost, it may still be on its way to
 // a slow disk, so this waits before it says whether the person has been sent anything.
 fn has_arrived(person: Str, reply: Str) -> Bool {
@@ -713,6 +750,21 @@ test "whatever fails, an approved message is sent once, and an ask can be answer
     _ = send("again", "HELLO {token("al")}")
     expect send("again", "APPROVE 2").starts_with("OK") != was_sent
     expect history("bob") == released
+  })
+}
+
+test "whatever fails, a request can be sent again, and its author is asked once" {
+  with_server(() => {
+    sign_in(["ann", "al"])
+    _ = send("al", "SAY ann-side {advice}")
+    expect send("ann", "SAY ann-caucus {advice}").ends_with("UNASKED 3 2 al")
+    reply = simulate(() => send("ann", "REQUEST 2 al"))
+
+    asked_once = "MESSAGE 1 ann-side al {advice}\nASK 2 ann-caucus ann mia {advice}"
+    if reply == "OK" { expect history("al") == asked_once }
+    _ = send("again", "HELLO {token("ann")}")
+    expect send("again", "REQUEST 2 al") == "OK"
+    expect history("al") == asked_once
   })
 }
 

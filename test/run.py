@@ -13,6 +13,7 @@ from concurrent.futures import ThreadPoolExecutor
 PORT = int(os.environ["PORT"])
 PEOPLE = [f"person-{number:025}" for number in range(16)]  # a full room, with the longest names
 ANN, AL, BOB = PEOPLE[:3]
+ROOMS = {"joint": PEOPLE, "side": [ANN, AL], "without-al": [ANN] + PEOPLE[2:]}
 MAX_FILES = 512  # so that the server has room for only about 200 connections
 
 
@@ -32,7 +33,7 @@ def launch(rooms):
 
 
 def start_server():
-    server = launch(f"joint: {' '.join(PEOPLE)}\nside: {ANN} {AL}\n")
+    server = launch("".join(f"{room}: {' '.join(members)}\n" for room, members in ROOMS.items()))
     assert server.stdout.readline().startswith(b"listening"), "the server didn't start"
     return server
 
@@ -95,6 +96,17 @@ def release_largest_messages(texts):
     assert [event.split(" ", 4)[4] for event in history(BOB)] == [text.upper() for text in texts]
 
 
+def name_author_of_largest_messages(texts):
+    al, ann = Client(AL), Client(ANN)
+    for text in texts:
+        assert al.request(f"SAY side {text}").startswith("OK sent")
+        heard = history(AL)
+        status, number = ann.request(f"SAY without-al {text}").rsplit(" ", 1)
+        assert status == "OK held" and history(AL) == heard
+        assert ann.request(f"REQUEST {number} {AL}") == "OK"
+        assert [ask.split(" ", 5)[5] for ask in history(AL)[len(heard) :]] == [text]
+
+
 def talk_all_at_once():
     def talk(person):
         client = Client(person)
@@ -132,6 +144,7 @@ def main():
         server.wait()
         server = start_server()
         release_largest_messages(texts)
+        name_author_of_largest_messages(largest_texts())
         talk_all_at_once()
         hoard_connections()
         server.terminate()
