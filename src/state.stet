@@ -230,14 +230,29 @@ fn State.deliver(edit self, rooms: Rooms, draft: Draft) {
 fn State.hold(edit self, take draft: Draft) -> Int {
   claim @opens_hold(old self, (draft.message.sender, result))
   claim result == (old @inboxes).of(draft.message.sender).size + 1
-  claim @holds.row((draft.message.sender, result)) is some(hold) and identical(hold.draft, draft)
+  claim @holds.row((draft.message.sender, result)) is some(hold)
+    and identical(hold.draft, draft)
+    and every author: Name {
+      hold.open_asks.has(author) == is_asked_at_once(draft, author)
+    }
+
+  // What the sender is told depends on nobody's records but their own.
+  spec own = (old draft).message.sender
+  spec left = awaited_authors(old draft).filter(author => not is_asked_at_once(old draft, author))
+  claim @inboxes.of(own)
+    == (old @inboxes).of(own)
+      + [some(:notice(held_notice(draft)))]
+      + (if draft.awaits(own) { [some(:notice((old self).ask_notice(own, draft)))] } else { [] })
+      + (if left.is_empty() { [] } else { [some(:notice(:unasked(result, left)))] })
+
   claim if (old self).is_valid() and draft.rests_on(old @seen) { @is_valid() }
 
   sender = draft.message.sender
+  own_ask = if awaited_authors(draft).has(sender) { @ask_notice(sender, draft) } else { none }
   number = @inboxes.notify(sender, held_notice(draft))
   key = (sender, number)
   var hold = Hold { draft, open_asks: Map() }
-  if hold.unasked_authors().has(sender) { @ask(key, edit hold, sender) }
+  if own_ask is some(notice) { @open_ask(key, edit hold, sender, notice) }
   @ask_last_author(key, edit hold)
 
   unasked = hold.unasked_authors()
@@ -246,7 +261,14 @@ fn State.hold(edit self, take draft: Draft) -> Int {
   number
 }
 
+spec fn is_asked_at_once(draft: Draft, author: Name) -> Bool {
+  (author == draft.message.sender and draft.awaits(author)) or draft.is_up_to(author, [])
+}
+
 fn awaited_authors(draft: Draft) -> List<Name> {
+  claim every author: Name { result.has(author) == draft.awaits(author) }
+  claim result.all_distinct(author => author)
+
   sorted_names(draft.unapproved().map(credit => credit.author))
 }
 
@@ -283,6 +305,19 @@ pub fn State.request(edit self, rooms: Rooms, sender: Name, hold_number: Int, au
 // A member whose approval is the only one missing needn't be named, since they could read the whole
 // message by giving it.
 fn State.ask_last_author(edit self, key: EventKey, edit hold: Hold) {
+  claim identical(hold.draft, old hold.draft)
+  claim every author: Name {
+    hold.open_asks.has(author)
+      == ((old hold).open_asks.has(author) or hold.draft.is_up_to(author, []))
+  }
+
+  claim every person: Name {
+    (old hold).open_asks.has(person) != hold.open_asks.has(person)
+      or @inboxes.of(person) == (old @inboxes).of(person)
+  }
+
+  claim @only_asks(old self, key)
+
   [author] = awaited_authors(hold.draft) else return
   if hold.draft.audience.has(author) and not hold.has_asked(author) { @ask(key, edit hold, author) }
 }
@@ -296,10 +331,32 @@ fn Hold.unasked_authors(self) -> List<Name> {
 }
 
 fn State.ask(edit self, key: EventKey, edit hold: Hold, author: Name) {
-  notice = @ask_notice(author, hold.draft)
+  @open_ask(key, edit hold, author, @ask_notice(author, hold.draft))
+}
+
+fn State.open_ask(edit self, key: EventKey, edit hold: Hold, author: Name, take notice: Notice) {
+  proved require notice is :ask(_, _, _, _) and @inboxes.has_words_of(author, notice)
+  claim @inboxes.adds(old @inboxes, :notice(notice), [author])
+  claim identical(hold.draft, old hold.draft)
+  claim every other: Name {
+    hold.open_asks.has(other) == (other == author or (old hold).open_asks.has(other))
+  }
+
+  claim @only_asks(old self, key)
+
   number = @inboxes.notify(author, notice)
   @asks.insert((author, number), Ask { hold: key })
   hold.open_asks[author] = number
+}
+
+// Whether nothing has changed, apart from new events and asks about that hold.
+spec fn State.only_asks(self, earlier: State, hold: EventKey) -> Bool {
+  @inboxes.keeps_rows_of(earlier.inboxes)
+    and @inboxes.extends(earlier.inboxes)
+    and @opens_asks(earlier, hold)
+    and identical(@seen, earlier.seen)
+    and identical(@spent, earlier.spent)
+    and identical(@holds, earlier.holds)
 }
 
 fn State.ask_notice(self, author: Name, draft: Draft) -> Notice {
