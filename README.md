@@ -86,19 +86,22 @@ The numbers are those of the rules in NOTES.md. `stet prove --list-claims` lists
 - Proved: any whole words with 20 letters include a passage, and so does any message with 12. Whole sentences with 12 to 19 are a passage, whatever is inside them. A later message is searched for every passage whose letters it has in a row, whatever is between them. Respelling it with characters that stand for the same letters changes nothing.
 - Only tested: which letters each character stands for (for all of Unicode), and which marks end a sentence.
 
-**Holding them (1).**
+**Holding them (1, 8).**
 - Proved: when a message is delivered, each reader's records get its passages. New words are credited to the sender, and a quote to its authors, or to one who has shared it with the whole room already.
 - Proved: the records list nobody as a reader whose inbox doesn't have the words.
 - Proved: if a message has a passage from its sender's records, and some member's inbox doesn't, it's held for each of the authors in those records. Nobody has to approve unless the records name them as an author of a passage that the message has.
-- Proved: a held message isn't delivered until all of them have approved. An approval is marked only for the person who sent `APPROVE`, and only on the message that their ask was opened for. The last one sends it, unless the room's members have changed.
+- Proved: a held message isn't delivered until all of them have approved, whether or not they've been asked. An approval is marked only for the person who sent `APPROVE`, and only on the message that their ask was opened for. The last one sends it, unless the room's members have changed.
 - Proved: `REFUSE` and `WITHDRAW` end the hold that they name, and no other, so it can't be approved afterward.
 - Proved: a `HELD` goes to nobody but the person who has just sent that `SAY`.
-- Only tested: that each of those authors gets an `ASK`, that it names the right readers, and who is told when a hold ends.
+
+**Who hears of a held message (7).**
+- Proved: a command tells nobody about a hold but its sender, those who have an `ASK` about it to answer, an author whom the sender has just named, and a member whose approval alone would deliver it to them.
+- Proved: the last two are asked if the room is as it was, and so is a sender who is an author. Nobody is asked who has an open `ASK` about that message, or has approved it. A `REQUEST` approves nothing.
+- Only tested: that an `ASK` names the right readers, that everybody with an open one is told when the hold ends, and when a `REQUEST` is rejected or ends a hold as `outdated`.
 
 **Probing (3).**
 - Proved: the reply to `SAY`, the sender's new events, and their quota and records afterward depend only on the command, the operator's settings, and their own inbox, records and quota. Those don't change unless they're sent an event.
 - That says nothing about how long a reply takes, a failure to save, or what an author's answer gives away. Turning replies and events into lines is only tested.
-- Nor does it cover what an author learns from being asked, which can be the other side's words. That's the first question in NOTES.md.
 
 **Asks (4).**
 - Proved: each excerpt in an `ASK` is part of a message in that person's own inbox.

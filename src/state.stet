@@ -289,6 +289,24 @@ pub fn State.request(edit self, rooms: Rooms, sender: Name, hold_number: Int, au
     addressee == author or (old self).is_involved(addressee, (sender, hold_number))
   }
 
+  // **An author who is named has an ask to answer,** if the room is as it was.
+  spec named = (sender, hold_number)
+  claim if (old @holds).row(named) is some(earlier)
+      and earlier.draft.awaits(author)
+      and earlier.draft.is_for_members(rooms) {
+    succeeds and @holds.row(named) is some(hold) and hold.open_asks.has(author)
+  }
+
+  // **Naming them approves nothing,** and involves nobody else. No other hold changes.
+  claim @holds.differs_only_at(old @holds, named) and @opens_asks(old self, named)
+  claim if @holds.row(named) is some(hold) {
+    (old @holds).row(named) is some(earlier)
+      and identical(hold.draft, earlier.draft)
+      and every other: Name {
+        other == author or hold.open_asks.has(other) == earlier.open_asks.has(other)
+      }
+  }
+
   claim if (old self).is_valid() { @is_valid() }
   claim @spares_outsiders(old self)
 
@@ -326,15 +344,23 @@ fn Hold.has_asked(self, author: Name) -> Bool {
   @open_asks.has(author) or @draft.approved_by.has(author)
 }
 
+spec fn Hold.needs_ask(self, author: Name) -> Bool {
+  @draft.awaits(author) and not @open_asks.has(author)
+}
+
 fn Hold.unasked_authors(self) -> List<Name> {
   awaited_authors(@draft).filter(author => not @has_asked(author))
 }
 
 fn State.ask(edit self, key: EventKey, edit hold: Hold, author: Name) {
+  proved require hold.needs_ask(author)
+
   @open_ask(key, edit hold, author, @ask_notice(author, hold.draft))
 }
 
 fn State.open_ask(edit self, key: EventKey, edit hold: Hold, author: Name, take notice: Notice) {
+  // **Nobody is asked twice,** or about a message that doesn't need their approval.
+  proved require hold.needs_ask(author)
   proved require notice is :ask(_, _, _, _) and @inboxes.has_words_of(author, notice)
   claim @inboxes.adds(old @inboxes, :notice(notice), [author])
   claim identical(hold.draft, old hold.draft)
@@ -431,6 +457,16 @@ pub fn State.approve(edit self, rooms: Rooms, author: Name, ask_number: Int) {
       and (old @holds).row(ask.hold) is some(earlier)
       and ((old self).is_involved(addressee, ask.hold)
         or (earlier.draft.is_for_members(rooms) and earlier.draft.is_up_to(addressee, [author])))
+  }
+
+  // **Such a member is then asked,** about this message. Nobody else gains an ask.
+  claim if asked is some(ask) and @holds.row(ask.hold) is some(hold) {
+    @opens_asks(old self, ask.hold)
+      and (old @holds).row(ask.hold) is some(earlier)
+      and every other: Name {
+        hold.open_asks.has(other)
+          == (other != author and (earlier.open_asks.has(other) or hold.draft.is_up_to(other, [])))
+      }
   }
 
   claim fails == (asked is none)
