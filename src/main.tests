@@ -661,6 +661,36 @@ test "naming an author asks nobody if the room's members have changed" {
   })
 }
 
+// ## Sentences
+
+test "a sentence is held even with no space after it, or a colon before it" {
+  with_shared_rooms(() => {
+    confession = each(
+      "I had an affair.That is what I told my sister last year.",
+      `I told her: "I had an affair." That is all that she knows.`,
+    )
+    _ = send("ann", "SAY ann-side {confession}")
+    _ = receive("al")
+    expect send("al", "SAY joint I had an affair.") == "OK held 2\nHELD 2 joint ann I had an affair"
+    expect receive("ann") == "ASK 2 joint al bea,bob I had an affair"
+    for name in ["bob", "bea"] { expect receive(name) == "" }
+  })
+}
+
+test "a number or a time doesn't end a sentence" {
+  with_shared_rooms(() => {
+    _ = send(
+      "ann",
+      "SAY ann-side The house is worth 1.5 million, or so they told me at 10:30 this morning",
+    )
+    _ = receive("al")
+    expect send("al", "SAY joint The house is worth 1")
+      == "OK sent 2\nMESSAGE 2 joint al The house is worth 1"
+    expect send("al", "SAY joint 30 this morning")
+      == "OK sent 3\nMESSAGE 3 joint al 30 this morning"
+  })
+}
+
 // ## Races and failures
 
 test "when an approval races a withdrawal, the message is sent just if the approval won" {
