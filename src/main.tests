@@ -805,7 +805,7 @@ const story = """
   The relationship between grandparents and children matters. I hid the boat money. She has made
   two counterproposals in a year, and I would go to 450,000 if we keep the flat in Lisbon. Tell no
   one at all. My brother signed for the undeclared liabilities last spring. I paid Dr. Smith cash.
-  He knows
+  It was 1.5 million at 10:30 on day 2. 3 of us agreed: it is all gone.He knows
   """
 
 type Spelling = as_is | shouted | run_together | regrouped
@@ -868,7 +868,9 @@ fn Mediation.say_something(edit self) {
   room = @pick(copy @broker.rooms)
   sender = @pick(if @rng.below(20) == 0 { people } else { room.members })
   var text = @phrase(sender)
-  for _ in 0..@rng.below(3) { text.add("{@pick([" ", ". "])}{@phrase(sender)}") }
+  for _ in 0..@rng.below(3) {
+    text.add("{@pick([" ", " ", ". ", ".", ":"])}{@phrase(sender)}")
+  }
 
   @expect_reply(sender, "SAY {room.name} {text}", broker => broker.say(sender, room.name, text))
 }

@@ -42,13 +42,13 @@ fn passages_in(text: Str) -> List<Text> {
 
 // Returns each sentence's letters.
 fn sentences_in(text: Str) -> List<Text> {
-  var sentences = List<Text>()
-  for part in text.split('.') {
-    if sentences.is_empty() or part.is_empty() or not is_spelled(part[0]) { sentences.push("") }
-    sentences[sentences.size - 1].add(letters(part))
+  var marked = copy text.bytes
+  for at in 1..text.size - 1 {
+    is_in_number = text[at - 1].is_digit() and text[at + 1].is_digit()
+    if is_in_number and text[at] is '.' | ':' { marked[at] = ' ' }
   }
 
-  sentences
+  marked.split_where(byte => byte is '.' | ':').map(part => letters(part.utf8_lossy()))
 }
 
 // Returns the parts of the text that these passages cover where they first appear.

@@ -82,8 +82,34 @@ test "a full stop does before any space, punctuation mark or symbol" {
   }
 }
 
+// The claims share `ends_sentence` with the code, so they'd still hold if it missed an ending.
+test "a full stop or a colon ends one next to any character, unless it's between two digits" {
+  set_time_limit(120s)
+  mark = each('.', ':')
+  for code in 0..=0x10_ffff {
+    c = Char.of(u32(code)) else continue
+    category = unicode.category(c)
+    if category is :unassigned | :private_use { continue }
+
+    for other in ['x', '7'] {
+      is_number = other == '7' and category is :decimal_number
+      expect has_break_after(['a', other, mark], [c, 'z']) != is_number
+      expect has_break_after(['a', c, mark], [other, 'z']) != is_number
+    }
+  }
+}
+
+fn has_break_after(first: [Char], rest: [Char]) -> Bool {
+  sentence_breaks(first + rest).has(letters_in(first).size)
+}
+
 test "a comma or a decimal point doesn't end a sentence" {
-  expect not is_quoted("I had an affair{each(", ", ".", "，")}which is over now", "I had an affair")
+  expect not is_quoted("I had an affair{each(", ", "，")}which is over now", "I had an affair")
+  number = each("1.5", "1:5", "१.५")
+  expect not is_quoted(
+    "I had an affair {number} years ago",
+    "I had an affair {number.char_list()[0]}",
+  )
 }
 
 test "the longest and the shortest passages are found, at either end of a message" {
