@@ -1,7 +1,7 @@
 # Notes
 
 ## Open questions
-- **What ends a sentence?** `!`, `?`, `…`, their like in any script, such as `。`, `؟` and `।`, or a full stop that has no letter or digit straight after it. A comma, a space or an emoji doesn't, so in "I had an affair, which is over", the first four words aren't protected by themselves.
+- **Should the wide colon `：` of Chinese and Japanese end a sentence too?** Only `:` does, since other marks were to stay as they were. So a short sentence that's introduced by `：` isn't protected by itself.
 
 ## Rules that must always hold
 1. My private words never reach a new reader unless I approve that message, even if they've been passed on before.
@@ -16,6 +16,7 @@
 ## Other rules
 - Every room is private. Words from the joint room are held too, if they'd reach somebody who isn't in it.
 - Your own words are held too, and you have to approve them, since pasting into the wrong room is the likeliest accident.
+- The digits around a full stop or a colon can be those of any script, so "१.५" is a number too.
 - A message keeps the passages that it had when it was sent, so a short sentence that an earlier version missed stays unprotected. Nor are the saved records checked at startup.
 - An approval is for one message. Its readers can then repeat those words among themselves, and can find out who wrote them, but anybody further needs another approval.
 - Whether a reader is new goes by what the sender has seen. If a reader got the words in a room that the sender isn't in, the author has to approve anyway. That can also happen if they only saw them inside a longer sentence, or with other spacing.

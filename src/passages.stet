@@ -111,7 +111,7 @@ spec fn Span.is_whole_sentences(self, chars: [Char]) -> Bool {
 }
 
 spec fn is_between_sentences(chars: [Char], at: Int) -> Bool {
-  not (0 < at < chars.size) or ends_sentence(chars[at - 1], chars[at])
+  not (0 < at < chars.size) or ends_sentence(chars, at - 1)
 }
 
 spec fn has_part_of(passages: [Passage], letters: [Char]) -> Bool {
@@ -288,7 +288,7 @@ fn sentence_breaks(chars: [Char]) -> Set<Int> {
     }
 
     count += letters_in_char(c).size
-    if at + 1 == chars.size or ends_sentence(c, chars[at + 1]) { breaks.add(count) }
+    if at + 1 == chars.size or ends_sentence(chars, at) { breaks.add(count) }
   }
 
   breaks
@@ -324,11 +324,17 @@ fn code_ranges(property: Str) -> List<(Int, Int)> {
   codes.chunks(2).map(range => (range[0], range[1]))
 }
 
-// A full stop doesn't end one if a letter or a digit comes straight after it, as in "1.5 million".
-fn ends_sentence(c: Char, next: Char) -> Bool {
-  if c == '.' { return letters_in_char(next).is_empty() }
+// A full stop or a colon doesn't end one between two digits, as in "1.5 million" or "10:30".
+fn ends_sentence(chars: [Char], at: Int) -> Bool {
+  c = chars[at]
+  if c is '.' | ':' {
+    return not (is_digit_at(chars, at - 1) and is_digit_at(chars, at + 1))
+  }
+
   c == '…' or sentence_marks.any(((first, last)) => first <= Int(c) <= last)
 }
+
+fn is_digit_at(chars: [Char], at: Int) -> Bool { chars.get(at) is some(c) and unicode.is_digit(c) }
 
 // ## The passages that a message may be quoting
 
