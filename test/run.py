@@ -71,7 +71,8 @@ def letters(count):
 def largest_texts():
     prose = " ".join(letters(random.randint(1, 9)) for _ in range(1000))
     chinese = "".join(chr(0x4E00 + random.randrange(2000)) for _ in range(1333))
-    return [prose[:3999] + "x", letters(4000), chinese]
+    sentences = "".join(letters(random.randint(1, 9)) + random.choice(".:") for _ in range(1000))
+    return [prose[:3999] + "x", letters(4000), chinese, sentences[:3999] + "x"]
 
 
 def hold_largest_messages(texts):
@@ -84,6 +85,11 @@ def hold_largest_messages(texts):
     # This ligature stands for 15 letters, so the message has over 10,000 different passages.
     ligatures = "".join("\ufdfa" + chr(0x4E00 + number) for number in range(666))
     assert ann.request(f"SAY joint {ligatures}") == "ERR too_long"
+
+    # So does this, where each letter is a sentence. It only fits in a small room.
+    initials = ".".join(letters(2000))
+    assert ann.request(f"SAY joint {initials}") == "ERR too_long"
+    assert ann.request(f"SAY side {initials}").startswith("OK sent")
 
 
 def release_largest_messages(texts):
