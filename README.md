@@ -96,9 +96,9 @@ The numbers are those of the rules in NOTES.md. `stet prove --list-claims` lists
 - Proved: a `HELD` goes to nobody but the person who has just sent that `SAY`.
 
 **Who hears of a held message (7).**
-- Proved: a command tells nobody about a hold but its sender, those who have an `ASK` about it to answer, an author whom the sender has just named, and a member whose approval alone would deliver it to them.
-- Proved: the last two are asked if the room is as it was, and so is a sender who is an author. Nobody is asked who has an open `ASK` about that message, or has approved it. A `REQUEST` approves nothing.
-- Only tested: that an `ASK` names the right readers, that everybody with an open one is told when the hold ends, and when a `REQUEST` is rejected or ends a hold as `outdated`.
+- Proved: a command tells nobody about a hold but its sender, those whom it has marked as asked and who have yet to answer, an author whom the sender has just named, and a member whose approval alone would deliver it to them.
+- Proved: if the room is as it was, the hold marks the last two as asked, and a sender who is an author, and nobody else. A `REQUEST` approves nothing.
+- Only tested: that each author who is marked gets exactly one `ASK`, that it names the right readers, that everybody with an open one is told when the hold ends, and when a `REQUEST` is rejected or ends a hold as `outdated`.
 
 **Probing (3).**
 - Proved: the reply to `SAY`, the sender's new events, and their quota and records afterward depend only on the command, the operator's settings, and their own inbox, records and quota. Those don't change unless they're sent an event.

@@ -226,7 +226,7 @@ fn State.deliver(edit self, rooms: Rooms, draft: Draft) {
   }
 }
 
-// Tells the sender, and returns the hold's number.
+// Tells the sender, asks whoever needn't be named, and returns the hold's number.
 fn State.hold(edit self, take draft: Draft) -> Int {
   claim @opens_hold(old self, (draft.message.sender, result))
   claim result == (old @inboxes).of(draft.message.sender).size + 1
@@ -449,6 +449,14 @@ pub fn State.approve(edit self, rooms: Rooms, author: Name, ask_number: Int) {
       and earlier.draft.is_for_members(rooms)
       and every other: Name { other == author or not earlier.draft.awaits(other) } {
     State.deliver called
+  }
+
+  // An earlier one leaves it held.
+  claim if asked is some(ask)
+      and (old @holds).row(ask.hold) is some(earlier)
+      and earlier.draft.is_for_members(rooms)
+      and any other: Name { other != author and earlier.draft.awaits(other) } {
+    @holds.row(ask.hold) is not none
   }
 
   // **Nobody new hears of it,** unless their approval alone would now deliver it to them.
