@@ -195,7 +195,8 @@ test "in any mediation, quotes reach new readers only with approval" (steps: Lis
   expect mediation.state.asks.size() == mediation.held.sum(post => post.asks.size)
 }
 
-// Returns what Ann is told when she tries a phrase in a room.
+// Returns what Ann is told when she tries a phrase in a room. Her hold's number is counted from
+// this message, since she may have been asked about her own words before it.
 fn probe(take state: State, room: Room, phrase: Phrase) -> List<Event> {
   before = state.inbox(:ann).size
   _ = state.say(test_rooms(), ample_quota, Message {
@@ -204,14 +205,13 @@ fn probe(take state: State, room: Room, phrase: Phrase) -> List<Event> {
     text: phrase.spoken,
   })
 
-  copy state.inbox(:ann)[before..]
+  state.inbox(:ann)[before..].map(event => match event {
+    :notice(:unasked(hold, authors)) => Event.notice(:unasked(hold - before, authors))
+    else => event
+  })
 }
 
-// Rule 3.
-test "Ann can't tell what has been said in rooms that she isn't in" (
-  steps: List<Step>,
-  secrets: List<(Person, Room, Phrase)>,
-) {
+fn expect_secrets_kept(steps: [Step], secrets: [(Person, Room, Phrase)]) {
   var quiet = mediate(steps)
   quiet.take_step(Step { person: :ann, choice: 0, action: :approve_everything })
 
@@ -226,6 +226,22 @@ test "Ann can't tell what has been said in rooms that she isn't in" (
       expect probe(copy quiet.state, room, phrase) == probe(copy talkative.state, room, phrase)
     }
   }
+}
+
+// Rule 3.
+test "Ann can't tell what has been said in rooms that she isn't in" (
+  steps: List<Step>,
+  secrets: List<(Person, Room, Phrase)>,
+) {
+  expect_secrets_kept(steps, secrets)
+}
+
+test "nor does her next message tell her any more once she has released her words to such a room" {
+  steps = [
+    Step { person: :ann, choice: 2, action: :say(:both, false) },
+    Step { person: :al, choice: 1, action: :say(:both, false) },
+  ]
+  expect_secrets_kept(steps, [(:mia, :lawyers, :debt)])
 }
 
 test "a message with too many passages is rejected, whatever the quota" {
