@@ -1,7 +1,7 @@
 # Notes
 
 ## Open questions
-- **Should the wide colon `：` of Chinese and Japanese end a sentence too?** Only `:` does, since other marks were to stay as they were. So a short sentence that's introduced by `：` isn't protected by itself.
+- **Should a new secret stop a message that's already held?** It doesn't, since `MARK` isn't to change such a message. So if Al's message is waiting for somebody else when Ann marks a term in it, it can still be released without her. Rule 9 covers the messages that he sends after her `MARK`.
 
 ## Rules that must always hold
 1. My private words never reach a new reader unless I approve that message, even if they've been passed on before.
@@ -12,11 +12,13 @@
 6. A message that the broker has confirmed is never lost, and a restart doesn't make it forget who has seen what.
 7. Nobody else hears of my held message unless I name them, or their approval alone would deliver it to them.
 8. A held message isn't sent until every one of its authors has approved, whether or not they've been asked yet.
+9. Nobody who has my secret open can send its term beyond the people I've marked it for, however it's spaced or punctuated, unless I approve that message.
+10. Nobody outside the circle is told of my secret, or can find it by trying messages of their own, even after I've released one that has it.
 
 ## Other rules
 - Every room is private. Words from the joint room are held too, if they'd reach somebody who isn't in it.
 - Your own words are held too, and you have to approve them, since pasting into the wrong room is the likeliest accident.
-- The digits around a full stop or a colon can be those of any script, so "१.५" is a number too.
+- The digits around a full stop or a colon can be those of any script, so "१.५" is a number too. The wide colon `：` counts as a colon.
 - A message keeps the passages that it had when it was sent, so a short sentence that an earlier version missed stays unprotected. Nor are the saved records checked at startup.
 - An approval is for one message. Its readers can then repeat those words among themselves, and can find out who wrote them, but anybody further needs another approval.
 - Whether a reader is new goes by what the sender has seen. If a reader got the words in a room that the sender isn't in, the author has to approve anyway. That can also happen if they only saw them inside a longer sentence, or with other spacing.
@@ -26,6 +28,11 @@
 - A `REQUEST` whose name couldn't be anybody's, such as `Bob` or `al,bob`, gets `ERR bad`.
 - The words in a `HELD` or an `ASK` are joined by ` … ` where they aren't together in one message, or where there's a gap of about 20 bytes or more between two letters.
 - One refusal ends a hold. The other authors who were asked aren't told why, and an approval can't be taken back.
+- A term's letters are counted as a passage's are, so a Korean syllable is two or three of its 3 to 30, and a Hindi vowel sign is none.
+- A message can be marked again once its room has its old members back. One that was saved before secrets existed never can, but one that was only held then can be marked once it's released.
+- A secret holds a message whatever anybody has said or approved since it was marked, and even if the sender is its owner.
+- Only the secrets that a sender still has open count toward a shared circle, so ignoring or lifting one can make another hold more.
+- `MARK`, `LIFT` and `IGNORE` change no message that's already held. It waits for the same authors, and a later `ASK` still has a lifted secret's words.
 - The rooms and tokens are read at startup. A new member gets none of a room's earlier messages, and one who leaves keeps theirs. A hold whose room's members have changed ends as `outdated` at its next approval, or at a `REQUEST` for an author who hasn't been asked, which then asks nobody.
 - A name is a person for good: whoever has its token gets all of its history. An author who no longer has a token can't approve anything.
 - A name is 1 to 32 lower-case letters, digits or hyphens, and a room has at most 16 members.
@@ -34,5 +41,5 @@
 - A person can have 8 connections at once, so that nobody can shut the others out. One that has died silently counts until TCP's keepalive drops it, after a few minutes.
 - Commands have no rate limit, and a `SAY` that's rejected costs no quota. So one person who keeps sending the costliest messages on all of their connections can add a second or two to everybody's replies.
 - The connection is closed after a failed `HELLO`, a line that isn't a command, or a line of over 4,100 bytes.
-- Nothing is ever deleted. Each sender has a quota of 2,000,000 entries, or what `--quota` says, which is about 15,000 messages of 20 words to five people. A message costs each reader an entry for each passage and each 100 bytes, even if it's refused. One that costs over 100,000 gets `ERR too_long`.
+- Nothing is ever deleted. Each sender has a quota of 2,000,000 entries, or what `--quota` says, which is about 15,000 messages of 20 words to five people. A message costs each reader an entry for each passage and each 100 bytes, even if it's refused, and one for each secret that holds it. A `MARK` costs an entry for each reader, which a `LIFT` doesn't give back. A message that costs over 100,000 gets `ERR too_long`.
 - All of the data is kept in memory too. One sender's whole default quota takes about 150 MB in a room of five, and 1.4 GB in a room of 16 with the longest names.
