@@ -72,7 +72,7 @@ Lines are UTF-8. Each command gets one reply, `OK …` or `ERR reason`, and even
 Each person's events are numbered from 1, and are kept for them while they're away. src/inboxes.stet explains the outcomes, and src/rejection.stet the reasons for an `ERR`. There are three more: `busy` if you have 8 connections already or the server is full, and `not_saved` or `maybe_saved` if the disk or the memory fails. After `maybe_saved` or a lost reply, look at your events before you try again. Allow a few seconds, since the command may still be on its way to the disk.
 
 ## What counts as a quote
-A passage is a run of whole words with at least 20 letters or digits, or one or more whole sentences with at least 12. A message counts as whole sentences, with or without a full stop. A full stop or a colon ends a sentence unless it's between two digits, even with no space after it. So do `!`, `?`, `…` and their like in any script, such as `。`, `؟` and `।`. Case, accents, spacing, punctuation and invisible characters are ignored, but a letter with a stroke, such as ø or ł, is a letter of its own.
+A passage is a run of whole words with at least 20 letters or digits, or one or more whole sentences with at least 12. A message counts as whole sentences, with or without a full stop. A full stop or a colon, including the wide `：`, ends a sentence unless it's between two digits, even with no space after it. So do `!`, `?`, `…` and their like in any script, such as `。`, `؟` and `।`. Case, accents, spacing, punctuation and invisible characters are ignored, but a letter with a stroke, such as ø or ł, is a letter of its own.
 
 It has these limits:
 - A paraphrase isn't caught, and nor is anything shorter than a passage, such as a bare "450,000". Shorter ones would hold up everyday phrases.

@@ -677,6 +677,17 @@ test "a sentence is held even with no space after it, or a colon before it" {
   })
 }
 
+test "so is one that a wide colon introduces" {
+  with_shared_rooms(() => {
+    sentence = "我在泽西岛还有另外一个银行账户"
+    _ = send("ann", "SAY ann-side 我告诉她：{sentence}。她只知道这些。")
+    _ = receive("al")
+    expect send("al", "SAY joint {sentence}") == "OK held 2\nHELD 2 joint ann {sentence}"
+    expect receive("ann") == "ASK 2 joint al bea,bob {sentence}"
+    for name in ["bob", "bea"] { expect receive(name) == "" }
+  })
+}
+
 test "a number or a time doesn't end a sentence" {
   with_shared_rooms(() => {
     _ = send(

@@ -327,7 +327,7 @@ fn code_ranges(property: Str) -> List<(Int, Int)> {
 // A full stop or a colon doesn't end one between two digits, as in "1.5 million" or "10:30".
 fn ends_sentence(chars: [Char], at: Int) -> Bool {
   c = chars[at]
-  if c is '.' | ':' {
+  if c is '.' | ':' | '：' {
     return not (is_digit_at(chars, at - 1) and is_digit_at(chars, at + 1))
   }
 

@@ -85,7 +85,7 @@ test "a full stop does before any space, punctuation mark or symbol" {
 // The claims share `ends_sentence` with the code, so they'd still hold if it missed an ending.
 test "a full stop or a colon ends one next to any character, unless it's between two digits" {
   set_time_limit(120s)
-  mark = each('.', ':')
+  mark = each('.', ':', '：')
   for code in 0..=0x10_ffff {
     c = Char.of(u32(code)) else continue
     category = unicode.category(c)
@@ -105,7 +105,7 @@ fn has_break_after(first: [Char], rest: [Char]) -> Bool {
 
 test "a comma or a decimal point doesn't end a sentence" {
   expect not is_quoted("I had an affair{each(", ", "，")}which is over now", "I had an affair")
-  number = each("1.5", "1:5", "१.५")
+  number = each("1.5", "1:5", "１：５", "१.५")
   expect not is_quoted(
     "I had an affair {number} years ago",
     "I had an affair {number.char_list()[0]}",
