@@ -17,6 +17,8 @@ pub type Notice =
   | closed(number: Int, outcome: Outcome)
   // These authors of your `held` with that number haven't been asked.
   | unasked(hold: Int, authors: List<Name>)
+  // The owner has marked these words, in a message to that room, as a secret.
+  | secret(room: Name, owner: Name, excerpts: List<Text>)
 
 pub type Outcome =
   | released   // Every author approved, and the message was sent.

@@ -33,6 +33,7 @@ claim never uses inboxes.Inboxes.notify except [
   State.approve,
   State.refuse,
   State.withdraw,
+  State.mark,
 ]
 
 // Every change keeps the records of who has read what true.

@@ -37,7 +37,7 @@ const shared_rooms_file = """
 fn token(person: Str) -> Text { "a-long-token-for-{person}" }
 
 fn settings(rooms_path: Str) -> List<Text> {
-  tokens = (people + ["cy"]).map(person => "{person}:{token(person)}").join(",")
+  tokens = (people + ["cy", "amy"]).map(person => "{person}:{token(person)}").join(",")
   ["TOKENS={tokens}", "--listen=127.0.0.1:8090", "--rooms={rooms_path}", "--data=data"]
 }
 
@@ -51,6 +51,7 @@ fn with_server(scene: fn()) {
       ("swapped.txt", swapped_rooms_file),
       ("shared.txt", shared_rooms_file),
       ("wider.txt", shared_rooms_file.replace("lawyers: al bea", "lawyers: al bea bob")),
+      ("with-amy.txt", shared_rooms_file.replace("ann-side: ann al", "ann-side: ann al amy")),
     ],
     scene,
   )
@@ -699,6 +700,59 @@ test "a number or a time doesn't end a sentence" {
       == "OK sent 2\nMESSAGE 2 joint al The house is worth 1"
     expect send("al", "SAY joint 30 this morning")
       == "OK sent 3\nMESSAGE 3 joint al 30 this morning"
+  })
+}
+
+// ## Secrets
+
+const floor = "My real floor is 450,000 and he must not know"
+
+// Ann marks her figure. It's secret 2 for her and for Al.
+fn mark_the_floor() {
+  _ = send("ann", "SAY ann-side {floor}")
+  expect send("ann", "MARK 1 450000") == "OK secret 2\nSECRET 2 ann-side ann 450,000"
+  expect receive("al") == "MESSAGE 1 ann-side ann {floor}\nSECRET 2 ann-side ann 450,000"
+}
+
+fn expect_no_news(names: [Str]) {
+  for name in names { expect receive(name) == "" }
+}
+
+test "only a message's readers are told of a secret, each with their own number" {
+  with_shared_rooms(() => {
+    mark_the_floor()
+    expect_no_news(["bob", "bea"])
+
+    _ = send("ann", "SAY couple Never mind E{"-".repeat(20)}ve")
+    expect send("ann", "MARK 3 EVE") == "OK secret 4\nSECRET 4 couple ann eve"
+    expect send("ann", "MARK 3 mind Eve") == "OK secret 5\nSECRET 5 couple ann mind E … ve"
+    expect receive("bob").lines()[1..]
+      == ["SECRET 2 couple ann eve", "SECRET 3 couple ann mind E … ve"]
+    expect_no_news(["al", "bea"])
+  })
+}
+
+test "you can only mark a term in your own message, while its room is as it was" {
+  with_shared_rooms(() => {
+    mark_the_floor()
+    for line in ["MARK 1", "MARK 1 my", "MARK 1 My real floor is 450,000 and he must not"] {
+      expect send("ann", line) == "ERR bad"
+    }
+
+    for line in ["MARK 1 435,000", "MARK 2 450,000", "MARK 0 floor", "MARK 3 floor"] {
+      expect send("ann", line) == "ERR not_found"
+    }
+
+    expect send("al", "MARK 1 floor") == "ERR not_found"
+
+    restart_and_resume(each("with-amy.txt", "later.txt"))
+    expect send("ann", "MARK 1 floor") == "ERR outdated"
+    expect send("ann", "MARK 1 ceiling") == "ERR not_found"
+    expect_no_news(["al", "bob", "bea"])
+    expect history("amy") == ""
+
+    restart_and_resume("shared.txt")
+    expect send("ann", "MARK 1 floor") == "OK secret 3\nSECRET 3 ann-side ann floor"
   })
 }
 

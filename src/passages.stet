@@ -407,6 +407,30 @@ fn stretches_of(letters: [Char]) -> List<Passage> {
   stretches
 }
 
+// ## Terms
+
+// A term is matched and shown as a passage is, but its author chooses it, and it can be shorter.
+// Returns none if the text has too few letters for one, or too many.
+pub fn term_of(text: Str) -> Passage? {
+  letters = letters_in(text.char_list())
+  if 3 <= letters.size <= 30 { passage_of(letters) } else { none }
+}
+
+// Returns those of the terms that the text has.
+pub fn found_in(text: Str, terms: [Passage]) -> Set<Passage> {
+  if terms.is_empty() { return Set() }  // Most senders have none, and spelling a text takes time.
+  letters = letters_in(text.char_list())
+  Set.of(terms.filter(term => has_part(letters, Text(term).char_list())))
+}
+
+fn has_part(whole: [Char], part: [Char]) -> Bool {
+  for at in 0..=whole.size - part.size {
+    if whole[at..at + part.size] == part { return true }
+  }
+
+  false
+}
+
 // ## Showing passages to a person
 
 // The most bytes that an excerpt shows from one letter to the next. An ask is paid for by its

@@ -197,6 +197,25 @@ test "a message is always found in a copy of itself" (text: Text) {
   expect Set.of(candidates_in(text)).has_all(passages_in(text))
 }
 
+fn has_term(text: Str, spelled: Str) -> Bool {
+  term = term_of(spelled) else panic("it isn't a term")
+  found_in(text, [term]).has(term)
+}
+
+test "a term has 3 to 30 letters or digits, whatever else it has" {
+  for text in ["Eve", "4.5k", " £ 1 2 3 ! ", "泽西岛", "ﬃ", "é, ".repeat(30)] {
+    expect term_of(text) is not none
+  }
+
+  for text in ["", "my", "£4.5", "...", "泽西", "a".repeat(31)] { expect term_of(text) is none }
+}
+
+test "a term is found anywhere in a message, even inside or across words" {
+  expect has_term(each("Eve", "never", "the vet", "É.V.E. said", "said ｅ\u{200b}ｖｅ"), "eve")
+  expect not has_term(each("", "ev", "ver", "evade", "e v 1 e"), "eve")
+  expect has_term("£450 000", "450,000") and not has_term("450k", "450,000")
+}
+
 // The parts of the original that the later message quotes.
 fn shared_parts(original: Str, later: Str) -> List<Text> {
   excerpts(original, passages_in(original).intersection(Set.of(candidates_in(later))).keys())

@@ -1,5 +1,6 @@
 // Parses the lines that clients send, and formats what they get back. README.md lists both.
 import ./inboxes { Event }
+import ./passages { Passage }
 import ./rejection { Rejection }
 import ./rooms { Name }
 
@@ -16,6 +17,7 @@ pub type Command =
   | approve(ask: Int)
   | refuse(ask: Int)
   | withdraw(hold: Int)
+  | mark(message: Int, term: Passage)
 
 pub fn parse_hello(line: [u8]) -> Hello {
   text = line.utf8() else fail Rejection.unknown
@@ -35,6 +37,7 @@ pub fn parse_command(line: [u8]) -> Command {
     some("APPROVE") => :approve(parse_number(parse_arguments(rest)))
     some("REFUSE") => :refuse(parse_number(parse_arguments(rest)))
     some("WITHDRAW") => :withdraw(parse_number(parse_arguments(rest)))
+    some("MARK") => parse_mark(parse_arguments(rest))
     else => fail Rejection.unknown
   }
 }
@@ -60,6 +63,12 @@ fn parse_request(arguments: Str) -> Command {
   :request(parse_number(number), Name.of(name) else fail Rejection.bad)
 }
 
+fn parse_mark(arguments: Str) -> Command {
+  (number, rest) = arguments.cut(' ')
+  text = rest else fail Rejection.bad
+  :mark(parse_number(number), passages.term_of(text) else fail Rejection.bad)
+}
+
 pub fn format_rooms(rooms: [(Name, List<Name>)]) -> Text {
   rooms.map(((room, members)) => " {room}={members.join(",")}").join("")
 }
@@ -73,5 +82,7 @@ pub fn format_event(number: Int, event: Event) -> Text {
       "ASK {number} {room} {sender} {new_readers.join(",")} {excerpts.join(" … ")}"
     :notice(:closed(opened, outcome)) => "CLOSED {number} {opened} {outcome.name}"
     :notice(:unasked(hold, authors)) => "UNASKED {number} {hold} {authors.join(",")}"
+    :notice(:secret(room, owner, excerpts)) =>
+      "SECRET {number} {room} {owner} {excerpts.join(" … ")}"
   }
 }

@@ -12,6 +12,12 @@ expect parse_command(
   "REQUEST {each("bob 2", "-1 bob", "2 Bob", "2 al,bob", "2 al bob", "2  bob")}"
 ) fails Rejection.bad
 
+expect parse_command("MARK 1  £450, 000") == :mark(1, Passage("450000"))
+
+expect parse_command(
+  "MARK{each("", " 1", " 1 ", " Eve", " -1 Eve", "  1 Eve")}"
+) fails Rejection.bad
+
 expect parse_command("ROOMS joint") fails Rejection.bad
 expect parse_hello("HELLO secret {each("-1", "x", "9".repeat(30))}") fails Rejection.bad
 
@@ -23,7 +29,7 @@ test "a message can't forge a line or rewrite a terminal" {
 test "no line makes a parser panic" (line: List<u8>) {
   _ = parse_hello(line) catch _ {}
   _ = parse_command(concat([
-    each("", "SAY ", "SAY joint ", "REQUEST ", "REQUEST 2 "),
+    each("", "SAY ", "SAY joint ", "REQUEST ", "REQUEST 2 ", "MARK ", "MARK 1 "),
     line,
   ])) catch _ {}
 }

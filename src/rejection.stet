@@ -9,3 +9,6 @@ pub type Rejection =
   | over_quota  // The sender has used up their share of the storage.
   | no_room     // The sender isn't in a room with that name.
   | not_open    // The sender has nothing open with that number, or the name isn't an author of it.
+  | not_found   // The sender sent no message with that number, or it doesn't have the term.
+  | outdated    // The message's room has other members now, or its readers weren't saved.
+  | too_many    // The sender has to lift one of their secrets before they mark another.

@@ -1,6 +1,6 @@
 // The saved data, and the commands that change it. Each one edits a draft of the State, which is
 // discarded if the command is rejected.
-part validity, privacy
+part marking, validity, privacy
 
 import server/saved_state
 import server/store
@@ -9,6 +9,7 @@ import ./inboxes { Event, Inboxes, Notice, Outcome }
 import ./passages { Passage }
 import ./rejection { Rejection }
 import ./rooms { Name, Rooms }
+import ./secrets { Secret, Secrets }
 import ./sightings { Sightings }
 
 // Everybody else waits while a message is saved. The longest text, with no spaces and in the
@@ -31,7 +32,12 @@ spec fn State.is_involved(self, person: Name, key: EventKey) -> Bool {
 pub type State {
   pub readonly inboxes: Inboxes = Inboxes(),
   seen: Sightings = Sightings(),
-  spent: store.Table<Name, Int> = store.Table(),  // the cost of each person's messages so far
+  secrets: Secrets = Secrets(),
+  spent: store.Table<Name, Int> = store.Table(),  // what each person's commands have cost so far
+
+  // Each message's readers, under the key of its sender's copy. Messages that were sent before
+  // there were secrets have no row.
+  audiences: store.Table<EventKey, List<Name>> = store.Table(),
 
   // These have only what's still open, under the key of the notice that announced it.
   holds: store.Table<EventKey, Hold> = store.Table(),
@@ -224,6 +230,9 @@ fn State.deliver(edit self, rooms: Rooms, draft: Draft) {
     number = @inboxes.deliver(reader, draft, proof_only(rooms))
     draft.record_for(edit @seen, reader, number)
   }
+
+  sender = draft.message.sender
+  @audiences.put((sender, @inboxes.latest(sender)), draft.audience)
 }
 
 // Tells the sender, asks whoever needn't be named, and returns the hold's number.

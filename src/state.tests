@@ -250,6 +250,48 @@ test "a message with too many passages is rejected, whatever the quota" {
   expect state.charge("ann", 100_001, ample_quota) fails Rejection.too_long
 }
 
+// ## Secrets
+
+fn term(text: Str) -> Passage { passages.term_of(text) else panic("it isn't a term") }
+
+// Ann's message 1 has a figure. It costs two entries, and so does marking it.
+fn state_with_a_figure() -> State {
+  var state = State {}
+  _ = state.say(test_rooms(), ample_quota, Message { room: "hers", sender: "ann", text: "450,000" })
+  state
+}
+
+fn State.mark_the_figure(edit self, quota: Int = ample_quota) -> Int {
+  @mark(test_rooms(), quota, "ann", 1, term("450000"))
+}
+
+test "marking costs an entry for each reader" {
+  var state = state_with_a_figure()
+  expect state.mark_the_figure(3) fails Rejection.over_quota
+  expect state.mark_the_figure(4) == 2
+  expect state.mark_the_figure(5) fails Rejection.over_quota
+}
+
+test "a person can own 100 secrets, whatever anybody else owns" {
+  var state = state_with_a_figure()
+  _ = state.say(test_rooms(), ample_quota, Message { room: "hers", sender: "al", text: "Jersey" })
+  for _ in 0..100 {
+    _ = state.mark(test_rooms(), ample_quota, "al", 2, term("Jersey"))
+    _ = state.mark_the_figure()
+  }
+
+  expect state.mark_the_figure(each(0, ample_quota)) fails Rejection.too_many
+
+  state.audiences.clear()
+  expect state.mark_the_figure() fails Rejection.outdated
+}
+
+test "a message that was saved without its readers can't be marked" {
+  var state = state_with_a_figure()
+  state.audiences.clear()
+  expect state.mark_the_figure(each(0, ample_quota)) fails Rejection.outdated
+}
+
 // ## Storage
 
 fn State.event_bytes(self) -> Int {

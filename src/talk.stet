@@ -140,6 +140,13 @@ fn run(command: Command, person: Name, setup: Setup) -> Text {
     :approve(ask) => confirm(state => state.approve(rooms, person, ask))
     :refuse(ask) => confirm(state => state.refuse(person, ask))
     :withdraw(hold) => confirm(state => state.withdraw(person, hold))
+    :mark(message, term) => {
+      number = database.change(
+        rules.no_caller(),
+        (state, _) => state.mark(rooms, quota, person, message, term),
+      )
+      "OK secret {number}"
+    }
   }
 }
 
