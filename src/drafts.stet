@@ -3,6 +3,7 @@
 import server/store
 import ./passages { Passage }
 import ./rooms { Name, Rooms }
+import ./secrets { Exposure, Secrets }
 import ./sightings { Quote, Sightings, Source }
 
 pub data Message { room: Name, sender: Name, text: Text }
@@ -15,11 +16,17 @@ pub type Draft {
   pub readonly audience: List<Name>,
   pub readonly credits: List<Credit>,
   pub readonly approved_by: List<Name> = [],
+  pub readonly exposures: List<Exposure> = [],
 }
 
 pub Draft is store.Row
 
-pub fn Draft.new(seen: Sightings, take message: Message, take audience: List<Name>) -> Draft {
+pub fn Draft.new(
+  seen: Sightings,
+  marked: Secrets,
+  take message: Message,
+  take audience: List<Name>,
+) -> Draft {
   claim result.message == message and result.audience == audience and result.approved_by.is_empty()
 
   // **Nothing slips through.** If the message has the letters of a passage that the sender has
@@ -59,18 +66,20 @@ pub fn Draft.new(seen: Sightings, take message: Message, take audience: List<Nam
 
   quotes = seen.recall(message.sender, passages.candidates_in(message.text))
   credits = credits_for_message(message, quotes, audience)
-  Draft { message, audience, credits }
+  exposures = secrets.exposures(marked.open_for(message.sender), message.text, audience)
+  Draft { message, audience, credits, exposures }
 }
 
 // A draft depends on nobody's rows but its sender's.
 pub proof fn ignores_what_others_saw(
   a: Sightings,
   b: Sightings,
+  marked: Secrets,
   message: Message,
   audience: List<Name>,
 ) {
   require a.is_same_for(b, message.sender)
-  claim Draft(a, message, audience) == Draft(b, message, audience)
+  claim Draft(a, marked, message, audience) == Draft(b, marked, message, audience)
 }
 
 // Whether the message has each credit's passage, and either the sender's records name that author,
@@ -110,7 +119,11 @@ spec fn is_credited(quote: Quote, audience: [Name], credits: [Credit]) -> Bool {
 
 // Whether the draft can't be sent until that author approves.
 pub spec fn Draft.awaits(self, author: Name) -> Bool {
-  asks(@credits, author) and not @approved_by.has(author)
+  @needs(author) and not @approved_by.has(author)
+}
+
+spec fn Draft.needs(self, author: Name) -> Bool {
+  asks(@credits, author) or any exposure in @exposures { exposure.secret.owner == author }
 }
 
 // Whether the person's own approval would deliver the draft to them, once those in `approving` have
@@ -215,12 +228,17 @@ pub fn Draft.unapproved(self) -> List<Credit> {
   )
 }
 
+// The exposures that still need their owner's approval.
+pub fn Draft.unapproved_exposures(self) -> List<Exposure> {
+  @exposures.filter(exposure => not @approved_by.has(exposure.secret.owner))
+}
+
 pub fn Draft.is_cleared(self) -> Bool {
   claim result == every author: Name {
-    if asks(@credits, author) { @approved_by.has(author) }
+    if @needs(author) { @approved_by.has(author) }
   }
 
-  @unapproved().is_empty()
+  @unapproved().is_empty() and @unapproved_exposures().is_empty()
 }
 
 // Whether the draft was checked for just the people who are in its room now, including its sender.
@@ -240,6 +258,7 @@ pub spec fn Draft.adds_approval(self, earlier: Draft, author: Name) -> Bool {
   @message == earlier.message
     and @audience == earlier.audience
     and @credits == earlier.credits
+    and @exposures == earlier.exposures
     and @approved_by == earlier.approved_by + [author]
 }
 
@@ -251,9 +270,10 @@ pub fn Draft.approve(edit self, author: Name) {
 
 // How much storage it takes to send the draft, in entries of roughly 100 bytes, or more in a large
 // room. Each reader gets one for each passage, and some for the text. It ignores which passages a
-// reader has already, or a sender could find that out from their quota.
+// reader has already, or a sender could find that out from their quota. A secret that holds the
+// draft counts as a passage.
 pub fn Draft.cost(self) -> Int {
-  @audience.size * (@credits.size + @message.text.size.ceil_div(100))
+  @audience.size * (@credits.size + @exposures.size + @message.text.size.ceil_div(100))
 }
 
 // Records that a reader has received the draft, as their message with that number. Its passages

@@ -756,6 +756,122 @@ test "you can only mark a term in your own message, while its room is as it was"
   })
 }
 
+test "a term is held outside its circle, however it's spaced, and after a restart or a refusal" {
+  with_shared_rooms(() => {
+    mark_the_floor()
+    expect send("al", "SAY ann-side Is 450,000 wise?")
+      == "OK sent 3\nMESSAGE 3 ann-side al Is 450,000 wise?"
+    restart_and_resume("shared.txt")
+
+    expect send("al", "SAY joint Her floor is £450 000.") == "OK held 4\nHELD 4 joint ann 450 000"
+    expect receive("ann") == "ASK 4 joint al bea,bob 450,000"
+    expect send("ann", "REFUSE 4") == "OK\nCLOSED 5 4 refused"
+    expect receive("al") == "CLOSED 5 4 refused"
+
+    expect send("al", "SAY joint The two flats cost 1,450,000")
+      == "OK held 6\nHELD 6 joint ann 450,000"
+    expect receive("ann") == "ASK 6 joint al bea,bob 450,000"
+    expect send("al", "SAY joint She wants 450k") == "OK sent 7\nMESSAGE 7 joint al She wants 450k"
+    expect receive("ann") == "MESSAGE 7 joint al She wants 450k"
+    for name in ["bob", "bea"] { expect receive(name) == "MESSAGE 1 joint al She wants 450k" }
+  })
+}
+
+fn has_only_messages(person: Str) -> Bool {
+  history(person).lines().all(event => event.starts_with("MESSAGE"))
+}
+
+test "a release doesn't pass a secret on, or widen its circle" {
+  with_shared_rooms(() => {
+    mark_the_floor()
+    hint = "She might take 450,000"
+    expect send("al", "SAY lawyers {hint}")
+      == "OK held 3\nHELD 3 lawyers ann 450,000\nUNASKED 4 3 ann"
+    expect_no_news(["ann"])
+    expect send("al", "REQUEST 3 ann") == "OK"
+    expect receive("ann") == "ASK 3 lawyers al bea 450,000"
+    expect send("ann", "APPROVE 3") == "OK\nCLOSED 4 3 approved"
+    expect receive("al") == "CLOSED 5 3 released\nMESSAGE 6 lawyers al {hint}"
+    expect receive("bea") == "MESSAGE 1 lawyers al {hint}"
+
+    expect send("bea", "SAY bob-side Try 450,000").starts_with("OK sent 2\n")
+    _ = receive("bob")
+    expect send("bob", "SAY joint I offer 450,000").starts_with("OK sent 2\n")
+    expect receive("al") == "MESSAGE 7 joint bob I offer 450,000"
+    expect receive("ann") == "MESSAGE 5 joint bob I offer 450,000"
+
+    expect send("al", "SAY joint 450,000 is too low") == "OK held 8\nHELD 8 joint ann 450,000"
+    expect receive("ann") == "ASK 6 joint al bea,bob 450,000"
+    expect has_only_messages("bob") and has_only_messages("bea")
+  })
+}
+
+test "somebody who joins the room is outside the circle" {
+  with_shared_rooms(() => {
+    mark_the_floor()
+    restart_and_resume("with-amy.txt")
+    expect send("al", "SAY ann-side Amy, it is 450,000") == "OK held 3\nHELD 3 ann-side ann 450,000"
+    expect receive("ann") == "ASK 3 ann-side al amy 450,000"
+    expect history("amy") == ""
+  })
+}
+
+test "one ask has an owner's passages, and then their secrets from the oldest" {
+  with_shared_rooms(() => {
+    mark_the_floor()
+    _ = send("ann", "SAY ann-side {account}")
+    expect send("ann", "MARK 3 JERSEY") == "OK secret 4\nSECRET 4 ann-side ann Jersey"
+    expect receive("al") == "MESSAGE 3 ann-side ann {account}\nSECRET 4 ann-side ann Jersey"
+
+    text = "Jersey aside, I have a second account in mind, and 450000 will do"
+    expect send("al", "SAY joint {text}")
+      == "OK held 5\nHELD 5 joint ann Jersey … I have a second account in … 450000"
+    expect receive("ann") == "ASK 5 joint al bea,bob I have a second account in … 450,000 … Jersey"
+    expect send("ann", "APPROVE 5") == "OK\nCLOSED 6 5 approved\nMESSAGE 7 joint al {text}"
+    expect receive("al") == "CLOSED 6 5 released\nMESSAGE 7 joint al {text}"
+    for name in ["bob", "bea"] { expect receive(name) == "MESSAGE 1 joint al {text}" }
+  })
+}
+
+test "an owner's circles for a term count as one, for a sender who has them all open" {
+  with_shared_rooms(() => {
+    mark_the_floor()
+    expect send("ann", "SAY couple Say 450,000")
+      == "OK held 3\nHELD 3 couple ann 450,000\nASK 4 couple ann bob 450,000"
+    expect send("ann", "APPROVE 4")
+      == "OK\nCLOSED 5 4 approved\nCLOSED 6 3 released\nMESSAGE 7 couple ann Say 450,000"
+    expect send("ann", "MARK 7 450,000") == "OK secret 8\nSECRET 8 couple ann 450,000"
+    expect receive("bob") == "MESSAGE 1 couple ann Say 450,000\nSECRET 2 couple ann 450,000"
+
+    expect send("ann", "SAY couple Yes, 450,000") == "OK sent 9\nMESSAGE 9 couple ann Yes, 450,000"
+    heard = "ann-side ann He heard 450,000"
+    expect send("ann", "SAY ann-side He heard 450,000") == "OK sent 10\nMESSAGE 10 {heard}"
+    expect receive("al") == "MESSAGE 3 {heard}"
+
+    expect send("al", "SAY joint So 450,000") == "OK held 4\nHELD 4 joint ann 450,000"
+    expect receive("ann") == "ASK 11 joint al bea,bob 450,000"
+    expect send("ann", "SAY joint So 450,000")
+      == "OK held 12\nHELD 12 joint ann 450,000\nASK 13 joint ann bea 450,000 … 450,000"
+    expect receive("bob") == "MESSAGE 3 couple ann Yes, 450,000"
+    expect_no_news(["al", "bea"])
+  })
+}
+
+test "somebody else's secret with the same term doesn't widen the circle, or hear of it" {
+  with_shared_rooms(() => {
+    mark_the_floor()
+    _ = send("bea", "SAY lawyers 450000?")
+    _ = send("bea", "MARK 1 450000")
+    _ = receive("al")
+
+    expect send("al", "SAY lawyers Yes, 450,000")
+      == "OK held 5\nHELD 5 lawyers ann 450,000\nUNASKED 6 5 ann"
+    expect send("al", "SAY joint Yes, 450,000")
+      == "OK held 7\nHELD 7 joint ann,bea 450,000\nUNASKED 8 7 ann,bea"
+    expect_no_news(["ann", "bob", "bea"])
+  })
+}
+
 // ## Races and failures
 
 test "when an approval races a withdrawal, the message is sent just if the approval won" {

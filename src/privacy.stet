@@ -35,8 +35,8 @@ pub fn others_words_change_nothing(
   claim result
 
   proof if rooms.members_for(message.sender, message.room) is some(audience) {
-    drafts.ignores_what_others_saw(a.seen, b.seen, message, audience)
-    same_ask(a, b, message.sender, Draft(a.seen, message, audience))
+    drafts.ignores_what_others_saw(a.seen, b.seen, a.secrets, message, audience)
+    same_ask(a, b, message.sender, Draft(a.seen, a.secrets, message, audience))
   }
 
   reply_in_a = a.reply_to(rooms, quota, message)

@@ -26,3 +26,23 @@ pub fn Secrets.count_owned(self, owner: Name) -> Int {
 pub fn Secrets.open(edit self, person: Name, number: Int, take secret: Secret) {
   @rows.put((person, number), secret)
 }
+
+// A secret whose term a message would take to somebody outside its circle.
+pub data Exposure { secret: Secret, outsiders: List<Name> }
+
+// Returns those of a sender's open secrets that hold their message, in the same order.
+pub fn exposures(open: [Secret], text: Str, audience: [Name]) -> List<Exposure> {
+  found = passages.found_in(text, open.map(secret => secret.term))
+  used = open.filter(secret => found.has(secret.term))
+
+  // Secrets with the same owner and term share one circle.
+  insiders = Set.of(
+    used.flat_map(secret => secret.circle.map(person => (secret.owner, secret.term, person)))
+  )
+  used
+    .map(secret => Exposure {
+      secret,
+      outsiders: audience.filter(member => not insiders.has((secret.owner, secret.term, member))),
+    })
+    .filter(exposure => not exposure.outsiders.is_empty())
+}

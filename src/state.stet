@@ -69,7 +69,7 @@ pub fn State.say(edit self, rooms: Rooms, quota: Int, message: Message) -> Recei
   // **A member's message is accepted** unless it costs too much. It's sent at once, and recorded,
   // unless somebody has to approve it.
   claim if rooms.members_for(message.sender, message.room) is some(members)
-      and Draft(old @seen, message, members) returns draft {
+      and Draft(old @seen, old @secrets, message, members) returns draft {
     succeeds
         == (draft.cost() <= 100_000 and (old self).spent_by(message.sender) + draft.cost() <= quota)
       and if succeeds {
@@ -113,7 +113,7 @@ pub fn State.say(edit self, rooms: Rooms, quota: Int, message: Message) -> Recei
   claim before Inboxes.notify(_, addressee, _) {
     addressee == message.sender
       or (rooms.members_for(message.sender, message.room) is some(members)
-        and Draft(old @seen, message, members).is_up_to(addressee, []))
+        and Draft(old @seen, old @secrets, message, members).is_up_to(addressee, []))
   }
 
   // No other hold changes, and each ask that's opened is about this one.
@@ -128,7 +128,7 @@ pub fn State.say(edit self, rooms: Rooms, quota: Int, message: Message) -> Recei
   claim if succeeds { @spares_outsiders(old self) }
 
   audience = rooms.members_for(message.sender, message.room) else fail Rejection.no_room
-  draft = Draft(@seen, message, audience)
+  draft = Draft(@seen, @secrets, message, audience)
   prove every passage: Passage {
     every author: Name {
       if @is_valid()
@@ -278,14 +278,18 @@ fn awaited_authors(draft: Draft) -> List<Name> {
   claim every author: Name { result.has(author) == draft.awaits(author) }
   claim result.all_distinct(author => author)
 
-  sorted_names(draft.unapproved().map(credit => credit.author))
+  authors = draft.unapproved().map(credit => credit.author)
+  owners = draft.unapproved_exposures().map(exposure => exposure.secret.owner)
+  sorted_names(authors + owners)
 }
 
 fn sorted_names(names: [Name]) -> List<Name> { Set.of(names).keys().sorted() }
 
 fn held_notice(draft: Draft) -> Notice {
   quoted = draft.unapproved().map(credit => credit.passage)
-  :held(draft.message.room, awaited_authors(draft), passages.excerpts(draft.message.text, quoted))
+  terms = draft.unapproved_exposures().map(exposure => exposure.secret.term)
+  words = passages.excerpts(draft.message.text, quoted + terms)
+  :held(draft.message.room, awaited_authors(draft), words)
 }
 
 // ## Asking
@@ -398,9 +402,12 @@ fn State.ask_notice(self, author: Name, draft: Draft) -> Notice {
   claim result is :ask(_, _, _, _) and @inboxes.has_words_of(author, result)
 
   credits = draft.unapproved().filter(credit => credit.author == author)
-  new_readers = sorted_names(credits.flat_map(credit => credit.new_readers))
+  exposures = draft.unapproved_exposures().filter(exposure => exposure.secret.owner == author)
+  new_readers = credits.flat_map(credit => credit.new_readers)
+    + exposures.flat_map(exposure => exposure.outsiders)
   own_words = @as_first_seen(author, credits.map(credit => credit.passage))
-  :ask(draft.message.room, draft.message.sender, new_readers, own_words)
+    + @as_marked(author, exposures.map(exposure => exposure.secret))
+  :ask(draft.message.room, draft.message.sender, sorted_names(new_readers), own_words)
 }
 
 // Returns the passages as they appear in the author's own inbox. An author is never shown the held
@@ -410,6 +417,11 @@ fn State.as_first_seen(self, author: Name, quoted: [Passage]) -> List<Text> {
 
   groups = by_message(quoted.map(passage => (@seen.first_seen(author, passage), passage)))
   excerpts_of(groups.map(((number, group)) => (@inboxes.message(author, number), group)))
+}
+
+// Returns each secret's words, from the message in which its owner marked it.
+fn State.as_marked(self, owner: Name, marked: [Secret]) -> List<Text> {
+  excerpts_of(marked.map(secret => (@inboxes.message(owner, secret.marked_in), [secret.term])))
 }
 
 // Groups the passages by the numbers of their messages, in order.

@@ -272,6 +272,16 @@ test "marking costs an entry for each reader" {
   expect state.mark_the_figure(5) fails Rejection.over_quota
 }
 
+test "a secret costs as much as a passage, but only if it holds the message" {
+  var state = state_with_a_figure()
+  for _ in 0..2 { _ = state.mark_the_figure() }
+
+  (room, cost) = each((Room.hers, 2), (Room.joint, 5 * 3))
+  message = Message { room: room.id(), sender: "al", text: "450,000" }
+  expect state.say(test_rooms(), cost - 1, message) fails Rejection.over_quota
+  _ = state.say(test_rooms(), cost, message)
+}
+
 test "a person can own 100 secrets, whatever anybody else owns" {
   var state = state_with_a_figure()
   _ = state.say(test_rooms(), ample_quota, Message { room: "hers", sender: "al", text: "Jersey" })
