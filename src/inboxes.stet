@@ -13,7 +13,7 @@ pub type Notice =
   | held(room: Name, authors: List<Name>, excerpts: List<Text>)
   // May these new readers see your words?
   | ask(room: Name, sender: Name, new_readers: List<Name>, excerpts: List<Text>)
-  // Your `held` or `ask` with that number is over.
+  // Your `held`, `ask` or `secret` with that number is over.
   | closed(number: Int, outcome: Outcome)
   // These authors of your `held` with that number haven't been asked.
   | unasked(hold: Int, authors: List<Name>)
@@ -27,6 +27,8 @@ pub type Outcome =
   | withdrawn  // You took your message back.
   | outdated   // Your message wasn't sent, because its room's members have changed.
   | dropped    // The message won't be sent, so you needn't answer.
+  | lifted     // The secret's owner has ended it.
+  | ignored    // You have closed the secret for yourself.
 
 pub type Inboxes { events: store.Table<(Name, Int), Event> = store.Table() }
 pub Inboxes is store.Tables

@@ -34,6 +34,8 @@ claim never uses inboxes.Inboxes.notify except [
   State.refuse,
   State.withdraw,
   State.mark,
+  State.lift,
+  State.ignore,
 ]
 
 // Every change keeps the records of who has read what true.

@@ -872,6 +872,105 @@ test "somebody else's secret with the same term doesn't widen the circle, or hea
   })
 }
 
+test "only its owner can lift a secret, and only the rest of its circle can ignore it" {
+  with_shared_rooms(() => {
+    mark_the_floor()
+    for name in ["al", "bob"] { expect send(name, "LIFT 2") == "ERR not_open" }
+    for name in ["ann", "bob"] { expect send(name, "IGNORE 2") == "ERR not_open" }
+    expect send("ann", "LIFT 1") == "ERR not_open" and send("al", "IGNORE 1") == "ERR not_open"
+    expect send("al", "SAY joint 450,000") == "OK held 3\nHELD 3 joint ann 450,000"
+  })
+}
+
+test "a lifted secret holds no more messages, but one that's held already still waits" {
+  with_shared_rooms(() => {
+    mark_the_floor()
+    held = "joint al Her floor is 450,000."
+    expect send("al", "SAY joint Her floor is 450,000.") == "OK held 3\nHELD 3 joint ann 450,000"
+    expect receive("ann") == "ASK 3 joint al bea,bob 450,000"
+
+    expect send("ann", "LIFT 2") == "OK\nCLOSED 4 2 lifted"
+    expect receive("al") == "CLOSED 4 2 lifted"
+    expect_no_news(["bob", "bea"])
+    expect send("ann", "LIFT 2") == "ERR not_open"
+
+    sent = "joint al So 450,000 it is"
+    expect send("al", "SAY joint So 450,000 it is") == "OK sent 5\nMESSAGE 5 {sent}"
+    expect receive("ann") == "MESSAGE 5 {sent}"
+    expect send("ann", "APPROVE 3") == "OK\nCLOSED 6 3 approved\nMESSAGE 7 {held}"
+    expect receive("al") == "CLOSED 6 3 released\nMESSAGE 7 {held}"
+    for name in ["bob", "bea"] { expect receive(name) == "MESSAGE 1 {sent}\nMESSAGE 2 {held}" }
+  })
+}
+
+test "an owner who is named after a secret has closed gets the ask that they would have had" {
+  with_shared_rooms(() => {
+    mark_the_floor()
+    expect send("al", "SAY lawyers 450 000").ends_with("UNASKED 4 3 ann")
+    (name, line) = each(("ann", "LIFT 2"), ("al", "IGNORE 2"))
+    expect send(name, line).starts_with("OK\n")
+    restart_and_resume("shared.txt")
+
+    expect send("al", "REQUEST 3 ann") == "OK"
+    expect receive("ann").ends_with(" lawyers al bea 450,000")
+    expect_no_news(["bea"])
+  })
+}
+
+test "a new secret doesn't change a message that's held already" {
+  with_shared_rooms(() => {
+    _ = send("ann", "SAY ann-side {floor}")
+    _ = send("al", "SAY ann-side {advice}")
+    expect send("al", "SAY lawyers {advice}: 450,000").ends_with("ASK 4 lawyers al bea {advice}")
+    _ = send("ann", "MARK 1 450,000")
+    _ = send("al", "APPROVE 4")
+    expect receive("bea") == "MESSAGE 1 lawyers al {advice}: 450,000"
+  })
+}
+
+test "Bob can't gag Ann with a secret, and isn't told when she ignores it" {
+  with_shared_rooms(() => {
+    _ = send("bob", "SAY couple I want the house")
+    expect send("bob", "MARK 1 house") == "OK secret 2\nSECRET 2 couple bob house"
+    expect receive("ann") == "MESSAGE 1 couple bob I want the house\nSECRET 2 couple bob house"
+
+    line = "SAY ann-side He is after the house"
+    expect send("ann", line) == "OK held 3\nHELD 3 ann-side bob house\nUNASKED 4 3 bob"
+    expect send("ann", "IGNORE 2") == "OK\nCLOSED 5 2 ignored"
+    expect send("ann", "IGNORE 2") == "ERR not_open"
+    expect send("ann", "WITHDRAW 3") == "OK\nCLOSED 6 3 withdrawn"
+    expect send("ann", line) == "OK sent 7\nMESSAGE 7 ann-side ann He is after the house"
+
+    expect send("bob", "LIFT 2") == "OK\nCLOSED 3 2 lifted"
+    expect receive("al") == "MESSAGE 1 ann-side ann He is after the house"
+    expect_no_news(["ann", "bea"])
+  })
+}
+
+test "somebody who ignores a secret stays in its circle, and it stays open for the rest" {
+  with_shared_rooms(() => {
+    mark_the_floor()
+    _ = send("al", "IGNORE 2")
+    expect send("ann", "SAY ann-side 450,000").starts_with("OK sent 3")
+    expect send("ann", "SAY joint 450,000").ends_with("ASK 5 joint ann bea,bob 450,000")
+  })
+}
+
+test "a term that's marked twice is two secrets, which end separately" {
+  with_shared_rooms(() => {
+    mark_the_floor()
+    expect send("ann", "MARK 1 450000") == "OK secret 3\nSECRET 3 ann-side ann 450,000"
+    _ = receive("al")
+    (lifted, ignored) = each((2, 3), (3, 2))
+    expect send("ann", "LIFT {lifted}") == "OK\nCLOSED 4 {lifted} lifted"
+    expect receive("al") == "CLOSED 4 {lifted} lifted"
+
+    expect send("al", "SAY joint 450,000").starts_with("OK held 5")
+    expect send("al", "IGNORE {ignored}") == "OK\nCLOSED 6 {ignored} ignored"
+    expect send("al", "SAY joint 450,000").starts_with("OK sent 7")
+  })
+}
+
 // ## Races and failures
 
 test "when an approval races a withdrawal, the message is sent just if the approval won" {

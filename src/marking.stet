@@ -34,3 +34,27 @@ fn State.announce(edit self, secret: Secret, notice: Notice) {
     @secrets.open(reader, number, secret)
   }
 }
+
+// Ends the owner's secret for everybody.
+pub fn State.lift(edit self, owner: Name, number: Int) {
+  secret = @secrets.get(owner, number) else fail Rejection.not_open
+  if secret.owner != owner { fail Rejection.not_open }
+
+  for person in secret.circle {
+    if @secrets.number_of(person, secret) is some(own) { @close_secret(person, own, :lifted) }
+  }
+}
+
+// Closes somebody else's secret for this person alone, so that nobody can be gagged. Its owner may
+// have planted it as a guess, so they aren't told.
+pub fn State.ignore(edit self, person: Name, number: Int) {
+  secret = @secrets.get(person, number) else fail Rejection.not_open
+  if secret.owner == person { fail Rejection.not_open }
+
+  @close_secret(person, number, :ignored)
+}
+
+fn State.close_secret(edit self, person: Name, number: Int, outcome: Outcome) {
+  @secrets.close(person, number)
+  _ = @inboxes.notify(person, :closed(number, outcome))
+}

@@ -18,6 +18,8 @@ pub type Command =
   | refuse(ask: Int)
   | withdraw(hold: Int)
   | mark(message: Int, term: Passage)
+  | lift(secret: Int)
+  | ignore(secret: Int)
 
 pub fn parse_hello(line: [u8]) -> Hello {
   text = line.utf8() else fail Rejection.unknown
@@ -38,6 +40,8 @@ pub fn parse_command(line: [u8]) -> Command {
     some("REFUSE") => :refuse(parse_number(parse_arguments(rest)))
     some("WITHDRAW") => :withdraw(parse_number(parse_arguments(rest)))
     some("MARK") => parse_mark(parse_arguments(rest))
+    some("LIFT") => :lift(parse_number(parse_arguments(rest)))
+    some("IGNORE") => :ignore(parse_number(parse_arguments(rest)))
     else => fail Rejection.unknown
   }
 }

@@ -18,6 +18,10 @@ expect parse_command(
   "MARK{each("", " 1", " 1 ", " Eve", " -1 Eve", "  1 Eve")}"
 ) fails Rejection.bad
 
+expect parse_command(
+  "{each("LIFT", "IGNORE")}{each("", " ", " -1", " all", " 2 3")}"
+) fails Rejection.bad
+
 expect parse_command("ROOMS joint") fails Rejection.bad
 expect parse_hello("HELLO secret {each("-1", "x", "9".repeat(30))}") fails Rejection.bad
 

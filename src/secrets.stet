@@ -18,6 +18,13 @@ pub fn Secrets.new() -> Secrets { Secrets {} }
 // The secrets that the person has open, oldest first.
 pub fn Secrets.open_for(self, person: Name) -> List<Secret> { @rows.all().under(person).values() }
 
+pub fn Secrets.get(self, person: Name, number: Int) -> Secret? { @rows.get((person, number)) }
+
+// Returns the person's own number for the secret, or none if they don't have it open.
+pub fn Secrets.number_of(self, person: Name, secret: Secret) -> Int? {
+  @rows.all().under(person).to_list().first_where(((_, open)) => open == secret)?.0.1
+}
+
 // An owner has each of their secrets open until they lift it.
 pub fn Secrets.count_owned(self, owner: Name) -> Int {
   @open_for(owner).count(secret => secret.owner == owner)
@@ -26,6 +33,8 @@ pub fn Secrets.count_owned(self, owner: Name) -> Int {
 pub fn Secrets.open(edit self, person: Name, number: Int, take secret: Secret) {
   @rows.put((person, number), secret)
 }
+
+pub fn Secrets.close(edit self, person: Name, number: Int) { @rows.remove((person, number)) }
 
 // A secret whose term a message would take to somebody outside its circle.
 pub data Exposure { secret: Secret, outsiders: List<Name> }

@@ -265,11 +265,15 @@ fn State.mark_the_figure(edit self, quota: Int = ample_quota) -> Int {
   @mark(test_rooms(), quota, "ann", 1, term("450000"))
 }
 
-test "marking costs an entry for each reader" {
+test "marking costs an entry for each reader, and ending a secret is free" {
   var state = state_with_a_figure()
   expect state.mark_the_figure(3) fails Rejection.over_quota
   expect state.mark_the_figure(4) == 2
   expect state.mark_the_figure(5) fails Rejection.over_quota
+
+  state.ignore("al", 2)
+  state.lift("ann", 2)
+  expect state.spent.all().to_list() == [("ann", 4)]
 }
 
 test "a secret costs as much as a passage, but only if it holds the message" {
@@ -291,6 +295,12 @@ test "a person can own 100 secrets, whatever anybody else owns" {
   }
 
   expect state.mark_the_figure(each(0, ample_quota)) fails Rejection.too_many
+
+  // It takes a lift to make room for another. Secret 4 is the first of Ann's.
+  state.ignore("al", 4)
+  expect state.mark_the_figure() fails Rejection.too_many
+  state.lift("ann", 4)
+  _ = state.mark_the_figure()
 
   state.audiences.clear()
   expect state.mark_the_figure() fails Rejection.outdated

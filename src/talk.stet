@@ -147,6 +147,8 @@ fn run(command: Command, person: Name, setup: Setup) -> Text {
       )
       "OK secret {number}"
     }
+    :lift(secret) => confirm(state => state.lift(person, secret))
+    :ignore(secret) => confirm(state => state.ignore(person, secret))
   }
 }
 
