@@ -1169,6 +1169,19 @@ fn Mediation.name_an_author(edit self) {
   @expect_reply(sender, "REQUEST {hold} {author}", broker => broker.request(sender, hold, author))
 }
 
+// The term is a common one, so that several secrets share it, or else any piece of the message.
+fn Mediation.mark_a_term(edit self) {
+  (owner, number) = @pick_open(@broker.sent_messages().last_items(6))
+  text = @broker.text_of(owner, number) else "the boat"
+  term: Text = match @rng.below(3) {
+    0 => @pick(["the", "AND", "t h e"])
+    1 => text[@rng.below(text.size)..].first_bytes(3 + @rng.below(4))
+    else => text[@rng.below(text.size)..].first_bytes(3 + @rng.below(45))
+  }
+
+  @expect_reply(owner, "MARK {number} {term}", broker => broker.mark(owner, number, term))
+}
+
 fn Mediation.restart(edit self) {
   (path, file) = @pick([
     ("rooms.txt", rooms_file),
@@ -1182,7 +1195,7 @@ fn Mediation.restart(edit self) {
 }
 
 fn Mediation.take_step(edit self) {
-  match @rng.below(24) {
+  match @rng.below(30) {
     0 => @restart()
     1 => {
       (person, hold) = @pick_open(@broker.open_holds())
@@ -1197,6 +1210,15 @@ fn Mediation.take_step(edit self) {
       @expect_reply(person, "APPROVE {ask}", broker => broker.approve(person, ask))
     }
     10..=13 => @name_an_author()
+    14..=17 => @mark_a_term()
+    18 => {
+      (person, secret) = @pick_open(@broker.open_secrets())
+      @expect_reply(person, "LIFT {secret}", broker => broker.lift(person, secret))
+    }
+    19 => {
+      (person, secret) = @pick_open(@broker.open_secrets())
+      @expect_reply(person, "IGNORE {secret}", broker => broker.ignore(person, secret))
+    }
     else => @say_something()
   }
 }
@@ -1214,7 +1236,7 @@ test "in any mediation, everybody is told just what a plain broker would tell th
     }
 
     mediation.restart()
-    for _ in 0..144 { mediation.take_step() }
+    for _ in 0..180 { mediation.take_step() }
 
     for person in people + ["cy"] {
       expect history(person) == mediation.broker.history(person).join("\n")

@@ -78,12 +78,16 @@ pub data Room { name: Text, members: List<Text> }
 
 data Credit { passage: Text, author: Text, new_readers: List<Text> }
 
+// `open` has each person who still has the secret open, with their number for it.
+data Secret { owner: Text, term: Text, words: Text, circle: List<Text>, open: List<(Text, Int)> }
+
 data Post {
   room: Room,
   sender: Text,
   text: Text,
   credits: List<Credit>,
-  heard: List<Text>,  // the letters of each message that the sender had been sent by then
+  heard: List<Text>,    // the letters of each message that the sender had been sent by then
+  known: List<Secret>,  // the secrets that the sender had open by then
   number: Int = 0,
   asked: List<Text> = [],
   asks: List<(Text, Int)> = [],  // those that are still open
@@ -95,6 +99,7 @@ pub type Broker {
   pub quota: Int,
   sent: List<Post> = [],
   held: List<Post> = [],
+  secrets: List<Secret> = [],  // all that have been marked, oldest first
   events: List<(Text, Text)> = [],
   costs: List<(Text, Int)> = [],
 }
@@ -113,6 +118,17 @@ pub fn Broker.open_asks(self) -> List<(Text, Int)> { @held.flat_map(post => post
 
 pub fn Broker.open_holds(self) -> List<(Text, Int)> {
   @held.map(post => (post.sender, post.number))
+}
+
+pub fn Broker.open_secrets(self) -> List<(Text, Int)> { @secrets.flat_map(secret => secret.open) }
+
+pub fn Broker.sent_messages(self) -> List<(Text, Int)> {
+  @sent.map(post => (post.sender, post.number))
+}
+
+// Returns none if the sender has sent no such message.
+pub fn Broker.text_of(self, sender: Str, number: Int) -> Text? {
+  @sent[try @sent_messages().find((sender, number))].text
 }
 
 // Returns none if the sender has no such hold.
@@ -161,20 +177,27 @@ pub fn Broker.say(edit self, sender: Str, room_name: Str, text: Str) -> Text {
   room = @rooms.first_where(room => room.name == room_name and room.members.has(sender))
     else return "ERR no_room"
   credits = credits_for(@posts_sent_to(sender), sender, room.members, text)
-  cost = room.members.size * (credits.size + text.size.ceil_div(100))
-  spent = @costs.filter(entry => entry.0 == sender).sum(entry => entry.1)
-  if spent + cost > @quota { return "ERR over_quota" }
-  @costs.push((sender, cost))
-
   heard = @texts_sent_to(sender).map(earlier => letters(earlier))
-  post = Post { room, sender, text, credits, heard }
-  if credits.any(credit => not credit.new_readers.is_empty()) { return "OK held {@hold(post)}" }
+  known = @secrets.filter(secret => secret.open.any(each => each.0 == sender))
+  post = Post { room, sender, text, credits, heard, known }
+  cost = room.members.size * (credits.size + post.holding().size + text.size.ceil_div(100))
+  if not @pay(sender, cost) { return "ERR over_quota" }
+
+  if not post.authors().is_empty() { return "OK held {@hold(post)}" }
   @deliver(post)
   "OK sent {@history(sender).size}"
 }
 
+fn Broker.pay(edit self, person: Str, cost: Int) -> Bool {
+  spent = @costs.filter(entry => entry.0 == person).sum(entry => entry.1)
+  if spent + cost > @quota { return false }
+  @costs.push((person, cost))
+  true
+}
+
 fn Broker.hold(edit self, take post: Post) -> Int {
-  words = excerpts(post.text, post.due().map(credit => credit.passage)).join(" … ")
+  shown = post.due().map(credit => credit.passage) + post.holding().map(secret => secret.term)
+  words = excerpts(post.text, shown).join(" … ")
   authors = post.authors()
   post.number = @tell(post.sender, "HELD", "{post.room.name} {authors.join(",")} {words}")
   at = @held.size
@@ -191,7 +214,18 @@ fn Broker.hold(edit self, take post: Post) -> Int {
 
 fn Post.due(self) -> List<Credit> { @credits.filter(credit => not credit.new_readers.is_empty()) }
 
-fn Post.authors(self) -> List<Text> { in_order(@due().map(credit => credit.author)) }
+// The secrets that hold the post.
+fn Post.holding(self) -> List<Secret> {
+  @known.filter(secret => letters(@text).contains(secret.term) and not @outside(secret).is_empty())
+}
+
+fn Post.outside(self, secret: Secret) -> List<Text> {
+  @room.members.filter(member => not is_marked_for(@known, secret, member))
+}
+
+fn Post.authors(self) -> List<Text> {
+  in_order(@due().map(credit => credit.author) + @holding().map(secret => secret.owner))
+}
 
 fn Post.missing(self) -> List<Text> { @authors().filter(author => not @approvers.has(author)) }
 
@@ -216,16 +250,22 @@ pub fn Broker.request(edit self, sender: Str, number: Int, author: Text) -> Text
 fn Broker.ask(edit self, at: Int, author: Text) {
   post = copy @held[at]
   own = post.due().filter(credit => credit.author == author)
-  readers = in_order(own.flat_map(credit => credit.new_readers)).join(",")
-  own_words = @as_first_seen(author, own.map(credit => credit.passage))
-  number = @tell(author, "ASK", "{post.room.name} {post.sender} {readers} {own_words}")
+  var readers = own.flat_map(credit => credit.new_readers)
+  var parts = @as_first_seen(author, own.map(credit => credit.passage))
+  for secret in post.holding().filter(secret => secret.owner == author) {
+    readers.append(post.outside(secret))
+    parts.push(secret.words)
+  }
+
+  names = in_order(readers).join(",")
+  number = @tell(author, "ASK", "{post.room.name} {post.sender} {names} {parts.join(" … ")}")
   @held[at].asked.push(author)
   @held[at].asks.push((author, number))
 }
 
 fn in_order(names: [Text]) -> List<Text> { Set.of(names).keys().sorted() }
 
-fn Broker.as_first_seen(self, author: Str, take passages: List<Text>) -> Text {
+fn Broker.as_first_seen(self, author: Str, take passages: List<Text>) -> List<Text> {
   var parts = List<Text>()
   for post in @posts_sent_to(author) {
     here = passages.filter(passage => post.credits.any(credit => credit.passage == passage))
@@ -233,13 +273,15 @@ fn Broker.as_first_seen(self, author: Str, take passages: List<Text>) -> Text {
     passages.retain(passage => not here.has(passage))
   }
 
-  parts.join(" … ")
+  parts
 }
 
 fn Broker.deliver(edit self, take post: Post) {
   @expect_no_leak(post)
+  @expect_secrets_kept(post)
   for member in post.room.members {
-    _ = @tell(member, "MESSAGE", "{post.room.name} {post.sender} {post.text}")
+    number = @tell(member, "MESSAGE", "{post.room.name} {post.sender} {post.text}")
+    if member == post.sender { post.number = number }
   }
 
   @sent.push(post)
@@ -259,6 +301,14 @@ fn Broker.expect_no_leak(self, post: Post) {
 
       if origins == [original] and is_new_to_somebody { expect post.approvers.has(original.sender) }
     }
+  }
+}
+
+// Rule 9, going by everybody for whom the owner has ever marked the term.
+fn Broker.expect_secrets_kept(self, post: Post) {
+  for secret in post.known.filter(each => letters(post.text).contains(each.term)) {
+    expect post.approvers.has(secret.owner)
+      or post.room.members.all(member => is_marked_for(@secrets, secret, member))
   }
 }
 
@@ -305,5 +355,53 @@ fn Broker.close(edit self, at: Int, outcome: Str) -> Text {
   for (author, number) in post.asks { _ = @tell(author, "CLOSED", "{number} dropped") }
 
   _ = @tell(post.sender, "CLOSED", "{post.number} {outcome}")
+  "OK"
+}
+
+// ## Secrets
+
+// Whether the person is in the circle of one of these that has the secret's owner and term.
+fn is_marked_for(secrets: [Secret], secret: Secret, person: Text) -> Bool {
+  secrets.any(
+    each => each.owner == secret.owner and each.term == secret.term and each.circle.has(person)
+  )
+}
+
+pub fn Broker.mark(edit self, owner: Text, number: Int, spelled: Str) -> Text {
+  term = letters(spelled)
+  if term.size < 3 or term.size > 30 { return "ERR bad" }
+  at = @sent_messages().find((owner, number)) else return "ERR not_found"
+  post = copy @sent[at]
+  if not letters(post.text).contains(term) { return "ERR not_found" }
+  if not @rooms.has(post.room) { return "ERR outdated" }
+  unlifted = @secrets.count(secret => secret.owner == owner and not secret.open.is_empty())
+  if unlifted == 100 { return "ERR too_many" }
+  if not @pay(owner, post.room.members.size) { return "ERR over_quota" }
+
+  words = excerpts(post.text, [term]).join(" … ")
+  var secret = Secret { owner, term, words, circle: post.room.members, open: [] }
+  for reader in post.room.members {
+    secret.open.push((reader, @tell(reader, "SECRET", "{post.room.name} {owner} {words}")))
+  }
+
+  @secrets.push(secret)
+  "OK secret {@history(owner).size}"
+}
+
+pub fn Broker.lift(edit self, owner: Str, number: Int) -> Text {
+  at = @secrets.find_where(secret => secret.owner == owner and secret.open.has((owner, number)))
+    else return "ERR not_open"
+  for (person, own) in replace(edit @secrets[at].open, []) {
+    _ = @tell(person, "CLOSED", "{own} lifted")
+  }
+
+  "OK"
+}
+
+pub fn Broker.ignore(edit self, person: Str, number: Int) -> Text {
+  at = @secrets.find_where(secret => secret.owner != person and secret.open.has((person, number)))
+    else return "ERR not_open"
+  @secrets[at].open.retain(each => each.0 != person)
+  _ = @tell(person, "CLOSED", "{number} ignored")
   "OK"
 }
