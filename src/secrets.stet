@@ -22,7 +22,11 @@ pub fn Secrets.get(self, person: Name, number: Int) -> Secret? { @rows.get((pers
 
 // Returns the person's own number for the secret, or none if they don't have it open.
 pub fn Secrets.number_of(self, person: Name, secret: Secret) -> Int? {
-  @rows.all().under(person).to_list().first_where(((_, open)) => open == secret)?.0.1
+  for row in @rows.all().under(person) {
+    if row.value() == secret { return row.key().1 }
+  }
+
+  none
 }
 
 // An owner has each of their secrets open until they lift it.
