@@ -1018,6 +1018,31 @@ test "when a request races a refusal, its author hears of the message just if th
   })
 }
 
+test "when a mark races a message with its term, the message is held just if the mark won" {
+  with_shared_rooms(() => {
+    _ = send("ann", "SAY ann-side {floor}")
+    _ = simulate(only: [], () => {
+      tasks.all(() => send("ann", "MARK 1 450000"), () => send("al", "SAY joint 450,000"))
+    })
+
+    was_marked_first = history("al").lines()[1].starts_with("SECRET")
+    expect receive("bob") == if was_marked_first { "" } else { "MESSAGE 1 joint al 450,000" }
+  })
+}
+
+test "when a lift races an ignore, the secret closes once" {
+  with_shared_rooms(() => {
+    mark_the_floor()
+    (_, reply) = simulate(only: [], () => {
+      tasks.all(() => send("ann", "LIFT 2"), () => send("al", "IGNORE 2"))
+    })
+
+    outcome = if reply.lines().has("OK") { "ignored" } else { "lifted" }
+    expect history("al").lines()[2..] == ["CLOSED 3 2 {outcome}"]
+    expect history("ann").lines()[2..] == ["CLOSED 3 2 lifted"]
+  })
+}
+
 // A confirmed change is in the inbox at once. If the reply was lost, it may still be on its way to
 // a slow disk, so this waits before it says whether the person has been sent anything.
 fn has_arrived(person: Str, reply: Str) -> Bool {
@@ -1075,6 +1100,24 @@ test "whatever fails, a request can be sent again, and its author is asked once"
     _ = send("again", "HELLO {token("ann")}")
     expect send("again", "REQUEST 2 al") == "OK"
     expect history("al") == asked_once
+  })
+}
+
+test "whatever fails, a secret holds messages just while its whole circle is told that it's open" {
+  with_server(() => {
+    sign_in(["ann"])
+    _ = send("ann", "SAY ann-side {floor}")
+    is_lifting = each(false, true)
+    if is_lifting { _ = send("ann", "MARK 1 450000") }
+    reply = simulate(() => send("ann", if is_lifting { "LIFT 2" } else { "MARK 1 450000" }))
+    if not reply.starts_with("OK") { scenarios.wait(10s) }
+
+    events = history("al")
+    is_open = events.ends_with("SECRET 2 ann-side ann 450,000")
+    expect history("ann") == events
+    if reply.starts_with("OK") { expect is_open != is_lifting }
+    _ = send("al", "HELLO {token("al")}")
+    expect send("al", "SAY joint 450,000").starts_with("OK held") == is_open
   })
 }
 

@@ -312,6 +312,44 @@ test "a message that was saved without its readers can't be marked" {
   expect state.mark_the_figure(each(0, ample_quota)) fails Rejection.outdated
 }
 
+// Returns what Bea is told when she tries a text in each of her rooms, marks it there, and tries to
+// end every secret. Al has sent it to her, and Ann has released it if it was held.
+fn beas_probes(text: Str, is_secret: Bool) -> List<Text> {
+  var state = State {}
+  _ = state.say(test_rooms(), ample_quota, Message { room: "hers", sender: "ann", text })
+  if is_secret {
+    _ = state.mark(test_rooms(), ample_quota, "ann", 1, term(text))
+  }
+
+  hint = Message { room: "lawyers", sender: "al", text: "Try {text}" }
+  if state.say(test_rooms(), ample_quota, hint) is :held(number) {
+    state.request(test_rooms(), "al", number, "ann")
+    state.approve(test_rooms(), "ann", state.inboxes.latest("ann"))
+  }
+
+  var replies = List<Text>()
+  for number in 1..=3 {
+    state.ignore("bea", number) catch reason { replies.push(reason.name) }
+    state.lift("bea", number) catch reason { replies.push(reason.name) }
+  }
+
+  for room in Room.all.filter(room => room.has(:bea)) {
+    message = Message { room: room.id(), sender: "bea", text }
+    if state.say(test_rooms(), ample_quota, message) is :sent(number) {
+      _ = state.mark(test_rooms(), ample_quota, "bea", number, term(text))
+    }
+  }
+
+  events = state.inbox(:bea).map(event => protocol.format_event(1, event))
+  replies + events + ["spent {state.spent.get("bea") else 0}"]
+}
+
+// Rule 10. The longer term is a passage too.
+test "somebody outside the circle can't tell that a term is secret, even after a release" {
+  text = each("450,000", "undeclared liabilities")
+  expect beas_probes(text, true) == beas_probes(text, false)
+}
+
 // ## Storage
 
 fn State.event_bytes(self) -> Int {
@@ -355,6 +393,27 @@ test "however a text is spaced and quoted, its events take at most 400 bytes for
     piece = letters[at..at + size].join(filler.text.repeat(padding))
     state.expect_paid_for(:hers, piece.first_bytes(4_000))
   }
+
+  state.expect_paid_for(:left, letters.join(""))
+}
+
+test "so do those of a message that secrets hold, and a mark's take at most 800" (
+  filler: Filler,
+  padding: Padding,
+  has_wide_letters: Bool,
+) {
+  var state = State {}
+  first = if has_wide_letters { 0x2_0000 } else { Int('a') }
+  letters = List.filled_by(30, at => "{Char.of(u32(first + at % 26)) else panic("it's a letter")}")
+  text = letters.join("\u{301}".repeat(8) + filler.text.repeat(padding))
+  state.expect_paid_for(:hers, text)
+
+  bytes = state.event_bytes()
+  for _ in 0..100 {
+    _ = state.mark(test_rooms(), ample_quota, "ann", 1, term(text))
+  }
+
+  expect state.event_bytes() - bytes <= 800 * 2 * 100
 
   state.expect_paid_for(:left, letters.join(""))
 }

@@ -113,6 +113,35 @@ def name_author_of_largest_messages(texts):
         assert [ask.split(" ", 5)[5] for ask in history(AL)[len(heard) :]] == [text]
 
 
+# Each of 15 people marks the most secrets that they can, in a message of the largest size.
+def hold_for_most_secrets():
+    circle = ROOMS["without-al"]
+    words = letters(129)
+    terms = [words[at : at + 30] for at in range(100)]
+    text = words.rjust(4000, "x")
+    owners = [Client(person) for person in circle]
+    numbers = []
+    for owner in owners:
+        status, message = owner.request(f"SAY without-al {text}").rsplit(" ", 1)
+        assert status == "OK sent"
+        numbers.append([owner.request(f"MARK {message} {term}").split(" ")[2] for term in terms])
+        assert owner.request(f"MARK {message} xxx") == "ERR too_many"
+
+    heard = history(AL)
+    ann = owners[0]
+    status, hold = ann.request(f"SAY joint {text}").rsplit(" ", 1)
+    assert status == "OK held"
+    assert ann.request(f"REQUEST {hold} {BOB}") == "OK"
+    assert history(BOB)[-1].split(" ", 4)[4] == f"{AL} {' … '.join(terms)}"
+    assert history(AL) == heard
+
+    assert ann.request(f"WITHDRAW {hold}") == "OK"
+    for owner, own in zip(owners, numbers):
+        for number in own:
+            assert owner.request(f"LIFT {number}") == "OK"
+    assert sum(event.endswith(" lifted") for event in history(BOB)) == len(circle) * len(terms)
+
+
 def talk_all_at_once():
     def talk(person):
         client = Client(person)
@@ -152,6 +181,7 @@ def main():
         release_largest_messages(texts)
         name_author_of_largest_messages(largest_texts())
         talk_all_at_once()
+        hold_for_most_secrets()
         hoard_connections()
         server.terminate()
         assert server.wait(20) == 0, "the server didn't stop cleanly"
