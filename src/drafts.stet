@@ -74,12 +74,15 @@ pub fn Draft.new(
 pub proof fn ignores_what_others_saw(
   a: Sightings,
   b: Sightings,
-  marked: Secrets,
+  marked_in_a: Secrets,
+  marked_in_b: Secrets,
   message: Message,
   audience: List<Name>,
 ) {
-  require a.is_same_for(b, message.sender)
-  claim Draft(a, marked, message, audience) == Draft(b, marked, message, audience)
+  require a.is_same_for(b, message.sender), marked_in_a.is_same_for(marked_in_b, message.sender)
+  claim Draft(a, marked_in_a, message, audience) == Draft(b, marked_in_b, message, audience)
+
+  secrets.same_rows_open_alike(marked_in_a, marked_in_b, message.sender)
 }
 
 // Whether the message has each credit's passage, and either the sender's records name that author,

@@ -13,6 +13,17 @@ pub fn State.mark(
   marked_in: Int,
   term: Passage,
 ) -> Int {
+  // **Only the room's members are told.**
+  claim before Inboxes.notify(_, addressee, notice) {
+    notice is :secret(room, _, _)
+      and rooms.members_for(owner, room) is some(members)
+      and members.has(addressee)
+  }
+
+  claim if (old self).is_valid() { @is_valid() }
+  claim @spares_outsiders(old self)
+  claim @inboxes.keeps_rows_of(old @inboxes)
+
   message = @inboxes.message(owner, marked_in) else fail Rejection.not_found
   if message.sender != owner or not passages.found_in(message.text, [term]).has(term) {
     fail Rejection.not_found
@@ -29,18 +40,56 @@ pub fn State.mark(
 }
 
 fn State.announce(edit self, secret: Secret, notice: Notice) {
-  for reader in secret.circle {
+  proved require notice is :secret(_, _, _) and secret.circle.all_distinct(person => person)
+  claim @has_announced(old self, secret, notice, secret.circle)
+
+  for at, reader in secret.circle {
+    invariant @has_announced(old self, secret, notice, secret.circle[..at])
+
     number = @inboxes.notify(reader, notice)
     @secrets.open(reader, number, secret)
   }
 }
 
+// Whether each of the people has been sent the notice, and has the secret open under its number.
+// Nobody's other secrets have changed.
+spec fn State.has_announced(
+  self,
+  earlier: State,
+  secret: Secret,
+  notice: Notice,
+  people: [Name],
+) -> Bool {
+  @inboxes.adds(earlier.inboxes, :notice(notice), people)
+    and @inboxes.keeps_rows_of(earlier.inboxes)
+    and every key: EventKey {
+      if people.has(key.0) and key.1 == @inboxes.of(key.0).size {
+        earlier.secrets.at(key) is none and @secrets.at(key) == secret
+      } else {
+        @secrets.at(key) == earlier.secrets.at(key)
+      }
+    }
+}
+
 // Ends the owner's secret for everybody.
 pub fn State.lift(edit self, owner: Name, number: Int) {
+  claim before Inboxes.notify(_, addressee, notice) {
+    notice is :closed(own, :lifted)
+      and (old @secrets).at((addressee, own)) == (old @secrets).at((owner, number))
+  }
+
+  claim if (old self).is_valid() { @is_valid() }
+  claim @spares_outsiders(old self)
+  claim @inboxes.keeps_rows_of(old @inboxes)
+
   secret = @secrets.get(owner, number) else fail Rejection.not_open
   if secret.owner != owner { fail Rejection.not_open }
 
   for person in secret.circle {
+    invariant every key: EventKey {
+      @secrets.at(key) is none or @secrets.at(key) == (old @secrets).at(key)
+    }
+
     if @secrets.number_of(person, secret) is some(own) { @close_secret(person, own, :lifted) }
   }
 }
@@ -48,6 +97,14 @@ pub fn State.lift(edit self, owner: Name, number: Int) {
 // Closes somebody else's secret for this person alone, so that nobody can be gagged. Its owner may
 // have planted it as a guess, so they aren't told.
 pub fn State.ignore(edit self, person: Name, number: Int) {
+  claim before Inboxes.notify(_, addressee, notice) {
+    addressee == person and notice == :closed(number, :ignored)
+  }
+
+  claim if (old self).is_valid() { @is_valid() }
+  claim @spares_outsiders(old self)
+  claim @inboxes.keeps_rows_of(old @inboxes)
+
   secret = @secrets.get(person, number) else fail Rejection.not_open
   if secret.owner == person { fail Rejection.not_open }
 

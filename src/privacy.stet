@@ -1,11 +1,12 @@
 // Proves that a sender can't find out what the other side said. Nothing calls this code.
 part of state
 
-// Whether the person has the same inbox, the same records and the same quota left in both states.
+// Whether the person has the same inbox, records, open secrets and quota left in both states.
 // Everything else may differ.
 pub spec fn State.looks_same_to(self, other: State, person: Name) -> Bool {
   @inboxes.of(person) == other.inboxes.of(person)
     and @seen.is_same_for(other.seen, person)
+    and @secrets.is_same_for(other.secrets, person)
     and @spent.row(person) == other.spent.row(person)
 }
 
@@ -35,7 +36,7 @@ pub fn others_words_change_nothing(
   claim result
 
   proof if rooms.members_for(message.sender, message.room) is some(audience) {
-    drafts.ignores_what_others_saw(a.seen, b.seen, a.secrets, message, audience)
+    drafts.ignores_what_others_saw(a.seen, b.seen, a.secrets, b.secrets, message, audience)
     same_ask(a, b, message.sender, Draft(a.seen, a.secrets, message, audience))
   }
 
@@ -51,6 +52,25 @@ pub fn others_words_change_nothing(
 proof fn same_ask(a: State, b: State, author: Name, draft: Draft) {
   require a.looks_same_to(b, author)
   claim if a.ask_notice(author, draft) returns in_a and b.ask_notice(author, draft) returns in_b {
+    in_a == in_b
+  }
+
+  subject = subject_of_ask(draft, author)
+  same_quotes(a, b, author, subject.quoted)
+  same_marks(a, b, author, subject.marked)
+}
+
+proof fn same_quotes(a: State, b: State, author: Name, quoted: [Passage]) {
+  require a.looks_same_to(b, author)
+  claim if a.as_first_seen(author, quoted) returns in_a
+      and b.as_first_seen(author, quoted) returns in_b {
+    in_a == in_b
+  }
+}
+
+proof fn same_marks(a: State, b: State, owner: Name, marked: [Secret]) {
+  require a.looks_same_to(b, owner)
+  claim if a.as_marked(owner, marked) returns in_a and b.as_marked(owner, marked) returns in_b {
     in_a == in_b
   }
 }

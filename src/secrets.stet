@@ -15,13 +15,39 @@ pub Secrets is store.Tables
 
 pub fn Secrets.new() -> Secrets { Secrets {} }
 
+// The secret that a person has open under a number, if any.
+pub spec fn Secrets.at(self, key: (Name, Int)) -> Secret? { @rows.row(key) }
+
+// Whether the person's rows are the same in both.
+pub spec fn Secrets.is_same_for(self, other: Secrets, person: Name) -> Bool {
+  every key: (Name, Int) { key.0 != person or @at(key) == other.at(key) }
+}
+
 // The secrets that the person has open, oldest first.
-pub fn Secrets.open_for(self, person: Name) -> List<Secret> { @rows.all().under(person).values() }
+pub fn Secrets.open_for(self, person: Name) -> List<Secret> {
+  @rows.keys_in(:under(person)).map(key => @rows.get(key) else panic("the key has a row"))
+}
+
+pub proof fn same_rows_open_alike(a: Secrets, b: Secrets, person: Name) {
+  require a.is_same_for(b, person)
+  claim a.open_for(person) == b.open_for(person)
+
+  in_a = a.rows.keys_in(:under(person))
+  in_b = b.rows.keys_in(:under(person))
+  prove every key in in_a { key.0 == person and b.at(key) is not none and in_b.has(key) }
+  prove every key in in_b { key.0 == person and a.at(key) is not none and in_a.has(key) }
+  same_members_sorted(in_a, in_b, (x, y) => x < y)
+}
 
 pub fn Secrets.get(self, person: Name, number: Int) -> Secret? { @rows.get((person, number)) }
 
 // Returns the person's own number for the secret, or none if they don't have it open.
 pub fn Secrets.number_of(self, person: Name, secret: Secret) -> Int? {
+  claim if result is some(number) { @at((person, number)) == secret }
+  claim if result is none {
+    every key: (Name, Int) { key.0 != person or @at(key) != secret }
+  }
+
   for row in @rows.all().under(person) {
     if row.value() == secret { return row.key().1 }
   }
@@ -35,7 +61,7 @@ pub fn Secrets.count_owned(self, owner: Name) -> Int {
 }
 
 pub fn Secrets.open(edit self, person: Name, number: Int, take secret: Secret) {
-  @rows.put((person, number), secret)
+  @rows.insert((person, number), secret)
 }
 
 pub fn Secrets.close(edit self, person: Name, number: Int) { @rows.remove((person, number)) }

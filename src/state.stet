@@ -126,6 +126,7 @@ pub fn State.say(edit self, rooms: Rooms, quota: Int, message: Message) -> Recei
 
   claim if succeeds and (old self).is_valid() { @is_valid() }
   claim if succeeds { @spares_outsiders(old self) }
+  claim if succeeds { @inboxes.keeps_rows_of(old @inboxes) }
 
   audience = rooms.members_for(message.sender, message.room) else fail Rejection.no_room
   draft = Draft(@seen, @secrets, message, audience)
@@ -194,6 +195,7 @@ fn State.deliver(edit self, rooms: Rooms, draft: Draft) {
 
   // Each member gets the message once, and nobody else gets anything.
   claim @inboxes.adds(old @inboxes, :message(draft.message), draft.audience)
+  claim @inboxes.keeps_rows_of(old @inboxes)
 
   // Their records get its passages, and nobody else's change.
   claim @has_recorded(draft)
@@ -226,6 +228,7 @@ fn State.deliver(edit self, rooms: Rooms, draft: Draft) {
     }
 
     invariant @inboxes.adds(old @inboxes, :message(draft.message), draft.audience[..at])
+    invariant @inboxes.keeps_rows_of(old @inboxes)
 
     number = @inboxes.deliver(reader, draft, proof_only(rooms))
     draft.record_for(edit @seen, reader, number)
@@ -239,6 +242,7 @@ fn State.deliver(edit self, rooms: Rooms, draft: Draft) {
 fn State.hold(edit self, take draft: Draft) -> Int {
   claim @opens_hold(old self, (draft.message.sender, result))
   claim result == (old @inboxes).of(draft.message.sender).size + 1
+  claim @inboxes.keeps_rows_of(old @inboxes)
   claim @holds.row((draft.message.sender, result)) is some(hold)
     and identical(hold.draft, draft)
     and every author: Name {
@@ -322,6 +326,7 @@ pub fn State.request(edit self, rooms: Rooms, sender: Name, hold_number: Int, au
 
   claim if (old self).is_valid() { @is_valid() }
   claim @spares_outsiders(old self)
+  claim @inboxes.keeps_rows_of(old @inboxes)
 
   key = (sender, hold_number)
   var hold = @holds.get(key) else fail Rejection.not_open
@@ -394,20 +399,40 @@ spec fn State.only_asks(self, earlier: State, hold: EventKey) -> Bool {
     and @inboxes.extends(earlier.inboxes)
     and @opens_asks(earlier, hold)
     and identical(@seen, earlier.seen)
+    and identical(@secrets, earlier.secrets)
     and identical(@spent, earlier.spent)
+    and identical(@audiences, earlier.audiences)
     and identical(@holds, earlier.holds)
 }
 
 fn State.ask_notice(self, author: Name, draft: Draft) -> Notice {
   claim result is :ask(_, _, _, _) and @inboxes.has_words_of(author, result)
 
+  spec subject = subject_of_ask(draft, author)
+  claim @as_first_seen(author, subject.quoted) returns _
+    and @as_marked(author, subject.marked) returns _
+  claim result is :ask(room, sender, readers, words)
+    and (room, sender, readers) == (draft.message.room, draft.message.sender, subject.new_readers)
+    and words == @as_first_seen(author, subject.quoted) + @as_marked(author, subject.marked)
+
+  Subject { quoted, marked, new_readers } = subject_of_ask(draft, author)
+  own_words = @as_first_seen(author, quoted) + @as_marked(author, marked)
+  :ask(draft.message.room, draft.message.sender, new_readers, own_words)
+}
+
+// An author's passages and secrets that hold a draft, and who they would be new to.
+data Subject { quoted: List<Passage>, marked: List<Secret>, new_readers: List<Name> }
+
+fn subject_of_ask(draft: Draft, author: Name) -> Subject {
   credits = draft.unapproved().filter(credit => credit.author == author)
   exposures = draft.unapproved_exposures().filter(exposure => exposure.secret.owner == author)
   new_readers = credits.flat_map(credit => credit.new_readers)
     + exposures.flat_map(exposure => exposure.outsiders)
-  own_words = @as_first_seen(author, credits.map(credit => credit.passage))
-    + @as_marked(author, exposures.map(exposure => exposure.secret))
-  :ask(draft.message.room, draft.message.sender, sorted_names(new_readers), own_words)
+  Subject {
+    quoted: credits.map(credit => credit.passage),
+    marked: exposures.map(exposure => exposure.secret),
+    new_readers: sorted_names(new_readers),
+  }
 }
 
 // Returns the passages as they appear in the author's own inbox. An author is never shown the held
@@ -421,6 +446,8 @@ fn State.as_first_seen(self, author: Name, quoted: [Passage]) -> List<Text> {
 
 // Returns each secret's words, from the message in which its owner marked it.
 fn State.as_marked(self, owner: Name, marked: [Secret]) -> List<Text> {
+  claim every excerpt in result { inboxes.has_excerpt(@inboxes.of(owner), excerpt) }
+
   excerpts_of(marked.map(secret => (@inboxes.message(owner, secret.marked_in), [secret.term])))
 }
 
@@ -501,6 +528,7 @@ pub fn State.approve(edit self, rooms: Rooms, author: Name, ask_number: Int) {
   claim fails == (asked is none)
   claim if (old self).is_valid() { @is_valid() }
   claim @spares_outsiders(old self)
+  claim @inboxes.keeps_rows_of(old @inboxes)
 
   key = @hold_for_ask(author, ask_number)
   var hold = @open_hold(key)
@@ -530,6 +558,7 @@ pub fn State.refuse(edit self, author: Name, ask_number: Int) {
 
   claim if (old self).is_valid() { @is_valid() }
   claim @spares_outsiders(old self)
+  claim @inboxes.keeps_rows_of(old @inboxes)
 
   key = @hold_for_ask(author, ask_number)
   var hold = @open_hold(key)
@@ -547,6 +576,7 @@ pub fn State.withdraw(edit self, sender: Name, hold_number: Int) {
 
   claim if (old self).is_valid() { @is_valid() }
   claim @spares_outsiders(old self)
+  claim @inboxes.keeps_rows_of(old @inboxes)
 
   hold = @holds.get((sender, hold_number)) else fail Rejection.not_open
   @close_hold((sender, hold_number), hold, :withdrawn)

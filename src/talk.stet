@@ -117,6 +117,12 @@ fn run(command: Command, person: Name, setup: Setup) -> Text {
   claim before Draft.approve(_, author) { author == person and command is :approve(_) }
   claim before State.refuse(_, author, ask) { author == person and command == :refuse(ask) }
   claim before State.withdraw(_, sender, hold) { sender == person and command == :withdraw(hold) }
+  claim before State.mark(_, _, _, owner, message, term) {
+    owner == person and command == :mark(message, term)
+  }
+
+  claim before State.lift(_, owner, secret) { owner == person and command == :lift(secret) }
+  claim before State.ignore(_, reader, secret) { reader == person and command == :ignore(secret) }
 
   // **A HELD has words that haven't been released,** so it only goes to whoever just sent them.
   claim before Inboxes.notify(_, addressee, notice) {
@@ -126,34 +132,36 @@ fn run(command: Command, person: Name, setup: Setup) -> Text {
   // The members that a message goes to are those in the operator's file.
   claim before Inboxes.deliver(_, _, _, rooms) { identical(rooms, setup.rooms) }
 
-  Setup { rooms, quota, .. } = setup
-  match command {
-    :rooms => "OK{protocol.format_rooms(rooms.joined_by(person))}"
-    :say(room, text) => {
-      message = Message { room, sender: person, text }
-      match database.change(rules.no_caller(), (state, _) => state.say(rooms, quota, message)) {
-        :sent(number) => "OK sent {number}"
-        :held(number) => "OK held {number}"
-      }
-    }
-    :request(hold, author) => confirm(state => state.request(rooms, person, hold, author))
-    :approve(ask) => confirm(state => state.approve(rooms, person, ask))
-    :refuse(ask) => confirm(state => state.refuse(person, ask))
-    :withdraw(hold) => confirm(state => state.withdraw(person, hold))
-    :mark(message, term) => {
-      number = database.change(
-        rules.no_caller(),
-        (state, _) => state.mark(rooms, quota, person, message, term),
-      )
-      "OK secret {number}"
-    }
-    :lift(secret) => confirm(state => state.lift(person, secret))
-    :ignore(secret) => confirm(state => state.ignore(person, secret))
+  if command is :rooms {
+    return "OK{protocol.format_rooms(setup.rooms.joined_by(person))}"
   }
+
+  database.change(rules.no_caller(), (state, _) => apply(edit state, command, person, setup))
 }
 
-fn confirm(make_change: pure fn(edit State) fails Rejection uses nothing) -> Text {
-  database.change(rules.no_caller(), (state, _) => make_change(edit state))
+fn apply(edit state: State, command: Command, person: Name, setup: Setup) -> Text {
+  claim if succeeds { state.inboxes.keeps_rows_of(old state.inboxes) }
+
+  Setup { rooms, quota, .. } = setup
+  match command {
+    :rooms => panic("ROOMS changes nothing")
+    :say(room, text) => return match state.say(rooms, quota, Message {
+      room,
+      sender: person,
+      text,
+    }) {
+      :sent(number) => "OK sent {number}"
+      :held(number) => "OK held {number}"
+    }
+    :request(hold, author) => state.request(rooms, person, hold, author)
+    :approve(ask) => state.approve(rooms, person, ask)
+    :refuse(ask) => state.refuse(person, ask)
+    :withdraw(hold) => state.withdraw(person, hold)
+    :mark(message, term) => return "OK secret {state.mark(rooms, quota, person, message, term)}"
+    :lift(secret) => state.lift(person, secret)
+    :ignore(secret) => state.ignore(person, secret)
+  }
+
   "OK"
 }
 
