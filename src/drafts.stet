@@ -3,7 +3,7 @@
 import server/store
 import ./passages { Passage }
 import ./rooms { Name, Rooms }
-import ./secrets { Exposure, Secrets }
+import ./secrets { Exposure, Secret, Secrets }
 import ./sightings { Quote, Sightings, Source }
 
 pub data Message { room: Name, sender: Name, text: Text }
@@ -62,10 +62,17 @@ pub fn Draft.new(
     }
   }
 
+  // **Just the secrets that forbid it hold it.**
+  claim every secret: Secret {
+    secrets.has_exposure(result.exposures, secret)
+      == marked.forbids(message.sender, secret, message.text, audience)
+  }
+
   claim result.rests_on(seen)
 
   quotes = seen.recall(message.sender, passages.candidates_in(message.text))
   credits = credits_for_message(message, quotes, audience)
+  proof secrets.lists_what_is_open(marked, message.sender)
   exposures = secrets.exposures(marked.open_for(message.sender), message.text, audience)
   Draft { message, audience, credits, exposures }
 }

@@ -73,9 +73,17 @@ spec fn State.has_announced(
 
 // Ends the owner's secret for everybody.
 pub fn State.lift(edit self, owner: Name, number: Int) {
+  // **Only its owner can lift a secret.** It closes no other.
+  spec lifted = (old @secrets).at((owner, number))
+  claim succeeds == (lifted?.owner == owner)
+  claim every key: EventKey {
+    @secrets.at(key) == (old @secrets).at(key)
+      or (succeeds and @secrets.at(key) is none and (old @secrets).at(key) == lifted)
+  }
+
+  // Only those who have it open are told.
   claim before Inboxes.notify(_, addressee, notice) {
-    notice is :closed(own, :lifted)
-      and (old @secrets).at((addressee, own)) == (old @secrets).at((owner, number))
+    notice is :closed(own, :lifted) and (old @secrets).at((addressee, own)) == lifted
   }
 
   claim if (old self).is_valid() { @is_valid() }
@@ -87,7 +95,8 @@ pub fn State.lift(edit self, owner: Name, number: Int) {
 
   for person in secret.circle {
     invariant every key: EventKey {
-      @secrets.at(key) is none or @secrets.at(key) == (old @secrets).at(key)
+      @secrets.at(key) == (old @secrets).at(key)
+        or (@secrets.at(key) is none and (old @secrets).at(key) == secret)
     }
 
     if @secrets.number_of(person, secret) is some(own) { @close_secret(person, own, :lifted) }
@@ -97,6 +106,13 @@ pub fn State.lift(edit self, owner: Name, number: Int) {
 // Closes somebody else's secret for this person alone, so that nobody can be gagged. Its owner may
 // have planted it as a guess, so they aren't told.
 pub fn State.ignore(edit self, person: Name, number: Int) {
+  // **It closes for them alone,** and nobody else is told.
+  claim succeeds == ((old @secrets).at((person, number)) is some(secret) and secret.owner != person)
+  claim every key: EventKey {
+    @secrets.at(key)
+      == if succeeds and key == (person, number) { none } else { (old @secrets).at(key) }
+  }
+
   claim before Inboxes.notify(_, addressee, notice) {
     addressee == person and notice == :closed(number, :ignored)
   }

@@ -412,18 +412,25 @@ fn stretches_of(letters: [Char]) -> List<Passage> {
 // A term is matched and shown as a passage is, but its author chooses it, and it can be shorter.
 // Returns none if the text has too few letters for one, or too many.
 pub fn term_of(text: Str) -> Passage? {
+  claim (result is not none) == (3 <= spelling(text.char_list()).size <= 30)
+  claim if result is some(term) { term.letters() == spelling(text.char_list()) }
+
   letters = letters_in(text.char_list())
   if 3 <= letters.size <= 30 { passage_of(letters) } else { none }
 }
 
 // Returns those of the terms that the text has.
 pub fn found_in(text: Str, terms: [Passage]) -> Set<Passage> {
+  claim every term: Passage { result.has(term) == (terms.has(term) and term.is_in(text)) }
+
   if terms.is_empty() { return Set() }  // Most senders have none, and spelling a text takes time.
   letters = letters_in(text.char_list())
   Set.of(terms.filter(term => has_part(letters, Text(term).char_list())))
 }
 
 fn has_part(whole: [Char], part: [Char]) -> Bool {
+  claim result == is_part(part, whole)
+
   for at in 0..=whole.size - part.size {
     if whole[at..at + part.size] == part { return true }
   }

@@ -23,9 +23,39 @@ pub spec fn Secrets.is_same_for(self, other: Secrets, person: Name) -> Bool {
   every key: (Name, Int) { key.0 != person or @at(key) == other.at(key) }
 }
 
+pub spec fn Secrets.has_open(self, person: Name, secret: Secret) -> Bool {
+  any key: (Name, Int) { key.0 == person and @at(key) == secret }
+}
+
+// Whether the sender has the secret open, and their text would take its term to somebody who isn't
+// in the circle of any that they have open with that owner and term.
+pub spec fn Secrets.forbids(
+  self,
+  sender: Name,
+  secret: Secret,
+  text: Str,
+  audience: [Name],
+) -> Bool {
+  @has_open(sender, secret) and secret.term.is_in(text) and any member in audience {
+    every other: Secret {
+      not (@has_open(sender, other) and other.admits(member, secret))
+    }
+  }
+}
+
+spec fn Secret.admits(self, person: Name, like: Secret) -> Bool {
+  @owner == like.owner and @term == like.term and @circle.has(person)
+}
+
 // The secrets that the person has open, oldest first.
 pub fn Secrets.open_for(self, person: Name) -> List<Secret> {
   @rows.keys_in(:under(person)).map(key => @rows.get(key) else panic("the key has a row"))
+}
+
+pub proof fn lists_what_is_open(secrets: Secrets, person: Name) {
+  claim if secrets.open_for(person) returns open {
+    every secret: Secret { open.has(secret) == secrets.has_open(person, secret) }
+  }
 }
 
 pub proof fn same_rows_open_alike(a: Secrets, b: Secrets, person: Name) {
@@ -69,19 +99,41 @@ pub fn Secrets.close(edit self, person: Name, number: Int) { @rows.remove((perso
 // A secret whose term a message would take to somebody outside its circle.
 pub data Exposure { secret: Secret, outsiders: List<Name> }
 
+pub spec fn has_exposure(found: [Exposure], secret: Secret) -> Bool {
+  any exposure in found { exposure.secret == secret }
+}
+
 // Returns those of a sender's open secrets that hold their message, in the same order.
 pub fn exposures(open: [Secret], text: Str, audience: [Name]) -> List<Exposure> {
+  claim every secret: Secret {
+    has_exposure(result, secret)
+      == (open.has(secret) and secret.term.is_in(text) and any member in audience {
+        every other in open { not other.admits(member, secret) }
+      })
+  }
+
   found = passages.found_in(text, open.map(secret => secret.term))
   used = open.filter(secret => found.has(secret.term))
+  insiders = insiders_of(used)
+  used.filter_map(secret => exposure_of(secret, audience, insiders))
+}
 
-  // Secrets with the same owner and term share one circle.
-  insiders = Set.of(
-    used.flat_map(secret => secret.circle.map(person => (secret.owner, secret.term, person)))
-  )
-  used
-    .map(secret => Exposure {
-      secret,
-      outsiders: audience.filter(member => not insiders.has((secret.owner, secret.term, member))),
-    })
-    .filter(exposure => not exposure.outsiders.is_empty())
+// An owner, a term, and somebody for whom they've marked it.
+type Insider = (Name, Passage, Name)
+
+// Secrets with the same owner and term share one circle.
+fn insiders_of(used: [Secret]) -> Set<Insider> {
+  claim every secret: Secret {
+    every person: Name {
+      result.has((secret.owner, secret.term, person))
+        == any other in used { other.admits(person, secret) }
+    }
+  }
+
+  Set.of(used.flat_map(secret => secret.circle.map(person => (secret.owner, secret.term, person))))
+}
+
+fn exposure_of(secret: Secret, audience: [Name], insiders: Set<Insider>) -> Exposure? {
+  outsiders = audience.filter(member => not insiders.has((secret.owner, secret.term, member)))
+  if outsiders.is_empty() { none } else { Exposure { secret, outsiders } }
 }

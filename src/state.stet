@@ -32,7 +32,7 @@ spec fn State.is_involved(self, person: Name, key: EventKey) -> Bool {
 pub type State {
   pub readonly inboxes: Inboxes = Inboxes(),
   seen: Sightings = Sightings(),
-  secrets: Secrets = Secrets(),
+  pub readonly secrets: Secrets = Secrets(),
   spent: store.Table<Name, Int> = store.Table(),  // what each person's commands have cost so far
 
   // Each message's readers, under the key of its sender's copy. Messages that were sent before
@@ -102,6 +102,20 @@ pub fn State.say(edit self, rooms: Rooms, quota: Int, message: Message) -> Recei
           and hold.draft.is_for_members(rooms)
           and hold.draft.awaits(author)
       }
+    }
+  }
+
+  // **A secret waits for its owner,** if the sender has it open and its term would leave its
+  // circle.
+  claim every secret: Secret {
+    if succeeds
+        and rooms.members_for(message.sender, message.room) is some(members)
+        and (old @secrets).forbids(message.sender, secret, message.text, members) {
+      result is :held(number)
+        and @holds.row((message.sender, number)) is some(hold)
+        and hold.draft.message == message
+        and hold.draft.audience == members
+        and hold.draft.awaits(secret.owner)
     }
   }
 

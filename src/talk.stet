@@ -140,6 +140,11 @@ fn run(command: Command, person: Name, setup: Setup) -> Text {
 }
 
 fn apply(edit state: State, command: Command, person: Name, setup: Setup) -> Text {
+  // **A secret stays as it was marked until it's lifted or ignored,** whatever is said or released.
+  claim if succeeds and command is not :mark(_, _) | :lift(_) | :ignore(_) {
+    identical(state.secrets, old state.secrets)
+  }
+
   claim if succeeds { state.inboxes.keeps_rows_of(old state.inboxes) }
 
   Setup { rooms, quota, .. } = setup
