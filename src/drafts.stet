@@ -92,6 +92,18 @@ pub proof fn ignores_what_others_saw(
   secrets.same_rows_open_alike(marked_in_a, marked_in_b, message.sender)
 }
 
+// **A release leaves no trace of a secret,** since only a draft's credits go into its readers'
+// records.
+pub proof fn credits_ignore_secrets(
+  seen: Sightings,
+  a: Secrets,
+  b: Secrets,
+  message: Message,
+  audience: List<Name>,
+) {
+  claim Draft(seen, a, message, audience).credits == Draft(seen, b, message, audience).credits
+}
+
 // Whether the message has each credit's passage, and either the sender's records name that author,
 // or the words are new and the sender's own.
 pub spec fn Draft.rests_on(self, seen: Sightings) -> Bool {

@@ -63,6 +63,10 @@ pub spec fn Inboxes.was_sent(self, person: Name, passage: Passage) -> Bool {
   any number in 1..=@of(person).size { @has_at(person, number, passage) }
 }
 
+pub spec fn Inboxes.has_message(self, person: Name, message: Message) -> Bool {
+  @of(person).has(some(:message(message)))
+}
+
 // Whether each excerpt of an ask is part of a message in the person's inbox.
 pub spec fn Inboxes.has_words_of(self, person: Name, notice: Notice) -> Bool {
   if notice is :ask(_, _, _, excerpts) {

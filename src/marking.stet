@@ -13,9 +13,43 @@ pub fn State.mark(
   marked_in: Int,
   term: Passage,
 ) -> Int {
-  // **Only the room's members are told.**
+  // **You can mark a term in your own message,** if its room is as it was and you're within the
+  // limits.
+  spec marked = (old @inboxes).message(owner, marked_in)
+  claim succeeds
+    == (marked is some(message)
+      and message.sender == owner
+      and term.is_in(message.text)
+      and rooms.members_for(owner, message.room) is some(members)
+      and (old @audiences).row((owner, marked_in)) == members
+      and (old @secrets).count_owned(owner) < 100
+      and members.size <= 100_000
+      and (old self).spent_by(owner) + members.size <= quota)
+
+  // **Each member then has the secret open,** and they are its circle. No other secret changes.
+  claim if succeeds {
+    marked is some(message)
+      and rooms.members_for(owner, message.room) is some(circle)
+      and @inboxes.of(owner).last() is some(some(:notice(notice)))
+      and @has_announced(
+        old self,
+        Secret { owner, number: result, marked_in, term, circle },
+        notice,
+        circle,
+      )
+  }
+
+  // **Nobody is told of it who wasn't sent the message.**
+  claim before Inboxes.notify(_, addressee, _) {
+    if (old self).is_valid() {
+      marked is some(message) and (old @inboxes).has_message(addressee, message)
+    }
+  }
+
+  // Nor is anybody who has left its room.
   claim before Inboxes.notify(_, addressee, notice) {
-    notice is :secret(room, _, _)
+    notice is :secret(room, named, _)
+      and named == owner
       and rooms.members_for(owner, room) is some(members)
       and members.has(addressee)
   }

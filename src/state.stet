@@ -123,6 +123,8 @@ pub fn State.say(edit self, rooms: Rooms, quota: Int, message: Message) -> Recei
     if notice is :held(_, _, _) { addressee == message.sender }
   }
 
+  claim before Inboxes.notify(_, _, notice) { notice is not :secret(_, _, _) }
+
   // **Nobody else hears of a held message,** unless their approval alone would deliver it to them.
   claim before Inboxes.notify(_, addressee, _) {
     addressee == message.sender
@@ -219,6 +221,12 @@ fn State.deliver(edit self, rooms: Rooms, draft: Draft) {
     } else {
       @seen.is_same_for(old @seen, person)
     }
+  }
+
+  // Its sender can mark it later, for just these readers.
+  spec own = draft.message.sender
+  claim any key: EventKey {
+    key.0 == own and key.1 == @inboxes.of(own).size and @audiences.row(key) == draft.audience
   }
 
   claim if (old self).is_valid() and draft.rests_on(old @seen) { @is_valid() }
@@ -319,6 +327,8 @@ pub fn State.request(edit self, rooms: Rooms, sender: Name, hold_number: Int, au
   claim before Inboxes.notify(_, addressee, _) {
     addressee == author or (old self).is_involved(addressee, (sender, hold_number))
   }
+
+  claim before Inboxes.notify(_, _, notice) { notice is :ask(_, _, _, _) | :closed(_, _) }
 
   // **An author who is named has an ask to answer,** if the room is as it was.
   spec named = (sender, hold_number)
@@ -528,6 +538,8 @@ pub fn State.approve(edit self, rooms: Rooms, author: Name, ask_number: Int) {
       and ((old self).is_involved(addressee, ask.hold)
         or (earlier.draft.is_for_members(rooms) and earlier.draft.is_up_to(addressee, [author])))
   }
+
+  claim before Inboxes.notify(_, _, notice) { notice is :ask(_, _, _, _) | :closed(_, _) }
 
   // **Such a member is then asked,** about this message. Nobody else gains an ask.
   claim if asked is some(ask) and @holds.row(ask.hold) is some(hold) {

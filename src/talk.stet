@@ -129,6 +129,11 @@ fn run(command: Command, person: Name, setup: Setup) -> Text {
     if notice is :held(_, _, _) { addressee == person and command is :say(_, _) }
   }
 
+  // Only its owner's MARK tells anybody of a secret.
+  claim before Inboxes.notify(_, _, notice) {
+    if notice is :secret(_, owner, _) { owner == person and command is :mark(_, _) }
+  }
+
   // The members that a message goes to are those in the operator's file.
   claim before Inboxes.deliver(_, _, _, rooms) { identical(rooms, setup.rooms) }
 

@@ -3,9 +3,12 @@
 part of state
 
 pub spec fn State.is_valid(self) -> Bool {
-  has_true_rows(@seen, @inboxes) and has_true_readers(@seen) and every key: EventKey {
-    if @holds.row(key) is some(hold) { hold.draft.rests_on(@seen) }
-  }
+  has_true_rows(@seen, @inboxes)
+    and has_true_readers(@seen)
+    and has_true_audiences(@audiences, @inboxes)
+    and every key: EventKey {
+      if @holds.row(key) is some(hold) { hold.draft.rests_on(@seen) }
+    }
 }
 
 pub proof fn new_state_is_valid() { claim State {}.is_valid() }
@@ -33,6 +36,16 @@ spec fn has_true_readers(seen: Sightings) -> Bool {
           }
         }
       }
+    }
+  }
+}
+
+// Whoever is listed as a message's reader was sent it.
+spec fn has_true_audiences(audiences: store.Table<EventKey, List<Name>>, inboxes: Inboxes) -> Bool {
+  every key: EventKey {
+    if audiences.row(key) is some(readers) {
+      inboxes.of(key.0).get(key.1 - 1) is some(some(:message(message)))
+        and every reader in readers { inboxes.has_message(reader, message) }
     }
   }
 }
