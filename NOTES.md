@@ -42,4 +42,4 @@
 - Commands have no rate limit, and a `SAY` that's rejected costs no quota. So one person who keeps sending the costliest messages on all of their connections can add a second or two to everybody's replies.
 - The connection is closed after a failed `HELLO`, a line that isn't a command, or a line of over 4,100 bytes.
 - Nothing is ever deleted. Each sender has a quota of 2,000,000 entries, or what `--quota` says, which is about 15,000 messages of 20 words to five people. A message costs each reader an entry for each passage and each 100 bytes, even if it's refused, and one for each secret that holds it. A `MARK` costs an entry for each reader, which a `LIFT` doesn't give back. A message that costs over 100,000 gets `ERR too_long`.
-- All of the data is kept in memory too. One sender's whole default quota takes about 150 MB in a room of five, and 1.4 GB in a room of 16 with the longest names.
+- All of the data is kept in memory too. One sender's whole default quota takes about 150 MB in a room of five, and 1.4 GB in a room of 16 with the longest names. Spent on marking the longest terms there, it would take about 1.8 GB.

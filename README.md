@@ -49,6 +49,38 @@ Al was asked at once there, because he's in the joint room and his was the only 
 
 Nobody is asked twice about one message, so naming an author who has been asked changes nothing. An author who was never asked isn't told when the hold ends.
 
+## Secrets
+What matters most is often shorter than a passage. So you can mark a figure or a name in one of your own messages, by its `MESSAGE` number:
+
+    ann> SAY ann-side My real floor is 450,000 and he must not know
+         OK sent 1
+         MESSAGE 1 ann-side ann My real floor is 450,000 and he must not know
+    ann> MARK 1 450000
+         OK secret 2
+         SECRET 2 ann-side ann 450,000
+
+    al   MESSAGE 1 ann-side ann My real floor is 450,000 and he must not know
+         SECRET 2 ann-side ann 450,000
+    al>  SAY joint Her floor is £450 000.
+         OK held 3
+         HELD 3 joint ann 450 000
+
+    ann  ASK 3 joint al bea,bob 450,000
+    ann> REFUSE 3
+         OK
+         CLOSED 4 3 refused
+
+The message's readers are the secret's *circle* for good, and each of them has it *open* until its owner lifts it or they ignore it. While you have it open, your messages with its term are held if their room has anybody outside the circle, and its owner is asked as any author is. If you have several open with the same owner and letters, their circles count as one. An `ASK` has the words of each secret that holds the message, oldest first, after any passages.
+
+A term has 3 to 30 letters or digits, and case, accents, spacing and punctuation are ignored as for a passage. You can own 100 secrets at once. You can't mark a message if its room's members are no longer its readers, or if it was sent before the broker had secrets.
+
+Beware:
+- **A term matches inside and across words.** "Eve" also matches "never", and "450,000" matches "1,450,000".
+- **Another way to write it is another term.** Marking "450,000" doesn't hold "450k".
+- **A released message's new readers aren't checked.** They can repeat the term anywhere, since holding their messages would tell them that it matters. To protect it among them too, mark it in a message of your own that they've read.
+- **Anybody else in the circle can ignore your secret, and you won't be told.** Otherwise Bob could gag Ann by marking words in a shared room, or find out which of his guesses was right.
+- **A message that's already held isn't checked again,** so a new secret doesn't stop it, and lifting one doesn't release it.
+
 ## The protocol
 Lines are UTF-8. Each command gets one reply, `OK …` or `ERR reason`, and events can arrive between replies.
 
@@ -60,6 +92,9 @@ Lines are UTF-8. Each command gets one reply, `OK …` or `ERR reason`, and even
 | `REQUEST n name` | `OK` | Asks that author of your `HELD n`. It costs no quota |
 | `APPROVE n`, `REFUSE n` | `OK` | Answers your `ASK n` |
 | `WITHDRAW n` | `OK` | Takes back your `HELD n` |
+| `MARK m term` | `OK secret n` | Makes a term in your own `MESSAGE m` a secret |
+| `LIFT n` | `OK` | Ends your own `SECRET n` for everybody. It costs no quota |
+| `IGNORE n` | `OK` | Closes your `SECRET n`, which somebody else owns, for you alone. It costs no quota |
 
 | Event | |
 |-|-|
@@ -67,7 +102,8 @@ Lines are UTF-8. Each command gets one reply, `OK …` or `ERR reason`, and even
 | `HELD n room authors words` | Your message is waiting for these authors, because of these words |
 | `UNASKED n m authors` | These authors of your hold m haven't been asked. It comes once, after the `HELD` and any `ASK` of your own |
 | `ASK n room sender readers words` | May these new readers see your words? |
-| `CLOSED n m outcome` | Your hold m was `released`, `refused`, `withdrawn` or `outdated`, or your ask m was `approved`, `refused` or `dropped` |
+| `SECRET n room owner words` | The owner has marked these words, in a message that you've read |
+| `CLOSED n m outcome` | Your hold m was `released`, `refused`, `withdrawn` or `outdated`, your ask m was `approved`, `refused` or `dropped`, or your secret m was `lifted` or `ignored` |
 
 Each person's events are numbered from 1, and are kept for them while they're away. src/inboxes.stet explains the outcomes, and src/rejection.stet the reasons for an `ERR`. There are three more: `busy` if you have 8 connections already or the server is full, and `not_saved` or `maybe_saved` if the disk or the memory fails. After `maybe_saved` or a lost reply, look at your events before you try again. Allow a few seconds, since the command may still be on its way to the disk.
 
@@ -75,7 +111,7 @@ Each person's events are numbered from 1, and are kept for them while they're aw
 A passage is a run of whole words with at least 20 letters or digits, or one or more whole sentences with at least 12. A message counts as whole sentences, with or without a full stop. A full stop or a colon, including the wide `：`, ends a sentence unless it's between two digits, even with no space after it. So do `!`, `?`, `…` and their like in any script, such as `。`, `؟` and `।`. Case, accents, spacing, punctuation and invisible characters are ignored, but a letter with a stroke, such as ø or ł, is a letter of its own.
 
 It has these limits:
-- A paraphrase isn't caught, and nor is anything shorter than a passage, such as a bare "450,000". Shorter ones would hold up everyday phrases.
+- A paraphrase isn't caught, and nor is anything shorter than a passage, such as a bare "450,000", unless it's marked as a secret. Shorter ones would hold up everyday phrases.
 - A full stop or a colon between two digits is taken for part of a number, as in "1.5" or "10:30", so "I hid 5,000 in 2019.3 of us knew" is one sentence. Nor does a comma, a space or an emoji end one, so in "I had an affair, which is over", the first four words aren't protected by themselves.
 - **Scripts such as Hindi and Thai need longer passages.** Their vowel signs are ignored like accents, so it takes about twice as much text, and a six-word message may be too short. Korean needs very little, since a syllable is two or three letters.
 - The broker doesn't try to stop somebody who sets out to leak. They can split a quote into short messages, or use letters that look like other letters, spaces or punctuation, such as `ǃ`, `™` or a blank hieroglyph.
@@ -90,10 +126,17 @@ The numbers are those of the rules in NOTES.md. `stet prove --list-claims` lists
 **Holding them (1, 8).**
 - Proved: when a message is delivered, each reader's records get its passages. New words are credited to the sender, and a quote to its authors, or to one who has shared it with the whole room already.
 - Proved: the records list nobody as a reader whose inbox doesn't have the words.
-- Proved: if a message has a passage from its sender's records, and some member's inbox doesn't, it's held for each of the authors in those records. Nobody has to approve unless the records name them as an author of a passage that the message has.
+- Proved: if a message has a passage from its sender's records, and some member's inbox doesn't, it's held for each of the authors in those records. Nobody has to approve unless the records name them as an author of a passage that the message has, or one of their secrets holds it.
 - Proved: a held message isn't delivered until all of them have approved, whether or not they've been asked. An approval is marked only for the person who sent `APPROVE`, and only on the message that their ask was opened for. The last one sends it, unless the room's members have changed.
 - Proved: `REFUSE` and `WITHDRAW` end the hold that they name, and no other, so it can't be approved afterward.
 - Proved: a `HELD` goes to nobody but the person who has just sent that `SAY`.
+
+**Secrets (9, 10).**
+- Proved: a `MARK` succeeds just if the message is the person's own and has the term, its saved readers are the room's members, and the person is within their limits. Those members are then the circle, and each is told and has the secret open. Nobody else is told, nor anybody whose inbox doesn't have the message.
+- Proved: a message is held for a secret's owner if its sender has the secret open, it has the term's letters in a row, and its room has a member outside the circles that the sender has open for that owner and term. No other secret holds it. It then waits for the owner as for any author.
+- Proved: only `MARK`, `LIFT` and `IGNORE` change anybody's secrets, so a release doesn't. What a message adds to its readers' records doesn't depend on any secret. With the proof against probing, that means a sender can't find a secret that they don't have open.
+- Proved: only its owner can lift a secret, which closes no other, and tells only those who have it open. Anybody else who has it open can ignore it, which closes it for them alone, and tells nobody else.
+- Only tested: that a `LIFT` reaches the whole circle, counting an owner's secrets, which error a `MARK` gets, the words of a `SECRET`, and how a `HELD` or an `ASK` shows secrets.
 
 **Who hears of a held message (7).**
 - Proved: a command tells nobody about a hold but its sender, those whom it has marked as asked and who have yet to answer, an author whom the sender has just named, and a member whose approval alone would deliver it to them.
@@ -101,7 +144,7 @@ The numbers are those of the rules in NOTES.md. `stet prove --list-claims` lists
 - Only tested: that each author who is marked gets exactly one `ASK`, that it names the right readers, that everybody with an open one is told when the hold ends, and when a `REQUEST` is rejected or ends a hold as `outdated`.
 
 **Probing (3).**
-- Proved: the reply to `SAY`, the sender's new events, and their quota and records afterward depend only on the command, the operator's settings, and their own inbox, records and quota. Those don't change unless they're sent an event.
+- Proved: the reply to `SAY`, the sender's new events, and their quota and records afterward depend only on the command, the operator's settings, and their own inbox, records, open secrets and quota. Those don't change unless they're sent an event.
 - That says nothing about how long a reply takes, a failure to save, or what an author's answer gives away. Turning replies and events into lines is only tested.
 
 **Asks (4).**
@@ -118,4 +161,4 @@ The numbers are those of the rules in NOTES.md. `stet prove --list-claims` lists
 
 The proofs are about calls that don't panic, and they trust Stet's libraries, including the store. Those that need the records to be true start from an empty data folder, and nothing checks the records that are already in one.
 
-Generated mediations compare the server's every reply and event with those of a plain broker, src/model.tests. Their quotes overlap, are cut short, and are respaced and passed on, and the server restarts with other rooms or loses power. They're all in ASCII.
+Generated mediations compare the server's every reply and event with those of a plain broker, src/model.tests. Their quotes overlap, are cut short, and are respaced and passed on, terms are marked, lifted and ignored, and the server restarts with other rooms or loses power. They're all in ASCII.
