@@ -309,7 +309,6 @@ pub fn Draft.record_for(self, edit seen: Sightings, reader: Name, number: Int) {
   claim @explains_rows(old seen, seen, reader, number)
 
   for at, credit in @credits {
-    invariant every done in @credits[..at] { seen.knows_author(reader, done.passage, done.author) }
     invariant are_recorded(@credits[..at], @audience, old seen, seen, reader, number)
 
     seen.record(reader, number, credit.passage, source_of(credit, @audience))

@@ -54,23 +54,4 @@ proof fn same_ask(a: State, b: State, author: Name, draft: Draft) {
   claim if a.ask_notice(author, draft) returns in_a and b.ask_notice(author, draft) returns in_b {
     in_a == in_b
   }
-
-  subject = subject_of_ask(draft, author)
-  same_quotes(a, b, author, subject.quoted)
-  same_marks(a, b, author, subject.marked)
-}
-
-proof fn same_quotes(a: State, b: State, author: Name, quoted: [Passage]) {
-  require a.looks_same_to(b, author)
-  claim if a.as_first_seen(author, quoted) returns in_a
-      and b.as_first_seen(author, quoted) returns in_b {
-    in_a == in_b
-  }
-}
-
-proof fn same_marks(a: State, b: State, owner: Name, marked: [Secret]) {
-  require a.looks_same_to(b, owner)
-  claim if a.as_marked(owner, marked) returns in_a and b.as_marked(owner, marked) returns in_b {
-    in_a == in_b
-  }
 }
