@@ -134,7 +134,7 @@ The numbers are those of the rules in NOTES.md. `stet prove --list-claims` lists
 **Secrets (9, 10).**
 - Proved: a `MARK` succeeds just if the message is the person's own and has the term, its saved readers are the room's members, and the person is within their limits. Those members are then the circle, and each is told and has the secret open. Nobody else is told, nor anybody whose inbox doesn't have the message.
 - Proved: a message is held for a secret's owner if its sender has the secret open, it has the term's letters in a row, and its room has a member outside the circles that the sender has open for that owner and term. No other secret holds it. It then waits for the owner as for any author.
-- Proved: only `MARK`, `LIFT` and `IGNORE` change anybody's secrets, so a release doesn't. What a message adds to its readers' records doesn't depend on any secret. With the proof against probing, that means a sender can't find a secret that they don't have open.
+- Proved: only `MARK`, `LIFT` and `IGNORE` change anybody's secrets, so a release doesn't. What a message adds to its readers' records doesn't depend on any secret. With the proof against probing, that means somebody outside the circle can't find a secret by the replies to their `SAY`.
 - Proved: only its owner can lift a secret, which closes no other, and tells only those who have it open. Anybody else who has it open can ignore it, which closes it for them alone, and tells nobody else.
 - Only tested: that a `LIFT` reaches the whole circle, counting an owner's secrets, which error a `MARK` gets, the words of a `SECRET`, and how a `HELD` or an `ASK` shows secrets.
 
