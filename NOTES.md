@@ -1,7 +1,7 @@
 # Notes
 
 ## Open questions
-- **Should a new secret stop a message that's already held?** It doesn't, since `MARK` isn't to change such a message. So if Al's message is waiting for somebody else when Ann marks a term in it, it can still be released without her. Rule 9 covers the messages that he sends after her `MARK`.
+- **Should a `FORWARD` go at once if it has somebody else's words or secret?** The ticket says that it goes at once, but one's own message can quote another person, or have a term that they've marked. Rules 1, 8 and 9 outrank the ticket, so the command is only its sender's approval, and such a message is held for the others as a `SAY` would be. Ann saying "Send it" isn't an approval.
 
 ## Rules that must always hold
 1. My private words never reach a new reader unless I approve that message, even if they've been passed on before.
@@ -12,12 +12,17 @@
 6. A message that the broker has confirmed is never lost, and a restart doesn't make it forget who has seen what.
 7. Nobody else hears of my held message unless I name them, or their approval alone would deliver it to them.
 8. A held message isn't sent until every one of its authors has approved, whether or not they've been asked yet.
-9. Nobody who has my secret open can send its term beyond the people I've marked it for, however it's spaced or punctuated, unless I approve that message.
+9. Nobody who has my secret open can send its term beyond the people I've marked it for, however it's spaced or punctuated, unless I approve that message. A message is checked once, when it's sent, so a new secret doesn't stop one that's already held.
 10. Nobody outside the circle is told of my secret, or can find it by trying messages of their own, even after I've released one that has it.
+11. Nobody else can forward my message, and I can forward it only to a room that I'm in.
+12. A forwarded message has exactly the text that I chose, and its readers aren't told which room it came from.
 
 ## Other rules
 - Every room is private. Words from the joint room are held too, if they'd reach somebody who isn't in it.
-- Your own words are held too, and you have to approve them, since pasting into the wrong room is the likeliest accident.
+- Your own words are held too, and you have to approve them, since pasting into the wrong room is the likeliest accident. A `FORWARD` is that approval, for that one message, unless a secret that you own holds it.
+- A `FORWARD` that's held for others alone is as if its sender had approved it: the `HELD` leaves out their name and words, and a member whose approval is the only one missing is asked at once.
+- A message can be forwarded from a room that its sender has left. It's checked against the records and secrets that they have now.
+- A `FORWARD` with anything after its room, or with extra spaces, gets `ERR bad`.
 - The digits around a full stop or a colon can be those of any script, so "१.५" is a number too. The wide colon `：` counts as a colon.
 - A message keeps the passages that it had when it was sent, so a short sentence that an earlier version missed stays unprotected. Nor are the saved records checked at startup.
 - An approval is for one message. Its readers can then repeat those words among themselves, and can find out who wrote them, but anybody further needs another approval.
@@ -39,7 +44,7 @@
 - Tokens have to be random. A client isn't slowed down for guessing ones of 16 bytes or more, or for guessing from a local address.
 - A message can't have control characters, apart from tabs, or marks that change the direction of text.
 - A person can have 8 connections at once, so that nobody can shut the others out. One that has died silently counts until TCP's keepalive drops it, after a few minutes.
-- Commands have no rate limit, and a `SAY` that's rejected costs no quota. So one person who keeps sending the costliest messages on all of their connections can add a second or two to everybody's replies.
+- Commands have no rate limit, and a `SAY` or a `FORWARD` that's rejected costs no quota. So one person who keeps sending the costliest messages on all of their connections can add a second or two to everybody's replies.
 - The connection is closed after a failed `HELLO`, a line that isn't a command, or a line of over 4,100 bytes.
 - Nothing is ever deleted. Each sender has a quota of 2,000,000 entries, or what `--quota` says, which is about 15,000 messages of 20 words to five people. A message costs each reader an entry for each passage and each 100 bytes, even if it's refused, and one for each secret that holds it. A `MARK` costs an entry for each reader, which a `LIFT` doesn't give back. A message that costs over 100,000 gets `ERR too_long`.
 - All of the data is kept in memory too. One sender's whole default quota takes about 150 MB in a room of five, and 1.4 GB in a room of 16 with the longest names. Spent on marking the longest terms there, it would take about 1.8 GB.
