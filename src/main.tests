@@ -971,6 +971,46 @@ test "a term that's marked twice is two secrets, which end separately" {
   })
 }
 
+// ## Forwarding
+
+const offer = "Ann will take 500,000 for the house."
+const offer_words = "Ann will take 500,000 for the house"
+
+// Al drafts an offer. It's message 1 for him and for Ann.
+fn draft_an_offer() {
+  expect send("al", "SAY ann-side {offer}") == "OK sent 1\nMESSAGE 1 ann-side al {offer}"
+  expect receive("ann") == "MESSAGE 1 ann-side al {offer}"
+}
+
+test "you can only forward your own message, to a room that you're in" {
+  with_shared_rooms(() => {
+    draft_an_offer()
+    for line in ["FORWARD", "FORWARD 1", "FORWARD x joint"] { expect send("al", line) == "ERR bad" }
+
+    for line in ["FORWARD 1 bob-side", "FORWARD 9 bob-side", "FORWARD 1 Joint"] {
+      expect send("al", line) == "ERR no_room"
+    }
+
+    for line in ["FORWARD 0 joint", "FORWARD 2 joint"] {
+      expect send("al", line) == "ERR not_found"
+    }
+
+    for name in ["ann", "bob"] { expect send(name, "FORWARD 1 joint") == "ERR not_found" }
+    expect_no_news(["ann", "al", "bob", "bea"])
+  })
+}
+
+test "a forwarded message has exactly the same text, and can be forwarded in turn" {
+  with_shared_rooms(() => {
+    text = "  Très\tbien,  OK? 好"
+    _ = send("al", "SAY ann-side {text}")
+    expect send("al", "FORWARD 1 lawyers") == "OK sent 2\nMESSAGE 2 lawyers al {text}"
+    expect send("al", "FORWARD 2 joint") == "OK sent 3\nMESSAGE 3 joint al {text}"
+    expect receive("bea") == "MESSAGE 1 lawyers al {text}\nMESSAGE 2 joint al {text}"
+    expect receive("bob") == "MESSAGE 1 joint al {text}"
+  })
+}
+
 // ## Races and failures
 
 test "when an approval races a withdrawal, the message is sent just if the approval won" {

@@ -13,6 +13,7 @@ pub data Hello { token: Text, last_seen: Int }
 pub type Command =
   | rooms
   | say(room: Name, text: Text)
+  | forward(message: Int, room: Name)
   | request(hold: Int, author: Name)
   | approve(ask: Int)
   | refuse(ask: Int)
@@ -35,6 +36,7 @@ pub fn parse_command(line: [u8]) -> Command {
   match verb.utf8() {
     some("ROOMS") => if rest is none { :rooms } else { fail Rejection.bad }
     some("SAY") => parse_say(parse_arguments(rest))
+    some("FORWARD") => parse_forward(parse_arguments(rest))
     some("REQUEST") => parse_request(parse_arguments(rest))
     some("APPROVE") => :approve(parse_number(parse_arguments(rest)))
     some("REFUSE") => :refuse(parse_number(parse_arguments(rest)))
@@ -59,6 +61,12 @@ fn parse_say(arguments: Str) -> Command {
   is_unsafe = text.chars.any(c => c != '\t' and c.is_unsafe_to_print())
   if is_unsafe or text.is_blank() { fail Rejection.bad }
   :say(Name.of(room) else fail Rejection.no_room, text)
+}
+
+fn parse_forward(arguments: Str) -> Command {
+  [number, room] = arguments.split(' ').list() else fail Rejection.bad
+  if room.is_blank() { fail Rejection.bad }
+  :forward(parse_number(number), Name.of(room) else fail Rejection.no_room)
 }
 
 fn parse_request(arguments: Str) -> Command {

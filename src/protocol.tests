@@ -12,6 +12,13 @@ expect parse_command(
   "REQUEST {each("bob 2", "-1 bob", "2 Bob", "2 al,bob", "2 al bob", "2  bob")}"
 ) fails Rejection.bad
 
+expect parse_command("FORWARD 1 joint") == :forward(1, "joint")
+expect parse_command("FORWARD 1 {each("Joint", "joint,lawyers")}") fails Rejection.no_room
+
+expect parse_command(
+  "FORWARD{each("", " 1", " 1 ", " joint", " -1 joint", " x Joint", " 1  joint", " 1 joint now")}"
+) fails Rejection.bad
+
 expect parse_command("MARK 1  £450, 000") == :mark(1, Passage("450000"))
 
 expect parse_command(
@@ -33,7 +40,17 @@ test "a message can't forge a line or rewrite a terminal" {
 test "no line makes a parser panic" (line: List<u8>) {
   _ = parse_hello(line) catch _ {}
   _ = parse_command(concat([
-    each("", "SAY ", "SAY joint ", "REQUEST ", "REQUEST 2 ", "MARK ", "MARK 1 "),
+    each(
+      "",
+      "SAY ",
+      "SAY joint ",
+      "REQUEST ",
+      "REQUEST 2 ",
+      "MARK ",
+      "MARK 1 ",
+      "FORWARD ",
+      "FORWARD 1 ",
+    ),
     line,
   ])) catch _ {}
 }

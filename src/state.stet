@@ -1,6 +1,6 @@
 // The saved data, and the commands that change it. Each one edits a draft of the State, which is
 // discarded if the command is rejected.
-part marking, validity, privacy
+part forwarding, marking, validity, privacy
 
 import server/saved_state
 import server/store

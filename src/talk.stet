@@ -11,7 +11,7 @@ import ./protocol { Command }
 import ./rejection { Rejection }
 import ./rooms { Name, Rooms }
 import ./seats { Seats }
-import ./state { State, database }
+import ./state { Receipt, State, database }
 
 pub const options: listener.Options = listener.Options {
   request_read_timeout: 30s,
@@ -155,14 +155,9 @@ fn apply(edit state: State, command: Command, person: Name, setup: Setup) -> Tex
   Setup { rooms, quota, .. } = setup
   match command {
     :rooms => panic("ROOMS changes nothing")
-    :say(room, text) => return match state.say(rooms, quota, Message {
-      room,
-      sender: person,
-      text,
-    }) {
-      :sent(number) => "OK sent {number}"
-      :held(number) => "OK held {number}"
-    }
+    :say(room, text) =>
+      return reply_for(state.say(rooms, quota, Message { room, sender: person, text }))
+    :forward(message, room) => return reply_for(state.forward(rooms, quota, person, message, room))
     :request(hold, author) => state.request(rooms, person, hold, author)
     :approve(ask) => state.approve(rooms, person, ask)
     :refuse(ask) => state.refuse(person, ask)
@@ -173,6 +168,13 @@ fn apply(edit state: State, command: Command, person: Name, setup: Setup) -> Tex
   }
 
   "OK"
+}
+
+fn reply_for(receipt: Receipt) -> Text {
+  match receipt {
+    :sent(number) => "OK sent {number}"
+    :held(number) => "OK held {number}"
+  }
 }
 
 // The listener calls this whenever a connection ends, unless handle_connection returned normally.
