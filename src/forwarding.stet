@@ -14,5 +14,5 @@ pub fn State.forward(
   original = @inboxes.message(sender, number) else fail Rejection.not_found
   if original.sender != sender { fail Rejection.not_found }
 
-  @say(rooms, quota, Message { room, sender, text: original.text })
+  @say(rooms, quota, Message { room, sender, text: original.text }, :forwarded)
 }

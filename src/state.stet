@@ -62,7 +62,16 @@ pub State is saved_state.Stored {
 // Each has the number of the event that the sender gets.
 pub type Receipt = sent(Int) | held(Int)
 
-pub fn State.say(edit self, rooms: Rooms, quota: Int, message: Message) -> Receipt {
+// Whether the sender has typed a message, or has chosen one of their own to forward.
+pub type Origin = typed | forwarded
+
+pub fn State.say(
+  edit self,
+  rooms: Rooms,
+  quota: Int,
+  message: Message,
+  origin: Origin = :typed,
+) -> Receipt {
   // **Only a room's members can write to it.**
   claim (fails Rejection.no_room) == (rooms.members_for(message.sender, message.room) is none)
 
@@ -145,7 +154,7 @@ pub fn State.say(edit self, rooms: Rooms, quota: Int, message: Message) -> Recei
   claim if succeeds { @inboxes.keeps_rows_of(old @inboxes) }
 
   audience = rooms.members_for(message.sender, message.room) else fail Rejection.no_room
-  draft = Draft(@seen, @secrets, message, audience)
+  draft = @draft_of(message, audience, origin)
   prove every passage: Passage {
     every author: Name {
       if @is_valid()
@@ -163,6 +172,20 @@ pub fn State.say(edit self, rooms: Rooms, quota: Int, message: Message) -> Recei
 
   @deliver(rooms, draft)
   :sent(@inboxes.latest(message.sender))
+}
+
+// Choosing a message to forward is its sender's approval, and nobody else's. It isn't even theirs
+// if one of their own secrets holds the message, since they may have mistyped its number.
+fn State.draft_of(self, message: Message, audience: List<Name>, origin: Origin) -> Draft {
+  var draft = Draft(@seen, @secrets, message, audience)
+  sender = message.sender
+  if origin is :forwarded
+      and awaited_authors(draft).has(sender)
+      and not draft.exposures.any(exposure => exposure.secret.owner == sender) {
+    draft.approve(sender)
+  }
+
+  draft
 }
 
 // Whether the message has the passage, and would reach somebody whose inbox doesn't.

@@ -350,6 +350,21 @@ test "somebody outside the circle can't tell that a term is secret, even after a
   expect beas_probes(text, true) == beas_probes(text, false)
 }
 
+// ## Forwarding
+
+test "forwarding costs what saying the text would, even if its readers weren't saved" {
+  var state = State {}
+  text = Phrase.debt.spoken
+  _ = state.say(test_rooms(), ample_quota, Message { room: "hers", sender: "ann", text })
+  if each(false, true) { state.audiences.clear() }
+
+  // With one passage, a message costs two entries for each reader.
+  total = 2 * 2 + 5 * 2
+  expect state.forward(test_rooms(), total - 1, "ann", 1, "joint") fails Rejection.over_quota
+  expect state.forward(test_rooms(), total, "ann", 1, "joint") == :sent(2)
+  expect state.spent.all().to_list() == [("ann", total)]
+}
+
 // ## Storage
 
 fn State.event_bytes(self) -> Int {
