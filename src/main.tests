@@ -1372,6 +1372,14 @@ fn Mediation.say_something(edit self) {
   @expect_reply(sender, "SAY {room.name} {text}", broker => broker.say(sender, room.name, text))
 }
 
+fn Mediation.forward_a_message(edit self) {
+  (sender, number) = @pick_open(@broker.sent_messages())
+  rooms = copy @broker.rooms
+  own = rooms.filter(room => room.members.has(sender))
+  room = @pick(if own.is_empty() or @rng.below(10) == 0 { rooms } else { own }).name
+  @expect_reply(sender, "FORWARD {number} {room}", broker => broker.forward(sender, number, room))
+}
+
 // Returns one of those that are open, or now and then anybody's number for anything.
 fn Mediation.pick_open(edit self, open: [(Text, Int)]) -> (Text, Int) {
   if not open.is_empty() and @rng.below(8) != 0 { return @pick(open) }
@@ -1412,7 +1420,7 @@ fn Mediation.restart(edit self) {
 }
 
 fn Mediation.take_step(edit self) {
-  match @rng.below(30) {
+  match @rng.below(34) {
     0 => @restart()
     1 => {
       (person, hold) = @pick_open(@broker.open_holds())
@@ -1436,6 +1444,7 @@ fn Mediation.take_step(edit self) {
       (person, secret) = @pick_open(@broker.open_secrets())
       @expect_reply(person, "IGNORE {secret}", broker => broker.ignore(person, secret))
     }
+    20..=23 => @forward_a_message()
     else => @say_something()
   }
 }
@@ -1453,7 +1462,7 @@ test "in any mediation, everybody is told just what a plain broker would tell th
     }
 
     mediation.restart()
-    for _ in 0..180 { mediation.take_step() }
+    for _ in 0..204 { mediation.take_step() }
 
     for person in people + ["cy"] {
       expect history(person) == mediation.broker.history(person).join("\n")

@@ -174,18 +174,39 @@ fn credits_for(seen: [Post], sender: Str, members: [Text], text: Str) -> List<Cr
 
 // Each command returns its reply.
 pub fn Broker.say(edit self, sender: Str, room_name: Str, text: Str) -> Text {
-  room = @rooms.first_where(room => room.name == room_name and room.members.has(sender))
-    else return "ERR no_room"
+  room = @room_for(sender, room_name) else return "ERR no_room"
+  @send(@post_for(sender, room, text))
+}
+
+pub fn Broker.forward(edit self, sender: Text, number: Int, room_name: Str) -> Text {
+  room = @room_for(sender, room_name) else return "ERR no_room"
+  text = @text_of(sender, number) else return "ERR not_found"
+  var post = @post_for(sender, room, text)
+  if post.holding().any(secret => secret.owner == sender) { return @say(sender, room_name, text) }
+
+  post.approvers.push(sender)
+  post.asked.push(sender)
+  @send(post)
+}
+
+fn Broker.room_for(self, sender: Str, name: Str) -> Room? {
+  @rooms.first_where(room => room.name == name and room.members.has(sender))
+}
+
+fn Broker.post_for(self, sender: Str, room: Room, text: Str) -> Post {
   credits = credits_for(@posts_sent_to(sender), sender, room.members, text)
   heard = @texts_sent_to(sender).map(earlier => letters(earlier))
   known = @secrets.filter(secret => secret.open.any(each => each.0 == sender))
-  post = Post { room, sender, text, credits, heard, known }
-  cost = room.members.size * (credits.size + post.holding().size + text.size.ceil_div(100))
-  if not @pay(sender, cost) { return "ERR over_quota" }
+  Post { room, sender, text, credits, heard, known }
+}
 
-  if not post.authors().is_empty() { return "OK held {@hold(post)}" }
+fn Broker.send(edit self, post: Post) -> Text {
+  entries = post.credits.size + post.holding().size + post.text.size.ceil_div(100)
+  if not @pay(post.sender, post.room.members.size * entries) { return "ERR over_quota" }
+
+  if not post.missing().is_empty() { return "OK held {@hold(post)}" }
   @deliver(post)
-  "OK sent {@history(sender).size}"
+  "OK sent {@history(post.sender).size}"
 }
 
 fn Broker.pay(edit self, person: Str, cost: Int) -> Bool {
@@ -196,9 +217,10 @@ fn Broker.pay(edit self, person: Str, cost: Int) -> Bool {
 }
 
 fn Broker.hold(edit self, take post: Post) -> Int {
-  shown = post.due().map(credit => credit.passage) + post.holding().map(secret => secret.term)
-  words = excerpts(post.text, shown).join(" … ")
-  authors = post.authors()
+  authors = post.missing()
+  quoted = post.due().filter(credit => authors.has(credit.author)).map(credit => credit.passage)
+  terms = post.holding().filter(secret => authors.has(secret.owner)).map(secret => secret.term)
+  words = excerpts(post.text, quoted + terms).join(" … ")
   post.number = @tell(post.sender, "HELD", "{post.room.name} {authors.join(",")} {words}")
   at = @held.size
   @held.push(copy post)
