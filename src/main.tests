@@ -1129,6 +1129,16 @@ test "a forwarded message still waits for anybody else whom it quotes" {
   })
 }
 
+test "its sender counts as an author who has answered only if it has words of theirs" {
+  with_shared_rooms(() => {
+    (text, reply) = each(("{account}. {advice}", "OK"), ("{account}", "ERR not_open"))
+    _ = send("ann", "SAY ann-side {account}")
+    _ = send("al", "SAY ann-side {text}")
+    expect send("al", "FORWARD 2 joint") == "OK held 3\nHELD 3 joint ann {account}"
+    expect send("al", "REQUEST 3 al") == reply
+  })
+}
+
 // Rule 9.
 test "it waits for the owner of somebody else's secret too, even one that was marked since" {
   with_shared_rooms(() => {
@@ -1217,6 +1227,19 @@ test "when a lift races an ignore, the secret closes once" {
   })
 }
 
+test "when a mark races a forward of its message, that's held just if the mark won" {
+  with_shared_rooms(() => {
+    draft_an_offer()
+    _ = send("phone", "HELLO {token("al")}")
+    _ = simulate(only: [], () => {
+      tasks.all(() => send("phone", "MARK 1 500000"), () => send("al", "FORWARD 1 joint"))
+    })
+
+    was_marked_first = history("al").lines()[1].starts_with("SECRET")
+    expect receive("bob") == if was_marked_first { "" } else { "MESSAGE 1 joint al {offer}" }
+  })
+}
+
 // A confirmed change is in the inbox at once. If the reply was lost, it may still be on its way to
 // a slow disk, so this waits before it says whether the person has been sent anything.
 fn has_arrived(person: Str, reply: Str) -> Bool {
@@ -1292,6 +1315,23 @@ test "whatever fails, a secret holds messages just while its whole circle is tol
     if reply.starts_with("OK") { expect is_open != is_lifting }
     _ = send("al", "HELLO {token("al")}")
     expect send("al", "SAY joint 450,000").starts_with("OK held") == is_open
+  })
+}
+
+test "whatever fails, a forwarded message reaches the whole room or nobody, and stays its author's" {
+  with_server(() => {
+    sign_in(["al"])
+    _ = send("al", "SAY ann-side {offer}")
+    reply = simulate(() => send("al", "FORWARD 1 joint"))
+
+    was_sent = has_arrived("bob", reply)
+    for name in ["bob", "bea", "mia"] {
+      expect history(name) == if was_sent { "MESSAGE 1 joint al {offer}" } else { "" }
+    }
+
+    restart_with("swapped.txt")
+    _ = send("bob", "HELLO {token("bob")}")
+    expect send("bob", "SAY bob-side {offer}").contains("HELD 2 bob-side al ") == was_sent
   })
 }
 

@@ -113,6 +113,22 @@ def name_author_of_largest_messages(texts):
         assert [ask.split(" ", 5)[5] for ask in history(AL)[len(heard) :]] == [text]
 
 
+def forward_largest_messages(texts):
+    al = Client(AL)
+
+    def draft_and_forward(text):
+        status, number = al.request(f"SAY side {text}").rsplit(" ", 1)
+        assert status == "OK sent"
+        return al.request(f"FORWARD {number} joint")
+
+    before = len(history(BOB))
+    for text in texts:
+        assert draft_and_forward(text).startswith("OK sent")
+    assert draft_and_forward(".".join(letters(2000))) == "ERR too_long"
+    received = [event.split(" ", 2)[2] for event in history(BOB)[before:]]
+    assert received == [f"joint {AL} {text}" for text in texts]
+
+
 # Each of 15 people marks the most secrets that they can, in a message of the largest size.
 def hold_for_most_secrets():
     circle = ROOMS["without-al"]
@@ -180,6 +196,7 @@ def main():
         server = start_server()
         release_largest_messages(texts)
         name_author_of_largest_messages(largest_texts())
+        forward_largest_messages(largest_texts())
         talk_all_at_once()
         hold_for_most_secrets()
         hoard_connections()
