@@ -19,8 +19,8 @@ pub spec fn State.spares_outsiders(self, earlier: State) -> Bool {
 
 type Reply = accepted(Receipt) | rejected(Rejection)
 
-fn State.reply_to(edit self, rooms: Rooms, quota: Int, message: Message) -> Reply {
-  :accepted(@say(rooms, quota, message) catch reason { return :rejected(reason) })
+fn State.reply_to(edit self, rooms: Rooms, quota: Int, message: Message, origin: Origin) -> Reply {
+  :accepted(@say(rooms, quota, message, origin) catch reason { return :rejected(reason) })
 }
 
 // **No probing.** If two states look the same to a sender, their message gets the same reply in
@@ -31,17 +31,18 @@ pub fn others_words_change_nothing(
   rooms: Rooms,
   quota: Int,
   message: Message,
+  origin: Origin,
 ) -> ProofOnly<Bool> fails nothing {
   proved require a.looks_same_to(b, message.sender)
   claim result
 
   proof if rooms.members_for(message.sender, message.room) is some(audience) {
     drafts.ignores_what_others_saw(a.seen, b.seen, a.secrets, b.secrets, message, audience)
-    same_ask(a, b, message.sender, Draft(a.seen, a.secrets, message, audience))
+    same_ask(a, b, message.sender, a.draft_of(message, audience, origin))
   }
 
-  reply_in_a = a.reply_to(rooms, quota, message)
-  reply_in_b = b.reply_to(rooms, quota, message)
+  reply_in_a = a.reply_to(rooms, quota, message, origin)
+  reply_in_b = b.reply_to(rooms, quota, message, origin)
   prove reply_in_a == reply_in_b
   prove a.spent.row(message.sender) == b.spent.row(message.sender)
   prove a.inboxes.of(message.sender) == b.inboxes.of(message.sender)

@@ -78,7 +78,7 @@ pub fn State.say(
   // **A member's message is accepted** unless it costs too much. It's sent at once, and recorded,
   // unless somebody has to approve it.
   claim if rooms.members_for(message.sender, message.room) is some(members)
-      and Draft(old @seen, old @secrets, message, members) returns draft {
+      and (old self).draft_of(message, members, origin) returns draft {
     succeeds
         == (draft.cost() <= 100_000 and (old self).spent_by(message.sender) + draft.cost() <= quota)
       and if succeeds {
@@ -99,12 +99,14 @@ pub fn State.say(
 
   // **Private words wait for their author.** If a member has never been sent a passage that the
   // sender has seen, a message with its letters is held until each of its authors approves.
+  // Only the sender of a forwarded message can have done so already.
   claim every passage: Passage {
     every author: Name {
       if succeeds
           and (old self).is_valid()
           and (old self).would_reveal(rooms, message, passage)
-          and (old @seen).knows_author(message.sender, passage, author) {
+          and (old @seen).knows_author(message.sender, passage, author)
+          and (origin is :typed or author != message.sender) {
         result is :held(number)
           and @holds.row((message.sender, number)) is some(hold)
           and hold.draft.message == message
@@ -138,7 +140,7 @@ pub fn State.say(
   claim before Inboxes.notify(_, addressee, _) {
     addressee == message.sender
       or (rooms.members_for(message.sender, message.room) is some(members)
-        and Draft(old @seen, old @secrets, message, members).is_up_to(addressee, []))
+        and (old self).draft_of(message, members, origin).is_up_to(addressee, []))
   }
 
   // No other hold changes, and each ask that's opened is about this one.
@@ -159,12 +161,19 @@ pub fn State.say(
     every author: Name {
       if @is_valid()
           and @would_reveal(rooms, message, passage)
-          and @seen.knows_author(message.sender, passage, author) {
+          and @seen.knows_author(message.sender, passage, author)
+          and (origin is :typed or author != message.sender) {
         draft.awaits(author)
       }
     }
   } by {
     old_news_was_sent(self, message.sender, passage, draft.audience)
+  }
+
+  prove every secret: Secret {
+    if @secrets.forbids(message.sender, secret, message.text, audience) {
+      draft.awaits(secret.owner)
+    }
   }
 
   @charge(message.sender, draft.cost(), quota)
@@ -177,6 +186,16 @@ pub fn State.say(
 // Choosing a message to forward is its sender's approval, and nobody else's. It isn't even theirs
 // if one of their own secrets holds the message, since they may have mistyped its number.
 fn State.draft_of(self, message: Message, audience: List<Name>, origin: Origin) -> Draft {
+  claim Draft(@seen, @secrets, message, audience) returns _
+  spec as_said = Draft(@seen, @secrets, message, audience)
+  claim if origin is :forwarded
+      and as_said.awaits(message.sender)
+      and not @would_expose_own_secret(message, audience) {
+    result.adds_approval(as_said, message.sender)
+  } else {
+    identical(result, as_said)
+  }
+
   var draft = Draft(@seen, @secrets, message, audience)
   sender = message.sender
   if origin is :forwarded
@@ -186,6 +205,13 @@ fn State.draft_of(self, message: Message, audience: List<Name>, origin: Origin) 
   }
 
   draft
+}
+
+spec fn State.would_expose_own_secret(self, message: Message, audience: [Name]) -> Bool {
+  any secret: Secret {
+    secret.owner == message.sender
+      and @secrets.forbids(message.sender, secret, message.text, audience)
+  }
 }
 
 // Whether the message has the passage, and would reach somebody whose inbox doesn't.
@@ -253,6 +279,7 @@ fn State.deliver(edit self, rooms: Rooms, draft: Draft) {
   }
 
   claim if (old self).is_valid() and draft.rests_on(old @seen) { @is_valid() }
+  claim @spares_outsiders(old self)
 
   for at, reader in draft.audience {
     invariant every done in draft.audience[..at] {
@@ -304,6 +331,7 @@ fn State.hold(edit self, take draft: Draft) -> Int {
       + (if left.is_empty() { [] } else { [some(:notice(:unasked(result, left)))] })
 
   claim if (old self).is_valid() and draft.rests_on(old @seen) { @is_valid() }
+  claim @spares_outsiders(old self)
 
   sender = draft.message.sender
   own_ask = if awaited_authors(draft).has(sender) { @ask_notice(sender, draft) } else { none }

@@ -104,9 +104,17 @@ fn read_line_or_news(
 
 // Returns the reply.
 fn run(command: Command, person: Name, setup: Setup) -> Text {
-  // **Nobody speaks or answers for somebody else.** And only an APPROVE approves anything.
-  claim before State.say(_, _, _, message) {
-    message.sender == person and command == :say(message.room, message.text)
+  // **Nobody speaks or answers for somebody else.** And only an APPROVE or a FORWARD approves
+  // anything.
+  claim before State.say(_, _, _, message, origin) {
+    message.sender == person and match origin {
+      :typed => command == :say(message.room, message.text)
+      :forwarded => command is :forward(_, room) and room == message.room
+    }
+  }
+
+  claim before State.forward(_, _, _, sender, message, room) {
+    sender == person and command == :forward(message, room)
   }
 
   claim before State.request(_, _, sender, hold, author) {
@@ -114,7 +122,11 @@ fn run(command: Command, person: Name, setup: Setup) -> Text {
   }
 
   claim before State.approve(_, _, author, ask) { author == person and command == :approve(ask) }
-  claim before Draft.approve(_, author) { author == person and command is :approve(_) }
+  claim before Draft.approve(draft, author) {
+    author == person
+      and (command is :approve(_) or (command is :forward(_, _) and draft.message.sender == person))
+  }
+
   claim before State.refuse(_, author, ask) { author == person and command == :refuse(ask) }
   claim before State.withdraw(_, sender, hold) { sender == person and command == :withdraw(hold) }
   claim before State.mark(_, _, _, owner, message, term) {
@@ -126,7 +138,9 @@ fn run(command: Command, person: Name, setup: Setup) -> Text {
 
   // **A HELD has words that haven't been released,** so it only goes to whoever just sent them.
   claim before Inboxes.notify(_, addressee, notice) {
-    if notice is :held(_, _, _) { addressee == person and command is :say(_, _) }
+    if notice is :held(_, _, _) {
+      addressee == person and command is :say(_, _) | :forward(_, _)
+    }
   }
 
   // Only its owner's MARK tells anybody of a secret.
@@ -151,6 +165,7 @@ fn apply(edit state: State, command: Command, person: Name, setup: Setup) -> Tex
   }
 
   claim if succeeds { state.inboxes.keeps_rows_of(old state.inboxes) }
+  claim before Inboxes.deliver(_, _, _, rooms) { identical(rooms, setup.rooms) }
 
   Setup { rooms, quota, .. } = setup
   match command {
