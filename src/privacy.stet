@@ -37,7 +37,7 @@ pub fn others_words_change_nothing(
   claim result
 
   proof if rooms.members_for(message.sender, message.room) is some(audience) {
-    drafts.ignores_what_others_saw(a.seen, b.seen, a.secrets, b.secrets, message, audience)
+    same_draft(a, b, message, audience, origin)
     same_ask(a, b, message.sender, a.draft_of(message, audience, origin))
   }
 
@@ -48,6 +48,56 @@ pub fn others_words_change_nothing(
   prove a.inboxes.of(message.sender) == b.inboxes.of(message.sender)
   prove a.seen.is_same_for(b.seen, message.sender)
   proof_only(reply_in_a == reply_in_b and a.looks_same_to(b, message.sender))
+}
+
+fn State.reply_to_forward(
+  edit self,
+  rooms: Rooms,
+  quota: Int,
+  sender: Name,
+  number: Int,
+  room: Name,
+) -> Reply {
+  :accepted(@forward(rooms, quota, sender, number, room) catch reason { return :rejected(reason) })
+}
+
+// **Nor by forwarding,** whichever number they try.
+pub fn others_words_change_no_forward(
+  edit a: State,
+  edit b: State,
+  rooms: Rooms,
+  quota: Int,
+  sender: Name,
+  number: Int,
+  room: Name,
+) -> ProofOnly<Bool> fails nothing {
+  proved require a.looks_same_to(b, sender)
+  claim result
+
+  proof if rooms.members_for(sender, room) is some(audience)
+      and a.inboxes.message(sender, number) is some(chosen) {
+    message = Message { room, sender, text: chosen.text }
+    same_draft(a, b, message, audience, :forwarded)
+    same_ask(a, b, sender, a.draft_of(message, audience, :forwarded))
+  }
+
+  reply_in_a = a.reply_to_forward(rooms, quota, sender, number, room)
+  reply_in_b = b.reply_to_forward(rooms, quota, sender, number, room)
+  prove reply_in_a == reply_in_b
+  prove a.spent.row(sender) == b.spent.row(sender)
+  prove a.inboxes.of(sender) == b.inboxes.of(sender)
+  prove a.seen.is_same_for(b.seen, sender)
+  proof_only(reply_in_a == reply_in_b and a.looks_same_to(b, sender))
+}
+
+proof fn same_draft(a: State, b: State, message: Message, audience: List<Name>, origin: Origin) {
+  require a.looks_same_to(b, message.sender)
+  claim if a.draft_of(message, audience, origin) returns in_a
+      and b.draft_of(message, audience, origin) returns in_b {
+    identical(in_a, in_b)
+  }
+
+  drafts.ignores_what_others_saw(a.seen, b.seen, a.secrets, b.secrets, message, audience)
 }
 
 proof fn same_ask(a: State, b: State, author: Name, draft: Draft) {

@@ -143,6 +143,13 @@ pub fn State.say(
         and (old self).draft_of(message, members, origin).is_up_to(addressee, []))
   }
 
+  // What the sender is told of a hold depends on nobody's records but their own.
+  claim if succeeds
+      and result is :held(number)
+      and @holds.row((message.sender, number)) is some(hold) {
+    @has_told_sender(old self, hold.draft, number)
+  }
+
   // No other hold changes, and each ask that's opened is about this one.
   claim if succeeds {
     match result {
@@ -321,15 +328,7 @@ fn State.hold(edit self, take draft: Draft) -> Int {
       hold.open_asks.has(author) == is_asked_at_once(draft, author)
     }
 
-  // What the sender is told depends on nobody's records but their own.
-  spec own = (old draft).message.sender
-  spec left = awaited_authors(old draft).filter(author => not is_asked_at_once(old draft, author))
-  claim @inboxes.of(own)
-    == (old @inboxes).of(own)
-      + [some(:notice(held_notice(draft)))]
-      + (if draft.awaits(own) { [some(:notice((old self).ask_notice(own, draft)))] } else { [] })
-      + (if left.is_empty() { [] } else { [some(:notice(:unasked(result, left)))] })
-
+  claim @has_told_sender(old self, draft, result)
   claim if (old self).is_valid() and draft.rests_on(old @seen) { @is_valid() }
   claim @spares_outsiders(old self)
 
@@ -345,6 +344,18 @@ fn State.hold(edit self, take draft: Draft) -> Int {
   if not unasked.is_empty() { _ = @inboxes.notify(sender, :unasked(number, unasked)) }
   @holds.insert(key, hold)
   number
+}
+
+// Whether the sender's new events are just the notices of the draft's hold, which has that number.
+spec fn State.has_told_sender(self, earlier: State, draft: Draft, number: Int) -> Bool {
+  own = draft.message.sender
+  left = awaited_authors(draft).filter(author => not is_asked_at_once(draft, author))
+  (if draft.awaits(own) { earlier.ask_notice(own, draft) returns _ })
+    and @inboxes.of(own)
+      == earlier.inboxes.of(own)
+        + [some(:notice(held_notice(draft)))]
+        + (if draft.awaits(own) { [some(:notice(earlier.ask_notice(own, draft)))] } else { [] })
+        + (if left.is_empty() { [] } else { [some(:notice(:unasked(number, left)))] })
 }
 
 spec fn is_asked_at_once(draft: Draft, author: Name) -> Bool {
