@@ -34,7 +34,7 @@ Connect with any client that sends lines, such as `nc 127.0.0.1 7000`. Neither t
          CLOSED 3 2 refused
 
 ## Who is asked
-Al was asked at once there, because he's in the joint room and his was the only approval missing, so he could have read the message anyway. The same happens when somebody else's approval leaves a member's as the only one missing. A sender who is an author is asked at once too. Any other author hears nothing unless the sender names them, and the message still waits for them. Here Bob has sent Ann "I would accept 430,000. I would accept 435,000." in a room of their own:
+Al was asked at once there, because he's in the joint room and his was the only approval missing, so he could have read the message anyway. The same happens when somebody else's approval leaves a member's as the only one missing. A sender who is an author is asked at once too, unless they've approved by forwarding. Any other author hears nothing unless the sender names them, and the message still waits for them. Here Bob has sent Ann "I would accept 430,000. I would accept 435,000." in a room of their own:
 
     ann> SAY ann-side I would accept 435,000
          OK held 2
@@ -81,6 +81,25 @@ Beware:
 - **Anybody else in the circle can ignore your secret, and you won't be told.** Otherwise Bob could gag Ann by marking words in a shared room, or find out which of his guesses was right.
 - **A message that's already held isn't checked again,** so a new secret doesn't stop it, and lifting one doesn't release it.
 
+## Forwarding
+To put an agreed draft to the other side, forward your own message by its `MESSAGE` number. Choosing it is your approval, so it goes at once:
+
+    al>  SAY ann-side Ann will take 500,000 for the house.
+         OK sent 1
+         MESSAGE 1 ann-side al Ann will take 500,000 for the house.
+         MESSAGE 2 ann-side ann Send it
+    al>  FORWARD 1 joint
+         OK sent 3
+         MESSAGE 3 joint al Ann will take 500,000 for the house.
+
+    bob  MESSAGE 1 joint al Ann will take 500,000 for the house.
+
+**Check the number first. A wrong one can send another of your private messages, and you can't take it back.** Use the number on your own `MESSAGE` line, since everybody else has their own for it. The broker doesn't check that anybody has agreed.
+
+Any message that you've sent will do, however old, and the room can be the same one. Its readers get a new message, which doesn't say where it came from. In all else it's a `SAY` of that text, with the same cost and limits, and your approval is for this one message. It's still held in two cases:
+- **One of your own secrets holds it.** The command then approves nothing, and does just what a `SAY` would, so that a mistyped number can't give a marked figure away.
+- **It needs somebody else's approval,** because it quotes them or has a term that they've marked. It waits for them, but not for you.
+
 ## The protocol
 Lines are UTF-8. Each command gets one reply, `OK …` or `ERR reason`, and events can arrive between replies.
 
@@ -89,6 +108,7 @@ Lines are UTF-8. Each command gets one reply, `OK …` or `ERR reason`, and even
 | `HELLO token [n]` | `OK name` | Comes first. Your events follow, from the start or after number n |
 | `ROOMS` | `OK room=member,… …` | Lists your rooms |
 | `SAY room text` | `OK sent n` or `OK held n` | The text is one line, of up to 4,000 bytes |
+| `FORWARD m room` | `OK sent n` or `OK held n` | Says the text of your own `MESSAGE m` in that room, with your approval |
 | `REQUEST n name` | `OK` | Asks that author of your `HELD n`. It costs no quota |
 | `APPROVE n`, `REFUSE n` | `OK` | Answers your `ASK n` |
 | `WITHDRAW n` | `OK` | Takes back your `HELD n` |
@@ -126,25 +146,31 @@ The numbers are those of the rules in NOTES.md. `stet prove --list-claims` lists
 **Holding them (1, 8).**
 - Proved: when a message is delivered, each reader's records get its passages. New words are credited to the sender, and a quote to its authors, or to one who has shared it with the whole room already.
 - Proved: the records list nobody as a reader whose inbox doesn't have the words.
-- Proved: if a message has a passage from its sender's records, and some member's inbox doesn't, it's held for each of the authors in those records. Nobody has to approve unless the records name them as an author of a passage that the message has, or one of their secrets holds it.
-- Proved: a held message isn't delivered until all of them have approved, whether or not they've been asked. An approval is marked only for the person who sent `APPROVE`, and only on the message that their ask was opened for. The last one sends it, unless the room's members have changed.
+- Proved: if a message has a passage from its sender's records, and some member's inbox doesn't, it's held for each of the authors in those records, apart from a sender who has approved it by forwarding it. Nobody has to approve unless the records name them as an author of a passage that the message has, or one of their secrets holds it.
+- Proved: a held message isn't delivered until all of them have approved, whether or not they've been asked. An approval is marked only for the person who sent `APPROVE`, and only on the message that their ask was opened for, or else for the person who sent `FORWARD`, on that new message. The last one sends it, unless the room's members have changed.
 - Proved: `REFUSE` and `WITHDRAW` end the hold that they name, and no other, so it can't be approved afterward.
-- Proved: a `HELD` goes to nobody but the person who has just sent that `SAY`.
+- Proved: a `HELD` goes to nobody but the person who has just sent that `SAY` or `FORWARD`.
 
 **Secrets (9, 10).**
 - Proved: a `MARK` succeeds just if the message is the person's own and has the term, its saved readers are the room's members, and the person is within their limits. Those members are then the circle, and each is told and has the secret open. Nobody else is told, nor anybody whose inbox doesn't have the message.
 - Proved: a message is held for a secret's owner if its sender has the secret open, it has the term's letters in a row, and its room has a member outside the circles that the sender has open for that owner and term. No other secret holds it. It then waits for the owner as for any author.
-- Proved: only `MARK`, `LIFT` and `IGNORE` change anybody's secrets, so a release doesn't. What a message adds to its readers' records doesn't depend on any secret. With the proof against probing, that means somebody outside the circle can't find a secret by the replies to their `SAY`.
+- Proved: only `MARK`, `LIFT` and `IGNORE` change anybody's secrets, so a release doesn't. What a message adds to its readers' records doesn't depend on any secret. With the proof against probing, that means somebody outside the circle can't find a secret by the replies to their `SAY` or `FORWARD`.
 - Proved: only its owner can lift a secret, which closes no other, and tells only those who have it open. Anybody else who has it open can ignore it, which closes it for them alone, and tells nobody else.
 - Only tested: that a `LIFT` reaches the whole circle, counting an owner's secrets, which error a `MARK` gets, the words of a `SECRET`, and how a `HELD` or an `ASK` shows secrets.
 
+**Forwarding (11, 12).**
+- Proved: a `FORWARD` is rejected unless the person is in the room and sent that message. Otherwise it's accepted just if a `SAY` of the text would be, and costs the same.
+- Proved: it's held just if one of the sender's own secrets holds it, or somebody else has to approve. Their own secret makes it approve nothing.
+- Proved: the new message has exactly the chosen text, and names only its sender and the new room. If it goes at once, each member gets it, and nobody gets any other event.
+- Only tested: parsing the command, and turning the message into a line.
+
 **Who hears of a held message (7).**
 - Proved: a command tells nobody about a hold but its sender, those whom it has marked as asked and who have yet to answer, an author whom the sender has just named, and a member whose approval alone would deliver it to them.
-- Proved: if the room is as it was, the hold marks the last two as asked, and a sender who is an author, and nobody else. A `REQUEST` approves nothing.
+- Proved: if the room is as it was, the hold marks the last two as asked, and a sender who has yet to approve as an author, and nobody else. A `REQUEST` approves nothing.
 - Only tested: that each author who is marked gets exactly one `ASK`, that it names the right readers, that everybody with an open one is told when the hold ends, and when a `REQUEST` is rejected or ends a hold as `outdated`.
 
 **Probing (3).**
-- Proved: the reply to `SAY`, the sender's new events, and their quota and records afterward depend only on the command, the operator's settings, and their own inbox, records, open secrets and quota. Those don't change unless they're sent an event.
+- Proved: the reply to `SAY` or `FORWARD`, the sender's new events, and their quota and records afterward depend only on the command, the operator's settings, and their own inbox, records, open secrets and quota. Those don't change unless they're sent an event.
 - That says nothing about how long a reply takes, a failure to save, or what an author's answer gives away. Turning replies and events into lines is only tested.
 
 **Asks (4).**
@@ -161,4 +187,4 @@ The numbers are those of the rules in NOTES.md. `stet prove --list-claims` lists
 
 The proofs are about calls that don't panic, and they trust Stet's libraries, including the store. Those that need the records to be true start from an empty data folder, and nothing checks the records that are already in one.
 
-Generated mediations compare the server's every reply and event with those of a plain broker, src/model.tests. Their quotes overlap, are cut short, and are respaced and passed on, terms are marked, lifted and ignored, and the server restarts with other rooms or loses power. They're all in ASCII.
+Generated mediations compare the server's every reply and event with those of a plain broker, src/model.tests. Their quotes overlap, are cut short, and are respaced and passed on, messages are forwarded, terms are marked, lifted and ignored, and the server restarts with other rooms or loses power. They're all in ASCII.
