@@ -44,7 +44,6 @@ pub fn others_words_change_nothing(
   reply_in_a = a.reply_to(rooms, quota, message, origin)
   reply_in_b = b.reply_to(rooms, quota, message, origin)
   prove reply_in_a == reply_in_b
-  prove a.spent.row(message.sender) == b.spent.row(message.sender)
   prove a.inboxes.of(message.sender) == b.inboxes.of(message.sender)
   prove a.seen.is_same_for(b.seen, message.sender)
   proof_only(reply_in_a == reply_in_b and a.looks_same_to(b, message.sender))

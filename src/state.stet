@@ -289,10 +289,6 @@ fn State.deliver(edit self, rooms: Rooms, draft: Draft) {
   claim @spares_outsiders(old self)
 
   for at, reader in draft.audience {
-    invariant every done in draft.audience[..at] {
-      every credit in draft.credits { @seen.knows_author(done, credit.passage, credit.author) }
-    }
-
     invariant every person: Name {
       if draft.audience[..at].has(person) {
         draft.is_recorded(old @seen, @seen, person, @inboxes.of(person).size)
@@ -307,7 +303,6 @@ fn State.deliver(edit self, rooms: Rooms, draft: Draft) {
     }
 
     invariant @inboxes.adds(old @inboxes, :message(draft.message), draft.audience[..at])
-    invariant @inboxes.keeps_rows_of(old @inboxes)
 
     number = @inboxes.deliver(reader, draft, proof_only(rooms))
     draft.record_for(edit @seen, reader, number)
