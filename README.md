@@ -139,15 +139,21 @@ It has these limits:
 ## What's proved and what's tested
 The numbers are those of the rules in NOTES.md. `stet prove --list-claims` lists the claims.
 
+The broker keeps *records* for each person: the passages that they've been sent, and each one's authors and readers. The proofs show that it follows those records, but not that the records name the right authors, or hold only what that person could know. Two bugs in REVIEWS.md come of that:
+- **Somebody who repeats part of your message, or respaces it, can be recorded as an author of your words.** Your message then waits for them too, even if you forward it.
+- **A message that's released or forwarded brings some of its sender's records with it.** By trying its phrases in another room, a reader can find out which one was also said in private as a short sentence, and by whom.
+
 **Finding quotes (1, 2).**
 - Proved: any whole words with 20 letters include a passage, and so does any message with 12. Whole sentences with 12 to 19 are a passage, whatever is inside them. A later message is searched for every passage whose letters it has in a row, whatever is between them. Respelling it with characters that stand for the same letters changes nothing.
 - Only tested: which letters each character stands for (for all of Unicode), and which marks end a sentence.
 
 **Holding them (1, 8).**
-- Proved: when a message is delivered, each reader's records get its passages. New words are credited to the sender, and a quote to its authors, or to one who has shared it with the whole room already.
+- Proved: when a message is delivered, each reader's records get its passages. A passage that's in the sender's records is credited to its authors there, or to one who has shared it with the whole room already. Any other is credited to the sender.
 - Proved: the records list nobody as a reader whose inbox doesn't have the words.
-- Proved: if a message has a passage from its sender's records, and some member's inbox doesn't, it's held for each of the authors in those records, apart from a sender who has approved it by forwarding it. Nobody has to approve unless the records name them as an author of a passage that the message has, or one of their secrets holds it.
-- Proved: a held message isn't delivered until all of them have approved, whether or not they've been asked. An approval is marked only for the person who sent `APPROVE`, and only on the message that their ask was opened for, or else for the person who sent `FORWARD`, on that new message. The last one sends it, unless the room's members have changed.
+- Proved: if a message has a passage from its sender's records, and some member has never been sent it, the message is held for each of that passage's authors. Forwarding it can count as the sender's own approval, and nobody else's.
+- Proved: nobody has to approve unless the records name them as an author of a passage that the message has, or one of their secrets holds it.
+- Proved: a held message isn't delivered until everybody it's held for has approved, whether or not they've been asked. The last approval sends it, unless the room's members have changed.
+- Proved: you can only approve for yourself. An `APPROVE` counts just for the message that you were asked about, and a `FORWARD` just for the new message.
 - Proved: `REFUSE` and `WITHDRAW` end the hold that they name, and no other, so it can't be approved afterward.
 - Proved: a `HELD` goes to nobody but the person who has just sent that `SAY` or `FORWARD`.
 
@@ -165,13 +171,13 @@ The numbers are those of the rules in NOTES.md. `stet prove --list-claims` lists
 - Only tested: parsing the command, and turning the message into a line.
 
 **Who hears of a held message (7).**
-- Proved: a command tells nobody about a hold but its sender, those whom it has marked as asked and who have yet to answer, an author whom the sender has just named, and a member whose approval alone would deliver it to them.
-- Proved: if the room is as it was, the hold marks the last two as asked, and a sender who has yet to approve as an author, and nobody else. A `REQUEST` approves nothing.
+- Proved: if the room is as it was, a hold marks just these authors as asked: the sender (unless they've approved by forwarding), one whom the sender names, and a member whose approval alone would deliver the message to them. A `REQUEST` approves nothing.
+- Proved: nobody hears of a hold but its sender and those authors.
 - Only tested: that each author who is marked gets exactly one `ASK`, that it names the right readers, that everybody with an open one is told when the hold ends, and when a `REQUEST` is rejected or ends a hold as `outdated`.
 
 **Probing (3).**
 - Proved: the reply to `SAY` or `FORWARD`, the sender's new events, and their quota and records afterward depend only on the command, the operator's settings, and their own inbox, records, open secrets and quota. Those don't change unless they're sent an event.
-- That says nothing about how long a reply takes, a failure to save, or what an author's answer gives away. Turning replies and events into lines is only tested.
+- That's less than rule 3, since a person's records can hold more than they've seen, as above. It also says nothing about how long a reply takes, a failure to save, or what an author's answer gives away. Turning replies and events into lines is only tested.
 
 **Asks (4).**
 - Proved: each excerpt in an `ASK` is part of a message in that person's own inbox.
