@@ -777,6 +777,19 @@ test "a term is held outside its circle, however it's spaced, and after a restar
   })
 }
 
+test "a term is shown where a message has it as whole words" {
+  with_shared_rooms(() => {
+    _ = send("ann", "SAY ann-side I want to move in with Tom")
+    expect send("ann", "MARK 1 tom") == "OK secret 2\nSECRET 2 ann-side ann Tom"
+    expect receive("al").ends_with("\nSECRET 2 ann-side ann Tom")
+
+    expect send("al", "SAY joint She is going to marry TOM") == "OK held 3\nHELD 3 joint ann TOM"
+    expect receive("ann") == "ASK 3 joint al bea,bob Tom"
+    expect send("al", "SAY joint She is going to move") == "OK held 4\nHELD 4 joint ann to m"
+    expect receive("ann") == "ASK 4 joint al bea,bob Tom"
+  })
+}
+
 fn has_only_messages(person: Str) -> Bool {
   history(person).lines().all(event => event.starts_with("MESSAGE"))
 }
