@@ -724,10 +724,10 @@ test "only a message's readers are told of a secret, each with their own number"
     expect_no_news(["bob", "bea"])
 
     _ = send("ann", "SAY couple Never mind E{"-".repeat(20)}ve")
-    expect send("ann", "MARK 3 EVE") == "OK secret 4\nSECRET 4 couple ann eve"
+    expect send("ann", "MARK 3 EVE") == "OK secret 4\nSECRET 4 couple ann E … ve"
     expect send("ann", "MARK 3 mind Eve") == "OK secret 5\nSECRET 5 couple ann mind E … ve"
     expect receive("bob").lines()[1..]
-      == ["SECRET 2 couple ann eve", "SECRET 3 couple ann mind E … ve"]
+      == ["SECRET 2 couple ann E … ve", "SECRET 3 couple ann mind E … ve"]
     expect_no_news(["al", "bea"])
   })
 }

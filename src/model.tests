@@ -51,13 +51,39 @@ fn sentences_in(text: Str) -> List<Text> {
   marked.split_where(byte => byte is '.' | ':').map(part => letters(part.utf8_lossy()))
 }
 
-// Returns the parts of the text that these passages cover where they first appear.
-fn excerpts(text: Str, passages: [Text]) -> List<Text> {
-  places = List.filled_by(text.size, at => at).filter(at => is_spelled(text[at]))
+// Returns the position of each of the text's letters.
+fn letter_places(text: Str) -> List<Int> {
+  List.filled_by(text.size, at => at).filter(at => is_spelled(text[at]))
+}
+
+// Returns how many of the text's letters come before each place that has the passage.
+fn starts_of(text: Str, passage: Str) -> List<Int> {
+  spelled = letters(text)
+  List.filled_by(spelled.size, at => at).filter(at => spelled[at..].starts_with(passage))
+}
+
+// A span is the positions of some of a text's letters, from the first to just after the last.
+fn first_span(text: Str, passage: Str) -> (Int, Int) {
+  start = starts_of(text, passage)[0]
+  (start, start + passage.size)
+}
+
+fn span_of_term(text: Str, term: Str) -> (Int, Int) {
+  places = letter_places(text)
+  padded = " {text} "
+  start = starts_of(text, term).first_where(at => {
+    not is_spelled(padded[places[at]]) and not is_spelled(padded[places[at + term.size - 1] + 2])
+  }) else return first_span(text, term)
+
+  (start, start + term.size)
+}
+
+// Returns the parts of the text that these spans cover.
+fn excerpts(text: Str, spans: [(Int, Int)]) -> List<Text> {
+  places = letter_places(text)
   var covered = List<Int?>.filled(places.size, none)
-  for passage in passages {
-    start = letters(text).find_bytes(passage) else panic("the text has the passage")
-    for at in start..start + passage.size { covered[at] = places[at] }
+  for (start, end) in spans {
+    for at in start..end { covered[at] = places[at] }
   }
 
   covered
@@ -220,7 +246,9 @@ fn Broker.hold(edit self, take post: Post) -> Int {
   authors = post.missing()
   quoted = post.due().filter(credit => authors.has(credit.author)).map(credit => credit.passage)
   terms = post.holding().filter(secret => authors.has(secret.owner)).map(secret => secret.term)
-  words = excerpts(post.text, quoted + terms).join(" … ")
+  spans = quoted.map(passage => first_span(post.text, passage))
+    + terms.map(term => span_of_term(post.text, term))
+  words = excerpts(post.text, spans).join(" … ")
   post.number = @tell(post.sender, "HELD", "{post.room.name} {authors.join(",")} {words}")
   at = @held.size
   @held.push(copy post)
@@ -291,7 +319,7 @@ fn Broker.as_first_seen(self, author: Str, take passages: List<Text>) -> List<Te
   var parts = List<Text>()
   for post in @posts_sent_to(author) {
     here = passages.filter(passage => post.credits.any(credit => credit.passage == passage))
-    parts.append(excerpts(post.text, here))
+    parts.append(excerpts(post.text, here.map(passage => first_span(post.text, passage))))
     passages.retain(passage => not here.has(passage))
   }
 
@@ -400,7 +428,7 @@ pub fn Broker.mark(edit self, owner: Text, number: Int, spelled: Str) -> Text {
   if unlifted == 100 { return "ERR too_many" }
   if not @pay(owner, post.room.members.size) { return "ERR over_quota" }
 
-  words = excerpts(post.text, [term]).join(" … ")
+  words = excerpts(post.text, [span_of_term(post.text, term)]).join(" … ")
   var secret = Secret { owner, term, words, circle: post.room.members, open: [] }
   for reader in post.room.members {
     secret.open.push((reader, @tell(reader, "SECRET", "{post.room.name} {owner} {words}")))

@@ -312,6 +312,46 @@ test "a message that was saved without its readers can't be marked" {
   expect state.mark_the_figure(each(0, ample_quota)) fails Rejection.outdated
 }
 
+// Each has the letters of "Tom", but not as whole words.
+table Decoy  | text: Str {
+  across     | "to move"
+  at_end     | "an atom"
+  at_start   | "tomorrow"
+  inside     | "automatic"
+  accented   | "e\u{301}tom"
+  soft_break | "tom\u{ad}ato"
+}
+
+table Mention | text: Str    | shown: Str {
+  plain       | "Tom"        | "Tom"
+  owning      | "(TOM's)"    | "TOM"
+  spaced      | "t.o. m"     | "t.o. m"
+  accented    | "Tom\u{301}" | "Tom\u{301}"
+}
+
+test "whatever else has a term's letters, it's shown where it first stands as whole words" (
+  decoys: List<Decoy>,
+  marked: Mention,
+  used: Mention,
+  later: Mention,
+) {
+  before = decoys.map(decoy => decoy.text).join(" ")
+  var state = State {}
+  text = "{before} {marked.text} {later.text}"
+  _ = state.say(test_rooms(), ample_quota, Message { room: "hers", sender: "ann", text })
+  _ = state.mark(test_rooms(), ample_quota, "ann", 1, term("tom"))
+
+  // The letters between the decoys keep this from being a quote.
+  others = decoys.map(decoy => "{decoy.text} x").join(" ")
+  reply = "{others} {used.text} x {later.text}"
+  _ = state.say(test_rooms(), ample_quota, Message { room: "joint", sender: "al", text: reply })
+  expect state.inbox(:al).last() == :notice(:held("joint", ["ann"], [used.shown]))
+  expect state.inbox(:ann)[1..] == [
+    :notice(:secret("hers", "ann", [marked.shown])),
+    :notice(:ask("joint", "al", ["bea", "bob", "mia"], [marked.shown])),
+  ]
+}
+
 // Returns what Bea is told when she tries a text in each of her rooms, marks it there, and tries to
 // end every secret. Al has sent it to her, and Ann has released it if it was held.
 fn beas_probes(text: Str, is_secret: Bool) -> List<Text> {
