@@ -34,6 +34,7 @@
 - The words in a `HELD` or an `ASK` are joined by ` … ` where they aren't together in one message, or where there's a gap of about 20 bytes or more between two letters.
 - One refusal ends a hold. The other authors who were asked aren't told why, and an approval can't be taken back.
 - A term's letters are counted as a passage's are, so a Korean syllable is two or three of its 3 to 30, and a Hindi vowel sign is none.
+- An accent or an invisible character doesn't split a word, so "étom" doesn't have "Tom" as a whole word however it's encoded.
 - A message can be marked again once its room has its old members back. One that was saved before secrets existed never can, but one that was only held then can be marked once it's released.
 - A secret holds a message whatever anybody has said or approved since it was marked, and even if the sender is its owner.
 - Only the secrets that a sender still has open count toward a shared circle, so ignoring or lifting one can make another hold more.

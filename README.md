@@ -72,7 +72,7 @@ What matters most is often shorter than a passage. So you can mark a figure or a
 
 The message's readers are the secret's *circle* for good, and each of them has it *open* until its owner lifts it or they ignore it. While you have it open, your messages with its term are held if their room has anybody outside the circle, and its owner is asked as any author is. If you have several open with the same owner and letters, their circles count as one. An `ASK` has the words of each secret that holds the message, oldest first, after any passages.
 
-A term has 3 to 30 letters or digits, and case, accents, spacing and punctuation are ignored as for a passage. You can own 100 secrets at once. You can't mark a message if its room's members are no longer its readers, or if it was sent before the broker had secrets.
+A term has 3 to 30 letters or digits, and case, accents, spacing and punctuation are ignored as for a passage. A `SECRET`, a `HELD` or an `ASK` shows the first place where its message has the term as whole words, or else the first that has its letters. You can own 100 secrets at once. You can't mark a message if its room's members are no longer its readers, or if it was sent before the broker had secrets.
 
 Beware:
 - **A term matches inside and across words.** "Eve" also matches "never", and "450,000" matches "1,450,000".

@@ -2,7 +2,7 @@
 //
 // A passage is made of whole words, but only their letters are kept, and it's searched for at every
 // letter of a later message. So it doesn't matter where that message has spaces or punctuation.
-part proofs/passages
+part wording, proofs/passages
 
 import unicode
 
@@ -437,61 +437,3 @@ fn has_part(whole: [Char], part: [Char]) -> Bool {
 
   false
 }
-
-// ## Showing passages to a person
-
-// The most bytes that an excerpt shows from one letter to the next. An ask is paid for by its
-// passages, so it mustn't repeat any amount of padding that their author put in them.
-const max_step_size = 20
-
-pub spec fn is_excerpt(part: Str, text: Str) -> Bool {
-  is_part(part.chars.remaining(), text.chars.remaining())
-}
-
-// Returns the parts of the text where these passages first appear, as they were written. Passages
-// that touch or overlap make one part, and a long gap between two letters ends one.
-pub fn excerpts(text: Str, wanted: [Passage]) -> List<Text> {
-  claim every part in result { is_excerpt(part, text) }
-
-  chars = text.char_list()
-
-  // For each byte of `letters`, `origins` has the position of the character that it came from.
-  var letters = "", origins = List<Int>()
-  for position, c in chars {
-    letters.add(text_of(letters_in_char(c)))
-    origins.grow_to(letters.size, position)
-  }
-
-  var is_wanted = List.filled(letters.size, false)
-  for passage in wanted {
-    bytes = Text(passage).into_bytes()
-    start = letters.bytes.find_bytes(bytes) else panic("the text has each of the passages")
-    for at in start..start + bytes.size { is_wanted[at] = true }
-  }
-
-  // These are the positions of each part's first and last letters.
-  var parts = List<(Int, Int)>()
-  for at, position in origins {
-    if not is_wanted[at] { continue }
-    if at > 0 and is_wanted[at - 1] and is_short_step(chars[origins[at - 1]..position]) {
-      parts[parts.size - 1].1 = position
-    } else {
-      parts.push((position, position))
-    }
-  }
-
-  parts.map(((first, last)) => text_of(chars[first..end_of_letter(chars, last)]))
-}
-
-// Returns the position after a letter and the accents or vowel signs that are written on it.
-fn end_of_letter(chars: [Char], at: Int) -> Int {
-  var end = at + 1
-  while end < chars.size and is_mark(chars[end]) and is_short_step(chars[at..end + 1]) { end += 1 }
-  end
-}
-
-fn is_mark(c: Char) -> Bool {
-  unicode.category(c) is :nonspacing_mark | :spacing_mark | :enclosing_mark
-}
-
-fn is_short_step(chars: [Char]) -> Bool { chars.sum(c => Int(c.utf8_size())) <= max_step_size }

@@ -216,6 +216,11 @@ test "a term is found anywhere in a message, even inside or across words" {
   expect has_term("£450 000", "450,000") and not has_term("450k", "450,000")
 }
 
+fn excerpts(text: Str, wanted: [Passage]) -> List<Text> {
+  wording = Wording(text)
+  wording.excerpts(wanted.map(passage => wording.first_place(passage)))
+}
+
 // The parts of the original that the later message quotes.
 fn shared_parts(original: Str, later: Str) -> List<Text> {
   excerpts(original, passages_in(original).intersection(Set.of(candidates_in(later))).keys())

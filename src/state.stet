@@ -6,7 +6,7 @@ import server/saved_state
 import server/store
 import ./drafts { Draft, Message }
 import ./inboxes { Event, Inboxes, Notice, Outcome }
-import ./passages { Passage }
+import ./passages { Passage, Wording }
 import ./rejection { Rejection }
 import ./rooms { Name, Rooms }
 import ./secrets { Secret, Secrets }
@@ -369,10 +369,10 @@ fn awaited_authors(draft: Draft) -> List<Name> {
 fn sorted_names(names: [Name]) -> List<Name> { Set.of(names).keys().sorted() }
 
 fn held_notice(draft: Draft) -> Notice {
-  quoted = draft.unapproved().map(credit => credit.passage)
-  terms = draft.unapproved_exposures().map(exposure => exposure.secret.term)
-  words = passages.excerpts(draft.message.text, quoted + terms)
-  :held(draft.message.room, awaited_authors(draft), words)
+  wording = Wording(draft.message.text)
+  quoted = draft.unapproved().map(credit => wording.first_place(credit.passage))
+  terms = draft.unapproved_exposures().map(exposure => wording.place_of_term(exposure.secret.term))
+  :held(draft.message.room, awaited_authors(draft), wording.excerpts(quoted + terms))
 }
 
 // ## Asking
@@ -529,7 +529,19 @@ fn State.as_first_seen(self, author: Name, quoted: [Passage]) -> List<Text> {
 fn State.as_marked(self, owner: Name, marked: [Secret]) -> List<Text> {
   claim every excerpt in result { inboxes.has_excerpt(@inboxes.of(owner), excerpt) }
 
-  excerpts_of(marked.map(secret => (@inboxes.message(owner, secret.marked_in), [secret.term])))
+  terms_in(marked.map(secret => (@inboxes.message(owner, secret.marked_in), secret.term)))
+}
+
+fn terms_in(marked: [(Message?, Passage)]) -> List<Text> {
+  claim every excerpt in result {
+    any each in marked {
+      each.0 is some(message) and passages.is_excerpt(excerpt, message.text)
+    }
+  }
+
+  marked.flat_map(((message, term)) => {
+    passages.excerpts_of_term(message?.text else panic("terms are in messages"), term)
+  })
 }
 
 // Groups the passages by the numbers of their messages, in order.
@@ -547,7 +559,8 @@ fn excerpts_of(groups: [(Message?, List<Passage>)]) -> List<Text> {
   }
 
   groups.flat_map(((message, quoted)) => {
-    passages.excerpts(message?.text else panic("passages are in messages"), quoted)
+    wording = Wording(message?.text else panic("passages are in messages"))
+    wording.excerpts(quoted.map(passage => wording.first_place(passage)))
   })
 }
 
