@@ -703,6 +703,55 @@ test "a number or a time doesn't end a sentence" {
   })
 }
 
+// ## Figures
+
+// Sends a command, and returns just its reply.
+fn reply_to(person: Str, line: Str) -> Text {
+  _ = receive(person)
+  send(person, line).lines()[0]
+}
+
+// Sends messages that nobody has to approve.
+fn say_all(messages: [(Str, Str)]) {
+  for (person, rest) in messages { expect reply_to(person, "SAY {rest}").starts_with("OK sent") }
+}
+
+fn last_event(person: Str) -> Text { history(person).lines().last() else "" }
+
+test "having had one figure isn't having had another with the same digits" {
+  with_shared_rooms(() => {
+    say_all([
+      (each("ann", "bob"), "joint I can pay 2.5% of the pension."),
+      ("ann", "ann-side If he pushes, I can pay 25% of the pension."),
+    ])
+    expect reply_to("al", "SAY joint I can pay 25% of the pension.") == "OK held 3"
+    expect last_event("al") == "HELD 3 joint ann I can pay 25% of the pension"
+    expect last_event("ann") == "ASK 3 joint al bea,bob I can pay 25% of the pension"
+    expect reply_to("al", "SAY joint I can pay 2.5% of the pension.") == "OK sent 4"
+  })
+}
+
+test "another figure isn't held if nobody has said it in private" {
+  with_shared_rooms(() => {
+    say_all([("ann", "joint I can pay 2.5% of the pension.")])
+    expect reply_to("al", "SAY joint I can pay 25% of the pension.") == "OK sent 2"
+  })
+}
+
+test "an ask shows the figure that was quoted, if its author wrote that one" {
+  with_shared_rooms(() => {
+    say_all([("ann", "ann-side I could pay 1.5 percent of the pension.")])
+    (number, shown) = each((2, "1.5"), (3, "15"))
+    if shown == "15" {
+      say_all([("ann", "ann-side If pushed, I could pay 15 percent of the pension.")])
+    }
+
+    expect reply_to("al", "SAY joint I could pay 15 percent of the pension.") == "OK held {number}"
+    expect last_event("ann")
+      == "ASK {number} joint al bea,bob I could pay {shown} percent of the pension"
+  })
+}
+
 // ## Secrets
 
 const floor = "My real floor is 450,000 and he must not know"
