@@ -1404,10 +1404,10 @@ const story = """
   The relationship between grandparents and children matters. I hid the boat money. She has made
   two counterproposals in a year, and I would go to 450,000 if we keep the flat in Lisbon. Tell no
   one at all. My brother signed for the undeclared liabilities last spring. I paid Dr. Smith cash.
-  It was 1.5 million at 10:30 on day 2. 3 of us agreed: it is all gone.He knows
+  It was 1.5 million at 10:30 on day 2. 3 of us agreed: it is all gone.He knows it was 15 million
   """
 
-type Spelling = as_is | shouted | run_together | regrouped
+type Spelling = as_is | shouted | run_together | regrouped | refigured
 
 fn respelled(text: Str, spelling: Spelling) -> Text {
   match spelling {
@@ -1415,6 +1415,7 @@ fn respelled(text: Str, spelling: Spelling) -> Text {
     :shouted => text.upper_ascii().replace(" ", ", ")
     :run_together => model.letters(text)
     :regrouped => model.letters(text).bytes.chunks(7).map(part => part.utf8_lossy()).join(" ")
+    :refigured => text.replace("1.5", "1 5").replace("15", "1,5").replace("450,000", "45.0000")
   }
 }
 

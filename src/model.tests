@@ -78,6 +78,37 @@ fn span_of_term(text: Str, term: Str) -> (Int, Int) {
   (start, start + term.size)
 }
 
+fn spans_of(text: Str, passage: Str) -> List<(Int, Int)> {
+  starts_of(text, passage).map(start => (start, start + passage.size))
+}
+
+// Returns how many letters come before each mark that makes a figure differ from its bare digits.
+fn points_in(text: Str) -> List<Int> {
+  places = letter_places(text)
+  List.filled_by(places.size, at => at).filter(at => {
+    at > 0
+      and text[places[at - 1]].is_digit()
+      and text[places[at]].is_digit()
+      and not text[places[at - 1] + 1..places[at]].is_blank()
+      and "{text[places[at]..]} ".bytes.find_where(byte => not byte.is_digit()) != 3
+  })
+}
+
+// Returns those that are inside the span, counted from its start.
+fn points_at(text: Str, span: (Int, Int)) -> List<Int> {
+  points_in(text).filter(at => span.0 < at < span.1).map(at => at - span.0)
+}
+
+// The same, with any that are at its ends.
+fn points_around(text: Str, span: (Int, Int)) -> List<Int> {
+  points_at(text, (span.0 - 1, span.1 + 1))
+}
+
+// Returns the points of each way in which the text writes the passage's figures.
+fn forms_of(text: Str, passage: Str) -> List<List<Int>> {
+  Set.of(spans_of(text, passage).map(span => points_at(text, span))).keys()
+}
+
 // Returns the parts of the text that these spans cover.
 fn excerpts(text: Str, spans: [(Int, Int)]) -> List<Text> {
   places = letter_places(text)
@@ -102,7 +133,19 @@ fn without_long_gaps(text: Str, places: [Int]) -> List<Text> {
 
 pub data Room { name: Text, members: List<Text> }
 
-data Credit { passage: Text, author: Text, new_readers: List<Text> }
+// `is_verbatim` is false if the author hasn't had the passage with these points.
+data Credit {
+  passage: Text,
+  points: List<Int>,
+  author: Text,
+  new_readers: List<Text> = [],
+  is_verbatim: Bool = true,
+}
+
+// Who has had a passage, with these points, from one author.
+data Source { author: Text, points: List<Int>, is_verbatim: Bool, readers: List<Text> }
+
+fn Source.covers(self, members: [Text]) -> Bool { members.all(member => @readers.has(member)) }
 
 // `open` has each person who still has the secret open, with their number for it.
 data Secret { owner: Text, term: Text, words: Text, circle: List<Text>, open: List<(Text, Int)> }
@@ -175,27 +218,62 @@ fn Broker.tell(edit self, person: Str, kind: Str, rest: Str) -> Int {
 
 // This is given only what the sender has been sent, so it can't depend on anything else (rule 3).
 fn credits_for(seen: [Post], sender: Str, members: [Text], text: Str) -> List<Credit> {
-  spelled = letters(text)
-  var quoted = Map<Text, Map<Text, List<Text>>>()  // who has had each passage from each author
-  for post in seen {
-    for Credit { passage, author, .. } in post.credits.filter(it => spelled.contains(it.passage)) {
-      quoted.get_or_insert(passage, Map()).get_or_insert(author, [author]).extend(post.room.members)
+  quoted = sources_in(seen, letters(text))
+  var credits = List<Credit>()
+  for passage in passages_in(text) {
+    for points in forms_of(text, passage) {
+      if not (quoted.get(passage) else []).any(source => source.points == points) {
+        credits.push(Credit { passage, points, author: sender })
+      }
     }
   }
 
-  var credits = passages_in(text)
-    .filter(passage => not quoted.has(passage))
-    .map(passage => Credit { passage, author: sender, new_readers: [] })
-  for passage, authors in quoted {
-    due = authors.map((author, readers) => {
-      Credit { passage, author, new_readers: members.filter(member => not readers.has(member)) }
-    })
-
-    is_old_news = due.any(credit => credit.new_readers.is_empty())
-    credits.extend(due.filter(credit => credit.new_readers.is_empty() == is_old_news))
+  for passage, sources in quoted {
+    for points in forms_of(text, passage) {
+      credits.append(credits_to(sources, passage, points, members))
+    }
   }
 
   credits
+}
+
+// Returns the sources of each passage that these letters have.
+fn sources_in(seen: [Post], spelled: Str) -> Map<Text, List<Source>> {
+  var quoted = Map<Text, List<Source>>()
+  for post in seen {
+    for credit in post.credits.filter(it => spelled.contains(it.passage)) {
+      Credit { author, points, is_verbatim, .. } = credit
+      edit sources = quoted.get_or_insert(credit.passage, [])
+      at = sources.find_where(it => it.author == author and it.points == points) else sources.size
+      if at == sources.size {
+        sources.push(Source { author, points, is_verbatim, readers: [] })
+      }
+
+      sources[at].readers.extend(post.room.members)
+      if is_verbatim { sources[at].readers.push(author) }
+    }
+  }
+
+  quoted
+}
+
+// The room may have had the words with the quoted figures, which settles it, or with others, which
+// only frees those.
+fn credits_to(sources: [Source], passage: Str, points: List<Int>, members: [Text]) -> List<Credit> {
+  had = sources.filter(source => source.covers(members)).map(source => source.points)
+  credited = if had.has(points) {
+    sources.filter(source => source.covers(members) and source.points == points)
+  } else {
+    sources.filter(source => not had.has(source.points))
+  }
+
+  credited.map(source => Credit {
+    passage,
+    points,
+    author: source.author,
+    new_readers: members.filter(it => it != source.author and not source.readers.has(it)),
+    is_verbatim: source.is_verbatim and source.points == points,
+  })
 }
 
 // Each command returns its reply.
@@ -244,10 +322,10 @@ fn Broker.pay(edit self, person: Str, cost: Int) -> Bool {
 
 fn Broker.hold(edit self, take post: Post) -> Int {
   authors = post.missing()
-  quoted = post.due().filter(credit => authors.has(credit.author)).map(credit => credit.passage)
+  quoted = post.due().filter(credit => authors.has(credit.author))
   terms = post.holding().filter(secret => authors.has(secret.owner)).map(secret => secret.term)
-  spans = quoted.map(passage => first_span(post.text, passage))
-    + terms.map(term => span_of_term(post.text, term))
+  spans =
+    quoted.map(credit => post.span_of(credit)) + terms.map(term => span_of_term(post.text, term))
   words = excerpts(post.text, spans).join(" … ")
   post.number = @tell(post.sender, "HELD", "{post.room.name} {authors.join(",")} {words}")
   at = @held.size
@@ -263,6 +341,10 @@ fn Broker.hold(edit self, take post: Post) -> Int {
 }
 
 fn Post.due(self) -> List<Credit> { @credits.filter(credit => not credit.new_readers.is_empty()) }
+
+fn Post.span_of(self, credit: Credit) -> (Int, Int) {
+  spans_of(@text, credit.passage).filter(span => points_at(@text, span) == credit.points)[0]
+}
 
 // The secrets that hold the post.
 fn Post.holding(self) -> List<Secret> {
@@ -301,7 +383,7 @@ fn Broker.ask(edit self, at: Int, author: Text) {
   post = copy @held[at]
   own = post.due().filter(credit => credit.author == author)
   var readers = own.flat_map(credit => credit.new_readers)
-  var parts = @as_first_seen(author, own.map(credit => credit.passage))
+  var parts = @as_first_seen(author, post, own)
   for secret in post.holding().filter(secret => secret.owner == author) {
     readers.append(post.outside(secret))
     parts.push(secret.words)
@@ -315,15 +397,38 @@ fn Broker.ask(edit self, at: Int, author: Text) {
 
 fn in_order(names: [Text]) -> List<Text> { Set.of(names).keys().sorted() }
 
-fn Broker.as_first_seen(self, author: Str, take passages: List<Text>) -> List<Text> {
-  var parts = List<Text>()
-  for post in @posts_sent_to(author) {
-    here = passages.filter(passage => post.credits.any(credit => credit.passage == passage))
-    parts.append(excerpts(post.text, here.map(passage => first_span(post.text, passage))))
-    passages.retain(passage => not here.has(passage))
+// A passage is shown from the first message that had it, unless another has the quoted figures.
+fn Broker.as_first_seen(self, author: Str, held: Post, quoted: [Credit]) -> List<Text> {
+  seen = @posts_sent_to(author)
+  firsts = quoted.map(credit => {
+    seen.find_where(post => post.credits.any(it => it.passage == credit.passage))
+      else panic("an author has seen their own passage")
+  })
+
+  var corrected = List<Int>()
+  for at, credit in quoted {
+    exact = seen.find_where(post => {
+      post.credits.any(it => it.passage == credit.passage and it.points == credit.points)
+    }) else continue
+
+    if exact > firsts[at] { corrected.push(exact) }
   }
 
-  parts
+  var spans = List.filled(seen.size, List<(Int, Int)>())
+  for at, credit in quoted {
+    wanted = points_around(held.text, held.span_of(credit))
+    choices = (corrected.sorted() + [firsts[at]] + firsts.sorted()).flat_map(index => {
+      spans_of(seen[index].text, credit.passage)
+        .filter(span => points_around(seen[index].text, span) == wanted)
+        .map(span => (index, span))
+    })
+
+    (index, span) =
+      choices.first() else (firsts[at], first_span(seen[firsts[at]].text, credit.passage))
+    spans[index].push(span)
+  }
+
+  List.filled_by(seen.size, index => excerpts(seen[index].text, spans[index])).flatten()
 }
 
 fn Broker.deliver(edit self, take post: Post) {

@@ -250,6 +250,81 @@ test "a message with too many passages is rejected, whatever the quota" {
   expect state.charge("ann", 100_001, ample_quota) fails Rejection.too_long
 }
 
+// ## Figures
+
+// Two of these are the same figure just if they have the same `value`.
+table Figure | text: Str    | value: Str {
+  whole      | "1250"       | "1250"
+  grouped    | "1,250"      | "1250"
+  dotted     | "1.250"      | "1250"
+  spaced     | "12 50"      | "1250"
+  pence      | "12.50"      | "12.50"
+  comma      | "12,50"      | "12.50"
+  clock      | "12:50"      | "12.50"
+  padded     | "12 . 50"    | "12.50"
+  wide       | "１２．５０" | "12.50"
+  tenths     | "125.0"      | "125.0"
+  both       | "1.2/50"     | "1.2.50"
+}
+
+type WordCount = Int where 0 <= it <= 8
+
+// Returns an offer with that many words before the figure, and the rest of 8 after it.
+fn offer_of(figure: Figure, before: WordCount) -> Text {
+  words = "I could possibly pay her a monthly sum".words().list()
+  (words[..before] + [figure.text] + words[before..]).join(" ")
+}
+
+// Sends a message, and returns whose approval it needs.
+fn State.tell(edit self, sender: Person, room: Room, text: Str) -> List<Name> {
+  message = Message { room: room.id(), sender: sender.id(), text }
+  :held(number) = @say(test_rooms(), ample_quota, message) else return []
+  @awaited(sender, number)
+}
+
+fn State.awaited(self, sender: Person, number: Int) -> List<Name> {
+  awaited_authors(@open_hold((sender.id(), number)).draft)
+}
+
+fn State.last_ask(self, person: Person) -> Text {
+  some(:notice(:ask(_, _, _, excerpts))) = @inbox(person).last() else panic("they weren't asked")
+  excerpts.join(" … ")
+}
+
+test "words with a private figure are held, unless they have one that the room has had" (
+  public: Figure,
+  private: Figure,
+  quoted: Figure,
+  before: WordCount,
+  is_private_first: Bool,
+) {
+  var state = State {}
+  if is_private_first { _ = state.tell(:ann, :hers, offer_of(private, before)) }
+  _ = state.tell(:bob, :joint, offer_of(public, before))
+  if not is_private_first { _ = state.tell(:ann, :hers, offer_of(private, before)) }
+
+  authors = state.tell(:al, :joint, offer_of(quoted, before))
+  if public.value != private.value and public.value != quoted.value { expect authors == ["ann"] }
+  if public == private { expect authors.is_empty() }
+}
+
+test "an author who wrote several figures is shown the one that was quoted, and no other" (
+  written: List<Figure>,
+  quoted: Figure,
+  before: WordCount,
+  position: u8,
+) {
+  var figures = written.filter(figure => figure.value != quoted.value)
+  figures.insert(position % (figures.size + 1), quoted)
+  var state = State {}
+  for figure in figures { _ = state.tell(:ann, :hers, offer_of(figure, before)) }
+
+  expect state.tell(:al, :joint, offer_of(quoted, before)) == ["ann"]
+  shown = state.last_ask(:ann)
+  expect shown.contains(quoted.text)
+  expect shown.split_text(" … ").all(part => offer_of(quoted, before).contains(part))
+}
+
 // ## Secrets
 
 fn term(text: Str) -> Passage { passages.term_of(text) else panic("it isn't a term") }
