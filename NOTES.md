@@ -24,12 +24,14 @@
 - A message can be forwarded from a room that its sender has left. It's checked against the records and secrets that they have now.
 - A `FORWARD` with anything after its room, or with extra spaces, gets `ERR bad`.
 - The digits around a full stop or a colon can be those of any script, so "१.५" is a number too. The wide colon `：` counts as a colon.
+- A mark between two digits is any punctuation or symbol, with or without spaces around it, so "2. 5" is 2.5 and "2 5" is 25.
+- Whoever changes a quote's figure is an author of the words with that figure. Unless the room has had those, the message also waits for the authors of each other figure that it hasn't had.
 - A message keeps the passages that it had when it was sent, so a short sentence that an earlier version missed stays unprotected. Nor are the saved records checked at startup.
 - An approval is for one message. Its readers can then repeat those words among themselves, and can find out who wrote them, but anybody further needs another approval.
 - Whether a reader is new goes by what the sender has seen. If a reader got the words in a room that the sender isn't in, the author has to approve anyway. That can also happen if they only saw them inside a longer sentence, or with other spacing.
 - If the sender saw several people come up with the same words, all of them have to approve, unless the whole room has had the words from one of them.
 - A message is checked once, when it's sent. A hold doesn't expire, or delay its sender's later messages, and a released message takes its place in the room when it's released.
-- An `ASK` that's sent later is the one that would have been sent at once, so it may name a reader who has had the words since.
+- An `ASK` that's sent later is the one that would have been sent at once, so it may name a reader who has had the words since. But it shows the quoted figure if its author has seen that by then.
 - A `REQUEST` whose name couldn't be anybody's, such as `Bob` or `al,bob`, gets `ERR bad`.
 - The words in a `HELD` or an `ASK` are joined by ` … ` where they aren't together in one message, or where there's a gap of about 20 bytes or more between two letters.
 - One refusal ends a hold. The other authors who were asked aren't told why, and an approval can't be taken back.

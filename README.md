@@ -130,6 +130,8 @@ Each person's events are numbered from 1, and are kept for them while they're aw
 ## What counts as a quote
 A passage is a run of whole words with at least 20 letters or digits, or one or more whole sentences with at least 12. A message counts as whole sentences, with or without a full stop. A full stop or a colon, including the wide `：`, ends a sentence unless it's between two digits, even with no space after it. So do `!`, `?`, `…` and their like in any script, such as `。`, `؟` and `।`. Case, accents, spacing, punctuation and invisible characters are ignored, but a letter with a stroke, such as ø or ł, is a letter of its own.
 
+Punctuation does tell two *figures* apart. They differ if one has a mark between two digits where the other has none, unless exactly three digits follow the mark. So 2.5 isn't 25, but 450,000 is 450000, and 2.5 is 2,5. Having had words with one figure isn't having had the private ones with the other. Changing a figure's punctuation still doesn't hide a quote, and an `ASK` shows the figure that was quoted if its author has seen that one, or else their own.
+
 It has these limits:
 - A paraphrase isn't caught, and nor is anything shorter than a passage, such as a bare "450,000", unless it's marked as a secret. Shorter ones would hold up everyday phrases.
 - A full stop or a colon between two digits is taken for part of a number, as in "1.5" or "10:30", so "I hid 5,000 in 2019.3 of us knew" is one sentence. Nor does a comma, a space or an emoji end one, so in "I had an affair, which is over", the first four words aren't protected by themselves.

@@ -1,7 +1,8 @@
 // Decides whose approval a message needs. A draft is a message that has been checked, and only this
 // module can make one or mark it as approved.
 import server/store
-import ./passages { Passage }
+import ./inboxes { Inboxes }
+import ./passages { Passage, Wording }
 import ./rooms { Name, Rooms }
 import ./secrets { Exposure, Secret, Secrets }
 import ./sightings { Quote, Sightings, Source }
@@ -9,7 +10,17 @@ import ./sightings { Quote, Sightings, Source }
 pub data Message { room: Name, sender: Name, text: Text }
 
 // Says who wrote one of a draft's passages. They have to approve if there are `new_readers`.
-pub data Credit { passage: Passage, author: Name, new_readers: List<Name> }
+// `figures` and `original` are as in a Source.
+pub data Credit {
+  passage: Passage,
+  author: Name,
+  new_readers: List<Name>,
+  figures: Text = "",
+  original: Passage? = none,
+}
+
+// The passage that its author has on record.
+pub fn Credit.authors_passage(self) -> Passage { @original else @passage }
 
 pub type Draft {
   pub readonly message: Message,
@@ -23,6 +34,7 @@ pub Draft is store.Row
 
 pub fn Draft.new(
   seen: Sightings,
+  received: Inboxes,
   marked: Secrets,
   take message: Message,
   take audience: List<Name>,
@@ -58,7 +70,7 @@ pub fn Draft.new(
     if passage.is_findable()
         and passage.is_in(message.text)
         and seen.sources(message.sender, passage) is some(sources) {
-      is_credited(Quote { passage, sources }, audience, result.credits)
+      is_credited(passage, sources, audience, result.credits)
     }
   }
 
@@ -71,7 +83,9 @@ pub fn Draft.new(
   claim result.rests_on(seen)
 
   quotes = seen.recall(message.sender, passages.candidates_in(message.text))
-  credits = credits_for_message(message, quotes, audience)
+  known =
+    quotes.map(quote => Known { quote, old_figures: old_figures(quote, received, message.sender) })
+  credits = credits_for_message(message, known, audience)
   proof secrets.lists_what_is_open(marked, message.sender)
   exposures = secrets.exposures(marked.open_for(message.sender), message.text, audience)
   Draft { message, audience, credits, exposures }
@@ -81,13 +95,17 @@ pub fn Draft.new(
 pub proof fn ignores_what_others_saw(
   a: Sightings,
   b: Sightings,
+  received_in_a: Inboxes,
+  received_in_b: Inboxes,
   marked_in_a: Secrets,
   marked_in_b: Secrets,
   message: Message,
   audience: List<Name>,
 ) {
   require a.is_same_for(b, message.sender), marked_in_a.is_same_for(marked_in_b, message.sender)
-  claim Draft(a, marked_in_a, message, audience) == Draft(b, marked_in_b, message, audience)
+  require received_in_a.of(message.sender) == received_in_b.of(message.sender)
+  claim Draft(a, received_in_a, marked_in_a, message, audience)
+    == Draft(b, received_in_b, marked_in_b, message, audience)
 
   secrets.same_rows_open_alike(marked_in_a, marked_in_b, message.sender)
 }
@@ -96,12 +114,14 @@ pub proof fn ignores_what_others_saw(
 // records.
 pub proof fn credits_ignore_secrets(
   seen: Sightings,
+  received: Inboxes,
   a: Secrets,
   b: Secrets,
   message: Message,
   audience: List<Name>,
 ) {
-  claim Draft(seen, a, message, audience).credits == Draft(seen, b, message, audience).credits
+  claim Draft(seen, received, a, message, audience).credits
+    == Draft(seen, received, b, message, audience).credits
 }
 
 // Whether the message has each credit's passage, and either the sender's records name that author,
@@ -119,10 +139,6 @@ spec fn is_own(credit: Credit, message: Message) -> Bool {
   credit.author == message.sender and credit.new_readers.is_empty()
 }
 
-spec fn is_from(credit: Credit, quote: Quote) -> Bool {
-  credit.passage == quote.passage and any source in quote.sources { source.author == credit.author }
-}
-
 pub spec fn Draft.has_credit(self, passage: Passage, author: Name) -> Bool {
   credits_to(@credits, passage, author)
 }
@@ -131,12 +147,14 @@ spec fn credits_to(credits: [Credit], passage: Passage, author: Name) -> Bool {
   any credit in credits { credit.passage == passage and credit.author == author }
 }
 
-spec fn is_credited(quote: Quote, audience: [Name], credits: [Credit]) -> Bool {
-  (every source in quote.sources { credits_to(credits, quote.passage, source.author) })
-    or any source in quote.sources {
-      credits_to(credits, quote.passage, source.author)
-        and every reader in audience { source.readers.has(reader) }
-    }
+spec fn is_credited(
+  passage: Passage,
+  sources: [Source],
+  audience: [Name],
+  credits: [Credit],
+) -> Bool {
+  is_old_news(sources, audience)
+    or every source in sources { credits_to(credits, passage, source.author) }
 }
 
 // Whether the draft can't be sent until that author approves.
@@ -177,70 +195,75 @@ spec fn asks(credits: [Credit], author: Name) -> Bool {
   }
 }
 
-fn credits_for_message(message: Message, quotes: [Quote], audience: [Name]) -> List<Credit> {
-  claim every quote in quotes { is_guarded(quote.sources, audience, result) }
-  claim every credit in result {
-    if not credit.new_readers.is_empty() {
-      any quote in quotes {
-        quote.passage == credit.passage and is_due(quote.sources, audience, credit.author)
-      }
+// A quote, and the figures of any of its sources that were saved without them.
+data Known { quote: Quote, old_figures: Text }
+
+// Those are taken to be the figures of the message in which the person first saw it.
+fn old_figures(quote: Quote, received: Inboxes, person: Name) -> Text {
+  if not quote.passage.has_digit() or quote.sources.all(source => source.figures != "") {
+    return ""
+  }
+
+  first = received.message(person, quote.first_seen) else panic("passages are in messages")
+  wording = Wording(first.text)
+  wording.figures_at(wording.first_place(quote.passage))
+}
+
+fn Known.figures_of(self, source: Source) -> Str {
+  if source.figures == "" { @old_figures } else { source.figures }
+}
+
+fn credits_for_message(message: Message, quotes: [Known], audience: [Name]) -> List<Credit> {
+  wording = Wording(message.text)
+  var credits = credits_for_new_words(message, wording, quotes)
+  for known in quotes {
+    for figures in wording.figures_of(known.quote.passage) {
+      credits.append(credits_for_quote(known, figures, audience))
     }
   }
-
-  claim every credit in result {
-    (any quote in quotes { is_from(credit, quote) })
-      or (is_own(credit, message)
-        and credit.passage.is_findable()
-        and credit.passage.is_in(message.text))
-  }
-
-  claim every quote in quotes { is_credited(quote, audience, result) }
-  claim every passage in passages.passages_in(message.text) {
-    credits_to(result, passage, message.sender) or any quote in quotes { quote.passage == passage }
-  }
-
-  var credits = credits_for_new_words(message, quotes)
-  for quote in quotes { credits.append(credits_for_quote(quote, audience)) }
 
   credits
 }
 
-fn credits_for_quote(quote: Quote, audience: [Name]) -> List<Credit> {
-  claim is_guarded(quote.sources, audience, result)
-  claim is_credited(quote, audience, result)
-  claim every credit in result { is_from(credit, quote) }
-  claim every credit in result {
-    if not credit.new_readers.is_empty() {
-      credit.passage == quote.passage and is_due(quote.sources, audience, credit.author)
-    }
-  }
-
-  credits = quote.sources.map(source => Credit {
-    passage: quote.passage,
-    author: source.author,
-    new_readers: audience.filter(reader => not source.readers.has(reader)),
-  })
-
+// Returns the credits for a quote that has these figures.
+fn credits_for_quote(known: Known, figures: Str, audience: [Name]) -> List<Credit> {
   // If everybody has had the words from one author, nobody is seeing them for the first time. The
   // other authors then get no credit, which would reveal that they said the same in private.
-  familiar = credits.filter(credit => credit.new_readers.is_empty())
-  if familiar.is_empty() { credits } else { familiar }
+  sources = known.quote.sources
+  familiar = sources.filter(source => audience.all(reader => source.readers.has(reader)))
+  same = familiar.filter(source => known.figures_of(source) == figures)
+
+  // Otherwise it may be a private figure in disguise, so it quotes each one that they haven't had.
+  private = sources.filter(source => {
+    not familiar.any(public => known.figures_of(public) == known.figures_of(source))
+  })
+
+  credited = if same.is_empty() { private } else { same }
+  credited.map(source => credit_to(source, known, figures, audience))
 }
 
-// The sender is the author of whatever they aren't quoting.
-fn credits_for_new_words(message: Message, quotes: [Quote]) -> List<Credit> {
-  claim every credit in result {
-    is_own(credit, message) and credit.passage.is_findable() and credit.passage.is_in(message.text)
+fn credit_to(source: Source, known: Known, figures: Str, audience: [Name]) -> Credit {
+  Source { author, readers, original, .. } = source
+  passage = known.quote.passage
+  new_readers = audience.filter(reader => reader != author and not readers.has(reader))
+  if known.figures_of(source) == figures {
+    Credit { passage, author, new_readers, figures: source.figures, original }
+  } else {
+    Credit { passage, author, new_readers, figures, original: original else passage }
   }
+}
 
-  claim every passage in passages.passages_in(message.text) {
-    credits_to(result, passage, message.sender) or any quote in quotes { quote.passage == passage }
-  }
+// The sender is the author of whatever they aren't quoting, and of any figure that they've changed.
+fn credits_for_new_words(message: Message, wording: Wording, quotes: [Known]) -> List<Credit> {
+  quoted = Set.of(quotes.flat_map(known => {
+    known.quote.sources.map(source => (known.quote.passage, "{known.figures_of(source)}"))
+  }))
 
-  quoted = Set.of(quotes.map(quote => quote.passage))
-  passages.passages_in(message.text)
-    .difference(quoted)
-    .map(passage => Credit { passage, author: message.sender, new_readers: [] })
+  passages.passages_in(message.text).keys().flat_map(passage => {
+    wording.figures_of(passage)
+      .filter(figures => not quoted.has((passage, figures)))
+      .map(figures => Credit { passage, author: message.sender, new_readers: [], figures })
+  })
 }
 
 // The credits that still need their author's approval.
@@ -311,14 +334,15 @@ pub fn Draft.record_for(self, edit seen: Sightings, reader: Name, number: Int) {
   for at, credit in @credits {
     invariant are_recorded(@credits[..at], @audience, old seen, seen, reader, number)
 
-    seen.record(reader, number, credit.passage, source_of(credit, @audience))
+    seen.record(reader, number, credit.passage, source_of(credit, @audience, number))
   }
 }
 
-fn source_of(credit: Credit, audience: [Name]) -> Source {
+fn source_of(credit: Credit, audience: [Name], since: Int) -> Source {
+  Credit { author, figures, original, .. } = credit
   var readers = copy audience
-  readers.push_unique(credit.author)
-  Source { author: credit.author, readers }
+  if original is none { readers.push_unique(author) }
+  Source { author, readers, figures, since, original }
 }
 
 // Whether the reader's rows are what this draft makes of their earlier ones.
@@ -342,7 +366,7 @@ spec fn are_recorded(
 ) -> Bool {
   every passage: Passage {
     after.sources(reader, passage)
-        == sources_after(credits, audience, passage, before.sources(reader, passage))
+        == sources_after(credits, audience, number, passage, before.sources(reader, passage))
       and (after.first_message(reader, passage) is some(first)
           and first == (before.first_message(reader, passage) else number)
         or (after.first_message(reader, passage) is none
@@ -353,6 +377,7 @@ spec fn are_recorded(
 spec fn sources_after(
   credits: [Credit],
   audience: List<Name>,
+  number: Int,
   passage: Passage,
   earlier: List<Source>?,
 ) -> List<Source>? {
@@ -360,12 +385,17 @@ spec fn sources_after(
   claim (result else []).size <= Size.max_items()
 
   last = credits.last() else return earlier
-  sources = sources_after(credits[..credits.size - 1], audience, passage, earlier)
-  if last.passage == passage { with_credit(sources, last, audience) } else { sources }
+  sources = sources_after(credits[..credits.size - 1], audience, number, passage, earlier)
+  if last.passage == passage { with_credit(sources, last, audience, number) } else { sources }
 }
 
-fn with_credit(sources: List<Source>?, credit: Credit, audience: List<Name>) -> List<Source>? {
-  sightings.sources_with(sources, source_of(credit, audience))
+fn with_credit(
+  sources: List<Source>?,
+  credit: Credit,
+  audience: List<Name>,
+  number: Int,
+) -> List<Source>? {
+  sightings.sources_with(sources, source_of(credit, audience, number))
 }
 
 // Whether each reader that has been added to the records is in the draft's audience, or wrote it.

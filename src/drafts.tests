@@ -1,7 +1,7 @@
 const offer = "the lowest I would accept"
 
 fn draft(seen: Sightings, sender: Name, audience: List<Name>, text: Str = offer) -> Draft {
-  Draft(seen, Secrets(), Message { room: "room", sender, text }, audience)
+  Draft(seen, Inboxes(), Secrets(), Message { room: "room", sender, text }, audience)
 }
 
 // Sends the offer, as if every author approved.

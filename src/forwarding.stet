@@ -29,7 +29,13 @@ pub fn State.forward(
   claim if audience is some(members)
       and chosen is some(earlier)
       and earlier.sender == sender
-      and Draft(old @seen, old @secrets, Message { ..earlier, room }, members) returns as_said {
+      and Draft(
+        old @seen,
+        old @inboxes,
+        old @secrets,
+        Message { ..earlier, room },
+        members,
+      ) returns as_said {
     succeeds
         == (as_said.cost() <= 100_000 and (old self).spent_by(sender) + as_said.cost() <= quota)
       and if succeeds {

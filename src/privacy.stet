@@ -96,7 +96,9 @@ proof fn same_draft(a: State, b: State, message: Message, audience: List<Name>, 
     identical(in_a, in_b)
   }
 
-  drafts.ignores_what_others_saw(a.seen, b.seen, a.secrets, b.secrets, message, audience)
+  drafts.ignores_what_others_saw(
+    a.seen, b.seen, a.inboxes, b.inboxes, a.secrets, b.secrets, message, audience,
+  )
 }
 
 proof fn same_ask(a: State, b: State, author: Name, draft: Draft) {

@@ -8,14 +8,23 @@ import ./passages { Passage }
 import ./rooms { Name }
 
 // One author of a passage, and those who are known to have had it from them. A passage has more
-// than one source if several people came up with it separately.
-pub data Source { author: Name, readers: List<Name> }
+// than one source if several people came up with it separately, or it was written with other
+// figures.
+pub data Source {
+  author: Name,
+  readers: List<Name>,
+  figures: Text = "",  // as `Wording.figures_at` gives them, unless an earlier version saved this
+  since: Int = 0,      // the person's message that brought this source, or 0 for an earlier version
+
+  // What the author wrote, if they've been credited with words or figures that they haven't seen.
+  original: Passage? = none,
+}
 
 // `first_seen` is the number of a message in the person's own inbox.
-data Sighting { first_seen: Int, sources: List<Source> }
+pub data Sighting { first_seen: Int, sources: List<Source> }
 
-// A passage that a message repeats, with the sources that its sender knows of.
-pub data Quote { passage: Passage, sources: List<Source> }
+// A passage that a message repeats, with what its sender knows of it.
+pub data Quote { passage: Passage, first_seen: Int, sources: List<Source> }
 
 pub type Sightings { rows: store.Table<(Name, Passage), Sighting> = store.Table() }
 pub Sightings is store.Tables
@@ -66,9 +75,7 @@ pub spec fn Sightings.knows_reader(
 }
 
 spec fn lists(sources: [Source], author: Name, reader: Name) -> Bool {
-  any source in sources {
-    source.author == author and (reader == author or source.readers.has(reader))
-  }
+  any source in sources { source.author == author and source.readers.has(reader) }
 }
 
 // Returns those of the candidates that the person has seen.
@@ -78,7 +85,9 @@ pub fn Sightings.recall(self, person: Name, candidates: [Passage]) -> List<Quote
   }
 
   claim every passage in candidates {
-    if @sources(person, passage) is some(sources) { result.has(Quote { passage, sources }) }
+    if @sources(person, passage) is some(sources) {
+      any quote in result { quote.passage == passage and quote.sources == sources }
+    }
   }
 
   rows = candidates.map(passage => (passage, @rows.get((person, passage))))
@@ -86,14 +95,14 @@ pub fn Sightings.recall(self, person: Name, candidates: [Passage]) -> List<Quote
 }
 
 fn quotes_among(rows: [(Passage, Sighting?)]) -> List<Quote> {
-  rows.filter_map(((passage, sighting)) => Quote { passage, sources: (try sighting).sources })
+  rows.filter_map(((passage, found)) => {
+    Sighting { first_seen, sources } = try found
+    Quote { passage, first_seen, sources }
+  })
 }
 
-// Returns the number of the first message in which the person saw the passage.
-pub fn Sightings.first_seen(self, person: Name, passage: Passage) -> Int? {
-  claim result == @first_message(person, passage)
-
-  @rows.get((person, passage))?.first_seen
+pub fn Sightings.get(self, person: Name, passage: Passage) -> Sighting? {
+  @rows.get((person, passage))
 }
 
 // Records that the person has seen the passage, in their message with that number.
@@ -136,13 +145,17 @@ fn with_source(take sources: List<Source>, source: Source) -> List<Source> {
     }
   }
 
-  if edit sources.first_where(known => known.author == source.author) is some(known) {
+  if edit sources.first_where(known => known.is_like(source)) is some(known) {
     add_names(edit known.readers, source.readers)
   } else {
     sources.push(source)
   }
 
   sources
+}
+
+fn Source.is_like(self, other: Source) -> Bool {
+  @author == other.author and @figures == other.figures
 }
 
 fn add_names(edit names: List<Name>, more: [Name]) {

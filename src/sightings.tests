@@ -6,7 +6,8 @@ test "a person recalls only what they've seen" {
   sightings.record("ann", 3, offer, source)
 
   candidates = [Passage("somethingelseentirely"), offer]
-  expect sightings.recall("ann", candidates) == [Quote { passage: offer, sources: [source] }]
+  expect sightings.recall("ann", candidates)
+    == [Quote { passage: offer, first_seen: 3, sources: [source] }]
   expect sightings.recall("bob", candidates).is_empty()
 }
 
@@ -16,7 +17,7 @@ test "each author's readers add up separately" {
   sightings.record("mia", 2, offer, Source { author: "bob", readers: ["bob", "mia"] })
   sightings.record("mia", 3, offer, Source { author: "ann", readers: ["al", "mia"] })
 
-  expect sightings.first_seen("mia", offer) == 1
+  expect sightings.get("mia", offer)?.first_seen == 1
   expect sightings.recall("mia", [offer])[0].sources == [
     Source { author: "ann", readers: ["ann", "mia", "al"] },
     Source { author: "bob", readers: ["bob", "mia"] },

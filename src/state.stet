@@ -1,16 +1,16 @@
 // The saved data, and the commands that change it. Each one edits a draft of the State, which is
 // discarded if the command is rejected.
-part forwarding, marking, validity, privacy
+part forwarding, marking, showing, validity, privacy
 
 import server/saved_state
 import server/store
-import ./drafts { Draft, Message }
+import ./drafts { Credit, Draft, Message }
 import ./inboxes { Event, Inboxes, Notice, Outcome }
-import ./passages { Passage, Wording }
+import ./passages { Passage, Place, Wording }
 import ./rejection { Rejection }
 import ./rooms { Name, Rooms }
 import ./secrets { Secret, Secrets }
-import ./sightings { Sightings }
+import ./sightings { Sighting, Sightings }
 
 // Everybody else waits while a message is saved. The longest text, with no spaces and in the
 // largest room, costs about two thirds of this.
@@ -193,8 +193,8 @@ pub fn State.say(
 // Choosing a message to forward is its sender's approval, and nobody else's. It isn't even theirs
 // if one of their own secrets holds the message, since they may have mistyped its number.
 fn State.draft_of(self, message: Message, audience: List<Name>, origin: Origin) -> Draft {
-  claim Draft(@seen, @secrets, message, audience) returns _
-  spec as_said = Draft(@seen, @secrets, message, audience)
+  claim Draft(@seen, @inboxes, @secrets, message, audience) returns _
+  spec as_said = Draft(@seen, @inboxes, @secrets, message, audience)
   claim if origin is :forwarded
       and as_said.awaits(message.sender)
       and not @would_expose_own_secret(message, audience) {
@@ -203,7 +203,7 @@ fn State.draft_of(self, message: Message, audience: List<Name>, origin: Origin) 
     identical(result, as_said)
   }
 
-  var draft = Draft(@seen, @secrets, message, audience)
+  var draft = Draft(@seen, @inboxes, @secrets, message, audience)
   sender = message.sender
   if origin is :forwarded
       and awaited_authors(draft).has(sender)
@@ -369,10 +369,7 @@ fn awaited_authors(draft: Draft) -> List<Name> {
 fn sorted_names(names: [Name]) -> List<Name> { Set.of(names).keys().sorted() }
 
 fn held_notice(draft: Draft) -> Notice {
-  wording = Wording(draft.message.text)
-  quoted = draft.unapproved().map(credit => wording.first_place(credit.passage))
-  terms = draft.unapproved_exposures().map(exposure => wording.place_of_term(exposure.secret.term))
-  :held(draft.message.room, awaited_authors(draft), wording.excerpts(quoted + terms))
+  :held(draft.message.room, awaited_authors(draft), held_words(draft))
 }
 
 // ## Asking
@@ -490,19 +487,21 @@ fn State.ask_notice(self, author: Name, draft: Draft) -> Notice {
   claim result is :ask(_, _, _, _) and @inboxes.has_words_of(author, result)
 
   spec subject = subject_of_ask(draft, author)
-  claim @as_first_seen(author, subject.quoted) returns _
+  claim @as_first_seen(author, draft.message.text, subject.quoted) returns _
     and @as_marked(author, subject.marked) returns _
   claim result is :ask(room, sender, readers, words)
     and (room, sender, readers) == (draft.message.room, draft.message.sender, subject.new_readers)
-    and words == @as_first_seen(author, subject.quoted) + @as_marked(author, subject.marked)
+    and words
+      == @as_first_seen(author, draft.message.text, subject.quoted)
+        + @as_marked(author, subject.marked)
 
   Subject { quoted, marked, new_readers } = subject_of_ask(draft, author)
-  own_words = @as_first_seen(author, quoted) + @as_marked(author, marked)
+  own_words = @as_first_seen(author, draft.message.text, quoted) + @as_marked(author, marked)
   :ask(draft.message.room, draft.message.sender, new_readers, own_words)
 }
 
 // An author's passages and secrets that hold a draft, and who they would be new to.
-data Subject { quoted: List<Passage>, marked: List<Secret>, new_readers: List<Name> }
+data Subject { quoted: List<Credit>, marked: List<Secret>, new_readers: List<Name> }
 
 fn subject_of_ask(draft: Draft, author: Name) -> Subject {
   credits = draft.unapproved().filter(credit => credit.author == author)
@@ -510,58 +509,10 @@ fn subject_of_ask(draft: Draft, author: Name) -> Subject {
   new_readers = credits.flat_map(credit => credit.new_readers)
     + exposures.flat_map(exposure => exposure.outsiders)
   Subject {
-    quoted: credits.map(credit => credit.passage),
+    quoted: credits,
     marked: exposures.map(exposure => exposure.secret),
     new_readers: sorted_names(new_readers),
   }
-}
-
-// Returns the passages as they appear in the author's own inbox. An author is never shown the held
-// message, since the rest of it may be just as private.
-fn State.as_first_seen(self, author: Name, quoted: [Passage]) -> List<Text> {
-  claim every excerpt in result { inboxes.has_excerpt(@inboxes.of(author), excerpt) }
-
-  groups = by_message(quoted.map(passage => (@seen.first_seen(author, passage), passage)))
-  excerpts_of(groups.map(((number, group)) => (@inboxes.message(author, number), group)))
-}
-
-// Returns each secret's words, from the message in which its owner marked it.
-fn State.as_marked(self, owner: Name, marked: [Secret]) -> List<Text> {
-  claim every excerpt in result { inboxes.has_excerpt(@inboxes.of(owner), excerpt) }
-
-  terms_in(marked.map(secret => (@inboxes.message(owner, secret.marked_in), secret.term)))
-}
-
-fn terms_in(marked: [(Message?, Passage)]) -> List<Text> {
-  claim every excerpt in result {
-    any each in marked {
-      each.0 is some(message) and passages.is_excerpt(excerpt, message.text)
-    }
-  }
-
-  marked.flat_map(((message, term)) => {
-    passages.excerpts_of_term(message?.text else panic("terms are in messages"), term)
-  })
-}
-
-// Groups the passages by the numbers of their messages, in order.
-fn by_message(found: [(Int?, Passage)]) -> List<(Int, List<Passage>)> {
-  groups =
-    found.group_by(((number, _)) => number else panic("an author has seen their own passage"))
-  groups.keys().sorted().map(number => (number, groups[number].map(((_, passage)) => passage)))
-}
-
-fn excerpts_of(groups: [(Message?, List<Passage>)]) -> List<Text> {
-  claim every excerpt in result {
-    any group in groups {
-      group.0 is some(message) and passages.is_excerpt(excerpt, message.text)
-    }
-  }
-
-  groups.flat_map(((message, quoted)) => {
-    wording = Wording(message?.text else panic("passages are in messages"))
-    wording.excerpts(quoted.map(passage => wording.first_place(passage)))
-  })
 }
 
 // ## Answering

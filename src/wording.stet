@@ -64,6 +64,57 @@ fn Wording.gap_before(self, at: Int) -> [Char] {
   @chars[min(@origins[at - 1] + 1, @origins[at])..@origins[at]]
 }
 
+pub fn Wording.passage_at(self, place: Place) -> Passage {
+  Passage(@letters[@offsets[place.start]..@offsets[place.end]])
+}
+
+// ## Figures
+
+// Returns a place's digits, with a full stop wherever a mark changes their meaning. Two places with
+// the same letters have the same figures just if these are equal.
+pub fn Wording.figures_at(self, place: Place) -> Text {
+  var figures = ""
+  for at in place.start..place.end {
+    if not @is_digit(at) { continue }
+    if at > place.start and @has_point_before(at) { figures.push('.') }
+    figures.add(@letter(at))
+  }
+
+  figures
+}
+
+// The same, and whether the place starts or ends at such a mark, as "5 percent" does in "1.5
+// percent".
+pub fn Wording.figures_around(self, place: Place) -> (Bool, Text, Bool) {
+  (@has_point_before(place.start), @figures_at(place), @has_point_before(place.end))
+}
+
+// Returns the figures of each place that has the passage, once each.
+pub fn Wording.figures_of(self, passage: Passage) -> List<Text> {
+  if not passage.has_digit() { return [""] }
+  Set.of(@places(passage).map(place => @figures_at(place))).keys()
+}
+
+pub fn Passage.has_digit(self) -> Bool { Text(self).chars.any(c => unicode.is_digit(c)) }
+
+// A mark between two digits makes another figure, unless it only sets off a group of three.
+fn Wording.has_point_before(self, at: Int) -> Bool {
+  @is_digit(at - 1)
+    and @is_digit(at)
+    and @gap_before(at).any(c => unicode.is_punctuation_or_symbol(c))
+    and not (@continues_digits(at + 1)
+      and @continues_digits(at + 2)
+      and not @continues_digits(at + 3))
+}
+
+fn Wording.continues_digits(self, at: Int) -> Bool { @is_digit(at) and not @is_word_edge(at) }
+
+fn Wording.is_digit(self, at: Int) -> Bool {
+  0 <= at < @origins.size and @letter(at).chars.all(c => unicode.is_digit(c))
+}
+
+fn Wording.letter(self, at: Int) -> Str { @letters[@offsets[at]..@offsets[at + 1]] }
+
 // ## Excerpts
 
 // The most bytes that an excerpt shows from one letter to the next. An ask is paid for by its

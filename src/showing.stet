@@ -1,0 +1,119 @@
+// Chooses the words of a HELD and an ASK. An author is never shown the held message, since the rest
+// of it may be just as private.
+part of state
+
+fn held_words(draft: Draft) -> List<Text> {
+  held = Wording(draft.message.text)
+  quoted = draft.unapproved().map(credit => place_of(credit, held))
+  terms = draft.unapproved_exposures().map(exposure => held.place_of_term(exposure.secret.term))
+  held.excerpts(quoted + terms)
+}
+
+// A credit from an earlier version has no figures.
+fn place_of(credit: Credit, held: Wording) -> Place {
+  held.places(credit.passage).first_where(place => held.figures_at(place) == credit.figures)
+    else held.first_place(credit.passage)
+}
+
+// The numbers of the messages in which an author first saw a credit's passage, and first saw it
+// with the quoted figures if that was later.
+data Lead { credit: Credit, first: Int, later: Int? }
+
+fn State.leads(self, author: Name, quoted: [Credit]) -> List<Lead> {
+  quoted.map(credit => lead_for(credit, @seen.get(author, credit.authors_passage())))
+}
+
+fn lead_for(credit: Credit, found: Sighting?) -> Lead {
+  sighting = found else panic("an author has seen their own passage")
+  first = sighting.first_seen
+  exact = sighting.sources.first_where(source => source.figures == credit.figures)
+  later = if exact is some(source) and source.since > first { some(source.since) } else { none }
+  Lead { credit, first, later }
+}
+
+// Returns the passages of the held text as they appear in the author's own inbox.
+fn State.as_first_seen(self, author: Name, held: Str, quoted: [Credit]) -> List<Text> {
+  claim every excerpt in result { inboxes.has_excerpt(@inboxes.of(author), excerpt) }
+
+  leads = @leads(author, quoted)
+  numbers = sorted_numbers(leads.map(lead => lead.first) + leads.filter_map(lead => lead.later))
+  messages = numbers.map(number => @inboxes.message(author, number))
+  excerpts_for(leads, Wording(held), numbers, messages)
+}
+
+fn sorted_numbers(numbers: [Int]) -> List<Int> { Set.of(numbers).keys().sorted() }
+
+fn excerpts_for(leads: [Lead], held: Wording, numbers: [Int], messages: [Message?]) -> List<Text> {
+  claim every excerpt in result {
+    any found in messages {
+      found is some(message) and passages.is_excerpt(excerpt, message.text)
+    }
+  }
+
+  wordings = messages.map(message => Wording(message?.text else panic("passages are in messages")))
+  shown = places_for(leads, held, numbers, wordings)
+  var excerpts = List<Text>()
+  for at, wording in wordings { excerpts.append(wording.excerpts(shown[at])) }
+
+  excerpts
+}
+
+// Returns the places to show in each of the messages, which have those numbers. A message that has
+// the quoted figures is preferred, even for the words around them, so that the quote is in one
+// piece.
+fn places_for(
+  leads: [Lead],
+  held: Wording,
+  numbers: [Int],
+  wordings: [Wording],
+) -> List<List<Place>> {
+  index_of = Map.of_pairs(List.filled_by(numbers.size, at => (numbers[at], at)))
+  preferred = sorted_numbers(leads.filter_map(lead => lead.later)).map(number => index_of[number])
+  firsts = sorted_numbers(leads.map(lead => lead.first)).map(number => index_of[number])
+
+  var shown = List.filled(numbers.size, List<Place>())
+  for Lead { credit, first, .. } in leads {
+    own = index_of[first]
+    quote = place_of(credit, held)
+    (at, place) = find_like(held, quote, wordings, preferred)
+      else find_like(held, quote, wordings, [own])
+      else find_like(held, quote, wordings, firsts)
+      else (own, wordings[own].first_place(credit.passage))
+    shown[at].push(place)
+  }
+
+  shown
+}
+
+// Returns the first of the choices that has the quote with the same figures, and where.
+fn find_like(held: Wording, quote: Place, wordings: [Wording], choices: [Int]) -> (Int, Place)? {
+  passage = held.passage_at(quote)
+  figures = held.figures_around(quote)
+  for at in choices {
+    wording = wordings[at]
+    for place in wording.places(passage) {
+      if wording.figures_around(place) == figures { return (at, place) }
+    }
+  }
+
+  none
+}
+
+// Returns each secret's words, from the message in which its owner marked it.
+fn State.as_marked(self, owner: Name, marked: [Secret]) -> List<Text> {
+  claim every excerpt in result { inboxes.has_excerpt(@inboxes.of(owner), excerpt) }
+
+  terms_in(marked.map(secret => (@inboxes.message(owner, secret.marked_in), secret.term)))
+}
+
+fn terms_in(marked: [(Message?, Passage)]) -> List<Text> {
+  claim every excerpt in result {
+    any each in marked {
+      each.0 is some(message) and passages.is_excerpt(excerpt, message.text)
+    }
+  }
+
+  marked.flat_map(((message, term)) => {
+    passages.excerpts_of_term(message?.text else panic("terms are in messages"), term)
+  })
+}
