@@ -133,19 +133,30 @@ fn without_long_gaps(text: Str, places: [Int]) -> List<Text> {
 
 pub data Room { name: Text, members: List<Text> }
 
-// `is_verbatim` is false if the author hasn't had the passage with these points.
+// `original` is what the author wrote, if they haven't had the passage with these points.
 data Credit {
   passage: Text,
   points: List<Int>,
   author: Text,
   new_readers: List<Text> = [],
-  is_verbatim: Bool = true,
+  original: Text? = none,
+  brought_by: Text = "",  // the message in which the sender first had it from that author
 }
 
-// Who has had a passage, with these points, from one author.
-data Source { author: Text, points: List<Int>, is_verbatim: Bool, readers: List<Text> }
+// Who has had a passage, with these points, from one author. `passed_to` only had it inside
+// something longer.
+data Source {
+  author: Text,
+  points: List<Int>,
+  original: Text?,
+  brought_by: Text,
+  readers: List<Text> = [],
+  passed_to: List<Text> = [],
+}
 
-fn Source.covers(self, members: [Text]) -> Bool { members.all(member => @readers.has(member)) }
+fn Source.has_reached(self, person: Text) -> Bool { @readers.has(person) or @passed_to.has(person) }
+
+fn Source.covers(self, members: [Text]) -> Bool { members.all(member => @has_reached(member)) }
 
 // `open` has each person who still has the secret open, with their number for it.
 data Secret { owner: Text, term: Text, words: Text, circle: List<Text>, open: List<(Text, Int)> }
@@ -154,6 +165,7 @@ data Post {
   room: Room,
   sender: Text,
   text: Text,
+  passages: List<Text>,
   credits: List<Credit>,
   heard: List<Text>,    // the letters of each message that the sender had been sent by then
   known: List<Secret>,  // the secrets that the sender had open by then
@@ -218,43 +230,119 @@ fn Broker.tell(edit self, person: Str, kind: Str, rest: Str) -> Int {
 
 // This is given only what the sender has been sent, so it can't depend on anything else (rule 3).
 fn credits_for(seen: [Post], sender: Str, members: [Text], text: Str) -> List<Credit> {
-  quoted = sources_in(seen, letters(text))
-  var credits = List<Credit>()
+  known = sources_in(seen, letters(text))
+  quoted = known.entry_list().flat_map(entry => {
+    forms_of(text, entry.key)
+      .flat_map(points => credits_to(entry.value, entry.key, points, members))
+  })
+
+  runs =
+    passages_in(text).filter(passage => passage.size >= 20).flat_map(run => spans_of(text, run))
+  due = quoted
+    .filter(credit => credit.passage.size >= 20 and not credit.new_readers.is_empty())
+    .flat_map(credit => {
+      spans_of(text, credit.passage)
+        .filter(span => points_at(text, span) == credit.points)
+        .map(span => (credit, span))
+    })
+
+  // A new run that's only a quoted message's words with other spacing isn't the sender's.
+  var heirs = List<Heir>(), respaced = List<(Text, List<Int>)>()
+  for run in runs.filter(span => not known.has(letters_at(text, span))) {
+    for (credit, span) in due {
+      if overlap(run, span) <= 0 { continue }
+      forms = forms_of(credit.brought_by, letters_at(text, run))
+      if not forms.is_empty() { heirs.push(heir(text, run, credit, span)) }
+      if forms.has(points_at(text, run)) {
+        respaced.push((letters_at(text, run), points_at(text, run)))
+      }
+    }
+  }
+
+  var credits = copy quoted
   for passage in passages_in(text) {
     for points in forms_of(text, passage) {
-      if not (quoted.get(passage) else []).any(source => source.points == points) {
+      is_known = (known.get(passage) else []).any(source => source.points == points)
+      if not is_known and not respaced.has((passage, points)) {
         credits.push(Credit { passage, points, author: sender })
       }
     }
   }
 
-  for passage, sources in quoted {
-    for points in forms_of(text, passage) {
-      credits.append(credits_to(sources, passage, points, members))
-    }
+  add_heirs(edit credits, replace(edit heirs, []))
+
+  // Any other quote that isn't one of the text's passages leaves its author to the nearest run.
+  for (credit, span) in due.filter(each => not passages_in(text).has(each.0.passage)) {
+    is_kept = runs.any(run => {
+      2 * overlap(run, span) >= credit.passage.size
+        and has_like(credits, heir(text, run, credit, span).credit)
+    })
+
+    run = runs.max_by(it => (overlap(it, span), it.0 - it.1, -it.0)) else panic("it has a run")
+    is_old_news = (known.get(letters_at(text, run)) else []).any(source => {
+      source.points == points_at(text, run) and source.covers(members)
+    })
+
+    if not is_kept and not is_old_news { heirs.push(heir(text, run, credit, span)) }
   }
 
+  add_heirs(edit credits, heirs)
   credits
 }
 
-// Returns the sources of each passage that these letters have.
+// A credit for one of a text's runs, to the author of a quote that overlaps it by that much.
+data Heir { credit: Credit, overlap: Int }
+
+fn heir(text: Str, run: (Int, Int), quote: Credit, span: (Int, Int)) -> Heir {
+  credit = Credit {
+    passage: letters_at(text, run),
+    points: points_at(text, run),
+    author: quote.author,
+    original: quote.original else quote.passage,
+  }
+
+  Heir { credit, overlap: overlap(run, span) }
+}
+
+fn add_heirs(edit credits: List<Credit>, heirs: [Heir]) {
+  for each in heirs.sorted_by(it => (-it.overlap, it.credit.original else "")) {
+    if not has_like(credits, each.credit) { credits.push(each.credit) }
+  }
+}
+
+fn has_like(credits: [Credit], like: Credit) -> Bool {
+  credits.any(it => (it.passage, it.points, it.author) == (like.passage, like.points, like.author))
+}
+
+fn overlap(a: (Int, Int), b: (Int, Int)) -> Int { min(a.1, b.1) - max(a.0, b.0) }
+
+fn letters_at(text: Str, span: (Int, Int)) -> Text { letters(text)[span.0..span.1] }
+
+// Returns the sources of each passage that these letters have. A message only brings its own
+// passages, but its readers have had any other that it quoted.
 fn sources_in(seen: [Post], spelled: Str) -> Map<Text, List<Source>> {
-  var quoted = Map<Text, List<Source>>()
+  var known = Map<Text, List<Source>>()
   for post in seen {
     for credit in post.credits.filter(it => spelled.contains(it.passage)) {
-      Credit { author, points, is_verbatim, .. } = credit
-      edit sources = quoted.get_or_insert(credit.passage, [])
-      at = sources.find_where(it => it.author == author and it.points == points) else sources.size
-      if at == sources.size {
-        sources.push(Source { author, points, is_verbatim, readers: [] })
-      }
+      Credit { passage, author, points, original, .. } = credit
+      found =
+        (known.get(passage) else []).find_where(it => (it.author, it.points) == (author, points))
+      if post.passages.has(passage) {
+        edit sources = known.get_or_insert(passage, [])
+        at = found else sources.size
+        if found is none {
+          sources.push(Source { author, points, original, brought_by: post.text })
+        }
 
-      sources[at].readers.extend(post.room.members)
-      if is_verbatim { sources[at].readers.push(author) }
+        sources[at].readers.extend(post.room.members)
+        if original is none { sources[at].readers.push(author) }
+      } else if found is some(at) and known[passage][at].readers.has(post.sender) {
+        known[passage][at].passed_to.extend(post.room.members)
+      }
     }
   }
 
-  quoted
+  known
 }
 
 // The room may have had the words with the quoted figures, which settles it, or with others, which
@@ -271,8 +359,13 @@ fn credits_to(sources: [Source], passage: Str, points: List<Int>, members: [Text
     passage,
     points,
     author: source.author,
-    new_readers: members.filter(it => it != source.author and not source.readers.has(it)),
-    is_verbatim: source.is_verbatim and source.points == points,
+    new_readers: members.filter(it => it != source.author and not source.has_reached(it)),
+    original: if source.points == points {
+      source.original
+    } else {
+      some(source.original else passage)
+    },
+    brought_by: source.brought_by,
   })
 }
 
@@ -301,7 +394,7 @@ fn Broker.post_for(self, sender: Str, room: Room, text: Str) -> Post {
   credits = credits_for(@posts_sent_to(sender), sender, room.members, text)
   heard = @texts_sent_to(sender).map(earlier => letters(earlier))
   known = @secrets.filter(secret => secret.open.any(each => each.0 == sender))
-  Post { room, sender, text, credits, heard, known }
+  Post { room, sender, text, passages: passages_in(text), credits, heard, known }
 }
 
 fn Broker.send(edit self, post: Post) -> Text {
@@ -401,14 +494,16 @@ fn in_order(names: [Text]) -> List<Text> { Set.of(names).keys().sorted() }
 fn Broker.as_first_seen(self, author: Str, held: Post, quoted: [Credit]) -> List<Text> {
   seen = @posts_sent_to(author)
   firsts = quoted.map(credit => {
-    seen.find_where(post => post.credits.any(it => it.passage == credit.passage))
+    seen.find_where(post => post.passages.has(credit.original else credit.passage))
       else panic("an author has seen their own passage")
   })
 
   var corrected = List<Int>()
   for at, credit in quoted {
     exact = seen.find_where(post => {
-      post.credits.any(it => it.passage == credit.passage and it.points == credit.points)
+      written = credit.original else credit.passage
+      post.passages.has(written)
+        and post.credits.any(it => it.passage == written and it.points == credit.points)
     }) else continue
 
     if exact > firsts[at] { corrected.push(exact) }
@@ -423,9 +518,14 @@ fn Broker.as_first_seen(self, author: Str, held: Post, quoted: [Credit]) -> List
         .map(span => (index, span))
     })
 
-    (index, span) =
-      choices.first() else (firsts[at], first_span(seen[firsts[at]].text, credit.passage))
+    written = credit.original else credit.passage
+    (index, span) = choices.first() else (firsts[at], first_span(seen[firsts[at]].text, written))
     spans[index].push(span)
+
+    // A respaced run may start or end inside a word, so it's shown with what it came from.
+    if written != credit.passage and letters(held.text).contains(written) {
+      spans[index].extend(spans_of(seen[index].text, written).first_items(1))
+    }
   }
 
   List.filled_by(seen.size, index => excerpts(seen[index].text, spans[index])).flatten()
@@ -444,7 +544,8 @@ fn Broker.deliver(edit self, take post: Post) {
 
 // Rule 1, going by the texts alone, in case the credits share a mistake with the real broker's. If
 // only one message brought a passage up, it reaches nobody new unless that message's sender
-// approves, whoever has passed it on, and however they've spelled it.
+// approves, whoever has passed it on, and however they've spelled it. But once it has been sent
+// inside something longer, or respaced, that only binds those who read the first message.
 fn Broker.expect_no_leak(self, post: Post) {
   for original in @sent {
     for passage in passages_in(original.text).filter(each => post.repeats(each)) {
@@ -454,7 +555,11 @@ fn Broker.expect_no_leak(self, post: Post) {
         not @texts_sent_to(member).any(text => letters(text).contains(passage))
       })
 
-      if origins == [original] and is_new_to_somebody { expect post.approvers.has(original.sender) }
+      is_bound = original.room.members.has(post.sender)
+        or @sent.all(each => each.passages.has(passage) or not letters(each.text).contains(passage))
+      if origins == [original] and is_new_to_somebody and is_bound {
+        expect post.approvers.has(original.sender)
+      }
     }
   }
 }

@@ -3,6 +3,7 @@
 // sender names all of a hold's authors at once.
 import random
 import ./inboxes { Event }
+import ./model
 import ./protocol
 
 const ample_quota = 1_000_000
@@ -478,6 +479,76 @@ test "forwarding costs what saying the text would, even if its readers weren't s
   expect state.forward(test_rooms(), total - 1, "ann", 1, "joint") fails Rejection.over_quota
   expect state.forward(test_rooms(), total, "ann", 1, "joint") == :sent(2)
   expect state.spent.all().to_list() == [("ann", total)]
+}
+
+// ## What a release tells its readers
+
+const hearsay =
+  "Nobody has said that she can pay 400,000 or that she won't take 450,000 for the house"
+
+type Start = Int where 0 <= it <= 45
+type PieceLength = Int where 12 <= it <= 40
+type WordLength = Int where 2 <= it <= 13
+
+// Some of the hearsay's letters, in words of another length.
+data Piece { start: Start, size: PieceLength, word: WordLength }
+
+fn Piece.text(self) -> Text {
+  letters = model.letters(hearsay)[@start..].first_bytes(@size)
+  letters.bytes.chunks(@word).map(word => word.utf8_lossy()).join(" ")
+}
+
+// Sends a message, and has each of its authors approve if it's held.
+fn State.release(edit self, sender: Person, room: Room, text: Str) {
+  message = Message { room: room.id(), sender: sender.id(), text }
+  :held(number) = @say(test_rooms(), ample_quota, message) else return
+  while @holds.get((sender.id(), number)) is some(hold) {
+    author = awaited_authors(hold.draft)[0]
+    @request(test_rooms(), sender.id(), number, author)
+    @approve(test_rooms(), author, @open_hold((sender.id(), number)).open_asks[author])
+  }
+}
+
+// Returns all that Bea is told and charged when she tries each piece, and then the whole hearsay.
+// Al has sent it to her, after its pieces were said in private.
+fn beas_tries(is_planted: Bool, speaker: Person, private: [Piece], tries: [Piece]) -> List<Text> {
+  var state = State {}
+  for piece in private { state.release(speaker, :hers, piece.text()) }
+  if is_planted { state.release(:bea, :lawyers, hearsay) }
+  state.release(:al, :lawyers, hearsay)
+
+  for text in tries.map(piece => piece.text()) + [hearsay] { _ = state.tell(:bea, :his, text) }
+  state.inbox(:bea).map(event => protocol.format_event(1, event))
+    + ["spent {state.spent.get("bea") else 0}"]
+}
+
+// Rule 13. In none of these did Ann write any of the released message's passages.
+test "a released message's readers learn nothing of what else was said in private" (
+  pieces: List<Piece>,
+) {
+  short = pieces.filter(piece => piece.text().replace(" ", "").size < 20)
+  (is_planted, speaker, private) = each(
+    (false, Person.al, copy pieces),
+    (true, Person.ann, copy pieces),
+    (false, Person.ann, short),
+  )
+
+  expect beas_tries(is_planted, speaker, private, pieces)
+    == beas_tries(is_planted, speaker, [], pieces)
+}
+
+// Rule 1.
+test "a released passage needs its author to go further, however it was spaced" (
+  piece: Piece,
+  word: WordLength,
+) {
+  if piece.text().replace(" ", "").size < 20 { return }
+  respaced = Piece { start: 0, size: 40, word }.text() + Piece { start: 40, size: 40, word }.text()
+
+  var state = State {}
+  state.release(:ann, :hers, piece.text())
+  state.release(:al, :lawyers, respaced)
+  expect state.tell(:bea, :his, respaced).has("ann")
 }
 
 // ## Storage
