@@ -2,7 +2,8 @@
 // module can make one or mark it as approved.
 import server/store
 import ./inboxes { Inboxes }
-import ./passages { Passage, Wording }
+import ./passages { Passage }
+import ./recollection { Recollection }
 import ./rooms { Name, Rooms }
 import ./secrets { Exposure, Secret, Secrets }
 import ./sightings { Quote, Sightings, Source }
@@ -82,9 +83,7 @@ pub fn Draft.new(
 
   claim result.rests_on(seen)
 
-  quotes = seen.recall(message.sender, passages.candidates_in(message.text))
-  known =
-    quotes.map(quote => Known { quote, old_figures: old_figures(quote, received, message.sender) })
+  known = Recollection(seen, received, message.sender, message.text)
   credits = credits_for_message(message, known, audience)
   proof secrets.lists_what_is_open(marked, message.sender)
   exposures = secrets.exposures(marked.open_for(message.sender), message.text, audience)
@@ -195,30 +194,11 @@ spec fn asks(credits: [Credit], author: Name) -> Bool {
   }
 }
 
-// A quote, and the figures of any of its sources that were saved without them.
-data Known { quote: Quote, old_figures: Text }
-
-// Those are taken to be the figures of the message in which the person first saw it.
-fn old_figures(quote: Quote, received: Inboxes, person: Name) -> Text {
-  if not quote.passage.has_digit() or quote.sources.all(source => source.figures != "") {
-    return ""
-  }
-
-  first = received.message(person, quote.first_seen) else panic("passages are in messages")
-  wording = Wording(first.text)
-  wording.figures_at(wording.first_place(quote.passage))
-}
-
-fn Known.figures_of(self, source: Source) -> Str {
-  if source.figures == "" { @old_figures } else { source.figures }
-}
-
-fn credits_for_message(message: Message, quotes: [Known], audience: [Name]) -> List<Credit> {
-  wording = Wording(message.text)
-  var credits = credits_for_new_words(message, wording, quotes)
-  for known in quotes {
-    for figures in wording.figures_of(known.quote.passage) {
-      credits.append(credits_for_quote(known, figures, audience))
+fn credits_for_message(message: Message, known: Recollection, audience: [Name]) -> List<Credit> {
+  var credits = credits_for_new_words(message, known)
+  for quote in known.quotes {
+    for figures in known.spelling.figures_of(quote.passage) {
+      credits.append(credits_for_quote(known, quote, figures, audience))
     }
   }
 
@@ -226,27 +206,36 @@ fn credits_for_message(message: Message, quotes: [Known], audience: [Name]) -> L
 }
 
 // Returns the credits for a quote that has these figures.
-fn credits_for_quote(known: Known, figures: Str, audience: [Name]) -> List<Credit> {
+fn credits_for_quote(
+  known: Recollection,
+  quote: Quote,
+  figures: Str,
+  audience: [Name],
+) -> List<Credit> {
   // If everybody has had the words from one author, nobody is seeing them for the first time. The
   // other authors then get no credit, which would reveal that they said the same in private.
-  sources = known.quote.sources
-  familiar = sources.filter(source => audience.all(reader => source.readers.has(reader)))
-  same = familiar.filter(source => known.figures_of(source) == figures)
+  familiar = quote.sources.filter(source => audience.all(reader => source.readers.has(reader)))
+  same = familiar.filter(source => known.figures_of(quote, source) == figures)
 
   // Otherwise it may be a private figure in disguise, so it quotes each one that they haven't had.
-  private = sources.filter(source => {
-    not familiar.any(public => known.figures_of(public) == known.figures_of(source))
-  })
+  had = familiar.map(source => known.figures_of(quote, source))
+  private = quote.sources.filter(source => not had.has(known.figures_of(quote, source)))
 
   credited = if same.is_empty() { private } else { same }
-  credited.map(source => credit_to(source, known, figures, audience))
+  credited.map(source => credit_to(known, quote, source, figures, audience))
 }
 
-fn credit_to(source: Source, known: Known, figures: Str, audience: [Name]) -> Credit {
+fn credit_to(
+  known: Recollection,
+  quote: Quote,
+  source: Source,
+  figures: Str,
+  audience: [Name],
+) -> Credit {
   Source { author, readers, original, .. } = source
-  passage = known.quote.passage
+  passage = quote.passage
   new_readers = audience.filter(reader => reader != author and not readers.has(reader))
-  if known.figures_of(source) == figures {
+  if known.figures_of(quote, source) == figures {
     Credit { passage, author, new_readers, figures: source.figures, original }
   } else {
     Credit { passage, author, new_readers, figures, original: original else passage }
@@ -254,13 +243,13 @@ fn credit_to(source: Source, known: Known, figures: Str, audience: [Name]) -> Cr
 }
 
 // The sender is the author of whatever they aren't quoting, and of any figure that they've changed.
-fn credits_for_new_words(message: Message, wording: Wording, quotes: [Known]) -> List<Credit> {
-  quoted = Set.of(quotes.flat_map(known => {
-    known.quote.sources.map(source => (known.quote.passage, "{known.figures_of(source)}"))
+fn credits_for_new_words(message: Message, known: Recollection) -> List<Credit> {
+  quoted = Set.of(known.quotes.flat_map(quote => {
+    quote.sources.map(source => (quote.passage, known.figures_of(quote, source)))
   }))
 
   passages.passages_in(message.text).keys().flat_map(passage => {
-    wording.figures_of(passage)
+    known.spelling.figures_of(passage)
       .filter(figures => not quoted.has((passage, figures)))
       .map(figures => Credit { passage, author: message.sender, new_readers: [], figures })
   })

@@ -1,24 +1,36 @@
 const offer = "the lowest I would accept"
 
-fn draft(seen: Sightings, sender: Name, audience: List<Name>, text: Str = offer) -> Draft {
-  Draft(seen, Inboxes(), Secrets(), Message { room: "room", sender, text }, audience)
+type Records { sightings: Sightings = Sightings(), inboxes: Inboxes = Inboxes() }
+
+fn draft(seen: Records, sender: Name, audience: List<Name>) -> Draft {
+  message = Message { room: "room", sender, text: offer }
+  Draft(seen.sightings, seen.inboxes, Secrets(), message, audience)
 }
 
-// Sends the offer, as if every author approved.
-fn send(edit seen: Sightings, sender: Name, audience: List<Name>) {
-  sent = draft(seen, sender, audience)
-  for reader in audience { sent.record_for(edit seen, reader, 1) }
+// Sends the offer, with every author's approval.
+fn send(edit seen: Records, sender: Name, audience: List<Name>) {
+  var sent = draft(seen, sender, audience)
+  for credit in sent.unapproved() { sent.approve(credit.author) }
+
+  room = rooms.parse("room: {audience.join(" ")}", audience.map(name => "{name}"))
+  for reader in audience {
+    sent.record_for(
+      edit seen.sightings,
+      reader,
+      seen.inboxes.deliver(reader, sent, proof_only(room)),
+    )
+  }
 }
 
 // Says who would have to approve the offer, and for which new readers.
-fn needs(seen: Sightings, sender: Name, audience: List<Name>) -> List<Text> {
+fn needs(seen: Records, sender: Name, audience: List<Name>) -> List<Text> {
   draft(seen, sender, audience)
     .unapproved()
     .map(credit => "{credit.author} for {credit.new_readers.join(" ")}")
 }
 
 test "a quote needs approval just if it has new readers, even if it's the sender's own" {
-  var seen = Sightings()
+  var seen = Records {}
   send(edit seen, "al", ["al", "ann", "mia"])
 
   sender: Name = each("al", "ann")
@@ -27,13 +39,13 @@ test "a quote needs approval just if it has new readers, even if it's the sender
 }
 
 test "somebody who hasn't seen the words is free to use them" {
-  var seen = Sightings()
+  var seen = Records {}
   send(edit seen, "al", ["al", "ann"])
   expect needs(seen, "bob", ["ann", "bob", "mia"]).is_empty()
 }
 
 test "a passage keeps its author when it's passed on" {
-  var seen = Sightings()
+  var seen = Records {}
   send(edit seen, "al", ["al", "ann"])
   send(edit seen, "ann", ["ann", "mia"])
   expect needs(seen, "mia", ["bob", "mia"]) == ["al for bob"]
@@ -41,7 +53,7 @@ test "a passage keeps its author when it's passed on" {
 }
 
 test "two authors of the same words both have to approve, and neither learns of the other" {
-  var seen = Sightings()
+  var seen = Records {}
   send(edit seen, "ann", ["ann", "mia"])
   send(edit seen, "bob", ["bob", "mia"])
   expect needs(seen, "mia", ["ann", "bob", "mia"]) == ["ann for bob", "bob for ann"]
@@ -55,7 +67,7 @@ test "two authors of the same words both have to approve, and neither learns of 
 }
 
 test "words that everybody has heard are free, and don't reveal who said them in private" {
-  var seen = Sightings()
+  var seen = Records {}
   send(edit seen, "al", ["al", "ann"])
   send(edit seen, "bob", ["ann", "bob"])
   expect needs(seen, "ann", ["ann", "bob"]).is_empty()

@@ -69,7 +69,7 @@ pub fn State.mark(
   @charge(owner, circle.size, quota)
 
   secret = Secret { owner, number: @inboxes.latest(owner) + 1, marked_in, term, circle }
-  @announce(secret, :secret(message.room, owner, passages.excerpts_of_term(message.text, term)))
+  @announce(secret, :secret(message.room, owner, passages.excerpts(message.text, [], [term])))
   secret.number
 }
 

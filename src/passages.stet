@@ -59,6 +59,10 @@ fn text_of(chars: [Char]) -> Text {
 // Returns the letters and digits that a character stands for, without case or accents. There are
 // none for a space, a punctuation mark or anything invisible.
 fn letters_in_char(c: Char) -> List<Char> {
+  // Earlier messages are spelled again to compare them with a new one, so this has to be quick.
+  if c is 'a'..='z' | 'A'..='Z' | '0'..='9' { return [c.lower_ascii()] }
+  if Int(c) < 128 { return [] }
+
   // Going through upper case brings together letters that folding keeps apart, such as i and ı.
   plain = unicode.fold_full(unicode.upper(unicode.nfkd("{c}")))
   plain.char_list().filter(part => is_spelled_with(part))

@@ -216,14 +216,13 @@ test "a term is found anywhere in a message, even inside or across words" {
   expect has_term("£450 000", "450,000") and not has_term("450k", "450,000")
 }
 
-fn excerpts(text: Str, wanted: [Passage]) -> List<Text> {
-  wording = Wording(text)
-  wording.excerpts(wanted.map(passage => wording.first_place(passage)))
+fn shown(text: Str, wanted: [Passage]) -> List<Text> {
+  excerpts(text, wanted.map(passage => Spelling(text).first_place(passage)), [])
 }
 
 // The parts of the original that the later message quotes.
 fn shared_parts(original: Str, later: Str) -> List<Text> {
-  excerpts(original, passages_in(original).intersection(Set.of(candidates_in(later))).keys())
+  shown(original, passages_in(original).intersection(Set.of(candidates_in(later))).keys())
 }
 
 test "an excerpt has the original's spelling, and just the words that were quoted" {
@@ -260,10 +259,10 @@ test "a message that's quoted whole is shown whole, whichever mark it ends in" {
 
 test "an excerpt leaves out a long gap, but none of the words" {
   (dashes, parts) = each((19, 1), (20, 2))
-  shown = shared_parts("I had an{"-".repeat(dashes)}affair", "I had an affair")
-  expect shown.size == parts and shown.join("").replace("-", "") == "I had anaffair"
+  found = shared_parts("I had an{"-".repeat(dashes)}affair", "I had an affair")
+  expect found.size == parts and found.join("").replace("-", "") == "I had anaffair"
 }
 
 test "any text's passages can be shown" (text: Text) {
-  expect excerpts(text, passages_in(text).keys()).all(part => text.contains(part))
+  expect shown(text, passages_in(text).keys()).all(part => text.contains(part))
 }

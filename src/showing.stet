@@ -3,14 +3,14 @@
 part of state
 
 fn held_words(draft: Draft) -> List<Text> {
-  held = Wording(draft.message.text)
+  held = Spelling(draft.message.text)
   quoted = draft.unapproved().map(credit => place_of(credit, held))
-  terms = draft.unapproved_exposures().map(exposure => held.place_of_term(exposure.secret.term))
-  held.excerpts(quoted + terms)
+  terms = draft.unapproved_exposures().map(exposure => exposure.secret.term)
+  passages.excerpts(draft.message.text, quoted, terms)
 }
 
 // A credit from an earlier version has no figures.
-fn place_of(credit: Credit, held: Wording) -> Place {
+fn place_of(credit: Credit, held: Spelling) -> Place {
   held.places(credit.passage).first_where(place => held.figures_at(place) == credit.figures)
     else held.first_place(credit.passage)
 }
@@ -38,22 +38,22 @@ fn State.as_first_seen(self, author: Name, held: Str, quoted: [Credit]) -> List<
   leads = @leads(author, quoted)
   numbers = sorted_numbers(leads.map(lead => lead.first) + leads.filter_map(lead => lead.later))
   messages = numbers.map(number => @inboxes.message(author, number))
-  excerpts_for(leads, Wording(held), numbers, messages)
+  excerpts_for(leads, Spelling(held), numbers, messages)
 }
 
 fn sorted_numbers(numbers: [Int]) -> List<Int> { Set.of(numbers).keys().sorted() }
 
-fn excerpts_for(leads: [Lead], held: Wording, numbers: [Int], messages: [Message?]) -> List<Text> {
+fn excerpts_for(leads: [Lead], held: Spelling, numbers: [Int], messages: [Message?]) -> List<Text> {
   claim every excerpt in result {
     any found in messages {
       found is some(message) and passages.is_excerpt(excerpt, message.text)
     }
   }
 
-  wordings = messages.map(message => Wording(message?.text else panic("passages are in messages")))
-  shown = places_for(leads, held, numbers, wordings)
+  texts = messages.map(message => message?.text else panic("passages are in messages"))
+  shown = places_for(leads, held, numbers, texts.map(text => Spelling(text)))
   var excerpts = List<Text>()
-  for at, wording in wordings { excerpts.append(wording.excerpts(shown[at])) }
+  for at, text in texts { excerpts.append(passages.excerpts(text, shown[at], [])) }
 
   excerpts
 }
@@ -63,9 +63,9 @@ fn excerpts_for(leads: [Lead], held: Wording, numbers: [Int], messages: [Message
 // piece.
 fn places_for(
   leads: [Lead],
-  held: Wording,
+  held: Spelling,
   numbers: [Int],
-  wordings: [Wording],
+  spellings: [Spelling],
 ) -> List<List<Place>> {
   index_of = Map.of_pairs(List.filled_by(numbers.size, at => (numbers[at], at)))
   preferred = sorted_numbers(leads.filter_map(lead => lead.later)).map(number => index_of[number])
@@ -75,10 +75,10 @@ fn places_for(
   for Lead { credit, first, .. } in leads {
     own = index_of[first]
     quote = place_of(credit, held)
-    (at, place) = find_like(held, quote, wordings, preferred)
-      else find_like(held, quote, wordings, [own])
-      else find_like(held, quote, wordings, firsts)
-      else (own, wordings[own].first_place(credit.passage))
+    (at, place) = find_like(held, quote, spellings, preferred)
+      else find_like(held, quote, spellings, [own])
+      else find_like(held, quote, spellings, firsts)
+      else (own, spellings[own].first_place(credit.passage))
     shown[at].push(place)
   }
 
@@ -86,13 +86,13 @@ fn places_for(
 }
 
 // Returns the first of the choices that has the quote with the same figures, and where.
-fn find_like(held: Wording, quote: Place, wordings: [Wording], choices: [Int]) -> (Int, Place)? {
+fn find_like(held: Spelling, quote: Place, spellings: [Spelling], choices: [Int]) -> (Int, Place)? {
   passage = held.passage_at(quote)
   figures = held.figures_around(quote)
   for at in choices {
-    wording = wordings[at]
-    for place in wording.places(passage) {
-      if wording.figures_around(place) == figures { return (at, place) }
+    spelling = spellings[at]
+    for place in spelling.places(passage) {
+      if spelling.figures_around(place) == figures { return (at, place) }
     }
   }
 
@@ -114,6 +114,6 @@ fn terms_in(marked: [(Message?, Passage)]) -> List<Text> {
   }
 
   marked.flat_map(((message, term)) => {
-    passages.excerpts_of_term(message?.text else panic("terms are in messages"), term)
+    passages.excerpts(message?.text else panic("terms are in messages"), [], [term])
   })
 }

@@ -13,7 +13,7 @@ import ./rooms { Name }
 pub data Source {
   author: Name,
   readers: List<Name>,
-  figures: Text = "",  // as `Wording.figures_at` gives them, unless an earlier version saved this
+  figures: Text = "",  // as `Spelling.figures_at` gives them, unless an earlier version saved this
   since: Int = 0,      // the person's message that brought this source, or 0 for an earlier version
 
   // What the author wrote, if they've been credited with words or figures that they haven't seen.
@@ -25,6 +25,9 @@ pub data Sighting { first_seen: Int, sources: List<Source> }
 
 // A passage that a message repeats, with what its sender knows of it.
 pub data Quote { passage: Passage, first_seen: Int, sources: List<Source> }
+
+// The number of the message that brought the source, or the first one if that wasn't saved.
+pub fn Quote.brought_by(self, source: Source) -> Int { max(source.since, @first_seen) }
 
 pub type Sightings { rows: store.Table<(Name, Passage), Sighting> = store.Table() }
 pub Sightings is store.Tables

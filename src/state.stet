@@ -6,7 +6,7 @@ import server/saved_state
 import server/store
 import ./drafts { Credit, Draft, Message }
 import ./inboxes { Event, Inboxes, Notice, Outcome }
-import ./passages { Passage, Place, Wording }
+import ./passages { Passage, Place, Spelling }
 import ./rejection { Rejection }
 import ./rooms { Name, Rooms }
 import ./secrets { Secret, Secrets }

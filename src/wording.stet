@@ -1,59 +1,122 @@
-// Says where a text has a passage, and shows it to a person as it was written.
+// Says where a text has a passage and with which figures, and shows it as it was written.
 part of passages
 
-// The positions of some of a text's letters, from the first to just after the last.
+// Some of a text's letters, from the first to just after the last. It counts their bytes.
 pub data Place { start: Int, end: Int }
 
-pub type Wording {
-  chars: List<Char>,
-  letters: Text,
-  offsets: List<Int>,  // where each letter starts in `letters`, and then where they end
-  origins: List<Int>,  // the position of the character that each letter came from
-}
+pub fn Place.size(self) -> Int { @end - @start }
 
-pub spec fn Wording.is_of(self, text: Str) -> Bool { @chars == text.chars.remaining() }
+// A text's letters, and where it has a mark that makes a figure differ from its bare digits.
+pub type Spelling { letters: Text, points: Set<Int> }
 
-pub fn Wording.new(text: Str) -> Wording {
-  claim result.is_of(text)
-
-  chars = text.char_list()
-  var letters = "", offsets: List<Int> = [0], origins = List<Int>()
-  for position, c in chars {
-    for letter in letters_in_char(c) {
-      letters.push_char(letter)
-      offsets.push(letters.size)
-      origins.push(position)
-    }
-  }
-
-  Wording { chars, letters, offsets, origins }
+pub fn Spelling.new(text: Str) -> Spelling {
+  wording = Wording(text)
+  Spelling { letters: wording.letters, points: wording.points() }
 }
 
 // Returns each place that has the passage's letters, in order.
-pub fn Wording.places(self, passage: Passage) -> List<Place> {
+pub fn Spelling.places(self, passage: Passage) -> List<Place> { places_in(@letters, passage) }
+
+pub fn Spelling.first_place(self, passage: Passage) -> Place {
+  @places(passage).first() else panic("the text has the passage")
+}
+
+fn places_in(letters: Str, passage: Passage) -> List<Place> {
   wanted = Text(passage)
   var places = List<Place>(), next = 0
-  while @letters.bytes[@offsets[next]..].find_bytes(wanted) is some(skipped) {
-    start = @offsets.partition_point(offset => offset < @offsets[next] + skipped)
-    places.push(Place { start, end: start + wanted.char_count() })
+  while letters.bytes[next..].find_bytes(wanted) is some(skipped) {
+    start = next + skipped
+    places.push(Place { start, end: start + wanted.size })
     next = start + 1
   }
 
   places
 }
 
-pub fn Wording.first_place(self, passage: Passage) -> Place {
-  @places(passage).first() else panic("the text has the passage")
+pub fn Spelling.passage_at(self, place: Place) -> Passage {
+  Passage(@letters[place.start..place.end])
 }
 
-// A term also matches inside and across words, where a reader might not recognize it.
-pub fn Wording.place_of_term(self, term: Passage) -> Place {
-  @places(term).first_where(place => @is_word_edge(place.start) and @is_word_edge(place.end))
-    else @first_place(term)
+// ## Figures
+
+// Returns a place's digits, with a full stop at each point between them. Two places with the same
+// letters have the same figures just if these are equal.
+pub fn Spelling.figures_at(self, place: Place) -> Text {
+  var figures = "", at = place.start
+  for c in @letters[place.start..place.end].chars {
+    if unicode.is_digit(c) {
+      if at > place.start and @points.has(at) { figures.push('.') }
+      figures.push_char(c)
+    }
+
+    at += c.utf8_size()
+  }
+
+  figures
 }
 
-// Whether a word starts or ends after that many letters. An accent or an invisible character
-// doesn't split one.
+// The same, and whether it starts or ends at a point, as "5 percent" does in "1.5 percent".
+pub fn Spelling.figures_around(self, place: Place) -> (Bool, Text, Bool) {
+  (@points.has(place.start), @figures_at(place), @points.has(place.end))
+}
+
+// Returns the figures of each place that has the passage, once each.
+pub fn Spelling.figures_of(self, passage: Passage) -> List<Text> {
+  if not passage.has_digit() { return [""] }
+  Set.of(@places(passage).map(place => @figures_at(place))).keys()
+}
+
+pub fn Passage.has_digit(self) -> Bool { Text(self).chars.any(c => unicode.is_digit(c)) }
+
+// ## What's between the letters
+
+// For each byte of `letters`, `origins` has the position of the character that it came from.
+type Wording { chars: List<Char>, letters: Text, origins: List<Int> }
+
+fn Wording.new(text: Str) -> Wording {
+  claim result.chars == text.chars.remaining()
+
+  chars = text.char_list()
+  var letters = "", origins = List<Int>()
+  for position, c in chars {
+    for letter in letters_in_char(c) { letters.push_char(letter) }
+    origins.grow_to(letters.size, position)
+  }
+
+  Wording { chars, letters, origins }
+}
+
+// A mark between two digits is a point, unless exactly three digits follow it.
+fn Wording.points(self) -> Set<Int> {
+  var points = Set<Int>(), at = 0, follows_digit = false
+  for c in @letters.chars {
+    is_digit = unicode.is_digit(c)
+    if follows_digit
+        and is_digit
+        and @gap_before(at).any(mark => unicode.is_punctuation_or_symbol(mark))
+        and @count_digits_from(at) != 3 {
+      points.add(at)
+    }
+
+    follows_digit = is_digit
+    at += c.utf8_size()
+  }
+
+  points
+}
+
+fn Wording.count_digits_from(self, start: Int) -> Int {
+  var count = 0, at = start
+  for c in @letters[start..].chars {
+    if not unicode.is_digit(c) or (at > start and @is_word_edge(at)) { break }
+    count += 1
+    at += c.utf8_size()
+  }
+
+  count
+}
+
+// An accent or an invisible character doesn't split a word.
 fn Wording.is_word_edge(self, at: Int) -> Bool {
   not (0 < at < @origins.size)
     or @gap_before(at).any(c => not is_mark(c) and not unicode.is_default_ignorable(c))
@@ -64,56 +127,13 @@ fn Wording.gap_before(self, at: Int) -> [Char] {
   @chars[min(@origins[at - 1] + 1, @origins[at])..@origins[at]]
 }
 
-pub fn Wording.passage_at(self, place: Place) -> Passage {
-  Passage(@letters[@offsets[place.start]..@offsets[place.end]])
+// A term also matches inside and across words, where a reader might not recognize it.
+fn Wording.place_of_term(self, term: Passage) -> Place {
+  places = places_in(@letters, term)
+  places.first_where(place => @is_word_edge(place.start) and @is_word_edge(place.end))
+    else places.first()
+    else panic("the text has the term")
 }
-
-// ## Figures
-
-// Returns a place's digits, with a full stop wherever a mark changes their meaning. Two places with
-// the same letters have the same figures just if these are equal.
-pub fn Wording.figures_at(self, place: Place) -> Text {
-  var figures = ""
-  for at in place.start..place.end {
-    if not @is_digit(at) { continue }
-    if at > place.start and @has_point_before(at) { figures.push('.') }
-    figures.add(@letter(at))
-  }
-
-  figures
-}
-
-// The same, and whether the place starts or ends at such a mark, as "5 percent" does in "1.5
-// percent".
-pub fn Wording.figures_around(self, place: Place) -> (Bool, Text, Bool) {
-  (@has_point_before(place.start), @figures_at(place), @has_point_before(place.end))
-}
-
-// Returns the figures of each place that has the passage, once each.
-pub fn Wording.figures_of(self, passage: Passage) -> List<Text> {
-  if not passage.has_digit() { return [""] }
-  Set.of(@places(passage).map(place => @figures_at(place))).keys()
-}
-
-pub fn Passage.has_digit(self) -> Bool { Text(self).chars.any(c => unicode.is_digit(c)) }
-
-// A mark between two digits makes another figure, unless it only sets off a group of three.
-fn Wording.has_point_before(self, at: Int) -> Bool {
-  @is_digit(at - 1)
-    and @is_digit(at)
-    and @gap_before(at).any(c => unicode.is_punctuation_or_symbol(c))
-    and not (@continues_digits(at + 1)
-      and @continues_digits(at + 2)
-      and not @continues_digits(at + 3))
-}
-
-fn Wording.continues_digits(self, at: Int) -> Bool { @is_digit(at) and not @is_word_edge(at) }
-
-fn Wording.is_digit(self, at: Int) -> Bool {
-  0 <= at < @origins.size and @letter(at).chars.all(c => unicode.is_digit(c))
-}
-
-fn Wording.letter(self, at: Int) -> Str { @letters[@offsets[at]..@offsets[at + 1]] }
 
 // ## Excerpts
 
@@ -125,33 +145,30 @@ pub spec fn is_excerpt(part: Str, text: Str) -> Bool {
   is_part(part.chars.remaining(), text.chars.remaining())
 }
 
-// Returns the parts of the text at these places, as they were written. Places that touch or overlap
-// make one part, and a long gap between two letters ends one.
-pub fn Wording.excerpts(self, wanted: [Place]) -> List<Text> {
-  claim every part in result { is_part(part.chars.remaining(), @chars) }
+// Returns the parts of the text that have these places and terms, as they were written. Those that
+// touch or overlap make one part, and a long gap between two letters ends one.
+pub fn excerpts(text: Str, places: [Place], terms: [Passage]) -> List<Text> {
+  claim every part in result { is_excerpt(part, text) }
 
-  var is_wanted = List.filled(@origins.size, false)
-  for place in wanted { is_wanted[place.start..place.end].fill(true) }
+  wording = Wording(text)
+  Wording { chars, origins, .. } = wording
+  var is_wanted = List.filled(origins.size, false)
+  for place in places + terms.map(term => wording.place_of_term(term)) {
+    is_wanted[place.start..place.end].fill(true)
+  }
 
   // These are the positions of each part's first and last letters.
   var parts = List<(Int, Int)>()
-  for at, position in @origins {
+  for at, position in origins {
     if not is_wanted[at] { continue }
-    if at > 0 and is_wanted[at - 1] and is_short_step(@chars[@origins[at - 1]..position]) {
+    if at > 0 and is_wanted[at - 1] and is_short_step(chars[origins[at - 1]..position]) {
       parts[parts.size - 1].1 = position
     } else {
       parts.push((position, position))
     }
   }
 
-  parts.map(((first, last)) => text_of(@chars[first..end_of_letter(@chars, last)]))
-}
-
-pub fn excerpts_of_term(text: Str, term: Passage) -> List<Text> {
-  claim every part in result { is_excerpt(part, text) }
-
-  wording = Wording(text)
-  wording.excerpts([wording.place_of_term(term)])
+  parts.map(((first, last)) => text_of(chars[first..end_of_letter(chars, last)]))
 }
 
 // Returns the position after a letter and the accents or vowel signs that are written on it.
