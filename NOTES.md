@@ -4,7 +4,7 @@
 - **Should a `FORWARD` go at once if it has somebody else's words or secret?** The ticket says that it goes at once, but one's own message can quote another person, or have a term that they've marked. Rules 1, 8 and 9 outrank the ticket, so the command is only its sender's approval, and such a message is held for the others as a `SAY` would be. Ann saying "Send it" isn't an approval.
 
 ## Rules that must always hold
-1. My private words never reach a new reader unless I approve that message, even if they've been passed on before.
+1. My private words never reach a new reader unless I approve that message, even if they've been passed on before. But a released message's new readers are only held to the passages of its own text.
 2. Nobody gets my words past the broker by changing their case, spacing or punctuation.
 3. What the broker tells me about my message depends only on what I've seen, so I can't use it to find out what the other side said.
 4. When I'm asked to release a passage, I'm shown only words that I've seen already.
@@ -29,6 +29,7 @@
 - Whoever changes a quote's figure is an author of the words with that figure. Unless the room has had those, the message also waits for the authors of each other figure that it hasn't had.
 - A message keeps the passages that it had when it was sent, so a short sentence that an earlier version missed stays unprotected. Nor are the saved records checked at startup.
 - An approval is for one message. Its readers can then repeat those words among themselves, and can find out who wrote them, but anybody further needs another approval.
+- If a quote of 20 letters or more was respaced and released, its author is credited with the released text's runs that lie inside it, or else with the one that overlaps it most. If that one is quoted in turn, the `ASK` may show a few more of their words than it has.
 - Whether a reader is new goes by what the sender has seen. If a reader got the words in a room that the sender isn't in, the author has to approve anyway. That can also happen if they only saw them inside a longer sentence, or with other spacing.
 - If the sender saw several people come up with the same words, all of them have to approve, unless the whole room has had the words from one of them.
 - A message is checked once, when it's sent. A hold doesn't expire, or delay its sender's later messages, and a released message takes its place in the room when it's released.

@@ -135,6 +135,7 @@ Punctuation does tell two *figures* apart. They differ if one has a mark between
 It has these limits:
 - A paraphrase isn't caught, and nor is anything shorter than a passage, such as a bare "450,000", unless it's marked as a secret. Shorter ones would hold up everyday phrases.
 - A full stop or a colon between two digits is taken for part of a number, as in "1.5" or "10:30", so "I hid 5,000 in 2019.3 of us knew" is one sentence. Nor does a comma, a space or an emoji end one, so in "I had an affair, which is over", the first four words aren't protected by themselves.
+- **For its new readers, a released or forwarded message has just the passages of its own text.** So they can repeat a short private sentence that was released inside a longer one, as they can a secret, since holding it would tell them that it was said in private. A released passage still needs its author's approval to go further, even if it was respaced.
 - **Scripts such as Hindi and Thai need longer passages.** Their vowel signs are ignored like accents, so it takes about twice as much text, and a six-word message may be too short. Korean needs very little, since a syllable is two or three letters.
 - The broker doesn't try to stop somebody who sets out to leak. They can split a quote into short messages, or use letters that look like other letters, spaces or punctuation, such as `ǃ`, `™` or a blank hieroglyph.
 

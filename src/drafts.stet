@@ -1,8 +1,10 @@
 // Decides whose approval a message needs. A draft is a message that has been checked, and only this
 // module can make one or mark it as approved.
+part respacing
+
 import server/store
 import ./inboxes { Inboxes }
-import ./passages { Passage }
+import ./passages { Passage, Place, Spelling }
 import ./recollection { Recollection }
 import ./rooms { Name, Rooms }
 import ./secrets { Exposure, Secret, Secrets }
@@ -18,6 +20,16 @@ pub data Credit {
   new_readers: List<Name>,
   figures: Text = "",
   original: Passage? = none,
+  is_passed_on: Bool = true,  // whether its readers get it, as one of the text's own passages
+  brought_by: Int = 0,  // the sender's message that it's quoted from
+  is_from_old_source: Bool = false,  // whether that was saved without its figures
+}
+
+fn Credit.identity(self) -> (Passage, Text, Name) { (@passage, @figures, @author) }
+
+// Returns the places at which the text has the passage with those figures.
+pub fn Credit.places_in(self, spelling: Spelling) -> List<Place> {
+  spelling.places(@passage).filter(place => spelling.figures_at(place) == @figures)
 }
 
 // The passage that its author has on record.
@@ -195,13 +207,21 @@ spec fn asks(credits: [Credit], author: Name) -> Bool {
 }
 
 fn credits_for_message(message: Message, known: Recollection, audience: [Name]) -> List<Credit> {
-  var credits = credits_for_new_words(message, known)
+  own = passages.passages_in(message.text)
+  var credits = List<Credit>()
   for quote in known.quotes {
     for figures in known.spelling.figures_of(quote.passage) {
-      credits.append(credits_for_quote(known, quote, figures, audience))
+      for credit in credits_for_quote(known, quote, figures, audience) {
+        credits.push(Credit { ..credit, is_passed_on: own.has(quote.passage) })
+      }
     }
   }
 
+  runs = Runs(known.spelling, own)
+  respaced = respaced_runs(known, runs, credits)
+  credits.append(credits_for_new_words(message.sender, own, known, respaced))
+  credits.append(inherited(respaced.map(((heir, _)) => heir), credits))
+  credits.append(inherited(nearest_runs(known, runs, credits, audience), credits))
   credits
 }
 
@@ -214,7 +234,7 @@ fn credits_for_quote(
 ) -> List<Credit> {
   // If everybody has had the words from one author, nobody is seeing them for the first time. The
   // other authors then get no credit, which would reveal that they said the same in private.
-  familiar = quote.sources.filter(source => audience.all(reader => source.readers.has(reader)))
+  familiar = quote.sources.filter(source => source.covers(audience))
   same = familiar.filter(source => known.figures_of(quote, source) == figures)
 
   // Otherwise it may be a private figure in disguise, so it quotes each one that they haven't had.
@@ -232,26 +252,39 @@ fn credit_to(
   figures: Str,
   audience: [Name],
 ) -> Credit {
-  Source { author, readers, original, .. } = source
-  passage = quote.passage
-  new_readers = audience.filter(reader => reader != author and not readers.has(reader))
-  if known.figures_of(quote, source) == figures {
-    Credit { passage, author, new_readers, figures: source.figures, original }
-  } else {
-    Credit { passage, author, new_readers, figures, original: original else passage }
+  is_verbatim = known.figures_of(quote, source) == figures
+  Credit {
+    passage: quote.passage,
+    author: source.author,
+    new_readers: audience.filter(
+      reader => reader != source.author and not source.has_reached(reader)
+    ),
+    figures,
+    original: if is_verbatim { source.original } else { some(source.original else quote.passage) },
+    brought_by: quote.brought_by(source),
+    is_from_old_source: is_verbatim and source.figures != figures,
   }
 }
 
 // The sender is the author of whatever they aren't quoting, and of any figure that they've changed.
-fn credits_for_new_words(message: Message, known: Recollection) -> List<Credit> {
-  quoted = Set.of(known.quotes.flat_map(quote => {
+fn credits_for_new_words(
+  sender: Name,
+  own: Set<Passage>,
+  known: Recollection,
+  respaced: [(Heir, Bool)],
+) -> List<Credit> {
+  var quoted = Set.of(known.quotes.flat_map(quote => {
     quote.sources.map(source => (quote.passage, known.figures_of(quote, source)))
   }))
 
-  passages.passages_in(message.text).keys().flat_map(passage => {
+  for (heir, has_same_figures) in respaced {
+    if has_same_figures { quoted.add((heir.credit.passage, heir.credit.figures)) }
+  }
+
+  own.keys().flat_map(passage => {
     known.spelling.figures_of(passage)
       .filter(figures => not quoted.has((passage, figures)))
-      .map(figures => Credit { passage, author: message.sender, new_readers: [], figures })
+      .map(figures => Credit { passage, author: sender, new_readers: [], figures })
   })
 }
 
@@ -323,14 +356,21 @@ pub fn Draft.record_for(self, edit seen: Sightings, reader: Name, number: Int) {
   for at, credit in @credits {
     invariant are_recorded(@credits[..at], @audience, old seen, seen, reader, number)
 
-    seen.record(reader, number, credit.passage, source_of(credit, @audience, number))
+    source = source_of(credit, @audience, number)
+    if credit.is_passed_on {
+      seen.record(reader, number, credit.passage, source)
+    } else {
+      seen.pass_on(reader, credit.passage, @message.sender, source)
+    }
   }
 }
 
+// An old source stays without its figures, so that its readers go on adding up in one place.
 fn source_of(credit: Credit, audience: [Name], since: Int) -> Source {
-  Credit { author, figures, original, .. } = credit
+  Credit { author, original, .. } = credit
   var readers = copy audience
   if original is none { readers.push_unique(author) }
+  figures = if credit.is_from_old_source { "" } else { credit.figures }
   Source { author, readers, figures, since, original }
 }
 

@@ -78,8 +78,14 @@ fn span_of_term(text: Str, term: Str) -> (Int, Int) {
   (start, start + term.size)
 }
 
+// Each one starts after the one before it has ended.
 fn spans_of(text: Str, passage: Str) -> List<(Int, Int)> {
-  starts_of(text, passage).map(start => (start, start + passage.size))
+  var spans = List<(Int, Int)>()
+  for start in starts_of(text, passage) {
+    if spans.all(span => span.1 <= start) { spans.push((start, start + passage.size)) }
+  }
+
+  spans
 }
 
 // Returns how many letters come before each mark that makes a figure differ from its bare digits.

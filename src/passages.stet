@@ -20,6 +20,8 @@ const max_size = run_size - 1 + max_word_size
 
 pub type Passage = distinct Text
 
+pub fn Passage.is_run(self) -> Bool { Text(self).char_count() >= run_size }
+
 spec fn Passage.letters(self) -> [Char] { Text(self).chars.remaining() }
 
 // Whether a passage is of a size that messages are searched for. This doesn't use the constants,

@@ -11,8 +11,7 @@ fn held_words(draft: Draft) -> List<Text> {
 
 // A credit from an earlier version has no figures.
 fn place_of(credit: Credit, held: Spelling) -> Place {
-  held.places(credit.passage).first_where(place => held.figures_at(place) == credit.figures)
-    else held.first_place(credit.passage)
+  credit.places_in(held).first() else held.first_place(credit.passage)
 }
 
 // The numbers of the messages in which an author first saw a credit's passage, and first saw it
@@ -74,12 +73,18 @@ fn places_for(
   var shown = List.filled(numbers.size, List<Place>())
   for Lead { credit, first, .. } in leads {
     own = index_of[first]
+    written = credit.authors_passage()
     quote = place_of(credit, held)
     (at, place) = find_like(held, quote, spellings, preferred)
       else find_like(held, quote, spellings, [own])
       else find_like(held, quote, spellings, firsts)
-      else (own, spellings[own].first_place(credit.passage))
+      else (own, spellings[own].first_place(written))
     shown[at].push(place)
+
+    // A respaced run may start or end inside a word, so it's shown with what it came from.
+    if written != credit.passage and held.has(written) {
+      shown[at].extend(spellings[at].places(written).first_items(1))
+    }
   }
 
   shown

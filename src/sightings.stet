@@ -18,6 +18,17 @@ pub data Source {
 
   // What the author wrote, if they've been credited with words or figures that they haven't seen.
   original: Passage? = none,
+
+  // Those who have only had it inside something longer, and so have no row for it.
+  passed_to: List<Name> = [],
+}
+
+pub fn Source.has_reached(self, person: Name) -> Bool {
+  @readers.has(person) or @passed_to.has(person)
+}
+
+pub fn Source.covers(self, audience: [Name]) -> Bool {
+  audience.all(person => @has_reached(person))
 }
 
 // `first_seen` is the number of a message in the person's own inbox.
@@ -78,7 +89,7 @@ pub spec fn Sightings.knows_reader(
 }
 
 spec fn lists(sources: [Source], author: Name, reader: Name) -> Bool {
-  any source in sources { source.author == author and source.readers.has(reader) }
+  any source in sources { source.author == author and source.has_reached(reader) }
 }
 
 // Returns those of the candidates that the person has seen.
@@ -126,6 +137,16 @@ pub fn Sightings.record(edit self, person: Name, number: Int, passage: Passage, 
 
   var sighting = @rows.get((person, passage)) else Sighting { first_seen: number, sources: [] }
   sighting.sources = with_source(take sighting.sources, source)
+  @rows.put((person, passage), sighting)
+}
+
+// Records that the passage has gone to the source's readers inside something longer. That only
+// changes a source that lists its sender, or the person could tell that the sender had it too.
+pub fn Sightings.pass_on(edit self, person: Name, passage: Passage, sender: Name, sent: Source) {
+  var sighting = @rows.get((person, passage)) else return
+  edit known =
+    sighting.sources.first_where(it => it.is_like(sent) and it.readers.has(sender)) else return
+  add_names(edit known.passed_to, sent.readers.filter(name => not known.readers.has(name)))
   @rows.put((person, passage), sighting)
 }
 

@@ -6,6 +6,8 @@ pub data Place { start: Int, end: Int }
 
 pub fn Place.size(self) -> Int { @end - @start }
 
+pub fn Place.overlap(self, other: Place) -> Int { min(@end, other.end) - max(@start, other.start) }
+
 // A text's letters, and where it has a mark that makes a figure differ from its bare digits.
 pub type Spelling { letters: Text, points: Set<Int> }
 
@@ -14,20 +16,25 @@ pub fn Spelling.new(text: Str) -> Spelling {
   Spelling { letters: wording.letters, points: wording.points() }
 }
 
-// Returns each place that has the passage's letters, in order.
-pub fn Spelling.places(self, passage: Passage) -> List<Place> { places_in(@letters, passage) }
+pub fn Spelling.has(self, passage: Passage) -> Bool { @letters.contains(Text(passage)) }
+
+// Returns the places that have the passage's letters, in order. They don't overlap, so that a text
+// that repeats itself doesn't have one at every letter.
+pub fn Spelling.places(self, passage: Passage) -> List<Place> {
+  places_in(@letters, passage, step: Text(passage).size)
+}
 
 pub fn Spelling.first_place(self, passage: Passage) -> Place {
   @places(passage).first() else panic("the text has the passage")
 }
 
-fn places_in(letters: Str, passage: Passage) -> List<Place> {
+fn places_in(letters: Str, passage: Passage, step: Int) -> List<Place> {
   wanted = Text(passage)
   var places = List<Place>(), next = 0
   while letters.bytes[next..].find_bytes(wanted) is some(skipped) {
     start = next + skipped
     places.push(Place { start, end: start + wanted.size })
-    next = start + 1
+    next = start + step
   }
 
   places
@@ -129,7 +136,7 @@ fn Wording.gap_before(self, at: Int) -> [Char] {
 
 // A term also matches inside and across words, where a reader might not recognize it.
 fn Wording.place_of_term(self, term: Passage) -> Place {
-  places = places_in(@letters, term)
+  places = places_in(@letters, term, step: 1)
   places.first_where(place => @is_word_edge(place.start) and @is_word_edge(place.end))
     else places.first()
     else panic("the text has the term")

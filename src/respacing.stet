@@ -1,0 +1,104 @@
+// A message's new readers only get its own passages. So where a private quote has been respaced,
+// its author is credited with the passages that stand in its place.
+//
+// A short sentence inside a longer one isn't, or they could tell which phrase it was.
+part of drafts
+
+// A credit for one of a text's runs, to the author of a quote that overlaps it by that much.
+data Heir { credit: Credit, overlap: Int }
+
+// Returns the credits for the text's new runs that are only a quoted message's words with other
+// spacing. Each comes with whether that message has the same figures too.
+fn respaced_runs(known: Recollection, runs: Runs, credits: [Credit]) -> List<(Heir, Bool)> {
+  quoted = Set.of(known.quotes.map(quote => quote.passage))
+  var found = List<(Heir, Bool)>()
+  for (credit, place) in private_runs(known.spelling, credits) {
+    for run in runs.overlapping(place) {
+      if quoted.has(known.spelling.passage_at(run)) { continue }
+      heir = heir_at(known.spelling, run, credit, place)
+      original = known.earlier[credit.brought_by]
+      if original.has(heir.credit.passage) {
+        found.push((heir, original.figures_of(heir.credit.passage).has(heir.credit.figures)))
+      }
+    }
+  }
+
+  found
+}
+
+// Any other quote that no run accounts for leaves its author to the nearest one, unless the whole
+// audience has had that. Its author may have planted it as a guess.
+fn nearest_runs(
+  known: Recollection,
+  runs: Runs,
+  credits: [Credit],
+  audience: [Name],
+) -> List<Heir> {
+  credited = Set.of(credits.map(credit => credit.identity()))
+  quotes = Map.of(known.quotes, quote => (quote.passage, quote))
+  var heirs = List<Heir>()
+  for (credit, place) in private_runs(known.spelling, credits.filter(it => not it.is_passed_on)) {
+    nearby = runs.overlapping(place).map(run => heir_at(known.spelling, run, credit, place))
+    if nearby.any(it => 2 * it.overlap >= place.size() and credited.has(it.credit.identity())) {
+      continue
+    }
+
+    nearest = nearby.max_by(it => (it.overlap, -Text(it.credit.passage).size))
+      else panic("every word of a text with 20 letters is in a run")
+    is_familiar = quotes.get(nearest.credit.passage) is some(quote)
+      and quote.sources.any(source => {
+        source.covers(audience) and known.figures_of(quote, source) == nearest.credit.figures
+      })
+
+    if not is_familiar { heirs.push(nearest) }
+  }
+
+  heirs
+}
+
+// Returns each place at which the text quotes a run that needs its author's approval.
+fn private_runs(spelling: Spelling, credits: [Credit]) -> List<(Credit, Place)> {
+  credits
+    .filter(credit => credit.passage.is_run() and not credit.new_readers.is_empty())
+    .flat_map(credit => credit.places_in(spelling).map(place => (credit, place)))
+}
+
+fn heir_at(spelling: Spelling, run: Place, quote: Credit, place: Place) -> Heir {
+  credit = Credit {
+    passage: spelling.passage_at(run),
+    author: quote.author,
+    new_readers: [],
+    figures: spelling.figures_at(run),
+    original: quote.authors_passage(),
+  }
+
+  Heir { credit, overlap: run.overlap(place) }
+}
+
+// Returns the credits that the heirs add, each for the quote that overlaps its run most.
+fn inherited(heirs: [Heir], credits: [Credit]) -> List<Credit> {
+  var credited = Set.of(credits.map(credit => credit.identity()))
+  var added = List<Credit>()
+  for heir in heirs.sorted_by(it => (-it.overlap, Text(it.credit.authors_passage()))) {
+    if credited.add(heir.credit.identity()) { added.push(heir.credit) }
+  }
+
+  added
+}
+
+// The places of a text's own runs, in order.
+type Runs { places: List<Place>, longest: Int }
+
+fn Runs.new(spelling: Spelling, own: Set<Passage>) -> Runs {
+  places = own.keys().filter(passage => passage.is_run()).flat_map(run => spelling.places(run))
+  Runs {
+    places: places.sorted_by(place => (place.start, place.end)),
+    longest: places.map(place => place.size()).max() else 0,
+  }
+}
+
+fn Runs.overlapping(self, place: Place) -> List<Place> {
+  first = @places.partition_point(run => run.start + @longest <= place.start)
+  last = @places.partition_point(run => run.start < place.end)
+  @places[first..last].filter(run => run.overlap(place) > 0)
+}
