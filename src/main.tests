@@ -703,6 +703,65 @@ test "a number or a time doesn't end a sentence" {
   })
 }
 
+const refusal = "I refuse to let him have the children at Christmas."
+const easter = "I am willing to let him have the children at Easter."
+const christmas = "I am willing to let him have the children at Christmas."
+
+test "a private sentence is held even if its halves were in different public ones" {
+  with_shared_rooms(() => {
+    say_all([
+      ("ann", "joint {refusal}"),
+      ("ann", "joint {easter}"),
+      ("ann", "ann-side {christmas}"),
+    ])
+    expect reply_to("al", "SAY joint {christmas}") == "OK held 4"
+    expect last_event("al") == "HELD 4 joint ann {christmas.trim_suffix(".")}"
+    expect last_event("ann") == "ASK 4 joint al bea,bob {christmas.trim_suffix(".")}"
+    expect reply_to("al", "SAY joint {easter}") == "OK sent 5"
+  })
+}
+
+test "it's held for whoever put it together, even after a restart" {
+  with_shared_rooms(() => {
+    mixed = "I can pay 400,000 for the house and its contents, by March"
+    say_all([
+      ("ann", "joint I can pay 400,000 for the house and its contents, by June."),
+      ("bob", "joint I need 450,000 for the house and its contents, by March."),
+      ("ann", "ann-side {mixed}."),
+    ])
+    restart_and_resume("shared.txt")
+    expect send("al", "SAY joint {mixed}.") == "OK held 4\nHELD 4 joint ann {mixed}"
+  })
+}
+
+test "once it's released, it's free in that room, and needs its author to go further" {
+  with_shared_rooms(() => {
+    say_all([
+      ("bob", "joint {refusal}"),
+      ("bob", "joint {easter}"),
+      ("ann", "ann-side {christmas}"),
+    ])
+    expect reply_to("al", "SAY lawyers {each("", "She said ")}{christmas}") == "OK held 4"
+    expect reply_to("al", "REQUEST 4 ann") == "OK" and reply_to("ann", "APPROVE 4") == "OK"
+
+    expect reply_to("bea", "SAY lawyers {christmas}") == "OK sent 4"
+    expect send("bea", "SAY bob-side {christmas}")
+      == "OK held 5\nHELD 5 bob-side ann {christmas.trim_suffix(".")}\nUNASKED 6 5 ann"
+    expect reply_to("bea", "REQUEST 5 ann") == "OK"
+    expect last_event("ann") == "ASK 6 bob-side bea bob {christmas.trim_suffix(".")}"
+  })
+}
+
+test "a private sentence isn't held if everybody has had it in one piece" {
+  with_shared_rooms(() => {
+    say_all([
+      ("bob", "joint I think we should sell the house before the summer, honestly."),
+      ("ann", "ann-side We should sell the house before the summer."),
+    ])
+    expect reply_to("al", "SAY joint We should sell the house before the summer.") == "OK sent 3"
+  })
+}
+
 // ## Figures
 
 // Sends a command, and returns just its reply.
