@@ -1556,15 +1556,26 @@ fn Mediation.some_words(edit self, text: Str) -> Text {
   words[@rng.below(words.size)..].first_items(2 + @rng.below(8)).join(" ")
 }
 
+// Halves overlap, so that a room can have all of a message's runs without having had the message.
+fn Mediation.half_of(edit self, text: Str) -> Text {
+  words = text.words().list()
+  if @rng.below(2) == 0 {
+    words.first_items(max(words.size - 1, 1)).join(" ")
+  } else {
+    words.last_items(max(words.size - 1, 1)).join(" ")
+  }
+}
+
 // Returns some words of the story, or of a message that the person has been sent. A quote may be
 // cut off in the middle of a word.
 fn Mediation.phrase(edit self, person: Str) -> Text {
   texts = @broker.texts_sent_to(person)
   if texts.is_empty() or @rng.below(3) == 0 { return @some_words(story) }
   original = @pick(texts)
-  quote = match @rng.below(3) {
+  quote = match @rng.below(4) {
     0 => original
     1 => @some_words(original)
+    2 => @half_of(original)
     else => "{original.last_bytes(15 + @rng.below(25)).trim()}"
   }
 

@@ -40,6 +40,19 @@ fn passages_in(text: Str) -> List<Text> {
   found
 }
 
+// Returns the letters of the text, and of any one to three of its sentences, if there are 20.
+fn stretches_in(text: Str) -> List<Text> {
+  sentences = sentences_in(text).filter(sentence => not sentence.is_empty())
+  var found = [letters(text)].list()
+  for start in 0..sentences.size {
+    for count in 1..=3 {
+      found.push_unique(sentences[start..].first_items(count).join(""))
+    }
+  }
+
+  found.filter(stretch => stretch.size >= 20)
+}
+
 // Returns each sentence's letters.
 fn sentences_in(text: Str) -> List<Text> {
   var marked = copy text.bytes
@@ -146,7 +159,7 @@ data Credit {
   author: Text,
   new_readers: List<Text> = [],
   original: Text? = none,
-  brought_by: Text = "",  // the message in which the sender first had it from that author
+  brought_by: Int = -1,  // which of the sender's messages first had it from that author
 }
 
 // Who has had a passage, with these points, from one author. `passed_to` only had it inside
@@ -155,7 +168,7 @@ data Source {
   author: Text,
   points: List<Int>,
   original: Text?,
-  brought_by: Text,
+  brought_by: Int,
   readers: List<Text> = [],
   passed_to: List<Text> = [],
 }
@@ -173,6 +186,8 @@ data Post {
   text: Text,
   passages: List<Text>,
   credits: List<Credit>,
+  stretches: List<Credit>,
+  loans: List<Loan>,
   heard: List<Text>,    // the letters of each message that the sender had been sent by then
   known: List<Secret>,  // the secrets that the sender had open by then
   number: Int = 0,
@@ -257,7 +272,7 @@ fn credits_for(seen: [Post], sender: Str, members: [Text], text: Str) -> List<Cr
   for run in runs.filter(span => not known.has(letters_at(text, span))) {
     for (credit, span) in due {
       if overlap(run, span) <= 0 { continue }
-      forms = forms_of(credit.brought_by, letters_at(text, run))
+      forms = forms_of(seen[credit.brought_by].text, letters_at(text, run))
       if not forms.is_empty() { heirs.push(heir(text, run, credit, span)) }
       if forms.has(points_at(text, run)) {
         respaced.push((letters_at(text, run), points_at(text, run)))
@@ -328,7 +343,7 @@ fn letters_at(text: Str, span: (Int, Int)) -> Text { letters(text)[span.0..span.
 // passages, but its readers have had any other that it quoted.
 fn sources_in(seen: [Post], spelled: Str) -> Map<Text, List<Source>> {
   var known = Map<Text, List<Source>>()
-  for post in seen {
+  for index, post in seen {
     for credit in post.credits.filter(it => spelled.contains(it.passage)) {
       Credit { passage, author, points, original, .. } = credit
       found =
@@ -337,7 +352,7 @@ fn sources_in(seen: [Post], spelled: Str) -> Map<Text, List<Source>> {
         edit sources = known.get_or_insert(passage, [])
         at = found else sources.size
         if found is none {
-          sources.push(Source { author, points, original, brought_by: post.text })
+          sources.push(Source { author, points, original, brought_by: index })
         }
 
         sources[at].readers.extend(post.room.members)
@@ -375,6 +390,119 @@ fn credits_to(sources: [Source], passage: Str, points: List<Int>, members: [Text
   })
 }
 
+// A stretch that a post took from somebody else.
+data Loan { stretch: Text, author: Text, span: (Int, Int) }
+
+fn is_within(inner: (Int, Int), outer: (Int, Int)) -> Bool {
+  outer.0 <= inner.0 and inner.1 <= outer.1
+}
+
+fn Post.all_stretches(self) -> List<Text> { stretches_in(@text) + @loans.map(loan => loan.stretch) }
+
+// Returns the credits for stretches that somebody hasn't had in one piece, and the post's loans.
+fn stretches_for(
+  seen: [Post],
+  sender: Str,
+  members: [Text],
+  text: Str,
+  credits: [Credit],
+) -> (List<Credit>, List<Loan>) {
+  spelled = letters(text)
+  private = seen.filter(post => not members.all(member => post.room.members.has(member)))
+  quoted = private.flat_map(post => post.all_stretches()).filter(it => spelled.contains(it))
+  known = sources_in(seen, spelled)
+  var due = List<Credit>(), loans = List<Loan>()
+  for stretch in Set.of(stretches_in(text) + quoted) {
+    for points in forms_of(text, stretch) {
+      span = spans_of(text, stretch).filter(it => points_at(text, it) == points)[0]
+      copies = copies_of(seen, known, text, span)
+      if readers_of(copies, seen, stretch, points).has_all(Set.of(members)) { continue }
+
+      for at, index in copies {
+        post = seen[index]
+        for form in forms_of(post.text, stretch) {
+          if readers_of(copies[..at], seen, stretch, form).has(post.sender) { continue }
+          had = readers_of(copies, seen, stretch, form)
+          new_readers = members.filter(member => not had.has(member))
+          if new_readers.is_empty() { continue }
+
+          lenders =
+            post.loans.filter(loan => loan.stretch.contains(stretch)).map(loan => loan.author)
+          for author in if lenders.is_empty() { [post.sender].list() } else { lenders } {
+            // The runs that it's made of may be holding the message already.
+            runs = credits.filter(credit => {
+              credit.passage.size >= 20
+                and not credit.new_readers.is_empty()
+                and (credit.author == author or credit.brought_by == index)
+                and spans_of(text, credit.passage)
+                  .any(it => is_within(it, span) and points_at(text, it) == credit.points)
+            })
+
+            others = new_readers.filter(reader => reader != author)
+            is_due = others.any(reader => not runs.any(run => run.new_readers.has(reader)))
+            if is_due {
+              due.push_unique(Credit { passage: stretch, points, author, new_readers: others })
+            }
+
+            if author != sender and (is_due or runs.any(run => run.author == author)) {
+              loans.push_unique(Loan { stretch, author, span })
+            }
+          }
+        }
+      }
+    }
+  }
+
+  own = passages_in(text).filter(passage => passage.size >= 20).flat_map(run => spans_of(text, run))
+  kept = loans.filter(loan => {
+    own.any(run => is_within(run, loan.span))
+      and not loans.any(
+        it => it != loan and it.author == loan.author and is_within(loan.span, it.span)
+      )
+  })
+
+  (due, kept)
+}
+
+// Returns which of the posts have the span's letters in one piece, as far as the broker looks.
+// That's all of them, unless their words are spaced differently.
+fn copies_of(
+  seen: [Post],
+  known: Map<Text, List<Source>>,
+  text: Str,
+  span: (Int, Int),
+) -> List<Int> {
+  pieces = known.keys()
+    .filter(passage => passage.size >= 20)
+    .flat_map(run => spans_of(text, run))
+    .filter(it => is_within(it, span))
+  is_covered = List
+    .filled_by(span.1 - span.0, at => span.0 + at)
+    .all(at => pieces.any(it => it.0 <= at < it.1))
+  if not is_covered { return [] }
+
+  own = passages_in(text)
+  rarest = pieces.min_by(it => {
+    run = letters_at(text, it)
+    (not own.has(run), seen.count(post => post.passages.has(run)), it)
+  }) else panic("it's covered")
+
+  stretch = letters_at(text, span)
+  bringers = pieces.flat_map(it => known[letters_at(text, it)].map(source => source.brought_by))
+  List.filled_by(seen.size, index => index).filter(index => {
+    post = seen[index]
+    letters(post.text).contains(stretch)
+      and (bringers.has(index)
+        or post.passages.has(letters_at(text, rarest))
+        or post.all_stretches().has(stretch))
+  })
+}
+
+fn readers_of(copies: [Int], seen: [Post], stretch: Str, points: List<Int>) -> Set<Text> {
+  alike = copies.filter(index => forms_of(seen[index].text, stretch).has(points))
+  Set.of(alike.flat_map(index => seen[index].room.members))
+}
+
 // Each command returns its reply.
 pub fn Broker.say(edit self, sender: Str, room_name: Str, text: Str) -> Text {
   room = @room_for(sender, room_name) else return "ERR no_room"
@@ -398,13 +526,17 @@ fn Broker.room_for(self, sender: Str, name: Str) -> Room? {
 
 fn Broker.post_for(self, sender: Str, room: Room, text: Str) -> Post {
   credits = credits_for(@posts_sent_to(sender), sender, room.members, text)
+  (stretches, loans) = stretches_for(@posts_sent_to(sender), sender, room.members, text, credits)
   heard = @texts_sent_to(sender).map(earlier => letters(earlier))
   known = @secrets.filter(secret => secret.open.any(each => each.0 == sender))
-  Post { room, sender, text, passages: passages_in(text), credits, heard, known }
+  Post { room, sender, text, passages: passages_in(text), credits, stretches, loans, heard, known }
 }
 
 fn Broker.send(edit self, post: Post) -> Text {
-  entries = post.credits.size + post.holding().size + post.text.size.ceil_div(100)
+  entries = post.credits.size
+    + post.stretches.sum(credit => credit.passage.size.ceil_div(31))
+    + post.holding().size
+    + post.text.size.ceil_div(100)
   if not @pay(post.sender, post.room.members.size * entries) { return "ERR over_quota" }
 
   if not post.missing().is_empty() { return "OK held {@hold(post)}" }
@@ -439,7 +571,9 @@ fn Broker.hold(edit self, take post: Post) -> Int {
   post.number
 }
 
-fn Post.due(self) -> List<Credit> { @credits.filter(credit => not credit.new_readers.is_empty()) }
+fn Post.due(self) -> List<Credit> {
+  @credits.filter(credit => not credit.new_readers.is_empty()) + @stretches
+}
 
 fn Post.span_of(self, credit: Credit) -> (Int, Int) {
   spans_of(@text, credit.passage).filter(span => points_at(@text, span) == credit.points)[0]
@@ -499,20 +633,29 @@ fn in_order(names: [Text]) -> List<Text> { Set.of(names).keys().sorted() }
 // A passage is shown from the first message that had it, unless another has the quoted figures.
 fn Broker.as_first_seen(self, author: Str, held: Post, quoted: [Credit]) -> List<Text> {
   seen = @posts_sent_to(author)
-  firsts = quoted.map(credit => {
-    seen.find_where(post => post.passages.has(credit.original else credit.passage))
-      else panic("an author has seen their own passage")
-  })
+  var firsts = List<Int>(), corrected = List<Int>()
+  for credit in quoted {
+    written = credit.original else credit.passage
+    is_stretch = credit.brought_by < 0
+    having = List.filled_by(seen.size, index => index).filter(index => {
+      post = seen[index]
+      if is_stretch {
+        post.sender == author and letters(post.text).contains(written)
+      } else {
+        post.passages.has(written)
+      }
+    })
 
-  var corrected = List<Int>()
-  for at, credit in quoted {
-    exact = seen.find_where(post => {
-      written = credit.original else credit.passage
-      post.passages.has(written)
-        and post.credits.any(it => it.passage == written and it.points == credit.points)
+    firsts.push(having[0])
+    exact = having.first_where(index => {
+      if is_stretch {
+        return forms_of(seen[index].text, written).has(credit.points)
+      }
+
+      seen[index].credits.any(it => it.passage == written and it.points == credit.points)
     }) else continue
 
-    if exact > firsts[at] { corrected.push(exact) }
+    if exact > having[0] { corrected.push(exact) }
   }
 
   var spans = List.filled(seen.size, List<(Int, Int)>())

@@ -251,6 +251,64 @@ test "a message with too many passages is rejected, whatever the quota" {
   expect state.charge("ann", 100_001, ample_quota) fails Rejection.too_long
 }
 
+// ## Sentences
+
+type Margin = Int where 1 <= it <= 30
+type Overlap = Int where 6 <= it <= 12
+type Turn = head | tail | whole
+
+// How a sentence is put in a message.
+table Frame | before: Str        | after: Str {
+  bare      | ""                 | ""
+  sentences | "Listen to this. " | ". Tell nobody"
+  clause    | "She told me "     | " last night"
+}
+
+// Bob says the head and the tail of a sentence in the joint room, and perhaps all of it. Ann says
+// it in private at any point, and Al then quotes her. It may have abbreviations.
+test "a private sentence is held just if the room hasn't had it in one piece, however long it is" (
+  sizes: (Margin, Overlap, Margin),
+  turns: List<Turn>,
+  position: u8,
+  stops: (u8?, u8?),
+  frames: (Frame, Frame),
+) {
+  // Otherwise it's part of a sentence in both, which README.md gives as a limit.
+  if frames == (:clause, :clause) { return }
+
+  (head, middle, tail) = sizes
+  var rng = random.new(1)
+  var words = List.filled_by(head + middle + tail, _ => {
+    List.filled_by(5, _ => "{Char(u8('a' + rng.below(26)))}").join("")
+  })
+
+  for stop in [stops.0, stops.1] {
+    if stop is some(at) { words[at % words.size].push('.') }
+  }
+
+  sentence = words.join(" ")
+  var texts = (turns + [Turn.head, :tail]).map(turn => match turn {
+    :head => "{words[..head + middle].join(" ")} or not"
+    :tail => "Never {words[head..].join(" ")}"
+    :whole => "I think {sentence} at least"
+  })
+
+  private_at = position % (texts.size + 1)
+  texts.insert(private_at, "{frames.0.before}{sentence}{frames.0.after}")
+  var state = State {}
+  for at, text in texts {
+    if at == private_at {
+      state.release(:ann, :hers, text)
+    } else {
+      state.release(:bob, :joint, text)
+    }
+  }
+
+  // These letters keep Ann's other words from being quoted.
+  quote = "{frames.1.before.replace(" ", "x ")}{sentence}{frames.1.after.replace(" ", " x")}"
+  expect state.tell(:al, :joint, quote) == if turns.has(:whole) { [] } else { ["ann"] }
+}
+
 // ## Figures
 
 // Two of these are the same figure just if they have the same `value`.
