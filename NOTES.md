@@ -32,6 +32,7 @@
 - An approval is for one message. Its readers can then repeat those words among themselves, and can find out who wrote them, but anybody further needs another approval.
 - If a quote of 20 letters or more was respaced and released, its author is credited with the released text's runs that lie inside it, or else with the one that overlaps it most. If that one is quoted in turn, the `ASK` may show a few more of their words than it has.
 - Whether a reader is new goes by what the sender has seen. If a reader got the words in a room that the sender isn't in, the author has to approve anyway. That can also happen if they only saw them inside a longer sentence, or with other spacing.
+- Where a sentence's own runs hold a message for the same readers, the `HELD` and the `ASK` show just those. Otherwise they show the sentence, from the first message of its author's that has it, and it costs an entry for each 31 letters.
 - If the sender saw several people come up with the same words, all of them have to approve, unless the whole room has had the words from one of them.
 - A message is checked once, when it's sent. A hold doesn't expire, or delay its sender's later messages, and a released message takes its place in the room when it's released.
 - An `ASK` that's sent later is the one that would have been sent at once, so it may name a reader who has had the words since. But it shows the quoted figure if its author has seen that by then.

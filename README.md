@@ -130,11 +130,14 @@ Each person's events are numbered from 1, and are kept for them while they're aw
 ## What counts as a quote
 A passage is a run of whole words with at least 20 letters or digits, or one or more whole sentences with at least 12. A message counts as whole sentences, with or without a full stop. A full stop or a colon, including the wide `：`, ends a sentence unless it's between two digits, even with no space after it. So do `!`, `?`, `…` and their like in any script, such as `。`, `؟` and `।`. Case, accents, spacing, punctuation and invisible characters are ignored, but a letter with a stroke, such as ø or ł, is a letter of its own.
 
+Having had a sentence's pieces in different places isn't having had the sentence, however long it is. So a whole message, or up to three sentences in a row, is held unless everybody has had it in one piece, even if that was inside something longer. It waits for whoever first put it together.
+
 Punctuation does tell two *figures* apart. They differ if one has a mark between two digits where the other has none, unless exactly three digits follow the mark. So 2.5 isn't 25, but 450,000 is 450000, and 2.5 is 2,5. Having had words with one figure isn't having had the private ones with the other. Changing a figure's punctuation still doesn't hide a quote, and an `ASK` shows the figure that was quoted if its author has seen that one, or else their own.
 
 It has these limits:
 - A paraphrase isn't caught, and nor is anything shorter than a passage, such as a bare "450,000", unless it's marked as a secret. Shorter ones would hold up everyday phrases.
 - A full stop or a colon between two digits is taken for part of a number, as in "1.5" or "10:30", so "I hid 5,000 in 2019.3 of us knew" is one sentence. Nor does a comma, a space or an emoji end one, so in "I had an affair, which is over", the first four words aren't protected by themselves.
+- **Other quotes can still get through in pieces.** If a quote is only part of a sentence both where it was written and where it's repeated, it's judged by its runs of 20 to 31 letters, and goes through if the room has had each of those somewhere. So can part of a message that takes more than three sentences, and a quote from a message that was saved before sentences were compared.
 - **For its new readers, a released or forwarded message has just the passages of its own text.** So they can repeat a short private sentence that was released inside a longer one, as they can a secret, since holding it would tell them that it was said in private. A released passage still needs its author's approval to go further, even if it was respaced.
 - **Scripts such as Hindi and Thai need longer passages.** Their vowel signs are ignored like accents, so it takes about twice as much text, and a six-word message may be too short. Korean needs very little, since a syllable is two or three letters.
 - The broker doesn't try to stop somebody who sets out to leak. They can split a quote into short messages, or use letters that look like other letters, spaces or punctuation, such as `ǃ`, `™` or a blank hieroglyph.

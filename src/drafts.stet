@@ -1,14 +1,18 @@
 // Decides whose approval a message needs. A draft is a message that has been checked, and only this
 // module can make one or mark it as approved.
-part respacing
+part respacing, stretches
 
+import codec
+import sha256
 import server/store
 import ./inboxes { Inboxes }
 import ./passages { Passage, Place, Spelling }
-import ./recollection { Recollection }
+import ./recollection { Earlier, Recollection }
 import ./rooms { Name, Rooms }
+import ./runs { Run, Runs }
 import ./secrets { Exposure, Secret, Secrets }
 import ./sightings { Quote, Sightings, Source }
+import ./trails { Anchor, Delivery, Loan, Outline, Trails }
 
 pub data Message { room: Name, sender: Name, text: Text }
 
@@ -41,12 +45,15 @@ pub type Draft {
   pub readonly credits: List<Credit>,
   pub readonly approved_by: List<Name> = [],
   pub readonly exposures: List<Exposure> = [],
+  pub readonly stretches: List<Credit> = [],  // those that hold it, where their runs wouldn't
+  pub readonly outline: Outline? = none,
 }
 
 pub Draft is store.Row
 
 pub fn Draft.new(
   seen: Sightings,
+  paths: Trails,
   received: Inboxes,
   marked: Secrets,
   take message: Message,
@@ -95,17 +102,43 @@ pub fn Draft.new(
 
   claim result.rests_on(seen)
 
-  known = Recollection(seen, received, message.sender, message.text)
-  credits = credits_for_message(message, known, audience)
-  proof secrets.lists_what_is_open(marked, message.sender)
-  exposures = secrets.exposures(marked.open_for(message.sender), message.text, audience)
-  Draft { message, audience, credits, exposures }
+  sender = message.sender
+  var known = Recollection(seen, paths, received, sender, message.text)
+  own = own_parts(message.text, known.spelling)
+  credits = credits_for_message(sender, known, own, audience)
+
+  // A stock phrase may be in thousands of messages, so those are only read where it could matter.
+  var unsettled = quoted_stretches(known, own, audience)
+    .filter(it => versions_of(known, it, audience) is not none)
+  repeats =
+    known.add_repeats(paths, received, sender, Set.of(unsettled.map(it => it.rarest)).keys())
+  for edit stretch in unsettled { stretch.holders.extend(repeats[stretch.rarest]) }
+
+  Borrowed { due, loans } = borrowed_stretches(sender, known, unsettled, credits, audience)
+  outline = outline_of(known, own, loans, audience)
+  proof secrets.lists_what_is_open(marked, sender)
+  exposures = secrets.exposures(marked.open_for(sender), message.text, audience)
+  Draft { message, audience, credits, exposures, stretches: due, outline }
+}
+
+// The passages, runs and stretches of a text itself, whatever it quotes.
+data Own { passages: Set<Passage>, runs: Runs, stretches: List<Place> }
+
+fn own_parts(text: Str, spelling: Spelling) -> Own {
+  found = passages.passages_in(text)
+  Own {
+    runs: Runs(spelling, found.keys()),
+    passages: found,
+    stretches: passages.stretches_in(text),
+  }
 }
 
 // A draft depends on nobody's rows but its sender's.
 pub proof fn ignores_what_others_saw(
   a: Sightings,
   b: Sightings,
+  paths_in_a: Trails,
+  paths_in_b: Trails,
   received_in_a: Inboxes,
   received_in_b: Inboxes,
   marked_in_a: Secrets,
@@ -114,9 +147,10 @@ pub proof fn ignores_what_others_saw(
   audience: List<Name>,
 ) {
   require a.is_same_for(b, message.sender), marked_in_a.is_same_for(marked_in_b, message.sender)
+  require paths_in_a.is_same_for(paths_in_b, message.sender)
   require received_in_a.of(message.sender) == received_in_b.of(message.sender)
-  claim Draft(a, received_in_a, marked_in_a, message, audience)
-    == Draft(b, received_in_b, marked_in_b, message, audience)
+  claim Draft(a, paths_in_a, received_in_a, marked_in_a, message, audience)
+    == Draft(b, paths_in_b, received_in_b, marked_in_b, message, audience)
 
   secrets.same_rows_open_alike(marked_in_a, marked_in_b, message.sender)
 }
@@ -125,14 +159,15 @@ pub proof fn ignores_what_others_saw(
 // records.
 pub proof fn credits_ignore_secrets(
   seen: Sightings,
+  paths: Trails,
   received: Inboxes,
   a: Secrets,
   b: Secrets,
   message: Message,
   audience: List<Name>,
 ) {
-  claim Draft(seen, received, a, message, audience).credits
-    == Draft(seen, received, b, message, audience).credits
+  claim Draft(seen, paths, received, a, message, audience).credits
+    == Draft(seen, paths, received, b, message, audience).credits
 }
 
 // Whether the message has each credit's passage, and either the sender's records name that author,
@@ -174,7 +209,9 @@ pub spec fn Draft.awaits(self, author: Name) -> Bool {
 }
 
 spec fn Draft.needs(self, author: Name) -> Bool {
-  asks(@credits, author) or any exposure in @exposures { exposure.secret.owner == author }
+  asks(@credits, author)
+    or asks(@stretches, author)
+    or any exposure in @exposures { exposure.secret.owner == author }
 }
 
 // Whether the person's own approval would deliver the draft to them, once those in `approving` have
@@ -206,22 +243,25 @@ spec fn asks(credits: [Credit], author: Name) -> Bool {
   }
 }
 
-fn credits_for_message(message: Message, known: Recollection, audience: [Name]) -> List<Credit> {
-  own = passages.passages_in(message.text)
+fn credits_for_message(
+  sender: Name,
+  known: Recollection,
+  own: Own,
+  audience: [Name],
+) -> List<Credit> {
   var credits = List<Credit>()
-  for quote in known.quotes {
+  for _, quote in known.quotes {
     for figures in known.spelling.figures_of(quote.passage) {
       for credit in credits_for_quote(known, quote, figures, audience) {
-        credits.push(Credit { ..credit, is_passed_on: own.has(quote.passage) })
+        credits.push(Credit { ..credit, is_passed_on: own.passages.has(quote.passage) })
       }
     }
   }
 
-  runs = Runs(known.spelling, own)
-  respaced = respaced_runs(known, runs, credits)
-  credits.append(credits_for_new_words(message.sender, own, known, respaced))
+  respaced = respaced_runs(known, own.runs, credits)
+  credits.append(credits_for_new_words(sender, own.passages, known, respaced))
   credits.append(inherited(respaced.map(((heir, _)) => heir), credits))
-  credits.append(inherited(nearest_runs(known, runs, credits, audience), credits))
+  credits.append(inherited(nearest_runs(known, own.runs, credits, audience), credits))
   credits
 }
 
@@ -273,7 +313,7 @@ fn credits_for_new_words(
   known: Recollection,
   respaced: [(Heir, Bool)],
 ) -> List<Credit> {
-  var quoted = Set.of(known.quotes.flat_map(quote => {
+  var quoted = Set.of(known.quotes.values().flat_map(quote => {
     quote.sources.map(source => (quote.passage, known.figures_of(quote, source)))
   }))
 
@@ -289,8 +329,12 @@ fn credits_for_new_words(
 }
 
 // The credits that still need their author's approval.
-pub fn Draft.unapproved(self) -> List<Credit> {
-  @credits.filter(
+pub fn Draft.unapproved(self) -> List<Credit> { @awaited_among(@credits) }
+
+pub fn Draft.unapproved_stretches(self) -> List<Credit> { @awaited_among(@stretches) }
+
+fn Draft.awaited_among(self, credits: [Credit]) -> List<Credit> {
+  credits.filter(
     credit => not credit.new_readers.is_empty() and not @approved_by.has(credit.author)
   )
 }
@@ -305,7 +349,9 @@ pub fn Draft.is_cleared(self) -> Bool {
     if @needs(author) { @approved_by.has(author) }
   }
 
-  @unapproved().is_empty() and @unapproved_exposures().is_empty()
+  @unapproved().is_empty()
+    and @unapproved_stretches().is_empty()
+    and @unapproved_exposures().is_empty()
 }
 
 // Whether the draft was checked for just the people who are in its room now, including its sender.
@@ -326,6 +372,8 @@ pub spec fn Draft.adds_approval(self, earlier: Draft, author: Name) -> Bool {
     and @audience == earlier.audience
     and @credits == earlier.credits
     and @exposures == earlier.exposures
+    and @stretches == earlier.stretches
+    and @outline == earlier.outline
     and @approved_by == earlier.approved_by + [author]
 }
 
@@ -338,9 +386,19 @@ pub fn Draft.approve(edit self, author: Name) {
 // How much storage it takes to send the draft, in entries of roughly 100 bytes, or more in a large
 // room. Each reader gets one for each passage, and some for the text. It ignores which passages a
 // reader has already, or a sender could find that out from their quota. A secret that holds the
-// draft counts as a passage.
+// draft counts as a passage, and a stretch that does counts as the passages that it would fill.
 pub fn Draft.cost(self) -> Int {
-  @audience.size * (@credits.size + @exposures.size + @message.text.size.ceil_div(100))
+  stretches = @stretches.sum(credit => credit.passage.size_in_passages())
+  @audience.size * (@credits.size + stretches + @exposures.size + @message.text.size.ceil_div(100))
+}
+
+// Records how a reader can find the draft again. This comes before `record_for`.
+pub fn Draft.leave_trail(self, edit paths: Trails, seen: Sightings, reader: Name, number: Int) {
+  outline = @outline else return
+  own = @credits.filter(credit => credit.is_passed_on).map(credit => credit.passage)
+  if not own.is_empty() {
+    paths.record(reader, number, outline, seen.seen_among(reader, own))
+  }
 }
 
 // Records that a reader has received the draft, as their message with that number. Its passages

@@ -1,10 +1,14 @@
 const offer = "the lowest I would accept"
 
-type Records { sightings: Sightings = Sightings(), inboxes: Inboxes = Inboxes() }
+type Records {
+  sightings: Sightings = Sightings(),
+  trails: Trails = Trails(),
+  inboxes: Inboxes = Inboxes(),
+}
 
 fn draft(seen: Records, sender: Name, audience: List<Name>) -> Draft {
   message = Message { room: "room", sender, text: offer }
-  Draft(seen.sightings, seen.inboxes, Secrets(), message, audience)
+  Draft(seen.sightings, seen.trails, seen.inboxes, Secrets(), message, audience)
 }
 
 // Sends the offer, with every author's approval.
@@ -14,11 +18,9 @@ fn send(edit seen: Records, sender: Name, audience: List<Name>) {
 
   room = rooms.parse("room: {audience.join(" ")}", audience.map(name => "{name}"))
   for reader in audience {
-    sent.record_for(
-      edit seen.sightings,
-      reader,
-      seen.inboxes.deliver(reader, sent, proof_only(room)),
-    )
+    number = seen.inboxes.deliver(reader, sent, proof_only(room))
+    sent.leave_trail(edit seen.trails, seen.sightings, reader, number)
+    sent.record_for(edit seen.sightings, reader, number)
   }
 }
 

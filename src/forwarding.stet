@@ -31,6 +31,7 @@ pub fn State.forward(
       and earlier.sender == sender
       and Draft(
         old @seen,
+        old @trails,
         old @inboxes,
         old @secrets,
         Message { ..earlier, room },

@@ -20,6 +20,8 @@ const max_size = run_size - 1 + max_word_size
 
 pub type Passage = distinct Text
 
+pub fn Passage.size_in_passages(self) -> Int { Text(self).char_count().ceil_div(max_size) }
+
 pub fn Passage.is_run(self) -> Bool { Text(self).char_count() >= run_size }
 
 spec fn Passage.letters(self) -> [Char] { Text(self).chars.remaining() }
@@ -319,6 +321,27 @@ fn stretches_between(letters: [Char], breaks: Set<Int>) -> List<Passage> {
   }
 
   stretches
+}
+
+// A stretch has up to this many sentences, since "Let Dr. Smith tell Mr. Jones" looks like three.
+const max_stretch_sentences = 3
+
+// Returns the places of the whole text, and of each stretch of whole sentences, if they're as long
+// as a run. Those are compared with other messages in one piece, however long they are.
+pub fn stretches_in(text: Str) -> List<Place> {
+  chars = text.char_list()
+  var offsets: List<Int> = [0]
+  for letter in letters_in(chars) { offsets.push(offsets[offsets.size - 1] + letter.utf8_size()) }
+
+  breaks = sentence_breaks(chars).keys().sorted()
+  var stretches = Set.of([(0, offsets.size - 1)])
+  for at, start in breaks {
+    for end in breaks[at + 1..].first_items(max_stretch_sentences) { stretches.add((start, end)) }
+  }
+
+  stretches.keys()
+    .filter(((start, end)) => end - start >= run_size)
+    .map(((start, end)) => Place { start: offsets[start], end: offsets[end] })
 }
 
 // The marks that end a sentence, in any script.

@@ -6,6 +6,7 @@ part of state
 pub spec fn State.looks_same_to(self, other: State, person: Name) -> Bool {
   @inboxes.of(person) == other.inboxes.of(person)
     and @seen.is_same_for(other.seen, person)
+    and @trails.is_same_for(other.trails, person)
     and @secrets.is_same_for(other.secrets, person)
     and @spent.row(person) == other.spent.row(person)
 }
@@ -97,7 +98,8 @@ proof fn same_draft(a: State, b: State, message: Message, audience: List<Name>, 
   }
 
   drafts.ignores_what_others_saw(
-    a.seen, b.seen, a.inboxes, b.inboxes, a.secrets, b.secrets, message, audience,
+    a.seen, b.seen, a.trails, b.trails, a.inboxes, b.inboxes, a.secrets, b.secrets, message,
+    audience,
   )
 }
 

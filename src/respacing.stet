@@ -10,13 +10,12 @@ data Heir { credit: Credit, overlap: Int }
 // Returns the credits for the text's new runs that are only a quoted message's words with other
 // spacing. Each comes with whether that message has the same figures too.
 fn respaced_runs(known: Recollection, runs: Runs, credits: [Credit]) -> List<(Heir, Bool)> {
-  quoted = Set.of(known.quotes.map(quote => quote.passage))
   var found = List<(Heir, Bool)>()
   for (credit, place) in private_runs(known.spelling, credits) {
     for run in runs.overlapping(place) {
-      if quoted.has(known.spelling.passage_at(run)) { continue }
+      if known.quotes.has(run.passage) { continue }
       heir = heir_at(known.spelling, run, credit, place)
-      original = known.earlier[credit.brought_by]
+      original = known.earlier[credit.brought_by].spelling
       if original.has(heir.credit.passage) {
         found.push((heir, original.figures_of(heir.credit.passage).has(heir.credit.figures)))
       }
@@ -35,7 +34,6 @@ fn nearest_runs(
   audience: [Name],
 ) -> List<Heir> {
   credited = Set.of(credits.map(credit => credit.identity()))
-  quotes = Map.of(known.quotes, quote => (quote.passage, quote))
   var heirs = List<Heir>()
   for (credit, place) in private_runs(known.spelling, credits.filter(it => not it.is_passed_on)) {
     nearby = runs.overlapping(place).map(run => heir_at(known.spelling, run, credit, place))
@@ -45,7 +43,7 @@ fn nearest_runs(
 
     nearest = nearby.max_by(it => (it.overlap, -Text(it.credit.passage).size))
       else panic("every word of a text with 20 letters is in a run")
-    is_familiar = quotes.get(nearest.credit.passage) is some(quote)
+    is_familiar = known.quotes.get(nearest.credit.passage) is some(quote)
       and quote.sources.any(source => {
         source.covers(audience) and known.figures_of(quote, source) == nearest.credit.figures
       })
@@ -63,16 +61,16 @@ fn private_runs(spelling: Spelling, credits: [Credit]) -> List<(Credit, Place)> 
     .flat_map(credit => credit.places_in(spelling).map(place => (credit, place)))
 }
 
-fn heir_at(spelling: Spelling, run: Place, quote: Credit, place: Place) -> Heir {
+fn heir_at(spelling: Spelling, run: Run, quote: Credit, place: Place) -> Heir {
   credit = Credit {
-    passage: spelling.passage_at(run),
+    passage: run.passage,
     author: quote.author,
     new_readers: [],
-    figures: spelling.figures_at(run),
+    figures: spelling.figures_at(run.place),
     original: quote.authors_passage(),
   }
 
-  Heir { credit, overlap: run.overlap(place) }
+  Heir { credit, overlap: run.place.overlap(place) }
 }
 
 // Returns the credits that the heirs add, each for the quote that overlaps its run most.
@@ -84,21 +82,4 @@ fn inherited(heirs: [Heir], credits: [Credit]) -> List<Credit> {
   }
 
   added
-}
-
-// The places of a text's own runs, in order.
-type Runs { places: List<Place>, longest: Int }
-
-fn Runs.new(spelling: Spelling, own: Set<Passage>) -> Runs {
-  places = own.keys().filter(passage => passage.is_run()).flat_map(run => spelling.places(run))
-  Runs {
-    places: places.sorted_by(place => (place.start, place.end)),
-    longest: places.map(place => place.size()).max() else 0,
-  }
-}
-
-fn Runs.overlapping(self, place: Place) -> List<Place> {
-  first = @places.partition_point(run => run.start + @longest <= place.start)
-  last = @places.partition_point(run => run.start < place.end)
-  @places[first..last].filter(run => run.overlap(place) > 0)
 }

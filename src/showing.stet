@@ -4,7 +4,7 @@ part of state
 
 fn held_words(draft: Draft) -> List<Text> {
   held = Spelling(draft.message.text)
-  quoted = draft.unapproved().map(credit => place_of(credit, held))
+  quoted = (draft.unapproved() + draft.unapproved_stretches()).map(credit => place_of(credit, held))
   terms = draft.unapproved_exposures().map(exposure => exposure.secret.term)
   passages.excerpts(draft.message.text, quoted, terms)
 }
@@ -30,11 +30,28 @@ fn lead_for(credit: Credit, found: Sighting?) -> Lead {
   Lead { credit, first, later }
 }
 
+// A stretch has no row, so it's looked for in each message that its author sent. Few holds have
+// one.
+fn State.leads_to_stretches(self, author: Name, stretches: [Credit]) -> List<Lead> {
+  if stretches.is_empty() { return [] }
+  sent = @inboxes.sent_by(author)
+  stretches.map(credit => lead_among(credit, sent))
+}
+
+fn lead_among(credit: Credit, sent: [(Int, Spelling)]) -> Lead {
+  Credit { passage, figures, .. } = credit
+  first = sent.first_where(each => each.1.has(passage))?.0
+    else panic("an author has sent their own stretch")
+  exact =
+    sent.first_where(each => each.1.has(passage) and each.1.figures_of(passage).has(figures))?.0
+  Lead { credit, first, later: if exact == first { none } else { exact } }
+}
+
 // Returns the passages of the held text as they appear in the author's own inbox.
-fn State.as_first_seen(self, author: Name, held: Str, quoted: [Credit]) -> List<Text> {
+fn State.as_first_seen(self, author: Name, held: Str, subject: Subject) -> List<Text> {
   claim every excerpt in result { inboxes.has_excerpt(@inboxes.of(author), excerpt) }
 
-  leads = @leads(author, quoted)
+  leads = @leads(author, subject.quoted) + @leads_to_stretches(author, subject.stretches)
   numbers = sorted_numbers(leads.map(lead => lead.first) + leads.filter_map(lead => lead.later))
   messages = numbers.map(number => @inboxes.message(author, number))
   excerpts_for(leads, Spelling(held), numbers, messages)

@@ -40,6 +40,8 @@ pub data Quote { passage: Passage, first_seen: Int, sources: List<Source> }
 // The number of the message that brought the source, or the first one if that wasn't saved.
 pub fn Quote.brought_by(self, source: Source) -> Int { max(source.since, @first_seen) }
 
+pub fn Quote.bringers(self) -> List<Int> { @sources.map(source => @brought_by(source)) }
+
 pub type Sightings { rows: store.Table<(Name, Passage), Sighting> = store.Table() }
 pub Sightings is store.Tables
 
@@ -113,6 +115,10 @@ fn quotes_among(rows: [(Passage, Sighting?)]) -> List<Quote> {
     Sighting { first_seen, sources } = try found
     Quote { passage, first_seen, sources }
   })
+}
+
+pub fn Sightings.seen_among(self, person: Name, wanted: [Passage]) -> Set<Passage> {
+  Set.of(wanted.filter(passage => @rows.has((person, passage))))
 }
 
 pub fn Sightings.get(self, person: Name, passage: Passage) -> Sighting? {

@@ -11,6 +11,7 @@ import ./rejection { Rejection }
 import ./rooms { Name, Rooms }
 import ./secrets { Secret, Secrets }
 import ./sightings { Sighting, Sightings }
+import ./trails { Trails }
 
 // Everybody else waits while a message is saved. The longest text, with no spaces and in the
 // largest room, costs about two thirds of this.
@@ -32,6 +33,7 @@ spec fn State.is_involved(self, person: Name, key: EventKey) -> Bool {
 pub type State {
   pub readonly inboxes: Inboxes = Inboxes(),
   seen: Sightings = Sightings(),
+  trails: Trails = Trails(),
   pub readonly secrets: Secrets = Secrets(),
   spent: store.Table<Name, Int> = store.Table(),  // what each person's commands have cost so far
 
@@ -193,8 +195,8 @@ pub fn State.say(
 // Choosing a message to forward is its sender's approval, and nobody else's. It isn't even theirs
 // if one of their own secrets holds the message, since they may have mistyped its number.
 fn State.draft_of(self, message: Message, audience: List<Name>, origin: Origin) -> Draft {
-  claim Draft(@seen, @inboxes, @secrets, message, audience) returns _
-  spec as_said = Draft(@seen, @inboxes, @secrets, message, audience)
+  claim Draft(@seen, @trails, @inboxes, @secrets, message, audience) returns _
+  spec as_said = Draft(@seen, @trails, @inboxes, @secrets, message, audience)
   claim if origin is :forwarded
       and as_said.awaits(message.sender)
       and not @would_expose_own_secret(message, audience) {
@@ -203,7 +205,7 @@ fn State.draft_of(self, message: Message, audience: List<Name>, origin: Origin) 
     identical(result, as_said)
   }
 
-  var draft = Draft(@seen, @inboxes, @secrets, message, audience)
+  var draft = Draft(@seen, @trails, @inboxes, @secrets, message, audience)
   sender = message.sender
   if origin is :forwarded
       and awaited_authors(draft).has(sender)
@@ -305,6 +307,7 @@ fn State.deliver(edit self, rooms: Rooms, draft: Draft) {
     invariant @inboxes.adds(old @inboxes, :message(draft.message), draft.audience[..at])
 
     number = @inboxes.deliver(reader, draft, proof_only(rooms))
+    draft.leave_trail(edit @trails, @seen, reader, number)
     draft.record_for(edit @seen, reader, number)
   }
 
@@ -361,7 +364,7 @@ fn awaited_authors(draft: Draft) -> List<Name> {
   claim every author: Name { result.has(author) == draft.awaits(author) }
   claim result.all_distinct(author => author)
 
-  authors = draft.unapproved().map(credit => credit.author)
+  authors = (draft.unapproved() + draft.unapproved_stretches()).map(credit => credit.author)
   owners = draft.unapproved_exposures().map(exposure => exposure.secret.owner)
   sorted_names(authors + owners)
 }
@@ -477,6 +480,7 @@ spec fn State.only_asks(self, earlier: State, hold: EventKey) -> Bool {
     and @inboxes.extends(earlier.inboxes)
     and @opens_asks(earlier, hold)
     and identical(@seen, earlier.seen)
+    and identical(@trails, earlier.trails)
     and identical(@secrets, earlier.secrets)
     and identical(@spent, earlier.spent)
     and identical(@audiences, earlier.audiences)
@@ -486,30 +490,37 @@ spec fn State.only_asks(self, earlier: State, hold: EventKey) -> Bool {
 fn State.ask_notice(self, author: Name, draft: Draft) -> Notice {
   claim result is :ask(_, _, _, _) and @inboxes.has_words_of(author, result)
 
-  spec subject = subject_of_ask(draft, author)
-  claim @as_first_seen(author, draft.message.text, subject.quoted) returns _
-    and @as_marked(author, subject.marked) returns _
+  spec asked = subject_of_ask(draft, author)
+  claim @as_first_seen(author, draft.message.text, asked) returns _
+    and @as_marked(author, asked.marked) returns _
   claim result is :ask(room, sender, readers, words)
-    and (room, sender, readers) == (draft.message.room, draft.message.sender, subject.new_readers)
+    and (room, sender, readers) == (draft.message.room, draft.message.sender, asked.new_readers)
     and words
-      == @as_first_seen(author, draft.message.text, subject.quoted)
-        + @as_marked(author, subject.marked)
+      == @as_first_seen(author, draft.message.text, asked) + @as_marked(author, asked.marked)
 
-  Subject { quoted, marked, new_readers } = subject_of_ask(draft, author)
-  own_words = @as_first_seen(author, draft.message.text, quoted) + @as_marked(author, marked)
-  :ask(draft.message.room, draft.message.sender, new_readers, own_words)
+  subject = subject_of_ask(draft, author)
+  own_words =
+    @as_first_seen(author, draft.message.text, subject) + @as_marked(author, subject.marked)
+  :ask(draft.message.room, draft.message.sender, subject.new_readers, own_words)
 }
 
 // An author's passages and secrets that hold a draft, and who they would be new to.
-data Subject { quoted: List<Credit>, marked: List<Secret>, new_readers: List<Name> }
+data Subject {
+  quoted: List<Credit>,
+  stretches: List<Credit>,
+  marked: List<Secret>,
+  new_readers: List<Name>,
+}
 
 fn subject_of_ask(draft: Draft, author: Name) -> Subject {
   credits = draft.unapproved().filter(credit => credit.author == author)
   exposures = draft.unapproved_exposures().filter(exposure => exposure.secret.owner == author)
-  new_readers = credits.flat_map(credit => credit.new_readers)
+  stretches = draft.unapproved_stretches().filter(credit => credit.author == author)
+  new_readers = (credits + stretches).flat_map(credit => credit.new_readers)
     + exposures.flat_map(exposure => exposure.outsiders)
   Subject {
     quoted: credits,
+    stretches,
     marked: exposures.map(exposure => exposure.secret),
     new_readers: sorted_names(new_readers),
   }

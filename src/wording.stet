@@ -6,6 +6,8 @@ pub data Place { start: Int, end: Int }
 
 pub fn Place.size(self) -> Int { @end - @start }
 
+pub fn Place.is_within(self, other: Place) -> Bool { other.start <= @start and @end <= other.end }
+
 pub fn Place.overlap(self, other: Place) -> Int { min(@end, other.end) - max(@start, other.start) }
 
 // A text's letters, and where it has a mark that makes a figure differ from its bare digits.

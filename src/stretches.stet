@@ -1,0 +1,168 @@
+// Having had a sentence's runs in different messages isn't having had the sentence. So a stretch of
+// whole sentences is compared with the earlier messages that have it in one piece, its *copies*.
+//
+// It may be whole sentences in the new text, or in the message that it's quoted from.
+part of drafts
+
+// A stretch of the text whose letters are all in runs that the sender has seen. `holders` are the
+// numbers of messages that may be copies. Any other with the same spacing has the `rarest` run.
+data Stretch { place: Place, holders: Set<Int>, rarest: Passage }
+
+fn quoted_stretches(known: Recollection, own: Own, audience: [Name]) -> List<Stretch> {
+  var holders = Map<Passage, List<Int>>()
+  var quoted = Set.of(own.stretches.map(place => known.spelling.passage_at(place)))
+  for number, earlier in known.earlier {
+    is_private = not audience.all(member => earlier.delivery.readers.has(member))
+    for place in earlier.delivery.stretches {
+      passage = earlier.spelling.passage_at(place)
+      if not known.spelling.has(passage) { continue }
+      holders.get_or_insert(passage, []).push(number)
+      if is_private { quoted.add(passage) }
+    }
+  }
+
+  pieces = Runs(known.spelling, known.quotes.keys())
+  var stretches = List<Stretch>()
+  for passage in quoted {
+    for _, places in known.spelling.places(passage).group_by(it => known.spelling.figures_at(it)) {
+      inside = pieces.within(places[0])
+      if not covers(inside, places[0]) { continue }
+      bringers = inside.flat_map(run => known.quotes[run.passage].bringers())
+      rarest = inside.min_by(run => (not own.passages.has(run.passage), known.counts[run.passage]))
+        else panic("it's covered")
+      stretches.push(Stretch {
+        place: places[0],
+        holders: Set.of(bringers + (holders.get(passage) else [])),
+        rarest: rarest.passage,
+      })
+    }
+  }
+
+  stretches
+}
+
+fn covers(runs: [Run], place: Place) -> Bool {
+  var end = place.start
+  for run in runs {
+    if run.place.start <= end { end = max(end, run.place.end) }
+  }
+
+  end == place.end
+}
+
+// Who has had a stretch with the same figures, and the numbers of the messages whose senders
+// hadn't.
+data Version { readers: Set<Name> = Set(), origins: List<Int> = [] }
+
+// Returns the stretch's versions by their figures, or none if everybody has had the quoted one.
+fn versions_of(known: Recollection, stretch: Stretch, audience: [Name]) -> Map<Text, Version>? {
+  passage = known.spelling.passage_at(stretch.place)
+  quoted = known.spelling.figures_at(stretch.place)
+  var versions = Map<Text, Version>()
+  for number in stretch.holders.keys().sorted() {
+    earlier = known.earlier[number]
+    if not earlier.spelling.has(passage) { continue }
+    for figures in earlier.spelling.figures_of(passage) {
+      edit version = versions.get_or_insert(figures, Version {})
+      if earlier.is_outlined and not version.readers.has(earlier.sender) {
+        version.origins.push(number)
+      }
+
+      version.readers.extend(earlier.delivery.readers)
+      if figures == quoted and audience.all(member => version.readers.has(member)) { return none }
+    }
+  }
+
+  versions
+}
+
+// Returns a credit for each author of a version that somebody in the audience hasn't had.
+fn credits_for_stretch(known: Recollection, stretch: Stretch, audience: [Name]) -> List<Credit> {
+  versions = versions_of(known, stretch, audience) else return []
+  passage = known.spelling.passage_at(stretch.place)
+  figures = known.spelling.figures_at(stretch.place)
+  var credits = List<Credit>()
+  for _, version in versions {
+    new_readers = audience.filter(member => not version.readers.has(member))
+    if new_readers.is_empty() { continue }
+    for number in version.origins {
+      for author in authors_in(known.earlier[number], passage) {
+        others = new_readers.filter(reader => reader != author)
+        credits.push(Credit { passage, author, new_readers: others, figures, brought_by: number })
+      }
+    }
+  }
+
+  credits
+}
+
+fn authors_in(origin: Earlier, stretch: Passage) -> List<Name> {
+  lenders = origin.delivery.loans
+    .filter(loan => Text(origin.spelling.passage_at(loan.place)).contains(Text(stretch)))
+    .map(loan => loan.author)
+  if lenders.is_empty() { [origin.sender] } else { lenders }
+}
+
+// `due` has the credits for stretches that hold a message, and `loans` those that its readers are
+// to know the authors of.
+data Borrowed { due: List<Credit>, loans: List<Loan> }
+
+// Nearly always, a private stretch has runs that hold the message already, and it adds nothing.
+fn borrowed_stretches(
+  sender: Name,
+  known: Recollection,
+  stretches: [Stretch],
+  credits: [Credit],
+  audience: [Name],
+) -> Borrowed {
+  private = private_runs(known.spelling, credits).sorted_by(((_, place)) => place.start)
+  var due = List<Credit>(), listed = Set<(Passage, Text, Name, List<Name>)>(), loans = Set<Loan>()
+  for stretch in stretches {
+    place = stretch.place
+    first = private.partition_point(((_, run)) => run.start < place.start)
+    last = private.partition_point(((_, run)) => run.start < place.end)
+    for credit in credits_for_stretch(known, stretch, audience) {
+      Credit { passage, figures, author, new_readers, .. } = credit
+      var is_asked = false, named = Set<Name>()
+      for (run, at) in private[first..last] {
+        if at.is_within(place) and (run.author == author or run.brought_by == credit.brought_by) {
+          is_asked = is_asked or run.author == author
+          named.extend(run.new_readers)
+        }
+      }
+
+      is_due = not new_readers.all(reader => named.has(reader))
+      if is_due and listed.add((passage, figures, author, new_readers)) { due.push(credit) }
+      if author != sender and (is_due or is_asked) { loans.add(Loan { place, author }) }
+    }
+  }
+
+  Borrowed { due, loans: longest_loans(loans.keys()) }
+}
+
+// Leaves out each loan that's within another from the same author.
+fn longest_loans(loans: [Loan]) -> List<Loan> {
+  var kept = List<Loan>()
+  for loan in loans.sorted_by(it => (it.author, it.place.start, -it.place.end)) {
+    is_inside =
+      kept.last() is some(last) and last.author == loan.author and loan.place.is_within(last.place)
+    if not is_inside { kept.push(loan) }
+  }
+
+  kept
+}
+
+// Returns how the message's readers are to find it again. A loan with none of its runs is left out,
+// since they only get its own passages.
+fn outline_of(known: Recollection, own: Own, borrowed: [Loan], audience: [Name]) -> Outline {
+  loans = borrowed.filter(loan => not own.runs.within(loan.place).is_empty())
+  stretches = Set.of(own.stretches + loans.map(loan => loan.place)).keys()
+  anchors = stretches.filter_map(place => {
+    rarest = try own.runs.within(place).min_by(run => known.counts.get(run.passage) else 0)
+    spelled =
+      "{Text(known.spelling.passage_at(place))} {known.spelling.figures_at(place)} {audience}"
+    Anchor { run: rarest.passage, digest: codec.hex(sha256.sha256(spelled)) }
+  })
+
+  Outline { delivery: Delivery { readers: audience, stretches, loans }, anchors }
+}
