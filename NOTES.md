@@ -18,6 +18,7 @@
 12. A forwarded message has exactly the text that I chose, and its readers aren't told which room it came from.
 13. Trying a released message's phrases tells me who wrote its passages, and nothing more of what was said in private.
 14. My private sentence doesn't reach a new reader unapproved because they've had similar ones.
+15. Nobody gains a say over my message by repeating it.
 
 ## Other rules
 - Every room is private. Words from the joint room are held too, if they'd reach somebody who isn't in it.

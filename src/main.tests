@@ -1314,7 +1314,16 @@ test "the reply is still protected where it's quoted by itself" {
   })
 }
 
-test "so are the same words from somebody who hadn't read the draft" {
+test "a reader who can't know that it was a reply can repeat the draft to those who have read it" {
+  with_shared_rooms(() => {
+    say_all([("al", "lawyers {offer}"), ("bea", "bob-side 500,000 for the house?")])
+    expect reply_to("al", "FORWARD 1 joint") == "OK sent 2"
+    expect reply_to("bob", "SAY joint {offer}") == "OK sent 3"
+    expect reply_to("bob", "SAY joint 500,000 for the house?") == "OK held 4"
+  })
+}
+
+test "the same words from somebody who hadn't read the draft still hold it" {
   with_shared_rooms(() => {
     say_all([("al", "ann-side {offer}"), ("bea", "lawyers 500,000 for the house?")])
     expect reply_to("al", "FORWARD 1 joint") == "OK held 3"
@@ -1357,8 +1366,12 @@ test "nor can somebody who has planted the figures tell which one was" {
       ("ann", "ann-side I can pay {each("400,000", "450,000")}."),
       ("bea", "lawyers {planted}"),
     ])
-    expect reply_to("al", "SAY lawyers {planted}") == "OK held 3"
-    expect reply_to("al", "REQUEST 3 ann") == "OK" and reply_to("ann", "APPROVE 2") == "OK"
+    if each(false, true) {
+      expect reply_to("al", "SAY lawyers {planted}") == "OK sent 3"
+    } else {
+      expect reply_to("al", "SAY lawyers {planted.trim_suffix(" today")}") == "OK held 3"
+      expect reply_to("al", "REQUEST 3 ann") == "OK" and reply_to("ann", "APPROVE 2") == "OK"
+    }
 
     expect reply_to("bea", "SAY bob-side I can pay 400,000") == "OK sent 3"
     expect reply_to("bea", "SAY bob-side I can pay 450,000") == "OK sent 4"

@@ -253,8 +253,14 @@ fn Broker.tell(edit self, person: Str, kind: Str, rest: Str) -> Int {
 fn credits_for(seen: [Post], sender: Str, members: [Text], text: Str) -> List<Credit> {
   known = sources_in(seen, letters(text))
   quoted = known.entry_list().flat_map(entry => {
-    forms_of(text, entry.key)
-      .flat_map(points => credits_to(entry.value, entry.key, points, members))
+    forms_of(text, entry.key).flat_map(points => {
+      credits_to(
+        standing(known, seen, members, text, entry.key, points),
+        entry.key,
+        points,
+        members,
+      )
+    })
   })
 
   runs =
@@ -269,7 +275,9 @@ fn credits_for(seen: [Post], sender: Str, members: [Text], text: Str) -> List<Cr
 
   // A new run that's only a quoted message's words with other spacing isn't the sender's.
   var heirs = List<Heir>(), respaced = List<(Text, List<Int>)>()
-  for run in runs.filter(span => not known.has(letters_at(text, span))) {
+  for run in runs.filter(span => {
+    standing(known, seen, members, text, letters_at(text, span), points_at(text, span)).is_empty()
+  }) {
     for (credit, span) in due {
       if overlap(run, span) <= 0 { continue }
       forms = forms_of(seen[credit.brought_by].text, letters_at(text, run))
@@ -283,7 +291,8 @@ fn credits_for(seen: [Post], sender: Str, members: [Text], text: Str) -> List<Cr
   var credits = copy quoted
   for passage in passages_in(text) {
     for points in forms_of(text, passage) {
-      is_known = (known.get(passage) else []).any(source => source.points == points)
+      is_known =
+        standing(known, seen, members, text, passage, points).any(source => source.points == points)
       if not is_known and not respaced.has((passage, points)) {
         credits.push(Credit { passage, points, author: sender })
       }
@@ -300,15 +309,48 @@ fn credits_for(seen: [Post], sender: Str, members: [Text], text: Str) -> List<Cr
     })
 
     run = runs.max_by(it => (overlap(it, span), it.0 - it.1, -it.0)) else panic("it has a run")
-    is_old_news = (known.get(letters_at(text, run)) else []).any(source => {
-      source.points == points_at(text, run) and source.covers(members)
-    })
+    is_old_news = standing(known, seen, members, text, letters_at(text, run), points_at(text, run))
+      .any(source => {
+        source.points == points_at(text, run) and source.covers(members)
+      })
 
     if not is_kept and not is_old_news { heirs.push(heir(text, run, credit, span)) }
   }
 
   add_heirs(edit credits, heirs)
   credits
+}
+
+// Returns the passage's sources, apart from private ones that have no say over this text.
+fn standing(
+  known: Map<Text, List<Source>>,
+  seen: [Post],
+  members: [Text],
+  text: Str,
+  passage: Str,
+  points: List<Int>,
+) -> List<Source> {
+  (known.get(passage) else []).filter(source => {
+    posts = free_of(seen, members, source.author, source.brought_by)
+    source.covers(members) or not is_only_inside(posts, text, passage, points)
+  })
+}
+
+// Returns the posts that the author had read before that one, and those that the whole room has.
+fn free_of(seen: [Post], members: [Text], author: Text, index: Int) -> List<Post> {
+  seen[..index].filter(post => post.room.members.has(author))
+    + seen.filter(post => members.all(member => post.room.members.has(member)))
+}
+
+// Whether the text has the passage only inside some of these posts, which it has whole.
+fn is_only_inside(posts: [Post], text: Str, passage: Str, points: List<Int>) -> Bool {
+  wholes = posts.filter(post => letters(post.text).contains(passage)).flat_map(post => {
+    spans_of(text, letters(post.text)).filter(span => points_at(text, span) == points_in(post.text))
+  })
+
+  spans_of(text, passage)
+    .filter(span => points_at(text, span) == points)
+    .all(span => wholes.any(whole => is_within(span, whole)))
 }
 
 // A credit for one of a text's runs, to the author of a quote that overlaps it by that much.
@@ -429,6 +471,10 @@ fn stretches_for(
           lenders =
             post.loans.filter(loan => loan.stretch.contains(stretch)).map(loan => loan.author)
           for author in if lenders.is_empty() { [post.sender].list() } else { lenders } {
+            if is_only_inside(free_of(seen, members, author, index), text, stretch, points) {
+              continue
+            }
+
             // The runs that it's made of may be holding the message already.
             runs = credits.filter(credit => {
               credit.passage.size >= 20
