@@ -1,7 +1,7 @@
 # Notes
 
 ## Open questions
-- **Should a `FORWARD` go at once if it has somebody else's words or secret?** The ticket says that it goes at once, but one's own message can quote another person, or have a term that they've marked. Rules 1, 8 and 9 outrank the ticket, so the command is only its sender's approval, and such a message is held for the others as a `SAY` would be. Ann saying "Send it" isn't an approval.
+- **Should a reply hold a message if the sender can't tell that it was a reply?** Bea reads Al's offer in `lawyers`, and repeats a short part of it to Bob, who is sent the offer itself later. To Bob she said those words first. The ticket says that she needn't approve when he sends the offer on, but that would tell him what she had read in private, and rule 3 outranks it. So she has to approve, unless the whole room has read the offer.
 
 ## Rules that must always hold
 1. My private words never reach a new reader unless I approve that message, even if they've been passed on before. But a released message's new readers are only held to the passages of its own text.
@@ -23,6 +23,7 @@
 ## Other rules
 - Every room is private. Words from the joint room are held too, if they'd reach somebody who isn't in it.
 - Your own words are held too, and you have to approve them, since pasting into the wrong room is the likeliest accident. A `FORWARD` is that approval, for that one message, unless a secret that you own holds it.
+- A `FORWARD` with somebody else's words or secret waits for them, as the owner has confirmed. Ann saying "Send it" isn't an approval.
 - A `FORWARD` that's held for others alone is as if its sender had approved it: the `HELD` leaves out their name and words, and a member whose approval is the only one missing is asked at once.
 - A message can be forwarded from a room that its sender has left. It's checked against the records and secrets that they have now.
 - A `FORWARD` with anything after its room, or with extra spaces, gets `ERR bad`.
@@ -34,6 +35,8 @@
 - If a quote of 20 letters or more was respaced and released, its author is credited with the released text's runs that lie inside it, or else with the one that overlaps it most. If that one is quoted in turn, the `ASK` may show a few more of their words than it has.
 - Whether a reader is new goes by what the sender has seen. If a reader got the words in a room that the sender isn't in, the author has to approve anyway. That can also happen if they only saw them inside a longer sentence, or with other spacing.
 - Where a sentence's own runs hold a message for the same readers, the `HELD` and the `ASK` show just those. Otherwise they show the sentence, from the first message of its author's that has it, and it costs an entry for each 31 letters.
+- A reply only loses its say where the text has all of the earlier message, with the same figures. A quote of just part of that message can still wait for it.
+- Words inside a whole message that all of the room has read don't hold it, whoever has said them in private.
 - If the sender saw several people come up with the same words, all of them have to approve, unless the whole room has had the words from one of them.
 - A message is checked once, when it's sent. A hold doesn't expire, or delay its sender's later messages, and a released message takes its place in the room when it's released.
 - An `ASK` that's sent later is the one that would have been sent at once, so it may name a reader who has had the words since. But it shows the quoted figure if its author has seen that by then.

@@ -100,6 +100,8 @@ Any message that you've sent will do, however old, and the room can be the same 
 - **One of your own secrets holds it.** The command then approves nothing, and does just what a `SAY` would, so that a mistyped number can't give a marked figure away.
 - **It needs somebody else's approval,** because it quotes them or has a term that they've marked. It waits for them, but not for you.
 
+A reply such as "500,000 for the house? Yes, send it" doesn't hold it. When any of a message's readers sends all of its text on, by `FORWARD` or `SAY`, nobody has to approve just because they read it and repeated part of it, however they spaced it. Their reply is still protected where it's quoted by itself.
+
 ## The protocol
 Lines are UTF-8. Each command gets one reply, `OK …` or `ERR reason`, and events can arrive between replies.
 

@@ -1,6 +1,6 @@
 // Decides whose approval a message needs. A draft is a message that has been checked, and only this
 // module can make one or mark it as approved.
-part respacing, stretches
+part echoes, respacing, stretches
 
 import codec
 import sha256
@@ -105,7 +105,8 @@ pub fn Draft.new(
   sender = message.sender
   var known = Recollection(seen, paths, received, sender, message.text)
   own = own_parts(message.text, known.spelling)
-  credits = credits_for_message(sender, known, own, audience)
+  wholes = whole_messages(known, audience)
+  credits = credits_for_message(sender, known, own, wholes, audience)
 
   // A stock phrase may be in thousands of messages, so those are only read where it could matter.
   var unsettled = quoted_stretches(known, own, audience)
@@ -114,7 +115,7 @@ pub fn Draft.new(
     known.add_repeats(paths, received, sender, Set.of(unsettled.map(it => it.rarest)).keys())
   for edit stretch in unsettled { stretch.holders.extend(repeats[stretch.rarest]) }
 
-  Borrowed { due, loans } = borrowed_stretches(sender, known, unsettled, credits, audience)
+  Borrowed { due, loans } = borrowed_stretches(sender, known, unsettled, credits, wholes, audience)
   outline = outline_of(known, own, loans, audience)
   proof secrets.lists_what_is_open(marked, sender)
   exposures = secrets.exposures(marked.open_for(sender), message.text, audience)
@@ -243,43 +244,61 @@ spec fn asks(credits: [Credit], author: Name) -> Bool {
   }
 }
 
+// A quote with the figures that the text gives it, and those of its sources that have a say.
+data Use { quote: Quote, figures: Text, sources: List<Source> }
+
 fn credits_for_message(
   sender: Name,
   known: Recollection,
   own: Own,
+  wholes: [Whole],
   audience: [Name],
 ) -> List<Credit> {
+  used = known.quotes.values().flat_map(quote => {
+    known.spelling.figures_of(quote.passage)
+      .map(figures => use_of(known, quote, figures, wholes, audience))
+  })
+
   var credits = List<Credit>()
-  for _, quote in known.quotes {
-    for figures in known.spelling.figures_of(quote.passage) {
-      for credit in credits_for_quote(known, quote, figures, audience) {
-        credits.push(Credit { ..credit, is_passed_on: own.passages.has(quote.passage) })
-      }
+  for use in used {
+    for credit in credits_for_quote(known, use, audience) {
+      credits.push(Credit { ..credit, is_passed_on: own.passages.has(credit.passage) })
     }
   }
 
-  respaced = respaced_runs(known, own.runs, credits)
-  credits.append(credits_for_new_words(sender, own.passages, known, respaced))
+  respaced = respaced_runs(known, own.runs, used, credits)
+  credits.append(credits_for_new_words(sender, own.passages, known, used, respaced))
   credits.append(inherited(respaced.map(((heir, _)) => heir), credits))
   credits.append(inherited(nearest_runs(known, own.runs, credits, audience), credits))
   credits
 }
 
-// Returns the credits for a quote that has these figures.
-fn credits_for_quote(
+fn use_of(
   known: Recollection,
   quote: Quote,
   figures: Str,
+  wholes: [Whole],
   audience: [Name],
-) -> List<Credit> {
+) -> Use {
+  sources = quote.sources.filter(source => {
+    source.covers(audience)
+      or not is_echo(credit_to(known, quote, source, figures, audience), known.spelling, wholes)
+  })
+
+  Use { quote, figures, sources }
+}
+
+fn credits_for_quote(known: Recollection, use: Use, audience: [Name]) -> List<Credit> {
+  Use { quote, figures, sources } = use
+
   // If everybody has had the words from one author, nobody is seeing them for the first time. The
   // other authors then get no credit, which would reveal that they said the same in private.
-  familiar = quote.sources.filter(source => source.covers(audience))
+  familiar = sources.filter(source => source.covers(audience))
   same = familiar.filter(source => known.figures_of(quote, source) == figures)
 
   // Otherwise it may be a private figure in disguise, so it quotes each one that they haven't had.
   had = familiar.map(source => known.figures_of(quote, source))
-  private = quote.sources.filter(source => not had.has(known.figures_of(quote, source)))
+  private = sources.filter(source => not had.has(known.figures_of(quote, source)))
 
   credited = if same.is_empty() { private } else { same }
   credited.map(source => credit_to(known, quote, source, figures, audience))
@@ -311,12 +330,14 @@ fn credits_for_new_words(
   sender: Name,
   own: Set<Passage>,
   known: Recollection,
+  used: [Use],
   respaced: [(Heir, Bool)],
 ) -> List<Credit> {
-  var quoted = Set.of(known.quotes.values().flat_map(quote => {
-    quote.sources.map(source => (quote.passage, known.figures_of(quote, source)))
-  }))
-
+  var quoted = Set.of(
+    used
+      .filter(use => use.sources.any(source => known.figures_of(use.quote, source) == use.figures))
+      .map(use => (use.quote.passage, use.figures))
+  )
   for (heir, has_same_figures) in respaced {
     if has_same_figures { quoted.add((heir.credit.passage, heir.credit.figures)) }
   }

@@ -9,12 +9,20 @@ data Heir { credit: Credit, overlap: Int }
 
 // Returns the credits for the text's new runs that are only a quoted message's words with other
 // spacing. Each comes with whether that message has the same figures too.
-fn respaced_runs(known: Recollection, runs: Runs, credits: [Credit]) -> List<(Heir, Bool)> {
+fn respaced_runs(
+  known: Recollection,
+  runs: Runs,
+  used: [Use],
+  credits: [Credit],
+) -> List<(Heir, Bool)> {
+  quoted = Set.of(
+    used.filter(use => not use.sources.is_empty()).map(use => (use.quote.passage, use.figures))
+  )
   var found = List<(Heir, Bool)>()
   for (credit, place) in private_runs(known.spelling, credits) {
     for run in runs.overlapping(place) {
-      if known.quotes.has(run.passage) { continue }
       heir = heir_at(known.spelling, run, credit, place)
+      if quoted.has((run.passage, heir.credit.figures)) { continue }
       original = known.earlier[credit.brought_by].spelling
       if original.has(heir.credit.passage) {
         found.push((heir, original.figures_of(heir.credit.passage).has(heir.credit.figures)))

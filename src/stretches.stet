@@ -113,6 +113,7 @@ fn borrowed_stretches(
   known: Recollection,
   stretches: [Stretch],
   credits: [Credit],
+  wholes: [Whole],
   audience: [Name],
 ) -> Borrowed {
   private = private_runs(known.spelling, credits).sorted_by(((_, place)) => place.start)
@@ -122,6 +123,7 @@ fn borrowed_stretches(
     first = private.partition_point(((_, run)) => run.start < place.start)
     last = private.partition_point(((_, run)) => run.start < place.end)
     for credit in credits_for_stretch(known, stretch, audience) {
+      if is_echo(credit, known.spelling, wholes) { continue }
       Credit { passage, figures, author, new_readers, .. } = credit
       var is_asked = false, named = Set<Name>()
       for (run, at) in private[first..last] {
@@ -157,12 +159,22 @@ fn longest_loans(loans: [Loan]) -> List<Loan> {
 fn outline_of(known: Recollection, own: Own, borrowed: [Loan], audience: [Name]) -> Outline {
   loans = borrowed.filter(loan => not own.runs.within(loan.place).is_empty())
   stretches = Set.of(own.stretches + loans.map(loan => loan.place)).keys()
-  anchors = stretches.filter_map(place => {
+  whole = known.spelling.whole()
+  var anchors = stretches.filter_map(place => {
     rarest = try own.runs.within(place).min_by(run => known.counts.get(run.passage) else 0)
-    spelled =
-      "{Text(known.spelling.passage_at(place))} {known.spelling.figures_at(place)} {audience}"
-    Anchor { run: rarest.passage, digest: codec.hex(sha256.sha256(spelled)) }
+    anchor_for(known.spelling, place, rarest.passage, audience)
   })
 
+  // A message that's too short for a run is a passage itself.
+  if stretches.is_empty() {
+    anchors.push(anchor_for(known.spelling, whole, known.spelling.passage_at(whole), audience))
+  }
+
   Outline { delivery: Delivery { readers: audience, stretches, loans }, anchors }
+}
+
+fn anchor_for(spelling: Spelling, place: Place, take run: Passage, audience: [Name]) -> Anchor {
+  is_whole = place == spelling.whole()
+  contents = "{Text(spelling.passage_at(place))} {spelling.figures_at(place)} {is_whole} {audience}"
+  Anchor { run, digest: codec.hex(sha256.sha256(contents)) }
 }

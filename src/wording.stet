@@ -26,6 +26,14 @@ pub fn Spelling.places(self, passage: Passage) -> List<Place> {
   places_in(@letters, passage, step: Text(passage).size)
 }
 
+// Returns the places that have all of another text, with the same figures.
+pub fn Spelling.places_of_all(self, other: Spelling) -> List<Place> {
+  @places(Passage(other.letters))
+    .filter(place => @figures_at(place) == other.figures_at(other.whole()))
+}
+
+pub fn Spelling.whole(self) -> Place { Place { start: 0, end: @letters.size } }
+
 pub fn Spelling.first_place(self, passage: Passage) -> Place {
   @places(passage).first() else panic("the text has the passage")
 }
