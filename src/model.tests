@@ -527,12 +527,8 @@ fn copies_of(
     .all(at => pieces.any(it => it.0 <= at < it.1))
   if not is_covered { return [] }
 
-  own = passages_in(text)
-  rarest = pieces.min_by(it => {
-    run = letters_at(text, it)
-    (not own.has(run), seen.count(post => post.passages.has(run)), it)
-  }) else panic("it's covered")
-
+  rarest = pieces.min_by(it => (seen.count(post => post.passages.has(letters_at(text, it))), it))
+    else panic("it's covered")
   stretch = letters_at(text, span)
   bringers = pieces.flat_map(it => known[letters_at(text, it)].map(source => source.brought_by))
   List.filled_by(seen.size, index => index).filter(index => {

@@ -28,8 +28,7 @@ fn quoted_stretches(known: Recollection, own: Own, audience: [Name]) -> List<Str
       inside = pieces.within(places[0])
       if not covers(inside, places[0]) { continue }
       bringers = inside.flat_map(run => known.quotes[run.passage].bringers())
-      rarest = inside.min_by(run => (not own.passages.has(run.passage), known.counts[run.passage]))
-        else panic("it's covered")
+      rarest = inside.min_by(run => known.counts[run.passage]) else panic("it's covered")
       stretches.push(Stretch {
         place: places[0],
         holders: Set.of(bringers + (holders.get(passage) else [])),
