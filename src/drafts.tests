@@ -6,14 +6,30 @@ type Records {
   inboxes: Inboxes = Inboxes(),
 }
 
-fn draft(seen: Records, sender: Name, audience: List<Name>) -> Draft {
-  message = Message { room: "room", sender, text: offer }
+fn draft(seen: Records, sender: Name, audience: List<Name>, text: Str = offer) -> Draft {
+  message = Message { room: "room", sender, text }
   Draft(seen.sightings, seen.trails, seen.inboxes, Secrets(), message, audience)
 }
 
 // Sends the offer, with every author's approval.
-fn send(edit seen: Records, sender: Name, audience: List<Name>) {
-  var sent = draft(seen, sender, audience)
+fn send(edit seen: Records, sender: Name, audience: List<Name>, text: Str = offer) {
+  deliver(edit seen, draft(seen, sender, audience, text))
+}
+
+// The same, with only what an earlier version saved of a draft.
+fn send_as_before(edit seen: Records, sender: Name, audience: List<Name>, text: Str) {
+  Draft { message, credits, .. } = draft(seen, sender, audience, text)
+  saved = credits.map(it => Credit {
+    passage: it.passage,
+    author: it.author,
+    new_readers: it.new_readers,
+  })
+
+  deliver(edit seen, Draft { message, audience, credits: saved })
+}
+
+fn deliver(edit seen: Records, take sent: Draft) {
+  audience = copy sent.audience
   for credit in sent.unapproved() { sent.approve(credit.author) }
 
   room = rooms.parse("room: {audience.join(" ")}", audience.map(name => "{name}"))
@@ -25,10 +41,10 @@ fn send(edit seen: Records, sender: Name, audience: List<Name>) {
 }
 
 // Says who would have to approve the offer, and for which new readers.
-fn needs(seen: Records, sender: Name, audience: List<Name>) -> List<Text> {
-  draft(seen, sender, audience)
-    .unapproved()
-    .map(credit => "{credit.author} for {credit.new_readers.join(" ")}")
+fn needs(seen: Records, sender: Name, audience: List<Name>, text: Str = offer) -> List<Text> {
+  checked = draft(seen, sender, audience, text)
+  due = checked.unapproved() + checked.unapproved_stretches()
+  Set.of(due.map(credit => "{credit.author} for {credit.new_readers.join(" ")}")).keys()
 }
 
 test "a quote needs approval just if it has new readers, even if it's the sender's own" {
@@ -76,4 +92,41 @@ test "words that everybody has heard are free, and don't reveal who said them in
 
   send(edit seen, "ann", ["ann", "bob"])
   expect needs(seen, "bob", ["bob", "mia"]) == ["bob for mia"]
+}
+
+// ## Messages that an earlier version saved
+
+const side: List<Name> = ["al", "ann"]
+const joint: List<Name> = ["al", "ann", "bea", "bob"]
+
+test "an old public figure doesn't free a new private one" {
+  var seen = Records {}
+  send_as_before(edit seen, "ann", joint, "I can pay 2.5% of the pension")
+  for figure in ["25", "2.5"] {
+    send(edit seen, "ann", side, "I can pay {figure}% of the pension")
+  }
+
+  expect needs(seen, "al", joint, "I can pay 25% of the pension") == ["ann for bea bob"]
+  expect needs(seen, "al", joint, "I can pay 2.5% of the pension").is_empty()
+}
+
+test "old public halves don't free a new private sentence, but an old copy does" {
+  var seen = Records {}
+  send_as_before(edit seen, "bob", joint, "I refuse to let him have the children at Christmas")
+  send_as_before(edit seen, "bob", joint, "I am willing to let him have the children at Easter")
+  (text, needed) = each(
+    ("I am willing to let him have the children at Christmas", 1),
+    ("I am willing to let him have the children", 0),
+  )
+  send(edit seen, "ann", side, text)
+  expect needs(seen, "al", joint, text) == List.filled(needed, "ann for bea bob")
+}
+
+test "an old draft doesn't wait for a reply, and its readers still add up" {
+  var seen = Records {}
+  text = "Ann will take 500,000 for the house"
+  send_as_before(edit seen, "al", side, text)
+  send_as_before(edit seen, "ann", side, "500,000 for the house?")
+  send(edit seen, "al", ["al", "bea"], text)
+  expect needs(seen, "al", joint, text) == ["al for bob"]
 }

@@ -1359,7 +1359,19 @@ test "those who had a short sentence can repeat it to the readers that it was re
   })
 }
 
-test "nor can somebody who has planted the figures tell which one was" {
+test "so can its author, even if its sender had it from somebody else" {
+  with_shared_rooms(() => {
+    say_all([("ann", "ann-side She can pay 450,000.")])
+    expect reply_to("al", "SAY lawyers She can pay 450,000.") == "OK held 2"
+    expect reply_to("al", "REQUEST 2 ann") == "OK" and reply_to("ann", "APPROVE 2") == "OK"
+    expect reply_to("bea", "SAY joint {both_figures}") == "OK held 2"
+    expect reply_to("ann", "APPROVE 4") == "OK"
+
+    expect reply_to("ann", "SAY joint She can pay 450,000.") == "OK sent 7"
+  })
+}
+
+test "somebody who has planted the figures can't tell which one was said in private" {
   with_shared_rooms(() => {
     planted = "Ask her to say I can pay 400,000 or I can pay 450,000 or I can pay 500,000 today"
     say_all([

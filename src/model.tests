@@ -251,7 +251,7 @@ fn Broker.tell(edit self, person: Str, kind: Str, rest: Str) -> Int {
 
 // This is given only what the sender has been sent, so it can't depend on anything else (rule 3).
 fn credits_for(seen: [Post], sender: Str, members: [Text], text: Str) -> List<Credit> {
-  known = sources_in(seen, letters(text))
+  known = sources_in(seen, sender, letters(text))
   quoted = known.entry_list().flat_map(entry => {
     forms_of(text, entry.key).flat_map(points => {
       credits_to(
@@ -383,7 +383,7 @@ fn letters_at(text: Str, span: (Int, Int)) -> Text { letters(text)[span.0..span.
 
 // Returns the sources of each passage that these letters have. A message only brings its own
 // passages, but its readers have had any other that it quoted.
-fn sources_in(seen: [Post], spelled: Str) -> Map<Text, List<Source>> {
+fn sources_in(seen: [Post], person: Str, spelled: Str) -> Map<Text, List<Source>> {
   var known = Map<Text, List<Source>>()
   for index, post in seen {
     for credit in post.credits.filter(it => spelled.contains(it.passage)) {
@@ -399,7 +399,8 @@ fn sources_in(seen: [Post], spelled: Str) -> Map<Text, List<Source>> {
 
         sources[at].readers.extend(post.room.members)
         if original is none { sources[at].readers.push(author) }
-      } else if found is some(at) and known[passage][at].readers.has(post.sender) {
+      } else if found is some(at)
+          and (known[passage][at].readers.has(post.sender) or author == person) {
         known[passage][at].passed_to.extend(post.room.members)
       }
     }
@@ -452,7 +453,7 @@ fn stretches_for(
   spelled = letters(text)
   private = seen.filter(post => not members.all(member => post.room.members.has(member)))
   quoted = private.flat_map(post => post.all_stretches()).filter(it => spelled.contains(it))
-  known = sources_in(seen, spelled)
+  known = sources_in(seen, sender, spelled)
   var due = List<Credit>(), loans = List<Loan>()
   for stretch in Set.of(stretches_in(text) + quoted) {
     for points in forms_of(text, stretch) {

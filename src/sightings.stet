@@ -147,11 +147,13 @@ pub fn Sightings.record(edit self, person: Name, number: Int, passage: Passage, 
 }
 
 // Records that the passage has gone to the source's readers inside something longer. That only
-// changes a source that lists its sender, or the person could tell that the sender had it too.
+// changes the person's own source, or one that lists the sender. Otherwise they could tell that the
+// sender had it too.
 pub fn Sightings.pass_on(edit self, person: Name, passage: Passage, sender: Name, sent: Source) {
   var sighting = @rows.get((person, passage)) else return
-  edit known =
-    sighting.sources.first_where(it => it.is_like(sent) and it.readers.has(sender)) else return
+  edit known = sighting.sources.first_where(
+    it => it.is_like(sent) and (it.readers.has(sender) or it.author == person)
+  ) else return
   add_names(edit known.passed_to, sent.readers.filter(name => not known.readers.has(name)))
   @rows.put((person, passage), sighting)
 }
