@@ -13,7 +13,13 @@ from concurrent.futures import ThreadPoolExecutor
 PORT = int(os.environ["PORT"])
 PEOPLE = [f"person-{number:025}" for number in range(16)]  # a full room, with the longest names
 ANN, AL, BOB = PEOPLE[:3]
-ROOMS = {"joint": PEOPLE, "side": [ANN, AL], "without-al": [ANN] + PEOPLE[2:]}
+GUEST = "guest"
+ROOMS = {
+    "joint": PEOPLE,
+    "side": [ANN, AL],
+    "without-al": [ANN] + PEOPLE[2:],
+    "outside": [BOB, GUEST],
+}
 MAX_FILES = 512  # so that the server has room for only about 200 connections
 
 
@@ -24,9 +30,10 @@ def token(person):
 def launch(rooms):
     with open("rooms.txt", "w") as file:
         file.write(rooms)
+    tokens = ",".join(f"{person}:{token(person)}" for person in PEOPLE + [GUEST])
     return subprocess.Popen(
         [os.environ["PROGRAM"], f"--listen=127.0.0.1:{PORT}", "--rooms=rooms.txt", "--data=data"],
-        env={**os.environ, "TOKENS": ",".join(f"{person}:{token(person)}" for person in PEOPLE)},
+        env={**os.environ, "TOKENS": tokens},
         stdout=subprocess.PIPE,
         preexec_fn=lambda: resource.setrlimit(resource.RLIMIT_NOFILE, (MAX_FILES, MAX_FILES)),
     )
@@ -129,6 +136,36 @@ def forward_largest_messages(texts):
     assert received == [f"joint {AL} {text}" for text in texts]
 
 
+# Al's message has only runs that everybody has had, in Bob's two. Ann then respaces it in a reply.
+def hold_largest_sentences():
+    al, ann, bob = Client(AL), Client(ANN), Client(BOB)
+    for mark in ["", "."]:
+        words = [letters(random.randint(3, 9)) + mark for _ in range(480)]
+        text = " ".join(words)
+        for part in [words[:-1], words[1:]]:
+            assert bob.request(f"SAY joint {' '.join(part)}").startswith("OK sent")
+        status, number = al.request(f"SAY side {text}").rsplit(" ", 1)
+        assert status == "OK sent"
+        assert ann.request(f"SAY joint {text}").startswith("OK held")
+        assert history(AL)[-1].split(" ", 5)[5] == text.rstrip(".")
+
+        assert ann.request(f"SAY side {text.replace(' ', '')}").startswith("OK sent")
+        assert al.request(f"FORWARD {number} joint").startswith("OK sent")
+
+
+def release_largest_respaced_message():
+    al, ann, bob = Client(AL), Client(ANN), Client(BOB)
+    original = letters(3400)
+    respaced = " ".join(original[at : at + 7] for at in range(0, len(original), 7))
+    assert al.request(f"SAY side {original}").startswith("OK sent")
+    status, hold = ann.request(f"SAY without-al {respaced}").rsplit(" ", 1)
+    assert status == "OK held"
+    assert ann.request(f"REQUEST {hold} {AL}") == "OK"
+    assert al.request(f"APPROVE {history(AL)[-1].split(' ')[1]}") == "OK"
+    assert bob.request(f"SAY outside {respaced}").startswith("OK held")
+    assert history(BOB)[-2].split(" ", 3)[3] == f"{AL} {respaced}"
+
+
 # Each of 15 people marks the most secrets that they can, in a message of the largest size.
 def hold_for_most_secrets():
     circle = ROOMS["without-al"]
@@ -198,6 +235,8 @@ def main():
         name_author_of_largest_messages(largest_texts())
         forward_largest_messages(largest_texts())
         talk_all_at_once()
+        hold_largest_sentences()
+        release_largest_respaced_message()
         hold_for_most_secrets()
         hoard_connections()
         server.terminate()
