@@ -1,13 +1,13 @@
 // Decides whose approval a message needs. A draft is a message that has been checked, and only this
 // module can make one or mark it as approved.
-part echoes, respacing, stretches
+part crediting, echoes, respacing, stretches
 
 import codec
 import sha256
 import server/store
 import ./inboxes { Inboxes }
 import ./passages { Passage, Place, Spelling }
-import ./recollection { Earlier, Recollection }
+import ./recollection { Earlier, Recollection, Row }
 import ./rooms { Name, Rooms }
 import ./runs { Run, Runs }
 import ./secrets { Exposure, Secret, Secrets }
@@ -62,35 +62,52 @@ pub fn Draft.new(
   claim result.message == message and result.audience == audience and result.approved_by.is_empty()
 
   // **Nothing slips through.** If the message has the letters of a passage that the sender has
-  // seen, either the whole audience has had it from one author, or all of its authors have to
-  // approve.
+  // seen, either the whole audience has had it from one author, or each of its authors is credited,
+  // and has to approve if it would be new to anybody else. Only an echo lets one of them off.
   claim every passage: Passage {
     if passage.is_findable()
         and passage.is_in(message.text)
-        and seen.sources(message.sender, passage) is some(sources) {
-      is_guarded(sources, audience, result.credits)
+        and seen.sources(message.sender, passage) is some(sources)
+        and seen.first_message(message.sender, passage) is some(first)
+        and not is_old_news(sources, audience) {
+      every source in sources {
+        is_guarded(passage, source, audience, result.credits)
+          or may_be_echo(
+            paths,
+            received,
+            message,
+            audience,
+            source.author,
+            max(source.since, first),
+          )
+      }
     }
   }
 
-  // **Nobody is asked needlessly.** It takes a stretch that the sender has seen, which they wrote.
+  // **Nobody is asked needlessly** about a passage. It takes one that the sender has seen, which
+  // they wrote.
   claim every credit in result.credits {
     if not credit.new_readers.is_empty() {
       seen.sources(message.sender, credit.passage) is some(sources)
-        and is_due(sources, audience, credit.author)
+        and is_due(credit, sources, audience)
     }
   }
 
-  // **Words keep their author.** New words are the sender's, and a quote is credited to each of its
-  // authors, or else to one who has shared it with the whole audience.
+  // **Words keep their author.** New words are the sender's, unless they stand in for a respaced
+  // quote, and old news is credited to somebody who has shared it with the whole audience.
   claim every passage in passages.passages_in(message.text) {
-    if seen.sources(message.sender, passage) is none { result.has_credit(passage, message.sender) }
+    if seen.sources(message.sender, passage) is none {
+      is_attributed(passage, message.sender, result.credits)
+    }
   }
 
   claim every passage: Passage {
     if passage.is_findable()
         and passage.is_in(message.text)
-        and seen.sources(message.sender, passage) is some(sources) {
-      is_credited(passage, sources, audience, result.credits)
+        and not passage.has_digit()
+        and seen.sources(message.sender, passage) is some(sources)
+        and is_old_news(sources, audience) {
+      is_credited_as_shared(passage, sources, audience, result.credits)
     }
   }
 
@@ -100,38 +117,69 @@ pub fn Draft.new(
       == marked.forbids(message.sender, secret, message.text, audience)
   }
 
-  claim result.rests_on(seen)
+  // Only somebody who has had a passage is recorded as its reader for being its author.
+  claim every credit in result.credits {
+    credit.passage.is_findable()
+      and credit.passage.is_in(message.text)
+      and (not credit.lists_author()
+        or credit.author == message.sender
+        or seen.knows_reader(message.sender, credit.passage, credit.author, credit.author))
+  }
 
-  sender = message.sender
-  var known = Recollection(seen, paths, received, sender, message.text)
-  own = own_parts(message.text, known.spelling)
-  wholes = whole_messages(known, audience)
-  credits = credits_for_message(sender, known, own, wholes, audience)
+  claim check(seen, paths, received, message, audience) returns _
+  spec checked = check(seen, paths, received, old message, old audience)
+  claim result.credits == checked.credits
+    and result.stretches == checked.stretches
+    and result.outline == checked.outline
+  claim marked.open_for(message.sender) returns _
+  spec open = marked.open_for((old message).sender)
+  claim secrets.exposures(open, message.text, audience) returns _
+    and result.exposures == secrets.exposures(open, message.text, audience)
 
-  // A stock phrase may be in thousands of messages, so those are only read where it could matter.
-  var unsettled = quoted_stretches(known, own, audience)
-    .filter(it => versions_of(known, it, audience) is not none)
-  repeats =
-    known.add_repeats(paths, received, sender, Set.of(unsettled.map(it => it.rarest)).keys())
-  for edit stretch in unsettled { stretch.holders.extend(repeats[stretch.rarest]) }
-
-  Borrowed { due, loans } = borrowed_stretches(sender, known, unsettled, credits, wholes, audience)
-  outline = outline_of(known, own, loans, audience)
-  proof secrets.lists_what_is_open(marked, sender)
-  exposures = secrets.exposures(marked.open_for(sender), message.text, audience)
-  Draft { message, audience, credits, exposures, stretches: due, outline }
+  Checked { credits, stretches, outline } = check(seen, paths, received, message, audience)
+  proof secrets.lists_what_is_open(marked, message.sender)
+  exposures = secrets.exposures(marked.open_for(message.sender), message.text, audience)
+  Draft { message, audience, credits, exposures, stretches, outline }
 }
 
-// The passages, runs and stretches of a text itself, whatever it quotes.
-data Own { passages: Set<Passage>, runs: Runs, stretches: List<Place> }
+// What the sender's records make of a message, whatever secrets they have open.
+data Checked { credits: List<Credit>, stretches: List<Credit>, outline: Outline }
 
-fn own_parts(text: Str, spelling: Spelling) -> Own {
-  found = passages.passages_in(text)
-  Own {
-    runs: Runs(spelling, found.keys()),
-    passages: found,
-    stretches: passages.stretches_in(text),
+fn check(
+  seen: Sightings,
+  paths: Trails,
+  received: Inboxes,
+  message: Message,
+  audience: [Name],
+) -> Checked {
+  spec sender = message.sender
+  claim Recollection(seen, paths, received, sender, message.text) returns _
+  spec recalled = Recollection(seen, paths, received, sender, message.text)
+  claim plan_for(message, recalled, audience) returns _
+  spec planned = plan_for(message, recalled, audience)
+  claim find_repeats(paths, received, sender, recalled, planned.unsettled.runs) returns _
+  spec found = find_repeats(paths, received, sender, recalled, planned.unsettled.runs)
+  claim stretches_for(sender, recalled, planned, found, audience) returns _
+  claim result.credits == planned.credits
+    and (result.stretches, result.outline)
+      == stretches_for(sender, recalled, planned, found, audience)
+
+  known = Recollection(seen, paths, received, message.sender, message.text)
+  plan = plan_for(message, known, audience)
+  prove every whole in plan.wholes {
+    every author: Name {
+      every brought_by: Int {
+        if Int.min_value() <= brought_by <= Int.max_value()
+            and whole.is_free_of(author, brought_by) {
+          may_be_echo(paths, received, message, audience, author, brought_by)
+        }
+      }
+    }
   }
+
+  repeats = find_repeats(paths, received, message.sender, known, plan.unsettled.runs)
+  (stretches, outline) = stretches_for(message.sender, known, plan, repeats, audience)
+  Checked { credits: take plan.credits, stretches, outline }
 }
 
 // A draft depends on nobody's rows but its sender's.
@@ -150,14 +198,46 @@ pub proof fn ignores_what_others_saw(
   require a.is_same_for(b, message.sender), marked_in_a.is_same_for(marked_in_b, message.sender)
   require paths_in_a.is_same_for(paths_in_b, message.sender)
   require received_in_a.of(message.sender) == received_in_b.of(message.sender)
-  claim Draft(a, paths_in_a, received_in_a, marked_in_a, message, audience)
-    == Draft(b, paths_in_b, received_in_b, marked_in_b, message, audience)
+  claim if Draft(a, paths_in_a, received_in_a, marked_in_a, message, audience) returns in_a
+      and Draft(b, paths_in_b, received_in_b, marked_in_b, message, audience) returns in_b {
+    in_a == in_b
+  }
 
+  same_check(a, b, paths_in_a, paths_in_b, received_in_a, received_in_b, message, audience)
   secrets.same_rows_open_alike(marked_in_a, marked_in_b, message.sender)
 }
 
-// **A release leaves no trace of a secret,** since only a draft's credits go into its readers'
-// records.
+proof fn same_check(
+  a: Sightings,
+  b: Sightings,
+  paths_in_a: Trails,
+  paths_in_b: Trails,
+  received_in_a: Inboxes,
+  received_in_b: Inboxes,
+  message: Message,
+  audience: List<Name>,
+) {
+  require a.is_same_for(b, message.sender), paths_in_a.is_same_for(paths_in_b, message.sender)
+  require received_in_a.of(message.sender) == received_in_b.of(message.sender)
+  claim if check(a, paths_in_a, received_in_a, message, audience) returns in_a
+      and check(b, paths_in_b, received_in_b, message, audience) returns in_b {
+    in_a == in_b
+  }
+
+  sender = message.sender
+  recollection.is_recalled_alike(
+    a, b, paths_in_a, paths_in_b, received_in_a, received_in_b, sender, message.text,
+  )
+  if Recollection(a, paths_in_a, received_in_a, sender, message.text) returns known
+      and plan_for(message, known, audience) returns plan {
+    same_repeats(
+      paths_in_a, paths_in_b, received_in_a, received_in_b, sender, known, plan.unsettled.runs,
+    )
+  }
+}
+
+// **A release leaves no trace of a secret,** since only a draft's credits and outline go into its
+// readers' records.
 pub proof fn credits_ignore_secrets(
   seen: Sightings,
   paths: Trails,
@@ -167,42 +247,25 @@ pub proof fn credits_ignore_secrets(
   message: Message,
   audience: List<Name>,
 ) {
-  claim Draft(seen, paths, received, a, message, audience).credits
-    == Draft(seen, paths, received, b, message, audience).credits
-}
-
-// Whether the message has each credit's passage, and either the sender's records name that author,
-// or the words are new and the sender's own.
-pub spec fn Draft.rests_on(self, seen: Sightings) -> Bool {
-  every credit in @credits {
-    credit.passage.is_findable()
-      and credit.passage.is_in(@message.text)
-      and (seen.knows_author(@message.sender, credit.passage, credit.author)
-        or is_own(credit, @message))
+  claim if Draft(seen, paths, received, a, message, audience) returns in_a
+      and Draft(seen, paths, received, b, message, audience) returns in_b {
+    in_a.credits == in_b.credits and in_a.outline == in_b.outline
   }
 }
 
-spec fn is_own(credit: Credit, message: Message) -> Bool {
-  credit.author == message.sender and credit.new_readers.is_empty()
+// Whether the message has each credit's passage, and so has any other author who'll be listed as
+// its reader.
+pub spec fn Draft.rests_on(self, received: Inboxes) -> Bool {
+  every credit in @credits {
+    credit.passage.is_findable()
+      and credit.passage.is_in(@message.text)
+      and (not credit.lists_author()
+        or credit.author == @message.sender
+        or received.was_sent(credit.author, credit.passage))
+  }
 }
 
-pub spec fn Draft.has_credit(self, passage: Passage, author: Name) -> Bool {
-  credits_to(@credits, passage, author)
-}
-
-spec fn credits_to(credits: [Credit], passage: Passage, author: Name) -> Bool {
-  any credit in credits { credit.passage == passage and credit.author == author }
-}
-
-spec fn is_credited(
-  passage: Passage,
-  sources: [Source],
-  audience: [Name],
-  credits: [Credit],
-) -> Bool {
-  is_old_news(sources, audience)
-    or every source in sources { credits_to(credits, passage, source.author) }
-}
+spec fn Credit.lists_author(self) -> Bool { @original is none }
 
 // Whether the draft can't be sent until that author approves.
 pub spec fn Draft.awaits(self, author: Name) -> Bool {
@@ -225,128 +288,50 @@ pub spec fn Draft.is_up_to(self, person: Name, approving: [Name]) -> Bool {
 
 // Whether the whole audience has had a passage from one of its authors.
 pub spec fn is_old_news(sources: [Source], audience: [Name]) -> Bool {
-  any source in sources {
-    every reader in audience { source.readers.has(reader) }
+  any source in sources { is_shared(source, audience) }
+}
+
+spec fn is_shared(source: Source, audience: [Name]) -> Bool {
+  every reader in audience { source.has_reached(reader) }
+}
+
+spec fn is_guarded(passage: Passage, source: Source, audience: [Name], credits: [Credit]) -> Bool {
+  any credit in credits {
+    credit.passage == passage and credit.author == source.author and every reader in audience {
+      reader == source.author or source.has_reached(reader) or credit.new_readers.has(reader)
+    }
   }
 }
 
-spec fn is_guarded(sources: [Source], audience: [Name], credits: [Credit]) -> Bool {
-  is_old_news(sources, audience) or every source in sources { asks(credits, source.author) }
+// Only another figure can make old news due.
+spec fn is_due(credit: Credit, sources: [Source], audience: [Name]) -> Bool {
+  (credit.passage.has_digit() or not is_old_news(sources, audience)) and any source in sources {
+    source.author == credit.author and not is_shared(source, audience)
+  }
 }
 
-spec fn is_due(sources: [Source], audience: [Name], author: Name) -> Bool {
-  not is_old_news(sources, audience) and any source in sources { source.author == author }
+spec fn is_attributed(passage: Passage, sender: Name, credits: [Credit]) -> Bool {
+  any credit in credits {
+    credit.passage == passage and (credit.author == sender or asks(credits, credit.author))
+  }
+}
+
+spec fn is_credited_as_shared(
+  passage: Passage,
+  sources: [Source],
+  audience: [Name],
+  credits: [Credit],
+) -> Bool {
+  any source in sources {
+    is_shared(source, audience)
+      and any credit in credits { credit.passage == passage and credit.author == source.author }
+  }
 }
 
 spec fn asks(credits: [Credit], author: Name) -> Bool {
   any credit in credits {
     credit.author == author and not credit.new_readers.is_empty()
   }
-}
-
-// A quote with the figures that the text gives it, and those of its sources that have a say.
-data Use { quote: Quote, figures: Text, sources: List<Source> }
-
-fn credits_for_message(
-  sender: Name,
-  known: Recollection,
-  own: Own,
-  wholes: [Whole],
-  audience: [Name],
-) -> List<Credit> {
-  used = known.quotes.values().flat_map(quote => {
-    known.spelling.figures_of(quote.passage)
-      .map(figures => use_of(known, quote, figures, wholes, audience))
-  })
-
-  var credits = List<Credit>()
-  for use in used {
-    for credit in credits_for_quote(known, use, audience) {
-      credits.push(Credit { ..credit, is_passed_on: own.passages.has(credit.passage) })
-    }
-  }
-
-  respaced = respaced_runs(known, own.runs, used, credits)
-  credits.append(credits_for_new_words(sender, own.passages, known, used, respaced))
-  credits.append(inherited(respaced.map(((heir, _)) => heir), credits))
-  credits.append(inherited(nearest_runs(known, own.runs, credits, audience), credits))
-  credits
-}
-
-fn use_of(
-  known: Recollection,
-  quote: Quote,
-  figures: Str,
-  wholes: [Whole],
-  audience: [Name],
-) -> Use {
-  sources = quote.sources.filter(source => {
-    source.covers(audience)
-      or not is_echo(credit_to(known, quote, source, figures, audience), known.spelling, wholes)
-  })
-
-  Use { quote, figures, sources }
-}
-
-fn credits_for_quote(known: Recollection, use: Use, audience: [Name]) -> List<Credit> {
-  Use { quote, figures, sources } = use
-
-  // If everybody has had the words from one author, nobody is seeing them for the first time. The
-  // other authors then get no credit, which would reveal that they said the same in private.
-  familiar = sources.filter(source => source.covers(audience))
-  same = familiar.filter(source => known.figures_of(quote, source) == figures)
-
-  // Otherwise it may be a private figure in disguise, so it quotes each one that they haven't had.
-  had = familiar.map(source => known.figures_of(quote, source))
-  private = sources.filter(source => not had.has(known.figures_of(quote, source)))
-
-  credited = if same.is_empty() { private } else { same }
-  credited.map(source => credit_to(known, quote, source, figures, audience))
-}
-
-fn credit_to(
-  known: Recollection,
-  quote: Quote,
-  source: Source,
-  figures: Str,
-  audience: [Name],
-) -> Credit {
-  is_verbatim = known.figures_of(quote, source) == figures
-  Credit {
-    passage: quote.passage,
-    author: source.author,
-    new_readers: audience.filter(
-      reader => reader != source.author and not source.has_reached(reader)
-    ),
-    figures,
-    original: if is_verbatim { source.original } else { some(source.original else quote.passage) },
-    brought_by: quote.brought_by(source),
-    is_from_old_source: is_verbatim and source.figures != figures,
-  }
-}
-
-// The sender is the author of whatever they aren't quoting, and of any figure that they've changed.
-fn credits_for_new_words(
-  sender: Name,
-  own: Set<Passage>,
-  known: Recollection,
-  used: [Use],
-  respaced: [(Heir, Bool)],
-) -> List<Credit> {
-  var quoted = Set.of(
-    used
-      .filter(use => use.sources.any(source => known.figures_of(use.quote, source) == use.figures))
-      .map(use => (use.quote.passage, use.figures))
-  )
-  for (heir, has_same_figures) in respaced {
-    if has_same_figures { quoted.add((heir.credit.passage, heir.credit.figures)) }
-  }
-
-  own.keys().flat_map(passage => {
-    known.spelling.figures_of(passage)
-      .filter(figures => not quoted.has((passage, figures)))
-      .map(figures => Credit { passage, author: sender, new_readers: [], figures })
-  })
 }
 
 // The credits that still need their author's approval.
@@ -415,6 +400,9 @@ pub fn Draft.cost(self) -> Int {
 
 // Records how a reader can find the draft again. This comes before `record_for`.
 pub fn Draft.leave_trail(self, edit paths: Trails, seen: Sightings, reader: Name, number: Int) {
+  claim @has_left_trail(old paths, paths, seen, reader, number)
+  claim every other: Name { other == reader or paths.is_same_for(old paths, other) }
+
   outline = @outline else return
   own = @credits.filter(credit => credit.is_passed_on).map(credit => credit.passage)
   if not own.is_empty() {
@@ -422,10 +410,51 @@ pub fn Draft.leave_trail(self, edit paths: Trails, seen: Sightings, reader: Name
   }
 }
 
+// Whether the reader's trail is what this draft makes of their earlier one and their sightings.
+pub spec fn Draft.has_left_trail(
+  self,
+  before: Trails,
+  after: Trails,
+  seen: Sightings,
+  reader: Name,
+  number: Int,
+) -> Bool {
+  if @outline is some(outline) and any credit in @credits { credit.is_passed_on } {
+    any repeated: Set<Passage> {
+      after.adds(before, reader, number, outline, repeated) and every passage: Passage {
+        repeated.has(passage)
+          == (seen.sources(reader, passage) is not none
+            and any credit in @credits { credit.is_passed_on and credit.passage == passage })
+      }
+    }
+  } else {
+    after.is_same_for(before, reader)
+  }
+}
+
+pub proof fn leaves_same_trail(
+  draft: Draft,
+  before: (Trails, Trails),
+  after: (Trails, Trails),
+  seen: (Sightings, Sightings),
+  reader: Name,
+  number: Int,
+) {
+  claim if before.0.is_same_for(before.1, reader)
+      and seen.0.is_same_for(seen.1, reader)
+      and draft.has_left_trail(before.0, after.0, seen.0, reader, number)
+      and draft.has_left_trail(before.1, after.1, seen.1, reader, number) {
+    after.0.is_same_for(after.1, reader)
+  }
+}
+
 // Records that a reader has received the draft, as their message with that number. Its passages
 // keep their authors, so a reader can't pass them on any more freely than the sender could.
 pub fn Draft.record_for(self, edit seen: Sightings, reader: Name, number: Int) {
-  claim every credit in @credits { seen.knows_author(reader, credit.passage, credit.author) }
+  claim every credit in @credits {
+    if credit.is_passed_on { seen.knows_author(reader, credit.passage, credit.author) }
+  }
+
   claim @is_recorded(old seen, seen, reader, number)
   claim every other: Name { other == reader or seen.is_same_for(old seen, other) }
   claim seen.keeps_authors_of(old seen)
@@ -433,7 +462,15 @@ pub fn Draft.record_for(self, edit seen: Sightings, reader: Name, number: Int) {
   claim @explains_rows(old seen, seen, reader, number)
 
   for at, credit in @credits {
-    invariant are_recorded(@credits[..at], @audience, old seen, seen, reader, number)
+    invariant are_recorded(
+      @credits[..at],
+      @message.sender,
+      @audience,
+      old seen,
+      seen,
+      reader,
+      number,
+    )
 
     source = source_of(credit, @audience, number)
     if credit.is_passed_on {
@@ -461,11 +498,12 @@ pub spec fn Draft.is_recorded(
   reader: Name,
   number: Int,
 ) -> Bool {
-  are_recorded(@credits, @audience, before, after, reader, number)
+  are_recorded(@credits, @message.sender, @audience, before, after, reader, number)
 }
 
 spec fn are_recorded(
   credits: [Credit],
+  sender: Name,
   audience: List<Name>,
   before: Sightings,
   after: Sightings,
@@ -473,8 +511,15 @@ spec fn are_recorded(
   number: Int,
 ) -> Bool {
   every passage: Passage {
-    after.sources(reader, passage)
-        == sources_after(credits, audience, number, passage, before.sources(reader, passage))
+    after.sources(reader, passage) == sources_after(
+      credits,
+      sender,
+      audience,
+      reader,
+      number,
+      passage,
+      before.sources(reader, passage),
+    )
       and (after.first_message(reader, passage) is some(first)
           and first == (before.first_message(reader, passage) else number)
         or (after.first_message(reader, passage) is none
@@ -484,7 +529,9 @@ spec fn are_recorded(
 
 spec fn sources_after(
   credits: [Credit],
+  sender: Name,
   audience: List<Name>,
+  reader: Name,
   number: Int,
   passage: Passage,
   earlier: List<Source>?,
@@ -493,17 +540,29 @@ spec fn sources_after(
   claim (result else []).size <= Size.max_items()
 
   last = credits.last() else return earlier
-  sources = sources_after(credits[..credits.size - 1], audience, number, passage, earlier)
-  if last.passage == passage { with_credit(sources, last, audience, number) } else { sources }
+  sources =
+    sources_after(credits[..credits.size - 1], sender, audience, reader, number, passage, earlier)
+  if last.passage == passage {
+    with_credit(sources, last, sender, audience, reader, number)
+  } else {
+    sources
+  }
 }
 
 fn with_credit(
   sources: List<Source>?,
   credit: Credit,
+  sender: Name,
   audience: List<Name>,
+  reader: Name,
   number: Int,
 ) -> List<Source>? {
-  sightings.sources_with(sources, source_of(credit, audience, number))
+  source = source_of(credit, audience, number)
+  if credit.is_passed_on {
+    sightings.sources_with(sources, source)
+  } else {
+    sightings.sources_passed_on(sources, reader, sender, source)
+  }
 }
 
 // Whether each reader that has been added to the records is in the draft's audience, or wrote it.
@@ -513,8 +572,11 @@ pub spec fn Draft.explains_readers(self, before: Sightings, after: Sightings) ->
       every author: Name {
         every reader: Name {
           if after.knows_reader(person, passage, author, reader) {
-            before.knows_reader(person, passage, author, reader)
-              or (@has_credit(passage, author) and (reader == author or @audience.has(reader)))
+            before.knows_reader(person, passage, author, reader) or any credit in @credits {
+              credit.passage == passage
+                and credit.author == author
+                and (@audience.has(reader) or (reader == author and credit.lists_author()))
+            }
           }
         }
       }
@@ -536,7 +598,7 @@ pub spec fn Draft.explains_rows(
         before.first_message(person, passage) == first
           or (person == reader
             and first == number
-            and any credit in @credits { credit.passage == passage })
+            and any credit in @credits { credit.is_passed_on and credit.passage == passage })
       }
     }
   }

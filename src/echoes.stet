@@ -9,6 +9,15 @@ part of drafts
 data Whole { number: Int, readers: List<Name>, is_public: Bool, places: List<Place> }
 
 fn whole_messages(known: Recollection, audience: [Name]) -> List<Whole> {
+  claim every whole in result {
+    known.earlier.get(whole.number) is some(earlier)
+      and known.spelling.has_all_of(earlier.spelling)
+      and whole.readers == earlier.delivery.readers
+      and if whole.is_public {
+        earlier.is_outlined and every member in audience { whole.readers.has(member) }
+      }
+  }
+
   known.earlier.filter_map((number, earlier) => {
     places = known.spelling.places_of_all(earlier.spelling)
     if places.is_empty() { return none }
@@ -18,13 +27,41 @@ fn whole_messages(known: Recollection, audience: [Name]) -> List<Whole> {
   })
 }
 
+fn Whole.is_free_of(self, author: Name, brought_by: Int) -> Bool {
+  @is_public or (@number < brought_by and @readers.has(author))
+}
+
 // Whether the text has a credit's words only inside messages that its author has no say over.
 fn is_echo(credit: Credit, spelling: Spelling, wholes: [Whole]) -> Bool {
-  free = wholes.filter(whole => {
-    whole.is_public or (whole.number < credit.brought_by and whole.readers.has(credit.author))
-  })
+  claim if result {
+    any whole in wholes { whole.is_free_of(credit.author, credit.brought_by) }
+  }
 
+  free = wholes.filter(whole => whole.is_free_of(credit.author, credit.brought_by))
   not free.is_empty() and credit.places_in(spelling).all(place => {
     free.any(whole => whole.places.any(outer => place.is_within(outer)))
   })
+}
+
+// Whether the message has all of an earlier one in its sender's inbox, which either its whole
+// audience has read, or else the author had before their own with that number. An earlier version
+// didn't save who had read it.
+pub spec fn may_be_echo(
+  paths: Trails,
+  received: Inboxes,
+  message: Message,
+  audience: [Name],
+  author: Name,
+  brought_by: Int,
+) -> Bool {
+  any number: Int {
+    Int.min_value() <= number <= Int.max_value()
+      and received.message(message.sender, number) is some(earlier)
+      and passages.has_all_of(message.text, earlier.text)
+      and match paths.delivery(message.sender, number) {
+        some(delivery) => (number < brought_by and delivery.readers.has(author))
+          or every member in audience { delivery.readers.has(member) }
+        none => number < brought_by
+      }
+  }
 }

@@ -2,7 +2,7 @@
 // since the gaps in a shared count would show how much is said in other rooms.
 import server/store
 import ./drafts { Draft, Message }
-import ./passages { Passage, Spelling }
+import ./passages { Passage }
 import ./rooms { Name, Rooms }
 
 pub type Event = message(Message) | notice(Notice)
@@ -110,15 +110,18 @@ pub fn Inboxes.message(self, person: Name, number: Int) -> Message? {
   if @get(person, number) is some(:message(message)) { message } else { none }
 }
 
-// Returns the number and the spelling of each message that the person has sent.
-pub fn Inboxes.sent_by(self, person: Name) -> List<(Int, Spelling)> {
-  numbers = List.filled_by(@latest(person), at => at + 1)
-  numbers.filter_map(number => spelling_from(person, number, @message(person, number)))
+// Returns the number and the text of each message that the person has sent.
+pub fn Inboxes.sent_by(self, person: Name) -> List<(Int, Text)> {
+  numbers_to(@latest(person))
+    .map(number => text_from(person, number, @message(person, number)))
+    .filter_map(found => found)
 }
 
-fn spelling_from(sender: Name, number: Int, found: Message?) -> (Int, Spelling)? {
+fn numbers_to(last: Int) -> List<Int> { List.filled_by(last, at => at + 1) }
+
+fn text_from(sender: Name, number: Int, found: Message?) -> (Int, Text)? {
   message = try found
-  if message.sender == sender { (number, Spelling(message.text)) } else { none }
+  if message.sender == sender { (number, message.text) } else { none }
 }
 
 // This is the only way for a message to reach anybody. It returns the number of the reader's copy.

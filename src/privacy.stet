@@ -18,10 +18,69 @@ pub spec fn State.spares_outsiders(self, earlier: State) -> Bool {
   }
 }
 
+proof fn charging_spares_outsiders(earlier: State, charged: State, later: State, sender: Name) {
+  require identical(charged, State { ..earlier, spent: charged.spent })
+  require charged.spent.differs_only_at(earlier.spent, sender)
+  require later.spares_outsiders(charged)
+  require later.inboxes.of(sender).size > earlier.inboxes.of(sender).size
+  claim later.spares_outsiders(earlier)
+}
+
 type Reply = accepted(Receipt) | rejected(Rejection)
 
 fn State.reply_to(edit self, rooms: Rooms, quota: Int, message: Message, origin: Origin) -> Reply {
+  claim @has_replied(old self, result, rooms, quota, message, origin)
+
   :accepted(@say(rooms, quota, message, origin) catch reason { return :rejected(reason) })
+}
+
+// Whether the reply, and all that its sender can see, are what their message's draft makes them.
+spec fn State.has_replied(
+  self,
+  earlier: State,
+  reply: Reply,
+  rooms: Rooms,
+  quota: Int,
+  message: Message,
+  origin: Origin,
+) -> Bool {
+  opaque
+  if rooms.members_for(message.sender, message.room) is some(members) {
+    earlier.draft_of(message, members, origin) returns _
+      and @has_answered(earlier, reply, quota, earlier.draft_of(message, members, origin))
+  } else {
+    reply == :rejected(:no_room) and @looks_same_to(earlier, message.sender)
+  }
+}
+
+spec fn State.has_answered(self, earlier: State, reply: Reply, quota: Int, draft: Draft) -> Bool {
+  opaque
+  own = draft.message.sender
+  total = earlier.spent_by(own) + draft.cost()
+  if draft.cost() > 100_000 {
+    return reply == :rejected(:too_long) and @looks_same_to(earlier, own)
+  }
+
+  if total > quota {
+    return reply == :rejected(:over_quota) and @looks_same_to(earlier, own)
+  }
+
+  :accepted(receipt) = reply else return false
+  @spent.row(own) is some(spent)
+    and spent == total
+    and identical(@secrets, earlier.secrets)
+    and match receipt {
+      :sent(number) => draft.is_cleared()
+        and number == earlier.inboxes.of(own).size + 1
+        and @inboxes.of(own) == earlier.inboxes.of(own) + [some(:message(draft.message))]
+        and draft.is_recorded(earlier.seen, @seen, own, number)
+        and draft.has_left_trail(earlier.trails, @trails, earlier.seen, own, number)
+      :held(number) => not draft.is_cleared()
+        and number == earlier.inboxes.of(own).size + 1
+        and @has_told_sender(earlier, draft, number)
+        and identical(@seen, earlier.seen)
+        and identical(@trails, earlier.trails)
+    }
 }
 
 // **No probing.** If two states look the same to a sender, their message gets the same reply in
@@ -37,17 +96,10 @@ pub fn others_words_change_nothing(
   proved require a.looks_same_to(b, message.sender)
   claim result
 
-  proof if rooms.members_for(message.sender, message.room) is some(audience) {
-    same_draft(a, b, message, audience, origin)
-    same_ask(a, b, message.sender, a.draft_of(message, audience, origin))
-  }
-
-  reply_in_a = a.reply_to(rooms, quota, message, origin)
-  reply_in_b = b.reply_to(rooms, quota, message, origin)
-  prove reply_in_a == reply_in_b
-  prove a.inboxes.of(message.sender) == b.inboxes.of(message.sender)
-  prove a.seen.is_same_for(b.seen, message.sender)
-  proof_only(reply_in_a == reply_in_b and a.looks_same_to(b, message.sender))
+  spec before = (a, b)
+  replies = (a.reply_to(rooms, quota, message, origin), b.reply_to(rooms, quota, message, origin))
+  proof same_reply(before, (a, b), replies, rooms, quota, message, origin)
+  proof_only(replies.0 == replies.1 and a.looks_same_to(b, message.sender))
 }
 
 fn State.reply_to_forward(
@@ -58,6 +110,21 @@ fn State.reply_to_forward(
   number: Int,
   room: Name,
 ) -> Reply {
+  claim if (old @inboxes).message(sender, number) is some(chosen) and chosen.sender == sender {
+    @has_replied(
+      old self,
+      result,
+      rooms,
+      quota,
+      Message { room, sender, text: chosen.text },
+      :forwarded,
+    )
+  } else {
+    identical(self, old self)
+      and result
+        == :rejected(if rooms.members_for(sender, room) is none { :no_room } else { :not_found })
+  }
+
   :accepted(@forward(rooms, quota, sender, number, room) catch reason { return :rejected(reason) })
 }
 
@@ -74,20 +141,79 @@ pub fn others_words_change_no_forward(
   proved require a.looks_same_to(b, sender)
   claim result
 
-  proof if rooms.members_for(sender, room) is some(audience)
-      and a.inboxes.message(sender, number) is some(chosen) {
-    message = Message { room, sender, text: chosen.text }
-    same_draft(a, b, message, audience, :forwarded)
-    same_ask(a, b, sender, a.draft_of(message, audience, :forwarded))
+  spec before = (a, b)
+  prove a.inboxes.message(sender, number) == b.inboxes.message(sender, number)
+  replies = (
+    a.reply_to_forward(rooms, quota, sender, number, room),
+    b.reply_to_forward(rooms, quota, sender, number, room),
+  )
+  proof if before.0.inboxes.message(sender, number) is some(chosen) and chosen.sender == sender {
+    same_reply(
+      before,
+      (a, b),
+      replies,
+      rooms,
+      quota,
+      Message { room, sender, text: chosen.text },
+      :forwarded,
+    )
   }
 
-  reply_in_a = a.reply_to_forward(rooms, quota, sender, number, room)
-  reply_in_b = b.reply_to_forward(rooms, quota, sender, number, room)
-  prove reply_in_a == reply_in_b
-  prove a.spent.row(sender) == b.spent.row(sender)
-  prove a.inboxes.of(sender) == b.inboxes.of(sender)
-  prove a.seen.is_same_for(b.seen, sender)
-  proof_only(reply_in_a == reply_in_b and a.looks_same_to(b, sender))
+  proof_only(replies.0 == replies.1 and a.looks_same_to(b, sender))
+}
+
+proof fn same_reply(
+  before: (State, State),
+  after: (State, State),
+  replies: (Reply, Reply),
+  rooms: Rooms,
+  quota: Int,
+  message: Message,
+  origin: Origin,
+) {
+  require before.0.looks_same_to(before.1, message.sender)
+  require after.0.has_replied(before.0, replies.0, rooms, quota, message, origin)
+  require after.1.has_replied(before.1, replies.1, rooms, quota, message, origin)
+  claim replies.0 == replies.1 and after.0.looks_same_to(after.1, message.sender)
+
+  unfold after.0.has_replied(before.0, replies.0, rooms, quota, message, origin)
+  unfold after.1.has_replied(before.1, replies.1, rooms, quota, message, origin)
+  if rooms.members_for(message.sender, message.room) is some(members) {
+    same_draft(before.0, before.1, message, members, origin)
+    same_answer(before, after, replies, quota, before.0.draft_of(message, members, origin))
+  }
+}
+
+proof fn same_answer(
+  before: (State, State),
+  after: (State, State),
+  replies: (Reply, Reply),
+  quota: Int,
+  draft: Draft,
+) {
+  require before.0.looks_same_to(before.1, draft.message.sender)
+  require after.0.has_answered(before.0, replies.0, quota, draft)
+  require after.1.has_answered(before.1, replies.1, quota, draft)
+  claim replies.0 == replies.1 and after.0.looks_same_to(after.1, draft.message.sender)
+
+  own = draft.message.sender
+  unfold after.0.has_answered(before.0, replies.0, quota, draft)
+  unfold after.1.has_answered(before.1, replies.1, quota, draft)
+  same_ask(before.0, before.1, own, draft)
+  prove replies.0 == replies.1
+  if replies.0 is :accepted(:sent(number)) {
+    drafts.leaves_same_trail(
+      draft,
+      (before.0.trails, before.1.trails),
+      (after.0.trails, after.1.trails),
+      (before.0.seen, before.1.seen),
+      own,
+      number,
+    )
+  }
+
+  prove after.0.inboxes.of(own) == after.1.inboxes.of(own)
+  prove after.0.seen.is_same_for(after.1.seen, own)
 }
 
 proof fn same_draft(a: State, b: State, message: Message, audience: List<Name>, origin: Origin) {
@@ -108,4 +234,30 @@ proof fn same_ask(a: State, b: State, author: Name, draft: Draft) {
   claim if a.ask_notice(author, draft) returns in_a and b.ask_notice(author, draft) returns in_b {
     in_a == in_b
   }
+
+  subject = subject_of_ask(draft, author)
+  same_words(a, b, author, draft.message.text, subject)
+}
+
+proof fn same_words(a: State, b: State, author: Name, held: Str, subject: Subject) {
+  require a.looks_same_to(b, author)
+  claim if a.as_first_seen(author, held, subject) returns in_a
+      and b.as_first_seen(author, held, subject) returns in_b {
+    in_a == in_b
+  }
+
+  same_leads(a, b, author, subject)
+  if a.leads(author, subject) returns leads {
+    prove a.messages_for(author, leads) == b.messages_for(author, leads)
+  }
+}
+
+proof fn same_leads(a: State, b: State, author: Name, subject: Subject) {
+  require a.looks_same_to(b, author)
+  claim if a.leads(author, subject) returns in_a and b.leads(author, subject) returns in_b {
+    in_a == in_b
+  }
+
+  prove a.inboxes.sent_by(author) == b.inboxes.sent_by(author)
+  prove every passage: Passage { a.seen.get(author, passage) == b.seen.get(author, passage) }
 }

@@ -5,8 +5,16 @@ pub data Run { passage: Passage, place: Place }
 
 pub type Runs { in_order: List<Run>, longest: Int }
 
+pub spec fn Runs.has_passage(self, passage: Passage) -> Bool {
+  any run in @in_order { run.passage == passage }
+}
+
 // Short sentences are left out.
 pub fn Runs.new(spelling: Spelling, wanted: [Passage]) -> Runs {
+  claim every passage: Passage {
+    if result.has_passage(passage) { wanted.has(passage) }
+  }
+
   runs = wanted
     .filter(passage => passage.is_run())
     .flat_map(passage => spelling.places(passage).map(place => Run { passage, place }))
@@ -17,6 +25,8 @@ pub fn Runs.new(spelling: Spelling, wanted: [Passage]) -> Runs {
 }
 
 pub fn Runs.overlapping(self, place: Place) -> List<Run> {
+  claim every run in result { @has_passage(run.passage) }
+
   @near(place).filter(run => run.place.overlap(place) > 0)
 }
 

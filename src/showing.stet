@@ -18,8 +18,21 @@ fn place_of(credit: Credit, held: Spelling) -> Place {
 // with the quoted figures if that was later.
 data Lead { credit: Credit, first: Int, later: Int? }
 
-fn State.leads(self, author: Name, quoted: [Credit]) -> List<Lead> {
-  quoted.map(credit => lead_for(credit, @seen.get(author, credit.authors_passage())))
+fn State.leads(self, author: Name, subject: Subject) -> List<Lead> {
+  // A stretch has no row, so it's looked for in each message that its author sent. Few holds have
+  // one.
+  sent = if subject.stretches.is_empty() { [] } else { @inboxes.sent_by(author) }
+  leads_from(
+    subject,
+    subject.quoted.map(credit => @seen.get(author, credit.authors_passage())),
+    sent,
+  )
+}
+
+fn leads_from(subject: Subject, found: [Sighting?], sent: [(Int, Text)]) -> List<Lead> {
+  spelled = sent.map(((number, text)) => (number, Spelling(text)))
+  List.filled_by(found.size, at => lead_for(subject.quoted[at], found[at]))
+    + subject.stretches.map(credit => lead_among(credit, spelled))
 }
 
 fn lead_for(credit: Credit, found: Sighting?) -> Lead {
@@ -28,14 +41,6 @@ fn lead_for(credit: Credit, found: Sighting?) -> Lead {
   exact = sighting.sources.first_where(source => source.figures == credit.figures)
   later = if exact is some(source) and source.since > first { some(source.since) } else { none }
   Lead { credit, first, later }
-}
-
-// A stretch has no row, so it's looked for in each message that its author sent. Few holds have
-// one.
-fn State.leads_to_stretches(self, author: Name, stretches: [Credit]) -> List<Lead> {
-  if stretches.is_empty() { return [] }
-  sent = @inboxes.sent_by(author)
-  stretches.map(credit => lead_among(credit, sent))
 }
 
 fn lead_among(credit: Credit, sent: [(Int, Spelling)]) -> Lead {
@@ -51,15 +56,27 @@ fn lead_among(credit: Credit, sent: [(Int, Spelling)]) -> Lead {
 fn State.as_first_seen(self, author: Name, held: Str, subject: Subject) -> List<Text> {
   claim every excerpt in result { inboxes.has_excerpt(@inboxes.of(author), excerpt) }
 
-  leads = @leads(author, subject.quoted) + @leads_to_stretches(author, subject.stretches)
-  numbers = sorted_numbers(leads.map(lead => lead.first) + leads.filter_map(lead => lead.later))
-  messages = numbers.map(number => @inboxes.message(author, number))
-  excerpts_for(leads, Spelling(held), numbers, messages)
+  claim @leads(author, subject) returns _
+  spec found = @leads(author, subject)
+  claim @messages_for(author, found) returns _
+  claim excerpts_for(found, held, @messages_for(author, found)) returns _
+    and result == excerpts_for(found, held, @messages_for(author, found))
+
+  leads = @leads(author, subject)
+  excerpts_for(leads, held, @messages_for(author, leads))
+}
+
+fn State.messages_for(self, author: Name, leads: [Lead]) -> List<Message?> {
+  numbers_of(leads).map(number => @inboxes.message(author, number))
+}
+
+fn numbers_of(leads: [Lead]) -> List<Int> {
+  sorted_numbers(leads.map(lead => lead.first) + leads.filter_map(lead => lead.later))
 }
 
 fn sorted_numbers(numbers: [Int]) -> List<Int> { Set.of(numbers).keys().sorted() }
 
-fn excerpts_for(leads: [Lead], held: Spelling, numbers: [Int], messages: [Message?]) -> List<Text> {
+fn excerpts_for(leads: [Lead], held: Str, messages: [Message?]) -> List<Text> {
   claim every excerpt in result {
     any found in messages {
       found is some(message) and passages.is_excerpt(excerpt, message.text)
@@ -67,7 +84,7 @@ fn excerpts_for(leads: [Lead], held: Spelling, numbers: [Int], messages: [Messag
   }
 
   texts = messages.map(message => message?.text else panic("passages are in messages"))
-  shown = places_for(leads, held, numbers, texts.map(text => Spelling(text)))
+  shown = places_for(leads, Spelling(held), numbers_of(leads), texts.map(text => Spelling(text)))
   var excerpts = List<Text>()
   for at, text in texts { excerpts.append(passages.excerpts(text, shown[at], [])) }
 

@@ -91,13 +91,19 @@ pub spec fn Sightings.knows_reader(
 }
 
 spec fn lists(sources: [Source], author: Name, reader: Name) -> Bool {
-  any source in sources { source.author == author and source.has_reached(reader) }
+  any source in sources { source.author == author and source.lists(reader) }
+}
+
+pub spec fn Source.lists(self, reader: Name) -> Bool {
+  @readers.has(reader) or @passed_to.has(reader) or (reader == @author and @original is none)
 }
 
 // Returns those of the candidates that the person has seen.
 pub fn Sightings.recall(self, person: Name, candidates: [Passage]) -> List<Quote> {
   claim every quote in result {
-    candidates.has(quote.passage) and @sources(person, quote.passage) == some(quote.sources)
+    candidates.has(quote.passage)
+      and @sources(person, quote.passage) == some(quote.sources)
+      and @first_message(person, quote.passage) == quote.first_seen
   }
 
   claim every passage in candidates {
@@ -118,6 +124,10 @@ fn quotes_among(rows: [(Passage, Sighting?)]) -> List<Quote> {
 }
 
 pub fn Sightings.seen_among(self, person: Name, wanted: [Passage]) -> Set<Passage> {
+  claim every passage: Passage {
+    result.has(passage) == (wanted.has(passage) and @sources(person, passage) is not none)
+  }
+
   Set.of(wanted.filter(passage => @rows.has((person, passage))))
 }
 
@@ -141,21 +151,68 @@ pub fn Sightings.record(edit self, person: Name, number: Int, passage: Passage, 
   claim @sources(person, passage) == sources_with((old self).sources(person, passage), source)
   claim @rows.differs_only_at(old @rows, (person, passage))
 
-  var sighting = @rows.get((person, passage)) else Sighting { first_seen: number, sources: [] }
-  sighting.sources = with_source(take sighting.sources, source)
-  @rows.put((person, passage), sighting)
+  earlier = @rows.get((person, passage)) else Sighting { first_seen: number, sources: [] }
+  sources = with_source(copy earlier.sources, source)
+
+  // A phrase that's repeated to the same readers changes nothing, and isn't saved again.
+  if sources != earlier.sources {
+    @rows.put((person, passage), Sighting { ..earlier, sources })
+  }
 }
 
 // Records that the passage has gone to the source's readers inside something longer. That only
 // changes the person's own source, or one that lists the sender. Otherwise they could tell that the
 // sender had it too.
 pub fn Sightings.pass_on(edit self, person: Name, passage: Passage, sender: Name, sent: Source) {
+  claim @keeps_authors_of(old self)
+  claim every author: Name {
+    every reader: Name {
+      if @knows_reader(person, passage, author, reader) {
+        (old self).knows_reader(person, passage, author, reader) or lists([sent], author, reader)
+      }
+    }
+  }
+
+  claim @first_message(person, passage) == (old self).first_message(person, passage)
+  claim @sources(person, passage)
+    == sources_passed_on((old self).sources(person, passage), person, sender, sent)
+  claim @rows.differs_only_at(old @rows, (person, passage))
+
   var sighting = @rows.get((person, passage)) else return
-  edit known = sighting.sources.first_where(
-    it => it.is_like(sent) and (it.readers.has(sender) or it.author == person)
-  ) else return
-  add_names(edit known.passed_to, sent.readers.filter(name => not known.readers.has(name)))
+  sighting.sources = passed_on(take sighting.sources, person, sender, sent)
   @rows.put((person, passage), sighting)
+}
+
+// What `pass_on` makes of a row's sources. Only claims call this.
+pub fn sources_passed_on(
+  earlier: List<Source>?,
+  person: Name,
+  sender: Name,
+  sent: Source,
+) -> List<Source>? {
+  passed_on(try earlier, person, sender, sent)
+}
+
+fn passed_on(take sources: List<Source>, person: Name, sender: Name, sent: Source) -> List<Source> {
+  claim every earlier in sources {
+    any known in result { known.author == earlier.author }
+  }
+
+  claim every author: Name {
+    every reader: Name {
+      if lists(result, author, reader) {
+        lists(sources, author, reader) or lists([sent], author, reader)
+      }
+    }
+  }
+
+  if edit sources.first_where(
+    it => it.is_like(sent) and (it.readers.has(sender) or it.author == person)
+  ) is some(known) {
+    add_names(edit known.passed_to, sent.readers.filter(name => not known.readers.has(name)))
+  }
+
+  sources
 }
 
 // What `record` makes of a row's sources. Only claims call this.

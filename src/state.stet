@@ -100,14 +100,13 @@ pub fn State.say(
   }
 
   // **Private words wait for their author.** If a member has never been sent a passage that the
-  // sender has seen, a message with its letters is held until each of its authors approves.
-  // Only the sender of a forwarded message can have done so already.
+  // sender has seen, a message with its letters is held until each of its authors approves,
+  // unless it's an echo. Only the sender of a forwarded message can have approved already.
   claim every passage: Passage {
     every author: Name {
       if succeeds
           and (old self).is_valid()
-          and (old self).would_reveal(rooms, message, passage)
-          and (old @seen).knows_author(message.sender, passage, author)
+          and (old self).would_reveal(rooms, message, passage, author)
           and (origin is :typed or author != message.sender) {
         result is :held(number)
           and @holds.row((message.sender, number)) is some(hold)
@@ -169,8 +168,7 @@ pub fn State.say(
   prove every passage: Passage {
     every author: Name {
       if @is_valid()
-          and @would_reveal(rooms, message, passage)
-          and @seen.knows_author(message.sender, passage, author)
+          and @would_reveal(rooms, message, passage, author)
           and (origin is :typed or author != message.sender) {
         draft.awaits(author)
       }
@@ -186,10 +184,16 @@ pub fn State.say(
   }
 
   @charge(message.sender, draft.cost(), quota)
-  if not draft.is_cleared() { return :held(@hold(draft)) }
+  spec charged = self
+  receipt: Receipt = if draft.is_cleared() {
+    @deliver(rooms, draft)
+    :sent(@inboxes.latest(message.sender))
+  } else {
+    :held(@hold(draft))
+  }
 
-  @deliver(rooms, draft)
-  :sent(@inboxes.latest(message.sender))
+  proof charging_spares_outsiders(old self, charged, self, message.sender)
+  receipt
 }
 
 // Choosing a message to forward is its sender's approval, and nobody else's. It isn't even theirs
@@ -223,19 +227,41 @@ spec fn State.would_expose_own_secret(self, message: Message, audience: [Name]) 
   }
 }
 
-// Whether the message has the passage, and would reach somebody whose inbox doesn't.
-spec fn State.would_reveal(self, rooms: Rooms, message: Message, passage: Passage) -> Bool {
+// Whether the message has the author's passage, not as an echo, and would reach somebody else whose
+// inbox doesn't.
+spec fn State.would_reveal(
+  self,
+  rooms: Rooms,
+  message: Message,
+  passage: Passage,
+  author: Name,
+) -> Bool {
   passage.is_in(message.text)
     and rooms.members_for(message.sender, message.room) is some(members)
-    and any member in members { not @inboxes.was_sent(member, passage) }
+    and (any member in members { member != author and not @inboxes.was_sent(member, passage) })
+    and @seen.sources(message.sender, passage) is some(sources)
+    and @seen.first_message(message.sender, passage) is some(first)
+    and any source in sources {
+      source.author == author
+        and not drafts.may_be_echo(
+          @trails,
+          @inboxes,
+          message,
+          members,
+          author,
+          max(source.since, first),
+        )
+    }
 }
 
 spec fn State.spent_by(self, sender: Name) -> Int { @spent.row(sender) else 0 }
 
-// Whether each of the draft's readers has each of its passages on record, with its author.
+// Whether each of the draft's readers has each of its own passages on record, with its author.
 spec fn State.has_recorded(self, draft: Draft) -> Bool {
   every reader in draft.audience {
-    every credit in draft.credits { @seen.knows_author(reader, credit.passage, credit.author) }
+    every credit in draft.credits {
+      if credit.is_passed_on { @seen.knows_author(reader, credit.passage, credit.author) }
+    }
   }
 }
 
@@ -276,8 +302,9 @@ fn State.deliver(edit self, rooms: Rooms, draft: Draft) {
   claim every person: Name {
     if draft.audience.has(person) {
       draft.is_recorded(old @seen, @seen, person, @inboxes.of(person).size)
+        and draft.has_left_trail(old @trails, @trails, old @seen, person, @inboxes.of(person).size)
     } else {
-      @seen.is_same_for(old @seen, person)
+      @seen.is_same_for(old @seen, person) and @trails.is_same_for(old @trails, person)
     }
   }
 
@@ -287,7 +314,7 @@ fn State.deliver(edit self, rooms: Rooms, draft: Draft) {
     key.0 == own and key.1 == @inboxes.of(own).size and @audiences.row(key) == draft.audience
   }
 
-  claim if (old self).is_valid() and draft.rests_on(old @seen) { @is_valid() }
+  claim if (old self).is_valid() and draft.rests_on(old @inboxes) { @is_valid() }
   claim @spares_outsiders(old self)
 
   for at, reader in draft.audience {
@@ -299,8 +326,16 @@ fn State.deliver(edit self, rooms: Rooms, draft: Draft) {
       }
     }
 
+    invariant every person: Name {
+      if draft.audience[..at].has(person) {
+        draft.has_left_trail(old @trails, @trails, old @seen, person, @inboxes.of(person).size)
+      } else {
+        @trails.is_same_for(old @trails, person)
+      }
+    }
+
     invariant @seen.keeps_authors_of(old @seen) and draft.explains_readers(old @seen, @seen)
-    invariant if (old self).is_valid() and draft.rests_on(old @seen) {
+    invariant if (old self).is_valid() and draft.rests_on(old @inboxes) {
       has_true_rows(@seen, @inboxes)
     }
 
@@ -327,7 +362,7 @@ fn State.hold(edit self, take draft: Draft) -> Int {
     }
 
   claim @has_told_sender(old self, draft, result)
-  claim if (old self).is_valid() and draft.rests_on(old @seen) { @is_valid() }
+  claim if (old self).is_valid() and draft.rests_on(old @inboxes) { @is_valid() }
   claim @spares_outsiders(old self)
 
   sender = draft.message.sender
@@ -600,6 +635,12 @@ pub fn State.approve(edit self, rooms: Rooms, author: Name, ask_number: Int) {
   }
 
   @close_hold(key, hold, :released)
+  prove if (old self).is_valid() { @is_valid() and hold.draft.rests_on(@inboxes) } by {
+    prove (old self).is_valid() == false or hold.draft.rests_on(old @inboxes)
+    stays_valid(old self, self)
+    still_rests_on(hold.draft, old @inboxes, @inboxes)
+  }
+
   @deliver(rooms, hold.draft)
 }
 

@@ -8,6 +8,75 @@ part of drafts
 // numbers of messages that may be copies. Any other with the same spacing has the `rarest` run.
 data Stretch { place: Place, holders: Set<Int>, rarest: Passage }
 
+// The messages that have had each of some runs again: their numbers, and any that weren't recalled.
+data Repeats { numbers: List<List<Int>>, rows: List<Row> }
+
+fn find_repeats(
+  paths: Trails,
+  received: Inboxes,
+  sender: Name,
+  known: Recollection,
+  runs: [Passage],
+) -> Repeats {
+  numbers = paths.repeats_of(sender, runs)
+  Repeats { rows: recollection.read(paths, received, sender, unread(known, numbers)), numbers }
+}
+
+fn unread(known: Recollection, numbers: [List<Int>]) -> List<Int> {
+  known.missing_among(numbers.flatten())
+}
+
+proof fn same_repeats(
+  paths_in_a: Trails,
+  paths_in_b: Trails,
+  received_in_a: Inboxes,
+  received_in_b: Inboxes,
+  sender: Name,
+  known: Recollection,
+  runs: [Passage],
+) {
+  require paths_in_a.is_same_for(paths_in_b, sender)
+  require received_in_a.of(sender) == received_in_b.of(sender)
+  claim identical(
+    find_repeats(paths_in_a, received_in_a, sender, known, runs),
+    find_repeats(paths_in_b, received_in_b, sender, known, runs),
+  )
+
+  trails.same_rows_lead_alike(paths_in_a, paths_in_b, sender, runs)
+  numbers = unread(known, paths_in_a.repeats_of(sender, runs))
+  recollection.is_read_alike(paths_in_a, paths_in_b, received_in_a, received_in_b, sender, numbers)
+}
+
+// The stretches that aren't yet known to be old news, and the runs by which to look for more
+// copies. A stock sentence may be in thousands of messages, so those are only read where it could
+// matter.
+data Unsettled { stretches: List<Stretch>, runs: List<Passage> }
+
+fn unsettled_stretches(known: Recollection, own: Own, audience: [Name]) -> Unsettled {
+  stretches = quoted_stretches(known, own, audience)
+    .filter(it => versions_of(known, it, audience) is not none)
+  Unsettled { runs: Set.of(stretches.map(it => it.rarest)).keys(), stretches }
+}
+
+// Returns the credits for the stretches that hold a text, and its outline.
+fn stretches_for(
+  sender: Name,
+  take known: Recollection,
+  plan: Plan,
+  repeats: Repeats,
+  audience: [Name],
+) -> (List<Credit>, Outline) {
+  known.add(repeats.rows)
+  runs = plan.unsettled.runs
+  positions = Map.of_pairs(List.filled_by(runs.size, at => (runs[at], at)))
+  var stretches = copy plan.unsettled.stretches
+  for edit stretch in stretches {
+    stretch.holders.extend(repeats.numbers[positions[stretch.rarest]])
+  }
+
+  judge_stretches(sender, known, plan, stretches, audience)
+}
+
 fn quoted_stretches(known: Recollection, own: Own, audience: [Name]) -> List<Stretch> {
   var holders = Map<Passage, List<Int>>()
   var quoted = Set.of(own.stretches.map(place => known.spelling.passage_at(place)))
@@ -21,14 +90,15 @@ fn quoted_stretches(known: Recollection, own: Own, audience: [Name]) -> List<Str
     }
   }
 
-  pieces = Runs(known.spelling, known.quotes.keys())
+  pieces = Runs(known.spelling, known.quotes.map(quote => quote.passage))
   var stretches = List<Stretch>()
   for passage in quoted {
     for _, places in known.spelling.places(passage).group_by(it => known.spelling.figures_at(it)) {
       inside = pieces.within(places[0])
       if not covers(inside, places[0]) { continue }
-      bringers = inside.flat_map(run => known.quotes[run.passage].bringers())
-      rarest = inside.min_by(run => known.counts[run.passage]) else panic("it's covered")
+      bringers =
+        inside.flat_map(run => known.quote_of(run.passage)?.bringers() else panic("it's a quote"))
+      rarest = inside.min_by(run => known.count(run.passage)) else panic("it's covered")
       stretches.push(Stretch {
         place: places[0],
         holders: Set.of(bringers + (holders.get(passage) else [])),
@@ -102,19 +172,15 @@ fn authors_in(origin: Earlier, stretch: Passage) -> List<Name> {
   if lenders.is_empty() { [origin.sender] } else { lenders }
 }
 
-// `due` has the credits for stretches that hold a message, and `loans` those that its readers are
-// to know the authors of.
-data Borrowed { due: List<Credit>, loans: List<Loan> }
-
-// Nearly always, a private stretch has runs that hold the message already, and it adds nothing.
-fn borrowed_stretches(
+// Nearly always, a private stretch has runs that hold the message already, and it adds no credit.
+fn judge_stretches(
   sender: Name,
   known: Recollection,
+  plan: Plan,
   stretches: [Stretch],
-  credits: [Credit],
-  wholes: [Whole],
   audience: [Name],
-) -> Borrowed {
+) -> (List<Credit>, Outline) {
+  Plan { own, wholes, credits, .. } = plan
   private = private_runs(known.spelling, credits).sorted_by(((_, place)) => place.start)
   var due = List<Credit>(), listed = Set<(Passage, Text, Name, List<Name>)>(), loans = Set<Loan>()
   for stretch in stretches {
@@ -138,7 +204,7 @@ fn borrowed_stretches(
     }
   }
 
-  Borrowed { due, loans: longest_loans(loans.keys()) }
+  (due, outline_of(known, own, longest_loans(loans.keys()), audience))
 }
 
 // Leaves out each loan that's within another from the same author.
@@ -160,7 +226,7 @@ fn outline_of(known: Recollection, own: Own, borrowed: [Loan], audience: [Name])
   stretches = Set.of(own.stretches + loans.map(loan => loan.place)).keys()
   whole = known.spelling.whole()
   var anchors = stretches.filter_map(place => {
-    rarest = try own.runs.within(place).min_by(run => known.counts.get(run.passage) else 0)
+    rarest = try own.runs.within(place).min_by(run => known.count(run.passage))
     anchor_for(known.spelling, place, rarest.passage, audience)
   })
 

@@ -4,10 +4,10 @@ part of state
 
 pub spec fn State.is_valid(self) -> Bool {
   has_true_rows(@seen, @inboxes)
-    and has_true_readers(@seen)
+    and has_true_readers(@seen, @inboxes)
     and has_true_audiences(@audiences, @inboxes)
     and every key: EventKey {
-      if @holds.row(key) is some(hold) { hold.draft.rests_on(@seen) }
+      if @holds.row(key) is some(hold) { hold.draft.rests_on(@inboxes) }
     }
 }
 
@@ -25,14 +25,14 @@ spec fn has_true_rows(seen: Sightings, inboxes: Inboxes) -> Bool {
   }
 }
 
-// Whoever a row lists as a reader or an author has a row of their own, which names that author.
-spec fn has_true_readers(seen: Sightings) -> Bool {
+// Whoever a row lists as a reader has been sent its words.
+spec fn has_true_readers(seen: Sightings, inboxes: Inboxes) -> Bool {
   every person: Name {
     every passage: Passage {
       every author: Name {
         every reader: Name {
           if seen.knows_reader(person, passage, author, reader) {
-            seen.knows_author(reader, passage, author)
+            inboxes.was_sent(reader, passage)
           }
         }
       }
@@ -72,9 +72,28 @@ proof fn old_news_was_sent(state: State, person: Name, passage: Passage, audienc
 
   if state.is_valid() and state.seen.sources(person, passage) is some(sources) {
     prove every source in sources {
-      every reader in source.readers { state.inboxes.was_sent(reader, passage) }
+      every reader: Name {
+        if source.lists(reader) { state.inboxes.was_sent(reader, passage) }
+      }
     } by {
       readers_were_sent_the_words(state, person, passage, source.author, reader)
     }
   }
+}
+
+// Sending notices and ending holds leaves the records true.
+proof fn stays_valid(earlier: State, later: State) {
+  claim if earlier.is_valid()
+      and later.inboxes.extends(earlier.inboxes)
+      and identical(later.seen, earlier.seen)
+      and identical(later.audiences, earlier.audiences)
+      and every key: EventKey {
+        later.holds.row(key) is none or identical(later.holds.row(key), earlier.holds.row(key))
+      } {
+    later.is_valid()
+  }
+}
+
+proof fn still_rests_on(draft: Draft, earlier: Inboxes, later: Inboxes) {
+  claim if draft.rests_on(earlier) and later.extends(earlier) { draft.rests_on(later) }
 }

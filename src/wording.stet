@@ -13,7 +13,26 @@ pub fn Place.overlap(self, other: Place) -> Int { min(@end, other.end) - max(@st
 // A text's letters, and where it has a mark that makes a figure differ from its bare digits.
 pub type Spelling { letters: Text, points: Set<Int> }
 
+pub spec fn Spelling.is_of(self, text: Str) -> Bool {
+  @letters.chars.remaining() == spelling(text.chars.remaining())
+}
+
+// Whether the text has all of the other's letters in a row.
+pub spec fn has_all_of(text: Str, other: Str) -> Bool {
+  any outer: Spelling {
+    any inner: Spelling {
+      outer.is_of(text) and inner.is_of(other) and outer.has_all_of(inner)
+    }
+  }
+}
+
+pub spec fn Spelling.has_all_of(self, other: Spelling) -> Bool {
+  @letters.bytes.find_bytes(other.letters) is not none
+}
+
 pub fn Spelling.new(text: Str) -> Spelling {
+  claim result.is_of(text)
+
   wording = Wording(text)
   Spelling { letters: wording.letters, points: wording.points() }
 }
@@ -28,6 +47,8 @@ pub fn Spelling.places(self, passage: Passage) -> List<Place> {
 
 // Returns the places that have all of another text, with the same figures.
 pub fn Spelling.places_of_all(self, other: Spelling) -> List<Place> {
+  claim result.is_empty() or @has_all_of(other)
+
   @places(Passage(other.letters))
     .filter(place => @figures_at(place) == other.figures_at(other.whole()))
 }
@@ -39,6 +60,8 @@ pub fn Spelling.first_place(self, passage: Passage) -> Place {
 }
 
 fn places_in(letters: Str, passage: Passage, step: Int) -> List<Place> {
+  claim result.is_empty() or letters.bytes.find_bytes(Text(passage)) is not none
+
   wanted = Text(passage)
   var places = List<Place>(), next = 0
   while letters.bytes[next..].find_bytes(wanted) is some(skipped) {
@@ -79,8 +102,12 @@ pub fn Spelling.figures_around(self, place: Place) -> (Bool, Text, Bool) {
 
 // Returns the figures of each place that has the passage, once each.
 pub fn Spelling.figures_of(self, passage: Passage) -> List<Text> {
+  claim not result.is_empty() and (passage.has_digit() or result == [""])
+
   if not passage.has_digit() { return [""] }
-  Set.of(@places(passage).map(place => @figures_at(place))).keys()
+  found = Set.of(@places(passage).map(place => @figures_at(place))).keys()
+  if found.is_empty() { panic("the text has the passage") }
+  found
 }
 
 pub fn Passage.has_digit(self) -> Bool { Text(self).chars.any(c => unicode.is_digit(c)) }
@@ -92,10 +119,13 @@ type Wording { chars: List<Char>, letters: Text, origins: List<Int> }
 
 fn Wording.new(text: Str) -> Wording {
   claim result.chars == text.chars.remaining()
+  claim result.letters.chars.remaining() == spelling(text.chars.remaining())
 
   chars = text.char_list()
   var letters = "", origins = List<Int>()
   for position, c in chars {
+    invariant letters.chars.remaining() == spelling(chars[..position])
+
     for letter in letters_in_char(c) { letters.push_char(letter) }
     origins.grow_to(letters.size, position)
   }
