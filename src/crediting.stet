@@ -19,7 +19,7 @@ fn own_parts(text: Str, spelling: Spelling) -> Own {
 }
 
 // All that can be worked out about a text without looking for more copies of its stretches.
-data Plan { own: Own, wholes: List<Whole>, credits: List<Credit>, unsettled: Unsettled }
+data Plan { own: Own, wholes: List<Whole>, credits: List<Credit>, search: Search }
 
 fn plan_for(message: Message, known: Recollection, audience: [Name]) -> Plan {
   claim result.wholes == whole_messages(known, audience)
@@ -56,7 +56,7 @@ fn plan_for(message: Message, known: Recollection, audience: [Name]) -> Plan {
   }
 
   credits = with_new_words(quoted, message.sender, known, own, used, audience)
-  Plan { unsettled: unsettled_stretches(known, own, audience), own, wholes, credits }
+  Plan { search: plan_search(known, own, audience), own, wholes, credits }
 }
 
 // Whether the credits have the quote's authors, as `Draft.new` claims.

@@ -157,8 +157,8 @@ fn check(
   spec recalled = Recollection(seen, paths, received, sender, message.text)
   claim plan_for(message, recalled, audience) returns _
   spec planned = plan_for(message, recalled, audience)
-  claim find_repeats(paths, received, sender, recalled, planned.unsettled.runs) returns _
-  spec found = find_repeats(paths, received, sender, recalled, planned.unsettled.runs)
+  claim find_repeats(paths, received, sender, recalled, planned.search.runs) returns _
+  spec found = find_repeats(paths, received, sender, recalled, planned.search.runs)
   claim stretches_for(sender, recalled, planned, found, audience) returns _
   claim result.credits == planned.credits
     and (result.stretches, result.outline)
@@ -177,7 +177,7 @@ fn check(
     }
   }
 
-  repeats = find_repeats(paths, received, message.sender, known, plan.unsettled.runs)
+  repeats = find_repeats(paths, received, message.sender, known, plan.search.runs)
   (stretches, outline) = stretches_for(message.sender, known, plan, repeats, audience)
   Checked { credits: take plan.credits, stretches, outline }
 }
@@ -231,7 +231,7 @@ proof fn same_check(
   if Recollection(a, paths_in_a, received_in_a, sender, message.text) returns known
       and plan_for(message, known, audience) returns plan {
     same_repeats(
-      paths_in_a, paths_in_b, received_in_a, received_in_b, sender, known, plan.unsettled.runs,
+      paths_in_a, paths_in_b, received_in_a, received_in_b, sender, known, plan.search.runs,
     )
   }
 }

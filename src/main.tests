@@ -752,6 +752,31 @@ test "once it's released, it's free in that room, and needs its author to go fur
   })
 }
 
+test "it waits for whoever put it together even if its halves need somebody else's approval" {
+  with_shared_rooms(() => {
+    say_all([("bob", "couple {refusal}"), ("bob", "couple {easter}")])
+    expect reply_to("ann", "SAY ann-side {christmas}") == "OK held 3"
+    expect reply_to("ann", "REQUEST 3 bob") == "OK" and reply_to("bob", "APPROVE 3") == "OK"
+
+    expect reply_to("al", "SAY joint {christmas}") == "OK held 2"
+    expect history("al").lines()[1..]
+      == ["HELD 2 joint ann,bob {christmas.trim_suffix(".")}", "UNASKED 3 2 ann,bob"]
+  })
+}
+
+test "but not for those who only passed it on" {
+  with_shared_rooms(() => {
+    say_all([("ann", "ann-side If he pushes {christmas.trim_suffix(".")} this year")])
+    expect reply_to("al", "SAY lawyers She said {christmas}") == "OK held 2"
+    expect reply_to("al", "REQUEST 2 ann") == "OK" and reply_to("ann", "APPROVE 2") == "OK"
+    expect reply_to("bea", "SAY bob-side {christmas}") == "OK held 2"
+    expect reply_to("bea", "REQUEST 2 ann") == "OK" and reply_to("ann", "APPROVE 4") == "OK"
+
+    expect reply_to("bob", "SAY joint {christmas}") == "OK held 2"
+    expect last_event("bob") == "HELD 2 joint ann {christmas.trim_suffix(".")}"
+  })
+}
+
 test "a private sentence isn't held if everybody has had it in one piece" {
   with_shared_rooms(() => {
     say_all([

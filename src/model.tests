@@ -188,6 +188,7 @@ data Post {
   credits: List<Credit>,
   stretches: List<Credit>,
   loans: List<Loan>,
+  composed: List<Text>,
   heard: List<Text>,    // the letters of each message that the sender had been sent by then
   known: List<Secret>,  // the secrets that the sender had open by then
   number: Int = 0,
@@ -442,23 +443,25 @@ fn is_within(inner: (Int, Int), outer: (Int, Int)) -> Bool {
 
 fn Post.all_stretches(self) -> List<Text> { stretches_in(@text) + @loans.map(loan => loan.stretch) }
 
-// Returns the credits for stretches that somebody hasn't had in one piece, and the post's loans.
+// Returns the credits for stretches that somebody hasn't had in one piece, the post's loans, and
+// the stretches that its sender has put together.
 fn stretches_for(
   seen: [Post],
   sender: Str,
   members: [Text],
   text: Str,
   credits: [Credit],
-) -> (List<Credit>, List<Loan>) {
+) -> (List<Credit>, List<Loan>, List<Text>) {
   spelled = letters(text)
   private = seen.filter(post => not members.all(member => post.room.members.has(member)))
   quoted = private.flat_map(post => post.all_stretches()).filter(it => spelled.contains(it))
   known = sources_in(seen, sender, spelled)
-  var due = List<Credit>(), loans = List<Loan>()
+  var due = List<Credit>(), loans = List<Loan>(), composed = stretches_in(text)
   for stretch in Set.of(stretches_in(text) + quoted) {
     for points in forms_of(text, stretch) {
       span = spans_of(text, stretch).filter(it => points_at(text, it) == points)[0]
       copies = copies_of(seen, known, text, span)
+      if not copies.is_empty() { composed.retain(it => it != stretch) }
       if readers_of(copies, seen, stretch, points).has_all(Set.of(members)) { continue }
 
       for at, index in copies {
@@ -480,13 +483,16 @@ fn stretches_for(
             runs = credits.filter(credit => {
               credit.passage.size >= 20
                 and not credit.new_readers.is_empty()
-                and (credit.author == author or credit.brought_by == index)
+                and (credit.author == author
+                  or (credit.brought_by == index and not post.composed.has(stretch)))
                 and spans_of(text, credit.passage)
                   .any(it => is_within(it, span) and points_at(text, it) == credit.points)
             })
 
             others = new_readers.filter(reader => reader != author)
-            is_due = others.any(reader => not runs.any(run => run.new_readers.has(reader)))
+            is_due = others.any(
+              reader => not runs.any(run => run.author == reader or run.new_readers.has(reader))
+            )
             if is_due {
               due.push_unique(Credit { passage: stretch, points, author, new_readers: others })
             }
@@ -508,7 +514,7 @@ fn stretches_for(
       )
   })
 
-  (due, kept)
+  (due, kept, composed)
 }
 
 // Returns which of the posts have the span's letters in one piece, as far as the broker looks.
@@ -569,10 +575,22 @@ fn Broker.room_for(self, sender: Str, name: Str) -> Room? {
 
 fn Broker.post_for(self, sender: Str, room: Room, text: Str) -> Post {
   credits = credits_for(@posts_sent_to(sender), sender, room.members, text)
-  (stretches, loans) = stretches_for(@posts_sent_to(sender), sender, room.members, text, credits)
+  (stretches, loans, composed) =
+    stretches_for(@posts_sent_to(sender), sender, room.members, text, credits)
   heard = @texts_sent_to(sender).map(earlier => letters(earlier))
   known = @secrets.filter(secret => secret.open.any(each => each.0 == sender))
-  Post { room, sender, text, passages: passages_in(text), credits, stretches, loans, heard, known }
+  Post {
+    room,
+    sender,
+    text,
+    passages: passages_in(text),
+    credits,
+    stretches,
+    loans,
+    composed,
+    heard,
+    known,
+  }
 }
 
 fn Broker.send(edit self, post: Post) -> Text {

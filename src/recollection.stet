@@ -177,6 +177,7 @@ fn earlier_of(row: Row, readers: List<Name>?) -> Earlier {
   delivery = row.delivery else Delivery {
     readers: readers else panic("a message with no outline is found by a source that it brought"),
     stretches: [],
+    composed: [],
     loans: [],
   }
 

@@ -47,15 +47,22 @@ proof fn same_repeats(
   recollection.is_read_alike(paths_in_a, paths_in_b, received_in_a, received_in_b, sender, numbers)
 }
 
-// The stretches that aren't yet known to be old news, and the runs by which to look for more
-// copies. A stock sentence may be in thousands of messages, so those are only read where it could
-// matter.
-data Unsettled { stretches: List<Stretch>, runs: List<Passage> }
+// The stretches that are known to be old news, the rest, and the runs by which to look for more
+// copies of those. A stock sentence may be in thousands of messages, so they're only read where it
+// could matter.
+data Search { settled: List<Stretch>, unsettled: List<Stretch>, runs: List<Passage> }
 
-fn unsettled_stretches(known: Recollection, own: Own, audience: [Name]) -> Unsettled {
-  stretches = quoted_stretches(known, own, audience)
-    .filter(it => versions_of(known, it, audience) is not none)
-  Unsettled { runs: Set.of(stretches.map(it => it.rarest)).keys(), stretches }
+fn plan_search(known: Recollection, own: Own, audience: [Name]) -> Search {
+  var settled = List<Stretch>(), unsettled = List<Stretch>()
+  for stretch in take quoted_stretches(known, own, audience) {
+    if versions_of(known, stretch, audience) is none {
+      settled.push(stretch)
+    } else {
+      unsettled.push(stretch)
+    }
+  }
+
+  Search { runs: Set.of(unsettled.map(it => it.rarest)).keys(), settled, unsettled }
 }
 
 // Returns the credits for the stretches that hold a text, and its outline.
@@ -67,14 +74,16 @@ fn stretches_for(
   audience: [Name],
 ) -> (List<Credit>, Outline) {
   known.add(repeats.rows)
-  runs = plan.unsettled.runs
+  runs = plan.search.runs
   positions = Map.of_pairs(List.filled_by(runs.size, at => (runs[at], at)))
-  var stretches = copy plan.unsettled.stretches
+  var stretches = copy plan.search.unsettled
   for edit stretch in stretches {
     stretch.holders.extend(repeats.numbers[positions[stretch.rarest]])
   }
 
-  judge_stretches(sender, known, plan, stretches, audience)
+  (due, loans) = judge_stretches(sender, known, plan, stretches, audience)
+  copied = plan.search.settled + stretches.filter(stretch => has_copy(known, stretch))
+  (due, outline_of(known, plan.own, copied, loans, audience))
 }
 
 fn quoted_stretches(known: Recollection, own: Own, audience: [Name]) -> List<Stretch> {
@@ -122,6 +131,11 @@ fn covers(runs: [Run], place: Place) -> Bool {
 // Who has had a stretch with the same figures, and the numbers of the messages whose senders
 // hadn't.
 data Version { readers: Set<Name> = Set(), origins: List<Int> = [] }
+
+fn has_copy(known: Recollection, stretch: Stretch) -> Bool {
+  passage = known.spelling.passage_at(stretch.place)
+  stretch.holders.any(number => known.earlier[number].spelling.has(passage))
+}
 
 // Returns the stretch's versions by their figures, or none if everybody has had the quoted one.
 fn versions_of(known: Recollection, stretch: Stretch, audience: [Name]) -> Map<Text, Version>? {
@@ -172,39 +186,45 @@ fn authors_in(origin: Earlier, stretch: Passage) -> List<Name> {
   if lenders.is_empty() { [origin.sender] } else { lenders }
 }
 
-// Nearly always, a private stretch has runs that hold the message already, and it adds no credit.
+// Returns the credits that hold the text, and its loans. Nearly always, a private stretch has runs
+// that hold it already, and it adds no credit.
 fn judge_stretches(
   sender: Name,
   known: Recollection,
   plan: Plan,
   stretches: [Stretch],
   audience: [Name],
-) -> (List<Credit>, Outline) {
-  Plan { own, wholes, credits, .. } = plan
-  private = private_runs(known.spelling, credits).sorted_by(((_, place)) => place.start)
+) -> (List<Credit>, List<Loan>) {
+  private = private_runs(known.spelling, plan.credits).sorted_by(((_, place)) => place.start)
   var due = List<Credit>(), listed = Set<(Passage, Text, Name, List<Name>)>(), loans = Set<Loan>()
   for stretch in stretches {
     place = stretch.place
     first = private.partition_point(((_, run)) => run.start < place.start)
     last = private.partition_point(((_, run)) => run.start < place.end)
     for credit in credits_for_stretch(known, stretch, audience) {
-      if is_echo(credit, known.spelling, wholes) { continue }
-      Credit { passage, figures, author, new_readers, .. } = credit
-      var is_asked = false, named = Set<Name>()
+      if is_echo(credit, known.spelling, plan.wholes) { continue }
+      Credit { passage, figures, author, new_readers, brought_by, .. } = credit
+
+      // Unless its origin's sender put it together, the runs that came with it say who wrote it.
+      origin = known.earlier[brought_by]
+      is_composed = origin.delivery.composed.any(it => origin.spelling.is_at(it, passage))
+      var is_asked = false, covered = Set<Name>()
       for (run, at) in private[first..last] {
-        if at.is_within(place) and (run.author == author or run.brought_by == credit.brought_by) {
+        if at.is_within(place)
+            and (run.author == author or (run.brought_by == brought_by and not is_composed)) {
           is_asked = is_asked or run.author == author
-          named.extend(run.new_readers)
+          covered.add(run.author)
+          covered.extend(run.new_readers)
         }
       }
 
-      is_due = not new_readers.all(reader => named.has(reader))
+      is_due = not new_readers.all(reader => covered.has(reader))
       if is_due and listed.add((passage, figures, author, new_readers)) { due.push(credit) }
       if author != sender and (is_due or is_asked) { loans.add(Loan { place, author }) }
     }
   }
 
-  (due, outline_of(known, own, longest_loans(loans.keys()), audience))
+  (due, longest_loans(loans.keys()))
 }
 
 // Leaves out each loan that's within another from the same author.
@@ -221,7 +241,13 @@ fn longest_loans(loans: [Loan]) -> List<Loan> {
 
 // Returns how the message's readers are to find it again. A loan with none of its runs is left out,
 // since they only get its own passages.
-fn outline_of(known: Recollection, own: Own, borrowed: [Loan], audience: [Name]) -> Outline {
+fn outline_of(
+  known: Recollection,
+  own: Own,
+  copied: [Stretch],
+  borrowed: [Loan],
+  audience: [Name],
+) -> Outline {
   loans = borrowed.filter(loan => not own.runs.within(loan.place).is_empty())
   stretches = Set.of(own.stretches + loans.map(loan => loan.place)).keys()
   whole = known.spelling.whole()
@@ -235,7 +261,9 @@ fn outline_of(known: Recollection, own: Own, borrowed: [Loan], audience: [Name])
     anchors.push(anchor_for(known.spelling, whole, known.spelling.passage_at(whole), audience))
   }
 
-  Outline { delivery: Delivery { readers: audience, stretches, loans }, anchors }
+  seen = Set.of(copied.map(stretch => known.spelling.passage_at(stretch.place)))
+  composed = own.stretches.filter(place => not seen.has(known.spelling.passage_at(place)))
+  Outline { delivery: Delivery { readers: audience, stretches, composed, loans }, anchors }
 }
 
 fn anchor_for(spelling: Spelling, place: Place, take run: Passage, audience: [Name]) -> Anchor {

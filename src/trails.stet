@@ -9,8 +9,12 @@ import ./rooms { Name }
 // A stretch that a message took from somebody else, with their approval.
 pub data Loan { place: Place, author: Name }
 
-// `stretches` are the places that a later text may quote in one piece, including those of `loans`.
-pub data Delivery { readers: List<Name>, stretches: List<Place>, loans: List<Loan> }
+pub data Delivery {
+  readers: List<Name>,
+  stretches: List<Place>,  // those that a later text may quote in one piece, including the loans
+  composed: List<Place>,   // those that its sender had never seen in one piece
+  loans: List<Loan>,
+}
 
 // A stretch is filed under its rarest run, so that a stock phrase doesn't lead to every message
 // that has it. The digest is the same for a message that tells the same readers nothing new.

@@ -73,6 +73,10 @@ fn places_in(letters: Str, passage: Passage, step: Int) -> List<Place> {
   places
 }
 
+pub fn Spelling.is_at(self, place: Place, passage: Passage) -> Bool {
+  @letters[place.start..place.end] == Text(passage)
+}
+
 pub fn Spelling.passage_at(self, place: Place) -> Passage {
   Passage(@letters[place.start..place.end])
 }
