@@ -39,6 +39,8 @@ fn plan_for(message: Message, known: Recollection, audience: [Name]) -> Plan {
       or any quote in known.quotes { quote.passage == passage }
   }
 
+  claim passes_on_just(result.credits, passages.passages_in(message.text))
+
   own = own_parts(message.text, known.spelling)
   wholes = whole_messages(known, audience)
   used = uses_of(known, own, wholes, audience)
@@ -90,7 +92,9 @@ spec fn is_from(credit: Credit, quote: Quote, audience: [Name]) -> Bool {
 
 // Whether it's the sender's own credit, or one that a respaced quote has left.
 spec fn is_new(credit: Credit, sender: Name) -> Bool {
-  credit.new_readers.is_empty() and (credit.author == sender or not credit.lists_author())
+  credit.new_readers.is_empty()
+    and credit.is_passed_on
+    and (credit.author == sender or not credit.lists_author())
 }
 
 // ## Quotes
@@ -105,6 +109,11 @@ spec fn Use.keeps_sources(self, wholes: [Whole], audience: [Name]) -> Bool {
   }
 }
 
+// Whether somebody wrote it with the text's figures.
+fn Use.is_verbatim(self, known: Recollection) -> Bool {
+  @sources.any(source => known.figures_of(@quote, source) == @figures)
+}
+
 proof fn keeps_old_news(use: Use, wholes: [Whole], audience: [Name]) {
   require use.keeps_sources(wholes, audience)
   claim is_old_news(use.sources, audience) == is_old_news(use.quote.sources, audience)
@@ -112,7 +121,9 @@ proof fn keeps_old_news(use: Use, wholes: [Whole], audience: [Name]) {
 
 fn uses_of(known: Recollection, own: Own, wholes: [Whole], audience: [Name]) -> List<Use> {
   claim every use in result {
-    known.quotes.has(use.quote) and use.keeps_sources(wholes, audience)
+    known.quotes.has(use.quote)
+      and use.keeps_sources(wholes, audience)
+      and use.is_own == own.passages.has(use.quote.passage)
   }
 
   claim every quote in known.quotes {
@@ -131,6 +142,7 @@ fn uses_of_quote(
 ) -> List<Use> {
   claim not result.is_empty()
   claim every use in result { use.quote == quote and use.keeps_sources(wholes, audience) }
+  claim every use in result { use.is_own == own.passages.has(quote.passage) }
 
   is_own = own.passages.has(quote.passage)
   known.spelling.figures_of(quote.passage)
@@ -146,7 +158,7 @@ fn use_of(
   audience: [Name],
 ) -> Use {
   proved require quote.passage.has_digit() or figures == ""
-  claim result.quote == quote and result.keeps_sources(wholes, audience)
+  claim result.quote == quote and result.is_own == is_own and result.keeps_sources(wholes, audience)
 
   var use = Use { quote, figures, sources: [], is_own }
   use.sources = quote.sources.filter(source => {
@@ -159,8 +171,14 @@ fn use_of(
 
 fn credits_for_quotes(known: Recollection, used: [Use], audience: [Name]) -> List<Credit> {
   claim every use in used { is_accounted_for(use.as_quote(), [], audience, result) }
+  claim every use in used {
+    not use.is_verbatim(known) or is_credited(use.quote.passage, result)
+  }
+
   claim every credit in result {
-    any use in used { is_from(credit, use.as_quote(), audience) }
+    any use in used {
+      is_from(credit, use.as_quote(), audience) and credit.is_passed_on == use.is_own
+    }
   }
 
   var credits = List<Credit>()
@@ -173,7 +191,10 @@ spec fn Use.as_quote(self) -> Quote { Quote { ..@quote, sources: @sources } }
 
 fn credits_for_quote(known: Recollection, use: Use, audience: [Name]) -> List<Credit> {
   claim is_accounted_for(use.as_quote(), [], audience, result)
-  claim every credit in result { is_from(credit, use.as_quote(), audience) }
+  claim if use.is_verbatim(known) { is_credited(use.quote.passage, result) }
+  claim every credit in result {
+    is_from(credit, use.as_quote(), audience) and credit.is_passed_on == use.is_own
+  }
 
   // **Having had one figure isn't having had another.** Unless everybody has had the quoted one,
   // each author of one that they haven't had is asked.
@@ -245,7 +266,7 @@ fn with_new_words(
   }
 
   claim every passage in own.passages {
-    is_attributed(passage, sender, result) or any use in used { use.quote.passage == passage }
+    is_attributed(passage, sender, result) or is_quoted_verbatim(passage, known, used)
   }
 
   respaced = respaced_runs(known, own.runs, used, quoted)
@@ -254,6 +275,10 @@ fn with_new_words(
   credits.append(inherited(respaced, credits))
   credits.append(inherited(nearest_runs(known, own.runs, credits, audience), credits))
   credits
+}
+
+spec fn is_quoted_verbatim(passage: Passage, known: Recollection, used: [Use]) -> Bool {
+  any use in used { use.quote.passage == passage and use.is_verbatim(known) }
 }
 
 // The sender is the author of whatever they aren't quoting, and of any figure that they've changed.
@@ -267,16 +292,12 @@ fn credits_for_new_words(
   claim every credit in result { is_new(credit, sender) and own.has(credit.passage) }
   claim every passage in own {
     (any credit in result { credit.passage == passage and credit.author == sender })
-      or (any use in used { use.quote.passage == passage })
+      or is_quoted_verbatim(passage, known, used)
       or any heir in respaced { heir.credit.passage == passage }
   }
 
   quoted = Set.of(
-    used
-        .filter(
-          use => use.sources.any(source => known.figures_of(use.quote, source) == use.figures)
-        )
-        .map(use => (use.quote.passage, use.figures))
+    used.filter(use => use.is_verbatim(known)).map(use => (use.quote.passage, use.figures))
       + respaced
         .filter(heir => heir.is_verbatim)
         .map(heir => (heir.credit.passage, heir.credit.figures))
@@ -284,7 +305,7 @@ fn credits_for_new_words(
 
   var credits = List<Credit>()
   prove every each in quoted {
-    (any use in used { use.quote.passage == each.0 })
+    is_quoted_verbatim(each.0, known, used)
       or any heir in respaced { heir.credit.passage == each.0 }
   }
 
@@ -308,7 +329,7 @@ fn credits_for_sender(
   quoted: Set<(Passage, Text)>,
 ) -> List<Credit> {
   claim every credit in result {
-    credit.passage == passage and credit.author == sender and credit.new_readers.is_empty()
+    credit.passage == passage and credit.author == sender and is_new(credit, sender)
   }
 
   claim not result.is_empty() or any each in quoted { each.0 == passage }

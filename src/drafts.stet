@@ -111,6 +111,9 @@ pub fn Draft.new(
     }
   }
 
+  // **Its readers get just the passages of its own text,** whatever else it quotes.
+  claim passes_on_just(result.credits, passages.passages_in(message.text))
+
   // **Just the secrets that forbid it hold it.**
   claim every secret: Secret {
     secrets.has_exposure(result.exposures, secret)
@@ -308,6 +311,15 @@ spec fn is_due(credit: Credit, sources: [Source], audience: [Name]) -> Bool {
   (credit.passage.has_digit() or not is_old_news(sources, audience)) and any source in sources {
     source.author == credit.author and not is_shared(source, audience)
   }
+}
+
+spec fn passes_on_just(credits: [Credit], own: Set<Passage>) -> Bool {
+  (every credit in credits { credit.is_passed_on == own.has(credit.passage) })
+    and every passage in own { is_credited(passage, credits) }
+}
+
+spec fn is_credited(passage: Passage, credits: [Credit]) -> Bool {
+  any credit in credits { credit.passage == passage }
 }
 
 spec fn is_attributed(passage: Passage, sender: Name, credits: [Credit]) -> Bool {

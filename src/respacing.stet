@@ -11,6 +11,7 @@ data Heir { credit: Credit, overlap: Int, is_verbatim: Bool = false }
 spec fn Heir.is_among(self, runs: Runs) -> Bool {
   runs.has_passage(@credit.passage)
     and @credit.new_readers.is_empty()
+    and @credit.is_passed_on
     and not @credit.lists_author()
 }
 
