@@ -17,7 +17,7 @@ pub spec fn Spelling.is_of(self, text: Str) -> Bool {
   @letters.chars.remaining() == spelling(text.chars.remaining())
 }
 
-// Whether the text has all of the other's letters in a row.
+// Whether the text has all of the other's letters in a row, and they're enough for a passage.
 pub spec fn has_all_of(text: Str, other: Str) -> Bool {
   any outer: Spelling {
     any inner: Spelling {
@@ -27,7 +27,7 @@ pub spec fn has_all_of(text: Str, other: Str) -> Bool {
 }
 
 pub spec fn Spelling.has_all_of(self, other: Spelling) -> Bool {
-  @letters.bytes.find_bytes(other.letters) is not none
+  other.letters.char_count() >= 12 and @letters.bytes.find_bytes(other.letters) is not none
 }
 
 pub fn Spelling.new(text: Str) -> Spelling {
@@ -45,12 +45,13 @@ pub fn Spelling.places(self, passage: Passage) -> List<Place> {
   places_in(@letters, passage, step: Text(passage).size)
 }
 
-// Returns the places that have all of another text, with the same figures.
+// Returns the places that have all of another text, with the same figures, if it has a passage.
 pub fn Spelling.places_of_all(self, other: Spelling) -> List<Place> {
   claim result.is_empty() or @has_all_of(other)
 
-  @places(Passage(other.letters))
-    .filter(place => @figures_at(place) == other.figures_at(other.whole()))
+  places = @places(Passage(other.letters))
+  if places.is_empty() or other.letters.char_count() < min_size { return [] }
+  places.filter(place => @figures_at(place) == other.figures_at(other.whole()))
 }
 
 pub fn Spelling.whole(self) -> Place { Place { start: 0, end: @letters.size } }
