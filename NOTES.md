@@ -30,7 +30,7 @@
 - The digits around a full stop or a colon can be those of any script, so "१.५" is a number too. The wide colon `：` counts as a colon.
 - A mark between two digits is any punctuation or symbol, with or without spaces around it, so "2. 5" is 2.5 and "2 5" is 25.
 - Whoever changes a quote's figure is an author of the words with that figure. Unless the room has had those, the message also waits for the authors of each other figure that it hasn't had.
-- A message keeps the passages that it had when it was sent, so a short sentence that an earlier version missed stays unprotected. Nor are the saved records checked at startup.
+- A message keeps the passages that it had when it was sent, and a hold keeps its authors. So a short sentence that an earlier version missed stays unprotected, and its readers keep whatever it recorded for them. Where it saved no figures, they're read from the first message that brought the person those words. The saved records aren't checked at startup.
 - An approval is for one message. Its readers can then repeat those words among themselves, and can find out who wrote them, but anybody further needs another approval.
 - If a quote of 20 letters or more was respaced and released, its author is credited with the released text's runs that lie inside it, or else with the one that overlaps it most. If that one is quoted in turn, the `ASK` may show a few more of their words than it has.
 - Whether a reader is new goes by what the sender has seen. If a reader got the words in a room that the sender isn't in, the author has to approve anyway. That can also happen if they only saw them inside a longer sentence, or with other spacing.
@@ -58,4 +58,4 @@
 - Commands have no rate limit, and a `SAY` or a `FORWARD` that's rejected costs no quota. So one person who keeps sending the costliest messages on all of their connections can add a second or two to everybody's replies.
 - The connection is closed after a failed `HELLO`, a line that isn't a command, or a line of over 4,100 bytes.
 - Nothing is ever deleted. Each sender has a quota of 2,000,000 entries, or what `--quota` says, which is about 15,000 messages of 20 words to five people. A message costs each reader an entry for each passage and each 100 bytes, even if it's refused, and one for each secret that holds it. A `MARK` costs an entry for each reader, which a `LIFT` doesn't give back. A message that costs over 100,000 gets `ERR too_long`.
-- All of the data is kept in memory too. One sender's whole default quota takes about 150 MB in a room of five, and 1.4 GB in a room of 16 with the longest names. Spent on marking the longest terms there, it would take about 1.8 GB.
+- All of the data is kept in memory too. One sender's whole default quota takes about 165 MB in a room of five, and 1.4 GB in a room of 16 with the longest names. Spent on marking the longest terms there, it would take about 1.8 GB.

@@ -139,7 +139,7 @@ Punctuation does tell two *figures* apart. They differ if one has a mark between
 It has these limits:
 - A paraphrase isn't caught, and nor is anything shorter than a passage, such as a bare "450,000", unless it's marked as a secret. Shorter ones would hold up everyday phrases.
 - A full stop or a colon between two digits is taken for part of a number, as in "1.5" or "10:30", so "I hid 5,000 in 2019.3 of us knew" is one sentence. Nor does a comma, a space or an emoji end one, so in "I had an affair, which is over", the first four words aren't protected by themselves.
-- **Other quotes can still get through in pieces.** If a quote is only part of a sentence both where it was written and where it's repeated, it's judged by its runs of 20 to 31 letters, and goes through if the room has had each of those somewhere. So can part of a message that takes more than three sentences, and a quote from a message that was saved before sentences were compared.
+- **Other quotes can still get through in pieces.** A quote is compared in one piece only if it's a whole message or one to three whole sentences, either where it was written or where it's repeated. Any other is judged by its runs of 20 to 31 letters. It goes through if the room has had each of those somewhere, and otherwise waits just for their authors. The same goes for any quote from a message that was saved before sentences were compared.
 - **For its new readers, a released or forwarded message has just the passages of its own text.** So they can repeat a short private sentence that was released inside a longer one, as they can a secret, since holding it would tell them that it was said in private. A released passage still needs its author's approval to go further, even if it was respaced.
 - **Scripts such as Hindi and Thai need longer passages.** Their vowel signs are ignored like accents, so it takes about twice as much text, and a six-word message may be too short. Korean needs very little, since a syllable is two or three letters.
 - The broker doesn't try to stop somebody who sets out to leak. They can split a quote into short messages, or use letters that look like other letters, spaces or punctuation, such as `ǃ`, `™` or a blank hieroglyph.
@@ -147,19 +147,20 @@ It has these limits:
 ## What's proved and what's tested
 The numbers are those of the rules in NOTES.md. `stet prove --list-claims` lists the claims.
 
-The broker keeps *records* for each person: the passages that they've been sent, and each one's authors and readers. The proofs show that it follows those records, but not that the records name the right authors, or hold only what that person could know. Two bugs in REVIEWS.md come of that:
-- **Somebody who repeats part of your message, or respaces it, can be recorded as an author of your words.** Your message then waits for them too, even if you forward it.
-- **A message that's released or forwarded brings some of its sender's records with it.** By trying its phrases in another room, a reader can find out which one was also said in private as a short sentence, and by whom.
+The broker keeps *records* for each person: the passages that they've been sent, each one's authors and readers, and the sentences and readers of each of their messages. The proofs show that it follows its records of passages. That the records name the right authors, and hold only what that person could know, is only tested.
 
 **Finding quotes (1, 2).**
 - Proved: any whole words with 20 letters include a passage, and so does any message with 12. Whole sentences with 12 to 19 are a passage, whatever is inside them. A later message is searched for every passage whose letters it has in a row, whatever is between them. Respelling it with characters that stand for the same letters changes nothing.
 - Only tested: which letters each character stands for (for all of Unicode), and which marks end a sentence.
 
-**Holding them (1, 8).**
-- Proved: when a message is delivered, each reader's records get its passages. A passage that's in the sender's records is credited to its authors there, or to one who has shared it with the whole room already. Any other is credited to the sender.
+**Holding them (1, 8, 13, 14, 15).**
+- Proved: when a message is delivered, each reader's records get all of the passages of its own text, and no new ones besides, whatever it quotes. One that isn't in the sender's records is credited to the sender, or to somebody whose approval the message needs.
 - Proved: the records list nobody as a reader whose inbox doesn't have the words.
-- Proved: if a message has a passage from its sender's records, and some member has never been sent it, the message is held for each of that passage's authors. Forwarding it can count as the sender's own approval, and nobody else's.
-- Proved: nobody has to approve unless the records name them as an author of a passage that the message has, or one of their secrets holds it.
+- Proved: if a message has a passage from its sender's records, and no one author has shared it with the whole room, the message is held for each of its authors who has a new reader other than themselves. Forwarding it can count as the sender's own approval, and nobody else's.
+- Proved: the only exception to that is a text with all of a message of 12 letters or more in its sender's inbox, which either the whole room has read, or that author had read before the sender got the passage from them. If that message's readers aren't on record, as in an earlier version's data, it only has to be the older one. That the exception covers just the words inside that message is only tested.
+- Proved, for the step that judges one passage: unless the room has had it with the quoted figures, it's held for each author of figures that the room hasn't had. Reading a text's figures is only tested.
+- Proved: nobody has to approve for a passage unless the message has it, and the records name them as an author who hasn't shared it with the whole room.
+- Only tested: that a sentence is held just if the room hasn't had it in one piece, and for whom. So are that trying a released message's phrases tells its readers nothing more, that a respaced quote keeps its author, and that a reply gives its author no say.
 - Proved: a held message isn't delivered until everybody it's held for has approved, whether or not they've been asked. The last approval sends it, unless the room's members have changed.
 - Proved: you can only approve for yourself. An `APPROVE` counts just for the message that you were asked about, and a `FORWARD` just for the new message.
 - Proved: `REFUSE` and `WITHDRAW` end the hold that they name, and no other, so it can't be approved afterward.
@@ -170,7 +171,7 @@ The broker keeps *records* for each person: the passages that they've been sent,
 - Proved: a message is held for a secret's owner if its sender has the secret open, it has the term's letters in a row, and its room has a member outside the circles that the sender has open for that owner and term. No other secret holds it. It then waits for the owner as for any author.
 - Proved: only `MARK`, `LIFT` and `IGNORE` change anybody's secrets, so a release doesn't. What a message adds to its readers' records doesn't depend on any secret. With the proof against probing, that means somebody outside the circle can't find a secret by the replies to their `SAY` or `FORWARD`.
 - Proved: only its owner can lift a secret, which closes no other, and tells only those who have it open. Anybody else who has it open can ignore it, which closes it for them alone, and tells nobody else.
-- Only tested: that a `LIFT` reaches the whole circle, counting an owner's secrets, which error a `MARK` gets, the words of a `SECRET`, and how a `HELD` or an `ASK` shows secrets.
+- Only tested: that a `LIFT` reaches the whole circle, counting an owner's secrets, which error a `MARK` gets, and which place a `SECRET`, a `HELD` or an `ASK` shows for a term.
 
 **Forwarding (11, 12).**
 - Proved: a `FORWARD` is rejected unless the person is in the room and sent that message. Otherwise it's accepted just if a `SAY` of the text would be, and costs the same.
@@ -185,11 +186,11 @@ The broker keeps *records* for each person: the passages that they've been sent,
 
 **Probing (3).**
 - Proved: the reply to `SAY` or `FORWARD`, the sender's new events, and their quota and records afterward depend only on the command, the operator's settings, and their own inbox, records, open secrets and quota. Those don't change unless they're sent an event.
-- That's less than rule 3, since a person's records can hold more than they've seen, as above. It also says nothing about how long a reply takes, a failure to save, or what an author's answer gives away. Turning replies and events into lines is only tested.
+- That's less than rule 3, since it's only tested that a person's records give away no more than they've seen, and who wrote it. It also says nothing about how long a reply takes, a failure to save, or what an author's answer gives away. Turning replies and events into lines is only tested.
 
 **Asks (4).**
 - Proved: each excerpt in an `ASK` is part of a message in that person's own inbox.
-- Only tested: that the excerpts are just the words that were quoted, and that the sender's quota pays for their size.
+- Only tested: that the excerpts are just the words that were quoted, which figure they show, and that the sender's quota pays for their size.
 
 **Members (5).**
 - Proved: only a room's members can write to it, and their message is accepted unless it costs too much. It's delivered once to each of the members that the room has at that moment, and to nobody else. A connection sends commands and is sent events only as the person that its token was found to belong to.
@@ -201,4 +202,4 @@ The broker keeps *records* for each person: the passages that they've been sent,
 
 The proofs are about calls that don't panic, and they trust Stet's libraries, including the store. Those that need the records to be true start from an empty data folder, and nothing checks the records that are already in one.
 
-Generated mediations compare the server's every reply and event with those of a plain broker, src/model.tests. Their quotes overlap, are cut short, and are respaced and passed on, messages are forwarded, terms are marked, lifted and ignored, and the server restarts with other rooms or loses power. They're all in ASCII.
+Generated mediations compare the server's every reply and event with those of a plain broker, src/model.tests. Their quotes overlap, are cut short, are put together from halves, have their figures changed, and are respaced and passed on, messages are forwarded, terms are marked, lifted and ignored, and the server restarts with other rooms or loses power. They're all in ASCII.
