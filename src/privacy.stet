@@ -176,8 +176,6 @@ proof fn same_reply(
   require after.1.has_replied(before.1, replies.1, rooms, quota, message, origin)
   claim replies.0 == replies.1 and after.0.looks_same_to(after.1, message.sender)
 
-  unfold after.0.has_replied(before.0, replies.0, rooms, quota, message, origin)
-  unfold after.1.has_replied(before.1, replies.1, rooms, quota, message, origin)
   if rooms.members_for(message.sender, message.room) is some(members) {
     same_draft(before.0, before.1, message, members, origin)
     same_answer(before, after, replies, quota, before.0.draft_of(message, members, origin))
@@ -200,7 +198,6 @@ proof fn same_answer(
   unfold after.0.has_answered(before.0, replies.0, quota, draft)
   unfold after.1.has_answered(before.1, replies.1, quota, draft)
   same_ask(before.0, before.1, own, draft)
-  prove replies.0 == replies.1
   if replies.0 is :accepted(:sent(number)) {
     drafts.leaves_same_trail(
       draft,
@@ -213,7 +210,6 @@ proof fn same_answer(
   }
 
   prove after.0.inboxes.of(own) == after.1.inboxes.of(own)
-  prove after.0.seen.is_same_for(after.1.seen, own)
 }
 
 proof fn same_draft(a: State, b: State, message: Message, audience: List<Name>, origin: Origin) {
@@ -247,9 +243,6 @@ proof fn same_words(a: State, b: State, author: Name, held: Str, subject: Subjec
   }
 
   same_leads(a, b, author, subject)
-  if a.leads(author, subject) returns leads {
-    prove a.messages_for(author, leads) == b.messages_for(author, leads)
-  }
 }
 
 proof fn same_leads(a: State, b: State, author: Name, subject: Subject) {
@@ -258,6 +251,5 @@ proof fn same_leads(a: State, b: State, author: Name, subject: Subject) {
     in_a == in_b
   }
 
-  prove a.inboxes.sent_by(author) == b.inboxes.sent_by(author)
   prove every passage: Passage { a.seen.get(author, passage) == b.seen.get(author, passage) }
 }

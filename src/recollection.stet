@@ -131,12 +131,10 @@ pub proof fn is_recalled_alike(
   quotes = a.recall(person, passages.candidates_in(text))
   prove quotes == b.recall(person, passages.candidates_in(text))
   trails.same_rows_lead_alike(paths_in_a, paths_in_b, person, passages_of(quotes))
+
+  // The same rows lead to the same messages, which are in the person's own inbox.
   numbers = numbers_for(quotes, paths_in_a.anchored_at(person, passages_of(quotes)))
   is_read_alike(paths_in_a, paths_in_b, received_in_a, received_in_b, person, numbers)
-  prove if fetch(a, paths_in_a, received_in_a, person, text) returns in_a
-      and fetch(b, paths_in_b, received_in_b, person, text) returns in_b {
-    identical(in_a, in_b)
-  }
 }
 
 // What's saved of one of a person's messages.

@@ -43,6 +43,8 @@ proof fn same_repeats(
   )
 
   trails.same_rows_lead_alike(paths_in_a, paths_in_b, sender, runs)
+
+  // The same rows lead to the same messages, which are in the sender's own inbox.
   numbers = unread(known, paths_in_a.repeats_of(sender, runs))
   recollection.is_read_alike(paths_in_a, paths_in_b, received_in_a, received_in_b, sender, numbers)
 }

@@ -71,6 +71,7 @@ proof fn old_news_was_sent(state: State, person: Name, passage: Passage, audienc
   }
 
   if state.is_valid() and state.seen.sources(person, passage) is some(sources) {
+    // Whoever a source lists has been sent the words, and old news lists the whole audience.
     prove every source in sources {
       every reader: Name {
         if source.lists(reader) { state.inboxes.was_sent(reader, passage) }

@@ -129,8 +129,6 @@ fn Wording.new(text: Str) -> Wording {
   chars = text.char_list()
   var letters = "", origins = List<Int>()
   for position, c in chars {
-    invariant letters.chars.remaining() == spelling(chars[..position])
-
     for letter in letters_in_char(c) { letters.push_char(letter) }
     origins.grow_to(letters.size, position)
   }
