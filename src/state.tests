@@ -305,7 +305,8 @@ test "a private sentence is held just if the room hasn't had it in one piece, ho
   }
 
   // These letters keep Ann's other words from being quoted.
-  quote = "{frames.1.before.replace(" ", "x ")}{sentence}{frames.1.after.replace(" ", " x")}"
+  before = frames.1.before.replace(" ", "x ").replace(".x", "x.")
+  quote = "{before}{sentence}{frames.1.after.replace(" ", " x")}"
   expect state.tell(:al, :joint, quote) == if turns.has(:whole) { [] } else { ["ann"] }
 }
 
