@@ -836,6 +836,16 @@ test "an ask shows the figure that was quoted, if its author wrote that one" {
   })
 }
 
+test "nor does it show the start of another figure with the same digits" {
+  with_shared_rooms(() => {
+    offers = ["1.2/50", "12.50", "1250"].map(sum => "I could possibly pay her {sum} a monthly sum")
+    for text in offers { say_all([("ann", "ann-side {text}")]) }
+
+    expect reply_to("al", "SAY joint {offers[2]}") == "OK held 4"
+    expect last_event("ann") == "ASK 4 joint al bea,bob {offers[2]}"
+  })
+}
+
 // ## Secrets
 
 const floor = "My real floor is 450,000 and he must not know"

@@ -118,9 +118,20 @@ fn points_at(text: Str, span: (Int, Int)) -> List<Int> {
   points_in(text).filter(at => span.0 < at < span.1).map(at => at - span.0)
 }
 
-// The same, with any that are at its ends.
-fn points_around(text: Str, span: (Int, Int)) -> List<Int> {
-  points_at(text, (span.0 - 1, span.1 + 1))
+// Whether two spans have the same points, in them and in up to 31 digits that they share each side.
+fn are_alike(a: Str, in_a: (Int, Int), b: Str, in_b: (Int, Int)) -> Bool {
+  size = in_a.1 - in_a.0
+  var start = 0, end = size
+  while start > -31 and is_same_digit(a, in_a.0 + start - 1, b, in_b.0 + start - 1) { start -= 1 }
+  while end < size + 31 and is_same_digit(a, in_a.0 + end, b, in_b.0 + end) { end += 1 }
+  points_at(a, (in_a.0 + start - 1, in_a.0 + end + 1))
+    == points_at(b, (in_b.0 + start - 1, in_b.0 + end + 1))
+}
+
+fn is_same_digit(a: Str, in_a: Int, b: Str, in_b: Int) -> Bool {
+  letters(a).bytes.get(in_a) is some(byte)
+    and byte.is_digit()
+    and letters(b).bytes.get(in_b) == byte
 }
 
 // Returns the points of each way in which the text writes the passage's figures.
@@ -721,10 +732,9 @@ fn Broker.as_first_seen(self, author: Str, held: Post, quoted: [Credit]) -> List
 
   var spans = List.filled(seen.size, List<(Int, Int)>())
   for at, credit in quoted {
-    wanted = points_around(held.text, held.span_of(credit))
     choices = (corrected.sorted() + [firsts[at]] + firsts.sorted()).flat_map(index => {
       spans_of(seen[index].text, credit.passage)
-        .filter(span => points_around(seen[index].text, span) == wanted)
+        .filter(span => are_alike(seen[index].text, span, held.text, held.span_of(credit)))
         .map(span => (index, span))
     })
 

@@ -127,11 +127,10 @@ fn places_for(
 // Returns the first of the choices that has the quote with the same figures, and where.
 fn find_like(held: Spelling, quote: Place, spellings: [Spelling], choices: [Int]) -> (Int, Place)? {
   passage = held.passage_at(quote)
-  figures = held.figures_around(quote)
   for at in choices {
     spelling = spellings[at]
     for place in spelling.places(passage) {
-      if spelling.figures_around(place) == figures { return (at, place) }
+      if spelling.has_figures_of(place, held, quote) { return (at, place) }
     }
   }
 

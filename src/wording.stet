@@ -100,9 +100,21 @@ pub fn Spelling.figures_at(self, place: Place) -> Text {
   figures
 }
 
-// The same, and whether it starts or ends at a point, as "5 percent" does in "1.5 percent".
-pub fn Spelling.figures_around(self, place: Place) -> (Bool, Text, Bool) {
-  (@points.has(place.start), @figures_at(place), @points.has(place.end))
+// Whether another text has the same figures at a place with the same letters. That includes any
+// that run past its ends, as "1.5" does for "5 percent", for as long as their digits are the same.
+pub fn Spelling.has_figures_of(self, place: Place, other: Spelling, at: Place) -> Bool {
+  var before = @letters[..place.start].common_suffix(other.letters[..at.start].last_bytes(max_size))
+  after = @letters[place.end..].common_prefix(other.letters[at.end..].first_bytes(max_size))
+  var start = 0, end = place.size()
+  while before.next_back() is some(c) and unicode.is_digit(c) { start -= c.utf8_size() }
+  for c in after.chars {
+    if not unicode.is_digit(c) { break }
+    end += c.utf8_size()
+  }
+
+  every offset in start..=end {
+    @points.has(place.start + offset) == other.points.has(at.start + offset)
+  }
 }
 
 // Returns the figures of each place that has the passage, once each.
