@@ -702,6 +702,17 @@ fn Broker.ask(edit self, at: Int, author: Text) {
 
 fn in_order(names: [Text]) -> List<Text> { Set.of(names).keys().sorted() }
 
+// Returns its digits, with a full stop at each point.
+fn Credit.figures(self) -> Text {
+  var figures = ""
+  for at, byte in @passage.bytes {
+    if @points.has(at) { figures.push('.') }
+    if byte.is_digit() { figures.push_char(Char(byte)) }
+  }
+
+  figures
+}
+
 // A passage is shown from the first message that had it, unless another has the quoted figures.
 fn Broker.as_first_seen(self, author: Str, held: Post, quoted: [Credit]) -> List<Text> {
   seen = @posts_sent_to(author)
@@ -724,7 +735,7 @@ fn Broker.as_first_seen(self, author: Str, held: Post, quoted: [Credit]) -> List
         return forms_of(seen[index].text, written).has(credit.points)
       }
 
-      seen[index].credits.any(it => it.passage == written and it.points == credit.points)
+      seen[index].credits.any(it => it.passage == written and it.figures() == credit.figures())
     }) else continue
 
     if exact > having[0] { corrected.push(exact) }
