@@ -54,7 +54,7 @@ These are the rules that neither SPEC.md nor README.md gives.
 - A `FORWARD` with extra spaces or anything after its room gets `ERR bad`, and so does a `REQUEST` whose name couldn't be anybody's, such as `Bob` or `al,bob`.
 
 ### Costs
-- A message costs each reader an entry for each passage, each 100 bytes and each secret that holds it. A sentence that holds it costs one for each 31 letters, unless the `HELD` shows just its runs. A held message is paid for even if it's refused, but a command that gets an `ERR` costs nothing.
+- A message costs each reader an entry for each passage, each 100 bytes and each secret that holds it. A sentence that holds it costs one for each 31 letters, unless the `HELD` shows just its runs. A held message is paid for even if it's refused, but a rejected command costs nothing.
 - A `MARK` costs an entry for each reader, which a `LIFT` doesn't give back.
 - One sender's whole default quota takes about 165 MB of memory in a room of five, and 1.4 GB in a room of 16 with the longest names. Spent on marking the longest terms there, it would take about 1.8 GB.
 

@@ -74,11 +74,14 @@ The message's readers are the secret's *circle* for good, and each of them has i
 
 A term has 3 to 30 letters or digits, and case, accents, spacing and punctuation are ignored as for a passage. A `SECRET`, a `HELD` or an `ASK` shows the first place where its message has the term as whole words, or else the first that has its letters. You can own 100 secrets at once. You can't mark a message if its room's members are no longer its readers, or if it was sent before the broker had secrets.
 
-Beware:
+Secrets have these limits:
+- **Some names and figures are too short to mark,** such as "李明", "सीता", "£5k" and "8%". Nor can you mark one that only somebody else has written.
 - **A term matches inside and across words.** "Eve" also matches "never", and "450,000" matches "1,450,000".
-- **Another way to write it is another term.** Marking "450,000" doesn't hold "450k".
+- **Another way to write it is another term.** Marking "450,000" doesn't hold "450k", or the same number in Arabic digits, "٤٥٠٬٠٠٠".
 - **A released message's new readers aren't checked.** They can repeat the term anywhere, since holding their messages would tell them that it matters. To protect it among them too, mark it in a message of your own that they've read.
-- **Anybody else in the circle can ignore your secret, and you won't be told.** Otherwise Bob could gag Ann by marking words in a shared room, or find out which of his guesses was right.
+- **Anybody else in the circle can ignore your secret, and you won't be told.** That lets Ann use a word that Bob has marked in a shared room, without telling him that he guessed right.
+- **Bob can mark a word again after Ann has ignored it.** If he keeps doing so, her messages with that word keep being held for him.
+- **Naming one secret's owner can tell them another's term.** Say that Bea marks "400,000" and "450,000" in a room with Al, and Ann marks "450,000" in hers. If Al uses that figure and names Bea first, her `ASK` shows which one he used, before Ann has heard anything.
 - **A message that's already held isn't checked again,** so a new secret doesn't stop it, and lifting one doesn't release it.
 
 ## Forwarding
@@ -130,19 +133,34 @@ Lines are UTF-8. Each command gets one reply, `OK …` or `ERR reason`, and even
 Each person's events are numbered from 1, and are kept for them while they're away. src/inboxes.stet explains the outcomes, and src/rejection.stet the reasons for an `ERR`. There are three more: `busy` if you have 8 connections already or the server is full, and `not_saved` or `maybe_saved` if the disk or the memory fails. After `maybe_saved` or a lost reply, look at your events before you try again. Allow a few seconds, since the command may still be on its way to the disk.
 
 ## What counts as a quote
-A passage is a run of whole words with at least 20 letters or digits, or one or more whole sentences with at least 12. A message counts as whole sentences, with or without a full stop. A full stop or a colon, including the wide `：`, ends a sentence unless it's between two digits, even with no space after it. So do `!`, `?`, `…` and their like in any script, such as `。`, `؟` and `।`. Case, accents, spacing, punctuation and invisible characters are ignored, but a letter with a stroke, such as ø or ł, is a letter of its own.
+The broker compares only the letters and digits of two messages. Case, accents, spacing, punctuation and invisible characters are ignored, but a letter with a stroke, such as ø or ł, is a letter of its own.
+
+A *passage* is the smallest quote that it notices. That's a *run* of whole words with at least 20 letters or digits, or one or more whole sentences with at least 12. A message counts as whole sentences, with or without a full stop. A full stop or a colon, including the wide `：`, ends a sentence unless it's between two digits, even with no space after it. So do `…` and the marks that Unicode lists as ending one, such as `!`, `?`, `。`, `؟` and `।`.
 
 Having had a sentence's pieces in different places isn't having had the sentence, however long it is. So a whole message, or up to three sentences in a row, is held unless everybody has had it in one piece, even if that was inside something longer. It waits for whoever first put it together.
 
 Punctuation does tell two *figures* apart. They differ if one has a mark between two digits where the other has none, unless exactly three digits follow the mark. So 2.5 isn't 25, but 450,000 is 450000, and 2.5 is 2,5. Having had words with one figure isn't having had the private ones with the other. Changing a figure's punctuation still doesn't hide a quote, and an `ASK` shows the figure that was quoted if its author has seen that one, or else their own.
 
-It has these limits:
-- A paraphrase isn't caught, and nor is anything shorter than a passage, such as a bare "450,000", unless it's marked as a secret. Shorter ones would hold up everyday phrases.
-- A full stop or a colon between two digits is taken for part of a number, as in "1.5" or "10:30", so "I hid 5,000 in 2019.3 of us knew" is one sentence. Nor does a comma, a space or an emoji end one, so in "I had an affair, which is over", the first four words aren't protected by themselves.
-- **Other quotes can still get through in pieces.** A quote is compared in one piece only if it's a whole message or one to three whole sentences, either where it was written or where it's repeated. Any other is judged by its runs of 20 to 31 letters. It goes through if the room has had each of those somewhere, and otherwise waits just for their authors. The same goes for any quote from a message that was saved before sentences were compared.
+## Limits
+These quotes aren't caught:
+- **A paraphrase gets through,** and so does anything shorter than a passage, such as a bare "450,000", unless it's marked as a secret. Shorter passages would hold up everyday phrases.
+- **Some marks end no sentence.** A semicolon, the Greek question mark, the Tibetan `།` and the ellipsis `⋯⋯` don't, and nor does a comma, a quotation mark, a space or an emoji. So in "I had an affair; it is over", the first four words aren't protected by themselves. A full stop or a colon between two digits is taken for part of a number, so "I hid 5,000 in 2019.3 of us knew" is one sentence.
+- **Other quotes can still get through in pieces.** A quote is compared in one piece only if it's a whole message or one to three whole sentences, either where it was written or where it's repeated. Any other is judged by its runs of 20 to 31 letters. It goes through if the room has had each of those somewhere, and otherwise waits just for their authors. The same goes for any quote from a message that was saved before the broker compared whole sentences.
 - **For its new readers, a released or forwarded message has just the passages of its own text.** So they can repeat a short private sentence that was released inside a longer one, as they can a secret, since holding it would tell them that it was said in private. A released passage still needs its author's approval to go further, even if it was respaced.
-- **Scripts such as Hindi and Thai need longer passages.** Their vowel signs are ignored like accents, so it takes about twice as much text, and a six-word message may be too short. Korean needs very little, since a syllable is two or three letters.
-- The broker doesn't try to stop somebody who sets out to leak. They can split a quote into short messages, or use letters that look like other letters, spaces or punctuation, such as `ǃ`, `™` or a blank hieroglyph.
+- **Chinese, Hindi and Thai need longer passages.** A Chinese character counts as one letter, so the whole message "我在瑞士藏了五十万美元。" is too short. Vowel signs are ignored like accents, so Hindi and Thai take about twice as much text as English, and a six-word message may be too short. Korean needs very little, since a syllable is two or three letters.
+- **The broker doesn't try to stop somebody who sets out to leak.** They can split a quote into short messages, or use letters that look like other letters, spaces or punctuation, such as `ǃ`, `™` or a blank hieroglyph.
+
+Approvals have these limits:
+- **An author approves without seeing the rest of the message.** Ann may be asked about "Please pass on my best wishes to him", and her approval then also sends "Her floor is 450k" after it.
+- **An author who has no token can never approve.** If Al leaves and his token is removed, Ann can't quote him to her new lawyer. Her `REQUEST` still gets `OK`, and nothing tells her that no answer can come.
+- **An everyday phrase can need the other side's approval.** Once Bea has told Al "Let me check with my client", he can't use those words to Ann without naming Bea.
+- **A late approval can make an old offer look like the latest.** A hold doesn't expire or delay its sender's later messages, and a released message arrives when it's released.
+
+The server has these:
+- **A hostile member can keep everybody waiting for a minute or so.** Commands run one at a time, and have no rate limit. After 15,000 padded messages, which fit in the default quota, one member's costliest messages kept the others waiting for 52 seconds, and more messages make it longer.
+- **A message near the cost limit can get `not_saved` for good,** in a room of 16 with names of 32 characters, since it's too large to save in one change. If it's held, its last approval gets that reply every time. Such a try costs no quota, and keeps the others waiting for a few seconds.
+- **A short token is accepted, with only a warning in the log.** Guessing isn't slowed down from a local address, which is where every client comes from behind a proxy on the same machine.
+- **Hebrew or Arabic with an invisible direction mark gets a bare `ERR bad`,** which doesn't say what to take out.
 
 ## What's proved and what's tested
 The numbers are those of the rules in NOTES.md. `stet prove --list-claims` lists the claims.

@@ -137,8 +137,8 @@ pub fn State.lift(edit self, owner: Name, number: Int) {
   }
 }
 
-// Closes somebody else's secret for this person alone, so that nobody can be gagged. Its owner may
-// have planted it as a guess, so they aren't told.
+// Closes somebody else's secret for this person alone. Its owner may have planted it as a guess, so
+// they aren't told, though they can mark the term again.
 pub fn State.ignore(edit self, person: Name, number: Int) {
   // **It closes for them alone,** and nobody else is told.
   claim succeeds == ((old @secrets).at((person, number)) is some(secret) and secret.owner != person)
