@@ -1,40 +1,66 @@
 # Quotes Stay in the Room
-A chat broker for negotiations. Each side has a private room, and everyone shares a joint one. If a message repeats words that some of its readers would be seeing for the first time, the broker holds it until whoever wrote those words agrees to release it.
+This is a chat server for negotiations, such as a family mediation. Each side has a private room with its lawyer, and everyone shares a joint room. It's easy to paste something from one into the other by mistake. So if a message repeats words that some of its readers would be seeing for the first time, the server, which we call the *broker*, holds it until whoever wrote those words agrees to release it.
 
-## Running it
-Build it with `stet build`, which writes tmp/main. Then list the rooms, and give each person a token:
+## Trying it
+In this example, Al is Ann's lawyer and Bea is Bob's. Run these commands in bash, from the project's folder. They build the broker, list the rooms, give each person a secret token, and start it on an empty data folder.
 
-    cat > /tmp/rooms.txt <<END
-    joint: ann al bob bea
-    ann-side: ann al  # Al is Ann's lawyer
-    bob-side: bob bea
-    END
-    export TOKENS=$(for name in ann al bob bea; do echo $name:$(openssl rand -hex 16); done | paste -sd,)
-    echo $TOKENS
-    tmp/main --listen 127.0.0.1:7000 --rooms /tmp/rooms.txt --data data
+    stet build
+    demo=$(mktemp -d)
+    printf '%s\n' 'joint: ann al bob bea' 'ann-side: ann al' 'bob-side: bob bea' > $demo/rooms.txt
+    token() { od -An -N16 -tx1 /dev/urandom | tr -d ' \n'; }
+    ann=$(token) al=$(token) bob=$(token) bea=$(token)
+    export TOKENS=ann:$ann,al:$al,bob:$bob,bea:$bea
+    tmp/main --listen 127.0.0.1:7000 --rooms $demo/rooms.txt --data $demo/data &
+    sleep 1
 
-Connect with any client that sends lines, such as `nc 127.0.0.1 7000`. Neither the connection nor the data folder is encrypted, so use a TLS proxy or a tunnel for clients on other machines.
+Any client that sends lines over TCP will do, such as `nc`. This small one signs in with a token, sends one command, and prints what it gets. Signing in shows all that the person has been sent so far.
 
-    al>  HELLO (Al's token)
-         OK al
-    al>  SAY ann-side Between us, don't go below 450,000 for the house.
-         OK sent 1
-         MESSAGE 1 ann-side al Between us, don't go below 450,000 for the house.
+    send() {
+      exec 3<>/dev/tcp/127.0.0.1/7000
+      printf 'HELLO %s\n%s\n' "$1" "$2" >&3
+      while read -r -t 1 line <&3; do echo "$line"; done
+      exec 3<&-
+    }
 
-    ann> HELLO (Ann's token)
-         OK ann
-         MESSAGE 1 ann-side al Between us, don't go below 450,000 for the house.
-    ann> SAY joint Al says DONT go be low 450.000 for-the-house!
-         OK held 2
-         HELD 2 joint al DONT go be low 450.000 for-the-house
+Al advises Ann in private. She repeats his words in the joint room, and her message is held, although she has spelled them differently.
 
-    al   ASK 2 joint ann bea,bob don't go below 450,000 for the house
-    al>  REFUSE 2
-         OK
-         CLOSED 3 2 refused
+    $ send $al 'SAY ann-side Between us, do not go below 450,000 for the house.'
+    OK al
+    OK sent 1
+    MESSAGE 1 ann-side al Between us, do not go below 450,000 for the house.
+
+    $ send $ann 'SAY joint Al says DO NOT go below 450000 for the house'
+    OK ann
+    MESSAGE 1 ann-side al Between us, do not go below 450,000 for the house.
+    OK held 2
+    HELD 2 joint al DO NOT go below 450000 for the house
+
+Al is asked whether Bea and Bob may see his words. He approves, and only then is the message sent. If he had sent `REFUSE 2`, they would never have heard of it.
+
+    $ send $al 'APPROVE 2'
+    OK al
+    MESSAGE 1 ann-side al Between us, do not go below 450,000 for the house.
+    ASK 2 joint ann bea,bob do not go below 450,000 for the house
+    OK
+    CLOSED 3 2 approved
+    MESSAGE 4 joint ann Al says DO NOT go below 450000 for the house
+
+Stop the broker with `kill $!`.
+
+An approval is for that one message. Bob and Bea can now repeat those words in the joint room or between themselves, but it takes another approval for them to reach anybody else. Your own words are held in the same way, since pasting into the wrong room is the likeliest accident.
+
+## Running it for real
+- **The rooms file** has a line for each room, and `#` starts a comment. A room has up to 16 members. A room's or a person's name is 1 to 32 lower-case letters, digits or hyphens. The rooms and the tokens are read at startup.
+- **Make each token from 16 random bytes,** as the example does.
+- **Nothing is encrypted,** on the connection or in the data folder. Use a TLS proxy or a tunnel for clients on other machines.
+- **Nothing is ever deleted,** and all of the data is kept in memory too. So each sender has a quota of 2,000,000 entries, or what `--quota` says. That's about 15,000 messages of 20 words to five people, and NOTES.md says what each command costs.
 
 ## Who is asked
-Al was asked at once there, because he's in the joint room and his was the only approval missing, so he could have read the message anyway. The same happens when somebody else's approval leaves a member's as the only one missing. A sender who is an author is asked at once too, unless they've approved by forwarding. Any other author hears nothing unless the sender names them, and the message still waits for them. Here Bob has sent Ann "I would accept 430,000. I would accept 435,000." in a room of their own:
+The examples from here on each start on empty data. `ann>` marks a line that Ann sends, and the other lines are what the named person gets.
+
+Al was asked at once above, because he's in the joint room and his was the only approval missing, so he could have read the message anyway. The same happens when somebody else's approval leaves a member's as the only one missing. A sender who is an author is asked at once too, unless they've approved by forwarding. Any other author hears nothing unless the sender names them, and the message still waits for them.
+
+Here Bob has sent Ann "I would accept 430,000. I would accept 435,000." in a room that just the two of them share:
 
     ann> SAY ann-side I would accept 435,000
          OK held 2
@@ -47,7 +73,7 @@ Al was asked at once there, because he's in the joint room and his was the only 
 
 **Think before you name an author. It tells them which of their words were used, by whom and to whom,** even if you withdraw the message afterward. Ann has just given Bob her figure. If she had sent `WITHDRAW 2` instead, he would have heard nothing.
 
-Nobody is asked twice about one message, so naming an author who has been asked changes nothing. An author who was never asked isn't told when the hold ends.
+Nobody is asked twice about one message, so naming an author who has been asked changes nothing. One refusal ends the hold, and an author who was never asked isn't told when it ends.
 
 ## Secrets
 What matters most is often shorter than a passage. So you can mark a figure or a name in one of your own messages, by its `MESSAGE` number:
@@ -90,7 +116,10 @@ To put an agreed draft to the other side, forward your own message by its `MESSA
     al>  SAY ann-side Ann will take 500,000 for the house.
          OK sent 1
          MESSAGE 1 ann-side al Ann will take 500,000 for the house.
-         MESSAGE 2 ann-side ann Send it
+    ann> SAY ann-side Send it
+         OK sent 2
+
+    al   MESSAGE 2 ann-side ann Send it
     al>  FORWARD 1 joint
          OK sent 3
          MESSAGE 3 joint al Ann will take 500,000 for the house.
@@ -101,14 +130,14 @@ To put an agreed draft to the other side, forward your own message by its `MESSA
 
 Any message that you've sent will do, however old, and the room can be the same one. Its readers get a new message, which doesn't say where it came from. In all else it's a `SAY` of that text, with the same cost and limits, and your approval is for this one message. It's still held in two cases:
 - **One of your own secrets holds it.** The command then approves nothing, and does just what a `SAY` would, so that a mistyped number can't give a marked figure away.
-- **It needs somebody else's approval,** because it quotes them or has a term that they've marked. It waits for them, but not for you.
+- **It needs somebody else's approval,** because it quotes them or has a term that they've marked. It waits for them, but not for you. Their saying "Send it" isn't an approval.
 
-A reply such as "500,000 for the house? Yes, send it" doesn't hold it. When any of a message's readers sends all of its text on, by `FORWARD` or `SAY`, nobody has to approve just because they read it and repeated part of it, however they spaced it. Their reply is still protected where it's quoted by itself.
+A reply such as "500,000 for the house? Yes, send it" doesn't hold it. When any of a message's readers sends all of its text on, by `FORWARD` or `SAY`, nobody has to approve just because they read it and repeated part of it, however they spaced it. Their reply is still protected where it's quoted by itself, and it does hold the message if the sender can't tell that it was a reply.
 
 ## The protocol
-Lines are UTF-8. Each command gets one reply, `OK …` or `ERR reason`, and events can arrive between replies.
+Lines are UTF-8. Each command gets one reply, `OK …` or `ERR reason`, and events can arrive between replies. Each person's events are numbered from 1, and are kept for them while they're away.
 
-| Command | Reply | |
+| Command | Reply | What it does |
 |-|-|-|
 | `HELLO token [n]` | `OK name` | Comes first. Your events follow, from the start or after number n |
 | `ROOMS` | `OK room=member,… …` | Lists your rooms |
@@ -121,16 +150,45 @@ Lines are UTF-8. Each command gets one reply, `OK …` or `ERR reason`, and even
 | `LIFT n` | `OK` | Ends your own `SECRET n` for everybody. It costs no quota |
 | `IGNORE n` | `OK` | Closes your `SECRET n`, which somebody else owns, for you alone. It costs no quota |
 
-| Event | |
+| Event | What it means |
 |-|-|
 | `MESSAGE n room sender text` | Every member gets a copy, including the sender |
 | `HELD n room authors words` | Your message is waiting for these authors, because of these words |
 | `UNASKED n m authors` | These authors of your hold m haven't been asked. It comes once, after the `HELD` and any `ASK` of your own |
 | `ASK n room sender readers words` | May these new readers see your words? |
 | `SECRET n room owner words` | The owner has marked these words, in a message that you've read |
-| `CLOSED n m outcome` | Your hold m was `released`, `refused`, `withdrawn` or `outdated`, your ask m was `approved`, `refused` or `dropped`, or your secret m was `lifted` or `ignored` |
+| `CLOSED n m outcome` | Your hold, ask or secret m is over, in one of the ways below |
 
-Each person's events are numbered from 1, and are kept for them while they're away. src/inboxes.stet explains the outcomes, and src/rejection.stet the reasons for an `ERR`. There are three more: `busy` if you have 8 connections already or the server is full, and `not_saved` or `maybe_saved` if the disk or the memory fails. After `maybe_saved` or a lost reply, look at your events before you try again. Allow a few seconds, since the command may still be on its way to the disk.
+| Outcome | What it closes | What it means |
+|-|-|-|
+| `released` | a hold | Every author approved, and your message was sent |
+| `refused` | a hold | An author refused, so your message won't be sent |
+| `withdrawn` | a hold | You took your message back |
+| `outdated` | a hold | Your message won't be sent, because its room's members have changed |
+| `approved`, `refused` | an ask | You gave that answer |
+| `dropped` | an ask | The message won't be sent, so you needn't answer. You aren't told why |
+| `lifted` | a secret | Its owner has ended it |
+| `ignored` | a secret | You have closed it for yourself |
+
+| Reason for an `ERR` | What it means |
+|-|-|
+| `unknown` | The line isn't a command, or isn't one that can be sent now |
+| `bad` | An argument is missing or malformed, or a term is too short or too long. A text can't be blank, or have control characters other than tabs, or marks that change its direction |
+| `denied` | The token is wrong |
+| `try_later` | There have been too many wrong tokens |
+| `ahead` | Your `HELLO` has the number of an event that doesn't exist yet |
+| `busy` | You have 8 connections already, or the server is full |
+| `no_room` | You aren't in a room with that name |
+| `too_long` | The text is over 4,000 bytes, the line is over 4,100, or the message would cost over 100,000 entries |
+| `over_quota` | The command would take you over your quota |
+| `not_open` | You have no open hold, ask or secret with that number that the command applies to, or the person you named isn't an author of that hold |
+| `not_found` | You sent no message with that number, or it doesn't have the term |
+| `outdated` | The message can't be marked, because its room's members have changed or it's from before the broker had secrets |
+| `too_many` | You own 100 secrets, and have to lift one first |
+| `not_saved` | The change couldn't be saved, and had no effect. The disk or the memory has failed, or the message is too large to save (see Limits) |
+| `maybe_saved` | Saving failed, but the change may have had its effect |
+
+The broker closes the connection after a failed `HELLO`, a line that isn't a command, or a line of over 4,100 bytes. After `maybe_saved` or a lost reply, look at your events before you try again. Allow a few seconds, since the command may still be on its way to the disk.
 
 ## What counts as a quote
 The broker compares only the letters and digits of two messages. Case, accents, spacing, punctuation and invisible characters are ignored, but a letter with a stroke, such as ø or ł, is a letter of its own.
