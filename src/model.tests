@@ -1,4 +1,4 @@
-// A plain broker, written from README.md and NOTES.md, for main.tests to compare the real one with.
+// A plain broker, written from README.md and NOTES.md, for the scenes to compare the real one with.
 // It has no index, and works everything out from a log. It only knows ASCII, and must use none of
 // the real broker's code.
 

@@ -1,0 +1,61 @@
+// A reply that repeats part of a message gets no say over it.
+import server/scenarios
+import ./helpers { history, last_event, reply_to, say_all, with_shared_rooms }
+import ./stories { offer, offer_words }
+
+with scenarios
+
+const go_ahead = "500,000 for the house? Yes, send it"
+
+test "a reply that repeats part of a draft doesn't stop it from being forwarded" {
+  with_shared_rooms(() => {
+    (room, wider, replier, draft, reply) = each(
+      ("ann-side", "joint", "ann", offer, go_ahead),
+      ("lawyers", "ann-side", "bea", offer, "500,000 for the house?"),
+      (
+        "ann-side",
+        "joint",
+        "ann",
+        "Ann won't take less than 500,000 for the house and the car.",
+        "Ann wont take less than 500000 for the house and the car.",
+      ),
+    )
+    say_all([("al", "{room} {draft}"), (replier, "{room} {reply}")])
+    expect reply_to("al", "FORWARD 1 {wider}") == "OK sent 3"
+  })
+}
+
+test "nor does its text wait for the reply's author if it's typed again, by any of its readers" {
+  with_shared_rooms(() => {
+    say_all([("al", "ann-side {offer}"), ("ann", "ann-side {go_ahead}")])
+    sender = each("al", "ann")
+    expect reply_to(sender, "SAY joint {offer}") == "OK held 3"
+    expect history(sender).lines()[2] == "HELD 3 joint al {offer_words}"
+  })
+}
+
+test "the reply is still protected where it's quoted by itself" {
+  with_shared_rooms(() => {
+    say_all([("al", "ann-side {offer}"), ("ann", "ann-side {go_ahead}")])
+    (before, authors) = each(("", "ann"), ("{offer} ", "al,ann"))
+    expect reply_to("al", "SAY joint {before}500,000 for the house?") == "OK held 3"
+    expect history("al").lines()[2].starts_with("HELD 3 joint {authors} ")
+  })
+}
+
+test "a reader who can't know that it was a reply can repeat the draft to those who have read it" {
+  with_shared_rooms(() => {
+    say_all([("al", "lawyers {offer}"), ("bea", "bob-side 500,000 for the house?")])
+    expect reply_to("al", "FORWARD 1 joint") == "OK sent 2"
+    expect reply_to("bob", "SAY joint {offer}") == "OK sent 3"
+    expect reply_to("bob", "SAY joint 500,000 for the house?") == "OK held 4"
+  })
+}
+
+test "the same words from somebody who hadn't read the draft still hold it" {
+  with_shared_rooms(() => {
+    say_all([("al", "ann-side {offer}"), ("bea", "lawyers 500,000 for the house?")])
+    expect reply_to("al", "FORWARD 1 joint") == "OK held 3"
+    expect last_event("al") == "HELD 3 joint bea 500,000 for the house"
+  })
+}
