@@ -31,7 +31,7 @@ test "a run needs 20 letters" {
   expect not is_quoted("one abcde fghij klmno pqrs two", "abcde fghij klmno pqrs")
 }
 
-test "a whole sentence or message needs 12" {
+test "a whole sentence or message needs 12 letters" {
   expect is_quoted("I had an affair", "She wrote: i had an affair, and left")
   expect is_quoted("Yes. No. Sell it all.", "yes no sell it all")
   expect is_quoted("Can I trust you? I hid 1.5 million. Don't tell him!", "I hid 1.5 million")
@@ -46,7 +46,7 @@ test "each mark that ends a sentence makes it a passage, wherever it is in a mes
   expect is_quoted("Please keep this to yourself{mark}{sentence}", sentence)
 }
 
-test "so does an ellipsis, a full stop before a symbol, or another script's mark" {
+test "an ellipsis, a full stop before a symbol, or another script's mark ends a sentence" {
   sentence = each(
     "I had an affair…",
     "*I had an affair.*",
@@ -72,7 +72,7 @@ test "every mark that Unicode says ends a sentence does" {
   }
 }
 
-test "a full stop does before any space, punctuation mark or symbol" {
+test "a full stop ends a sentence before any space, punctuation mark or symbol" {
   set_time_limit(120s)
   for code in 0..=0x10_ffff {
     c = Char.of(u32(code)) else continue
@@ -83,7 +83,7 @@ test "a full stop does before any space, punctuation mark or symbol" {
 }
 
 // The claims share `ends_sentence` with the code, so they'd still hold if it missed an ending.
-test "a full stop or a colon ends one next to any character, unless it's between two digits" {
+test "a full stop or a colon ends a sentence next to any character, except between two digits" {
   set_time_limit(120s)
   mark = each('.', ':', '：')
   for code in 0..=0x10_ffff {
@@ -119,7 +119,7 @@ test "the longest and the shortest passages are found, at either end of a messag
   expect is_quoted(quote, each(quote, "{quote} and so on", "As for {quote}"))
 }
 
-test "other scripts are matched too" {
+test "quotes are matched in Greek, German, Turkish and Chinese" {
   expect is_quoted("Η χαμηλότερη τιμή της είναι αυτή", "Η ΧΑΜΗΛΟΤΕΡΗ ΤΙΜΗ ΤΗΣ ΕΙΝΑΙ")
   expect is_quoted("Das große Haus gehört nur mir", "DAS GROSSE HAUS GEHÖRT NUR")
   expect is_quoted("Kızım ışıklı evi istiyor", "KIZIM IŞIKLI EVİ İSTİYOR")

@@ -237,7 +237,7 @@ test "Ann can't tell what has been said in rooms that she isn't in" (
   expect_secrets_kept(steps, secrets)
 }
 
-test "nor does her next message tell her any more once she has released her words to such a room" {
+test "Ann can't tell what has been said in a room that she has released her words to" {
   steps = [
     Step { person: :ann, choice: 2, action: :say(:both, false) },
     Step { person: :al, choice: 1, action: :say(:both, false) },
@@ -464,7 +464,7 @@ table Mention | text: Str    | shown: Str {
   accented    | "Tom\u{301}" | "Tom\u{301}"
 }
 
-test "whatever else has a term's letters, it's shown where it first stands as whole words" (
+test "a term is shown where it first stands as whole words, whatever else has its letters" (
   decoys: List<Decoy>,
   marked: Mention,
   used: Mention,
@@ -644,7 +644,7 @@ test "however its readers have repeated a message, only its author has a say ove
   expect needed_after(echoes, hearsay, each(Person.al, :bea, :mia), false) == ["al"]
 }
 
-test "that goes for a short message too" (start: u8, is_from_bea: Bool) {
+test "a reply to a short message gets no say over it" (start: u8, is_from_bea: Bool) {
   text = "Take 500,000 for it now"
   var state = State {}
   state.release(:al, :lawyers, text)
@@ -699,7 +699,7 @@ test "however a text is spaced and quoted, its events take at most 400 bytes for
   state.expect_paid_for(:left, letters.join(""))
 }
 
-test "so do those of a message that secrets hold, and a mark's take at most 800" (
+test "events take at most 400 bytes for each entry if secrets hold a message, and 800 for a mark" (
   filler: Filler,
   padding: Padding,
   has_wide_letters: Bool,

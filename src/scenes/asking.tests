@@ -24,7 +24,7 @@ test "somebody who has planted guesses isn't told which one the other side used 
   })
 }
 
-test "the sender can name them, even after a restart, and they're asked once" {
+test "a sender can name an author, even after a restart, and that author is asked once" {
   with_shared_rooms(() => {
     hold_a_guessed_figure()
     restart_and_resume("shared.txt")
@@ -45,7 +45,7 @@ test "the sender can name them, even after a restart, and they're asked once" {
   })
 }
 
-test "they aren't told before its real author can refuse" {
+test "somebody who has planted a figure isn't told of it before its real author can refuse" {
   with_shared_rooms(() => {
     hold_a_figure_with_two_authors()
     expect send("ann", "REFUSE 2") == "OK\nCLOSED 3 2 refused"
@@ -70,7 +70,7 @@ test "a member is asked once theirs is the only approval missing, and the messag
   })
 }
 
-test "they aren't if the room's members have changed" {
+test "the last author isn't asked if the room's members have changed" {
   with_shared_rooms(() => {
     hold_a_figure_with_two_authors()
     restart_and_resume("rooms.txt")
@@ -99,7 +99,7 @@ test "a sender who is an author is asked at once, and the other author only when
   })
 }
 
-test "an author outside the room isn't asked even then, and the message still waits for them" {
+test "a last author who is outside the room isn't asked, and the message still waits for them" {
   with_shared_rooms(() => {
     _ = send("ann", "SAY ann-side {account}")
     _ = send("al", "SAY ann-side {advice}")

@@ -99,7 +99,7 @@ test "a person is let in just if they have under 8 connections, whatever anybody
   })
 }
 
-test "nor do more get in by arriving at once" {
+test "only 8 of a person's connections get in when more arrive at once" {
   with_server(() => {
     replies = simulate(only: [], () => {
       tasks.map_index(10, at => send("connection-{at}", "HELLO {token("bob")}"))

@@ -17,7 +17,7 @@ test "having had one figure isn't having had another with the same digits" {
   })
 }
 
-test "another figure isn't held if nobody has said it in private" {
+test "a changed figure isn't held if nobody has said it in private" {
   with_shared_rooms(() => {
     say_all([("ann", "joint I can pay 2.5% of the pension.")])
     expect reply_to("al", "SAY joint I can pay 25% of the pension.") == "OK sent 2"
@@ -38,7 +38,7 @@ test "an ask shows the figure that was quoted, if its author wrote that one" {
   })
 }
 
-test "nor does it show the start of another figure with the same digits" {
+test "an ask doesn't show the start of another figure with the same digits" {
   with_shared_rooms(() => {
     offers = ["1.2/50", "12.50", "1250"].map(sum => "I could possibly pay her {sum} a monthly sum")
     for text in offers { say_all([("ann", "ann-side {text}")]) }

@@ -68,7 +68,7 @@ test "forwarding approves just that one message" {
   })
 }
 
-test "nor does it release a held message with the same text, which can't be forwarded itself" {
+test "forwarding releases no held message with the same text, and a held one can't be forwarded" {
   with_shared_rooms(() => {
     draft_an_offer()
     expect send("al", "SAY joint {offer}")
@@ -155,7 +155,7 @@ test "a forwarded message still waits for anybody else whom it quotes" {
   })
 }
 
-test "its sender counts as an author who has answered only if it has words of theirs" {
+test "a forward's sender counts as an author who has answered only if it has words of theirs" {
   with_shared_rooms(() => {
     (text, reply) = each(("{account}. {advice}", "OK"), ("{account}", "ERR not_open"))
     _ = send("ann", "SAY ann-side {account}")
@@ -166,7 +166,7 @@ test "its sender counts as an author who has answered only if it has words of th
 }
 
 // Rule 9.
-test "it waits for the owner of somebody else's secret too, even one that was marked since" {
+test "a forwarded message waits for the owner of somebody else's secret, even one marked since" {
   with_shared_rooms(() => {
     draft_an_offer()
     _ = send("ann", "SAY ann-side Not 500,000 yet")

@@ -29,7 +29,7 @@ test "a held message isn't sent if its room's members have changed" {
   })
 }
 
-test "nor is it if they change between two approvals" {
+test "a held message isn't sent if its room's members change between two approvals" {
   with_server(() => {
     hold_two_quotes()
     expect send("ann", "APPROVE 2") == "OK\nCLOSED 3 2 approved"

@@ -68,7 +68,7 @@ test "a right guess at the other side's words goes through like a wrong one" {
   })
 }
 
-test "nor does it cost any more of the sender's quota" {
+test "a right guess at the other side's words costs no more quota than a wrong one" {
   with_server(() => {
     // Each of Bob's messages costs two entries for each of five readers.
     (quota, last_reply) = each((20, "OK sent 2"), (19, "ERR over_quota"))
@@ -150,7 +150,7 @@ test "a sender's quota is their own, and doesn't stop them from answering" {
   })
 }
 
-test "nor does it stop them from naming an author" {
+test "a spent quota doesn't stop a sender from naming an author" {
   with_server(() => {
     send_sigterm()
     start((settings("rooms.txt") + ["--quota=4"]).map(setting => setting[..]))

@@ -30,7 +30,7 @@ test "those who had a short sentence can repeat it to the readers that it was re
   })
 }
 
-test "so can its author, even if its sender had it from somebody else" {
+test "a short sentence's author can repeat it to those whom somebody else released it to" {
   with_shared_rooms(() => {
     say_all([("ann", "ann-side She can pay 450,000.")])
     expect reply_to("al", "SAY lawyers She can pay 450,000.") == "OK held 2"

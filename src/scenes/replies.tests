@@ -25,7 +25,7 @@ test "a reply that repeats part of a draft doesn't stop it from being forwarded"
   })
 }
 
-test "nor does its text wait for the reply's author if it's typed again, by any of its readers" {
+test "a draft that any of its readers types again doesn't wait for a reply's author" {
   with_shared_rooms(() => {
     say_all([("al", "ann-side {offer}"), ("ann", "ann-side {go_ahead}")])
     sender = each("al", "ann")
@@ -34,7 +34,7 @@ test "nor does its text wait for the reply's author if it's typed again, by any 
   })
 }
 
-test "the reply is still protected where it's quoted by itself" {
+test "a reply is still protected where it's quoted by itself" {
   with_shared_rooms(() => {
     say_all([("al", "ann-side {offer}"), ("ann", "ann-side {go_ahead}")])
     (before, authors) = each(("", "ann"), ("{offer} ", "al,ann"))
@@ -43,7 +43,7 @@ test "the reply is still protected where it's quoted by itself" {
   })
 }
 
-test "a reader who can't know that it was a reply can repeat the draft to those who have read it" {
+test "a reader who saw a reply before its draft can repeat the draft to those who have read it" {
   with_shared_rooms(() => {
     say_all([("al", "lawyers {offer}"), ("bea", "bob-side 500,000 for the house?")])
     expect reply_to("al", "FORWARD 1 joint") == "OK sent 2"
@@ -52,7 +52,7 @@ test "a reader who can't know that it was a reply can repeat the draft to those 
   })
 }
 
-test "the same words from somebody who hadn't read the draft still hold it" {
+test "a draft is still held by the same words from somebody who hadn't read it" {
   with_shared_rooms(() => {
     say_all([("al", "ann-side {offer}"), ("bea", "lawyers 500,000 for the house?")])
     expect reply_to("al", "FORWARD 1 joint") == "OK held 3"

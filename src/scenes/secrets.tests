@@ -104,7 +104,7 @@ test "a release doesn't pass a secret on, or widen its circle" {
   })
 }
 
-test "somebody who joins the room is outside the circle" {
+test "somebody who joins a room is outside the circle of a secret that was marked there" {
   with_shared_rooms(() => {
     mark_the_floor()
     restart_and_resume("with-amy.txt")
@@ -226,7 +226,7 @@ test "a new secret doesn't change a message that's held already" {
   })
 }
 
-test "Bob can't gag Ann with a secret, and isn't told when she ignores it" {
+test "Ann can ignore a secret of Bob's that holds her message, and he isn't told" {
   with_shared_rooms(() => {
     _ = send("bob", "SAY couple I want the house")
     expect send("bob", "MARK 1 house") == "OK secret 2\nSECRET 2 couple bob house"

@@ -24,7 +24,7 @@ test "a sentence is held even with no space after it, or a colon before it" {
   })
 }
 
-test "so is one that a wide colon introduces" {
+test "a sentence that a wide colon introduces is held" {
   with_shared_rooms(() => {
     sentence = "我在泽西岛还有另外一个银行账户"
     _ = send("ann", "SAY ann-side 我告诉她：{sentence}。她只知道这些。")
@@ -63,7 +63,7 @@ test "a private sentence is held even if its halves were in different public one
   })
 }
 
-test "it's held for whoever put it together, even after a restart" {
+test "a sentence made of public halves is held for whoever put it together, even after a restart" {
   with_shared_rooms(() => {
     mixed = "I can pay 400,000 for the house and its contents, by March"
     say_all([
@@ -76,7 +76,7 @@ test "it's held for whoever put it together, even after a restart" {
   })
 }
 
-test "once it's released, it's free in that room, and needs its author to go further" {
+test "a released sentence is free in that room, and needs its author to go further" {
   with_shared_rooms(() => {
     say_all([
       ("bob", "joint {refusal}"),
@@ -94,7 +94,7 @@ test "once it's released, it's free in that room, and needs its author to go fur
   })
 }
 
-test "it waits for whoever put it together even if its halves need somebody else's approval" {
+test "a sentence waits for whoever put it together, even if its halves are somebody else's" {
   with_shared_rooms(() => {
     say_all([("bob", "couple {refusal}"), ("bob", "couple {easter}")])
     expect reply_to("ann", "SAY ann-side {christmas}") == "OK held 3"
@@ -106,7 +106,7 @@ test "it waits for whoever put it together even if its halves need somebody else
   })
 }
 
-test "but not for those who only passed it on" {
+test "a sentence doesn't wait for those who only passed it on" {
   with_shared_rooms(() => {
     say_all([("ann", "ann-side If he pushes {christmas.trim_suffix(".")} this year")])
     expect reply_to("al", "SAY lawyers She said {christmas}") == "OK held 2"
