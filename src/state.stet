@@ -5,7 +5,7 @@ part forwarding, marking, showing, validity, privacy
 import server/saved_state
 import server/store
 import ./drafts { Credit, Draft, Message }
-import ./inboxes { Event, Inboxes, Notice, Outcome }
+import ./inboxes { Inboxes, Notice, Outcome }
 import ./passages { Passage, Place, Spelling }
 import ./rejection { Rejection }
 import ./rooms { Name, Rooms }

@@ -38,7 +38,7 @@ pub const shared_rooms_file = """
 
 pub fn token(person: Str) -> Text { "a-long-token-for-{person}" }
 
-pub fn settings(rooms_path: Str) -> List<Text> {
+fn settings(rooms_path: Str) -> List<Text> {
   tokens = (people + ["cy", "amy"]).map(person => "{person}:{token(person)}").join(",")
   ["TOKENS={tokens}", "--listen=127.0.0.1:8090", "--rooms={rooms_path}", "--data=data"]
 }
@@ -70,6 +70,10 @@ pub fn with_shared_rooms(scene: fn()) {
 pub fn restart_with(rooms_path: Str) {
   send_sigterm()
   start(settings(rooms_path).map(setting => setting[..]))
+}
+
+pub fn start_with_quota(rooms_path: Str, quota: Int) {
+  start((settings(rooms_path) + ["--quota={quota}"]).map(setting => setting[..]))
 }
 
 // Gives each of the four a new connection, and reads the events that they've had so far.

@@ -1,9 +1,9 @@
 // Generated mediations, in which every reply and event is compared with a plain broker's.
 import random
-import server/scenarios { power_loss, send_sigterm, start }
+import server/scenarios { power_loss, send_sigterm }
 import ../model
 import ./helpers {
-  history, later_rooms_file, people, rooms_file, send, settings, shared_rooms_file,
+  history, later_rooms_file, people, rooms_file, send, shared_rooms_file, start_with_quota,
   swapped_rooms_file, token, with_server,
 }
 
@@ -139,7 +139,7 @@ fn Mediation.restart(edit self) {
     ("shared.txt", shared_rooms_file),
   ])
   if @rng.below(2) == 0 { power_loss() } else { send_sigterm() }
-  start((settings(path) + ["--quota={@broker.quota}"]).map(setting => setting[..]))
+  start_with_quota(path, @broker.quota)
   @broker.rooms = rooms_in(file)
 }
 

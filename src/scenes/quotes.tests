@@ -1,6 +1,6 @@
 // A quote is held until its authors answer, and its sender pays for it.
-import server/scenarios { send_sigterm, start }
-import ./helpers { history, receive, send, settings, sign_in, with_server }
+import server/scenarios { send_sigterm }
+import ./helpers { history, receive, send, sign_in, start_with_quota, with_server }
 import ./stories { hold_a_quote, hold_two_quotes, released }
 
 with scenarios
@@ -73,7 +73,7 @@ test "a right guess at the other side's words costs no more quota than a wrong o
     // Each of Bob's messages costs two entries for each of five readers.
     (quota, last_reply) = each((20, "OK sent 2"), (19, "ERR over_quota"))
     send_sigterm()
-    start((settings("rooms.txt") + ["--quota={quota}"]).map(setting => setting[..]))
+    start_with_quota("rooms.txt", quota)
     sign_in(["ann", "bob"])
     _ = send("ann", "SAY ann-side {each("I had an affair.", "I sold the jewels.")}")
 
@@ -137,7 +137,7 @@ test "a withdrawn message can't be released, and its approvals don't carry over"
 test "a sender's quota is their own, and doesn't stop them from answering" {
   with_server(() => {
     send_sigterm()
-    start((settings("rooms.txt") + ["--quota=20"]).map(setting => setting[..]))
+    start_with_quota("rooms.txt", 20)
     sign_in(["ann", "bob"])
 
     // With one passage, a message costs two entries for each reader.
@@ -153,7 +153,7 @@ test "a sender's quota is their own, and doesn't stop them from answering" {
 test "a spent quota doesn't stop a sender from naming an author" {
   with_server(() => {
     send_sigterm()
-    start((settings("rooms.txt") + ["--quota=4"]).map(setting => setting[..]))
+    start_with_quota("rooms.txt", 4)
     sign_in(["ann", "al"])
     _ = send("al", "SAY ann-side I had an affair")
     expect send("ann", "SAY ann-caucus I had an affair").ends_with("UNASKED 3 2 al")
