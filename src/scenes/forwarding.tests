@@ -1,8 +1,8 @@
 // A sender forwards one of their own messages.
 import server/scenarios
 import ./helpers {
-  expect_no_news, has_only_messages, history, receive, restart_and_resume, send, sign_in,
-  with_shared_rooms,
+  expect_no_news, has_only_messages, history, last_event, receive, reply_to, restart_and_resume,
+  say_all, send, sign_in, with_shared_rooms,
 }
 import ./stories { account, advice, draft_an_offer, offer, offer_words }
 
@@ -178,5 +178,21 @@ test "a forwarded message waits for the owner of somebody else's secret, even on
     expect_no_news(["bob", "bea"])
     _ = send("ann", "APPROVE 4")
     for name in ["bob", "bea"] { expect receive(name) == "MESSAGE 1 joint al {offer}" }
+  })
+}
+
+test "a counteroffer is held for its own figure until its author has forwarded it" {
+  with_shared_rooms(() => {
+    terms = "Ann keeps the house and pays Bob 180,000 by 30 June. Bob keeps his pension."
+    say_all([("al", "ann-side {terms}"), ("ann", "ann-side Bob keeps his pension? All of it?")])
+    expect reply_to("al", "FORWARD 1 joint") == "OK sent 3"
+
+    say_all([("bea", "bob-side {terms.replace("180,000", "220,000")}")])
+    counter = "SAY joint Ann keeps the house and pays Bob 220,000 by 30 June."
+    expect reply_to("bob", counter) == "OK held 3"
+    expect last_event("bob") == "HELD 3 joint bea the house and pays Bob 220,000 by 30 June"
+    expect reply_to("bob", "WITHDRAW 3") == "OK"
+    expect reply_to("bea", "FORWARD 2 joint") == "OK sent 5"
+    expect reply_to("bob", counter) == "OK sent 6"
   })
 }

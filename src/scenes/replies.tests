@@ -1,6 +1,6 @@
 // A reply that repeats part of a message gets no say over it.
 import server/scenarios
-import ./helpers { history, last_event, reply_to, say_all, with_shared_rooms }
+import ./helpers { history, last_event, receive, reply_to, say_all, send, with_shared_rooms }
 import ./stories { offer, offer_words }
 
 with scenarios
@@ -57,5 +57,27 @@ test "a draft is still held by the same words from somebody who hadn't read it" 
     say_all([("al", "ann-side {offer}"), ("bea", "lawyers 500,000 for the house?")])
     expect reply_to("al", "FORWARD 1 joint") == "OK held 3"
     expect last_event("al") == "HELD 3 joint bea 500,000 for the house"
+  })
+}
+
+test "a reply keeps its say over a quote of just part of the draft" {
+  with_shared_rooms(() => {
+    say_all([("al", "ann-side {offer} She keeps the car."), ("ann", "ann-side {go_ahead}")])
+    expect reply_to("al", "SAY joint {offer}") == "OK held 3"
+    expect history("al").lines()[2] == "HELD 3 joint al,ann {offer_words}"
+    expect reply_to("al", "FORWARD 1 joint") == "OK sent 6"
+  })
+}
+
+// Rule 15's exception.
+test "a reply holds a draft if the sender saw it first, and can't tell that it was a reply" {
+  with_shared_rooms(() => {
+    say_all([("al", "lawyers {offer}"), ("bea", "bob-side 500,000 for the house?")])
+    expect reply_to("bea", "SAY bob-side {offer}") == "OK held 3"
+    expect reply_to("bea", "REQUEST 3 al") == "OK" and reply_to("al", "APPROVE 2") == "OK"
+
+    _ = receive("bob")
+    expect send("bob", "SAY couple {offer}")
+      == "OK held 3\nHELD 3 couple al,bea {offer_words}\nUNASKED 4 3 al,bea"
   })
 }

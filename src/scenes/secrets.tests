@@ -1,7 +1,8 @@
 // Terms are marked, hold messages, and are lifted or ignored.
 import server/scenarios
 import ./helpers {
-  expect_no_news, has_only_messages, history, receive, restart_and_resume, send, with_shared_rooms,
+  expect_no_news, has_only_messages, history, last_event, receive, reply_to, restart_and_resume,
+  say_all, send, with_shared_rooms,
 }
 import ./stories { account, advice, floor, mark_the_floor }
 
@@ -266,5 +267,23 @@ test "a term that's marked twice is two secrets, which end separately" {
     expect send("al", "SAY joint 450,000").starts_with("OK held 5")
     expect send("al", "IGNORE {ignored}") == "OK\nCLOSED 6 {ignored} ignored"
     expect send("al", "SAY joint 450,000").starts_with("OK sent 7")
+  })
+}
+
+test "one ask has a sentence and a secret, and only the secret holds the same text again" {
+  with_shared_rooms(() => {
+    sentence = "I am willing to let Tom have the children at Christmas"
+    say_all([
+      ("bob", "joint I refuse to let Tom have the children at Christmas."),
+      ("bob", "joint I am willing to let Tom have the children at Easter."),
+      ("ann", "ann-side {sentence}."),
+    ])
+    expect reply_to("ann", "MARK 3 tom") == "OK secret 4"
+    expect reply_to("al", "SAY joint {sentence}.") == "OK held 5"
+    expect last_event("ann") == "ASK 5 joint al bea,bob {sentence} … Tom"
+
+    expect reply_to("ann", "APPROVE 5") == "OK"
+    expect reply_to("al", "SAY joint {sentence}.") == "OK held 8"
+    expect last_event("al") == "HELD 8 joint ann Tom"
   })
 }

@@ -128,3 +128,12 @@ test "a private sentence isn't held if everybody has had it in one piece" {
     expect reply_to("al", "SAY joint We should sell the house before the summer.") == "OK sent 3"
   })
 }
+
+test "a semicolon ends no sentence" {
+  with_shared_rooms(() => {
+    say_all([("ann", "ann-side Please keep this quiet; I had an affair; it is over")])
+    expect reply_to("al", "SAY joint I had an affair") == "OK sent 2"
+    expect reply_to("al", "SAY joint I had an affair, it is over") == "OK held 3"
+    expect last_event("ann") == "ASK 3 joint al bea,bob I had an affair; it is over"
+  })
+}
