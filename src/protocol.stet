@@ -10,8 +10,10 @@ pub const max_line_size = max_message_size + 100
 // `last_seen` is the number of the last event that the client has already.
 pub data Hello { token: Text, last_seen: Int }
 
-pub type Command =
-  | rooms
+pub type Command = rooms | change(Change)
+
+// A command that changes the saved data.
+pub type Change =
   | say(room: Name, text: Text)
   | forward(message: Int, room: Name)
   | request(hold: Int, author: Name)
@@ -33,8 +35,13 @@ pub fn parse_hello(line: [u8]) -> Hello {
 
 pub fn parse_command(line: [u8]) -> Command {
   (verb, rest) = line.cut(' ')
+  if verb.utf8() != "ROOMS" { return :change(parse_change(verb, rest)) }
+  if rest is not none { fail Rejection.bad }
+  :rooms
+}
+
+fn parse_change(verb: [u8], rest: [u8]?) -> Change {
   match verb.utf8() {
-    some("ROOMS") => if rest is none { :rooms } else { fail Rejection.bad }
     some("SAY") => parse_say(parse_arguments(rest))
     some("FORWARD") => parse_forward(parse_arguments(rest))
     some("REQUEST") => parse_request(parse_arguments(rest))
@@ -52,7 +59,7 @@ fn parse_arguments(bytes: [u8]?) -> Str { bytes?.utf8() else fail Rejection.bad 
 
 fn parse_number(word: Str) -> Int { word.parse_digits(10) else fail Rejection.bad }
 
-fn parse_say(arguments: Str) -> Command {
+fn parse_say(arguments: Str) -> Change {
   (room, rest) = arguments.cut(' ')
   text = rest else fail Rejection.bad
   if text.size > max_message_size { fail Rejection.too_long }
@@ -63,19 +70,19 @@ fn parse_say(arguments: Str) -> Command {
   :say(Name.of(room) else fail Rejection.no_room, text)
 }
 
-fn parse_forward(arguments: Str) -> Command {
+fn parse_forward(arguments: Str) -> Change {
   [number, room] = arguments.split(' ').list() else fail Rejection.bad
   if room.is_blank() { fail Rejection.bad }
   :forward(parse_number(number), Name.of(room) else fail Rejection.no_room)
 }
 
-fn parse_request(arguments: Str) -> Command {
+fn parse_request(arguments: Str) -> Change {
   (number, rest) = arguments.cut(' ')
   name = rest else fail Rejection.bad
   :request(parse_number(number), Name.of(name) else fail Rejection.bad)
 }
 
-fn parse_mark(arguments: Str) -> Command {
+fn parse_mark(arguments: Str) -> Change {
   (number, rest) = arguments.cut(' ')
   text = rest else fail Rejection.bad
   :mark(parse_number(number), passages.term_of(text) else fail Rejection.bad)

@@ -7,7 +7,7 @@ import server/listener
 import server/rules
 import ./drafts { Draft, Message }
 import ./inboxes { Inboxes }
-import ./protocol { Command }
+import ./protocol { Change, Command }
 import ./rejection { Rejection }
 import ./rooms { Name, Rooms }
 import ./seats { Seats }
@@ -23,6 +23,7 @@ pub data Setup { rooms: Rooms, tokens: config.Tokens, quota: Int }
 
 pub fn handle_connection(edit connection: listener.Connection, setup: Setup) {
   // A connection acts and reads only as the person whose token it sent.
+  claim before answer(_, asker, _) { is_signed_in(asker) }
   claim before run(_, actor, _) { is_signed_in(actor) }
   claim before send_events(_, reader, _) { is_signed_in(reader) }
   claim never uses protocol.format_event except [send_events]
@@ -38,7 +39,7 @@ pub fn handle_connection(edit connection: listener.Connection, setup: Setup) {
   loop {
     last_sent = send_events(edit connection, person, last_sent)
     line = read_line_or_news(edit connection, person, last_sent) else continue
-    reply = run(protocol.parse_command(line), person, setup) catch e {
+    reply = answer(protocol.parse_command(line), person, setup) catch e {
       match e {
         // This may be the second line of a paste, so the lines after it mustn't run as commands.
         Rejection(:unknown) => return connection.send("ERR unknown\n")
@@ -103,64 +104,68 @@ fn read_line_or_news(
 }
 
 // Returns the reply.
-fn run(command: Command, person: Name, setup: Setup) -> Text {
+fn answer(command: Command, person: Name, setup: Setup) -> Text {
+  match command {
+    :rooms => "OK{protocol.format_rooms(setup.rooms.joined_by(person))}"
+    :change(change) => run(change, person, setup)
+  }
+}
+
+// Makes the change and saves it, and returns the reply.
+fn run(change: Change, person: Name, setup: Setup) -> Text {
   // **Nobody speaks or answers for somebody else.** And only an APPROVE or a FORWARD approves
   // anything.
   claim before State.say(_, _, _, message, origin) {
     message.sender == person and match origin {
-      :typed => command == :say(message.room, message.text)
-      :forwarded => command is :forward(_, room) and room == message.room
+      :typed => change == :say(message.room, message.text)
+      :forwarded => change is :forward(_, room) and room == message.room
     }
   }
 
   claim before State.forward(_, _, _, sender, message, room) {
-    sender == person and command == :forward(message, room)
+    sender == person and change == :forward(message, room)
   }
 
   claim before State.request(_, _, sender, hold, author) {
-    sender == person and command == :request(hold, author)
+    sender == person and change == :request(hold, author)
   }
 
-  claim before State.approve(_, _, author, ask) { author == person and command == :approve(ask) }
+  claim before State.approve(_, _, author, ask) { author == person and change == :approve(ask) }
   claim before Draft.approve(draft, author) {
     author == person
-      and (command is :approve(_) or (command is :forward(_, _) and draft.message.sender == person))
+      and (change is :approve(_) or (change is :forward(_, _) and draft.message.sender == person))
   }
 
-  claim before State.refuse(_, author, ask) { author == person and command == :refuse(ask) }
-  claim before State.withdraw(_, sender, hold) { sender == person and command == :withdraw(hold) }
+  claim before State.refuse(_, author, ask) { author == person and change == :refuse(ask) }
+  claim before State.withdraw(_, sender, hold) { sender == person and change == :withdraw(hold) }
   claim before State.mark(_, _, _, owner, message, term) {
-    owner == person and command == :mark(message, term)
+    owner == person and change == :mark(message, term)
   }
 
-  claim before State.lift(_, owner, secret) { owner == person and command == :lift(secret) }
-  claim before State.ignore(_, reader, secret) { reader == person and command == :ignore(secret) }
+  claim before State.lift(_, owner, secret) { owner == person and change == :lift(secret) }
+  claim before State.ignore(_, reader, secret) { reader == person and change == :ignore(secret) }
 
   // **A HELD has words that haven't been released,** so it only goes to whoever just sent them.
   claim before Inboxes.notify(_, addressee, notice) {
     if notice is :held(_, _, _) {
-      addressee == person and command is :say(_, _) | :forward(_, _)
+      addressee == person and change is :say(_, _) | :forward(_, _)
     }
   }
 
   // Only its owner's MARK tells anybody of a secret.
   claim before Inboxes.notify(_, _, notice) {
-    if notice is :secret(_, owner, _) { owner == person and command is :mark(_, _) }
+    if notice is :secret(_, owner, _) { owner == person and change is :mark(_, _) }
   }
 
   // The members that a message goes to are those in the operator's file.
   claim before Inboxes.deliver(_, _, _, rooms) { identical(rooms, setup.rooms) }
 
-  if command is :rooms {
-    return "OK{protocol.format_rooms(setup.rooms.joined_by(person))}"
-  }
-
-  database.change(rules.no_caller(), (state, _) => apply(edit state, command, person, setup))
+  database.change(rules.no_caller(), (state, _) => apply(edit state, change, person, setup))
 }
 
-fn apply(edit state: State, command: Command, person: Name, setup: Setup) -> Text {
+fn apply(edit state: State, change: Change, person: Name, setup: Setup) -> Text {
   // **A secret stays as it was marked until it's lifted or ignored,** whatever is said or released.
-  claim if succeeds and command is not :mark(_, _) | :lift(_) | :ignore(_) {
+  claim if succeeds and change is not :mark(_, _) | :lift(_) | :ignore(_) {
     identical(state.secrets, old state.secrets)
   }
 
@@ -168,8 +173,7 @@ fn apply(edit state: State, command: Command, person: Name, setup: Setup) -> Tex
   claim before Inboxes.deliver(_, _, _, rooms) { identical(rooms, setup.rooms) }
 
   Setup { rooms, quota, .. } = setup
-  match command {
-    :rooms => panic("ROOMS changes nothing")
+  match change {
     :say(room, text) =>
       return reply_for(state.say(rooms, quota, Message { room, sender: person, text }))
     :forward(message, room) => return reply_for(state.forward(rooms, quota, person, message, room))
