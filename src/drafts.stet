@@ -39,13 +39,33 @@ pub fn Credit.places_in(self, spelling: Spelling) -> List<Place> {
 // The passage that its author has on record.
 pub fn Credit.authors_passage(self) -> Passage { @original else @passage }
 
+// One reason why a draft has to wait for somebody's approval.
+pub type Reason = passage(Credit) | stretch(Credit) | secret(Exposure)
+
+pub fn Reason.author(self) -> Name {
+  match self {
+    :passage(credit) => credit.author
+    :stretch(credit) => credit.author
+    :secret(exposure) => exposure.secret.owner
+  }
+}
+
+pub fn Reason.new_readers(self) -> List<Name> {
+  match self {
+    :passage(credit) => credit.new_readers
+    :stretch(credit) => credit.new_readers
+    :secret(exposure) => exposure.outsiders
+  }
+}
+
+// To find what holds a draft, call `unapproved`, which has every kind of reason in one list.
 pub type Draft {
   pub readonly message: Message,
   pub readonly audience: List<Name>,
   pub readonly credits: List<Credit>,
   pub readonly approved_by: List<Name> = [],
   pub readonly exposures: List<Exposure> = [],
-  pub readonly stretches: List<Credit> = [],  // those that hold it, where their runs wouldn't
+  stretches: List<Credit> = [],  // those that hold it, where their runs wouldn't
   pub readonly outline: Outline? = none,
 }
 
@@ -346,20 +366,24 @@ spec fn asks(credits: [Credit], author: Name) -> Bool {
   }
 }
 
-// The credits that still need their author's approval.
-pub fn Draft.unapproved(self) -> List<Credit> { @awaited_among(@credits) }
+// All that still holds the draft: its passages, then its stretches, and then its secrets.
+pub fn Draft.unapproved(self) -> List<Reason> {
+  claim every author: Name {
+    @awaits(author) == any reason in result { reason.author() == author }
+  }
 
-pub fn Draft.unapproved_stretches(self) -> List<Credit> { @awaited_among(@stretches) }
-
-fn Draft.awaited_among(self, credits: [Credit]) -> List<Credit> {
-  credits.filter(
-    credit => not credit.new_readers.is_empty() and not @approved_by.has(credit.author)
-  )
+  reasons = @credits.filter(it => not it.new_readers.is_empty()).map(it => Reason.passage(it))
+    + @stretches.filter(it => not it.new_readers.is_empty()).map(it => Reason.stretch(it))
+    + @exposures.map(it => Reason.secret(it))
+  reasons.filter(reason => not @approved_by.has(reason.author()))
 }
 
-// The exposures that still need their owner's approval.
-pub fn Draft.unapproved_exposures(self) -> List<Exposure> {
-  @exposures.filter(exposure => not @approved_by.has(exposure.secret.owner))
+// Those whose approval is still missing, in order.
+pub fn Draft.awaited_authors(self) -> List<Name> {
+  claim every author: Name { result.has(author) == @awaits(author) }
+  claim result.all_distinct(author => author)
+
+  rooms.sorted_names(@unapproved().map(reason => reason.author()))
 }
 
 pub fn Draft.is_cleared(self) -> Bool {
@@ -368,8 +392,6 @@ pub fn Draft.is_cleared(self) -> Bool {
   }
 
   @unapproved().is_empty()
-    and @unapproved_stretches().is_empty()
-    and @unapproved_exposures().is_empty()
 }
 
 // Whether the draft was checked for just the people who are in its room now, including its sender.

@@ -30,7 +30,7 @@ fn send_as_before(edit seen: Records, sender: Name, audience: List<Name>, text: 
 
 fn deliver(edit seen: Records, take sent: Draft) {
   audience = copy sent.audience
-  for credit in sent.unapproved() { sent.approve(credit.author) }
+  for author in sent.awaited_authors() { sent.approve(author) }
 
   room = rooms.parse("room: {audience.join(" ")}", audience.map(name => "{name}"))
   for reader in audience {
@@ -42,9 +42,8 @@ fn deliver(edit seen: Records, take sent: Draft) {
 
 // Says who would have to approve the offer, and for which new readers.
 fn needs(seen: Records, sender: Name, audience: List<Name>, text: Str = offer) -> List<Text> {
-  checked = draft(seen, sender, audience, text)
-  due = checked.unapproved() + checked.unapproved_stretches()
-  Set.of(due.map(credit => "{credit.author} for {credit.new_readers.join(" ")}")).keys()
+  reasons = draft(seen, sender, audience, text).unapproved()
+  Set.of(reasons.map(reason => "{reason.author()} for {reason.new_readers().join(" ")}")).keys()
 }
 
 test "a quote needs approval just if it has new readers, even if it's the sender's own" {

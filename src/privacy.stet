@@ -231,23 +231,22 @@ proof fn same_ask(a: State, b: State, author: Name, draft: Draft) {
     in_a == in_b
   }
 
-  subject = subject_of_ask(draft, author)
-  same_words(a, b, author, draft.message.text, subject)
+  same_words(a, b, author, draft.message.text, reasons_of(author, draft))
 }
 
-proof fn same_words(a: State, b: State, author: Name, held: Str, subject: Subject) {
+proof fn same_words(a: State, b: State, author: Name, held: Str, reasons: [Reason]) {
   require a.looks_same_to(b, author)
-  claim if a.as_first_seen(author, held, subject) returns in_a
-      and b.as_first_seen(author, held, subject) returns in_b {
+  claim if a.as_first_seen(author, held, reasons) returns in_a
+      and b.as_first_seen(author, held, reasons) returns in_b {
     in_a == in_b
   }
 
-  same_leads(a, b, author, subject)
+  same_leads(a, b, author, reasons)
 }
 
-proof fn same_leads(a: State, b: State, author: Name, subject: Subject) {
+proof fn same_leads(a: State, b: State, author: Name, reasons: [Reason]) {
   require a.looks_same_to(b, author)
-  claim if a.leads(author, subject) returns in_a and b.leads(author, subject) returns in_b {
+  claim if a.leads(author, reasons) returns in_a and b.leads(author, reasons) returns in_b {
     in_a == in_b
   }
 

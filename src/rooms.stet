@@ -9,6 +9,9 @@ fn is_name(text: Str) -> Bool {
   1 <= text.size <= 32 and text.bytes.all(c => c is 'a'..='z' | '0'..='9' | '-')
 }
 
+// Returns them in order, once each.
+pub fn sorted_names(names: [Name]) -> List<Name> { Set.of(names).keys().sorted() }
+
 // Each room's members are sorted.
 pub type Rooms { members: Map<Name, List<Name>> }
   claim every _, members in @members { members.all_distinct(member => member) }

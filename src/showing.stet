@@ -4,8 +4,14 @@ part of state
 
 fn held_words(draft: Draft) -> List<Text> {
   held = Spelling(draft.message.text)
-  quoted = (draft.unapproved() + draft.unapproved_stretches()).map(credit => place_of(credit, held))
-  terms = draft.unapproved_exposures().map(exposure => exposure.secret.term)
+  var quoted = List<Place>(), terms = List<Passage>()
+  for reason in draft.unapproved() {
+    match reason {
+      :passage(credit) | :stretch(credit) => quoted.push(place_of(credit, held))
+      :secret(exposure) => terms.push(exposure.secret.term)
+    }
+  }
+
   passages.excerpts(draft.message.text, quoted, terms)
 }
 
@@ -18,21 +24,29 @@ fn place_of(credit: Credit, held: Spelling) -> Place {
 // with the quoted figures if that was later.
 data Lead { credit: Credit, first: Int, later: Int? }
 
-fn State.leads(self, author: Name, subject: Subject) -> List<Lead> {
+fn State.leads(self, author: Name, reasons: [Reason]) -> List<Lead> {
   // A stretch has no row, so it's looked for in each message that its author sent. Few holds have
   // one.
-  sent = if subject.stretches.is_empty() { [] } else { @inboxes.sent_by(author) }
-  leads_from(
-    subject,
-    subject.quoted.map(credit => @seen.get(author, credit.authors_passage())),
-    sent,
-  )
+  sent = if reasons.any(reason => reason is :stretch(_)) { @inboxes.sent_by(author) } else { [] }
+  leads_from(reasons, reasons.map(reason => @sighting_for(author, reason)), sent)
 }
 
-fn leads_from(subject: Subject, found: [Sighting?], sent: [(Int, Text)]) -> List<Lead> {
+fn State.sighting_for(self, author: Name, reason: Reason) -> Sighting? {
+  if reason is :passage(credit) { @seen.get(author, credit.authors_passage()) } else { none }
+}
+
+fn leads_from(reasons: [Reason], found: [Sighting?], sent: [(Int, Text)]) -> List<Lead> {
   spelled = sent.map(((number, text)) => (number, Spelling(text)))
-  List.filled_by(found.size, at => lead_for(subject.quoted[at], found[at]))
-    + subject.stretches.map(credit => lead_among(credit, spelled))
+  var leads = List<Lead>()
+  for at, reason in reasons {
+    match reason {
+      :passage(credit) => leads.push(lead_for(credit, found[at]))
+      :stretch(credit) => leads.push(lead_among(credit, spelled))
+      :secret(_) => {}  // `as_marked` shows these.
+    }
+  }
+
+  leads
 }
 
 fn lead_for(credit: Credit, found: Sighting?) -> Lead {
@@ -53,16 +67,16 @@ fn lead_among(credit: Credit, sent: [(Int, Spelling)]) -> Lead {
 }
 
 // Returns the passages of the held text as they appear in the author's own inbox.
-fn State.as_first_seen(self, author: Name, held: Str, subject: Subject) -> List<Text> {
+fn State.as_first_seen(self, author: Name, held: Str, reasons: [Reason]) -> List<Text> {
   claim every excerpt in result { inboxes.has_excerpt(@inboxes.of(author), excerpt) }
 
-  claim @leads(author, subject) returns _
-  spec found = @leads(author, subject)
+  claim @leads(author, reasons) returns _
+  spec found = @leads(author, reasons)
   claim @messages_for(author, found) returns _
   claim excerpts_for(found, held, @messages_for(author, found)) returns _
     and result == excerpts_for(found, held, @messages_for(author, found))
 
-  leads = @leads(author, subject)
+  leads = @leads(author, reasons)
   excerpts_for(leads, held, @messages_for(author, leads))
 }
 
@@ -138,10 +152,14 @@ fn find_like(held: Spelling, quote: Place, spellings: [Spelling], choices: [Int]
 }
 
 // Returns each secret's words, from the message in which its owner marked it.
-fn State.as_marked(self, owner: Name, marked: [Secret]) -> List<Text> {
+fn State.as_marked(self, owner: Name, reasons: [Reason]) -> List<Text> {
   claim every excerpt in result { inboxes.has_excerpt(@inboxes.of(owner), excerpt) }
 
-  terms_in(marked.map(secret => (@inboxes.message(owner, secret.marked_in), secret.term)))
+  terms_in(secrets_in(reasons).map(it => (@inboxes.message(owner, it.marked_in), it.term)))
+}
+
+fn secrets_in(reasons: [Reason]) -> List<Secret> {
+  reasons.filter_map(reason => if reason is :secret(exposure) { exposure.secret } else { none })
 }
 
 fn terms_in(marked: [(Message?, Passage)]) -> List<Text> {

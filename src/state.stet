@@ -4,7 +4,7 @@ part forwarding, marking, showing, validity, privacy
 
 import server/saved_state
 import server/store
-import ./drafts { Credit, Draft, Message }
+import ./drafts { Credit, Draft, Message, Reason }
 import ./inboxes { Inboxes, Notice, Outcome }
 import ./passages { Passage, Place, Spelling }
 import ./rejection { Rejection }
@@ -212,7 +212,7 @@ fn State.draft_of(self, message: Message, audience: List<Name>, origin: Origin) 
   var draft = Draft(@seen, @trails, @inboxes, @secrets, message, audience)
   sender = message.sender
   if origin is :forwarded
-      and awaited_authors(draft).has(sender)
+      and draft.awaited_authors().has(sender)
       and not draft.exposures.any(exposure => exposure.secret.owner == sender) {
     draft.approve(sender)
   }
@@ -366,7 +366,7 @@ fn State.hold(edit self, take draft: Draft) -> Int {
   claim @spares_outsiders(old self)
 
   sender = draft.message.sender
-  own_ask = if awaited_authors(draft).has(sender) { @ask_notice(sender, draft) } else { none }
+  own_ask = if draft.awaited_authors().has(sender) { @ask_notice(sender, draft) } else { none }
   number = @inboxes.notify(sender, held_notice(draft))
   key = (sender, number)
   var hold = Hold { draft, open_asks: Map() }
@@ -382,7 +382,7 @@ fn State.hold(edit self, take draft: Draft) -> Int {
 // Whether the sender's new events are just the notices of the draft's hold, which has that number.
 spec fn State.has_told_sender(self, earlier: State, draft: Draft, number: Int) -> Bool {
   own = draft.message.sender
-  left = awaited_authors(draft).filter(author => not is_asked_at_once(draft, author))
+  left = draft.awaited_authors().filter(author => not is_asked_at_once(draft, author))
   (if draft.awaits(own) { earlier.ask_notice(own, draft) returns _ })
     and @inboxes.of(own)
       == earlier.inboxes.of(own)
@@ -395,19 +395,8 @@ spec fn is_asked_at_once(draft: Draft, author: Name) -> Bool {
   (author == draft.message.sender and draft.awaits(author)) or draft.is_up_to(author, [])
 }
 
-fn awaited_authors(draft: Draft) -> List<Name> {
-  claim every author: Name { result.has(author) == draft.awaits(author) }
-  claim result.all_distinct(author => author)
-
-  authors = (draft.unapproved() + draft.unapproved_stretches()).map(credit => credit.author)
-  owners = draft.unapproved_exposures().map(exposure => exposure.secret.owner)
-  sorted_names(authors + owners)
-}
-
-fn sorted_names(names: [Name]) -> List<Name> { Set.of(names).keys().sorted() }
-
 fn held_notice(draft: Draft) -> Notice {
-  :held(draft.message.room, awaited_authors(draft), held_words(draft))
+  :held(draft.message.room, draft.awaited_authors(), held_words(draft))
 }
 
 // ## Asking
@@ -447,7 +436,7 @@ pub fn State.request(edit self, rooms: Rooms, sender: Name, hold_number: Int, au
   key = (sender, hold_number)
   var hold = @holds.get(key) else fail Rejection.not_open
   if hold.has_asked(author) { return }
-  if not awaited_authors(hold.draft).has(author) { fail Rejection.not_open }
+  if not hold.draft.awaited_authors().has(author) { fail Rejection.not_open }
   if hold.draft.is_outdated(rooms) { return @close_hold(key, hold, :outdated) }
 
   @ask(key, edit hold, author)
@@ -470,7 +459,7 @@ fn State.ask_last_author(edit self, key: EventKey, edit hold: Hold) {
 
   claim @only_asks(old self, key)
 
-  [author] = awaited_authors(hold.draft) else return
+  [author] = hold.draft.awaited_authors() else return
   if hold.draft.audience.has(author) and not hold.has_asked(author) { @ask(key, edit hold, author) }
 }
 
@@ -483,7 +472,7 @@ spec fn Hold.needs_ask(self, author: Name) -> Bool {
 }
 
 fn Hold.unasked_authors(self) -> List<Name> {
-  awaited_authors(@draft).filter(author => not @has_asked(author))
+  @draft.awaited_authors().filter(author => not @has_asked(author))
 }
 
 fn State.ask(edit self, key: EventKey, edit hold: Hold, author: Name) {
@@ -525,40 +514,24 @@ spec fn State.only_asks(self, earlier: State, hold: EventKey) -> Bool {
 fn State.ask_notice(self, author: Name, draft: Draft) -> Notice {
   claim result is :ask(_, _, _, _) and @inboxes.has_words_of(author, result)
 
-  spec asked = subject_of_ask(draft, author)
+  spec asked = reasons_of(author, draft)
   claim @as_first_seen(author, draft.message.text, asked) returns _
-    and @as_marked(author, asked.marked) returns _
+    and @as_marked(author, asked) returns _
   claim result is :ask(room, sender, readers, words)
-    and (room, sender, readers) == (draft.message.room, draft.message.sender, asked.new_readers)
-    and words
-      == @as_first_seen(author, draft.message.text, asked) + @as_marked(author, asked.marked)
+    and (room, sender, readers) == (draft.message.room, draft.message.sender, readers_for(asked))
+    and words == @as_first_seen(author, draft.message.text, asked) + @as_marked(author, asked)
 
-  subject = subject_of_ask(draft, author)
-  own_words =
-    @as_first_seen(author, draft.message.text, subject) + @as_marked(author, subject.marked)
-  :ask(draft.message.room, draft.message.sender, subject.new_readers, own_words)
+  reasons = reasons_of(author, draft)
+  own_words = @as_first_seen(author, draft.message.text, reasons) + @as_marked(author, reasons)
+  :ask(draft.message.room, draft.message.sender, readers_for(reasons), own_words)
 }
 
-// An author's passages and secrets that hold a draft, and who they would be new to.
-data Subject {
-  quoted: List<Credit>,
-  stretches: List<Credit>,
-  marked: List<Secret>,
-  new_readers: List<Name>,
+fn reasons_of(author: Name, draft: Draft) -> List<Reason> {
+  draft.unapproved().filter(reason => reason.author() == author)
 }
 
-fn subject_of_ask(draft: Draft, author: Name) -> Subject {
-  credits = draft.unapproved().filter(credit => credit.author == author)
-  exposures = draft.unapproved_exposures().filter(exposure => exposure.secret.owner == author)
-  stretches = draft.unapproved_stretches().filter(credit => credit.author == author)
-  new_readers = (credits + stretches).flat_map(credit => credit.new_readers)
-    + exposures.flat_map(exposure => exposure.outsiders)
-  Subject {
-    quoted: credits,
-    stretches,
-    marked: exposures.map(exposure => exposure.secret),
-    new_readers: sorted_names(new_readers),
-  }
+fn readers_for(reasons: [Reason]) -> List<Name> {
+  rooms.sorted_names(reasons.flat_map(reason => reason.new_readers()))
 }
 
 // ## Answering

@@ -53,14 +53,14 @@ fn State.needed_for(edit self, sender: Person, room: Room, text: Str) -> List<Na
 }
 
 fn State.awaited(self, sender: Person, number: Int) -> List<Name> {
-  awaited_authors(@open_hold((sender.id(), number)).draft)
+  @open_hold((sender.id(), number)).draft.awaited_authors()
 }
 
 // Sends a message, and has each of its authors approve if it's held.
 fn State.release(edit self, sender: Person, room: Room, text: Str) {
   :held(number) = @send(sender, room, text) else return
   while @holds.get((sender.id(), number)) is some(hold) {
-    author = awaited_authors(hold.draft)[0]
+    author = hold.draft.awaited_authors()[0]
     @request(test_rooms(), sender.id(), number, author)
     @approve(test_rooms(), author, @open_hold((sender.id(), number)).open_asks[author])
   }
