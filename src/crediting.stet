@@ -145,7 +145,7 @@ fn uses_of_quote(
   claim every use in result { use.is_own == own.passages.has(quote.passage) }
 
   is_own = own.passages.has(quote.passage)
-  known.spelling.figures_of(quote.passage)
+  known.spelling.figures_of(Str(quote.passage))
     .map(figures => use_of(known, quote, figures, is_own, wholes, audience))
 }
 
@@ -162,8 +162,9 @@ fn use_of(
 
   var use = Use { quote, figures, sources: [], is_own }
   use.sources = quote.sources.filter(source => {
-    source.covers(audience)
-      or not is_echo(credit_to(known, use, source, audience), known.spelling, wholes)
+    if source.covers(audience) { return true }
+    free = free_of(wholes, source.author, quote.brought_by(source))
+    not is_only_inside(free, known.spelling, Str(quote.passage), figures)
   })
 
   use
@@ -334,7 +335,7 @@ fn credits_for_sender(
 
   claim not result.is_empty() or any each in quoted { each.0 == passage }
 
-  spelling.figures_of(passage)
+  spelling.figures_of(Str(passage))
     .filter(figures => not quoted.has((passage, figures)))
     .map(figures => Credit { passage, author: sender, new_readers: [], figures })
 }

@@ -33,14 +33,30 @@ fn Credit.identity(self) -> (Passage, Text, Name) { (@passage, @figures, @author
 
 // Returns the places at which the text has the passage with those figures.
 pub fn Credit.places_in(self, spelling: Spelling) -> List<Place> {
-  spelling.places(@passage).filter(place => spelling.figures_at(place) == @figures)
+  spelling.places_with(Str(@passage), @figures)
 }
 
 // The passage that its author has on record.
 pub fn Credit.authors_passage(self) -> Passage { @original else @passage }
 
+// Says who put together a stretch that the `new_readers` haven't had in one piece.
+pub data StretchCredit {
+  letters: Text,
+  author: Name,
+  new_readers: List<Name>,
+  figures: Text = "",
+  brought_by: Int = 0,
+
+  // These are saved, but never used. An older build would refuse the data if they were dropped.
+  original: Passage? = none,
+  is_passed_on: Bool = true,
+  is_from_old_source: Bool = false,
+}
+
+pub StretchCredit is store.Row { letters as "passage" }
+
 // One reason why a draft has to wait for somebody's approval.
-pub type Reason = passage(Credit) | stretch(Credit) | secret(Exposure)
+pub type Reason = passage(Credit) | stretch(StretchCredit) | secret(Exposure)
 
 pub fn Reason.author(self) -> Name {
   match self {
@@ -65,7 +81,7 @@ pub type Draft {
   pub readonly credits: List<Credit>,
   pub readonly approved_by: List<Name> = [],
   pub readonly exposures: List<Exposure> = [],
-  stretches: List<Credit> = [],  // those that hold it, where their runs wouldn't
+  stretches: List<StretchCredit> = [],  // those that hold it, where their runs wouldn't
   pub readonly outline: Outline? = none,
 }
 
@@ -166,7 +182,7 @@ pub fn Draft.new(
 }
 
 // What the sender's records make of a message, whatever secrets they have open.
-data Checked { credits: List<Credit>, stretches: List<Credit>, outline: Outline }
+data Checked { credits: List<Credit>, stretches: List<StretchCredit>, outline: Outline }
 
 fn check(
   seen: Sightings,
@@ -297,7 +313,9 @@ pub spec fn Draft.awaits(self, author: Name) -> Bool {
 
 spec fn Draft.needs(self, author: Name) -> Bool {
   asks(@credits, author)
-    or asks(@stretches, author)
+    or (any credit in @stretches {
+      credit.author == author and not credit.new_readers.is_empty()
+    })
     or any exposure in @exposures { exposure.secret.owner == author }
 }
 
@@ -428,7 +446,7 @@ pub fn Draft.approve(edit self, author: Name) {
 // reader has already, or a sender could find that out from their quota. A secret that holds the
 // draft counts as a passage, and a stretch that does counts as the passages that it would fill.
 pub fn Draft.cost(self) -> Int {
-  stretches = @stretches.sum(credit => credit.passage.size_in_passages())
+  stretches = @stretches.sum(credit => passages.size_in_passages(credit.letters))
   @audience.size * (@credits.size + stretches + @exposures.size + @message.text.size.ceil_div(100))
 }
 

@@ -31,15 +31,18 @@ fn Whole.is_free_of(self, author: Name, brought_by: Int) -> Bool {
   @is_public or (@number < brought_by and @readers.has(author))
 }
 
-// Whether the text has a credit's words only inside messages that its author has no say over.
-fn is_echo(credit: Credit, spelling: Spelling, wholes: [Whole]) -> Bool {
-  claim if result {
-    any whole in wholes { whole.is_free_of(credit.author, credit.brought_by) }
-  }
+// Returns those that the author has no say over, for words that came with the sender's message of
+// that number.
+fn free_of(wholes: [Whole], author: Name, brought_by: Int) -> List<Whole> {
+  wholes.filter(whole => whole.is_free_of(author, brought_by))
+}
 
-  free = wholes.filter(whole => whole.is_free_of(credit.author, credit.brought_by))
-  not free.is_empty() and credit.places_in(spelling).all(place => {
-    free.any(whole => whole.places.any(outer => place.is_within(outer)))
+// Whether the text has the letters, with those figures, only inside these messages.
+fn is_only_inside(wholes: [Whole], spelling: Spelling, letters: Str, figures: Str) -> Bool {
+  claim if result { not wholes.is_empty() }
+
+  not wholes.is_empty() and spelling.places_with(letters, figures).all(place => {
+    wholes.any(whole => whole.places.any(outer => place.is_within(outer)))
   })
 }
 

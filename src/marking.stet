@@ -11,7 +11,7 @@ pub fn State.mark(
   quota: Int,
   owner: Name,
   marked_in: Int,
-  term: Passage,
+  term: Term,
 ) -> Int {
   // **You can mark a term in your own message,** if its room is as it was and you're within the
   // limits.

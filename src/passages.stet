@@ -18,9 +18,11 @@ const min_size = 12
 const max_word_size = 12
 const max_size = run_size - 1 + max_word_size
 
+// The letters of a run or of a short sentence, so 12 to 31 of them.
 pub type Passage = distinct Text
 
-pub fn Passage.size_in_passages(self) -> Int { Text(self).char_count().ceil_div(max_size) }
+// How many passages it would take to hold the letters.
+pub fn size_in_passages(letters: Str) -> Int { letters.char_count().ceil_div(max_size) }
 
 pub fn Passage.is_run(self) -> Bool { Text(self).char_count() >= run_size }
 
@@ -438,19 +440,29 @@ fn stretches_of(letters: [Char]) -> List<Passage> {
 
 // ## Terms
 
-// A term is matched and shown as a passage is, but its author chooses it, and it can be shorter.
-// Returns none if the text has too few letters for one, or too many.
-pub fn term_of(text: Str) -> Passage? {
+// The letters of a secret. It's matched and shown as a passage is, but its author chooses it, and
+// it can be shorter.
+pub type Term = distinct Text
+
+spec fn Term.letters(self) -> [Char] { Text(self).chars.remaining() }
+
+// Whether the text has the term's letters in a row, whatever else is between them.
+pub spec fn Term.is_in(self, text: Str) -> Bool {
+  is_part(@letters(), spelling(text.chars.remaining()))
+}
+
+// Returns none if the text has too few letters for a term, or too many.
+pub fn term_of(text: Str) -> Term? {
   claim (result is not none) == (3 <= spelling(text.char_list()).size <= 30)
   claim if result is some(term) { term.letters() == spelling(text.char_list()) }
 
   letters = letters_in(text.char_list())
-  if 3 <= letters.size <= 30 { passage_of(letters) } else { none }
+  if 3 <= letters.size <= 30 { Term(text_of(letters)) } else { none }
 }
 
 // Returns those of the terms that the text has.
-pub fn found_in(text: Str, terms: [Passage]) -> Set<Passage> {
-  claim every term: Passage { result.has(term) == (terms.has(term) and term.is_in(text)) }
+pub fn found_in(text: Str, terms: [Term]) -> Set<Term> {
+  claim every term: Term { result.has(term) == (terms.has(term) and term.is_in(text)) }
 
   if terms.is_empty() { return Set() }  // Most senders have none, and spelling a text takes time.
   letters = letters_in(text.char_list())

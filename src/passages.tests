@@ -217,7 +217,7 @@ test "a term is found anywhere in a message, even inside or across words" {
 }
 
 fn shown(text: Str, wanted: [Passage]) -> List<Text> {
-  excerpts(text, wanted.map(passage => Spelling(text).first_place(passage)), [])
+  excerpts(text, wanted.map(passage => Spelling(text).first_place(Str(passage))), [])
 }
 
 // The parts of the original that the later message quotes.

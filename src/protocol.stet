@@ -1,6 +1,6 @@
 // Parses the lines that clients send, and formats what they get back. README.md lists both.
 import ./inboxes { Event }
-import ./passages { Passage }
+import ./passages { Term }
 import ./rejection { Rejection }
 import ./rooms { Name }
 
@@ -20,7 +20,7 @@ pub type Change =
   | approve(ask: Int)
   | refuse(ask: Int)
   | withdraw(hold: Int)
-  | mark(message: Int, term: Passage)
+  | mark(message: Int, term: Term)
   | lift(secret: Int)
   | ignore(secret: Int)
 

@@ -19,7 +19,7 @@ expect parse_command(
   "FORWARD{each("", " 1", " 1 ", " joint", " -1 joint", " x Joint", " 1  joint", " 1 joint now")}"
 ) fails Rejection.bad
 
-expect parse_command("MARK 1  £450, 000") == :change(:mark(1, Passage("450000")))
+expect parse_command("MARK 1  £450, 000") == :change(:mark(1, Term("450000")))
 
 expect parse_command(
   "MARK{each("", " 1", " 1 ", " Eve", " -1 Eve", "  1 Eve")}"

@@ -207,5 +207,5 @@ pub fn Recollection.figures_of(self, quote: Quote, source: Source) -> Text {
   if not quote.passage.has_digit() { return "" }
   if source.figures != "" { return source.figures }
   first = @earlier[quote.brought_by(source)].spelling
-  first.figures_at(first.first_place(quote.passage))
+  first.figures_at(first.first_place(Str(quote.passage)))
 }

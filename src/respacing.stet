@@ -29,8 +29,8 @@ fn respaced_runs(known: Recollection, runs: Runs, used: [Use], credits: [Credit]
       heir = heir_at(known.spelling, run, credit, place)
       if quoted.has((run.passage, heir.credit.figures)) { continue }
       original = known.earlier[credit.brought_by].spelling
-      if original.has(run.passage) {
-        is_verbatim = original.figures_of(run.passage).has(heir.credit.figures)
+      if original.has(Str(run.passage)) {
+        is_verbatim = original.figures_of(Str(run.passage)).has(heir.credit.figures)
         found.push(Heir { ..heir, is_verbatim })
       }
     }

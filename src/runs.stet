@@ -17,7 +17,7 @@ pub fn Runs.new(spelling: Spelling, wanted: [Passage]) -> Runs {
 
   runs = wanted
     .filter(passage => passage.is_run())
-    .flat_map(passage => spelling.places(passage).map(place => Run { passage, place }))
+    .flat_map(passage => spelling.places(Str(passage)).map(place => Run { passage, place }))
   Runs {
     in_order: runs.sorted_by(run => (run.place.start, run.place.end)),
     longest: runs.map(run => run.place.size()).max() else 0,

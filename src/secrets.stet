@@ -4,11 +4,11 @@
 // notice that told them of it. Terms are kept out of the index of passages, since a release would
 // pass them on there, and its readers could then find out that a term matters.
 import server/store
-import ./passages { Passage }
+import ./passages { Term }
 import ./rooms { Name }
 
 // `number` is that of the owner's own notice, and `marked_in` that of their message.
-pub data Secret { owner: Name, number: Int, marked_in: Int, term: Passage, circle: List<Name> }
+pub data Secret { owner: Name, number: Int, marked_in: Int, term: Term, circle: List<Name> }
 
 pub type Secrets { rows: store.Table<(Name, Int), Secret> = store.Table() }
 pub Secrets is store.Tables
@@ -119,7 +119,7 @@ pub fn exposures(open: [Secret], text: Str, audience: [Name]) -> List<Exposure> 
 }
 
 // An owner, a term, and somebody for whom they've marked it.
-type Insider = (Name, Passage, Name)
+type Insider = (Name, Term, Name)
 
 // Secrets with the same owner and term share one circle.
 fn insiders_of(used: [Secret]) -> Set<Insider> {

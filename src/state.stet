@@ -4,9 +4,9 @@ part forwarding, marking, showing, validity, privacy
 
 import server/saved_state
 import server/store
-import ./drafts { Credit, Draft, Message, Reason }
+import ./drafts { Credit, Draft, Message, Reason, StretchCredit }
 import ./inboxes { Inboxes, Notice, Outcome }
-import ./passages { Passage, Place, Spelling }
+import ./passages { Passage, Place, Spelling, Term }
 import ./rejection { Rejection }
 import ./rooms { Name, Rooms }
 import ./secrets { Secret, Secrets }
@@ -515,14 +515,16 @@ fn State.ask_notice(self, author: Name, draft: Draft) -> Notice {
   claim result is :ask(_, _, _, _) and @inboxes.has_words_of(author, result)
 
   spec asked = reasons_of(author, draft)
-  claim @as_first_seen(author, draft.message.text, asked) returns _
+  claim @as_first_seen(author, Spelling(draft.message.text), asked) returns _
     and @as_marked(author, asked) returns _
   claim result is :ask(room, sender, readers, words)
     and (room, sender, readers) == (draft.message.room, draft.message.sender, readers_for(asked))
-    and words == @as_first_seen(author, draft.message.text, asked) + @as_marked(author, asked)
+    and words
+      == @as_first_seen(author, Spelling(draft.message.text), asked) + @as_marked(author, asked)
 
   reasons = reasons_of(author, draft)
-  own_words = @as_first_seen(author, draft.message.text, reasons) + @as_marked(author, reasons)
+  held = Spelling(draft.message.text)
+  own_words = @as_first_seen(author, held, reasons) + @as_marked(author, reasons)
   :ask(draft.message.room, draft.message.sender, readers_for(reasons), own_words)
 }
 

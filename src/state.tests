@@ -74,7 +74,7 @@ fn State.inbox(self, person: Person) -> List<Event> {
 
 // ## Texts
 
-fn term(text: Str) -> Passage { passages.term_of(text) else panic("it isn't a term") }
+fn term(text: Str) -> Term { passages.term_of(text) else panic("it isn't a term") }
 
 // How a sentence is put in a message.
 table Frame | before: Str        | after: Str {

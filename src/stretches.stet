@@ -74,7 +74,7 @@ fn stretches_for(
   plan: Plan,
   repeats: Repeats,
   audience: [Name],
-) -> (List<Credit>, Outline) {
+) -> (List<StretchCredit>, Outline) {
   known.add(repeats.rows)
   runs = plan.search.runs
   positions = Map.of_pairs(List.filled_by(runs.size, at => (runs[at], at)))
@@ -89,22 +89,22 @@ fn stretches_for(
 }
 
 fn quoted_stretches(known: Recollection, own: Own, audience: [Name]) -> List<Stretch> {
-  var holders = Map<Passage, List<Int>>()
-  var quoted = Set.of(own.stretches.map(place => known.spelling.passage_at(place)))
+  var holders = Map<Str, List<Int>>()
+  var quoted = Set.of(own.stretches.map(place => known.spelling.letters_at(place)))
   for number, earlier in known.earlier {
     is_private = not audience.all(member => earlier.delivery.readers.has(member))
     for place in earlier.delivery.stretches {
-      passage = earlier.spelling.passage_at(place)
-      if not known.spelling.has(passage) { continue }
-      holders.get_or_insert(passage, []).push(number)
-      if is_private { quoted.add(passage) }
+      letters = earlier.spelling.letters_at(place)
+      if not known.spelling.has(letters) { continue }
+      holders.get_or_insert(letters, []).push(number)
+      if is_private { quoted.add(letters) }
     }
   }
 
   pieces = Runs(known.spelling, known.quotes.map(quote => quote.passage))
   var stretches = List<Stretch>()
-  for passage in quoted {
-    for _, places in known.spelling.places(passage).group_by(it => known.spelling.figures_at(it)) {
+  for letters in quoted {
+    for _, places in known.spelling.places(letters).group_by(it => known.spelling.figures_at(it)) {
       inside = pieces.within(places[0])
       if not covers(inside, places[0]) { continue }
       bringers =
@@ -112,7 +112,7 @@ fn quoted_stretches(known: Recollection, own: Own, audience: [Name]) -> List<Str
       rarest = inside.min_by(run => known.count(run.passage)) else panic("it's covered")
       stretches.push(Stretch {
         place: places[0],
-        holders: Set.of(bringers + (holders.get(passage) else [])),
+        holders: Set.of(bringers + (holders.get(letters) else [])),
         rarest: rarest.passage,
       })
     }
@@ -135,19 +135,19 @@ fn covers(runs: [Run], place: Place) -> Bool {
 data Version { readers: Set<Name> = Set(), origins: List<Int> = [] }
 
 fn has_copy(known: Recollection, stretch: Stretch) -> Bool {
-  passage = known.spelling.passage_at(stretch.place)
-  stretch.holders.any(number => known.earlier[number].spelling.has(passage))
+  letters = known.spelling.letters_at(stretch.place)
+  stretch.holders.any(number => known.earlier[number].spelling.has(letters))
 }
 
 // Returns the stretch's versions by their figures, or none if everybody has had the quoted one.
 fn versions_of(known: Recollection, stretch: Stretch, audience: [Name]) -> Map<Text, Version>? {
-  passage = known.spelling.passage_at(stretch.place)
+  letters = known.spelling.letters_at(stretch.place)
   quoted = known.spelling.figures_at(stretch.place)
   var versions = Map<Text, Version>()
   for number in stretch.holders.keys().sorted() {
     earlier = known.earlier[number]
-    if not earlier.spelling.has(passage) { continue }
-    for figures in earlier.spelling.figures_of(passage) {
+    if not earlier.spelling.has(letters) { continue }
+    for figures in earlier.spelling.figures_of(letters) {
       edit version = versions.get_or_insert(figures, Version {})
       if earlier.is_outlined and not version.readers.has(earlier.sender) {
         version.origins.push(number)
@@ -162,18 +162,28 @@ fn versions_of(known: Recollection, stretch: Stretch, audience: [Name]) -> Map<T
 }
 
 // Returns a credit for each author of a version that somebody in the audience hasn't had.
-fn credits_for_stretch(known: Recollection, stretch: Stretch, audience: [Name]) -> List<Credit> {
+fn credits_for_stretch(
+  known: Recollection,
+  stretch: Stretch,
+  audience: [Name],
+) -> List<StretchCredit> {
   versions = versions_of(known, stretch, audience) else return []
-  passage = known.spelling.passage_at(stretch.place)
+  letters = known.spelling.letters_at(stretch.place)
   figures = known.spelling.figures_at(stretch.place)
-  var credits = List<Credit>()
+  var credits = List<StretchCredit>()
   for _, version in versions {
     new_readers = audience.filter(member => not version.readers.has(member))
     if new_readers.is_empty() { continue }
     for number in version.origins {
-      for author in authors_in(known.earlier[number], passage) {
+      for author in authors_in(known.earlier[number], letters) {
         others = new_readers.filter(reader => reader != author)
-        credits.push(Credit { passage, author, new_readers: others, figures, brought_by: number })
+        credits.push(StretchCredit {
+          letters,
+          author,
+          new_readers: others,
+          figures,
+          brought_by: number,
+        })
       }
     }
   }
@@ -181,9 +191,9 @@ fn credits_for_stretch(known: Recollection, stretch: Stretch, audience: [Name]) 
   credits
 }
 
-fn authors_in(origin: Earlier, stretch: Passage) -> List<Name> {
+fn authors_in(origin: Earlier, letters: Str) -> List<Name> {
   lenders = origin.delivery.loans
-    .filter(loan => Text(origin.spelling.passage_at(loan.place)).contains(Text(stretch)))
+    .filter(loan => origin.spelling.letters_at(loan.place).contains(letters))
     .map(loan => loan.author)
   if lenders.is_empty() { [origin.sender] } else { lenders }
 }
@@ -196,20 +206,23 @@ fn judge_stretches(
   plan: Plan,
   stretches: [Stretch],
   audience: [Name],
-) -> (List<Credit>, List<Loan>) {
+) -> (List<StretchCredit>, List<Loan>) {
   private = private_runs(known.spelling, plan.credits).sorted_by(((_, place)) => place.start)
-  var due = List<Credit>(), listed = Set<(Passage, Text, Name, List<Name>)>(), loans = Set<Loan>()
+  var due = List<StretchCredit>()
+  var listed = Set<(Text, Text, Name, List<Name>)>()
+  var loans = Set<Loan>()
   for stretch in stretches {
     place = stretch.place
     first = private.partition_point(((_, run)) => run.start < place.start)
     last = private.partition_point(((_, run)) => run.start < place.end)
     for credit in credits_for_stretch(known, stretch, audience) {
-      if is_echo(credit, known.spelling, plan.wholes) { continue }
-      Credit { passage, figures, author, new_readers, brought_by, .. } = credit
+      StretchCredit { letters, figures, author, new_readers, brought_by, .. } = credit
+      free = free_of(plan.wholes, author, brought_by)
+      if is_only_inside(free, known.spelling, letters, figures) { continue }
 
       // Unless its origin's sender put it together, the runs that came with it say who wrote it.
       origin = known.earlier[brought_by]
-      is_composed = origin.delivery.composed.any(it => origin.spelling.is_at(it, passage))
+      is_composed = origin.delivery.composed.any(it => origin.spelling.letters_at(it) == letters)
       var is_asked = false, covered = Set<Name>()
       for (run, at) in private[first..last] {
         if at.is_within(place)
@@ -221,7 +234,7 @@ fn judge_stretches(
       }
 
       is_due = not new_readers.all(reader => covered.has(reader))
-      if is_due and listed.add((passage, figures, author, new_readers)) { due.push(credit) }
+      if is_due and listed.add((letters, figures, author, new_readers)) { due.push(credit) }
       if author != sender and (is_due or is_asked) { loans.add(Loan { place, author }) }
     }
   }
@@ -258,18 +271,19 @@ fn outline_of(
     anchor_for(known.spelling, place, rarest.passage, audience)
   })
 
-  // A message that's too short for a run is a passage itself.
-  if stretches.is_empty() {
-    anchors.push(anchor_for(known.spelling, whole, known.spelling.passage_at(whole), audience))
+  // A message that's too short for a run is a short sentence itself, or else has no passage.
+  if stretches.is_empty() and not own.passages.is_empty() {
+    sentence = Passage(known.spelling.letters_at(whole))
+    anchors.push(anchor_for(known.spelling, whole, sentence, audience))
   }
 
-  seen = Set.of(copied.map(stretch => known.spelling.passage_at(stretch.place)))
-  composed = own.stretches.filter(place => not seen.has(known.spelling.passage_at(place)))
+  seen = Set.of(copied.map(stretch => known.spelling.letters_at(stretch.place)))
+  composed = own.stretches.filter(place => not seen.has(known.spelling.letters_at(place)))
   Outline { delivery: Delivery { readers: audience, stretches, composed, loans }, anchors }
 }
 
 fn anchor_for(spelling: Spelling, place: Place, take run: Passage, audience: [Name]) -> Anchor {
   is_whole = place == spelling.whole()
-  contents = "{Text(spelling.passage_at(place))} {spelling.figures_at(place)} {is_whole} {audience}"
+  contents = "{spelling.letters_at(place)} {spelling.figures_at(place)} {is_whole} {audience}"
   Anchor { run, digest: codec.hex(sha256.sha256(contents)) }
 }

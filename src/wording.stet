@@ -1,4 +1,4 @@
-// Says where a text has a passage and with which figures, and shows it as it was written.
+// Says where a text has some letters and with which figures, and shows them as they were written.
 part of passages
 
 // Some of a text's letters, from the first to just after the last. It counts their bytes.
@@ -37,33 +37,36 @@ pub fn Spelling.new(text: Str) -> Spelling {
   Spelling { letters: wording.letters, points: wording.points() }
 }
 
-pub fn Spelling.has(self, passage: Passage) -> Bool { @letters.contains(Text(passage)) }
+pub fn Spelling.has(self, letters: Str) -> Bool { @letters.contains(letters) }
 
-// Returns the places that have the passage's letters, in order. They don't overlap, so that a text
-// that repeats itself doesn't have one at every letter.
-pub fn Spelling.places(self, passage: Passage) -> List<Place> {
-  places_in(@letters, passage, step: Text(passage).size)
+// Returns the places that have the letters, in order. They don't overlap, so that a text that
+// repeats itself doesn't have one at every letter.
+pub fn Spelling.places(self, letters: Str) -> List<Place> {
+  places_in(@letters, letters, step: letters.size)
+}
+
+pub fn Spelling.places_with(self, letters: Str, figures: Str) -> List<Place> {
+  @places(letters).filter(place => @figures_at(place) == figures)
 }
 
 // Returns the places that have all of another text, with the same figures, if it has a passage.
 pub fn Spelling.places_of_all(self, other: Spelling) -> List<Place> {
   claim result.is_empty() or @has_all_of(other)
 
-  places = @places(Passage(other.letters))
+  places = @places(other.letters)
   if places.is_empty() or other.letters.char_count() < min_size { return [] }
   places.filter(place => @figures_at(place) == other.figures_at(other.whole()))
 }
 
 pub fn Spelling.whole(self) -> Place { Place { start: 0, end: @letters.size } }
 
-pub fn Spelling.first_place(self, passage: Passage) -> Place {
-  @places(passage).first() else panic("the text has the passage")
+pub fn Spelling.first_place(self, letters: Str) -> Place {
+  @places(letters).first() else panic("the text has the letters")
 }
 
-fn places_in(letters: Str, passage: Passage, step: Int) -> List<Place> {
-  claim result.is_empty() or letters.bytes.find_bytes(Text(passage)) is not none
+fn places_in(letters: Str, wanted: Str, step: Int) -> List<Place> {
+  claim result.is_empty() or letters.bytes.find_bytes(wanted) is not none
 
-  wanted = Text(passage)
   var places = List<Place>(), next = 0
   while letters.bytes[next..].find_bytes(wanted) is some(skipped) {
     start = next + skipped
@@ -74,13 +77,7 @@ fn places_in(letters: Str, passage: Passage, step: Int) -> List<Place> {
   places
 }
 
-pub fn Spelling.is_at(self, place: Place, passage: Passage) -> Bool {
-  @letters[place.start..place.end] == Text(passage)
-}
-
-pub fn Spelling.passage_at(self, place: Place) -> Passage {
-  Passage(@letters[place.start..place.end])
-}
+pub fn Spelling.letters_at(self, place: Place) -> Str { @letters[place.start..place.end] }
 
 // ## Figures
 
@@ -117,17 +114,19 @@ pub fn Spelling.has_figures_of(self, place: Place, other: Spelling, at: Place) -
   }
 }
 
-// Returns the figures of each place that has the passage, once each.
-pub fn Spelling.figures_of(self, passage: Passage) -> List<Text> {
-  claim not result.is_empty() and (passage.has_digit() or result == [""])
+// Returns the figures of each place that has the letters, once each.
+pub fn Spelling.figures_of(self, letters: Str) -> List<Text> {
+  claim not result.is_empty() and (has_digit(letters) or result == [""])
 
-  if not passage.has_digit() { return [""] }
-  found = Set.of(@places(passage).map(place => @figures_at(place))).keys()
-  if found.is_empty() { panic("the text has the passage") }
+  if not has_digit(letters) { return [""] }
+  found = Set.of(@places(letters).map(place => @figures_at(place))).keys()
+  if found.is_empty() { panic("the text has the letters") }
   found
 }
 
-pub fn Passage.has_digit(self) -> Bool { Text(self).chars.any(c => unicode.is_digit(c)) }
+fn has_digit(letters: Str) -> Bool { letters.chars.any(c => unicode.is_digit(c)) }
+
+pub fn Passage.has_digit(self) -> Bool { has_digit(Str(self)) }
 
 // ## What's between the letters
 
@@ -190,8 +189,8 @@ fn Wording.gap_before(self, at: Int) -> [Char] {
 }
 
 // A term also matches inside and across words, where a reader might not recognize it.
-fn Wording.place_of_term(self, term: Passage) -> Place {
-  places = places_in(@letters, term, step: 1)
+fn Wording.place_of_term(self, term: Term) -> Place {
+  places = places_in(@letters, Str(term), step: 1)
   places.first_where(place => @is_word_edge(place.start) and @is_word_edge(place.end))
     else places.first()
     else panic("the text has the term")
@@ -209,7 +208,7 @@ pub spec fn is_excerpt(part: Str, text: Str) -> Bool {
 
 // Returns the parts of the text that have these places and terms, as they were written. Those that
 // touch or overlap make one part, and a long gap between two letters ends one.
-pub fn excerpts(text: Str, places: [Place], terms: [Passage]) -> List<Text> {
+pub fn excerpts(text: Str, places: [Place], terms: [Term]) -> List<Text> {
   claim every part in result { is_excerpt(part, text) }
 
   wording = Wording(text)
