@@ -7,7 +7,8 @@ import sha256
 import server/store
 import ./inboxes { Inboxes }
 import ./passages { Passage, Place, Spelling }
-import ./recollection { Earlier, Recollection, Row }
+import ./recollection { Earlier, Recollection }
+import ./records { Records, Repeats }
 import ./rooms { Name, Rooms }
 import ./runs { Run, Runs }
 import ./secrets { Exposure, Secret, Secrets }
@@ -88,13 +89,12 @@ pub type Draft {
 pub Draft is store.Row
 
 pub fn Draft.new(
-  seen: Sightings,
-  paths: Trails,
-  received: Inboxes,
+  records: Records,
   marked: Secrets,
   take message: Message,
   take audience: List<Name>,
 ) -> Draft {
+  proved require records.person == message.sender
   claim result.message == message and result.audience == audience and result.approved_by.is_empty()
 
   // **Nothing slips through.** If the message has the letters of a passage that the sender has
@@ -103,19 +103,12 @@ pub fn Draft.new(
   claim every passage: Passage {
     if passage.is_findable()
         and passage.is_in(message.text)
-        and seen.sources(message.sender, passage) is some(sources)
-        and seen.first_message(message.sender, passage) is some(first)
+        and records.sources(passage) is some(sources)
+        and records.first_message(passage) is some(first)
         and not is_old_news(sources, audience) {
       every source in sources {
         is_guarded(passage, source, audience, result.credits)
-          or may_be_echo(
-            paths,
-            received,
-            message,
-            audience,
-            source.author,
-            max(source.since, first),
-          )
+          or may_be_echo(records, message.text, audience, source.author, max(source.since, first))
       }
     }
   }
@@ -124,24 +117,21 @@ pub fn Draft.new(
   // they wrote.
   claim every credit in result.credits {
     if not credit.new_readers.is_empty() {
-      seen.sources(message.sender, credit.passage) is some(sources)
-        and is_due(credit, sources, audience)
+      records.sources(credit.passage) is some(sources) and is_due(credit, sources, audience)
     }
   }
 
   // **Words keep their author.** New words are the sender's, unless they stand in for a respaced
   // quote, and old news is credited to somebody who has shared it with the whole audience.
   claim every passage in passages.passages_in(message.text) {
-    if seen.sources(message.sender, passage) is none {
-      is_attributed(passage, message.sender, result.credits)
-    }
+    if records.sources(passage) is none { is_attributed(passage, message.sender, result.credits) }
   }
 
   claim every passage: Passage {
     if passage.is_findable()
         and passage.is_in(message.text)
         and not passage.has_digit()
-        and seen.sources(message.sender, passage) is some(sources)
+        and records.sources(passage) is some(sources)
         and is_old_news(sources, audience) {
       is_credited_as_shared(passage, sources, audience, result.credits)
     }
@@ -162,11 +152,11 @@ pub fn Draft.new(
       and credit.passage.is_in(message.text)
       and (not credit.lists_author()
         or credit.author == message.sender
-        or seen.knows_reader(message.sender, credit.passage, credit.author, credit.author))
+        or records.lists_author(credit.passage, credit.author))
   }
 
-  claim check(seen, paths, received, message, audience) returns _
-  spec checked = check(seen, paths, received, old message, old audience)
+  claim check(records, message, audience) returns _
+  spec checked = check(records, old message, old audience)
   claim result.credits == checked.credits
     and result.stretches == checked.stretches
     and result.outline == checked.outline
@@ -175,7 +165,7 @@ pub fn Draft.new(
   claim secrets.exposures(open, message.text, audience) returns _
     and result.exposures == secrets.exposures(open, message.text, audience)
 
-  Checked { credits, stretches, outline } = check(seen, paths, received, message, audience)
+  Checked { credits, stretches, outline } = check(records, message, audience)
   proof secrets.lists_what_is_open(marked, message.sender)
   exposures = secrets.exposures(marked.open_for(message.sender), message.text, audience)
   Draft { message, audience, credits, exposures, stretches, outline }
@@ -184,110 +174,81 @@ pub fn Draft.new(
 // What the sender's records make of a message, whatever secrets they have open.
 data Checked { credits: List<Credit>, stretches: List<StretchCredit>, outline: Outline }
 
-fn check(
-  seen: Sightings,
-  paths: Trails,
-  received: Inboxes,
-  message: Message,
-  audience: [Name],
-) -> Checked {
-  spec sender = message.sender
-  claim Recollection(seen, paths, received, sender, message.text) returns _
-  spec recalled = Recollection(seen, paths, received, sender, message.text)
+fn check(records: Records, message: Message, audience: [Name]) -> Checked {
+  claim Recollection(records, message.text) returns _
+  spec recalled = Recollection(records, message.text)
   claim plan_for(message, recalled, audience) returns _
   spec planned = plan_for(message, recalled, audience)
-  claim find_repeats(paths, received, sender, recalled, planned.search.runs) returns _
-  spec found = find_repeats(paths, received, sender, recalled, planned.search.runs)
-  claim stretches_for(sender, recalled, planned, found, audience) returns _
+  claim records.repeats_of(planned.search.runs, recalled.numbers()) returns _
+  spec found = records.repeats_of(planned.search.runs, recalled.numbers())
+  claim stretches_for(message.sender, recalled, planned, found, audience) returns _
   claim result.credits == planned.credits
     and (result.stretches, result.outline)
-      == stretches_for(sender, recalled, planned, found, audience)
+      == stretches_for(message.sender, recalled, planned, found, audience)
 
-  known = Recollection(seen, paths, received, message.sender, message.text)
+  known = Recollection(records, message.text)
   plan = plan_for(message, known, audience)
   prove every whole in plan.wholes {
     every author: Name {
       every brought_by: Int {
         if Int.min_value() <= brought_by <= Int.max_value()
             and whole.is_free_of(author, brought_by) {
-          may_be_echo(paths, received, message, audience, author, brought_by)
+          may_be_echo(records, message.text, audience, author, brought_by)
         }
       }
     }
   }
 
-  repeats = find_repeats(paths, received, message.sender, known, plan.search.runs)
+  repeats = records.repeats_of(plan.search.runs, known.numbers())
   (stretches, outline) = stretches_for(message.sender, known, plan, repeats, audience)
   Checked { credits: take plan.credits, stretches, outline }
 }
 
-// A draft depends on nobody's rows but its sender's.
+// A draft depends on nobody's records or secrets but its sender's.
 pub proof fn ignores_what_others_saw(
-  a: Sightings,
-  b: Sightings,
-  paths_in_a: Trails,
-  paths_in_b: Trails,
-  received_in_a: Inboxes,
-  received_in_b: Inboxes,
+  a: Records,
+  b: Records,
   marked_in_a: Secrets,
   marked_in_b: Secrets,
   message: Message,
   audience: List<Name>,
 ) {
-  require a.is_same_for(b, message.sender), marked_in_a.is_same_for(marked_in_b, message.sender)
-  require paths_in_a.is_same_for(paths_in_b, message.sender)
-  require received_in_a.of(message.sender) == received_in_b.of(message.sender)
-  claim if Draft(a, paths_in_a, received_in_a, marked_in_a, message, audience) returns in_a
-      and Draft(b, paths_in_b, received_in_b, marked_in_b, message, audience) returns in_b {
+  require a.person == message.sender, a.is_same_as(b)
+  require marked_in_a.is_same_for(marked_in_b, message.sender)
+  claim if Draft(a, marked_in_a, message, audience) returns in_a
+      and Draft(b, marked_in_b, message, audience) returns in_b {
     in_a == in_b
   }
 
-  same_check(a, b, paths_in_a, paths_in_b, received_in_a, received_in_b, message, audience)
+  same_check(a, b, message, audience)
   secrets.same_rows_open_alike(marked_in_a, marked_in_b, message.sender)
 }
 
-proof fn same_check(
-  a: Sightings,
-  b: Sightings,
-  paths_in_a: Trails,
-  paths_in_b: Trails,
-  received_in_a: Inboxes,
-  received_in_b: Inboxes,
-  message: Message,
-  audience: List<Name>,
-) {
-  require a.is_same_for(b, message.sender), paths_in_a.is_same_for(paths_in_b, message.sender)
-  require received_in_a.of(message.sender) == received_in_b.of(message.sender)
-  claim if check(a, paths_in_a, received_in_a, message, audience) returns in_a
-      and check(b, paths_in_b, received_in_b, message, audience) returns in_b {
+proof fn same_check(a: Records, b: Records, message: Message, audience: List<Name>) {
+  require a.is_same_as(b)
+  claim if check(a, message, audience) returns in_a and check(b, message, audience) returns in_b {
     in_a == in_b
   }
 
-  sender = message.sender
-  recollection.is_recalled_alike(
-    a, b, paths_in_a, paths_in_b, received_in_a, received_in_b, sender, message.text,
-  )
-  if Recollection(a, paths_in_a, received_in_a, sender, message.text) returns known
+  recollection.is_recalled_alike(a, b, message.text)
+  if Recollection(a, message.text) returns known
       and plan_for(message, known, audience) returns plan {
-    same_repeats(
-      paths_in_a, paths_in_b, received_in_a, received_in_b, sender, known, plan.search.runs,
-    )
+    records.same_repeats(a, b, plan.search.runs, known.numbers())
   }
 }
 
 // **A release leaves no trace of a secret,** since only a draft's credits and outline go into its
 // readers' records.
 pub proof fn credits_ignore_secrets(
-  seen: Sightings,
-  paths: Trails,
-  received: Inboxes,
+  records: Records,
   a: Secrets,
   b: Secrets,
   message: Message,
   audience: List<Name>,
 ) {
-  claim if Draft(seen, paths, received, a, message, audience) returns in_a
-      and Draft(seen, paths, received, b, message, audience) returns in_b {
+  require records.person == message.sender
+  claim if Draft(records, a, message, audience) returns in_a
+      and Draft(records, b, message, audience) returns in_b {
     in_a.credits == in_b.credits and in_a.outline == in_b.outline
   }
 }

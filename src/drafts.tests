@@ -1,81 +1,86 @@
 const offer = "the lowest I would accept"
 
-type Records {
+type Tables {
   sightings: Sightings = Sightings(),
   trails: Trails = Trails(),
   inboxes: Inboxes = Inboxes(),
 }
 
-fn draft(seen: Records, sender: Name, audience: List<Name>, text: Str = offer) -> Draft {
+fn draft(tables: Tables, sender: Name, audience: List<Name>, text: Str = offer) -> Draft {
   message = Message { room: "room", sender, text }
-  Draft(seen.sightings, seen.trails, seen.inboxes, Secrets(), message, audience)
+  Draft(
+    Records(sender, tables.inboxes, tables.sightings, tables.trails),
+    Secrets(),
+    message,
+    audience,
+  )
 }
 
 // Sends the offer, with every author's approval.
-fn send(edit seen: Records, sender: Name, audience: List<Name>, text: Str = offer) {
-  deliver(edit seen, draft(seen, sender, audience, text))
+fn send(edit tables: Tables, sender: Name, audience: List<Name>, text: Str = offer) {
+  deliver(edit tables, draft(tables, sender, audience, text))
 }
 
 // The same, with only what an earlier version saved of a draft.
-fn send_as_before(edit seen: Records, sender: Name, audience: List<Name>, text: Str) {
-  Draft { message, credits, .. } = draft(seen, sender, audience, text)
+fn send_as_before(edit tables: Tables, sender: Name, audience: List<Name>, text: Str) {
+  Draft { message, credits, .. } = draft(tables, sender, audience, text)
   saved = credits.map(it => Credit {
     passage: it.passage,
     author: it.author,
     new_readers: it.new_readers,
   })
 
-  deliver(edit seen, Draft { message, audience, credits: saved })
+  deliver(edit tables, Draft { message, audience, credits: saved })
 }
 
-fn deliver(edit seen: Records, take sent: Draft) {
+fn deliver(edit tables: Tables, take sent: Draft) {
   audience = copy sent.audience
   for author in sent.awaited_authors() { sent.approve(author) }
 
   room = rooms.parse("room: {audience.join(" ")}", audience.map(name => "{name}"))
   for reader in audience {
-    number = seen.inboxes.deliver(reader, sent, proof_only(room))
-    sent.leave_trail(edit seen.trails, seen.sightings, reader, number)
-    sent.record_for(edit seen.sightings, reader, number)
+    number = tables.inboxes.deliver(reader, sent, proof_only(room))
+    sent.leave_trail(edit tables.trails, tables.sightings, reader, number)
+    sent.record_for(edit tables.sightings, reader, number)
   }
 }
 
 // Says who would have to approve the offer, and for which new readers.
-fn needs(seen: Records, sender: Name, audience: List<Name>, text: Str = offer) -> List<Text> {
-  reasons = draft(seen, sender, audience, text).unapproved()
+fn needs(tables: Tables, sender: Name, audience: List<Name>, text: Str = offer) -> List<Text> {
+  reasons = draft(tables, sender, audience, text).unapproved()
   Set.of(reasons.map(reason => "{reason.author()} for {reason.new_readers().join(" ")}")).keys()
 }
 
 test "a quote needs approval just if it has new readers, even if it's the sender's own" {
-  var seen = Records {}
-  send(edit seen, "al", ["al", "ann", "mia"])
+  var tables = Tables {}
+  send(edit tables, "al", ["al", "ann", "mia"])
 
   sender: Name = each("al", "ann")
-  expect needs(seen, sender, ["al", "ann"]).is_empty()
-  expect needs(seen, sender, ["al", "ann", "bea", "bob"]) == ["al for bea bob"]
+  expect needs(tables, sender, ["al", "ann"]).is_empty()
+  expect needs(tables, sender, ["al", "ann", "bea", "bob"]) == ["al for bea bob"]
 }
 
 test "somebody who hasn't seen the words is free to use them" {
-  var seen = Records {}
-  send(edit seen, "al", ["al", "ann"])
-  expect needs(seen, "bob", ["ann", "bob", "mia"]).is_empty()
+  var tables = Tables {}
+  send(edit tables, "al", ["al", "ann"])
+  expect needs(tables, "bob", ["ann", "bob", "mia"]).is_empty()
 }
 
 test "a passage keeps its author when it's passed on" {
-  var seen = Records {}
-  send(edit seen, "al", ["al", "ann"])
-  send(edit seen, "ann", ["ann", "mia"])
-  expect needs(seen, "mia", ["bob", "mia"]) == ["al for bob"]
-  expect needs(seen, "mia", ["al", "ann", "mia"]).is_empty()
+  var tables = Tables {}
+  send(edit tables, "al", ["al", "ann"])
+  send(edit tables, "ann", ["ann", "mia"])
+  expect needs(tables, "mia", ["bob", "mia"]) == ["al for bob"]
+  expect needs(tables, "mia", ["al", "ann", "mia"]).is_empty()
 }
 
 test "two authors of the same words both have to approve, and neither learns of the other" {
-  var seen = Records {}
-  send(edit seen, "ann", ["ann", "mia"])
-  send(edit seen, "bob", ["bob", "mia"])
-  expect needs(seen, "mia", ["ann", "bob", "mia"]) == ["ann for bob", "bob for ann"]
+  var tables = Tables {}
+  send(edit tables, "ann", ["ann", "mia"])
+  send(edit tables, "bob", ["bob", "mia"])
+  expect needs(tables, "mia", ["ann", "bob", "mia"]) == ["ann for bob", "bob for ann"]
 
-  var both = draft(seen, "mia", ["ann", "bob", "mia"])
+  var both = draft(tables, "mia", ["ann", "bob", "mia"])
   both.approve("ann")
   both.approve("mia")
   expect not both.is_cleared()
@@ -84,13 +89,13 @@ test "two authors of the same words both have to approve, and neither learns of 
 }
 
 test "words that everybody has heard are free, and don't reveal who said them in private" {
-  var seen = Records {}
-  send(edit seen, "al", ["al", "ann"])
-  send(edit seen, "bob", ["ann", "bob"])
-  expect needs(seen, "ann", ["ann", "bob"]).is_empty()
+  var tables = Tables {}
+  send(edit tables, "al", ["al", "ann"])
+  send(edit tables, "bob", ["ann", "bob"])
+  expect needs(tables, "ann", ["ann", "bob"]).is_empty()
 
-  send(edit seen, "ann", ["ann", "bob"])
-  expect needs(seen, "bob", ["bob", "mia"]) == ["bob for mia"]
+  send(edit tables, "ann", ["ann", "bob"])
+  expect needs(tables, "bob", ["bob", "mia"]) == ["bob for mia"]
 }
 
 // ## Messages that an earlier version saved
@@ -99,33 +104,33 @@ const side: List<Name> = ["al", "ann"]
 const joint: List<Name> = ["al", "ann", "bea", "bob"]
 
 test "an old public figure doesn't free a new private one" {
-  var seen = Records {}
-  send_as_before(edit seen, "ann", joint, "I can pay 2.5% of the pension")
+  var tables = Tables {}
+  send_as_before(edit tables, "ann", joint, "I can pay 2.5% of the pension")
   for figure in ["25", "2.5"] {
-    send(edit seen, "ann", side, "I can pay {figure}% of the pension")
+    send(edit tables, "ann", side, "I can pay {figure}% of the pension")
   }
 
-  expect needs(seen, "al", joint, "I can pay 25% of the pension") == ["ann for bea bob"]
-  expect needs(seen, "al", joint, "I can pay 2.5% of the pension").is_empty()
+  expect needs(tables, "al", joint, "I can pay 25% of the pension") == ["ann for bea bob"]
+  expect needs(tables, "al", joint, "I can pay 2.5% of the pension").is_empty()
 }
 
 test "old public halves don't free a new private sentence, but an old copy does" {
-  var seen = Records {}
-  send_as_before(edit seen, "bob", joint, "I refuse to let him have the children at Christmas")
-  send_as_before(edit seen, "bob", joint, "I am willing to let him have the children at Easter")
+  var tables = Tables {}
+  send_as_before(edit tables, "bob", joint, "I refuse to let him have the children at Christmas")
+  send_as_before(edit tables, "bob", joint, "I am willing to let him have the children at Easter")
   (text, needed) = each(
     ("I am willing to let him have the children at Christmas", 1),
     ("I am willing to let him have the children", 0),
   )
-  send(edit seen, "ann", side, text)
-  expect needs(seen, "al", joint, text) == List.filled(needed, "ann for bea bob")
+  send(edit tables, "ann", side, text)
+  expect needs(tables, "al", joint, text) == List.filled(needed, "ann for bea bob")
 }
 
 test "an old draft doesn't wait for a reply, and its readers still add up" {
-  var seen = Records {}
+  var tables = Tables {}
   text = "Ann will take 500,000 for the house"
-  send_as_before(edit seen, "al", side, text)
-  send_as_before(edit seen, "ann", side, "500,000 for the house?")
-  send(edit seen, "al", ["al", "bea"], text)
-  expect needs(seen, "al", joint, text) == ["al for bob"]
+  send_as_before(edit tables, "al", side, text)
+  send_as_before(edit tables, "ann", side, "500,000 for the house?")
+  send(edit tables, "al", ["al", "bea"], text)
+  expect needs(tables, "al", joint, text) == ["al for bob"]
 }

@@ -46,22 +46,21 @@ fn is_only_inside(wholes: [Whole], spelling: Spelling, letters: Str, figures: St
   })
 }
 
-// Whether the message has all of an earlier one in its sender's inbox, which either its whole
+// Whether the text has all of an earlier message in its sender's inbox, which either its whole
 // audience has read, or else the author had before their own with that number. An earlier version
 // didn't save who had read it.
 pub spec fn may_be_echo(
-  paths: Trails,
-  received: Inboxes,
-  message: Message,
+  records: Records,
+  text: Str,
   audience: [Name],
   author: Name,
   brought_by: Int,
 ) -> Bool {
   any number: Int {
     Int.min_value() <= number <= Int.max_value()
-      and received.message(message.sender, number) is some(earlier)
-      and passages.has_all_of(message.text, earlier.text)
-      and match paths.delivery(message.sender, number) {
+      and records.message(number) is some(earlier)
+      and passages.has_all_of(text, earlier.text)
+      and match records.delivery(number) {
         some(delivery) => (number < brought_by and delivery.readers.has(author))
           or every member in audience { delivery.readers.has(member) }
         none => number < brought_by

@@ -30,9 +30,7 @@ pub fn State.forward(
       and chosen is some(earlier)
       and earlier.sender == sender
       and Draft(
-        old @seen,
-        old @trails,
-        old @inboxes,
+        (old self).records_of(sender),
         old @secrets,
         Message { ..earlier, room },
         members,

@@ -219,8 +219,13 @@ proof fn same_draft(a: State, b: State, message: Message, audience: List<Name>, 
     identical(in_a, in_b)
   }
 
+  own = message.sender
   drafts.ignores_what_others_saw(
-    a.seen, b.seen, a.trails, b.trails, a.inboxes, b.inboxes, a.secrets, b.secrets, message,
+    a.records_of(own),
+    b.records_of(own),
+    a.secrets,
+    b.secrets,
+    message,
     audience,
   )
 }

@@ -7,6 +7,7 @@ import server/store
 import ./drafts { Credit, Draft, Message, Reason, StretchCredit }
 import ./inboxes { Inboxes, Notice, Outcome }
 import ./passages { Passage, Place, Spelling, Term }
+import ./records { Records }
 import ./rejection { Rejection }
 import ./rooms { Name, Rooms }
 import ./secrets { Secret, Secrets }
@@ -58,6 +59,8 @@ pub State is saved_state.Stored {
     proved require kept_inboxes
   }
 }
+
+fn State.records_of(self, person: Name) -> Records { Records(person, @inboxes, @seen, @trails) }
 
 // ## Sending
 
@@ -199,8 +202,8 @@ pub fn State.say(
 // Choosing a message to forward is its sender's approval, and nobody else's. It isn't even theirs
 // if one of their own secrets holds the message, since they may have mistyped its number.
 fn State.draft_of(self, message: Message, audience: List<Name>, origin: Origin) -> Draft {
-  claim Draft(@seen, @trails, @inboxes, @secrets, message, audience) returns _
-  spec as_said = Draft(@seen, @trails, @inboxes, @secrets, message, audience)
+  claim Draft(@records_of(message.sender), @secrets, message, audience) returns _
+  spec as_said = Draft(@records_of(message.sender), @secrets, message, audience)
   claim if origin is :forwarded
       and as_said.awaits(message.sender)
       and not @would_expose_own_secret(message, audience) {
@@ -209,7 +212,7 @@ fn State.draft_of(self, message: Message, audience: List<Name>, origin: Origin) 
     identical(result, as_said)
   }
 
-  var draft = Draft(@seen, @trails, @inboxes, @secrets, message, audience)
+  var draft = Draft(@records_of(message.sender), @secrets, message, audience)
   sender = message.sender
   if origin is :forwarded
       and draft.awaited_authors().has(sender)
@@ -244,9 +247,8 @@ spec fn State.would_reveal(
     and any source in sources {
       source.author == author
         and not drafts.may_be_echo(
-          @trails,
-          @inboxes,
-          message,
+          @records_of(message.sender),
+          message.text,
           members,
           author,
           max(source.since, first),

@@ -8,47 +8,6 @@ part of drafts
 // numbers of messages that may be copies. Any other with the same spacing has the `rarest` run.
 data Stretch { place: Place, holders: Set<Int>, rarest: Passage }
 
-// The messages that have had each of some runs again: their numbers, and any that weren't recalled.
-data Repeats { numbers: List<List<Int>>, rows: List<Row> }
-
-fn find_repeats(
-  paths: Trails,
-  received: Inboxes,
-  sender: Name,
-  known: Recollection,
-  runs: [Passage],
-) -> Repeats {
-  numbers = paths.repeats_of(sender, runs)
-  Repeats { rows: recollection.read(paths, received, sender, unread(known, numbers)), numbers }
-}
-
-fn unread(known: Recollection, numbers: [List<Int>]) -> List<Int> {
-  known.missing_among(numbers.flatten())
-}
-
-proof fn same_repeats(
-  paths_in_a: Trails,
-  paths_in_b: Trails,
-  received_in_a: Inboxes,
-  received_in_b: Inboxes,
-  sender: Name,
-  known: Recollection,
-  runs: [Passage],
-) {
-  require paths_in_a.is_same_for(paths_in_b, sender)
-  require received_in_a.of(sender) == received_in_b.of(sender)
-  claim identical(
-    find_repeats(paths_in_a, received_in_a, sender, known, runs),
-    find_repeats(paths_in_b, received_in_b, sender, known, runs),
-  )
-
-  trails.same_rows_lead_alike(paths_in_a, paths_in_b, sender, runs)
-
-  // The same rows lead to the same messages, which are in the sender's own inbox.
-  numbers = unread(known, paths_in_a.repeats_of(sender, runs))
-  recollection.is_read_alike(paths_in_a, paths_in_b, received_in_a, received_in_b, sender, numbers)
-}
-
 // The stretches that are known to be old news, the rest, and the runs by which to look for more
 // copies of those. A stock sentence may be in thousands of messages, so they're only read where it
 // could matter.
@@ -75,7 +34,7 @@ fn stretches_for(
   repeats: Repeats,
   audience: [Name],
 ) -> (List<StretchCredit>, Outline) {
-  known.add(repeats.rows)
+  known.add(repeats.messages)
   runs = plan.search.runs
   positions = Map.of_pairs(List.filled_by(runs.size, at => (runs[at], at)))
   var stretches = copy plan.search.unsettled

@@ -1,0 +1,134 @@
+// What one person knows: their inbox, and their rows in the two indexes. A message is checked, and
+// an ask is worded, from one person's records and no other data, so neither can give away more.
+import ./drafts { Message }
+import ./inboxes { Inboxes }
+import ./passages { Passage }
+import ./rooms { Name }
+import ./sightings { Quote, Sighting, Sightings, Source }
+import ./trails { Delivery, Trails }
+
+pub type Records {
+  pub readonly person: Name,
+  inboxes: read Inboxes,
+  sightings: read Sightings,
+  trails: read Trails,
+}
+
+pub fn Records.new(
+  person: Name,
+  inboxes: Inboxes,
+  sightings: Sightings,
+  trails: Trails,
+) -> Records {
+  Records { person, inboxes, sightings, trails }
+}
+
+// Whether both have the same person's inbox and rows. Everybody else's may differ.
+pub spec fn Records.is_same_as(self, other: Records) -> Bool {
+  @person == other.person
+    and @inboxes.of(@person) == other.inboxes.of(@person)
+    and @sightings.is_same_for(other.sightings, @person)
+    and @trails.is_same_for(other.trails, @person)
+}
+
+// ## Passages
+
+pub spec fn Records.sources(self, passage: Passage) -> List<Source>? {
+  @sightings.sources(@person, passage)
+}
+
+pub spec fn Records.first_message(self, passage: Passage) -> Int? {
+  @sightings.first_message(@person, passage)
+}
+
+// Whether the author is listed as having had their own passage.
+pub spec fn Records.lists_author(self, passage: Passage, author: Name) -> Bool {
+  @sightings.knows_reader(@person, passage, author, author)
+}
+
+pub fn Records.sighting(self, passage: Passage) -> Sighting? { @sightings.get(@person, passage) }
+
+// ## Messages
+
+// Whether the words are part of a message in the person's inbox.
+pub spec fn Records.has_excerpt(self, excerpt: Str) -> Bool {
+  inboxes.has_excerpt(@inboxes.of(@person), excerpt)
+}
+
+pub fn Records.message(self, number: Int) -> Message? { @inboxes.message(@person, number) }
+
+pub fn Records.delivery(self, number: Int) -> Delivery? { @trails.delivery(@person, number) }
+
+// Returns the number and the text of each message that the person has sent.
+pub fn Records.sent_messages(self) -> List<(Int, Text)> { @inboxes.sent_by(@person) }
+
+pub data MessageRow { number: Int, message: Message?, delivery: Delivery? }
+
+fn Records.message_rows(self, numbers: [Int]) -> List<MessageRow> {
+  numbers.map(number => MessageRow {
+    number,
+    message: @message(number),
+    delivery: @delivery(number),
+  })
+}
+
+// ## What bears on a new text
+
+// The passages of a text that the person has seen, how many later messages had each one again, and
+// the messages that brought them or have a stretch filed under them.
+pub data Matches { quotes: List<Quote>, repeat_counts: List<Int>, messages: List<MessageRow> }
+
+pub fn Records.matches(self, text: Str) -> Matches {
+  quotes = @sightings.recall(@person, passages.candidates_in(text))
+  quoted = passages_of(quotes)
+  numbers = numbers_for(quotes, @trails.anchored_at(@person, quoted))
+  Matches {
+    repeat_counts: @trails.count_repeats(@person, quoted),
+    messages: @message_rows(numbers),
+    quotes,
+  }
+}
+
+fn passages_of(quotes: [Quote]) -> List<Passage> { quotes.map(quote => quote.passage) }
+
+fn numbers_for(quotes: [Quote], anchored: [Int]) -> List<Int> {
+  Set.of(quotes.flat_map(quote => quote.bringers()) + anchored).keys()
+}
+
+// For each of some runs, the numbers of the later messages that had it again. `messages` has those
+// that hadn't been read yet.
+pub data Repeats { numbers: List<List<Int>>, messages: List<MessageRow> }
+
+pub fn Records.repeats_of(self, runs: [Passage], already_read: Set<Int>) -> Repeats {
+  numbers = @trails.repeats_of(@person, runs)
+  Repeats { messages: @message_rows(unread_among(numbers, already_read)), numbers }
+}
+
+fn unread_among(numbers: [List<Int>], already_read: Set<Int>) -> List<Int> {
+  Set.of(numbers.flatten()).keys().filter(number => not already_read.has(number))
+}
+
+// ## The same records give the same answers
+
+pub proof fn same_matches(a: Records, b: Records, text: Str) {
+  require a.is_same_as(b)
+  claim if a.matches(text) returns in_a and b.matches(text) returns in_b { in_a == in_b }
+
+  quotes = a.sightings.recall(a.person, passages.candidates_in(text))
+  prove quotes == b.sightings.recall(a.person, passages.candidates_in(text))
+  trails.same_rows_lead_alike(a.trails, b.trails, a.person, passages_of(quotes))
+  same_message_rows(a, b, numbers_for(quotes, a.trails.anchored_at(a.person, passages_of(quotes))))
+}
+
+pub proof fn same_repeats(a: Records, b: Records, runs: [Passage], already_read: Set<Int>) {
+  require a.is_same_as(b)
+  claim a.repeats_of(runs, already_read) == b.repeats_of(runs, already_read)
+
+  trails.same_rows_lead_alike(a.trails, b.trails, a.person, runs)
+  same_message_rows(a, b, unread_among(a.trails.repeats_of(a.person, runs), already_read))
+}
+
+proof fn same_message_rows(a: Records, b: Records, numbers: [Int]) {
+  require a.is_same_as(b)
+  claim a.message_rows(numbers) == b.message_rows(numbers)
+}
