@@ -236,25 +236,5 @@ proof fn same_ask(a: State, b: State, author: Name, draft: Draft) {
     in_a == in_b
   }
 
-  same_words(a, b, author, Spelling(draft.message.text), reasons_of(author, draft))
-}
-
-proof fn same_words(a: State, b: State, author: Name, held: Spelling, reasons: [Reason]) {
-  require a.looks_same_to(b, author)
-  claim if a.as_first_seen(author, held, reasons) returns in_a
-      and b.as_first_seen(author, held, reasons) returns in_b {
-    in_a == in_b
-  }
-
-  same_leads(a, b, author, held, reasons)
-}
-
-proof fn same_leads(a: State, b: State, author: Name, held: Spelling, reasons: [Reason]) {
-  require a.looks_same_to(b, author)
-  claim if a.leads(author, held, reasons) returns in_a
-      and b.leads(author, held, reasons) returns in_b {
-    in_a == in_b
-  }
-
-  prove every passage: Passage { a.seen.get(author, passage) == b.seen.get(author, passage) }
+  showing.same_ask(a.records_of(author), b.records_of(author), draft)
 }

@@ -57,6 +57,8 @@ pub spec fn Records.has_excerpt(self, excerpt: Str) -> Bool {
 
 pub fn Records.message(self, number: Int) -> Message? { @inboxes.message(@person, number) }
 
+pub fn Records.messages(self, numbers: [Int]) -> List<Message?> { numbers.map(it => @message(it)) }
+
 pub fn Records.delivery(self, number: Int) -> Delivery? { @trails.delivery(@person, number) }
 
 // Returns the number and the text of each message that the person has sent.
@@ -109,6 +111,13 @@ fn unread_among(numbers: [List<Int>], already_read: Set<Int>) -> List<Int> {
 }
 
 // ## The same records give the same answers
+
+pub proof fn same_lookups(a: Records, b: Records) {
+  require a.is_same_as(b)
+  claim every passage: Passage { a.sighting(passage) == b.sighting(passage) }
+  claim every number: Int { a.message(number) == b.message(number) }
+  claim a.sent_messages() == b.sent_messages()
+}
 
 pub proof fn same_matches(a: Records, b: Records, text: Str) {
   require a.is_same_as(b)

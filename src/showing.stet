@@ -1,6 +1,18 @@
 // Chooses the words of a HELD and an ASK. An author is never shown the held message, since the rest
-// of it may be just as private.
-part of state
+// of it may be just as private. They're shown the quoted words from messages in their own inbox.
+import ./drafts { Credit, Draft, Message, Reason, StretchCredit }
+import ./inboxes { Notice }
+import ./passages { Place, Spelling, Term }
+import ./records { Records }
+import ./rooms { Name }
+import ./secrets { Secret }
+import ./sightings { Sighting }
+
+// ## What the sender is told
+
+pub fn held_notice(draft: Draft) -> Notice {
+  :held(draft.message.room, draft.awaited_authors(), held_words(draft))
+}
 
 fn held_words(draft: Draft) -> List<Text> {
   held = Spelling(draft.message.text)
@@ -25,87 +37,141 @@ fn place_of_stretch(credit: StretchCredit, held: Spelling) -> Place {
   held.places_with(credit.letters, credit.figures)[0]
 }
 
+// ## What an author is asked
+
+// Returns the ask for the person whose records these are.
+pub fn ask_notice(records: Records, draft: Draft) -> Notice {
+  claim result is :ask(_, _, _, excerpts)
+    and every excerpt in excerpts { records.has_excerpt(excerpt) }
+
+  // `same_ask` compares two calls, and its proof can't see this body. So this says that the records
+  // are only used through the two functions that are proved to agree.
+  spec asked = reasons_of(records.person, draft)
+  spec held = Spelling(draft.message.text)
+  claim as_first_seen(records, held, asked) returns _ and as_marked(records, asked) returns _
+  claim result is :ask(room, sender, readers, excerpts)
+    and (room, sender, readers) == (draft.message.room, draft.message.sender, readers_for(asked))
+    and excerpts == as_first_seen(records, held, asked) + as_marked(records, asked)
+
+  reasons = reasons_of(records.person, draft)
+  words =
+    as_first_seen(records, Spelling(draft.message.text), reasons) + as_marked(records, reasons)
+  :ask(draft.message.room, draft.message.sender, readers_for(reasons), words)
+}
+
+fn reasons_of(author: Name, draft: Draft) -> List<Reason> {
+  draft.unapproved().filter(reason => reason.author() == author)
+}
+
+fn readers_for(reasons: [Reason]) -> List<Name> {
+  rooms.sorted_names(reasons.flat_map(reason => reason.new_readers()))
+}
+
+// Returns the quoted words as they appear in the author's own inbox.
+fn as_first_seen(records: Records, held: Spelling, reasons: [Reason]) -> List<Text> {
+  claim every excerpt in result { records.has_excerpt(excerpt) }
+
+  quotes = find_quotes(records, held, reasons)
+  excerpts_for(quotes, held, records.messages(numbers_of(quotes)))
+}
+
+// Returns each secret's words, from the message in which its owner marked it.
+fn as_marked(records: Records, reasons: [Reason]) -> List<Text> {
+  claim every excerpt in result { records.has_excerpt(excerpt) }
+
+  terms_in(secrets_in(reasons).map(secret => (records.message(secret.marked_in), secret.term)))
+}
+
+fn secrets_in(reasons: [Reason]) -> List<Secret> {
+  reasons.filter_map(reason => if reason is :secret(exposure) { exposure.secret } else { none })
+}
+
+fn terms_in(marked: [(Message?, Term)]) -> List<Text> {
+  claim every excerpt in result {
+    any each in marked {
+      each.0 is some(message) and passages.is_excerpt(excerpt, message.text)
+    }
+  }
+
+  marked.flat_map(((message, term)) => {
+    passages.excerpts(message?.text else panic("terms are in messages"), [], [term])
+  })
+}
+
+// ## Which of the author's messages have a quote
+
 // Some words that an author is asked about.
-data Lead {
+data AskedQuote {
   place: Place,   // where the held text has them
   written: Text,  // their letters as the author has them, which differ if they were respaced
   first: Int,     // the author's first message that has them
   later: Int?,    // the first that has them with the quoted figures, if that's another one
 }
 
-fn State.leads(self, author: Name, held: Spelling, reasons: [Reason]) -> List<Lead> {
+fn find_quotes(records: Records, held: Spelling, reasons: [Reason]) -> List<AskedQuote> {
   // A stretch has no row, so it's looked for in each message that its author sent. Few holds have
   // one.
-  sent = if reasons.any(reason => reason is :stretch(_)) { @inboxes.sent_by(author) } else { [] }
-  leads_from(held, reasons, reasons.map(reason => @sighting_for(author, reason)), sent)
+  sent = if has_stretch(reasons) { records.sent_messages() } else { [] }
+  quotes_from(held, reasons, reasons.map(reason => sighting_for(records, reason)), sent)
 }
 
-fn State.sighting_for(self, author: Name, reason: Reason) -> Sighting? {
-  if reason is :passage(credit) { @seen.get(author, credit.authors_passage()) } else { none }
+fn has_stretch(reasons: [Reason]) -> Bool { reasons.any(reason => reason is :stretch(_)) }
+
+fn sighting_for(records: Records, reason: Reason) -> Sighting? {
+  if reason is :passage(credit) { records.sighting(credit.authors_passage()) } else { none }
 }
 
-fn leads_from(
+fn quotes_from(
   held: Spelling,
   reasons: [Reason],
   found: [Sighting?],
   sent: [(Int, Text)],
-) -> List<Lead> {
+) -> List<AskedQuote> {
   spelled = sent.map(((number, text)) => (number, Spelling(text)))
-  var leads = List<Lead>()
+  var quotes = List<AskedQuote>()
   for at, reason in reasons {
     match reason {
-      :passage(credit) => leads.push(lead_for(credit, held, found[at]))
-      :stretch(credit) => leads.push(lead_among(credit, held, spelled))
+      :passage(credit) => quotes.push(quote_of_passage(credit, held, found[at]))
+      :stretch(credit) => quotes.push(quote_of_stretch(credit, held, spelled))
       :secret(_) => {}  // `as_marked` shows these.
     }
   }
 
-  leads
+  quotes
 }
 
-fn lead_for(credit: Credit, held: Spelling, found: Sighting?) -> Lead {
+fn quote_of_passage(credit: Credit, held: Spelling, found: Sighting?) -> AskedQuote {
   sighting = found else panic("an author has seen their own passage")
   first = sighting.first_seen
   exact = sighting.sources.first_where(source => source.figures == credit.figures)
   later = if exact is some(source) and source.since > first { some(source.since) } else { none }
-  Lead { place: place_of(credit, held), written: Text(credit.authors_passage()), first, later }
+  AskedQuote {
+    place: place_of(credit, held),
+    written: Text(credit.authors_passage()),
+    first,
+    later,
+  }
 }
 
-fn lead_among(credit: StretchCredit, held: Spelling, sent: [(Int, Spelling)]) -> Lead {
+fn quote_of_stretch(credit: StretchCredit, held: Spelling, sent: [(Int, Spelling)]) -> AskedQuote {
   StretchCredit { letters, figures, .. } = credit
   first = sent.first_where(each => each.1.has(letters))?.0
     else panic("an author has sent their own stretch")
   exact =
     sent.first_where(each => each.1.has(letters) and each.1.figures_of(letters).has(figures))?.0
   later = if exact == first { none } else { exact }
-  Lead { place: place_of_stretch(credit, held), written: letters, first, later }
+  AskedQuote { place: place_of_stretch(credit, held), written: letters, first, later }
 }
 
-// Returns the passages of the held text as they appear in the author's own inbox.
-fn State.as_first_seen(self, author: Name, held: Spelling, reasons: [Reason]) -> List<Text> {
-  claim every excerpt in result { inboxes.has_excerpt(@inboxes.of(author), excerpt) }
-
-  claim @leads(author, held, reasons) returns _
-  spec found = @leads(author, held, reasons)
-  claim @messages_for(author, found) returns _
-  claim excerpts_for(found, held, @messages_for(author, found)) returns _
-    and result == excerpts_for(found, held, @messages_for(author, found))
-
-  leads = @leads(author, held, reasons)
-  excerpts_for(leads, held, @messages_for(author, leads))
-}
-
-fn State.messages_for(self, author: Name, leads: [Lead]) -> List<Message?> {
-  numbers_of(leads).map(number => @inboxes.message(author, number))
-}
-
-fn numbers_of(leads: [Lead]) -> List<Int> {
-  sorted_numbers(leads.map(lead => lead.first) + leads.filter_map(lead => lead.later))
+fn numbers_of(quotes: [AskedQuote]) -> List<Int> {
+  sorted_numbers(quotes.map(quote => quote.first) + quotes.filter_map(quote => quote.later))
 }
 
 fn sorted_numbers(numbers: [Int]) -> List<Int> { Set.of(numbers).keys().sorted() }
 
-fn excerpts_for(leads: [Lead], held: Spelling, messages: [Message?]) -> List<Text> {
+// ## Where in those messages it's shown
+
+fn excerpts_for(quotes: [AskedQuote], held: Spelling, messages: [Message?]) -> List<Text> {
   claim every excerpt in result {
     any found in messages {
       found is some(message) and passages.is_excerpt(excerpt, message.text)
@@ -113,7 +179,7 @@ fn excerpts_for(leads: [Lead], held: Spelling, messages: [Message?]) -> List<Tex
   }
 
   texts = messages.map(message => message?.text else panic("passages are in messages"))
-  shown = places_for(leads, held, numbers_of(leads), texts.map(text => Spelling(text)))
+  shown = places_for(quotes, held, numbers_of(quotes), texts.map(text => Spelling(text)))
   var excerpts = List<Text>()
   for at, text in texts { excerpts.append(passages.excerpts(text, shown[at], [])) }
 
@@ -124,17 +190,18 @@ fn excerpts_for(leads: [Lead], held: Spelling, messages: [Message?]) -> List<Tex
 // the quoted figures is preferred, even for the words around them, so that the quote is in one
 // piece.
 fn places_for(
-  leads: [Lead],
+  quotes: [AskedQuote],
   held: Spelling,
   numbers: [Int],
   spellings: [Spelling],
 ) -> List<List<Place>> {
   index_of = Map.of_pairs(List.filled_by(numbers.size, at => (numbers[at], at)))
-  preferred = sorted_numbers(leads.filter_map(lead => lead.later)).map(number => index_of[number])
-  firsts = sorted_numbers(leads.map(lead => lead.first)).map(number => index_of[number])
+  preferred =
+    sorted_numbers(quotes.filter_map(quote => quote.later)).map(number => index_of[number])
+  firsts = sorted_numbers(quotes.map(quote => quote.first)).map(number => index_of[number])
 
   var shown = List.filled(numbers.size, List<Place>())
-  for Lead { place: quote, written, first, .. } in leads {
+  for AskedQuote { place: quote, written, first, .. } in quotes {
     own = index_of[first]
     (at, place) = find_like(held, quote, spellings, preferred)
       else find_like(held, quote, spellings, [own])
@@ -164,25 +231,33 @@ fn find_like(held: Spelling, quote: Place, spellings: [Spelling], choices: [Int]
   none
 }
 
-// Returns each secret's words, from the message in which its owner marked it.
-fn State.as_marked(self, owner: Name, reasons: [Reason]) -> List<Text> {
-  claim every excerpt in result { inboxes.has_excerpt(@inboxes.of(owner), excerpt) }
+// ## An ask depends on nobody's records but its author's
 
-  terms_in(secrets_in(reasons).map(it => (@inboxes.message(owner, it.marked_in), it.term)))
+pub proof fn same_ask(a: Records, b: Records, draft: Draft) {
+  require a.is_same_as(b)
+  claim if ask_notice(a, draft) returns in_a and ask_notice(b, draft) returns in_b { in_a == in_b }
+
+  records.same_lookups(a, b)
+  same_words(a, b, Spelling(draft.message.text), reasons_of(a.person, draft))
 }
 
-fn secrets_in(reasons: [Reason]) -> List<Secret> {
-  reasons.filter_map(reason => if reason is :secret(exposure) { exposure.secret } else { none })
-}
-
-fn terms_in(marked: [(Message?, Term)]) -> List<Text> {
-  claim every excerpt in result {
-    any each in marked {
-      each.0 is some(message) and passages.is_excerpt(excerpt, message.text)
-    }
+proof fn same_words(a: Records, b: Records, held: Spelling, reasons: [Reason]) {
+  require a.is_same_as(b)
+  claim if as_first_seen(a, held, reasons) returns in_a
+      and as_first_seen(b, held, reasons) returns in_b {
+    in_a == in_b
   }
 
-  marked.flat_map(((message, term)) => {
-    passages.excerpts(message?.text else panic("terms are in messages"), [], [term])
-  })
+  records.same_lookups(a, b)
+  same_quotes(a, b, held, reasons)
+}
+
+proof fn same_quotes(a: Records, b: Records, held: Spelling, reasons: [Reason]) {
+  require a.is_same_as(b)
+  claim if find_quotes(a, held, reasons) returns in_a
+      and find_quotes(b, held, reasons) returns in_b {
+    in_a == in_b
+  }
+
+  records.same_lookups(a, b)
 }

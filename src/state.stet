@@ -1,17 +1,18 @@
 // The saved data, and the commands that change it. Each one edits a draft of the State, which is
 // discarded if the command is rejected.
-part forwarding, marking, showing, validity, privacy
+part forwarding, marking, validity, privacy
 
 import server/saved_state
 import server/store
-import ./drafts { Credit, Draft, Message, Reason, StretchCredit }
+import ./drafts { Draft, Message }
 import ./inboxes { Inboxes, Notice, Outcome }
-import ./passages { Passage, Place, Spelling, Term }
+import ./passages { Passage, Term }
 import ./records { Records }
 import ./rejection { Rejection }
 import ./rooms { Name, Rooms }
 import ./secrets { Secret, Secrets }
-import ./sightings { Sighting, Sightings }
+import ./showing { held_notice }
+import ./sightings { Sightings }
 import ./trails { Trails }
 
 // Everybody else waits while a message is saved. The longest text, with no spaces and in the
@@ -397,10 +398,6 @@ spec fn is_asked_at_once(draft: Draft, author: Name) -> Bool {
   (author == draft.message.sender and draft.awaits(author)) or draft.is_up_to(author, [])
 }
 
-fn held_notice(draft: Draft) -> Notice {
-  :held(draft.message.room, draft.awaited_authors(), held_words(draft))
-}
-
 // ## Asking
 
 // An ask tells its author which of their words were used, and they may have planted those as a
@@ -516,26 +513,7 @@ spec fn State.only_asks(self, earlier: State, hold: EventKey) -> Bool {
 fn State.ask_notice(self, author: Name, draft: Draft) -> Notice {
   claim result is :ask(_, _, _, _) and @inboxes.has_words_of(author, result)
 
-  spec asked = reasons_of(author, draft)
-  claim @as_first_seen(author, Spelling(draft.message.text), asked) returns _
-    and @as_marked(author, asked) returns _
-  claim result is :ask(room, sender, readers, words)
-    and (room, sender, readers) == (draft.message.room, draft.message.sender, readers_for(asked))
-    and words
-      == @as_first_seen(author, Spelling(draft.message.text), asked) + @as_marked(author, asked)
-
-  reasons = reasons_of(author, draft)
-  held = Spelling(draft.message.text)
-  own_words = @as_first_seen(author, held, reasons) + @as_marked(author, reasons)
-  :ask(draft.message.room, draft.message.sender, readers_for(reasons), own_words)
-}
-
-fn reasons_of(author: Name, draft: Draft) -> List<Reason> {
-  draft.unapproved().filter(reason => reason.author() == author)
-}
-
-fn readers_for(reasons: [Reason]) -> List<Name> {
-  rooms.sorted_names(reasons.flat_map(reason => reason.new_readers()))
+  showing.ask_notice(@records_of(author), draft)
 }
 
 // ## Answering
