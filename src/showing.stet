@@ -186,9 +186,7 @@ fn excerpts_for(quotes: [AskedQuote], held: Spelling, messages: [Message?]) -> L
   excerpts
 }
 
-// Returns the places to show in each of the messages, which have those numbers. A message that has
-// the quoted figures is preferred, even for the words around them, so that the quote is in one
-// piece.
+// Returns the places to show in each of the messages, which have those numbers.
 fn places_for(
   quotes: [AskedQuote],
   held: Spelling,
@@ -196,21 +194,22 @@ fn places_for(
   spellings: [Spelling],
 ) -> List<List<Place>> {
   index_of = Map.of_pairs(List.filled_by(numbers.size, at => (numbers[at], at)))
-  preferred =
-    sorted_numbers(quotes.filter_map(quote => quote.later)).map(number => index_of[number])
-  firsts = sorted_numbers(quotes.map(quote => quote.first)).map(number => index_of[number])
+  choices = Choices {
+    spellings,
+    firsts: sorted_numbers(quotes.map(quote => quote.first)).map(number => index_of[number]),
+    laters: sorted_numbers(quotes.filter_map(quote => quote.later)).map(number => index_of[number]),
+  }
 
   var shown = List.filled(numbers.size, List<Place>())
-  for AskedQuote { place: quote, written, first, .. } in quotes {
+  for AskedQuote { place: quoted, written, first, .. } in quotes {
+    // An author who hasn't seen the words as they were quoted is shown them as they wrote them.
     own = index_of[first]
-    (at, place) = find_like(held, quote, spellings, preferred)
-      else find_like(held, quote, spellings, [own])
-      else find_like(held, quote, spellings, firsts)
-      else (own, spellings[own].first_place(written))
+    (at, place) =
+      choices.find_as_quoted(held, quoted, own) else (own, spellings[own].first_place(written))
     shown[at].push(place)
 
     // A respaced run may start or end inside a word, so it's shown with what it came from.
-    if written != held.letters_at(quote) and held.has(written) {
+    if written != held.letters_at(quoted) and held.has(written) {
       shown[at].extend(spellings[at].places(written).first_items(1))
     }
   }
@@ -218,12 +217,24 @@ fn places_for(
   shown
 }
 
-// Returns the first of the choices that has the quote with the same figures, and where.
-fn find_like(held: Spelling, quote: Place, spellings: [Spelling], choices: [Int]) -> (Int, Place)? {
-  letters = held.letters_at(quote)
-  for at in choices {
-    spelling = spellings[at]
-    for place in spelling.places(letters) {
+// The messages that an ask can show, and the positions of those that are some quote's `first` or
+// `later`.
+data Choices { spellings: [Spelling], firsts: List<Int>, laters: List<Int> }
+
+// Returns a message that has the quote with the same figures, and where. `own` is its `first`.
+fn Choices.find_as_quoted(self, held: Spelling, quote: Place, own: Int) -> (Int, Place)? {
+  // A message that's shown for its figures shows the words around them too, so they're in one
+  // piece.
+  if @find_among(@laters, held, quote) is some(found) { return found }
+
+  // Its own message may have another figure next to the words, and another quote's the right one.
+  @find_among([own], held, quote) else @find_among(@firsts, held, quote)
+}
+
+fn Choices.find_among(self, positions: [Int], held: Spelling, quote: Place) -> (Int, Place)? {
+  for at in positions {
+    spelling = @spellings[at]
+    for place in spelling.places(held.letters_at(quote)) {
       if spelling.has_figures_of(place, held, quote) { return (at, place) }
     }
   }
