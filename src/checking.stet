@@ -71,21 +71,21 @@ pub fn Draft.new(
   claim check(records, message, audience) returns _
   spec checked = check(records, old message, old audience)
   claim result.credits == checked.credits
-    and result.stretches == checked.stretches
+    and result.stretch_credits == checked.stretch_credits
     and result.outline == checked.outline
   claim marked.open_for(message.sender) returns _
   spec open = marked.open_for((old message).sender)
   claim secrets.exposures(open, message.text, audience) returns _
     and result.exposures == secrets.exposures(open, message.text, audience)
 
-  Checked { credits, stretches, outline } = check(records, message, audience)
+  Checked { credits, stretch_credits, outline } = check(records, message, audience)
   proof secrets.lists_what_is_open(marked, message.sender)
   exposures = secrets.exposures(marked.open_for(message.sender), message.text, audience)
-  Draft { message, audience, credits, exposures, stretches, outline }
+  Draft { message, audience, credits, exposures, stretch_credits, outline }
 }
 
 // What the sender's records make of a message, whatever secrets they have open.
-data Checked { credits: List<Credit>, stretches: List<StretchCredit>, outline: Outline }
+data Checked { credits: List<Credit>, stretch_credits: List<StretchCredit>, outline: Outline }
 
 fn check(records: Records, message: Message, audience: [Name]) -> Checked {
   claim Recollection(records, message.text) returns _
@@ -96,16 +96,16 @@ fn check(records: Records, message: Message, audience: [Name]) -> Checked {
   spec found = records.repeats_of(planned.search.runs, recalled.numbers())
   claim stretches_for(message.sender, recalled, planned, found, audience) returns _
   claim result.credits == planned.credits
-    and (result.stretches, result.outline)
+    and (result.stretch_credits, result.outline)
       == stretches_for(message.sender, recalled, planned, found, audience)
 
   known = Recollection(records, message.text)
   plan = plan_for(message, known, audience)
-  prove every whole in plan.wholes {
+  prove every inner in plan.enclosed {
     every author: Name {
       every brought_by: Int {
         if Int.min_value() <= brought_by <= Int.max_value()
-            and whole.is_free_of(author, brought_by) {
+            and inner.is_free_of(author, brought_by) {
           may_be_echo(records, message.text, audience, author, brought_by)
         }
       }
@@ -113,8 +113,8 @@ fn check(records: Records, message: Message, audience: [Name]) -> Checked {
   }
 
   repeats = records.repeats_of(plan.search.runs, known.numbers())
-  (stretches, outline) = stretches_for(message.sender, known, plan, repeats, audience)
-  Checked { credits: take plan.credits, stretches, outline }
+  (stretch_credits, outline) = stretches_for(message.sender, known, plan, repeats, audience)
+  Checked { credits: take plan.credits, stretch_credits, outline }
 }
 
 // ## The terms of those claims

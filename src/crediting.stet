@@ -2,16 +2,16 @@
 part of drafts
 
 // The passages, runs and stretches of a text itself, whatever it quotes.
-data Own { passages: Set<Passage>, runs: Runs, stretches: List<Place> }
+data Parts { passages: Set<Passage>, runs: Runs, stretches: List<Place> }
 
-fn own_parts(text: Str, spelling: Spelling) -> Own {
+fn parts_of(text: Str, spelling: Spelling) -> Parts {
   claim identical(result.passages, passages.passages_in(text))
   claim every passage: Passage {
     if result.runs.has_passage(passage) { result.passages.has(passage) }
   }
 
   found = passages.passages_in(text)
-  Own {
+  Parts {
     runs: Runs(spelling, found.keys()),
     passages: found,
     stretches: passages.stretches_in(text),
@@ -19,12 +19,12 @@ fn own_parts(text: Str, spelling: Spelling) -> Own {
 }
 
 // All that can be worked out about a text without looking for more copies of its stretches.
-data Plan { own: Own, wholes: List<Whole>, credits: List<Credit>, search: Search }
+data Plan { parts: Parts, enclosed: List<EnclosedMessage>, credits: List<Credit>, search: Search }
 
 fn plan_for(message: Message, known: Recollection, audience: [Name]) -> Plan {
-  claim result.wholes == whole_messages(known, audience)
+  claim result.enclosed == enclosed_messages(known, audience)
   claim every quote in known.quotes {
-    is_accounted_for(quote, result.wholes, audience, result.credits)
+    is_accounted_for(quote, result.enclosed, audience, result.credits)
   }
 
   claim every credit in result.credits {
@@ -41,30 +41,30 @@ fn plan_for(message: Message, known: Recollection, audience: [Name]) -> Plan {
 
   claim passes_on_just(result.credits, passages.passages_in(message.text))
 
-  own = own_parts(message.text, known.spelling)
-  wholes = whole_messages(known, audience)
-  used = uses_of(known, own, wholes, audience)
-  quoted = credits_for_quotes(known, used, audience)
-  prove every use in used {
+  parts = parts_of(message.text, known.spelling)
+  enclosed = enclosed_messages(known, audience)
+  quotes = quotes_as_written(known, parts, enclosed, audience)
+  quoted = credits_for_quotes(known, quotes, audience)
+  prove every written in quotes {
     every credit in quoted {
-      if is_from(credit, use.as_quote(), audience) { is_from(credit, use.quote, audience) }
+      if is_from(credit, written.as_quote(), audience) { is_from(credit, written.quote, audience) }
     }
   } by {
-    keeps_old_news(use, wholes, audience)
+    keeps_old_news(written, enclosed, audience)
   }
 
   prove every credit in quoted {
     any quote in known.quotes { is_from(credit, quote, audience) }
   }
 
-  credits = with_new_words(quoted, message.sender, known, own, used, audience)
-  Plan { search: plan_search(known, own, audience), own, wholes, credits }
+  credits = with_new_words(quoted, message.sender, known, parts, quotes, audience)
+  Plan { search: plan_search(known, parts, audience), parts, enclosed, credits }
 }
 
 // Whether the credits have the quote's authors, as `Draft.new` claims.
 spec fn is_accounted_for(
   quote: Quote,
-  wholes: [Whole],
+  enclosed: [EnclosedMessage],
   audience: [Name],
   credits: [Credit],
 ) -> Bool {
@@ -73,13 +73,13 @@ spec fn is_accounted_for(
       or is_credited_as_shared(quote.passage, quote.sources, audience, credits)
   } else {
     every source in quote.sources {
-      is_guarded(quote.passage, source, audience, credits) or is_excused(quote, source, wholes)
+      is_guarded(quote.passage, source, audience, credits) or is_excused(quote, source, enclosed)
     }
   }
 }
 
-spec fn is_excused(quote: Quote, source: Source, wholes: [Whole]) -> Bool {
-  any whole in wholes { whole.is_free_of(source.author, quote.brought_by(source)) }
+spec fn is_excused(quote: Quote, source: Source, enclosed: [EnclosedMessage]) -> Bool {
+  any inner in enclosed { inner.is_free_of(source.author, quote.brought_by(source)) }
 }
 
 spec fn is_from(credit: Credit, quote: Quote, audience: [Name]) -> Bool {
@@ -100,139 +100,168 @@ spec fn is_new(credit: Credit, sender: Name) -> Bool {
 // ## Quotes
 
 // A quote with the figures that the text gives it, and those of its sources that have a say.
-type Use { quote: Quote, figures: Text, sources: List<Source>, is_own: Bool }
+type QuoteAsWritten { quote: Quote, figures: Text, sources: List<Source>, is_own: Bool }
   claim @quote.passage.has_digit() or @figures == ""
 
-spec fn Use.keeps_sources(self, wholes: [Whole], audience: [Name]) -> Bool {
+spec fn QuoteAsWritten.keeps_sources(self, enclosed: [EnclosedMessage], audience: [Name]) -> Bool {
   (every source in @sources { @quote.sources.has(source) }) and every source in @quote.sources {
-    @sources.has(source) or (not is_shared(source, audience) and is_excused(@quote, source, wholes))
+    @sources.has(source)
+      or (not is_shared(source, audience) and is_excused(@quote, source, enclosed))
   }
 }
 
 // Whether somebody wrote it with the text's figures.
-fn Use.is_verbatim(self, known: Recollection) -> Bool {
+fn QuoteAsWritten.is_verbatim(self, known: Recollection) -> Bool {
   @sources.any(source => known.figures_of(@quote, source) == @figures)
 }
 
-proof fn keeps_old_news(use: Use, wholes: [Whole], audience: [Name]) {
-  require use.keeps_sources(wholes, audience)
-  claim is_old_news(use.sources, audience) == is_old_news(use.quote.sources, audience)
+proof fn keeps_old_news(written: QuoteAsWritten, enclosed: [EnclosedMessage], audience: [Name]) {
+  require written.keeps_sources(enclosed, audience)
+  claim is_old_news(written.sources, audience) == is_old_news(written.quote.sources, audience)
 }
 
-fn uses_of(known: Recollection, own: Own, wholes: [Whole], audience: [Name]) -> List<Use> {
-  claim every use in result {
-    known.quotes.has(use.quote)
-      and use.keeps_sources(wholes, audience)
-      and use.is_own == own.passages.has(use.quote.passage)
+fn quotes_as_written(
+  known: Recollection,
+  parts: Parts,
+  enclosed: [EnclosedMessage],
+  audience: [Name],
+) -> List<QuoteAsWritten> {
+  claim every written in result {
+    known.quotes.has(written.quote)
+      and written.keeps_sources(enclosed, audience)
+      and written.is_own == parts.passages.has(written.quote.passage)
   }
 
   claim every quote in known.quotes {
-    any use in result { use.quote == quote }
+    any written in result { written.quote == quote }
   }
 
-  known.quotes.flat_map(quote => uses_of_quote(known, quote, own, wholes, audience))
+  known.quotes.flat_map(quote => ways_written(known, quote, parts, enclosed, audience))
 }
 
-fn uses_of_quote(
+fn ways_written(
   known: Recollection,
   quote: Quote,
-  own: Own,
-  wholes: [Whole],
+  parts: Parts,
+  enclosed: [EnclosedMessage],
   audience: [Name],
-) -> List<Use> {
+) -> List<QuoteAsWritten> {
   claim not result.is_empty()
-  claim every use in result { use.quote == quote and use.keeps_sources(wholes, audience) }
-  claim every use in result { use.is_own == own.passages.has(quote.passage) }
+  claim every written in result {
+    written.quote == quote and written.keeps_sources(enclosed, audience)
+  }
 
-  is_own = own.passages.has(quote.passage)
+  claim every written in result { written.is_own == parts.passages.has(quote.passage) }
+
+  is_own = parts.passages.has(quote.passage)
   known.spelling.figures_of(Str(quote.passage))
-    .map(figures => use_of(known, quote, figures, is_own, wholes, audience))
+    .map(figures => written_with(known, quote, figures, is_own, enclosed, audience))
 }
 
-fn use_of(
+fn written_with(
   known: Recollection,
   quote: Quote,
   figures: Str,
   is_own: Bool,
-  wholes: [Whole],
+  enclosed: [EnclosedMessage],
   audience: [Name],
-) -> Use {
+) -> QuoteAsWritten {
   proved require quote.passage.has_digit() or figures == ""
-  claim result.quote == quote and result.is_own == is_own and result.keeps_sources(wholes, audience)
+  claim result.quote == quote
+    and result.is_own == is_own
+    and result.keeps_sources(enclosed, audience)
 
-  var use = Use { quote, figures, sources: [], is_own }
-  use.sources = quote.sources.filter(source => {
+  var written = QuoteAsWritten { quote, figures, sources: [], is_own }
+  written.sources = quote.sources.filter(source => {
     if source.covers(audience) { return true }
-    free = free_of(wholes, source.author, quote.brought_by(source))
+    free = free_of(enclosed, source.author, quote.brought_by(source))
     not is_only_inside(free, known.spelling, Str(quote.passage), figures)
   })
 
-  use
+  written
 }
 
-fn credits_for_quotes(known: Recollection, used: [Use], audience: [Name]) -> List<Credit> {
-  claim every use in used { is_accounted_for(use.as_quote(), [], audience, result) }
-  claim every use in used {
-    not use.is_verbatim(known) or is_credited(use.quote.passage, result)
+fn credits_for_quotes(
+  known: Recollection,
+  quotes: [QuoteAsWritten],
+  audience: [Name],
+) -> List<Credit> {
+  claim every written in quotes { is_accounted_for(written.as_quote(), [], audience, result) }
+  claim every written in quotes {
+    not written.is_verbatim(known) or is_credited(written.quote.passage, result)
   }
 
   claim every credit in result {
-    any use in used {
-      is_from(credit, use.as_quote(), audience) and credit.is_passed_on == use.is_own
+    any written in quotes {
+      is_from(credit, written.as_quote(), audience) and credit.is_passed_on == written.is_own
     }
   }
 
   var credits = List<Credit>()
-  for use in used { credits.append(credits_for_quote(known, use, audience)) }
+  for written in quotes { credits.append(credits_for_quote(known, written, audience)) }
 
   credits
 }
 
-spec fn Use.as_quote(self) -> Quote { Quote { ..@quote, sources: @sources } }
+spec fn QuoteAsWritten.as_quote(self) -> Quote { Quote { ..@quote, sources: @sources } }
 
-fn credits_for_quote(known: Recollection, use: Use, audience: [Name]) -> List<Credit> {
-  claim is_accounted_for(use.as_quote(), [], audience, result)
-  claim if use.is_verbatim(known) { is_credited(use.quote.passage, result) }
+fn credits_for_quote(
+  known: Recollection,
+  written: QuoteAsWritten,
+  audience: [Name],
+) -> List<Credit> {
+  claim is_accounted_for(written.as_quote(), [], audience, result)
+  claim if written.is_verbatim(known) { is_credited(written.quote.passage, result) }
   claim every credit in result {
-    is_from(credit, use.as_quote(), audience) and credit.is_passed_on == use.is_own
+    is_from(credit, written.as_quote(), audience) and credit.is_passed_on == written.is_own
   }
 
   // **Having had one figure isn't having had another.** Unless everybody has had the quoted one,
   // each author of one that they haven't had is asked.
-  claim every source in use.sources {
-    if known.figures_of(use.quote, source) returns written
-        and not has_had(known, use, use.figures, audience)
-        and not has_had(known, use, written, audience) {
-      is_guarded(use.quote.passage, source, audience, result)
+  claim every source in written.sources {
+    if known.figures_of(written.quote, source) returns theirs
+        and not has_had(known, written, written.figures, audience)
+        and not has_had(known, written, theirs, audience) {
+      is_guarded(written.quote.passage, source, audience, result)
     }
   }
 
-  Use { quote, figures, sources, .. } = use
+  QuoteAsWritten { quote, figures, sources, .. } = written
 
   // If everybody has had the words from one author, nobody is seeing them for the first time. The
   // other authors then get no credit, which would reveal that they said the same in private.
   familiar = sources.filter(source => source.covers(audience))
   same = familiar.filter(source => known.figures_of(quote, source) == figures)
   if not same.is_empty() {
-    return same.map(source => credit_to(known, use, source, audience))
+    return same.map(source => credit_to(known, written, source, audience))
   }
 
   // Otherwise it may be a private figure in disguise, so it quotes each one that they haven't had.
   had = familiar.map(source => known.figures_of(quote, source))
   sources
     .filter(source => not had.has(known.figures_of(quote, source)))
-    .map(source => credit_to(known, use, source, audience))
+    .map(source => credit_to(known, written, source, audience))
 }
 
 // Whether the whole audience has had the quote with those figures from one author.
-spec fn has_had(known: Recollection, use: Use, figures: Str, audience: [Name]) -> Bool {
-  any source in use.sources {
-    is_shared(source, audience) and known.figures_of(use.quote, source) == figures
+spec fn has_had(
+  known: Recollection,
+  written: QuoteAsWritten,
+  figures: Str,
+  audience: [Name],
+) -> Bool {
+  any source in written.sources {
+    is_shared(source, audience) and known.figures_of(written.quote, source) == figures
   }
 }
 
-fn credit_to(known: Recollection, use: Use, source: Source, audience: [Name]) -> Credit {
-  Use { quote, figures, .. } = use
+fn credit_to(
+  known: Recollection,
+  written: QuoteAsWritten,
+  source: Source,
+  audience: [Name],
+) -> Credit {
+  QuoteAsWritten { quote, figures, .. } = written
   is_verbatim = known.figures_of(quote, source) == figures
   Credit {
     passage: quote.passage,
@@ -242,7 +271,7 @@ fn credit_to(known: Recollection, use: Use, source: Source, audience: [Name]) ->
     ),
     figures,
     original: if is_verbatim { source.original } else { some(source.original else quote.passage) },
-    is_passed_on: use.is_own,
+    is_passed_on: written.is_own,
     brought_by: quote.brought_by(source),
     is_from_old_source: is_verbatim and source.figures != figures,
   }
@@ -255,31 +284,37 @@ fn with_new_words(
   quoted: [Credit],
   sender: Name,
   known: Recollection,
-  own: Own,
-  used: [Use],
+  parts: Parts,
+  quotes: [QuoteAsWritten],
   audience: [Name],
 ) -> List<Credit> {
   claim every credit in quoted { result.has(credit) }
   claim every credit in result {
     quoted.has(credit)
       or (is_new(credit, sender)
-        and (own.passages.has(credit.passage) or own.runs.has_passage(credit.passage)))
+        and (parts.passages.has(credit.passage) or parts.runs.has_passage(credit.passage)))
   }
 
-  claim every passage in own.passages {
-    is_attributed(passage, sender, result) or is_quoted_verbatim(passage, known, used)
+  claim every passage in parts.passages {
+    is_attributed(passage, sender, result) or is_quoted_verbatim(passage, known, quotes)
   }
 
-  respaced = respaced_runs(known, own.runs, used, quoted)
+  respaced = respaced_runs(known, parts.runs, quotes, quoted)
   var credits = copy quoted
-  credits.append(credits_for_new_words(sender, own.passages, known, used, respaced))
-  credits.append(inherited(respaced, credits))
-  credits.append(inherited(nearest_runs(known, own.runs, credits, audience), credits))
+  credits.append(credits_for_new_words(sender, parts.passages, known, quotes, respaced))
+  credits.append(credits_added_by(respaced, credits))
+  credits.append(credits_added_by(nearest_runs(known, parts.runs, credits, audience), credits))
   credits
 }
 
-spec fn is_quoted_verbatim(passage: Passage, known: Recollection, used: [Use]) -> Bool {
-  any use in used { use.quote.passage == passage and use.is_verbatim(known) }
+spec fn is_quoted_verbatim(
+  passage: Passage,
+  known: Recollection,
+  quotes: [QuoteAsWritten],
+) -> Bool {
+  any written in quotes {
+    written.quote.passage == passage and written.is_verbatim(known)
+  }
 }
 
 // The sender is the author of whatever they aren't quoting, and of any figure that they've changed.
@@ -287,27 +322,27 @@ fn credits_for_new_words(
   sender: Name,
   own: Set<Passage>,
   known: Recollection,
-  used: [Use],
-  respaced: [Heir],
+  quotes: [QuoteAsWritten],
+  respaced: [RespacedCredit],
 ) -> List<Credit> {
   claim every credit in result { is_new(credit, sender) and own.has(credit.passage) }
   claim every passage in own {
     (any credit in result { credit.passage == passage and credit.author == sender })
-      or is_quoted_verbatim(passage, known, used)
-      or any heir in respaced { heir.credit.passage == passage }
+      or is_quoted_verbatim(passage, known, quotes)
+      or any run in respaced { run.credit.passage == passage }
   }
 
   quoted = Set.of(
-    used.filter(use => use.is_verbatim(known)).map(use => (use.quote.passage, use.figures))
-      + respaced
-        .filter(heir => heir.is_verbatim)
-        .map(heir => (heir.credit.passage, heir.credit.figures))
+    quotes
+        .filter(written => written.is_verbatim(known))
+        .map(written => (written.quote.passage, written.figures))
+      + respaced.filter(run => run.is_verbatim).map(run => (run.credit.passage, run.credit.figures))
   )
 
   var credits = List<Credit>()
   prove every each in quoted {
-    is_quoted_verbatim(each.0, known, used)
-      or any heir in respaced { heir.credit.passage == each.0 }
+    is_quoted_verbatim(each.0, known, quotes)
+      or any run in respaced { run.credit.passage == each.0 }
   }
 
   listed = own.keys()

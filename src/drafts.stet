@@ -85,21 +85,21 @@ pub type Draft {
   pub readonly credits: List<Credit>,
   pub readonly approved_by: List<Name> = [],
   pub readonly exposures: List<Exposure> = [],
-  stretches: List<StretchCredit> = [],  // those that hold it, where their runs wouldn't
+  stretch_credits: List<StretchCredit> = [],  // those that hold it, where their runs wouldn't
   pub readonly outline: Outline? = none,
 }
 
-pub Draft is store.Row
+pub Draft is store.Row { stretch_credits as "stretches" }
 
 // Whether the message has each credit's passage, and so has any other author who'll be listed as
 // its reader.
-pub spec fn Draft.rests_on(self, received: Inboxes) -> Bool {
+pub spec fn Draft.rests_on(self, inboxes: Inboxes) -> Bool {
   every credit in @credits {
     credit.passage.is_findable()
       and credit.passage.is_in(@message.text)
       and (not credit.lists_author()
         or credit.author == @message.sender
-        or received.was_sent(credit.author, credit.passage))
+        or inboxes.was_sent(credit.author, credit.passage))
   }
 }
 
@@ -112,7 +112,7 @@ pub spec fn Draft.awaits(self, author: Name) -> Bool {
 
 spec fn Draft.needs(self, author: Name) -> Bool {
   asks(@credits, author)
-    or (any credit in @stretches {
+    or (any credit in @stretch_credits {
       credit.author == author and not credit.new_readers.is_empty()
     })
     or any exposure in @exposures { exposure.secret.owner == author }
@@ -139,7 +139,7 @@ pub fn Draft.unapproved(self) -> List<Reason> {
   }
 
   reasons = @credits.filter(it => not it.new_readers.is_empty()).map(it => Reason.passage(it))
-    + @stretches.filter(it => not it.new_readers.is_empty()).map(it => Reason.stretch(it))
+    + @stretch_credits.filter(it => not it.new_readers.is_empty()).map(it => Reason.stretch(it))
     + @exposures.map(it => Reason.secret(it))
   reasons.filter(reason => not @approved_by.has(reason.author()))
 }
@@ -178,7 +178,7 @@ pub spec fn Draft.adds_approval(self, earlier: Draft, author: Name) -> Bool {
     and @audience == earlier.audience
     and @credits == earlier.credits
     and @exposures == earlier.exposures
-    and @stretches == earlier.stretches
+    and @stretch_credits == earlier.stretch_credits
     and @outline == earlier.outline
     and @approved_by == earlier.approved_by + [author]
 }
@@ -194,6 +194,7 @@ pub fn Draft.approve(edit self, author: Name) {
 // reader has already, or a sender could find that out from their quota. A secret that holds the
 // draft counts as a passage, and a stretch that does counts as the passages that it would fill.
 pub fn Draft.cost(self) -> Int {
-  stretches = @stretches.sum(credit => passages.size_in_passages(credit.letters))
-  @audience.size * (@credits.size + stretches + @exposures.size + @message.text.size.ceil_div(100))
+  stretch_credits = @stretch_credits.sum(credit => passages.size_in_passages(credit.letters))
+  @audience.size
+    * (@credits.size + stretch_credits + @exposures.size + @message.text.size.ceil_div(100))
 }

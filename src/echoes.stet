@@ -6,15 +6,15 @@
 part of drafts
 
 // An earlier message, and the places at which the text has all of it with the same figures.
-data Whole { number: Int, readers: List<Name>, is_public: Bool, places: List<Place> }
+data EnclosedMessage { number: Int, readers: List<Name>, is_public: Bool, places: List<Place> }
 
-fn whole_messages(known: Recollection, audience: [Name]) -> List<Whole> {
-  claim every whole in result {
-    known.earlier.get(whole.number) is some(earlier)
+fn enclosed_messages(known: Recollection, audience: [Name]) -> List<EnclosedMessage> {
+  claim every inner in result {
+    known.earlier.get(inner.number) is some(earlier)
       and known.spelling.has_all_of(earlier.spelling)
-      and whole.readers == earlier.delivery.readers
-      and if whole.is_public {
-        earlier.is_outlined and every member in audience { whole.readers.has(member) }
+      and inner.readers == earlier.delivery.readers
+      and if inner.is_public {
+        earlier.is_outlined and every member in audience { inner.readers.has(member) }
       }
   }
 
@@ -23,26 +23,31 @@ fn whole_messages(known: Recollection, audience: [Name]) -> List<Whole> {
     if places.is_empty() { return none }
     readers = earlier.delivery.readers
     is_public = earlier.is_outlined and audience.all(member => readers.has(member))
-    Whole { number, readers, is_public, places }
+    EnclosedMessage { number, readers, is_public, places }
   })
 }
 
-fn Whole.is_free_of(self, author: Name, brought_by: Int) -> Bool {
+fn EnclosedMessage.is_free_of(self, author: Name, brought_by: Int) -> Bool {
   @is_public or (@number < brought_by and @readers.has(author))
 }
 
 // Returns those that the author has no say over, for words that came with the sender's message of
 // that number.
-fn free_of(wholes: [Whole], author: Name, brought_by: Int) -> List<Whole> {
-  wholes.filter(whole => whole.is_free_of(author, brought_by))
+fn free_of(enclosed: [EnclosedMessage], author: Name, brought_by: Int) -> List<EnclosedMessage> {
+  enclosed.filter(inner => inner.is_free_of(author, brought_by))
 }
 
 // Whether the text has the letters, with those figures, only inside these messages.
-fn is_only_inside(wholes: [Whole], spelling: Spelling, letters: Str, figures: Str) -> Bool {
-  claim if result { not wholes.is_empty() }
+fn is_only_inside(
+  enclosed: [EnclosedMessage],
+  spelling: Spelling,
+  letters: Str,
+  figures: Str,
+) -> Bool {
+  claim if result { not enclosed.is_empty() }
 
-  not wholes.is_empty() and spelling.places_with(letters, figures).all(place => {
-    wholes.any(whole => whole.places.any(outer => place.is_within(outer)))
+  not enclosed.is_empty() and spelling.places_with(letters, figures).all(place => {
+    enclosed.any(inner => inner.places.any(outer => place.is_within(outer)))
   })
 }
 

@@ -32,8 +32,8 @@ fn passages_in(text: Str) -> List<Text> {
   sentences = sentences_in(text)
   for start in 0..sentences.size {
     for end in start + 1..=sentences.size {
-      stretch = sentences[start..end].join("")
-      if 12 <= stretch.size < 20 { found.push_unique(stretch) }
+      short = sentences[start..end].join("")
+      if 12 <= short.size < 20 { found.push_unique(short) }
     }
   }
 

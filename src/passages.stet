@@ -1,7 +1,8 @@
 // Cuts a message into passages, and finds them again in other messages.
 //
-// A passage is made of whole words, but only their letters are kept, and it's searched for at every
-// letter of a later message. So it doesn't matter where that message has spaces or punctuation.
+// A passage is a *run* of whole words, or a *short sentence*. Only its letters are kept, and it's
+// searched for at every letter of a later message. So it doesn't matter where that message has
+// spaces or punctuation.
 part wording, proofs/passages
 
 import unicode
@@ -219,8 +220,8 @@ fn runs_in(words: [List<Char>]) -> List<Passage> {
       proof joined_part(words, at, at + count)
       runs.push(join(words[at..at + count]))
 
-      // Any longer stretch from this word includes the run.
-      proof starts_longer_stretches(words, at, count)
+      // Any longer quote that starts at this word includes the run.
+      proof starts_longer_quotes(words, at, count)
     }
 
     prove has_runs_from(runs, words, at)
@@ -266,8 +267,8 @@ fn join(words: [List<Char>]) -> Passage {
   passage_of(words.flat_map(word => copy word))
 }
 
-// Returns each stretch of whole sentences that's a passage, but too short for a run. It may span
-// several, since "I paid Dr. Smith cash" looks like two.
+// Returns each whole sentence that's a passage, but too short for a run. A few in a row count as
+// one, since "I paid Dr. Smith cash" looks like two.
 fn short_sentences_in(chars: [Char]) -> List<Passage> {
   claim every passage in result {
     passage.is_findable() and is_part(passage.letters(), spelling(chars))
@@ -281,7 +282,7 @@ fn short_sentences_in(chars: [Char]) -> List<Passage> {
     letters_of_span(chars, quote)
   }
 
-  stretches_between(letters_in(chars), sentence_breaks(chars))
+  short_sentences_between(letters_in(chars), sentence_breaks(chars))
 }
 
 // Returns how many letters come before each place where a sentence may start or end.
@@ -304,7 +305,7 @@ fn sentence_breaks(chars: [Char]) -> Set<Int> {
   breaks
 }
 
-fn stretches_between(letters: [Char], breaks: Set<Int>) -> List<Passage> {
+fn short_sentences_between(letters: [Char], breaks: Set<Int>) -> List<Passage> {
   claim every passage in result {
     passage.is_findable() and is_part(passage.letters(), letters)
   }
@@ -315,35 +316,14 @@ fn stretches_between(letters: [Char], breaks: Set<Int>) -> List<Passage> {
     }
   }
 
-  var stretches = List<Passage>()
+  var sentences = List<Passage>()
   for start in 0..letters.size {
     for end in start + min_size..min(start + run_size, letters.size + 1) {
-      if breaks.has(start) and breaks.has(end) { stretches.push(passage_of(letters[start..end])) }
+      if breaks.has(start) and breaks.has(end) { sentences.push(passage_of(letters[start..end])) }
     }
   }
 
-  stretches
-}
-
-// A stretch has up to this many sentences, since "Let Dr. Smith tell Mr. Jones" looks like three.
-const max_stretch_sentences = 3
-
-// Returns the places of the whole text, and of each stretch of whole sentences, if they're as long
-// as a run. Those are compared with other messages in one piece, however long they are.
-pub fn stretches_in(text: Str) -> List<Place> {
-  chars = text.char_list()
-  var offsets: List<Int> = [0]
-  for letter in letters_in(chars) { offsets.push(offsets[offsets.size - 1] + letter.utf8_size()) }
-
-  breaks = sentence_breaks(chars).keys().sorted()
-  var stretches = Set.of([(0, offsets.size - 1)])
-  for at, start in breaks {
-    for end in breaks[at + 1..].first_items(max_stretch_sentences) { stretches.add((start, end)) }
-  }
-
-  stretches.keys()
-    .filter(((start, end)) => end - start >= run_size)
-    .map(((start, end)) => Place { start: offsets[start], end: offsets[end] })
+  sentences
 }
 
 // The marks that end a sentence, in any script.
@@ -367,15 +347,38 @@ fn ends_sentence(chars: [Char], at: Int) -> Bool {
 
 fn is_digit_at(chars: [Char], at: Int) -> Bool { chars.get(at) is some(c) and unicode.is_digit(c) }
 
+// ## Stretches
+
+// A stretch has up to this many sentences, since "Let Dr. Smith tell Mr. Jones" looks like three.
+const max_stretch_sentences = 3
+
+// A *stretch* is a whole message, or a few whole sentences, with at least as many letters as a run.
+// It's compared with other messages in one piece, however long it is.
+pub fn stretches_in(text: Str) -> List<Place> {
+  chars = text.char_list()
+  var offsets: List<Int> = [0]
+  for letter in letters_in(chars) { offsets.push(offsets[offsets.size - 1] + letter.utf8_size()) }
+
+  breaks = sentence_breaks(chars).keys().sorted()
+  var stretches = Set.of([(0, offsets.size - 1)])
+  for at, start in breaks {
+    for end in breaks[at + 1..].first_items(max_stretch_sentences) { stretches.add((start, end)) }
+  }
+
+  stretches.keys()
+    .filter(((start, end)) => end - start >= run_size)
+    .map(((start, end)) => Place { start: offsets[start], end: offsets[end] })
+}
+
 // ## The passages that a message may be quoting
 
-// Returns every stretch of the text's letters that is the right size to be a passage, once each.
+// Returns all the letters in a row that are the right size to be a passage, once each.
 pub fn candidates_in(text: Str) -> List<Passage> {
   claim every passage: Passage {
     result.has(passage) == (passage.is_findable() and passage.is_in(text))
   }
 
-  Set.of(stretches_of(letters_in(text.char_list()))).keys()
+  Set.of(candidates_among(letters_in(text.char_list()))).keys()
 }
 
 // **A quote is found.** If a later text has the letters of some whole words of an earlier one, 20
@@ -410,7 +413,7 @@ pub proof fn only_letters_matter(
   claim candidates_in(a) == candidates_in(b)
 }
 
-fn stretches_of(letters: [Char]) -> List<Passage> {
+fn candidates_among(letters: [Char]) -> List<Passage> {
   claim every passage in result {
     passage.is_findable() and is_part(passage.letters(), letters)
   }
@@ -419,7 +422,7 @@ fn stretches_of(letters: [Char]) -> List<Passage> {
     if passage.is_findable() and is_part(passage.letters(), letters) { result.has(passage) }
   }
 
-  var stretches = List<Passage>()
+  var candidates = List<Passage>()
   for start in 0..letters.size {
     for end in start + min_size..min(start + max_size, letters.size) + 1 {
       invariant every passage: Passage {
@@ -427,15 +430,15 @@ fn stretches_of(letters: [Char]) -> List<Passage> {
             and (starts_before(passage.letters(), letters, start)
               or (start + passage.letters().size < end
                 and is_at(passage.letters(), letters, start))) {
-          stretches.has(passage)
+          candidates.has(passage)
         }
       }
 
-      stretches.push(passage_of(letters[start..end]))
+      candidates.push(passage_of(letters[start..end]))
     }
   }
 
-  stretches
+  candidates
 }
 
 // ## Terms

@@ -5,7 +5,7 @@ part of state
 // Everything else may differ.
 pub spec fn State.looks_same_to(self, other: State, person: Name) -> Bool {
   @inboxes.of(person) == other.inboxes.of(person)
-    and @seen.is_same_for(other.seen, person)
+    and @sightings.is_same_for(other.sightings, person)
     and @trails.is_same_for(other.trails, person)
     and @secrets.is_same_for(other.secrets, person)
     and @spent.row(person) == other.spent.row(person)
@@ -73,12 +73,12 @@ spec fn State.has_answered(self, earlier: State, reply: Reply, quota: Int, draft
       :sent(number) => draft.is_cleared()
         and number == earlier.inboxes.of(own).size + 1
         and @inboxes.of(own) == earlier.inboxes.of(own) + [some(:message(draft.message))]
-        and draft.is_recorded(earlier.seen, @seen, own, number)
-        and draft.has_left_trail(earlier.trails, @trails, earlier.seen, own, number)
+        and draft.is_recorded(earlier.sightings, @sightings, own, number)
+        and draft.has_left_trail(earlier.trails, @trails, earlier.sightings, own, number)
       :held(number) => not draft.is_cleared()
         and number == earlier.inboxes.of(own).size + 1
         and @has_told_sender(earlier, draft, number)
-        and identical(@seen, earlier.seen)
+        and identical(@sightings, earlier.sightings)
         and identical(@trails, earlier.trails)
     }
 }
@@ -203,7 +203,7 @@ proof fn same_answer(
       draft,
       (before.0.trails, before.1.trails),
       (after.0.trails, after.1.trails),
-      (before.0.seen, before.1.seen),
+      (before.0.sightings, before.1.sightings),
       own,
       number,
     )

@@ -2,14 +2,20 @@
 part of drafts
 
 // Records how a reader can find the draft again. This comes before `record_for`.
-pub fn Draft.leave_trail(self, edit paths: Trails, seen: Sightings, reader: Name, number: Int) {
-  claim @has_left_trail(old paths, paths, seen, reader, number)
-  claim every other: Name { other == reader or paths.is_same_for(old paths, other) }
+pub fn Draft.leave_trail(
+  self,
+  edit trails: Trails,
+  sightings: Sightings,
+  reader: Name,
+  number: Int,
+) {
+  claim @has_left_trail(old trails, trails, sightings, reader, number)
+  claim every other: Name { other == reader or trails.is_same_for(old trails, other) }
 
   outline = @outline else return
   own = @credits.filter(credit => credit.is_passed_on).map(credit => credit.passage)
   if not own.is_empty() {
-    paths.record(reader, number, outline, seen.seen_among(reader, own))
+    trails.record(reader, number, outline, sightings.seen_among(reader, own))
   }
 }
 
@@ -18,7 +24,7 @@ pub spec fn Draft.has_left_trail(
   self,
   before: Trails,
   after: Trails,
-  seen: Sightings,
+  sightings: Sightings,
   reader: Name,
   number: Int,
 ) -> Bool {
@@ -26,7 +32,7 @@ pub spec fn Draft.has_left_trail(
     any repeated: Set<Passage> {
       after.adds(before, reader, number, outline, repeated) and every passage: Passage {
         repeated.has(passage)
-          == (seen.sources(reader, passage) is not none
+          == (sightings.sources(reader, passage) is not none
             and any credit in @credits { credit.is_passed_on and credit.passage == passage })
       }
     }
@@ -37,33 +43,38 @@ pub spec fn Draft.has_left_trail(
 
 // Records that a reader has received the draft, as their message with that number. Its passages
 // keep their authors, so a reader can't pass them on any more freely than the sender could.
-pub fn Draft.record_for(self, edit seen: Sightings, reader: Name, number: Int) {
+pub fn Draft.record_for(self, edit sightings: Sightings, reader: Name, number: Int) {
   claim every credit in @credits {
-    if credit.is_passed_on { seen.knows_author(reader, credit.passage, credit.author) }
+    if credit.is_passed_on {
+      sightings.knows_author(reader, credit.passage, credit.author)
+    }
   }
 
-  claim @is_recorded(old seen, seen, reader, number)
-  claim every other: Name { other == reader or seen.is_same_for(old seen, other) }
-  claim seen.keeps_authors_of(old seen)
-  claim @explains_readers(old seen, seen)
-  claim @explains_rows(old seen, seen, reader, number)
+  claim @is_recorded(old sightings, sightings, reader, number)
+  claim every other: Name {
+    other == reader or sightings.is_same_for(old sightings, other)
+  }
+
+  claim sightings.keeps_authors_of(old sightings)
+  claim @explains_readers(old sightings, sightings)
+  claim @explains_rows(old sightings, sightings, reader, number)
 
   for at, credit in @credits {
     invariant are_recorded(
       @credits[..at],
       @message.sender,
       @audience,
-      old seen,
-      seen,
+      old sightings,
+      sightings,
       reader,
       number,
     )
 
     source = source_of(credit, @audience, number)
     if credit.is_passed_on {
-      seen.record(reader, number, credit.passage, source)
+      sightings.record(reader, number, credit.passage, source)
     } else {
-      seen.pass_on(reader, credit.passage, @message.sender, source)
+      sightings.pass_on(reader, credit.passage, @message.sender, source)
     }
   }
 }

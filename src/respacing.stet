@@ -6,9 +6,9 @@ part of drafts
 
 // A credit for one of a text's runs, to the author of a quote that overlaps it by that much. It
 // `is_verbatim` if the quoted message has all of the run, with the same figures.
-data Heir { credit: Credit, overlap: Int, is_verbatim: Bool = false }
+data RespacedCredit { credit: Credit, overlap: Int, is_verbatim: Bool = false }
 
-spec fn Heir.is_among(self, runs: Runs) -> Bool {
+spec fn RespacedCredit.is_among(self, runs: Runs) -> Bool {
   runs.has_passage(@credit.passage)
     and @credit.new_readers.is_empty()
     and @credit.is_passed_on
@@ -17,21 +17,30 @@ spec fn Heir.is_among(self, runs: Runs) -> Bool {
 
 // Returns the credits for the text's new runs that are only a quoted message's words with other
 // spacing.
-fn respaced_runs(known: Recollection, runs: Runs, used: [Use], credits: [Credit]) -> List<Heir> {
-  claim every heir in result { heir.is_among(runs) and asks(credits, heir.credit.author) }
+fn respaced_runs(
+  known: Recollection,
+  runs: Runs,
+  quotes: [QuoteAsWritten],
+  credits: [Credit],
+) -> List<RespacedCredit> {
+  claim every candidate in result {
+    candidate.is_among(runs) and asks(credits, candidate.credit.author)
+  }
 
   quoted = Set.of(
-    used.filter(use => not use.sources.is_empty()).map(use => (use.quote.passage, use.figures))
+    quotes
+      .filter(written => not written.sources.is_empty())
+      .map(written => (written.quote.passage, written.figures))
   )
-  var found = List<Heir>()
+  var found = List<RespacedCredit>()
   for (credit, place) in private_runs(known.spelling, credits) {
     for run in runs.overlapping(place) {
-      heir = heir_at(known.spelling, run, credit, place)
-      if quoted.has((run.passage, heir.credit.figures)) { continue }
+      candidate = respaced_credit(known.spelling, run, credit, place)
+      if quoted.has((run.passage, candidate.credit.figures)) { continue }
       original = known.earlier[credit.brought_by].spelling
       if original.has(Str(run.passage)) {
-        is_verbatim = original.figures_of(Str(run.passage)).has(heir.credit.figures)
-        found.push(Heir { ..heir, is_verbatim })
+        is_verbatim = original.figures_of(Str(run.passage)).has(candidate.credit.figures)
+        found.push(RespacedCredit { ..candidate, is_verbatim })
       }
     }
   }
@@ -46,13 +55,13 @@ fn nearest_runs(
   runs: Runs,
   credits: [Credit],
   audience: [Name],
-) -> List<Heir> {
-  claim every heir in result { heir.is_among(runs) }
+) -> List<RespacedCredit> {
+  claim every candidate in result { candidate.is_among(runs) }
 
   credited = Set.of(credits.map(credit => credit.identity()))
-  var heirs = List<Heir>()
+  var respaced = List<RespacedCredit>()
   for (credit, place) in private_runs(known.spelling, credits.filter(it => not it.is_passed_on)) {
-    nearby = runs.overlapping(place).map(run => heir_at(known.spelling, run, credit, place))
+    nearby = runs.overlapping(place).map(run => respaced_credit(known.spelling, run, credit, place))
     if nearby.any(it => 2 * it.overlap >= place.size() and credited.has(it.credit.identity())) {
       continue
     }
@@ -64,10 +73,10 @@ fn nearest_runs(
         source.covers(audience) and known.figures_of(quote, source) == nearest.credit.figures
       })
 
-    if not is_familiar { heirs.push(nearest) }
+    if not is_familiar { respaced.push(nearest) }
   }
 
-  heirs
+  respaced
 }
 
 // Returns each place at which the text quotes a run that needs its author's approval.
@@ -79,7 +88,7 @@ fn private_runs(spelling: Spelling, credits: [Credit]) -> List<(Credit, Place)> 
     .flat_map(credit => credit.places_in(spelling).map(place => (credit, place)))
 }
 
-fn heir_at(spelling: Spelling, run: Run, quote: Credit, place: Place) -> Heir {
+fn respaced_credit(spelling: Spelling, run: Run, quote: Credit, place: Place) -> RespacedCredit {
   credit = Credit {
     passage: run.passage,
     author: quote.author,
@@ -88,32 +97,32 @@ fn heir_at(spelling: Spelling, run: Run, quote: Credit, place: Place) -> Heir {
     original: quote.authors_passage(),
   }
 
-  Heir { credit, overlap: run.place.overlap(place) }
+  RespacedCredit { credit, overlap: run.place.overlap(place) }
 }
 
-// Returns the credits that the heirs add, each for the quote that overlaps its run most.
-fn inherited(heirs: [Heir], credits: [Credit]) -> List<Credit> {
+// Returns the credits that these add, each for the quote that overlaps its run most.
+fn credits_added_by(respaced: [RespacedCredit], credits: [Credit]) -> List<Credit> {
   claim every credit in result {
-    any heir in heirs { heir.credit == credit }
+    any candidate in respaced { candidate.credit == credit }
   }
 
-  claim every heir in heirs {
+  claim every candidate in respaced {
     any credit in credits + result {
-      credit.passage == heir.credit.passage and credit.author == heir.credit.author
+      credit.passage == candidate.credit.passage and credit.author == candidate.credit.author
     }
   }
 
   var credited = Set.of(credits.map(credit => credit.identity()))
   var added = List<Credit>()
-  in_order = heirs.sorted_by(it => (-it.overlap, Text(it.credit.authors_passage())))
-  for at, heir in in_order {
+  in_order = respaced.sorted_by(it => (-it.overlap, Text(it.credit.authors_passage())))
+  for at, candidate in in_order {
     invariant every each in credited {
       any credit in credits + added { credit.passage == each.0 and credit.author == each.2 }
     }
 
     invariant every done in in_order[..at] { credited.has(done.credit.identity()) }
 
-    if credited.add(heir.credit.identity()) { added.push(heir.credit) }
+    if credited.add(candidate.credit.identity()) { added.push(candidate.credit) }
   }
 
   added

@@ -34,7 +34,7 @@ spec fn State.is_involved(self, person: Name, key: EventKey) -> Bool {
 
 pub type State {
   pub readonly inboxes: Inboxes = Inboxes(),
-  seen: Sightings = Sightings(),
+  sightings: Sightings = Sightings(),
   trails: Trails = Trails(),
   pub readonly secrets: Secrets = Secrets(),
   spent: store.Table<Name, Int> = store.Table(),  // what each person's commands have cost so far
@@ -48,7 +48,7 @@ pub type State {
   asks: store.Table<EventKey, Ask> = store.Table(),
 }
 
-pub State is store.Tables
+pub State is store.Tables { sightings as "seen" }
 
 pub const database = saved_state.Database<State>.new()
 
@@ -61,7 +61,9 @@ pub State is saved_state.Stored {
   }
 }
 
-fn State.records_of(self, person: Name) -> Records { Records(person, @inboxes, @seen, @trails) }
+fn State.records_of(self, person: Name) -> Records {
+  Records(person, @inboxes, @sightings, @trails)
+}
 
 // ## Sending
 
@@ -243,8 +245,8 @@ spec fn State.would_reveal(
   passage.is_in(message.text)
     and rooms.members_for(message.sender, message.room) is some(members)
     and (any member in members { member != author and not @inboxes.was_sent(member, passage) })
-    and @seen.sources(message.sender, passage) is some(sources)
-    and @seen.first_message(message.sender, passage) is some(first)
+    and @sightings.sources(message.sender, passage) is some(sources)
+    and @sightings.first_message(message.sender, passage) is some(first)
     and any source in sources {
       source.author == author
         and not drafts.may_be_echo(
@@ -263,7 +265,9 @@ spec fn State.spent_by(self, sender: Name) -> Int { @spent.row(sender) else 0 }
 spec fn State.has_recorded(self, draft: Draft) -> Bool {
   every reader in draft.audience {
     every credit in draft.credits {
-      if credit.is_passed_on { @seen.knows_author(reader, credit.passage, credit.author) }
+      if credit.is_passed_on {
+        @sightings.knows_author(reader, credit.passage, credit.author)
+      }
     }
   }
 }
@@ -304,10 +308,16 @@ fn State.deliver(edit self, rooms: Rooms, draft: Draft) {
   claim @has_recorded(draft)
   claim every person: Name {
     if draft.audience.has(person) {
-      draft.is_recorded(old @seen, @seen, person, @inboxes.of(person).size)
-        and draft.has_left_trail(old @trails, @trails, old @seen, person, @inboxes.of(person).size)
+      draft.is_recorded(old @sightings, @sightings, person, @inboxes.of(person).size)
+        and draft.has_left_trail(
+          old @trails,
+          @trails,
+          old @sightings,
+          person,
+          @inboxes.of(person).size,
+        )
     } else {
-      @seen.is_same_for(old @seen, person) and @trails.is_same_for(old @trails, person)
+      @sightings.is_same_for(old @sightings, person) and @trails.is_same_for(old @trails, person)
     }
   }
 
@@ -323,30 +333,31 @@ fn State.deliver(edit self, rooms: Rooms, draft: Draft) {
   for at, reader in draft.audience {
     invariant every person: Name {
       if draft.audience[..at].has(person) {
-        draft.is_recorded(old @seen, @seen, person, @inboxes.of(person).size)
+        draft.is_recorded(old @sightings, @sightings, person, @inboxes.of(person).size)
       } else {
-        @seen.is_same_for(old @seen, person)
+        @sightings.is_same_for(old @sightings, person)
       }
     }
 
     invariant every person: Name {
       if draft.audience[..at].has(person) {
-        draft.has_left_trail(old @trails, @trails, old @seen, person, @inboxes.of(person).size)
+        draft.has_left_trail(old @trails, @trails, old @sightings, person, @inboxes.of(person).size)
       } else {
         @trails.is_same_for(old @trails, person)
       }
     }
 
-    invariant @seen.keeps_authors_of(old @seen) and draft.explains_readers(old @seen, @seen)
+    invariant @sightings.keeps_authors_of(old @sightings)
+      and draft.explains_readers(old @sightings, @sightings)
     invariant if (old self).is_valid() and draft.rests_on(old @inboxes) {
-      has_true_rows(@seen, @inboxes)
+      has_true_rows(@sightings, @inboxes)
     }
 
     invariant @inboxes.adds(old @inboxes, :message(draft.message), draft.audience[..at])
 
     number = @inboxes.deliver(reader, draft, proof_only(rooms))
-    draft.leave_trail(edit @trails, @seen, reader, number)
-    draft.record_for(edit @seen, reader, number)
+    draft.leave_trail(edit @trails, @sightings, reader, number)
+    draft.record_for(edit @sightings, reader, number)
   }
 
   sender = draft.message.sender
@@ -502,7 +513,7 @@ spec fn State.only_asks(self, earlier: State, hold: EventKey) -> Bool {
   @inboxes.keeps_rows_of(earlier.inboxes)
     and @inboxes.extends(earlier.inboxes)
     and @opens_asks(earlier, hold)
-    and identical(@seen, earlier.seen)
+    and identical(@sightings, earlier.sightings)
     and identical(@trails, earlier.trails)
     and identical(@secrets, earlier.secrets)
     and identical(@spent, earlier.spent)

@@ -6,16 +6,16 @@ part of drafts
 
 // A stretch of the text whose letters are all in runs that the sender has seen. `holders` are the
 // numbers of messages that may be copies. Any other with the same spacing has the `rarest` run.
-data Stretch { place: Place, holders: Set<Int>, rarest: Passage }
+data QuotedStretch { place: Place, holders: Set<Int>, rarest: Passage }
 
 // The stretches that are known to be old news, the rest, and the runs by which to look for more
 // copies of those. A stock sentence may be in thousands of messages, so they're only read where it
 // could matter.
-data Search { settled: List<Stretch>, unsettled: List<Stretch>, runs: List<Passage> }
+data Search { settled: List<QuotedStretch>, unsettled: List<QuotedStretch>, runs: List<Passage> }
 
-fn plan_search(known: Recollection, own: Own, audience: [Name]) -> Search {
-  var settled = List<Stretch>(), unsettled = List<Stretch>()
-  for stretch in take quoted_stretches(known, own, audience) {
+fn plan_search(known: Recollection, parts: Parts, audience: [Name]) -> Search {
+  var settled = List<QuotedStretch>(), unsettled = List<QuotedStretch>()
+  for stretch in take quoted_stretches(known, parts, audience) {
     if versions_of(known, stretch, audience) is none {
       settled.push(stretch)
     } else {
@@ -44,12 +44,12 @@ fn stretches_for(
 
   (due, loans) = judge_stretches(sender, known, plan, stretches, audience)
   copied = plan.search.settled + stretches.filter(stretch => has_copy(known, stretch))
-  (due, outline_of(known, plan.own, copied, loans, audience))
+  (due, outline_of(known, plan.parts, copied, loans, audience))
 }
 
-fn quoted_stretches(known: Recollection, own: Own, audience: [Name]) -> List<Stretch> {
+fn quoted_stretches(known: Recollection, parts: Parts, audience: [Name]) -> List<QuotedStretch> {
   var holders = Map<Str, List<Int>>()
-  var quoted = Set.of(own.stretches.map(place => known.spelling.letters_at(place)))
+  var quoted = Set.of(parts.stretches.map(place => known.spelling.letters_at(place)))
   for number, earlier in known.earlier {
     is_private = not audience.all(member => earlier.delivery.readers.has(member))
     for place in earlier.delivery.stretches {
@@ -61,7 +61,7 @@ fn quoted_stretches(known: Recollection, own: Own, audience: [Name]) -> List<Str
   }
 
   pieces = Runs(known.spelling, known.quotes.map(quote => quote.passage))
-  var stretches = List<Stretch>()
+  var stretches = List<QuotedStretch>()
   for letters in quoted {
     for _, places in known.spelling.places(letters).group_by(it => known.spelling.figures_at(it)) {
       inside = pieces.within(places[0])
@@ -69,7 +69,7 @@ fn quoted_stretches(known: Recollection, own: Own, audience: [Name]) -> List<Str
       bringers =
         inside.flat_map(run => known.quote_of(run.passage)?.bringers() else panic("it's a quote"))
       rarest = inside.min_by(run => known.count(run.passage)) else panic("it's covered")
-      stretches.push(Stretch {
+      stretches.push(QuotedStretch {
         place: places[0],
         holders: Set.of(bringers + (holders.get(letters) else [])),
         rarest: rarest.passage,
@@ -93,13 +93,17 @@ fn covers(runs: [Run], place: Place) -> Bool {
 // hadn't.
 data Version { readers: Set<Name> = Set(), origins: List<Int> = [] }
 
-fn has_copy(known: Recollection, stretch: Stretch) -> Bool {
+fn has_copy(known: Recollection, stretch: QuotedStretch) -> Bool {
   letters = known.spelling.letters_at(stretch.place)
   stretch.holders.any(number => known.earlier[number].spelling.has(letters))
 }
 
 // Returns the stretch's versions by their figures, or none if everybody has had the quoted one.
-fn versions_of(known: Recollection, stretch: Stretch, audience: [Name]) -> Map<Text, Version>? {
+fn versions_of(
+  known: Recollection,
+  stretch: QuotedStretch,
+  audience: [Name],
+) -> Map<Text, Version>? {
   letters = known.spelling.letters_at(stretch.place)
   quoted = known.spelling.figures_at(stretch.place)
   var versions = Map<Text, Version>()
@@ -123,7 +127,7 @@ fn versions_of(known: Recollection, stretch: Stretch, audience: [Name]) -> Map<T
 // Returns a credit for each author of a version that somebody in the audience hasn't had.
 fn credits_for_stretch(
   known: Recollection,
-  stretch: Stretch,
+  stretch: QuotedStretch,
   audience: [Name],
 ) -> List<StretchCredit> {
   versions = versions_of(known, stretch, audience) else return []
@@ -163,7 +167,7 @@ fn judge_stretches(
   sender: Name,
   known: Recollection,
   plan: Plan,
-  stretches: [Stretch],
+  stretches: [QuotedStretch],
   audience: [Name],
 ) -> (List<StretchCredit>, List<Loan>) {
   private = private_runs(known.spelling, plan.credits).sorted_by(((_, place)) => place.start)
@@ -176,7 +180,7 @@ fn judge_stretches(
     last = private.partition_point(((_, run)) => run.start < place.end)
     for credit in credits_for_stretch(known, stretch, audience) {
       StretchCredit { letters, figures, author, new_readers, brought_by, .. } = credit
-      free = free_of(plan.wholes, author, brought_by)
+      free = free_of(plan.enclosed, author, brought_by)
       if is_only_inside(free, known.spelling, letters, figures) { continue }
 
       // Unless its origin's sender put it together, the runs that came with it say who wrote it.
@@ -217,27 +221,27 @@ fn longest_loans(loans: [Loan]) -> List<Loan> {
 // since they only get its own passages.
 fn outline_of(
   known: Recollection,
-  own: Own,
-  copied: [Stretch],
+  parts: Parts,
+  copied: [QuotedStretch],
   borrowed: [Loan],
   audience: [Name],
 ) -> Outline {
-  loans = borrowed.filter(loan => not own.runs.within(loan.place).is_empty())
-  stretches = Set.of(own.stretches + loans.map(loan => loan.place)).keys()
+  loans = borrowed.filter(loan => not parts.runs.within(loan.place).is_empty())
+  stretches = Set.of(parts.stretches + loans.map(loan => loan.place)).keys()
   whole = known.spelling.whole()
   var anchors = stretches.filter_map(place => {
-    rarest = try own.runs.within(place).min_by(run => known.count(run.passage))
+    rarest = try parts.runs.within(place).min_by(run => known.count(run.passage))
     anchor_for(known.spelling, place, rarest.passage, audience)
   })
 
   // A message that's too short for a run is a short sentence itself, or else has no passage.
-  if stretches.is_empty() and not own.passages.is_empty() {
+  if stretches.is_empty() and not parts.passages.is_empty() {
     sentence = Passage(known.spelling.letters_at(whole))
     anchors.push(anchor_for(known.spelling, whole, sentence, audience))
   }
 
   seen = Set.of(copied.map(stretch => known.spelling.letters_at(stretch.place)))
-  composed = own.stretches.filter(place => not seen.has(known.spelling.letters_at(place)))
+  composed = parts.stretches.filter(place => not seen.has(known.spelling.letters_at(place)))
   Outline { delivery: Delivery { readers: audience, stretches, composed, loans }, anchors }
 }
 

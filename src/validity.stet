@@ -3,8 +3,8 @@
 part of state
 
 pub spec fn State.is_valid(self) -> Bool {
-  has_true_rows(@seen, @inboxes)
-    and has_true_readers(@seen, @inboxes)
+  has_true_rows(@sightings, @inboxes)
+    and has_true_readers(@sightings, @inboxes)
     and has_true_audiences(@audiences, @inboxes)
     and every key: EventKey {
       if @holds.row(key) is some(hold) { hold.draft.rests_on(@inboxes) }
@@ -15,10 +15,10 @@ pub proof fn new_state_is_valid() { claim State {}.is_valid() }
 
 // Each of a person's rows is for a passage that's searched for, and points to a message in their
 // own inbox that has it.
-spec fn has_true_rows(seen: Sightings, inboxes: Inboxes) -> Bool {
+spec fn has_true_rows(sightings: Sightings, inboxes: Inboxes) -> Bool {
   every person: Name {
     every passage: Passage {
-      if seen.first_message(person, passage) is some(number) {
+      if sightings.first_message(person, passage) is some(number) {
         passage.is_findable() and inboxes.has_at(person, number, passage)
       }
     }
@@ -26,12 +26,12 @@ spec fn has_true_rows(seen: Sightings, inboxes: Inboxes) -> Bool {
 }
 
 // Whoever a row lists as a reader has been sent its words.
-spec fn has_true_readers(seen: Sightings, inboxes: Inboxes) -> Bool {
+spec fn has_true_readers(sightings: Sightings, inboxes: Inboxes) -> Bool {
   every person: Name {
     every passage: Passage {
       every author: Name {
         every reader: Name {
-          if seen.knows_reader(person, passage, author, reader) {
+          if sightings.knows_reader(person, passage, author, reader) {
             inboxes.was_sent(reader, passage)
           }
         }
@@ -58,19 +58,19 @@ pub proof fn readers_were_sent_the_words(
   author: Name,
   reader: Name,
 ) {
-  require state.is_valid(), state.seen.knows_reader(person, passage, author, reader)
+  require state.is_valid(), state.sightings.knows_reader(person, passage, author, reader)
   claim state.inboxes.was_sent(reader, passage)
 }
 
 proof fn old_news_was_sent(state: State, person: Name, passage: Passage, audience: [Name]) {
-  claim if state.is_valid() and state.seen.sources(person, passage) is some(sources) {
+  claim if state.is_valid() and state.sightings.sources(person, passage) is some(sources) {
     passage.is_findable()
       and if drafts.is_old_news(sources, audience) {
         every reader in audience { state.inboxes.was_sent(reader, passage) }
       }
   }
 
-  if state.is_valid() and state.seen.sources(person, passage) is some(sources) {
+  if state.is_valid() and state.sightings.sources(person, passage) is some(sources) {
     // Whoever a source lists has been sent the words, and old news lists the whole audience.
     prove every source in sources {
       every reader: Name {
@@ -86,7 +86,7 @@ proof fn old_news_was_sent(state: State, person: Name, passage: Passage, audienc
 proof fn stays_valid(earlier: State, later: State) {
   claim if earlier.is_valid()
       and later.inboxes.extends(earlier.inboxes)
-      and identical(later.seen, earlier.seen)
+      and identical(later.sightings, earlier.sightings)
       and identical(later.audiences, earlier.audiences)
       and every key: EventKey {
         later.holds.row(key) is none or identical(later.holds.row(key), earlier.holds.row(key))

@@ -5,20 +5,20 @@ part of drafts
 pub proof fn ignores_what_others_saw(
   a: Records,
   b: Records,
-  marked_in_a: Secrets,
-  marked_in_b: Secrets,
+  secrets_in_a: Secrets,
+  secrets_in_b: Secrets,
   message: Message,
   audience: List<Name>,
 ) {
   require a.person == message.sender, a.is_same_as(b)
-  require marked_in_a.is_same_for(marked_in_b, message.sender)
-  claim if Draft(a, marked_in_a, message, audience) returns in_a
-      and Draft(b, marked_in_b, message, audience) returns in_b {
+  require secrets_in_a.is_same_for(secrets_in_b, message.sender)
+  claim if Draft(a, secrets_in_a, message, audience) returns in_a
+      and Draft(b, secrets_in_b, message, audience) returns in_b {
     in_a == in_b
   }
 
   same_check(a, b, message, audience)
-  secrets.same_rows_open_alike(marked_in_a, marked_in_b, message.sender)
+  secrets.same_rows_open_alike(secrets_in_a, secrets_in_b, message.sender)
 }
 
 proof fn same_check(a: Records, b: Records, message: Message, audience: List<Name>) {
@@ -55,14 +55,14 @@ pub proof fn leaves_same_trail(
   draft: Draft,
   before: (Trails, Trails),
   after: (Trails, Trails),
-  seen: (Sightings, Sightings),
+  sightings: (Sightings, Sightings),
   reader: Name,
   number: Int,
 ) {
   claim if before.0.is_same_for(before.1, reader)
-      and seen.0.is_same_for(seen.1, reader)
-      and draft.has_left_trail(before.0, after.0, seen.0, reader, number)
-      and draft.has_left_trail(before.1, after.1, seen.1, reader, number) {
+      and sightings.0.is_same_for(sightings.1, reader)
+      and draft.has_left_trail(before.0, after.0, sightings.0, reader, number)
+      and draft.has_left_trail(before.1, after.1, sightings.1, reader, number) {
     after.0.is_same_for(after.1, reader)
   }
 }

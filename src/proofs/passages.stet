@@ -87,7 +87,7 @@ proof fn part_of_part(part: [Char], middle: [Char], whole: [Char]) {
   }
 }
 
-proof fn starts_longer_stretches(words: [List<Char>], start: Int, count: Int) {
+proof fn starts_longer_quotes(words: [List<Char>], start: Int, count: Int) {
   require 0 <= start <= start + count <= words.size
   require every fewer in 0..count {
     joined(first_words(words[start..], :forward, fewer)).size < 20
@@ -98,7 +98,7 @@ proof fn starts_longer_stretches(words: [List<Char>], start: Int, count: Int) {
       is_part(joined(words[start..start + count]), joined(words[start..end]))
     }
   } by {
-    // A stretch with 20 letters has at least `count` words.
+    // A quote with 20 letters has at least `count` words.
     prove first_words(words[start..], :forward, end - start) == words[start..end]
     prove end - start >= count
   }
