@@ -88,19 +88,19 @@ pub fn Draft.new(
 data Checked { credits: List<Credit>, stretch_credits: List<StretchCredit>, outline: Outline }
 
 fn check(records: Records, message: Message, audience: [Name]) -> Checked {
-  claim Recollection(records, message.text) returns _
-  spec recalled = Recollection(records, message.text)
-  claim plan_for(message, recalled, audience) returns _
-  spec planned = plan_for(message, recalled, audience)
+  claim Recollection(records, message.text, audience) returns _
+  spec recalled = Recollection(records, message.text, audience)
+  claim plan_for(message, recalled) returns _
+  spec planned = plan_for(message, recalled)
   claim records.repeats_of(planned.search.runs, recalled.numbers()) returns _
   spec found = records.repeats_of(planned.search.runs, recalled.numbers())
-  claim stretches_for(message.sender, recalled, planned, found, audience) returns _
+  claim stretches_for(message.sender, recalled, planned, found) returns _
   claim result.credits == planned.credits
     and (result.stretch_credits, result.outline)
-      == stretches_for(message.sender, recalled, planned, found, audience)
+      == stretches_for(message.sender, recalled, planned, found)
 
-  known = Recollection(records, message.text)
-  plan = plan_for(message, known, audience)
+  known = Recollection(records, message.text, audience)
+  plan = plan_for(message, known)
   prove every inner in plan.enclosed {
     every author: Name {
       every brought_by: Int {
@@ -113,7 +113,7 @@ fn check(records: Records, message: Message, audience: [Name]) -> Checked {
   }
 
   repeats = records.repeats_of(plan.search.runs, known.numbers())
-  (stretch_credits, outline) = stretches_for(message.sender, known, plan, repeats, audience)
+  (stretch_credits, outline) = stretches_for(message.sender, known, plan, repeats)
   Checked { credits: take plan.credits, stretch_credits, outline }
 }
 

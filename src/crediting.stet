@@ -21,14 +21,14 @@ fn parts_of(text: Str, spelling: Spelling) -> Parts {
 // All that can be worked out about a text without looking for more copies of its stretches.
 data Plan { parts: Parts, enclosed: List<EnclosedMessage>, credits: List<Credit>, search: Search }
 
-fn plan_for(message: Message, known: Recollection, audience: [Name]) -> Plan {
-  claim result.enclosed == enclosed_messages(known, audience)
+fn plan_for(message: Message, known: Recollection) -> Plan {
+  claim result.enclosed == enclosed_messages(known)
   claim every quote in known.quotes {
-    is_accounted_for(quote, result.enclosed, audience, result.credits)
+    is_accounted_for(quote.passage, quote.sources, result.enclosed, result.credits)
   }
 
   claim every credit in result.credits {
-    (any quote in known.quotes { is_from(credit, quote, audience) })
+    (any quote in known.quotes { is_from(credit, quote.passage, quote.sources) })
       or (is_new(credit, message.sender)
         and credit.passage.is_findable()
         and credit.passage.is_in(message.text))
@@ -42,52 +42,67 @@ fn plan_for(message: Message, known: Recollection, audience: [Name]) -> Plan {
   claim passes_on_just(result.credits, passages.passages_in(message.text))
 
   parts = parts_of(message.text, known.spelling)
-  enclosed = enclosed_messages(known, audience)
-  quotes = quotes_as_written(known, parts, enclosed, audience)
-  quoted = credits_for_quotes(known, quotes, audience)
+  enclosed = enclosed_messages(known)
+  quotes = quotes_as_written(known, parts, enclosed)
+  quoted = credits_for_quotes(quotes)
   prove every written in quotes {
     every credit in quoted {
-      if is_from(credit, written.as_quote(), audience) { is_from(credit, written.quote, audience) }
+      if is_from(credit, written.quote.passage, written.sources) {
+        is_from(credit, written.quote.passage, written.quote.sources)
+      }
     }
-  } by {
-    keeps_old_news(written, enclosed, audience)
   }
 
   prove every credit in quoted {
-    any quote in known.quotes { is_from(credit, quote, audience) }
+    any quote in known.quotes { is_from(credit, quote.passage, quote.sources) }
   }
 
-  credits = with_new_words(quoted, message.sender, known, parts, quotes, audience)
-  Plan { search: plan_search(known, parts, audience), parts, enclosed, credits }
+  credits = with_new_words(quoted, message.sender, known, parts, quotes)
+  Plan { search: plan_search(known, parts), parts, enclosed, credits }
 }
 
-// Whether the credits have the quote's authors, as `Draft.new` claims.
+// Whether the credits have a quote's authors, as `Draft.new` claims.
 spec fn is_accounted_for(
-  quote: Quote,
+  passage: Passage,
+  sources: [QuoteSource],
   enclosed: [EnclosedMessage],
-  audience: [Name],
   credits: [Credit],
 ) -> Bool {
-  if is_old_news(quote.sources, audience) {
-    quote.passage.has_digit()
-      or is_credited_as_shared(quote.passage, quote.sources, audience, credits)
+  if has_shared(sources) {
+    passage.has_digit() or any source in sources {
+      source.is_shared and credits_source(credits, passage, source)
+    }
   } else {
-    every source in quote.sources {
-      is_guarded(quote.passage, source, audience, credits) or is_excused(quote, source, enclosed)
+    every source in sources {
+      credits_source(credits, passage, source) or is_excused(source, enclosed)
     }
   }
 }
 
-spec fn is_excused(quote: Quote, source: Source, enclosed: [EnclosedMessage]) -> Bool {
-  any inner in enclosed { inner.is_free_of(source.author, quote.brought_by(source)) }
+spec fn has_shared(sources: [QuoteSource]) -> Bool {
+  any source in sources { source.is_shared }
 }
 
-spec fn is_from(credit: Credit, quote: Quote, audience: [Name]) -> Bool {
-  credit.passage == quote.passage
-    and (credit.new_readers.is_empty() or is_due(credit, quote.sources, audience))
-    and any source in quote.sources {
-      source.author == credit.author and (source.original is none or not credit.lists_author())
-    }
+spec fn credits_source(credits: [Credit], passage: Passage, source: QuoteSource) -> Bool {
+  any credit in credits {
+    credit.passage == passage
+      and credit.author == source.author
+      and credit.new_readers == source.new_readers
+  }
+}
+
+spec fn is_excused(source: QuoteSource, enclosed: [EnclosedMessage]) -> Bool {
+  any inner in enclosed { inner.is_free_of(source.author, source.brought_by) }
+}
+
+// Whether the credit is for one of a quote's sources. Only another figure can make old news due.
+spec fn is_from(credit: Credit, passage: Passage, sources: [QuoteSource]) -> Bool {
+  credit.passage == passage and any source in sources {
+    source.author == credit.author
+      and source.new_readers == credit.new_readers
+      and (source.is_shared or passage.has_digit() or not has_shared(sources))
+      and (source.original is none or not credit.lists_author())
+  }
 }
 
 // Whether it's the sender's own credit, or one that a respaced quote has left.
@@ -100,35 +115,32 @@ spec fn is_new(credit: Credit, sender: Name) -> Bool {
 // ## Quotes
 
 // A quote with the figures that the text gives it, and those of its sources that have a say.
-type QuoteAsWritten { quote: Quote, figures: Text, sources: List<Source>, is_own: Bool }
+type QuoteAsWritten {
+  quote: Quote,
+  figures: Text,
+  sources: List<QuoteSource>,
+  is_own: Bool,  // whether it's one of the text's own passages
+}
   claim @quote.passage.has_digit() or @figures == ""
+  claim every source in @sources { @quote.sources.has(source) }
 
-spec fn QuoteAsWritten.keeps_sources(self, enclosed: [EnclosedMessage], audience: [Name]) -> Bool {
-  (every source in @sources { @quote.sources.has(source) }) and every source in @quote.sources {
-    @sources.has(source)
-      or (not is_shared(source, audience) and is_excused(@quote, source, enclosed))
+spec fn QuoteAsWritten.drops_only_echoes(self, enclosed: [EnclosedMessage]) -> Bool {
+  every source in @quote.sources {
+    @sources.has(source) or (not source.is_shared and is_excused(source, enclosed))
   }
 }
 
 // Whether somebody wrote it with the text's figures.
-fn QuoteAsWritten.is_verbatim(self, known: Recollection) -> Bool {
-  @sources.any(source => known.figures_of(@quote, source) == @figures)
-}
-
-proof fn keeps_old_news(written: QuoteAsWritten, enclosed: [EnclosedMessage], audience: [Name]) {
-  require written.keeps_sources(enclosed, audience)
-  claim is_old_news(written.sources, audience) == is_old_news(written.quote.sources, audience)
-}
+fn QuoteAsWritten.is_verbatim(self) -> Bool { @sources.any(source => source.figures == @figures) }
 
 fn quotes_as_written(
   known: Recollection,
   parts: Parts,
   enclosed: [EnclosedMessage],
-  audience: [Name],
 ) -> List<QuoteAsWritten> {
   claim every written in result {
     known.quotes.has(written.quote)
-      and written.keeps_sources(enclosed, audience)
+      and written.drops_only_echoes(enclosed)
       and written.is_own == parts.passages.has(written.quote.passage)
   }
 
@@ -136,144 +148,120 @@ fn quotes_as_written(
     any written in result { written.quote == quote }
   }
 
-  known.quotes.flat_map(quote => ways_written(known, quote, parts, enclosed, audience))
+  known.quotes.flat_map(quote => ways_written(quote, known.spelling, parts, enclosed))
 }
 
+// A text may have a quote several times, with different figures.
 fn ways_written(
-  known: Recollection,
   quote: Quote,
+  spelling: Spelling,
   parts: Parts,
   enclosed: [EnclosedMessage],
-  audience: [Name],
 ) -> List<QuoteAsWritten> {
   claim not result.is_empty()
   claim every written in result {
-    written.quote == quote and written.keeps_sources(enclosed, audience)
+    written.quote == quote and written.drops_only_echoes(enclosed)
   }
 
   claim every written in result { written.is_own == parts.passages.has(quote.passage) }
 
   is_own = parts.passages.has(quote.passage)
-  known.spelling.figures_of(Str(quote.passage))
-    .map(figures => written_with(known, quote, figures, is_own, enclosed, audience))
+  spelling.figures_of(Str(quote.passage)).map(figures => {
+    QuoteAsWritten {
+      quote,
+      figures,
+      sources: sources_with_a_say(quote, figures, spelling, enclosed),
+      is_own,
+    }
+  })
 }
 
-fn written_with(
-  known: Recollection,
+fn sources_with_a_say(
   quote: Quote,
   figures: Str,
-  is_own: Bool,
+  spelling: Spelling,
   enclosed: [EnclosedMessage],
-  audience: [Name],
-) -> QuoteAsWritten {
-  proved require quote.passage.has_digit() or figures == ""
-  claim result.quote == quote
-    and result.is_own == is_own
-    and result.keeps_sources(enclosed, audience)
+) -> List<QuoteSource> {
+  claim every source in result { quote.sources.has(source) }
+  claim every source in quote.sources {
+    result.has(source) or (not source.is_shared and is_excused(source, enclosed))
+  }
 
-  var written = QuoteAsWritten { quote, figures, sources: [], is_own }
-  written.sources = quote.sources.filter(source => {
-    if source.covers(audience) { return true }
-    free = free_of(enclosed, source.author, quote.brought_by(source))
-    not is_only_inside(free, known.spelling, Str(quote.passage), figures)
+  quote.sources.filter(source => {
+    if source.is_shared { return true }
+    free = free_of(enclosed, source.author, source.brought_by)
+    not is_only_inside(free, spelling, Str(quote.passage), figures)
   })
-
-  written
 }
 
-fn credits_for_quotes(
-  known: Recollection,
-  quotes: [QuoteAsWritten],
-  audience: [Name],
-) -> List<Credit> {
-  claim every written in quotes { is_accounted_for(written.as_quote(), [], audience, result) }
+fn credits_for_quotes(quotes: [QuoteAsWritten]) -> List<Credit> {
   claim every written in quotes {
-    not written.is_verbatim(known) or is_credited(written.quote.passage, result)
+    is_accounted_for(written.quote.passage, written.sources, [], result)
+  }
+
+  claim every written in quotes {
+    not written.is_verbatim() or is_credited(written.quote.passage, result)
   }
 
   claim every credit in result {
     any written in quotes {
-      is_from(credit, written.as_quote(), audience) and credit.is_passed_on == written.is_own
+      is_from(credit, written.quote.passage, written.sources)
+        and credit.is_passed_on == written.is_own
     }
   }
 
   var credits = List<Credit>()
-  for written in quotes { credits.append(credits_for_quote(known, written, audience)) }
+  for written in quotes { credits.append(credits_for_quote(written)) }
 
   credits
 }
 
-spec fn QuoteAsWritten.as_quote(self) -> Quote { Quote { ..@quote, sources: @sources } }
-
-fn credits_for_quote(
-  known: Recollection,
-  written: QuoteAsWritten,
-  audience: [Name],
-) -> List<Credit> {
-  claim is_accounted_for(written.as_quote(), [], audience, result)
-  claim if written.is_verbatim(known) { is_credited(written.quote.passage, result) }
+fn credits_for_quote(written: QuoteAsWritten) -> List<Credit> {
+  spec passage = written.quote.passage
+  claim is_accounted_for(passage, written.sources, [], result)
+  claim if written.is_verbatim() { is_credited(passage, result) }
   claim every credit in result {
-    is_from(credit, written.as_quote(), audience) and credit.is_passed_on == written.is_own
+    is_from(credit, passage, written.sources) and credit.is_passed_on == written.is_own
   }
 
   // **Having had one figure isn't having had another.** Unless everybody has had the quoted one,
   // each author of one that they haven't had is asked.
   claim every source in written.sources {
-    if known.figures_of(written.quote, source) returns theirs
-        and not has_had(known, written, written.figures, audience)
-        and not has_had(known, written, theirs, audience) {
-      is_guarded(written.quote.passage, source, audience, result)
+    if not has_had(written, written.figures) and not has_had(written, source.figures) {
+      credits_source(result, passage, source)
     }
   }
 
-  QuoteAsWritten { quote, figures, sources, .. } = written
-
   // If everybody has had the words from one author, nobody is seeing them for the first time. The
   // other authors then get no credit, which would reveal that they said the same in private.
-  familiar = sources.filter(source => source.covers(audience))
-  same = familiar.filter(source => known.figures_of(quote, source) == figures)
-  if not same.is_empty() {
-    return same.map(source => credit_to(known, written, source, audience))
-  }
+  familiar = written.sources.filter(source => source.is_shared)
+  same = familiar.filter(source => source.figures == written.figures)
+  if not same.is_empty() { return same.map(source => credit_to(source, written)) }
 
   // Otherwise it may be a private figure in disguise, so it quotes each one that they haven't had.
-  had = familiar.map(source => known.figures_of(quote, source))
-  sources
-    .filter(source => not had.has(known.figures_of(quote, source)))
-    .map(source => credit_to(known, written, source, audience))
+  had = familiar.map(source => source.figures)
+  written.sources
+    .filter(source => not had.has(source.figures))
+    .map(source => credit_to(source, written))
 }
 
 // Whether the whole audience has had the quote with those figures from one author.
-spec fn has_had(
-  known: Recollection,
-  written: QuoteAsWritten,
-  figures: Str,
-  audience: [Name],
-) -> Bool {
-  any source in written.sources {
-    is_shared(source, audience) and known.figures_of(written.quote, source) == figures
-  }
+spec fn has_had(written: QuoteAsWritten, figures: Str) -> Bool {
+  any source in written.sources { source.is_shared and source.figures == figures }
 }
 
-fn credit_to(
-  known: Recollection,
-  written: QuoteAsWritten,
-  source: Source,
-  audience: [Name],
-) -> Credit {
-  QuoteAsWritten { quote, figures, .. } = written
-  is_verbatim = known.figures_of(quote, source) == figures
+fn credit_to(source: QuoteSource, written: QuoteAsWritten) -> Credit {
+  passage = written.quote.passage
+  is_verbatim = source.figures == written.figures
   Credit {
-    passage: quote.passage,
+    passage,
     author: source.author,
-    new_readers: audience.filter(
-      reader => reader != source.author and not source.has_reached(reader)
-    ),
-    figures,
-    original: if is_verbatim { source.original } else { some(source.original else quote.passage) },
+    new_readers: source.new_readers,
+    figures: written.figures,
+    original: if is_verbatim { source.original } else { some(source.original else passage) },
     is_passed_on: written.is_own,
-    brought_by: quote.brought_by(source),
-    is_from_old_source: is_verbatim and source.figures != figures,
+    brought_by: source.brought_by,
+    is_legacy: is_verbatim and source.is_legacy,
   }
 }
 
@@ -286,7 +274,6 @@ fn with_new_words(
   known: Recollection,
   parts: Parts,
   quotes: [QuoteAsWritten],
-  audience: [Name],
 ) -> List<Credit> {
   claim every credit in quoted { result.has(credit) }
   claim every credit in result {
@@ -296,25 +283,19 @@ fn with_new_words(
   }
 
   claim every passage in parts.passages {
-    is_attributed(passage, sender, result) or is_quoted_verbatim(passage, known, quotes)
+    is_attributed(passage, sender, result) or is_quoted_verbatim(passage, quotes)
   }
 
   respaced = respaced_runs(known, parts.runs, quotes, quoted)
   var credits = copy quoted
   credits.append(credits_for_new_words(sender, parts.passages, known, quotes, respaced))
   credits.append(credits_added_by(respaced, credits))
-  credits.append(credits_added_by(nearest_runs(known, parts.runs, credits, audience), credits))
+  credits.append(credits_added_by(nearest_runs(known, parts.runs, credits), credits))
   credits
 }
 
-spec fn is_quoted_verbatim(
-  passage: Passage,
-  known: Recollection,
-  quotes: [QuoteAsWritten],
-) -> Bool {
-  any written in quotes {
-    written.quote.passage == passage and written.is_verbatim(known)
-  }
+spec fn is_quoted_verbatim(passage: Passage, quotes: [QuoteAsWritten]) -> Bool {
+  any written in quotes { written.quote.passage == passage and written.is_verbatim() }
 }
 
 // The sender is the author of whatever they aren't quoting, and of any figure that they've changed.
@@ -328,21 +309,20 @@ fn credits_for_new_words(
   claim every credit in result { is_new(credit, sender) and own.has(credit.passage) }
   claim every passage in own {
     (any credit in result { credit.passage == passage and credit.author == sender })
-      or is_quoted_verbatim(passage, known, quotes)
+      or is_quoted_verbatim(passage, quotes)
       or any run in respaced { run.credit.passage == passage }
   }
 
   quoted = Set.of(
     quotes
-        .filter(written => written.is_verbatim(known))
+        .filter(written => written.is_verbatim())
         .map(written => (written.quote.passage, written.figures))
       + respaced.filter(run => run.is_verbatim).map(run => (run.credit.passage, run.credit.figures))
   )
 
   var credits = List<Credit>()
   prove every each in quoted {
-    is_quoted_verbatim(each.0, known, quotes)
-      or any run in respaced { run.credit.passage == each.0 }
+    is_quoted_verbatim(each.0, quotes) or any run in respaced { run.credit.passage == each.0 }
   }
 
   listed = own.keys()

@@ -9,13 +9,14 @@ import codec
 import sha256
 import server/store
 import ./inboxes { Inboxes }
+import ./legacy
 import ./passages { Passage, Place, Spelling }
-import ./recollection { Earlier, Recollection }
+import ./recollection { Earlier, Quote, QuoteSource, Recollection }
 import ./records { Records, Repeats }
 import ./rooms { Name, Rooms }
 import ./runs { Run, Runs }
 import ./secrets { Exposure, Secret, Secrets }
-import ./sightings { Quote, Sightings, Source }
+import ./sightings { Sightings, Source }
 import ./trails { Anchor, Delivery, Loan, Outline, Trails }
 
 pub data Message { room: Name, sender: Name, text: Text }
@@ -29,9 +30,11 @@ pub data Credit {
   figures: Text = "",
   original: Passage? = none,
   is_passed_on: Bool = true,  // whether its readers get it, as one of the text's own passages
-  brought_by: Int = 0,  // the sender's message that it's quoted from
-  is_from_old_source: Bool = false,  // whether that was saved without its figures
+  brought_by: Int = 0,        // the sender's message that it's quoted from
+  is_legacy: Bool = false,    // see legacy.stet
 }
+
+pub Credit is store.Row { is_legacy as "is_from_old_source" }
 
 fn Credit.identity(self) -> (Passage, Text, Name) { (@passage, @figures, @author) }
 
@@ -86,7 +89,7 @@ pub type Draft {
   pub readonly approved_by: List<Name> = [],
   pub readonly exposures: List<Exposure> = [],
   stretch_credits: List<StretchCredit> = [],  // those that hold it, where their runs wouldn't
-  pub readonly outline: Outline? = none,
+  pub readonly outline: Outline? = none,      // none only in a legacy hold
 }
 
 pub Draft is store.Row { stretch_credits as "stretches" }

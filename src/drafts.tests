@@ -1,3 +1,5 @@
+import ./showing
+
 const offer = "the lowest I would accept"
 
 type Tables {
@@ -19,18 +21,6 @@ fn draft(tables: Tables, sender: Name, audience: List<Name>, text: Str = offer) 
 // Sends the offer, with every author's approval.
 fn send(edit tables: Tables, sender: Name, audience: List<Name>, text: Str = offer) {
   deliver(edit tables, draft(tables, sender, audience, text))
-}
-
-// The same, with only what an earlier version saved of a draft.
-fn send_as_before(edit tables: Tables, sender: Name, audience: List<Name>, text: Str) {
-  Draft { message, credits, .. } = draft(tables, sender, audience, text)
-  saved = credits.map(it => Credit {
-    passage: it.passage,
-    author: it.author,
-    new_readers: it.new_readers,
-  })
-
-  deliver(edit tables, Draft { message, audience, credits: saved })
 }
 
 fn deliver(edit tables: Tables, take sent: Draft) {
@@ -98,14 +88,30 @@ test "words that everybody has heard are free, and don't reveal who said them in
   expect needs(tables, "bob", ["bob", "mia"]) == ["bob for mia"]
 }
 
-// ## Messages that an earlier version saved
+// ## Legacy data
+
+// Returns just what a draft had before format 4.
+fn legacy_draft(tables: Tables, sender: Name, audience: List<Name>, text: Str) -> Draft {
+  Draft { message, credits, .. } = draft(tables, sender, audience, text)
+  saved = credits.map(it => Credit {
+    passage: it.passage,
+    author: it.author,
+    new_readers: it.new_readers,
+  })
+
+  Draft { message, audience, credits: saved }
+}
+
+fn send_legacy(edit tables: Tables, sender: Name, audience: List<Name>, text: Str) {
+  deliver(edit tables, legacy_draft(tables, sender, audience, text))
+}
 
 const side: List<Name> = ["al", "ann"]
 const joint: List<Name> = ["al", "ann", "bea", "bob"]
 
-test "an old public figure doesn't free a new private one" {
+test "a legacy public figure doesn't free a new private one" {
   var tables = Tables {}
-  send_as_before(edit tables, "ann", joint, "I can pay 2.5% of the pension")
+  send_legacy(edit tables, "ann", joint, "I can pay 2.5% of the pension")
   for figure in ["25", "2.5"] {
     send(edit tables, "ann", side, "I can pay {figure}% of the pension")
   }
@@ -114,10 +120,10 @@ test "an old public figure doesn't free a new private one" {
   expect needs(tables, "al", joint, "I can pay 2.5% of the pension").is_empty()
 }
 
-test "old public halves don't free a new private sentence, but an old copy does" {
+test "legacy public halves don't free a new private sentence, but a legacy copy does" {
   var tables = Tables {}
-  send_as_before(edit tables, "bob", joint, "I refuse to let him have the children at Christmas")
-  send_as_before(edit tables, "bob", joint, "I am willing to let him have the children at Easter")
+  send_legacy(edit tables, "bob", joint, "I refuse to let him have the children at Christmas")
+  send_legacy(edit tables, "bob", joint, "I am willing to let him have the children at Easter")
   (text, needed) = each(
     ("I am willing to let him have the children at Christmas", 1),
     ("I am willing to let him have the children", 0),
@@ -126,11 +132,21 @@ test "old public halves don't free a new private sentence, but an old copy does"
   expect needs(tables, "al", joint, text) == List.filled(needed, "ann for bea bob")
 }
 
-test "an old draft doesn't wait for a reply, and its readers still add up" {
+test "a legacy draft doesn't wait for a reply, and its readers still add up" {
   var tables = Tables {}
   text = "Ann will take 500,000 for the house"
-  send_as_before(edit tables, "al", side, text)
-  send_as_before(edit tables, "ann", side, "500,000 for the house?")
+  send_legacy(edit tables, "al", side, text)
+  send_legacy(edit tables, "ann", side, "500,000 for the house?")
   send(edit tables, "al", ["al", "bea"], text)
   expect needs(tables, "al", joint, text) == ["al for bob"]
+}
+
+test "a legacy hold's ask shows the quoted figure, though its credits have none" {
+  var tables = Tables {}
+  text = "I can pay 2.5% of the pension"
+  send_legacy(edit tables, "ann", side, text)
+  held = legacy_draft(tables, "al", joint, "She said {text.upper_ascii()}")
+
+  anns = Records("ann", tables.inboxes, tables.sightings, tables.trails)
+  expect showing.ask_notice(anns, held) == :ask("room", "al", ["bea", "bob"], [text])
 }

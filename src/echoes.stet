@@ -1,5 +1,6 @@
 // Nobody gains a say over a message by repeating part of it. So where a text has the whole of an
 // earlier message, the words inside that don't wait for somebody who said them after reading it.
+// Such words are an *echo*.
 //
 // That goes by the sender's own inbox, so they can't always know who had read it. But if their
 // whole audience has, there's nothing in it to approve.
@@ -8,22 +9,23 @@ part of drafts
 // An earlier message, and the places at which the text has all of it with the same figures.
 data EnclosedMessage { number: Int, readers: List<Name>, is_public: Bool, places: List<Place> }
 
-fn enclosed_messages(known: Recollection, audience: [Name]) -> List<EnclosedMessage> {
+fn enclosed_messages(known: Recollection) -> List<EnclosedMessage> {
   claim every inner in result {
     known.earlier.get(inner.number) is some(earlier)
       and known.spelling.has_all_of(earlier.spelling)
       and inner.readers == earlier.delivery.readers
-      and if inner.is_public {
-        earlier.is_outlined and every member in audience { inner.readers.has(member) }
-      }
+      and inner.is_public == earlier.is_public
   }
 
   known.earlier.filter_map((number, earlier) => {
     places = known.spelling.places_of_all(earlier.spelling)
     if places.is_empty() { return none }
-    readers = earlier.delivery.readers
-    is_public = earlier.is_outlined and audience.all(member => readers.has(member))
-    EnclosedMessage { number, readers, is_public, places }
+    EnclosedMessage {
+      number,
+      readers: earlier.delivery.readers,
+      is_public: earlier.is_public,
+      places,
+    }
   })
 }
 
@@ -52,8 +54,8 @@ fn is_only_inside(
 }
 
 // Whether the text has all of an earlier message in its sender's inbox, which either its whole
-// audience has read, or else the author had before their own with that number. An earlier version
-// didn't save who had read it.
+// audience has read, or else the author had before their own with that number. A legacy message's
+// readers aren't on record.
 pub spec fn may_be_echo(
   records: Records,
   text: Str,

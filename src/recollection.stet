@@ -1,17 +1,14 @@
 // What a sender remembers that bears on a new message. It all comes from their own records.
-import ./drafts { Message }
+import ./legacy
 import ./passages { Passage, Spelling }
 import ./records { Matches, MessageRow, Records }
 import ./rooms { Name }
-import ./sightings { Quote, Source }
+import ./sightings { Match, Source }
 import ./trails { Delivery }
 
-// A message in the sender's inbox. If it isn't `is_outlined`, an earlier version saved it, and its
-// readers are taken to be those who have had all that the new message quotes from it.
-pub data Earlier { sender: Name, spelling: Spelling, delivery: Delivery, is_outlined: Bool }
-
 pub type Recollection {
-  pub readonly spelling: Spelling,
+  pub readonly spelling: Spelling,  // of the new message
+  pub readonly audience: List<Name>,
   pub readonly quotes: List<Quote>,
   positions: Map<Passage, Int>,  // of each passage in `quotes` and `repeat_counts`
   repeat_counts: List<Int>,
@@ -21,12 +18,9 @@ pub type Recollection {
   pub readonly earlier: Map<Int, Earlier>,
 }
 
-pub fn Recollection.new(records: Records, text: Str) -> Recollection {
+pub fn Recollection.new(records: Records, text: Str, audience: [Name]) -> Recollection {
   claim every quote in result.quotes {
-    quote.passage.is_findable()
-      and quote.passage.is_in(text)
-      and records.sources(quote.passage) == some(quote.sources)
-      and records.first_message(quote.passage) == quote.first_seen
+    quote.passage.is_findable() and quote.passage.is_in(text) and quote.is_in(records, audience)
   }
 
   claim every passage: Passage {
@@ -35,31 +29,48 @@ pub fn Recollection.new(records: Records, text: Str) -> Recollection {
     }
   }
 
-  claim result.spelling.is_of(text)
+  claim result.spelling.is_of(text) and result.audience == audience
   claim every number, earlier in result.earlier {
-    earlier.is_of(records.message(number), records.delivery(number))
+    records.message(number) is some(message)
+      and earlier.is_of(message.text, records.delivery(number), audience)
   }
 
-  recollect(text, records.matches(text))
+  recollect(text, audience, records.matches(text))
 }
 
-fn recollect(text: Str, take found: Matches) -> Recollection {
-  claim result.quotes == found.quotes and result.spelling.is_of(text)
+fn recollect(text: Str, audience: [Name], found: Matches) -> Recollection {
+  claim result.spelling.is_of(text) and result.audience == audience
+  claim every quote in result.quotes {
+    any each in found.passages { quote.is_of(each, audience) }
+  }
+
+  claim every each in found.passages {
+    any quote in result.quotes { quote.passage == each.passage }
+  }
+
   claim every number, earlier in result.earlier {
     any row in found.messages {
-      row.number == number and earlier.is_of(row.message, row.delivery)
+      row.number == number
+        and row.message is some(message)
+        and earlier.is_of(message.text, row.delivery, audience)
     }
   }
 
-  Matches { quotes, repeat_counts, messages } = take found
-  readers = readers_by_message(quotes)
+  guessed_readers = legacy.guess_readers(found)
   var earlier = Map<Int, Earlier>()
-  for row in messages {
-    earlier[row.number] = earlier_of(row, readers.get(row.number))
+  for row in found.messages {
+    earlier[row.number] = earlier_of(row, audience) else legacy.earlier_of(row, guessed_readers)
   }
 
-  positions = Map.of_pairs(List.filled_by(quotes.size, at => (quotes[at].passage, at)))
-  Recollection { spelling: Spelling(text), quotes, positions, repeat_counts, earlier }
+  quotes = found.passages.map(each => quote_for(each, earlier, audience))
+  Recollection {
+    spelling: Spelling(text),
+    audience,
+    positions: Map.of_pairs(List.filled_by(quotes.size, at => (quotes[at].passage, at))),
+    quotes,
+    repeat_counts: found.repeat_counts,
+    earlier,
+  }
 }
 
 pub fn Recollection.quote_of(self, passage: Passage) -> read Quote? {
@@ -73,63 +84,143 @@ pub fn Recollection.count(self, passage: Passage) -> Int {
 
 pub fn Recollection.numbers(self) -> Set<Int> { Set.of(@earlier.keys()) }
 
+// Adds messages that the trails have led to.
 pub fn Recollection.add(edit self, rows: [MessageRow]) {
-  for row in rows { @earlier[row.number] = earlier_of(row, none) }
+  for row in rows {
+    @earlier[row.number] = earlier_of(row, @audience) else panic("a trail has a delivery")
+  }
 }
 
-pub proof fn is_recalled_alike(a: Records, b: Records, text: Str) {
+pub proof fn is_recalled_alike(a: Records, b: Records, text: Str, audience: [Name]) {
   require a.is_same_as(b)
-  claim if Recollection(a, text) returns in_a and Recollection(b, text) returns in_b {
+  claim if Recollection(a, text, audience) returns in_a
+      and Recollection(b, text, audience) returns in_b {
     identical(in_a, in_b)
   }
 
   records.same_matches(a, b, text)
 }
 
-pub spec fn Earlier.is_of(self, found: Message?, saved: Delivery?) -> Bool {
-  found is some(message)
-    and @spelling.is_of(message.text)
-    and saved == if @is_outlined { some(@delivery) } else { none }
+// ## Quotes
+
+// A passage that the new message repeats, and who wrote it.
+pub type Quote { pub readonly passage: Passage, pub readonly sources: List<QuoteSource> }
+  claim @passage.has_digit() or every source in @sources { source.figures == "" }
+
+// One author of a quote, and how far it has gone from them.
+pub data QuoteSource {
+  author: Name,
+  figures: Text,            // as they wrote them, which is empty just if there are no digits
+  original: Passage?,       // as in a Source
+  brought_by: Int,          // the sender's message that brought it
+  is_shared: Bool,          // whether the whole audience has had it from them
+  new_readers: List<Name>,  // those in the audience who haven't, apart from the author
+  is_legacy: Bool = false,  // see legacy.stet
 }
 
-fn earlier_of(row: MessageRow, readers: List<Name>?) -> Earlier {
-  claim result.is_of(row.message, row.delivery)
+pub fn Quote.bringers(self) -> List<Int> { @sources.map(source => source.brought_by) }
 
-  message = row.message else panic("passages are in messages")
-  delivery = row.delivery else Delivery {
-    readers: readers else panic("a message with no outline is found by a source that it brought"),
-    stretches: [],
-    composed: [],
-    loans: [],
-  }
+fn quote_for(found: Match, earlier: Map<Int, Earlier>, audience: [Name]) -> Quote {
+  claim result.is_of(found, audience)
 
-  Earlier {
-    sender: message.sender,
-    spelling: Spelling(message.text),
-    delivery,
-    is_outlined: row.delivery is not none,
+  Quote {
+    passage: found.passage,
+    sources: found.sources.map(saved => source_for(saved, found, earlier, audience)),
   }
 }
 
-// Returns who has had all of the quotes that each message brought.
-fn readers_by_message(quotes: [Quote]) -> Map<Int, List<Name>> {
-  var readers = Map<Int, List<Name>>()
-  for quote in quotes {
-    for number, sources in quote.sources.group_by(source => quote.brought_by(source)) {
-      had = sources.flat_map(source => source.readers)
-      readers.get_or_insert_by(number, () => copy had).retain(name => had.has(name))
+fn source_for(
+  saved: Source,
+  found: Match,
+  earlier: Map<Int, Earlier>,
+  audience: [Name],
+) -> QuoteSource {
+  claim result.is_of(saved, found.first_seen, audience)
+  claim found.passage.has_digit() or result.figures == ""
+
+  var source = QuoteSource {
+    author: saved.author,
+    figures: "",
+    original: saved.original,
+    brought_by: legacy.brought_by(saved, found.first_seen),
+    is_shared: saved.covers(audience),
+    new_readers: audience.filter(
+      reader => reader != saved.author and not saved.has_reached(reader)
+    ),
+  }
+
+  if found.passage.has_digit() {
+    source.figures = saved.figures
+    legacy.add_figures(edit source, found.passage, earlier[source.brought_by].spelling)
+  }
+
+  source
+}
+
+// Whether it has just the sources that the records have for its passage.
+pub spec fn Quote.is_in(self, records: Records, audience: [Name]) -> Bool {
+  records.sources(@passage) is some(saved)
+    and records.first_message(@passage) is some(first)
+    and @has_sources(saved, first, audience)
+}
+
+spec fn Quote.is_of(self, found: Match, audience: [Name]) -> Bool {
+  @passage == found.passage and @has_sources(found.sources, found.first_seen, audience)
+}
+
+spec fn Quote.has_sources(self, saved: [Source], first: Int, audience: [Name]) -> Bool {
+  (every each in saved {
+    any source in @sources { source.is_of(each, first, audience) }
+  })
+    and every source in @sources {
+      any each in saved { source.is_of(each, first, audience) }
     }
-  }
-
-  readers
 }
 
-// A source that was saved without its figures has those of the message that brought it.
-pub fn Recollection.figures_of(self, quote: Quote, source: Source) -> Text {
-  claim quote.passage.has_digit() or result == ""
+spec fn QuoteSource.is_of(self, saved: Source, first: Int, audience: [Name]) -> Bool {
+  @author == saved.author
+    and @original == saved.original
+    and @brought_by == max(saved.since, first)
+    and @is_shared == (every reader in audience { saved.has_reached(reader) })
+    and (every reader in audience {
+      reader == @author or saved.has_reached(reader) or @new_readers.has(reader)
+    })
+    and (@new_readers.is_empty() or not @is_shared)
+}
 
-  if not quote.passage.has_digit() { return "" }
-  if source.figures != "" { return source.figures }
-  first = @earlier[quote.brought_by(source)].spelling
-  first.figures_at(first.first_place(Str(quote.passage)))
+// ## Earlier messages
+
+// A message in the sender's inbox.
+pub data Earlier {
+  sender: Name,
+  spelling: Spelling,
+  delivery: Delivery,
+  is_public: Bool,             // whether the new message's whole audience has read it
+  can_be_origin: Bool = true,  // see legacy.stet
+}
+
+// Whether a stretch in it started there, given who had had that stretch before.
+pub fn Earlier.is_origin(self, earlier_readers: Set<Name>) -> Bool {
+  @can_be_origin and not earlier_readers.has(@sender)
+}
+
+// Returns none if the message has no delivery.
+fn earlier_of(row: MessageRow, audience: [Name]) -> Earlier? {
+  claim (result is none) == (row.delivery is none)
+  claim if result is some(earlier) {
+    row.message is some(message) and earlier.is_of(message.text, row.delivery, audience)
+  }
+
+  delivery = try row.delivery
+  message = row.message else panic("passages are in messages")
+  is_public = audience.all(member => delivery.readers.has(member))
+  Earlier { sender: message.sender, spelling: Spelling(message.text), delivery, is_public }
+}
+
+pub spec fn Earlier.is_of(self, text: Str, saved: Delivery?, audience: [Name]) -> Bool {
+  @spelling.is_of(text) and match saved {
+    some(delivery) => @delivery == delivery
+      and @is_public == every member in audience { delivery.readers.has(member) }
+    none => not @is_public
+  }
 }

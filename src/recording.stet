@@ -79,13 +79,11 @@ pub fn Draft.record_for(self, edit sightings: Sightings, reader: Name, number: I
   }
 }
 
-// An old source stays without its figures, so that its readers go on adding up in one place.
 fn source_of(credit: Credit, audience: [Name], since: Int) -> Source {
   Credit { author, original, .. } = credit
   var readers = copy audience
   if original is none { readers.push_unique(author) }
-  figures = if credit.is_from_old_source { "" } else { credit.figures }
-  Source { author, readers, figures, since, original }
+  Source { author, readers, figures: legacy.figures_to_save(credit), since, original }
 }
 
 // Whether the reader's rows are what this draft makes of their earlier ones.

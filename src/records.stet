@@ -2,9 +2,10 @@
 // an ask is worded, from one person's records and no other data, so neither can give away more.
 import ./drafts { Message }
 import ./inboxes { Inboxes }
+import ./legacy
 import ./passages { Passage }
 import ./rooms { Name }
-import ./sightings { Quote, Sighting, Sightings, Source }
+import ./sightings { Match, Sighting, Sightings, Source }
 import ./trails { Delivery, Trails }
 
 pub type Records {
@@ -78,23 +79,27 @@ fn Records.message_rows(self, numbers: [Int]) -> List<MessageRow> {
 
 // The passages of a text that the person has seen, how many later messages had each one again, and
 // the messages that brought them or have a stretch filed under them.
-pub data Matches { quotes: List<Quote>, repeat_counts: List<Int>, messages: List<MessageRow> }
+pub data Matches { passages: List<Match>, repeat_counts: List<Int>, messages: List<MessageRow> }
 
 pub fn Records.matches(self, text: Str) -> Matches {
-  quotes = @sightings.recall(@person, passages.candidates_in(text))
-  quoted = passages_of(quotes)
-  numbers = numbers_for(quotes, @trails.anchored_at(@person, quoted))
+  found = @sightings.recall(@person, passages.candidates_in(text))
+  quoted = passages_of(found)
+  numbers = numbers_for(found, @trails.anchored_at(@person, quoted))
   Matches {
     repeat_counts: @trails.count_repeats(@person, quoted),
     messages: @message_rows(numbers),
-    quotes,
+    passages: found,
   }
 }
 
-fn passages_of(quotes: [Quote]) -> List<Passage> { quotes.map(quote => quote.passage) }
+fn passages_of(found: [Match]) -> List<Passage> { found.map(each => each.passage) }
 
-fn numbers_for(quotes: [Quote], anchored: [Int]) -> List<Int> {
-  Set.of(quotes.flat_map(quote => quote.bringers()) + anchored).keys()
+fn numbers_for(found: [Match], anchored: [Int]) -> List<Int> {
+  Set.of(found.flat_map(each => bringers_of(each)) + anchored).keys()
+}
+
+fn bringers_of(found: Match) -> List<Int> {
+  found.sources.map(source => legacy.brought_by(source, found.first_seen))
 }
 
 // For each of some runs, the numbers of the later messages that had it again. `messages` has those
@@ -123,10 +128,10 @@ pub proof fn same_matches(a: Records, b: Records, text: Str) {
   require a.is_same_as(b)
   claim if a.matches(text) returns in_a and b.matches(text) returns in_b { in_a == in_b }
 
-  quotes = a.sightings.recall(a.person, passages.candidates_in(text))
-  prove quotes == b.sightings.recall(a.person, passages.candidates_in(text))
-  trails.same_rows_lead_alike(a.trails, b.trails, a.person, passages_of(quotes))
-  same_message_rows(a, b, numbers_for(quotes, a.trails.anchored_at(a.person, passages_of(quotes))))
+  found = a.sightings.recall(a.person, passages.candidates_in(text))
+  prove found == b.sightings.recall(a.person, passages.candidates_in(text))
+  trails.same_rows_lead_alike(a.trails, b.trails, a.person, passages_of(found))
+  same_message_rows(a, b, numbers_for(found, a.trails.anchored_at(a.person, passages_of(found))))
 }
 
 pub proof fn same_repeats(a: Records, b: Records, runs: [Passage], already_read: Set<Int>) {

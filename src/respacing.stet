@@ -50,12 +50,7 @@ fn respaced_runs(
 
 // Any other quote that no run accounts for leaves its author to the nearest one, unless the whole
 // audience has had that. Its author may have planted it as a guess.
-fn nearest_runs(
-  known: Recollection,
-  runs: Runs,
-  credits: [Credit],
-  audience: [Name],
-) -> List<RespacedCredit> {
+fn nearest_runs(known: Recollection, runs: Runs, credits: [Credit]) -> List<RespacedCredit> {
   claim every candidate in result { candidate.is_among(runs) }
 
   credited = Set.of(credits.map(credit => credit.identity()))
@@ -69,9 +64,7 @@ fn nearest_runs(
     nearest = nearby.max_by(it => (it.overlap, -Text(it.credit.passage).size))
       else panic("every word of a text with 20 letters is in a run")
     is_familiar = known.quote_of(nearest.credit.passage) is some(quote)
-      and quote.sources.any(source => {
-        source.covers(audience) and known.figures_of(quote, source) == nearest.credit.figures
-      })
+      and quote.sources.any(source => source.is_shared and source.figures == nearest.credit.figures)
 
     if not is_familiar { respaced.push(nearest) }
   }

@@ -2,6 +2,7 @@
 // of it may be just as private. They're shown the quoted words from messages in their own inbox.
 import ./drafts { Credit, Draft, Message, Reason, StretchCredit }
 import ./inboxes { Notice }
+import ./legacy
 import ./passages { Place, Spelling, Term }
 import ./records { Records }
 import ./rooms { Name }
@@ -28,9 +29,8 @@ fn held_words(draft: Draft) -> List<Text> {
   passages.excerpts(draft.message.text, quoted, terms)
 }
 
-// A credit from an earlier version has no figures.
 fn place_of(credit: Credit, held: Spelling) -> Place {
-  credit.places_in(held).first() else held.first_place(Str(credit.passage))
+  credit.places_in(held).first() else legacy.place_of(credit, held)
 }
 
 fn place_of_stretch(credit: StretchCredit, held: Spelling) -> Place {

@@ -13,8 +13,11 @@ import ./rooms { Name }
 pub data Source {
   author: Name,
   readers: List<Name>,
-  figures: Text = "",  // as `Spelling.figures_at` gives them, unless an earlier version saved this
-  since: Int = 0,      // the person's message that brought this source, or 0 for an earlier version
+
+  // As `Spelling.figures_at` gives them, and the person's message that brought this source. Read
+  // them through a QuoteSource, which fills them in for legacy data.
+  figures: Text = "",
+  since: Int = 0,
 
   // What the author wrote, if they've been credited with words or figures that they haven't seen.
   original: Passage? = none,
@@ -34,13 +37,8 @@ pub fn Source.covers(self, audience: [Name]) -> Bool {
 // `first_seen` is the number of a message in the person's own inbox.
 pub data Sighting { first_seen: Int, sources: List<Source> }
 
-// A passage that a message repeats, with what its sender knows of it.
-pub data Quote { passage: Passage, first_seen: Int, sources: List<Source> }
-
-// The number of the message that brought the source, or the first one if that wasn't saved.
-pub fn Quote.brought_by(self, source: Source) -> Int { max(source.since, @first_seen) }
-
-pub fn Quote.bringers(self) -> List<Int> { @sources.map(source => @brought_by(source)) }
+// A passage that a text repeats, with the person's row for it.
+pub data Match { passage: Passage, first_seen: Int, sources: List<Source> }
 
 pub type Sightings { rows: store.Table<(Name, Passage), Sighting> = store.Table() }
 pub Sightings is store.Tables
@@ -99,27 +97,27 @@ pub spec fn Source.lists(self, reader: Name) -> Bool {
 }
 
 // Returns those of the candidates that the person has seen.
-pub fn Sightings.recall(self, person: Name, candidates: [Passage]) -> List<Quote> {
-  claim every quote in result {
-    candidates.has(quote.passage)
-      and @sources(person, quote.passage) == some(quote.sources)
-      and @first_message(person, quote.passage) == quote.first_seen
+pub fn Sightings.recall(self, person: Name, candidates: [Passage]) -> List<Match> {
+  claim every found in result {
+    candidates.has(found.passage)
+      and @sources(person, found.passage) == some(found.sources)
+      and @first_message(person, found.passage) == found.first_seen
   }
 
   claim every passage in candidates {
     if @sources(person, passage) is some(sources) {
-      any quote in result { quote.passage == passage and quote.sources == sources }
+      any found in result { found.passage == passage and found.sources == sources }
     }
   }
 
   rows = candidates.map(passage => (passage, @rows.get((person, passage))))
-  quotes_among(rows)
+  matches_among(rows)
 }
 
-fn quotes_among(rows: [(Passage, Sighting?)]) -> List<Quote> {
+fn matches_among(rows: [(Passage, Sighting?)]) -> List<Match> {
   rows.filter_map(((passage, found)) => {
     Sighting { first_seen, sources } = try found
-    Quote { passage, first_seen, sources }
+    Match { passage, first_seen, sources }
   })
 }
 

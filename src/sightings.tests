@@ -7,7 +7,7 @@ test "a person recalls only what they've seen" {
 
   candidates = [Passage("somethingelseentirely"), offer]
   expect sightings.recall("ann", candidates)
-    == [Quote { passage: offer, first_seen: 3, sources: [source] }]
+    == [Match { passage: offer, first_seen: 3, sources: [source] }]
   expect sightings.recall("bob", candidates).is_empty()
 }
 

@@ -40,7 +40,7 @@ pub type State {
   spent: store.Table<Name, Int> = store.Table(),  // what each person's commands have cost so far
 
   // Each message's readers, under the key of its sender's copy. Messages that were sent before
-  // there were secrets have no row.
+  // format 3 (saved/0003) have no row.
   audiences: store.Table<EventKey, List<Name>> = store.Table(),
 
   // These have only what's still open, under the key of the notice that announced it.

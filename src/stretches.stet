@@ -13,10 +13,10 @@ data QuotedStretch { place: Place, holders: Set<Int>, rarest: Passage }
 // could matter.
 data Search { settled: List<QuotedStretch>, unsettled: List<QuotedStretch>, runs: List<Passage> }
 
-fn plan_search(known: Recollection, parts: Parts, audience: [Name]) -> Search {
+fn plan_search(known: Recollection, parts: Parts) -> Search {
   var settled = List<QuotedStretch>(), unsettled = List<QuotedStretch>()
-  for stretch in take quoted_stretches(known, parts, audience) {
-    if versions_of(known, stretch, audience) is none {
+  for stretch in take quoted_stretches(known, parts) {
+    if versions_of(known, stretch) is none {
       settled.push(stretch)
     } else {
       unsettled.push(stretch)
@@ -32,7 +32,6 @@ fn stretches_for(
   take known: Recollection,
   plan: Plan,
   repeats: Repeats,
-  audience: [Name],
 ) -> (List<StretchCredit>, Outline) {
   known.add(repeats.messages)
   runs = plan.search.runs
@@ -42,21 +41,20 @@ fn stretches_for(
     stretch.holders.extend(repeats.numbers[positions[stretch.rarest]])
   }
 
-  (due, loans) = judge_stretches(sender, known, plan, stretches, audience)
+  (due, loans) = judge_stretches(sender, known, plan, stretches)
   copied = plan.search.settled + stretches.filter(stretch => has_copy(known, stretch))
-  (due, outline_of(known, plan.parts, copied, loans, audience))
+  (due, outline_of(known, plan.parts, copied, loans))
 }
 
-fn quoted_stretches(known: Recollection, parts: Parts, audience: [Name]) -> List<QuotedStretch> {
+fn quoted_stretches(known: Recollection, parts: Parts) -> List<QuotedStretch> {
   var holders = Map<Str, List<Int>>()
   var quoted = Set.of(parts.stretches.map(place => known.spelling.letters_at(place)))
   for number, earlier in known.earlier {
-    is_private = not audience.all(member => earlier.delivery.readers.has(member))
     for place in earlier.delivery.stretches {
       letters = earlier.spelling.letters_at(place)
       if not known.spelling.has(letters) { continue }
       holders.get_or_insert(letters, []).push(number)
-      if is_private { quoted.add(letters) }
+      if not earlier.is_public { quoted.add(letters) }
     }
   }
 
@@ -99,11 +97,7 @@ fn has_copy(known: Recollection, stretch: QuotedStretch) -> Bool {
 }
 
 // Returns the stretch's versions by their figures, or none if everybody has had the quoted one.
-fn versions_of(
-  known: Recollection,
-  stretch: QuotedStretch,
-  audience: [Name],
-) -> Map<Text, Version>? {
+fn versions_of(known: Recollection, stretch: QuotedStretch) -> Map<Text, Version>? {
   letters = known.spelling.letters_at(stretch.place)
   quoted = known.spelling.figures_at(stretch.place)
   var versions = Map<Text, Version>()
@@ -112,12 +106,11 @@ fn versions_of(
     if not earlier.spelling.has(letters) { continue }
     for figures in earlier.spelling.figures_of(letters) {
       edit version = versions.get_or_insert(figures, Version {})
-      if earlier.is_outlined and not version.readers.has(earlier.sender) {
-        version.origins.push(number)
-      }
-
+      if earlier.is_origin(version.readers) { version.origins.push(number) }
       version.readers.extend(earlier.delivery.readers)
-      if figures == quoted and audience.all(member => version.readers.has(member)) { return none }
+      if figures == quoted and known.audience.all(member => version.readers.has(member)) {
+        return none
+      }
     }
   }
 
@@ -125,17 +118,13 @@ fn versions_of(
 }
 
 // Returns a credit for each author of a version that somebody in the audience hasn't had.
-fn credits_for_stretch(
-  known: Recollection,
-  stretch: QuotedStretch,
-  audience: [Name],
-) -> List<StretchCredit> {
-  versions = versions_of(known, stretch, audience) else return []
+fn credits_for_stretch(known: Recollection, stretch: QuotedStretch) -> List<StretchCredit> {
+  versions = versions_of(known, stretch) else return []
   letters = known.spelling.letters_at(stretch.place)
   figures = known.spelling.figures_at(stretch.place)
   var credits = List<StretchCredit>()
   for _, version in versions {
-    new_readers = audience.filter(member => not version.readers.has(member))
+    new_readers = known.audience.filter(member => not version.readers.has(member))
     if new_readers.is_empty() { continue }
     for number in version.origins {
       for author in authors_in(known.earlier[number], letters) {
@@ -168,7 +157,6 @@ fn judge_stretches(
   known: Recollection,
   plan: Plan,
   stretches: [QuotedStretch],
-  audience: [Name],
 ) -> (List<StretchCredit>, List<Loan>) {
   private = private_runs(known.spelling, plan.credits).sorted_by(((_, place)) => place.start)
   var due = List<StretchCredit>()
@@ -178,7 +166,7 @@ fn judge_stretches(
     place = stretch.place
     first = private.partition_point(((_, run)) => run.start < place.start)
     last = private.partition_point(((_, run)) => run.start < place.end)
-    for credit in credits_for_stretch(known, stretch, audience) {
+    for credit in credits_for_stretch(known, stretch) {
       StretchCredit { letters, figures, author, new_readers, brought_by, .. } = credit
       free = free_of(plan.enclosed, author, brought_by)
       if is_only_inside(free, known.spelling, letters, figures) { continue }
@@ -224,28 +212,29 @@ fn outline_of(
   parts: Parts,
   copied: [QuotedStretch],
   borrowed: [Loan],
-  audience: [Name],
 ) -> Outline {
   loans = borrowed.filter(loan => not parts.runs.within(loan.place).is_empty())
   stretches = Set.of(parts.stretches + loans.map(loan => loan.place)).keys()
   whole = known.spelling.whole()
   var anchors = stretches.filter_map(place => {
     rarest = try parts.runs.within(place).min_by(run => known.count(run.passage))
-    anchor_for(known.spelling, place, rarest.passage, audience)
+    anchor_for(known, place, rarest.passage)
   })
 
   // A message that's too short for a run is a short sentence itself, or else has no passage.
   if stretches.is_empty() and not parts.passages.is_empty() {
     sentence = Passage(known.spelling.letters_at(whole))
-    anchors.push(anchor_for(known.spelling, whole, sentence, audience))
+    anchors.push(anchor_for(known, whole, sentence))
   }
 
   seen = Set.of(copied.map(stretch => known.spelling.letters_at(stretch.place)))
   composed = parts.stretches.filter(place => not seen.has(known.spelling.letters_at(place)))
-  Outline { delivery: Delivery { readers: audience, stretches, composed, loans }, anchors }
+  Outline { delivery: Delivery { readers: known.audience, stretches, composed, loans }, anchors }
 }
 
-fn anchor_for(spelling: Spelling, place: Place, take run: Passage, audience: [Name]) -> Anchor {
+fn anchor_for(known: Recollection, place: Place, take run: Passage) -> Anchor {
+  spelling = known.spelling
+  audience = known.audience
   is_whole = place == spelling.whole()
   contents = "{spelling.letters_at(place)} {spelling.figures_at(place)} {is_whole} {audience}"
   Anchor { run, digest: codec.hex(sha256.sha256(contents)) }

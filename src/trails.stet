@@ -1,7 +1,7 @@
 // The index of whole messages: who read each one, and how to find it again from one of its runs.
 //
 // As with sightings, each person has rows of their own, which are only written when a message
-// reaches them. Messages that an earlier version saved or held have none.
+// reaches them. A legacy message has none (see legacy.stet).
 import server/store
 import ./passages { Passage, Place }
 import ./rooms { Name }

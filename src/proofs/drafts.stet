@@ -27,9 +27,9 @@ proof fn same_check(a: Records, b: Records, message: Message, audience: List<Nam
     in_a == in_b
   }
 
-  recollection.is_recalled_alike(a, b, message.text)
-  if Recollection(a, message.text) returns known
-      and plan_for(message, known, audience) returns plan {
+  recollection.is_recalled_alike(a, b, message.text, audience)
+  if Recollection(a, message.text, audience) returns known
+      and plan_for(message, known) returns plan {
     records.same_repeats(a, b, plan.search.runs, known.numbers())
   }
 }
