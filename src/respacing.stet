@@ -48,8 +48,8 @@ fn respaced_runs(
   found
 }
 
-// Any other quote that no run accounts for leaves its author to the nearest one, unless the whole
-// audience has had that. Its author may have planted it as a guess.
+// Any other quote that no run stands for leaves its author to the nearest one. That's left out if
+// the whole audience has had it, since whoever wrote it may have planted it as a guess.
 fn nearest_runs(known: Recollection, runs: Runs, credits: [Credit]) -> List<RespacedCredit> {
   claim every candidate in result { candidate.is_among(runs) }
 
@@ -57,9 +57,7 @@ fn nearest_runs(known: Recollection, runs: Runs, credits: [Credit]) -> List<Resp
   var respaced = List<RespacedCredit>()
   for (credit, place) in private_runs(known.spelling, credits.filter(it => not it.is_passed_on)) {
     nearby = runs.overlapping(place).map(run => respaced_credit(known.spelling, run, credit, place))
-    if nearby.any(it => 2 * it.overlap >= place.size() and credited.has(it.credit.identity())) {
-      continue
-    }
+    if nearby.any(it => it.stands_for(place) and credited.has(it.credit.identity())) { continue }
 
     nearest = nearby.max_by(it => (it.overlap, -Text(it.credit.passage).size))
       else panic("every word of a text with 20 letters is in a run")
@@ -71,6 +69,10 @@ fn nearest_runs(known: Recollection, runs: Runs, credits: [Credit]) -> List<Resp
 
   respaced
 }
+
+// Whether its run has at least half of the quote. One that just touches the quote's end may be
+// credited to the same author, but it would leave most of the quote unprotected.
+fn RespacedCredit.stands_for(self, quote: Place) -> Bool { 2 * @overlap >= quote.size() }
 
 // Returns each place at which the text quotes a run that needs its author's approval.
 fn private_runs(spelling: Spelling, credits: [Credit]) -> List<(Credit, Place)> {

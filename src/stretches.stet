@@ -1,7 +1,9 @@
-// Having had a sentence's runs in different messages isn't having had the sentence. So a stretch of
-// whole sentences is compared with the earlier messages that have it in one piece, its *copies*.
+// Having had a sentence's runs in different messages isn't having had the sentence. So a stretch is
+// compared with the earlier messages that have it in one piece, its *copies*. It may be whole
+// sentences in the new text, or in the message that it's quoted from.
 //
-// It may be whole sentences in the new text, or in the message that it's quoted from.
+// A copy whose sender hadn't had the stretch is an *origin*. A *loan* says that a message took a
+// stretch from somebody else with their approval, so that it stays theirs.
 part of drafts
 
 // A stretch of the text whose letters are all in runs that the sender has seen. `holders` are the
@@ -26,7 +28,8 @@ fn plan_search(known: Recollection, parts: Parts) -> Search {
   Search { runs: Set.of(unsettled.map(it => it.rarest)).keys(), settled, unsettled }
 }
 
-// Returns the credits for the stretches that hold a text, and its outline.
+// Returns the credits for the stretches that hold a text, and its outline. `repeats` is what the
+// records have for the search's runs.
 fn stretches_for(
   sender: Name,
   take known: Recollection,
@@ -46,36 +49,62 @@ fn stretches_for(
   (due, outline_of(known, plan.parts, copied, loans))
 }
 
+// ## Which stretches are compared
+
 fn quoted_stretches(known: Recollection, parts: Parts) -> List<QuotedStretch> {
-  var holders = Map<Str, List<Int>>()
-  var quoted = Set.of(parts.stretches.map(place => known.spelling.letters_at(place)))
+  earlier = earlier_stretches(known)
+  seen_runs = Runs(known.spelling, known.quotes.map(quote => quote.passage))
+  places_to_compare(known.spelling, parts, earlier.private)
+    .filter_map(place => with_holders(place, known, seen_runs, earlier.numbers))
+}
+
+// The earlier messages' stretches that the text has too: the numbers of the messages that each is
+// a stretch of, and those that are from a message that somebody in the audience hasn't read.
+data EarlierStretches { numbers: Map<Str, List<Int>>, private: List<Str> }
+
+fn earlier_stretches(known: Recollection) -> EarlierStretches {
+  var numbers = Map<Str, List<Int>>(), private = List<Str>()
   for number, earlier in known.earlier {
     for place in earlier.delivery.stretches {
       letters = earlier.spelling.letters_at(place)
       if not known.spelling.has(letters) { continue }
-      holders.get_or_insert(letters, []).push(number)
-      if not earlier.is_public { quoted.add(letters) }
+      numbers.get_or_insert(letters, []).push(number)
+      if not earlier.is_public { private.push(letters) }
     }
   }
 
-  pieces = Runs(known.spelling, known.quotes.map(quote => quote.passage))
-  var stretches = List<QuotedStretch>()
-  for letters in quoted {
-    for _, places in known.spelling.places(letters).group_by(it => known.spelling.figures_at(it)) {
-      inside = pieces.within(places[0])
-      if not covers(inside, places[0]) { continue }
-      bringers =
-        inside.flat_map(run => known.quote_of(run.passage)?.bringers() else panic("it's a quote"))
-      rarest = inside.min_by(run => known.count(run.passage)) else panic("it's covered")
-      stretches.push(QuotedStretch {
-        place: places[0],
-        holders: Set.of(bringers + (holders.get(letters) else [])),
-        rarest: rarest.passage,
-      })
+  EarlierStretches { numbers, private }
+}
+
+// Returns where the text has its own stretches and the private ones, once for each way that it
+// writes their figures.
+fn places_to_compare(spelling: Spelling, parts: Parts, private: [Str]) -> List<Place> {
+  var compared = Set.of(parts.stretches.map(place => spelling.letters_at(place)))
+  compared.extend(private)
+  var places = List<Place>()
+  for letters in compared {
+    for _, alike in spelling.places(letters).group_by(place => spelling.figures_at(place)) {
+      places.push(alike[0])
     }
   }
 
-  stretches
+  places
+}
+
+// Returns none if the sender hasn't seen all of the place's runs, since it then has no copy.
+fn with_holders(
+  place: Place,
+  known: Recollection,
+  seen_runs: Runs,
+  numbers: Map<Str, List<Int>>,
+) -> QuotedStretch? {
+  inside = seen_runs.within(place)
+  if not covers(inside, place) { return none }
+  bringers =
+    inside.flat_map(run => known.quote_of(run.passage)?.bringers() else panic("it's a quote"))
+  holders = Set.of(bringers + (numbers.get(known.spelling.letters_at(place)) else []))
+  rarest = inside.min_by(run => known.count(run.passage)) else panic("it's covered")
+  QuotedStretch { place, holders, rarest: rarest.passage }
 }
 
 fn covers(runs: [Run], place: Place) -> Bool {
@@ -86,6 +115,8 @@ fn covers(runs: [Run], place: Place) -> Bool {
 
   end == place.end
 }
+
+// ## Who has had a stretch, and who put it together
 
 // Who has had a stretch with the same figures, and the numbers of the messages whose senders
 // hadn't.
@@ -143,6 +174,7 @@ fn credits_for_stretch(known: Recollection, stretch: QuotedStretch) -> List<Stre
   credits
 }
 
+// A stretch is its origin's sender's, unless they had it on loan.
 fn authors_in(origin: Earlier, letters: Str) -> List<Name> {
   lenders = origin.delivery.loans
     .filter(loan => origin.spelling.letters_at(loan.place).contains(letters))
@@ -150,47 +182,76 @@ fn authors_in(origin: Earlier, letters: Str) -> List<Name> {
   if lenders.is_empty() { [origin.sender] } else { lenders }
 }
 
-// Returns the credits that hold the text, and its loans. Nearly always, a private stretch has runs
-// that hold it already, and it adds no credit.
+// ## Which stretches hold the text
+
+// What a stretch means for one of its authors. Nearly always, a private stretch has runs that hold
+// the text already, so it isn't due.
+type Verdict =
+  | due  // They have to approve the stretch, since its runs don't cover every new reader.
+  | asked_for_runs  // They have to approve its runs, and that's enough.
+  | no_say  // It's an echo, or they only passed on runs whose own authors have to approve.
+
+// Returns the credits that are due, and a loan for each stretch that somebody else has to approve.
 fn judge_stretches(
   sender: Name,
   known: Recollection,
   plan: Plan,
   stretches: [QuotedStretch],
 ) -> (List<StretchCredit>, List<Loan>) {
-  private = private_runs(known.spelling, plan.credits).sorted_by(((_, place)) => place.start)
+  runs = private_runs(known.spelling, plan.credits).sorted_by(((_, place)) => place.start)
   var due = List<StretchCredit>()
   var listed = Set<(Text, Text, Name, List<Name>)>()
   var loans = Set<Loan>()
   for stretch in stretches {
     place = stretch.place
-    first = private.partition_point(((_, run)) => run.start < place.start)
-    last = private.partition_point(((_, run)) => run.start < place.end)
+    nearby = starting_in(runs, place)
     for credit in credits_for_stretch(known, stretch) {
-      StretchCredit { letters, figures, author, new_readers, brought_by, .. } = credit
-      free = free_of(plan.enclosed, author, brought_by)
-      if is_only_inside(free, known.spelling, letters, figures) { continue }
-
-      // Unless its origin's sender put it together, the runs that came with it say who wrote it.
-      origin = known.earlier[brought_by]
-      is_composed = origin.delivery.composed.any(it => origin.spelling.letters_at(it) == letters)
-      var is_asked = false, covered = Set<Name>()
-      for (run, at) in private[first..last] {
-        if at.is_within(place)
-            and (run.author == author or (run.brought_by == brought_by and not is_composed)) {
-          is_asked = is_asked or run.author == author
-          covered.add(run.author)
-          covered.extend(run.new_readers)
-        }
+      StretchCredit { letters, figures, author, new_readers, .. } = credit
+      verdict = verdict_on(credit, place, nearby, known, plan.enclosed)
+      if verdict is :due and listed.add((letters, figures, author, new_readers)) {
+        due.push(credit)
       }
 
-      is_due = not new_readers.all(reader => covered.has(reader))
-      if is_due and listed.add((letters, figures, author, new_readers)) { due.push(credit) }
-      if author != sender and (is_due or is_asked) { loans.add(Loan { place, author }) }
+      if verdict is not :no_say and author != sender { loans.add(Loan { place, author }) }
     }
   }
 
   (due, longest_loans(loans.keys()))
+}
+
+// Returns the runs that start inside the place. They have to be in order.
+fn starting_in(runs: [(Credit, Place)], place: Place) -> [(Credit, Place)] {
+  first = runs.partition_point(((_, run)) => run.start < place.start)
+  last = runs.partition_point(((_, run)) => run.start < place.end)
+  runs[first..last]
+}
+
+// `runs` are those that hold the text near the stretch, which is at that place.
+fn verdict_on(
+  credit: StretchCredit,
+  place: Place,
+  runs: [(Credit, Place)],
+  known: Recollection,
+  enclosed: [EnclosedMessage],
+) -> Verdict {
+  StretchCredit { letters, figures, author, new_readers, brought_by, .. } = credit
+  free = free_of(enclosed, author, brought_by)
+  if is_only_inside(free, known.spelling, letters, figures) { return :no_say }
+
+  // Unless its origin's sender put it together, the runs that came with it say who wrote it.
+  origin = known.earlier[brought_by]
+  is_composed = origin.delivery.composed.any(it => origin.spelling.letters_at(it) == letters)
+  var is_asked = false, covered = Set<Name>()
+  for (run, at) in runs {
+    stands_for_it = run.author == author or (run.brought_by == brought_by and not is_composed)
+    if not stands_for_it or not at.is_within(place) { continue }
+    if run.author == author { is_asked = true }
+    covered.add(run.author)
+    covered.extend(run.new_readers)
+  }
+
+  if not new_readers.all(reader => covered.has(reader)) { return :due }
+  if is_asked { :asked_for_runs } else { :no_say }
 }
 
 // Leaves out each loan that's within another from the same author.
@@ -203,39 +264,4 @@ fn longest_loans(loans: [Loan]) -> List<Loan> {
   }
 
   kept
-}
-
-// Returns how the message's readers are to find it again. A loan with none of its runs is left out,
-// since they only get its own passages.
-fn outline_of(
-  known: Recollection,
-  parts: Parts,
-  copied: [QuotedStretch],
-  borrowed: [Loan],
-) -> Outline {
-  loans = borrowed.filter(loan => not parts.runs.within(loan.place).is_empty())
-  stretches = Set.of(parts.stretches + loans.map(loan => loan.place)).keys()
-  whole = known.spelling.whole()
-  var anchors = stretches.filter_map(place => {
-    rarest = try parts.runs.within(place).min_by(run => known.count(run.passage))
-    anchor_for(known, place, rarest.passage)
-  })
-
-  // A message that's too short for a run is a short sentence itself, or else has no passage.
-  if stretches.is_empty() and not parts.passages.is_empty() {
-    sentence = Passage(known.spelling.letters_at(whole))
-    anchors.push(anchor_for(known, whole, sentence))
-  }
-
-  seen = Set.of(copied.map(stretch => known.spelling.letters_at(stretch.place)))
-  composed = parts.stretches.filter(place => not seen.has(known.spelling.letters_at(place)))
-  Outline { delivery: Delivery { readers: known.audience, stretches, composed, loans }, anchors }
-}
-
-fn anchor_for(known: Recollection, place: Place, take run: Passage) -> Anchor {
-  spelling = known.spelling
-  audience = known.audience
-  is_whole = place == spelling.whole()
-  contents = "{spelling.letters_at(place)} {spelling.figures_at(place)} {is_whole} {audience}"
-  Anchor { run, digest: codec.hex(sha256.sha256(contents)) }
 }
