@@ -1,4 +1,20 @@
-// Checks a message against its sender's records and secrets, and makes its draft.
+// Makes a draft of a message, from nothing but its sender's records and secrets. These are the
+// steps:
+//
+// 1. Recall the passages in it that the sender has seen, which are its *quotes*, and the earlier
+//    messages that they came in (recollection.stet).
+// 2. Cut it into its own passages and stretches, which its readers will get (passages.stet).
+// 3. Find the earlier messages that it has all of, since a reply has no say over those
+//    (echoes.stet).
+// 4. Credit each quote to its authors, and the other passages to the sender (crediting.stet),
+//    unless they're only a quote with other spacing (respacing.stet).
+// 5. Choose the stretches to compare in one piece, and read the messages that may have them too.
+// 6. Credit each stretch that holds it to whoever put that together (stretches.stet).
+// 7. Work out how its readers are to find it again (outlining.stet).
+// 8. Find the secrets that it would take outside their circles (secrets.stet).
+//
+// Only steps 1 and 5 read the records. The rest are functions of what those return, which is how
+// proofs/drafts.stet can prove that nobody else's words make a difference.
 part of drafts
 
 pub fn Draft.new(
@@ -68,6 +84,8 @@ pub fn Draft.new(
         or records.lists_author(credit.passage, credit.author))
   }
 
+  // The proofs against probing compare two calls, and can't see this body. So these say that the
+  // records are only used by `check`, and the secrets only for the exposures.
   claim check(records, message, audience) returns _
   spec checked = check(records, old message, old audience)
   claim result.credits == checked.credits
@@ -88,36 +106,41 @@ pub fn Draft.new(
 data Checked { credits: List<Credit>, stretch_credits: List<StretchCredit>, outline: Outline }
 
 fn check(records: Records, message: Message, audience: [Name]) -> Checked {
-  claim Recollection(records, message.text, audience) returns _
-  spec recalled = Recollection(records, message.text, audience)
-  claim plan_for(message, recalled) returns _
-  spec planned = plan_for(message, recalled)
-  claim records.repeats_of(planned.search.runs, recalled.numbers()) returns _
-  spec found = records.repeats_of(planned.search.runs, recalled.numbers())
-  claim stretches_for(message.sender, recalled, planned, found) returns _
-  claim result.credits == planned.credits
-    and (result.stretch_credits, result.outline)
-      == stretches_for(message.sender, recalled, planned, found)
-
   known = Recollection(records, message.text, audience)
   plan = plan_for(message, known)
-  prove every inner in plan.enclosed {
-    every author: Name {
-      every brought_by: Int {
-        if Int.min_value() <= brought_by <= Int.max_value()
-            and inner.is_free_of(author, brought_by) {
-          may_be_echo(records, message.text, audience, author, brought_by)
-        }
-      }
-    }
-  }
-
   repeats = records.repeats_of(plan.search.runs, known.numbers())
   (stretch_credits, outline) = stretches_for(message.sender, known, plan, repeats)
   Checked { credits: take plan.credits, stretch_credits, outline }
 }
 
-// ## The terms of those claims
+// All that can be worked out about a text before more copies of its stretches are read.
+data Plan { parts: Parts, enclosed: List<EnclosedMessage>, credits: List<Credit>, search: Search }
+
+fn plan_for(message: Message, known: Recollection) -> Plan {
+  parts = parts_of(message.text, known.spelling)
+  enclosed = enclosed_messages(known)
+  credits = credits_for(message.sender, known, parts, enclosed)
+  Plan { search: plan_search(known, parts), parts, enclosed, credits }
+}
+
+// The passages, runs and stretches of a text itself, whatever it quotes.
+type Parts { passages: Set<Passage>, runs: Runs, stretches: List<Place> }
+  claim every passage: Passage {
+    if @runs.has_passage(passage) { @passages.has(passage) }
+  }
+
+fn parts_of(text: Str, spelling: Spelling) -> Parts {
+  claim identical(result.passages, passages.passages_in(text))
+
+  found = passages.passages_in(text)
+  Parts {
+    runs: Runs(spelling, found.keys()),
+    passages: found,
+    stretches: passages.stretches_in(text),
+  }
+}
+
+// ## The terms of `Draft.new`'s claims
 
 // Whether the whole audience has had a passage from one of its authors.
 pub spec fn is_old_news(sources: [Source], audience: [Name]) -> Bool {

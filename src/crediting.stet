@@ -1,48 +1,27 @@
 // Works out who wrote each passage of a text, and who it would be new to.
 part of drafts
 
-// The passages, runs and stretches of a text itself, whatever it quotes.
-data Parts { passages: Set<Passage>, runs: Runs, stretches: List<Place> }
-
-fn parts_of(text: Str, spelling: Spelling) -> Parts {
-  claim identical(result.passages, passages.passages_in(text))
-  claim every passage: Passage {
-    if result.runs.has_passage(passage) { result.passages.has(passage) }
-  }
-
-  found = passages.passages_in(text)
-  Parts {
-    runs: Runs(spelling, found.keys()),
-    passages: found,
-    stretches: passages.stretches_in(text),
-  }
-}
-
-// All that can be worked out about a text without looking for more copies of its stretches.
-data Plan { parts: Parts, enclosed: List<EnclosedMessage>, credits: List<Credit>, search: Search }
-
-fn plan_for(message: Message, known: Recollection) -> Plan {
-  claim result.enclosed == enclosed_messages(known)
+fn credits_for(
+  sender: Name,
+  known: Recollection,
+  parts: Parts,
+  enclosed: [EnclosedMessage],
+) -> List<Credit> {
   claim every quote in known.quotes {
-    is_accounted_for(quote.passage, quote.sources, result.enclosed, result.credits)
+    is_accounted_for(quote.passage, quote.sources, enclosed, result)
   }
 
-  claim every credit in result.credits {
+  claim every credit in result {
     (any quote in known.quotes { is_from(credit, quote.passage, quote.sources) })
-      or (is_new(credit, message.sender)
-        and credit.passage.is_findable()
-        and credit.passage.is_in(message.text))
+      or (is_new(credit, sender) and parts.passages.has(credit.passage))
   }
 
-  claim every passage in passages.passages_in(message.text) {
-    is_attributed(passage, message.sender, result.credits)
-      or any quote in known.quotes { quote.passage == passage }
+  claim every passage in parts.passages {
+    is_attributed(passage, sender, result) or any quote in known.quotes { quote.passage == passage }
   }
 
-  claim passes_on_just(result.credits, passages.passages_in(message.text))
+  claim passes_on_just(result, parts.passages)
 
-  parts = parts_of(message.text, known.spelling)
-  enclosed = enclosed_messages(known)
   quotes = quotes_as_written(known, parts, enclosed)
   quoted = credits_for_quotes(quotes)
   prove every written in quotes {
@@ -57,8 +36,7 @@ fn plan_for(message: Message, known: Recollection) -> Plan {
     any quote in known.quotes { is_from(credit, quote.passage, quote.sources) }
   }
 
-  credits = with_new_words(quoted, message.sender, known, parts, quotes)
-  Plan { search: plan_search(known, parts), parts, enclosed, credits }
+  with_new_words(quoted, sender, known, parts, quotes)
 }
 
 // Whether the credits have a quote's authors, as `Draft.new` claims.
@@ -277,9 +255,7 @@ fn with_new_words(
 ) -> List<Credit> {
   claim every credit in quoted { result.has(credit) }
   claim every credit in result {
-    quoted.has(credit)
-      or (is_new(credit, sender)
-        and (parts.passages.has(credit.passage) or parts.runs.has_passage(credit.passage)))
+    quoted.has(credit) or (is_new(credit, sender) and parts.passages.has(credit.passage))
   }
 
   claim every passage in parts.passages {

@@ -197,7 +197,6 @@ pub fn Draft.approve(edit self, author: Name) {
 // reader has already, or a sender could find that out from their quota. A secret that holds the
 // draft counts as a passage, and a stretch that does counts as the passages that it would fill.
 pub fn Draft.cost(self) -> Int {
-  stretch_credits = @stretch_credits.sum(credit => passages.size_in_passages(credit.letters))
-  @audience.size
-    * (@credits.size + stretch_credits + @exposures.size + @message.text.size.ceil_div(100))
+  stretches = @stretch_credits.sum(credit => passages.size_in_passages(credit.letters))
+  @audience.size * (@credits.size + stretches + @exposures.size + @message.text.size.ceil_div(100))
 }
