@@ -97,6 +97,7 @@ pub fn Draft.new(
     and result.exposures == secrets.exposures(open, message.text, audience)
 
   Checked { credits, stretch_credits, outline } = check(records, message, audience)
+  proof follows_records(records, message, audience)
   proof secrets.lists_what_is_open(marked, message.sender)
   exposures = secrets.exposures(marked.open_for(message.sender), message.text, audience)
   Draft { message, audience, credits, exposures, stretch_credits, outline }

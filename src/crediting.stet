@@ -25,6 +25,14 @@ fn credits_for(
   quotes = quotes_as_written(known, parts, enclosed)
   quoted = credits_for_quotes(quotes)
   prove every written in quotes {
+    has_shared(written.sources) == has_shared(written.quote.sources)
+  }
+
+  prove every written in quotes {
+    is_accounted_for(written.quote.passage, written.quote.sources, enclosed, quoted)
+  }
+
+  prove every written in quotes {
     every credit in quoted {
       if is_from(credit, written.quote.passage, written.sources) {
         is_from(credit, written.quote.passage, written.quote.sources)

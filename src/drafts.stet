@@ -3,7 +3,15 @@
 //
 // checking.stet says, step by step, how a text becomes a draft. recording.stet writes a sent draft
 // into its readers' records, and proofs/drafts.stet proves that neither can be probed.
-part checking, crediting, echoes, respacing, stretches, outlining, recording, proofs/drafts
+part checking
+part crediting
+part echoes
+part respacing
+part stretches
+part outlining
+part recording
+part proofs/checking
+part proofs/drafts
 
 import codec
 import sha256

@@ -63,9 +63,10 @@ pub spec fn may_be_echo(
   author: Name,
   brought_by: Int,
 ) -> Bool {
+  opaque
   any number: Int {
     Int.min_value() <= number <= Int.max_value()
-      and records.message(number) is some(earlier)
+      and records.message_at(number) is some(earlier)
       and passages.has_all_of(text, earlier.text)
       and match records.delivery(number) {
         some(delivery) => (number < brought_by and delivery.readers.has(author))

@@ -31,7 +31,7 @@ pub fn Recollection.new(records: Records, text: Str, audience: [Name]) -> Recoll
 
   claim result.spelling.is_of(text) and result.audience == audience
   claim every number, earlier in result.earlier {
-    records.message(number) is some(message)
+    records.message_at(number) is some(message)
       and earlier.is_of(message.text, records.delivery(number), audience)
   }
 
@@ -168,7 +168,7 @@ spec fn Quote.is_of(self, found: Match, audience: [Name]) -> Bool {
   @passage == found.passage and @has_sources(found.sources, found.first_seen, audience)
 }
 
-spec fn Quote.has_sources(self, saved: [Source], first: Int, audience: [Name]) -> Bool {
+pub spec fn Quote.has_sources(self, saved: [Source], first: Int, audience: [Name]) -> Bool {
   (every each in saved {
     any source in @sources { source.is_of(each, first, audience) }
   })

@@ -56,7 +56,15 @@ pub spec fn Records.has_excerpt(self, excerpt: Str) -> Bool {
   inboxes.has_excerpt(@inboxes.of(@person), excerpt)
 }
 
-pub fn Records.message(self, number: Int) -> Message? { @inboxes.message(@person, number) }
+pub spec fn Records.message_at(self, number: Int) -> Message? {
+  if @inboxes.of(@person).get(number - 1) is some(some(:message(message))) { message } else { none }
+}
+
+pub fn Records.message(self, number: Int) -> Message? {
+  claim result == @message_at(number)
+
+  @inboxes.message(@person, number)
+}
 
 pub fn Records.messages(self, numbers: [Int]) -> List<Message?> { numbers.map(it => @message(it)) }
 
