@@ -149,10 +149,24 @@ pub fn Draft.unapproved(self) -> List<Reason> {
     @awaits(author) == any reason in result { reason.author() == author }
   }
 
-  reasons = @credits.filter(it => not it.new_readers.is_empty()).map(it => Reason.passage(it))
-    + @stretch_credits.filter(it => not it.new_readers.is_empty()).map(it => Reason.stretch(it))
-    + @exposures.map(it => Reason.secret(it))
-  reasons.filter(reason => not @approved_by.has(reason.author()))
+  var reasons = List<Reason>()
+  for credit in @credits {
+    if @is_unapproved(credit.author, credit.new_readers) { reasons.push(:passage(credit)) }
+  }
+
+  for credit in @stretch_credits {
+    if @is_unapproved(credit.author, credit.new_readers) { reasons.push(:stretch(credit)) }
+  }
+
+  for exposure in @exposures {
+    if not @approved_by.has(exposure.secret.owner) { reasons.push(:secret(exposure)) }
+  }
+
+  reasons
+}
+
+fn Draft.is_unapproved(self, author: Name, new_readers: [Name]) -> Bool {
+  not new_readers.is_empty() and not @approved_by.has(author)
 }
 
 // Those whose approval is still missing, in order.
