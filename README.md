@@ -108,7 +108,7 @@ Secrets have these limits:
 - **Anybody else in the circle can ignore your secret, and you won't be told.** That lets Ann use a word that Bob has marked in a shared room, without telling him that he guessed right.
 - **Bob can mark a word again after Ann has ignored it.** If he keeps doing so, her messages with that word keep being held for him.
 - **Naming one secret's owner can tell them another's term.** Say that Bea marks "400,000" and "450,000" in a room with Al, and Ann marks "450,000" in hers. If Al uses that figure and names Bea first, her `ASK` shows which one he used, before Ann has heard anything.
-- **A message that's already held isn't checked again,** so a new secret doesn't stop it, and lifting one doesn't release it.
+- **A message that's already held isn't checked again,** so a new secret doesn't stop it, and lifting or ignoring one doesn't release it.
 
 ## Forwarding
 To put an agreed draft to the other side, forward your own message by its `MESSAGE` number. Choosing it is your approval, so it goes at once:
@@ -116,8 +116,11 @@ To put an agreed draft to the other side, forward your own message by its `MESSA
     al>  SAY ann-side Ann will take 500,000 for the house.
          OK sent 1
          MESSAGE 1 ann-side al Ann will take 500,000 for the house.
+
+    ann  MESSAGE 1 ann-side al Ann will take 500,000 for the house.
     ann> SAY ann-side Send it
          OK sent 2
+         MESSAGE 2 ann-side ann Send it
 
     al   MESSAGE 2 ann-side ann Send it
     al>  FORWARD 1 joint
@@ -221,61 +224,80 @@ The server has these:
 - **Hebrew or Arabic with an invisible direction mark gets a bare `ERR bad`,** which doesn't say what to take out.
 
 ## What's proved and what's tested
-The numbers are those of the rules in NOTES.md. `stet prove --list-claims` lists the claims.
+The compiler proves some things for every input, and others are only tested on examples. The numbers below are those of the rules in NOTES.md. `stet prove` runs the proofs, and `stet test --scripts` runs the tests.
 
-The broker keeps *records* for each person: the passages that they've been sent, each one's authors and readers, and the sentences and readers of each of their messages. The proofs show that it follows its records of passages. That the records name the right authors, and hold only what that person could know, is only tested.
+The broker keeps *records* for each person. They list the passages and messages that the person has been sent, who wrote each, and who else has read it. The proofs show that the broker follows its records of passages. It's only tested that the records name the right authors, and hold no more than that person could know.
 
-**Finding quotes (1, 2).**
-- Proved: any whole words with 20 letters include a passage, and so does any message with 12. Whole sentences with 12 to 19 are a passage, whatever is inside them. A later message is searched for every passage whose letters it has in a row, whatever is between them. Respelling it with characters that stand for the same letters changes nothing.
-- Only tested: which letters each character stands for (for all of Unicode), and which marks end a sentence.
+### Finding quotes (rules 1 and 2)
+These are proved:
+- Any whole words with 20 letters include a passage, and so does any message with 12. Whole sentences with 12 to 19 letters are a passage, whatever is inside them.
+- A later message is searched for every passage whose letters it has in a row, whatever is between them. Writing it with other characters that stand for the same letters changes nothing.
 
-**Holding them (1, 8, 13, 14, 15).**
-- Proved: when a message is delivered, each reader's records get all of the passages of its own text, and no new ones besides, whatever it quotes. One that isn't in the sender's records is credited to the sender, or to somebody whose approval the message needs.
-- Proved: the records list nobody as a reader whose inbox doesn't have the words.
-- Proved: if a message has a passage from its sender's records, and no one author has shared it with the whole room, the message is held for each of its authors who has a new reader other than themselves. Forwarding it can count as the sender's own approval, and nobody else's.
-- Proved: the only exception to that is a text with all of a message of 12 letters or more in its sender's inbox, which either the whole room has read, or that author had read before the sender got the passage from them. If that message's readers aren't on record, as in an earlier version's data, it only has to be the older one. That the exception covers just the words inside that message is only tested.
-- Proved, for the step that judges one passage: unless the room has had it with the quoted figures, it's held for each author of figures that the room hasn't had. Reading a text's figures is only tested.
-- Proved: nobody has to approve for a passage unless the message has it, and the records name them as an author who hasn't shared it with the whole room.
-- Only tested: that a sentence is held just if the room hasn't had it in one piece, and for whom. So are that trying a released message's phrases tells its readers nothing more, that a respaced quote keeps its author, and that a reply gives its author no say.
-- Proved: a held message isn't delivered until everybody it's held for has approved, whether or not they've been asked. The last approval sends it, unless the room's members have changed.
-- Proved: you can only approve for yourself. An `APPROVE` counts just for the message that you were asked about, and a `FORWARD` just for the new message.
-- Proved: `REFUSE` and `WITHDRAW` end the hold that they name, and no other, so it can't be approved afterward.
-- Proved: a `HELD` goes to nobody but the person who has just sent that `SAY` or `FORWARD`.
+It's only tested which letters each character stands for, and which marks end a sentence. The tests try every character in Unicode.
 
-**Secrets (9, 10).**
-- Proved: a `MARK` succeeds just if the message is the person's own and has the term, its saved readers are the room's members, and the person is within their limits. Those members are then the circle, and each is told and has the secret open. Nobody else is told, nor anybody whose inbox doesn't have the message.
-- Proved: a message is held for a secret's owner if its sender has the secret open, it has the term's letters in a row, and its room has a member outside the circles that the sender has open for that owner and term. No other secret holds it. It then waits for the owner as for any author.
-- Proved: only `MARK`, `LIFT` and `IGNORE` change anybody's secrets, so a release doesn't. What a message adds to its readers' records doesn't depend on any secret. With the proof against probing, that means somebody outside the circle can't find a secret by the replies to their `SAY` or `FORWARD`.
-- Proved: only its owner can lift a secret, which closes no other, and tells only those who have it open. Anybody else who has it open can ignore it, which closes it for them alone, and tells nobody else.
-- Only tested: that a `LIFT` reaches the whole circle, counting an owner's secrets, which error a `MARK` gets, and which place a `SECRET`, a `HELD` or an `ASK` shows for a term.
+### Holding a message (rules 1, 8, 13, 14 and 15)
+These are proved:
+- A message is held if it repeats a passage that its sender has seen, and no one author has shared that passage with the whole room. It's held for each author whose words would reach somebody new, other than that author. Forwarding can count as the sender's own approval, and nobody else's.
+- There's just one exception, which is meant for replies. An author may be left out if the text has all of an earlier message that the sender got, with 12 letters or more. Either the whole room must have read that message, or the author must have read it before the sender got the passage from them. For a message from before the broker compared whole sentences, it only has to be the older one.
+- Nobody has to approve a passage unless the message has it, and the records name them as an author who hasn't shared it with the whole room.
+- Having had a passage with one figure doesn't free it with another. If the room hasn't had the quoted figure, the passage needs each author of a figure that the room hasn't had, apart from the exception above. This is proved of the decision about one passage, and not of the whole message.
+- A held message isn't delivered until everybody it's held for has approved, whether or not they've been asked. The last approval sends it, unless the room's members have changed or it can't be saved.
+- You can only approve for yourself. An `APPROVE` counts just for the message that you were asked about, and a `FORWARD` just for the new message.
+- `REFUSE` and `WITHDRAW` end the hold that they name, and no other, so it can't be approved afterward.
+- A `HELD` goes to nobody but the person who has just sent that `SAY` or `FORWARD`.
+- When a message is delivered, its readers' records gain all of the passages of its own text and no other passage, whatever it quotes. One that its sender had never seen is put down as the sender's, or as that of somebody whose approval the message needs.
+- The records never say that somebody has read words that they weren't sent.
 
-**Forwarding (11, 12).**
-- Proved: a `FORWARD` is rejected unless the person is in the room and sent that message. Otherwise it's accepted just if a `SAY` of the text would be, and costs the same.
-- Proved: it's held just if one of the sender's own secrets holds it, or somebody else has to approve. Their own secret makes it approve nothing.
-- Proved: the new message has exactly the chosen text, and names only its sender and the new room. If it goes at once, each member gets it, and nobody gets any other event.
-- Only tested: parsing the command, and turning the message into a line.
+These are only tested:
+- The exception for replies frees just the words inside the earlier message, and a reply gives its author no say.
+- A text's figures are read correctly.
+- A sentence is held just if the room hasn't had it in one piece, and waits for whoever put it together.
+- A quote that's released with other spacing keeps its author, and trying a released message's phrases tells its readers nothing more.
 
-**Who hears of a held message (7).**
-- Proved: if the room is as it was, a hold marks just these authors as asked: the sender (unless they've approved by forwarding), one whom the sender names, and a member whose approval alone would deliver the message to them. A `REQUEST` approves nothing.
-- Proved: nobody hears of a hold but its sender and those authors.
-- Only tested: that each author who is marked gets exactly one `ASK`, that it names the right readers, that everybody with an open one is told when the hold ends, and when a `REQUEST` is rejected or ends a hold as `outdated`.
+### Secrets (rules 9 and 10)
+These are proved:
+- A `MARK` succeeds just if the message is your own and has the term, its readers are still the room's members, and you're within your limits. Those members are then the circle, and each is told and has the secret open. Nobody else is told, nor anybody who wasn't sent the message.
+- A secret holds a message just if the sender has it open, the message has its term's letters in a row, and the room has somebody outside its circle. The sender's open secrets with the same owner and term count as one circle. The message then waits for the owner as for any author.
+- Only `MARK`, `LIFT` and `IGNORE` change anybody's secrets, so a release doesn't. What a message adds to its readers' records doesn't depend on any secret. With the proof against probing below, that means somebody outside the circle can't find a secret by the replies to their `SAY` or `FORWARD`.
+- Only its owner can lift a secret. That closes no other secret, and tells only those who have it open.
+- Anybody else who has a secret open can ignore it. That closes it for them alone, and tells nobody else.
 
-**Probing (3).**
-- Proved: the reply to `SAY` or `FORWARD`, the sender's new events, and their quota and records afterward depend only on the command, the operator's settings, and their own inbox, records, open secrets and quota. Those don't change unless they're sent an event.
-- That's less than rule 3, since it's only tested that a person's records give away no more than they've seen, and who wrote it. It also says nothing about how long a reply takes, a failure to save, or what an author's answer gives away. Turning replies and events into lines is only tested.
+It's only tested that a `LIFT` reaches the whole circle, that an owner's secrets are counted correctly, which error a `MARK` gets, and which place in a message is shown for a term.
 
-**Asks (4).**
-- Proved: each excerpt in an `ASK` is part of a message in that person's own inbox.
-- Only tested: that the excerpts are just the words that were quoted, which figure they show, and that the sender's quota pays for their size.
+### Forwarding (rules 11 and 12)
+These are proved:
+- A `FORWARD` is rejected unless you're in the room and sent that message. Otherwise it's accepted just if a `SAY` of the text would be, and costs the same.
+- It's held just if one of your own secrets holds it, or somebody else has to approve. If your own secret holds it, it approves nothing.
+- The new message has exactly the chosen text, and names only you and the new room. If it goes at once, each member gets it, and nobody gets any other event.
 
-**Members (5).**
-- Proved: only a room's members can write to it, and their message is accepted unless it costs too much. It's delivered once to each of the members that the room has at that moment, and to nobody else. A connection sends commands and is sent events only as the person that its token was found to belong to.
-- Only tested: checking tokens, reading the rooms file, parsing commands, the reply to `ROOMS`, the limit on connections, and what a message costs.
+### Who hears of a held message (rules 4 and 7)
+These are proved:
+- Nobody hears of a hold but its sender and the authors who are asked.
+- While the room stays as it was, the broker picks just these authors to ask: the sender, unless they've approved by forwarding; an author whom the sender names; and a member whose approval is the only one missing. Naming an author approves nothing.
+- Each piece of text in an `ASK` is part of a message that its reader has been sent already.
 
-**Saving (6).**
-- Proved, and also checked on every change: what a person was sent is never changed or removed.
-- Only tested: races, and recovery from crashes and disk faults.
+These are only tested:
+- Each author who is picked gets exactly one `ASK`, which names the right readers, and everybody who has yet to answer is told when the hold ends.
+- An `ASK` shows just the words that were quoted, with the right figure, and the sender's quota pays for its size.
+- A `REQUEST` is rejected, or ends its hold as `outdated`, in the right cases.
 
-The proofs are about calls that don't panic, and they trust Stet's libraries, including the store. Those that need the records to be true start from an empty data folder, and nothing checks the records that are already in one.
+### Probing for the other side's words (rule 3)
+It's proved that what anybody else has said in private makes no difference to your `SAY` or `FORWARD`. Its reply, the events that it sends you, and your quota and records afterward depend only on the command, the operator's settings, and your own events, records, open secrets and quota. Those don't change unless you're sent an event.
 
-Generated mediations compare the server's every reply and event with those of a plain broker, src/model.tests. Their quotes overlap, are cut short, are put together from halves, have their figures changed, and are respaced and passed on, messages are forwarded, terms are marked, lifted and ignored, and the server restarts with other rooms or loses power. They're all in ASCII.
+That's less than rule 3, since it's only tested that your records give away no more than what you've seen, and who wrote it. The proof also says nothing about how long a reply takes, a failure to save, or what an author's answer gives away.
+
+### Rooms and saving (rules 5 and 6)
+These are proved:
+- Only a room's members can write to it, and their message is accepted unless it costs too much or can't be saved. It's delivered once to each of the members that the room has at that moment, and to nobody else.
+- A connection sends commands and is sent events only as the person that its token was found to belong to.
+- What a person was sent is never changed or removed. That's also checked on every change.
+
+Checking tokens, reading the rooms file, parsing commands, and turning replies and events into lines are only tested. So are the reply to `ROOMS`, the limit on connections, what a message costs, races, and recovery from crashes and disk faults.
+
+### What the proofs take on trust
+The proofs say nothing about a command that crashes or can't be saved, and they trust Stet's libraries, including the one that stores the data. Those that need the records to be true start from an empty data folder, and nothing checks the records that are already in one.
+
+### How it's tested
+Besides tests of single cases, generated mediations compare the server's every reply and event with those of a plain, slow broker that was written separately. Their quotes overlap, are cut short, are put together from halves, have their figures changed, and are respaced and passed on. Messages are forwarded, terms are marked, lifted and ignored, and the server restarts with other rooms or loses power. Those mediations are all in ASCII.
+
+To work on the code, start with AGENTS.md.
