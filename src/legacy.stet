@@ -20,6 +20,7 @@ pub fn brought_by(source: Source, first_seen: Int) -> Int { max(source.since, fi
 // Gives a legacy source the figures that its passage has in the message that brought it.
 pub fn add_figures(edit source: QuoteSource, passage: Passage, bringer: Spelling) {
   claim source == QuoteSource { ..old source, figures: source.figures, is_legacy: source.is_legacy }
+  claim if not (old source).figures.is_empty() { source == old source }
 
   if not source.figures.is_empty() { return }
   source.figures = bringer.figures_at(bringer.first_place(Str(passage)))

@@ -137,6 +137,9 @@ fn source_for(
 ) -> QuoteSource {
   claim result.is_of(saved, found.first_seen, audience)
   claim found.passage.has_digit() or result.figures == ""
+  claim if found.passage.has_digit() and not saved.figures.is_empty() {
+    result.figures == saved.figures and not result.is_legacy
+  }
 
   var source = QuoteSource {
     author: saved.author,

@@ -14,8 +14,8 @@ pub data Source {
   author: Name,
   readers: List<Name>,
 
-  // As `Spelling.figures_at` gives them, and the person's message that brought this source. Read
-  // them through a QuoteSource, which fills them in for legacy data.
+  // As `Spelling.figures_at` gives them, and the person's message that brought this source. Legacy
+  // data lacks both (see legacy.stet).
   figures: Text = "",
   since: Int = 0,
 
