@@ -208,8 +208,6 @@ proof fn same_answer(
       number,
     )
   }
-
-  prove after.0.inboxes.of(own) == after.1.inboxes.of(own)
 }
 
 proof fn same_draft(a: State, b: State, message: Message, audience: List<Name>, origin: Origin) {

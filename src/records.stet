@@ -139,6 +139,8 @@ pub proof fn same_matches(a: Records, b: Records, text: Str) {
   found = a.sightings.recall(a.person, passages.candidates_in(text))
   prove found == b.sightings.recall(a.person, passages.candidates_in(text))
   trails.same_rows_lead_alike(a.trails, b.trails, a.person, passages_of(found))
+
+  // The same rows lead to the same messages, which are in the person's own inbox.
   same_message_rows(a, b, numbers_for(found, a.trails.anchored_at(a.person, passages_of(found))))
 }
 

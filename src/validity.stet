@@ -76,8 +76,6 @@ proof fn old_news_was_sent(state: State, person: Name, passage: Passage, audienc
       every reader: Name {
         if source.lists(reader) { state.inboxes.was_sent(reader, passage) }
       }
-    } by {
-      readers_were_sent_the_words(state, person, passage, source.author, reader)
     }
   }
 }

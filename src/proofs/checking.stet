@@ -101,6 +101,7 @@ proof fn accounts_for_saved(
     }
   }
 
+  // A quote's source is shared just if its saved one has reached the whole audience.
   prove is_old_news(saved, audience) == has_shared(quote.sources)
 }
 
@@ -114,5 +115,6 @@ proof fn comes_from_saved(
   require quote.has_sources(saved, first, audience)
   claim if is_from(credit, quote.passage, quote.sources) { is_from_saved(credit, saved, audience) }
 
+  // A quote's source is shared just if its saved one has reached the whole audience.
   prove is_old_news(saved, audience) == has_shared(quote.sources)
 }
